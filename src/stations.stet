@@ -1,0 +1,56 @@
+// Who is at each station, and the lines that each has yet to be sent.
+import shared_state { Table, Tx, Visitor }
+import tasks
+import ./seats { Name, Seat }
+
+const max_outbox_size = 64 << 10  // A station that falls further behind is disconnected.
+const output_added = tasks.Notify.new()
+
+// If `is_last` is set, the connection ends after this text.
+pub data Outbox { text: Text = "", is_last: Bool = false }
+
+pub data Trainee { name: Name }
+
+pub type Stations {
+  trainees: Table<Seat, Trainee> = Table(),
+  outboxes: Table<Seat, Outbox> = Table(),
+}
+
+pub fn Stations.new() -> Stations { Stations {} }
+
+pub fn Stations.visit_tables(edit self, edit visitor: Visitor) {
+  @trainees.visit(edit visitor)
+  @outboxes.visit(edit visitor)
+}
+
+pub fn Stations.trainee(self, seat: Seat) -> Trainee? { @trainees.get(seat) }
+
+pub fn Stations.seat(edit self, seat: Seat, take trainee: Trainee) {
+  @trainees.put(seat, trainee)
+  @outboxes.put(seat, Outbox {})
+}
+
+pub fn Stations.vacate(edit self, seat: Seat) {
+  @trainees.remove(seat)
+  @outboxes.remove(seat)
+}
+
+// Queues a line for whoever is in the seat, if anyone is.
+pub fn Stations.tell(edit self, edit tx: Tx, seat: Seat, line: Str) {
+  edit outbox = @outboxes.get_to_edit(seat) else return
+  if outbox.is_last { return }
+  outbox.is_last = outbox.text.size + line.size >= max_outbox_size
+  outbox.text.add(if outbox.is_last { "BYE you fell too far behind\n" } else { "{line}\n" })
+  tx.wake_all(output_signal(seat))
+}
+
+// This is woken when a line is queued for the seat.
+pub fn output_signal(seat: Seat) -> tasks.Notify {
+  output_added.derive(seat.lift).derive(Int(seat.end))
+}
+
+pub fn Stations.has_output(self, seat: Seat) -> Bool { @outboxes.at(seat).text != "" }
+
+pub fn Stations.take_output(edit self, seat: Seat) -> Outbox {
+  replace(edit @outboxes.at_to_edit(seat), Outbox {})
+}

@@ -1,0 +1,76 @@
+// Handles one connection: it reads each line, has the relay act on it, and sends what's queued.
+import net
+import shared_state
+import tasks
+import server/listener
+import ./protocol { Join }
+import ./refusal { Refusal }
+import ./relay { Shared }
+import ./seats { Seat }
+import ./stations { Trainee }
+
+const max_line_size = 1_024
+
+pub const options: listener.Options = listener.Options {
+  shutdown_timeout: 4s,
+  write_timeout: 10s,
+  files_per_connection: 0,
+  memory_per_connection: 160 << 10,  // A full outbox, and another that's being sent.
+  limits: tasks.Limits { cpu: :per_slice(10s), memory: 4 << 20 },
+}
+
+pub fn handle_connection(edit connection: listener.Connection) {
+  connection.mark_idle()
+  line = protocol.printable(connection.read_line(max_line_size))
+
+  // A refused first line closes the connection, since the client may speak some other protocol.
+  serve_station(edit connection, protocol.parse_join(line)) catch Refusal(refusal) {
+    connection.send("{refusal.line()}\n")
+  }
+}
+
+// However a station's connection ends, even in a panic, this is dropped and its seat is freed.
+unique type Presence { seat: Seat } cleanup leave(seat)
+
+fn leave(seat: Seat) {
+  shared_state.change(Shared, (state, tx) => state.leave(edit tx, seat))
+}
+
+fn serve_station(edit connection: listener.Connection, join: Join) {
+  seat = join.seat
+  shared_state.change(Shared, (state, tx) => state.join(edit tx, seat, Trainee { name: join.name }))
+  presence = Presence { seat }
+  connection.idle_timeout = forever  // A station may only listen. TCP keepalive drops a dead one.
+  loop {
+    outbox = shared_state.change(Shared, (state, _) => state.stations.take_output(presence.seat))
+    connection.send(outbox.text)
+    if outbox.is_last { return }
+
+    connection.mark_idle()
+    line = connection.read_line_or(
+      max_line_size,
+      stations.output_signal(seat),
+      () => shared_state.read(Shared, state => state.stations.has_output(seat)),
+    ) else continue
+
+    obey(seat, protocol.printable(line)) catch refusal { tell(seat, refusal.line()) }
+  }
+}
+
+fn obey(_seat: Seat, line: Str) {
+  if not line.is_blank() { fail Refusal.unknown }
+}
+
+// A reply goes through the outbox too, so that it can't overtake a notice.
+fn tell(seat: Seat, line: Str) {
+  shared_state.change(Shared, (state, tx) => state.stations.tell(edit tx, seat, line))
+}
+
+pub fn send_goodbye(socket: net.Conn, reason: listener.EndReason) {
+  match reason {
+    :full => _ = Net.write(socket, "BYE the relay is full\n")
+    :draining => _ = Net.write(socket, "BYE the relay is shutting down\n")
+    :too_long => _ = Net.write(socket, "BYE that line is too long\n")
+    :idle | :stopped(_) | :closed | :aborted => {}
+  }
+}
