@@ -1,12 +1,12 @@
 // The phrase table: which words have which meaning in each language. README.md gives its format.
 import csv
-import ./meaning { Action }
+import ./meaning { Action, Noun }
 import ./seats { Name, Number }
 import ./words { Word }
 
 // What a row of the table means. `not_stop` is for the only phrases in which a stop word isn't a
 // stop.
-pub type Term = action(Action) | not_stop | negation | lift | chair | number(Number) | ignored
+pub type Term = action(Action) | not_stop | negation | noun(Noun) | number(Number) | ignored
 
 // The name of one of the table's columns.
 pub type Language = Name
@@ -68,8 +68,8 @@ fn parse_term(label: Str) -> Term? {
     ["task", name] => :action(:task(name))
     ["not", "stop"] => :not_stop
     ["not"] => :negation
-    ["lift"] => :lift
-    ["chair"] => :chair
+    ["lift"] => :noun(:lift)
+    ["chair"] => :noun(:chair)
     ["ignore"] => :ignored
     [digits] => :number(try Number.of(try digits.parse_digits(10)))
     else => none

@@ -1,0 +1,123 @@
+// Picks out a message's action, lift, chair and negation. A message that could be taken in two ways
+// is refused, and never guessed at. Words that aren't in the phrase table are passed over.
+import unicode
+import ./meaning { Action, Meaning, Noun }
+import ./phrases { Language, Table, Term }
+import ./refusal { Refusal }
+import ./seats { Number }
+import ./words { Word }
+
+// A phrase or a number, which covers the words `first..end`. Something like "12a" has no term.
+data Token { term: Term?, first: Size, end: Size, clause: Size }
+
+// A number that follows its noun.
+data Mention { noun: Noun, number: Number }
+
+pub fn read(table: Table, language: Language, text: Str) -> Meaning fails Refusal {
+  if text.chars.any(c => c is '?' | '¿' | '？' | '؟') { fail Refusal.question }
+  tokens = tokenize(table, language, text, words.split(text))
+  action = only_action(tokens)
+
+  numbers = mentions(tokens)
+  if numbers.size != tokens.count(token => token.term is none | some(:number(_))) {
+    fail Refusal.loose_number
+  }
+
+  chair = only_number(numbers, :chair)
+  if chair is none and tokens.any(token => token.term is some(:noun(:chair))) {
+    fail Refusal.no_chair
+  }
+
+  Meaning { action, is_negated: is_negated(tokens), lift: only_number(numbers, :lift), chair }
+}
+
+// At each word, the longest phrase wins.
+fn tokenize(table: Table, language: Language, text: Str, message: [Word]) -> List<Token> {
+  var tokens = List<Token>(), at: Size = 0
+  while at < message.size {
+    word = message[at]
+    spelling = words.part(text, word.from, word.to)
+    found = table.phrases_at(message[at..], language)
+    if found.max_by(phrase => phrase.keys.size) is some(longest) {
+      end = at + longest.keys.size
+      tokens.push(Token { term: longest.term, first: at, end, clause: word.clause })
+      at = end
+      continue
+    }
+
+    if spelling.chars.any(words.is_numeral) {
+      term = number_in_digits(spelling).map(number => Term.number(number))
+      tokens.push(Token { term, first: at, end: at + 1, clause: word.clause })
+    }
+
+    at += 1
+  }
+
+  tokens
+}
+
+// The digits may be in any script.
+fn number_in_digits(spelling: Str) -> Number? {
+  var number: Number = 0
+  for c in spelling.chars {
+    number = try Number.of(number * 10 + try unicode.digit_value(c))
+  }
+
+  number
+}
+
+fn Token.action(self) -> Action? {
+  match try @term {
+    :action(action) => action
+    :not_stop => :stop
+    :negation | :noun(_) | :number(_) | :ignored => none
+  }
+}
+
+fn only_action(tokens: [Token]) -> Action {
+  actions = tokens.filter_map(token => token.action())
+  first = actions.first() else fail Refusal.no_action
+  if actions.any(action => action != first) { fail Refusal.two_actions }
+  first
+}
+
+fn mentions(tokens: [Token]) -> List<Mention> {
+  var found = List<Mention>()
+  for i in 1..tokens.size {
+    (before, token) = (tokens[i - 1], tokens[i])
+    if before.term is some(:noun(noun))
+        and token.term is some(:number(number))
+        and before.end == token.first {
+      found.push(Mention { noun, number })
+    }
+  }
+
+  found
+}
+
+fn only_number(numbers: [Mention], noun: Noun) -> Number? {
+  first = try numbers.first_where(mention => mention.noun == noun)
+  if numbers.any(other => other.noun == noun and other.number != first.number) {
+    fail Refusal.two_numbers
+  }
+
+  first.number
+}
+
+// A negation has to share a clause with the action, so "No, slow down" isn't taken for its
+// opposite. There may be one on each side, as in "ne ralentissez pas", but two in a row could
+// cancel.
+fn is_negated(tokens: [Token]) -> Bool {
+  negations = tokens.filter(token => token.term is some(:negation))
+  actions = tokens.filter(token => token.action() is not none)
+  if negations.is_empty() { return actions.all(token => token.term is some(:not_stop)) }
+
+  [action] = actions else fail Refusal.loose_negation
+  before = negations.count(negation => negation.first < action.first)
+  is_plain = action.term is not some(:not_stop)
+    and negations.all(negation => negation.clause == action.clause)
+    and before <= 1
+    and negations.size - before <= 1
+  if not is_plain { fail Refusal.loose_negation }
+  true
+}

@@ -1,0 +1,85 @@
+import ./samples
+import ./wording
+
+test "the same instruction is picked out of any wording" {
+  table = samples.table()
+  for (language, text) in [
+    ("en", "Please slow down lift 3, there's a child on chair 12."),
+    ("en", "chair number twelve, LIFT #3: slow, due to wind"),
+    ("en", "slow lift3 chair 012, I repeat, slow chair 12"),
+    ("de", "Lift drei langsamer, Sessel Nr. zwölf"),
+    ("de", "slow Lift 3 chair zwoelf"),
+    ("fr", "Ralentissez le télésiège numéro trois, siège douze"),
+    ("it", "rallenta seggiovia ３, seggiola ١٢"),
+  ] {
+    expect read(table, language, text) == Meaning { action: :move("slow"), lift: 3, chair: 12 }
+  }
+}
+
+test "a negation is picked out, even in another language than the speaker's" {
+  table = samples.table()
+  for (language, text) in [
+    ("en", "do not slow lift 3"),
+    ("en", "Don’t slow lift 3"),
+    ("en", "nicht slow lift 3"),
+    ("de", "Verlangsamen Sie Lift 3 nicht"),
+    ("fr", "ne ralentissez pas le télésiège 3"),
+    ("fr", "télésiège 3, ne pas ralentir"),
+    ("it", "non rallentare seggiovia 3"),
+  ] {
+    expect read(table, language, text)
+      == Meaning { action: :move("slow"), is_negated: true, lift: 3 }
+  }
+
+  expect read(table, "fr", "N'arrêtez pas") == Meaning { action: :stop, is_negated: true }
+}
+
+test "a message that could be misunderstood is refused" {
+  table = samples.table()
+  for (text, refusal) in [
+    ("", Refusal.no_action),
+    ("roger, lift 3", :no_action),
+    ("slow lift 3 and unload", :two_actions),
+    ("unload lift 3 chair 12 and chair 14", :two_numbers),
+    ("slow lift 3 and lift 4", :two_numbers),
+    ("slow lift 3 for 5 minutes", :loose_number),
+    ("unload the chair in 5", :loose_number),
+    ("unload chair 12-14", :loose_number),
+    ("unload chair 1.5", :loose_number),
+    ("unload chair 12a", :loose_number),
+    ("unload chair 12²", :loose_number),
+    ("unload chair 10000", :loose_number),
+    ("unload chair twenty one", :loose_number),
+    ("unload chair two hundred", :loose_number),
+    ("unload chair twelf", :no_chair),
+    ("No, slow lift 3", :loose_negation),
+    ("slow lift 3, the bar is not down", :loose_negation),
+    ("don't not slow lift 3", :loose_negation),
+    ("slow lift 3 do not slow", :loose_negation),
+    ("never do not stop lift 3", :loose_negation),
+    ("is lift 3 all clear?", :question),
+  ] {
+    expect read(table, "en", text) fails found and found == refusal
+  }
+}
+
+test "whatever the relay puts into words, it reads back with the same meaning" (
+  lift: Number?,
+  chair: Number?,
+) {
+  table = samples.table()
+  moves = ["slow", "faster", "reverse"].map(name => Action.move(name))
+  chores = ["load", "unload", "check", "assist"].map(name => Action.task(name))
+  for action in moves + chores + [:stop, :clear, :start] {
+    for is_negated in [false, true] {
+      meaning = Meaning { action, is_negated, lift, chair }
+      for language in table.languages {
+        expect read(table, language, wording.gloss(table, language, meaning)) == meaning
+      }
+    }
+  }
+}
+
+test "any text is read or refused" (text: Text) {
+  _ = read(samples.table(), "en", "slow lift 3 {text}") catch _ { return }
+}
