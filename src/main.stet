@@ -1,28 +1,40 @@
-// say-it-back --listen HOST:PORT
+// say-it-back --listen HOST:PORT --phrases FILE
 //
 // A line relay between ski lift stations. README.md describes the protocol.
 
 import cli
+import io
 import net
 import tasks
+import server/config
 import server/listener
+import ./phrases
 import ./relay { Shared }
 import ./talk
 
 data Options is cli.Cli {
   listen: net.Address,  // where stations connect
+  phrases: cli.File,    // the phrase table, in CSV
 }
 
-// The exit code is 2 for a bad option, and 1 for any other failure.
+fn load_phrases(file: cli.File) -> phrases.Table {
+  phrases.parse(io.read_text(file.path())) catch phrases.BadTable(bad) {
+    fail config.exit_error(2, "can't use the phrase table: {bad.problem}")
+  }
+}
+
+// The exit code is 2 for a bad option or a mistake in the phrase table, and 1 for any other
+// failure.
 fn main() {
-  Options { listen: address } = cli.read<Options>("say-it-back")
+  Options { listen: address, phrases: file } = cli.read<Options>("say-it-back")
+  table = load_phrases(file)
   with Shared = relay.new() {
     has_listened = listener.serve(
       address.host,
       address.port,
       talk.options,
       port => Console.line("listening on {address.line_with_port(port)}"),
-      connection => talk.handle_connection(edit connection),
+      connection => talk.handle_connection(edit connection, table),
       talk.send_goodbye,
     )
     if not has_listened { tasks.quit(1) }

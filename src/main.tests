@@ -2,11 +2,24 @@
 // race can be repeated.
 import tasks
 import server/scenarios { checkpoint, close, send_sigterm, wait, write_bytes }
+import ./samples
 
 with scenarios
 
+const arguments: List<Text> = ["--listen", "127.0.0.1:8090", "--phrases", "phrases.csv"]
+
 fn with_server(scenario: fn()) {
-  scenarios.run(main, settings: ["--listen", "127.0.0.1:8090"], scenario)
+  scenarios.run(main, settings: arguments, files: [("phrases.csv", samples.table_file)], scenario)
+}
+
+// Seats Ann at the bottom of lift 3, in English, and Bea at the top, in German.
+fn with_pair(scenario: fn()) {
+  with_server(() => {
+    _ = send("ann", "JOIN 3 bottom en ann")
+    _ = send("bea", "JOIN 3 top de bea")
+    _ = receive("ann")
+    scenario()
+  })
 }
 
 // Sends a line on the named connection, which stays open, and returns the lines that arrive.
@@ -26,30 +39,30 @@ fn is_refused(lines: [Text], code: Str) -> Bool {
 
 test "the two ends of a lift are paired, and other lifts hear nothing of it" {
   with_server(() => {
-    expect send("cy", "JOIN 4 top cy") == ["JOINED 4 top"]
-    expect send("ann", "JOIN 3 bottom ann") == ["JOINED 3 bottom"]
-    expect send("bea", "join 3 Top Béa") == ["JOINED 3 top", "PAIRED ann"]
-    expect receive("ann") == ["PAIRED Béa"]
+    expect send("cy", "JOIN 4 top en cy") == ["JOINED 4 top"]
+    expect send("ann", "JOIN 3 bottom en ann") == ["JOINED 3 bottom"]
+    expect send("bea", "join 3 Top FR Béa") == ["JOINED 3 top", "PAIRED en ann"]
+    expect receive("ann") == ["PAIRED fr Béa"]
     expect receive("cy") == []
   })
 }
 
 test "a station is freed when its trainee leaves, but not when they're only quiet" {
   with_server(() => {
-    _ = send("ann", "JOIN 3 bottom ann")
-    _ = send("bea", "JOIN 3 top bea")
+    _ = send("ann", "JOIN 3 bottom en ann")
+    _ = send("bea", "JOIN 3 top en bea")
     wait(1h, jumps: 10)
-    expect is_refused(send("early", "JOIN 3 bottom cy"), "taken")
+    expect is_refused(send("early", "JOIN 3 bottom en cy"), "taken")
 
     close("ann")
     expect receive("bea") == ["LEFT ann"]
-    expect send("cy", "JOIN 3 bottom cy") == ["JOINED 3 bottom", "PAIRED bea"]
+    expect send("cy", "JOIN 3 bottom en cy") == ["JOINED 3 bottom", "PAIRED en bea"]
   })
 }
 
 test "of trainees who ask for one station at once, just one gets it" {
   with_server(() => {
-    replies = simulate(only: [], () => tasks.map_index(3, i => send("t{i}", "JOIN 3 top t{i}")))
+    replies = simulate(only: [], () => tasks.map_index(3, i => send("t{i}", "JOIN 3 top en t{i}")))
     expect replies.count(reply => is_refused(reply, "taken")) == 2
     expect replies.count(reply => reply[0] == "JOINED 3 top") == 1
   })
@@ -57,23 +70,112 @@ test "of trainees who ask for one station at once, just one gets it" {
 
 test "a bad first line closes the connection, but a station's typing mistake doesn't" {
   with_server(() => {
-    for line in ["HELLO", "JOIN 3 middle ann", "JOIN 10000 top ann", "JOIN 3 top a:b", "JOIN 3"] {
-      reply = write_bytes(line, "{line}\nJOIN 3 top ann\n", 1s)
+    for line in [
+      "HELLO",
+      "JOIN 3 middle en ann",
+      "JOIN 10000 top en ann",
+      "JOIN 3 top en a:b",
+      "JOIN 3",
+    ] {
+      reply = write_bytes(line, "{line}\nJOIN 3 top en ann\n", 1s)
       expect reply.bytes().starts_with("ERR join_first ") and reply.is_closed()
     }
 
-    _ = send("ann", "JOIN 3 top ann")
+    expect is_refused(send("eve", "JOIN 3 top xx eve"), "language")
+    _ = send("ann", "JOIN 3 top en ann")
     for _ in 0..2 { expect is_refused(send("ann", "SYA hello"), "unknown") }
   })
 }
 
 test "a shutdown doesn't wait for an idle station" {
   with_server(() => {
-    _ = send("ann", "JOIN 3 top ann")
+    _ = send("ann", "JOIN 3 top en ann")
     since = checkpoint()
     send_sigterm()
     expect since.exit_codes() == [0]
     expect checkpoint().at - since.at < 1000
     expect receive("ann") == ["BYE the relay is shutting down"]
+  })
+}
+
+// ## Instructions
+
+test "an instruction is confirmed once it's said back, in any language" {
+  with_pair(() => {
+    expect send("ann", "SAY Please unload chair twelve on lift 3")
+      == ["SENT 1 unload, lift 3, chair 12"]
+    expect receive("bea")
+      == ["HEAR 1 Please unload chair twelve on lift 3", "MEANS 1 entladen, Lift 3, Sessel 12"]
+    expect send("bea", "BACK 1 Lift drei, Sessel 12 entladen")
+      == ["CONFIRMED 1 entladen, Lift 3, Sessel 12"]
+    expect receive("ann") == [
+      "SAIDBACK 1 Lift drei, Sessel 12 entladen",
+      "MEANS 1 unload, lift 3, chair 12",
+      "CONFIRMED 1 unload, lift 3, chair 12",
+    ]
+    expect is_refused(send("bea", "BACK 1 Lift 3 Sessel 12 entladen"), "not_open")
+  })
+}
+
+test "each difference is pointed out to both, and the receiver can try again" {
+  with_pair(() => {
+    _ = send("bea", "SAY Lift 3 Sessel 12 nicht beladen")
+    _ = receive("ann")
+    for (text, difference) in [
+      ("don't unload lift 3 chair 12", "action: sent load, said back unload"),
+      ("load lift 3 chair 12", "negation: sent not, said back none"),
+      ("don't load lift 3", "chair: sent 12, said back none"),
+      ("don't load lift 12 chair 3", "lift: sent 3, said back 12; chair: sent 12, said back 3"),
+    ] {
+      expect send("ann", "BACK 1 {text}") == ["DIFFERS 1 {difference}"]
+    }
+
+    expect receive("bea")[2] == "DIFFERS 1 action: sent beladen, said back entladen"
+    expect is_refused(send("ann", "BACK 1 roger"), "no_action")
+    expect send("ann", "BACK 1 don't load lift 3 chair 12")
+      == ["CONFIRMED 1 not load, lift 3, chair 12"]
+  })
+}
+
+test "only the receiver can say an instruction back, and only the sender can cancel it" {
+  with_pair(() => {
+    _ = send("cy", "JOIN 4 top en cy")
+    _ = send("ann", "SAY check lift 3")
+    _ = receive("bea")
+    expect is_refused(send("ann", "BACK 1 check lift 3"), "not_receiver")
+    expect is_refused(send("cy", "BACK 1 check lift 3"), "not_open")
+    expect is_refused(send("bea", "CANCEL 1"), "not_sender")
+    expect send("ann", "CANCEL 1") == ["CANCELED 1"]
+    expect receive("bea") == ["CANCELED 1"]
+    expect is_refused(send("bea", "BACK 1 check lift 3"), "not_open")
+  })
+}
+
+test "an instruction that's refused isn't passed on" {
+  with_pair(() => {
+    _ = send("cy", "JOIN 4 top en cy")
+    expect is_refused(send("cy", "SAY check lift 4"), "alone")
+    expect is_refused(send("ann", "SAY check lift 4"), "wrong_lift")
+    expect is_refused(send("ann", "SAY check chair 4"), "wrong_lift")
+    expect is_refused(send("ann", "BACK check lift 3"), "usage")
+    expect receive("bea") == []
+
+    expect exchange("ann", "SAY check lift 3\n".repeat(20)).last() == "SENT 20 check, lift 3"
+    expect is_refused(send("ann", "SAY check lift 3"), "too_many")
+  })
+}
+
+test "a trainee can't forge a line of the relay's" {
+  with_pair(() => {
+    _ = send("ann", "SAY check lift 3\rCONFIRMED\u{1b}[K")
+    expect receive("bea")[0] == "HEAR 1 check lift 3 CONFIRMED [K"
+  })
+}
+
+test "the relay won't start with a bad phrase table" {
+  scenarios.run(main, autostart: false, files: [("phrases.csv", "meaning,en\n".bytes)], () => {
+    since = checkpoint()
+    scenarios.start(arguments)
+    expect since.exit_codes() == [2]
   })
 }

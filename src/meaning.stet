@@ -14,3 +14,22 @@ pub data Meaning {
 
 // What a number in a message counts.
 pub type Noun = lift | chair
+
+pub type Part = action | negation | lift | chair
+
+// Returns the parts in which a say-back differs from what was sent. Leaving a number out is a
+// difference, and so is adding one.
+pub fn differences(sent: Meaning, said_back: Meaning) -> List<Part> {
+  claim result.has(:action) == (sent.action != said_back.action)
+  claim result.has(:negation) == (sent.is_negated != said_back.is_negated)
+  claim result.has(:lift) == (sent.lift != said_back.lift)
+  claim result.has(:chair) == (sent.chair != said_back.chair)
+  claim result.is_empty() == (sent == said_back)
+
+  var parts = List<Part>()
+  if sent.action != said_back.action { parts.push(:action) }
+  if sent.is_negated != said_back.is_negated { parts.push(:negation) }
+  if sent.lift != said_back.lift { parts.push(:lift) }
+  if sent.chair != said_back.chair { parts.push(:chair) }
+  parts
+}

@@ -1,9 +1,14 @@
 // Parses the lines that clients send. README.md lists the commands.
+import ./lifts { Id }
+import ./phrases { Language }
 import ./refusal { Refusal }
 import ./seats { End, Name, Number, Seat }
 
 // The first line of a connection.
-pub data Join { seat: Seat, name: Name }
+pub data Join { seat: Seat, language: Language, name: Name }
+
+// What a station can send after that.
+pub type Command = say(text: Str) | say_back(id: Id, text: Str) | cancel(id: Id)
 
 // Returns a line as text that's safe to show on another station's terminal.
 pub fn printable(line: [u8]) -> Text {
@@ -18,15 +23,29 @@ pub fn printable(line: [u8]) -> Text {
 pub fn parse_join(line: Str) -> Join {
   (command, rest) = first_word(line)
   match (command.upper_ascii(), rest.words().list()) {
-    ("JOIN", [lift, end, name]) => join(lift, end, name) else fail Refusal.join_first
+    ("JOIN", [lift, end, language, name]) =>
+      join(lift, end, language, name) else fail Refusal.join_first
     else => fail Refusal.join_first
   }
 }
 
-fn join(lift: Str, end: Str, name: Str) -> Join? {
+fn join(lift: Str, end: Str, language: Str, name: Str) -> Join? {
   seat = Seat { lift: try number(lift), end: try End.from_name(end.lower_ascii()) }
-  Join { seat, name: try Name.of(name) }
+  Join { seat, language: try Language.of(language.lower_ascii()), name: try Name.of(name) }
 }
+
+pub fn parse_command(line: Str) -> Command {
+  (command, rest) = first_word(line)
+  (id, text) = first_word(rest)
+  match command.upper_ascii() {
+    "SAY" => :say(rest)
+    "BACK" => :say_back(parse_id(id), text)
+    "CANCEL" => :cancel(parse_id(rest))
+    else => fail Refusal.unknown
+  }
+}
+
+fn parse_id(word: Str) -> Id { word.parse_digits(10) else fail Refusal.usage }
 
 fn number(word: Str) -> Number? { Number.of(try word.parse_digits(10)) }
 

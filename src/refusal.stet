@@ -1,6 +1,6 @@
 // Why a line was refused. The client gets ERR, the case's name and the advice.
 pub table Refusal | advice: Str {
-  join_first      | "begin with JOIN lift bottom|top name"
+  join_first      | "begin with JOIN lift bottom|top language name"
   unknown         | "there's no such command"
   taken           | "someone is already at that station"
   no_action       | "the phrase table has no action for that, so say the whole instruction"
@@ -10,6 +10,14 @@ pub table Refusal | advice: Str {
   no_chair        | "give the chair's number"
   loose_negation  | "it isn't plain what's being negated"
   question        | "a question isn't an instruction"
+  language        | "the phrase table doesn't have that language"
+  usage           | "that command takes a message's number first"
+  alone           | "nobody is at the other station"
+  wrong_lift      | "name your own lift"
+  too_many        | "too many instructions are waiting to be said back"
+  not_open        | "no instruction with that number is waiting"
+  not_receiver    | "only the other station can say it back"
+  not_sender      | "only the station that sent it can cancel it"
 }
 
 pub fn Refusal.line(self) -> Text { "ERR {@name} {@advice}" }

@@ -1,7 +1,8 @@
 // Who is at each station, and the lines that each has yet to be sent.
 import shared_state { Table, Tx, Visitor }
 import tasks
-import ./seats { Name, Seat }
+import ./phrases { Language }
+import ./seats { End, Name, Number, Seat }
 
 const max_outbox_size = 64 << 10  // A station that falls further behind is disconnected.
 const output_added = tasks.Notify.new()
@@ -9,7 +10,7 @@ const output_added = tasks.Notify.new()
 // If `is_last` is set, the connection ends after this text.
 pub data Outbox { text: Text = "", is_last: Bool = false }
 
-pub data Trainee { name: Name }
+pub data Trainee { name: Name, language: Language }
 
 pub type Stations {
   trainees: Table<Seat, Trainee> = Table(),
@@ -42,6 +43,14 @@ pub fn Stations.tell(edit self, edit tx: Tx, seat: Seat, line: Str) {
   outbox.is_last = outbox.text.size + line.size >= max_outbox_size
   outbox.text.add(if outbox.is_last { "BYE you fell too far behind\n" } else { "{line}\n" })
   tx.wake_all(output_signal(seat))
+}
+
+// Tells both stations of a lift, each in its own language.
+pub fn Stations.tell_both(edit self, edit tx: Tx, lift: Number, line_in: fn(Language) -> Text) {
+  for end in End.all {
+    seat = Seat { lift, end }
+    if @trainee(seat) is some(trainee) { @tell(edit tx, seat, line_in(trainee.language)) }
+  }
 }
 
 // This is woken when a line is queued for the seat.

@@ -3,6 +3,7 @@ import net
 import shared_state
 import tasks
 import server/listener
+import ./phrases
 import ./protocol { Join }
 import ./refusal { Refusal }
 import ./relay { Shared }
@@ -19,12 +20,12 @@ pub const options: listener.Options = listener.Options {
   limits: tasks.Limits { cpu: :per_slice(10s), memory: 4 << 20 },
 }
 
-pub fn handle_connection(edit connection: listener.Connection) {
+pub fn handle_connection(edit connection: listener.Connection, table: phrases.Table) {
   connection.mark_idle()
   line = protocol.printable(connection.read_line(max_line_size))
 
   // A refused first line closes the connection, since the client may speak some other protocol.
-  serve_station(edit connection, protocol.parse_join(line)) catch Refusal(refusal) {
+  serve_station(edit connection, table, protocol.parse_join(line)) catch Refusal(refusal) {
     connection.send("{refusal.line()}\n")
   }
 }
@@ -36,9 +37,10 @@ fn leave(seat: Seat) {
   shared_state.change(Shared, (state, tx) => state.leave(edit tx, seat))
 }
 
-fn serve_station(edit connection: listener.Connection, join: Join) {
-  seat = join.seat
-  shared_state.change(Shared, (state, tx) => state.join(edit tx, seat, Trainee { name: join.name }))
+fn serve_station(edit connection: listener.Connection, table: phrases.Table, join: Join) {
+  Join { seat, language, name } = join
+  if not table.languages.has(language) { fail Refusal.language }
+  shared_state.change(Shared, (state, tx) => state.join(edit tx, seat, Trainee { name, language }))
   presence = Presence { seat }
   connection.idle_timeout = forever  // A station may only listen. TCP keepalive drops a dead one.
   loop {
@@ -53,17 +55,16 @@ fn serve_station(edit connection: listener.Connection, join: Join) {
       () => shared_state.read(Shared, state => state.stations.has_output(seat)),
     ) else continue
 
-    obey(seat, protocol.printable(line)) catch refusal { tell(seat, refusal.line()) }
+    obey(table, seat, protocol.printable(line))
   }
 }
 
-fn obey(_seat: Seat, line: Str) {
-  if not line.is_blank() { fail Refusal.unknown }
-}
-
-// A reply goes through the outbox too, so that it can't overtake a notice.
-fn tell(seat: Seat, line: Str) {
-  shared_state.change(Shared, (state, tx) => state.stations.tell(edit tx, seat, line))
+fn obey(table: phrases.Table, seat: Seat, line: Str) {
+  if line.is_blank() { return }
+  shared_state.change(Shared, (state, tx) => state.obey(edit tx, table, seat, line)) catch refusal {
+    // A refusal goes through the outbox too, so that it can't overtake a notice.
+    shared_state.change(Shared, (state, tx) => state.stations.tell(edit tx, seat, refusal.line()))
+  }
 }
 
 pub fn send_goodbye(socket: net.Conn, reason: listener.EndReason) {
