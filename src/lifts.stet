@@ -13,9 +13,11 @@ pub data Instruction { from: End, meaning: Meaning }
 pub type Lift {
   pub readonly number: Number,
   pub readonly last_id: Id = 0,
+  pub readonly last_stop: Id = 0,
   pub readonly unconfirmed: Map<Id, Instruction> = Map(),
 }
-  claim every id, _ in @unconfirmed { id <= @last_id }
+  // Nothing from before the latest stop is still waiting to be confirmed.
+  claim @last_stop <= @last_id and every id, _ in @unconfirmed { @last_stop < id <= @last_id }
   // An instruction never changes while it waits, and one that has ended never comes back.
   claim every method {
     @last_id >= old @last_id and every id, instruction in @unconfirmed {
@@ -70,4 +72,17 @@ pub fn Lift.cancel(edit self, by: End, id: Id) {
 
   if @instruction(id).from != by { fail Refusal.not_sender }
   @unconfirmed.retain((other, _) => other != id)
+}
+
+// Returns the instructions that it canceled.
+pub fn Lift.stop(edit self) -> List<Id> {
+  // **Stops.** A stop can't be refused, and cancels every unconfirmed instruction.
+  claim succeeds and @unconfirmed.is_empty() and @last_stop > old @last_id
+  claim result == (old @unconfirmed).keys()
+
+  canceled = @unconfirmed.keys()
+  @unconfirmed = Map()
+  @last_id += 1
+  @last_stop = @last_id
+  canceled
 }

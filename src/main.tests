@@ -39,9 +39,11 @@ fn is_refused(lines: [Text], code: Str) -> Bool {
 
 test "the two ends of a lift are paired, and other lifts hear nothing of it" {
   with_server(() => {
-    expect send("cy", "JOIN 4 top en cy") == ["JOINED 4 top"]
-    expect send("ann", "JOIN 3 bottom en ann") == ["JOINED 3 bottom"]
-    expect send("bea", "join 3 Top FR Béa") == ["JOINED 3 top", "PAIRED en ann"]
+    expect send("cy", "JOIN 4 top en cy") == ["JOINED 4 top", "STOP 0 (the lift is stopped)"]
+    expect send("ann", "JOIN 3 bottom en ann")
+      == ["JOINED 3 bottom", "STOP 0 (the lift is stopped)"]
+    expect send("bea", "join 3 Top FR Béa")
+      == ["JOINED 3 top", "STOP 0 (the lift is stopped)", "PAIRED en ann"]
     expect receive("ann") == ["PAIRED fr Béa"]
     expect receive("cy") == []
   })
@@ -55,8 +57,9 @@ test "a station is freed when its trainee leaves, but not when they're only quie
     expect is_refused(send("early", "JOIN 3 bottom en cy"), "taken")
 
     close("ann")
-    expect receive("bea") == ["LEFT ann"]
-    expect send("cy", "JOIN 3 bottom en cy") == ["JOINED 3 bottom", "PAIRED en bea"]
+    expect receive("bea") == ["LEFT ann", "STOP 1 (ann left)"]
+    expect send("cy", "JOIN 3 bottom en cy")
+      == ["JOINED 3 bottom", "STOP 1 (the lift is stopped)", "PAIRED en bea"]
   })
 }
 
@@ -171,6 +174,80 @@ test "a trainee can't forge a line of the relay's" {
     expect receive("bea")[0] == "HEAR 1 check lift 3 CONFIRMED [K"
   })
 }
+
+// ## Stops
+
+test "a stop passes at once, and cancels the unconfirmed instructions of its own lift only" {
+  with_pair(() => {
+    _ = send("cy", "JOIN 4 top en cy")
+    _ = send("di", "JOIN 4 bottom en di")
+    _ = send("cy", "SAY check lift 4")
+    _ = send("bea", "SAY Lift 3 prüfen")
+    _ = send("ann", "SAY unload lift 3")
+    _ = receive("bea")
+    _ = send("ann", "No! Stop! Chair twelve")
+    expect receive("bea") == [
+      "STOP 3 ann: No! Stop! Chair twelve",
+      "MEANS 3 stopp, Lift 3, Sessel 12",
+      "CANCELED 1",
+      "CANCELED 2",
+    ]
+    expect is_refused(send("ann", "BACK 1 check lift 3"), "not_open")
+    expect is_refused(send("bea", "BACK 2 Lift 3 entladen"), "not_open")
+    expect send("di", "BACK 1 check lift 4").last() == "CONFIRMED 1 check, lift 4"
+  })
+}
+
+test "a stop is never refused, whatever line it's in" {
+  with_server(() => {
+    _ = send("ann", "JOIN 3 bottom en ann")
+    for i, line in [
+      "SAY stop", "BACK 99 stop", "BACK stop", "CANCEL 1 halt", "sya\tstop lift 77?",
+    ] {
+      expect send("ann", line)[0].starts_with("STOP {i + 1} ann: ")
+    }
+
+    expect write_bytes("ann", concat([[0xff], "stop\n"]), 1s).bytes().starts_with("STOP 6 ")
+  })
+}
+
+test "a stop that names another lift stops that one too" {
+  with_pair(() => {
+    _ = send("cy", "JOIN 4 top en cy")
+    _ = send("cy", "SAY stop lift 3, lift 3!")
+    expect receive("ann") == ["STOP 1 cy at lift 4: stop lift 3, lift 3!", "MEANS 1 stop, lift 3"]
+    expect send("cy", "stop")[0] == "STOP 2 cy: stop"
+  })
+}
+
+test "losing a station stops the lift" {
+  with_pair(() => {
+    _ = send("bea", "SAY Lift 3 prüfen")
+    expect send("ann", "x".repeat(1_025)).last() == "BYE that line is too long"
+    expect receive("bea") == ["LEFT ann", "STOP 2 (ann left)", "CANCELED 1"]
+  })
+}
+
+test "when a stop and a say-back cross, both stations see the same one win" {
+  with_pair(() => {
+    _ = send("ann", "SAY check lift 3")
+    (ann, bea) = simulate(only: [], () => {
+      tasks.all(() => send("ann", "stop"), () => send("bea", "BACK 1 Lift 3 prüfen"))
+    })
+
+    order = outcomes(ann + receive("ann"))
+    expect order == ["CONFIRMED", "STOP"] or order == ["STOP", "CANCELED"]
+    expect outcomes(bea + receive("bea")) == order
+  })
+}
+
+fn outcomes(lines: [Text]) -> List<Text> {
+  lines
+    .map(line => "{line.cut(' ').0}")
+    .filter(word => word is "CONFIRMED" | "CANCELED" | "STOP" | "RUNNING")
+}
+
+// ## Starting up
 
 test "the relay won't start with a bad phrase table" {
   scenarios.run(main, autostart: false, files: [("phrases.csv", "meaning,en\n".bytes)], () => {

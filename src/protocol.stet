@@ -45,6 +45,16 @@ pub fn parse_command(line: Str) -> Command {
   }
 }
 
+// Returns the part of a line that's in the trainee's own words. That's all of it if it isn't a
+// command, since someone in a hurry may just type "stop".
+pub fn spoken_part(line: Str) -> Str {
+  command = parse_command(line) catch _ { return line.trim() }
+  match command {
+    :say(text) | :say_back(_, text) => text
+    :cancel(_) => ""
+  }
+}
+
 fn parse_id(word: Str) -> Id { word.parse_digits(10) else fail Refusal.usage }
 
 fn number(word: Str) -> Number? { Number.of(try word.parse_digits(10)) }

@@ -13,6 +13,31 @@ data Token { term: Term?, first: Size, end: Size, clause: Size }
 // A number that follows its noun.
 data Mention { noun: Noun, number: Number }
 
+// The lifts that a stop names, and its first chair.
+pub data Stop { lifts: List<Number>, chair: Number? }
+
+// Any message with a stop phrase is a stop, however unclear the rest of it is. The one exception is
+// a stop phrase inside one of the table's ways to say "do not stop".
+pub fn find_stop(table: Table, language: Language, text: Str) -> Stop? {
+  message = words.split(text)
+  tokens = tokenize(table, language, text, message)
+  exceptions = tokens.filter(token => token.term is some(:not_stop))
+
+  // This tries every word, so that a longer phrase can't hide a stop.
+  has_stop = any at in 0..message.size {
+    table.phrases_at(message[at..], language).any(phrase => phrase.term is :action(:stop))
+      and not exceptions.any(token => token.first <= at < token.end)
+  }
+
+  if not has_stop { return none }
+
+  numbers = mentions(tokens)
+  Stop {
+    lifts: numbers.filter(mention => mention.noun is :lift).map(mention => mention.number),
+    chair: numbers.first_where(mention => mention.noun is :chair)?.number,
+  }
+}
+
 pub fn read(table: Table, language: Language, text: Str) -> Meaning fails Refusal {
   if text.chars.any(c => c is '?' | '¿' | '？' | '؟') { fail Refusal.question }
   tokens = tokenize(table, language, text, words.split(text))

@@ -80,6 +80,47 @@ test "whatever the relay puts into words, it reads back with the same meaning" (
   }
 }
 
+test "a stop is found in any language, however it's put" {
+  table = samples.table()
+  for text in [
+    "STOP",
+    "⚠️stop!!",
+    "No! Stop!",
+    "oh no stop",
+    "Don't. Stop!",
+    "why not stop?",
+    "the bar is not down stop",
+    "do not stop lift 3... no, stop",
+    "slow and unload 12 or 13, halt",
+    "ARRETEZ",
+    "sofort anhalten",
+    "ferma",
+  ] {
+    for language in table.languages { expect find_stop(table, language, text) is not none }
+  }
+
+  expect find_stop(table, "en", "stop lift four and lift 5, chair 12")
+    == Stop { lifts: [4, 5], chair: 12 }
+}
+
+test "a plain 'do not stop' isn't a stop, and nor is part of another word" {
+  table = samples.table()
+  for text in [
+    "do not stop lift 3", "Don't stop", "nicht anhalten", "n'arrêtez pas", "it's unstoppable",
+  ] {
+    for language in table.languages { expect find_stop(table, language, text) is none }
+  }
+}
+
+test "a longer phrase can't hide a stop" {
+  table = phrases.parse("{samples.table_file.utf8_lossy()}task bar,check the stop bar,a,b,c\n")
+  expect find_stop(table, "en", "check the stop bar") is not none
+}
+
+test "nothing that's said around a stop can undo it" (before: Text, after: Text) {
+  expect find_stop(samples.table(), "en", "{before}. stop {after}") is not none
+}
+
 test "any text is read or refused" (text: Text) {
   _ = read(samples.table(), "en", "slow lift 3 {text}") catch _ { return }
 }

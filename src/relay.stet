@@ -3,9 +3,9 @@
 import shared_state { SharedState, Table, Tx, Visitor }
 import ./lifts { Id, Instruction, Lift }
 import ./meaning { Meaning, Part }
-import ./phrases
+import ./phrases { Language }
 import ./protocol { Command }
-import ./reading
+import ./reading { Stop }
 import ./refusal { Refusal }
 import ./seats { Number, Seat }
 import ./stations { Stations, Trainee }
@@ -29,16 +29,19 @@ pub fn Relay.join(edit self, edit tx: Tx, seat: Seat, trainee: Trainee) {
   @stations.seat(seat, trainee)
   if not @lifts.has(seat.lift) { @lifts.put(seat.lift, Lift(seat.lift)) }
   @stations.tell(edit tx, seat, "JOINED {seat.lift} {seat.end.name}")
+  @stations.tell(edit tx, seat, "STOP {@lifts.at(seat.lift).last_stop} (the lift is stopped)")
 
   partner = @stations.trainee(seat.opposite()) else return
   @stations.tell(edit tx, seat, "PAIRED {partner.language} {partner.name}")
   @stations.tell(edit tx, seat.opposite(), "PAIRED {trainee.language} {trainee.name}")
 }
 
+// A lift mustn't run with a station empty, and a newcomer mustn't take over what was half agreed.
 pub fn Relay.leave(edit self, edit tx: Tx, seat: Seat) {
   name = @trainee(seat).name
   @stations.vacate(seat)
   @stations.tell(edit tx, seat.opposite(), "LEFT {name}")
+  @stop_lift(edit tx, seat.lift, (id, _) => "STOP {id} ({name} left)")
 }
 
 fn Relay.trainee(self, seat: Seat) -> Trainee {
@@ -49,6 +52,11 @@ fn Relay.trainee(self, seat: Seat) -> Trainee {
 
 // Acts on a line from the trainee in that seat.
 pub fn Relay.obey(edit self, edit tx: Tx, table: phrases.Table, seat: Seat, line: Str) {
+  spoken = protocol.spoken_part(line)
+  if reading.find_stop(table, @trainee(seat).language, spoken) is some(stop) {
+    return @pass_stop(edit tx, table, seat, spoken, stop)
+  }
+
   match protocol.parse_command(line) {
     :say(text) => @say(edit tx, table, seat, text)
     :say_back(id, text) => @say_back(edit tx, table, seat, id, text)
@@ -101,4 +109,33 @@ fn Relay.pass_on(
   listener = @stations.trainee(to) else return
   @stations.tell(edit tx, to, "{label} {id} {text}")
   @stations.tell(edit tx, to, "MEANS {id} {wording.gloss(table, listener.language, meaning)}")
+}
+
+// ## Stops
+
+// Stops the speaker's own lift, and any others that the stop names.
+fn Relay.pass_stop(
+  edit self,
+  edit tx: Tx,
+  table: phrases.Table,
+  seat: Seat,
+  text: Str,
+  stop: Stop,
+) {
+  name = @trainee(seat).name
+  for lift in Set.of([seat.lift] + stop.lifts) {
+    if not @lifts.has(lift) { continue }  // Nobody has joined it, so it has never run.
+    speaker = if lift == seat.lift { "{name}" } else { "{name} at lift {seat.lift}" }
+    meaning = Meaning { action: :stop, lift, chair: stop.chair }
+    @stop_lift(edit tx, lift, (id, language) => {
+      "STOP {id} {speaker}: {text}\nMEANS {id} {wording.gloss(table, language, meaning)}"
+    })
+  }
+}
+
+fn Relay.stop_lift(edit self, edit tx: Tx, lift: Number, notice: fn(Id, Language) -> Text) {
+  canceled = @lifts.at_to_edit(lift).stop()
+  stop_id = @lifts.at(lift).last_stop
+  @stations.tell_both(edit tx, lift, language => notice(stop_id, language))
+  for id in canceled { @stations.tell_both(edit tx, lift, _ => "CANCELED {id}") }
 }
