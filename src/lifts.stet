@@ -10,12 +10,37 @@ pub type Id = Int
 
 pub data Instruction { from: End, meaning: Meaning }
 
+// A lift begins stopped, as if by message 0.
 pub type Lift {
   pub readonly number: Number,
   pub readonly last_id: Id = 0,
   pub readonly last_stop: Id = 0,
   pub readonly unconfirmed: Map<Id, Instruction> = Map(),
+  pub readonly is_running: Bool = false,
+  // The stop that each station's all-clear answered.
+  pub readonly bottom_cleared: Id? = none,
+  pub readonly top_cleared: Id? = none,
 }
+  // **Restarts.** A lift only runs if both stations have answered its latest stop with an
+  // all-clear.
+  claim if @is_running { @bottom_cleared == @last_stop and @top_cleared == @last_stop }
+  // Nobody can clear a stop ahead of time, and no other step counts as an all-clear.
+  claim (@bottom_cleared else @last_stop) <= @last_stop
+    and (@top_cleared else @last_stop) <= @last_stop
+  claim every method except [give_all_clear] {
+    (@bottom_cleared is none or @bottom_cleared == old @bottom_cleared)
+      and (@top_cleared is none or @top_cleared == old @top_cleared)
+  }
+  claim every method except [say_back] { old @is_running or not @is_running }
+  // While it's stopped, the only movement that can be agreed on is a restart that both have
+  // cleared.
+  claim every _, instruction in @unconfirmed {
+    if instruction.meaning.moves_lift() and not @is_running {
+      instruction.meaning.is_restart()
+        and @bottom_cleared == @last_stop
+        and @top_cleared == @last_stop
+    }
+  }
   // Nothing from before the latest stop is still waiting to be confirmed.
   claim @last_stop <= @last_id and every id, _ in @unconfirmed { @last_stop < id <= @last_id }
   // An instruction never changes while it waits, and one that has ended never comes back.
@@ -31,13 +56,23 @@ pub fn Lift.instruction(self, id: Id) -> Instruction {
   @unconfirmed.get(id) else fail Refusal.not_open
 }
 
+fn Lift.refusal(self, meaning: Meaning) -> Refusal? {
+  if meaning.action is :clear and not meaning.is_negated { return :use_clear }
+  if meaning.lift != @number { return :wrong_lift }
+  if meaning.moves_lift() and not @is_running {
+    if not meaning.is_restart() { return :stopped }
+    if not (@has_cleared(:bottom) and @has_cleared(:top)) { return :not_clear }
+  }
+
+  if @unconfirmed.size >= max_unconfirmed { :too_many } else { none }
+}
+
 pub fn Lift.instruct(edit self, instruction: Instruction) -> Id {
   claim if succeeds {
     result > old @last_id and @unconfirmed.get(result) == instruction
   }
 
-  if instruction.meaning.lift != @number { fail Refusal.wrong_lift }
-  if @unconfirmed.size >= max_unconfirmed { fail Refusal.too_many }
+  if @refusal(instruction.meaning) is some(reason) { fail reason }
   @last_id += 1
   @unconfirmed[@last_id] = instruction
   @last_id
@@ -57,6 +92,8 @@ pub fn Lift.say_back(edit self, by: End, id: Id, said: Meaning) -> Verdict {
 
   claim (succeeds and result is :confirmed) == is_repeated
   claim if is_repeated { not @unconfirmed.has(id) } else { identical(self, old self) }
+  claim @is_running
+    == (old @is_running or (is_repeated and said.action is :start and not said.is_negated))
 
   instruction = @instruction(id)
   if instruction.from == by { fail Refusal.not_receiver }
@@ -64,6 +101,7 @@ pub fn Lift.say_back(edit self, by: End, id: Id, said: Meaning) -> Verdict {
   if not parts.is_empty() { return :differs(parts) }
 
   @unconfirmed.retain((other, _) => other != id)
+  if instruction.meaning.is_restart() { @is_running = true }
   :confirmed
 }
 
@@ -78,11 +116,56 @@ pub fn Lift.cancel(edit self, by: End, id: Id) {
 pub fn Lift.stop(edit self) -> List<Id> {
   // **Stops.** A stop can't be refused, and cancels every unconfirmed instruction.
   claim succeeds and @unconfirmed.is_empty() and @last_stop > old @last_id
+  claim not @is_running and not @has_cleared(:bottom) and not @has_cleared(:top)
   claim result == (old @unconfirmed).keys()
 
   canceled = @unconfirmed.keys()
   @unconfirmed = Map()
+  @is_running = false
   @last_id += 1
   @last_stop = @last_id
+  canceled
+}
+
+// Whether that station has given an all-clear since the latest stop.
+pub fn Lift.has_cleared(self, end: End) -> Bool {
+  match end {
+    :bottom => @bottom_cleared == @last_stop
+    :top => @top_cleared == @last_stop
+  }
+}
+
+// An all-clear quotes the stop that it answers, so one that crosses a newer stop doesn't count.
+pub fn Lift.give_all_clear(edit self, by: End, stop: Id, said: Meaning) {
+  claim succeeds
+    == (not old @is_running
+      and stop == @last_stop
+      and said == Meaning { action: :clear, lift: @number })
+  claim if succeeds { @has_cleared(by) } else { identical(self, old self) }
+  claim @has_cleared(by.other()) == old @has_cleared(by.other())
+
+  if @is_running { fail Refusal.running }
+  if stop != @last_stop { fail Refusal.stale }
+  if said != (Meaning { action: :clear, lift: @number }) { fail Refusal.not_all_clear }
+  match by {
+    :bottom => @bottom_cleared = stop
+    :top => @top_cleared = stop
+  }
+}
+
+// Returns the restarts that it canceled.
+pub fn Lift.withdraw_all_clear(edit self, by: End) -> List<Id> {
+  require not @is_running
+
+  claim not @has_cleared(by)
+
+  canceled =
+    @unconfirmed.filter_map((id, waiting) => if waiting.meaning.is_restart() { id } else { none })
+  @unconfirmed.retain((_, waiting) => not waiting.meaning.is_restart())
+  match by {
+    :bottom => @bottom_cleared = none
+    :top => @top_cleared = none
+  }
+
   canceled
 }

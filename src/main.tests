@@ -247,6 +247,101 @@ fn outcomes(lines: [Text]) -> List<Text> {
     .filter(word => word is "CONFIRMED" | "CANCELED" | "STOP" | "RUNNING")
 }
 
+// ## Restarts
+
+fn clear_both(stop: Int) {
+  expect send("ann", "CLEAR {stop} lift 3 all clear").last() == "CLEARED {stop} bottom"
+  expect send("bea", "CLEAR {stop} Lift 3 alles frei").last() == "CLEARED {stop} top"
+  _ = receive("ann")
+}
+
+test "a lift starts after two all-clears and a say-back, and needs new ones after a stop" {
+  with_pair(() => {
+    for _ in 0..2 {
+      expect send("ann", "CLEAR 0 lift 3 all clear") == ["CLEARED 0 bottom"]
+    }
+
+    expect is_refused(send("ann", "SAY start lift 3"), "not_clear")
+    clear_both(0)
+    for text in ["slow lift 3", "do not stop lift 3"] {
+      expect is_refused(send("ann", "SAY {text}"), "stopped")
+    }
+
+    expect send("ann", "SAY start lift 3") == ["SENT 1 start, lift 3"]
+    expect outcomes(send("bea", "BACK 1 Lift 3 nicht starten")) == []
+    expect outcomes(send("bea", "BACK 1 Lift 3 starten")) == ["CONFIRMED", "RUNNING"]
+    expect receive("ann").last() == "RUNNING 3"
+    expect is_refused(send("ann", "CLEAR 0 lift 3 all clear"), "running")
+    expect send("ann", "SAY do not stop lift 3") == ["SENT 2 do not stop, lift 3"]
+
+    // A say-back that drops the negation is a stop like any other.
+    expect outcomes(send("bea", "BACK 2 Lift 3 anhalten")) == ["STOP", "CANCELED"]
+    _ = receive("ann")
+    expect is_refused(send("ann", "SAY start lift 3"), "not_clear")
+    clear_both(3)
+    expect send("ann", "SAY restart lift 3") == ["SENT 4 start, lift 3"]
+  })
+}
+
+test "an all-clear has to be plain, and answer the latest stop" {
+  with_pair(() => {
+    clear_both(0)
+    _ = send("ann", "stop")
+    for (line, code) in [
+      ("SAY start lift 3", "not_clear"),
+      ("CLEAR 0 lift 3 all clear", "stale"),
+      ("CLEAR 2 lift 3 all clear", "stale"),
+      ("CLEAR 1 lift 3 is not clear", "not_all_clear"),
+      ("CLEAR 1 lift 4 all clear", "not_all_clear"),
+      ("CLEAR 1 lift 3 chair 12 is clear", "not_all_clear"),
+      ("SAY lift 3 all clear", "use_clear"),
+    ] {
+      expect is_refused(send("ann", line), code)
+    }
+  })
+}
+
+test "a station can take back its all-clear, which cancels a restart" {
+  with_pair(() => {
+    clear_both(0)
+    _ = send("ann", "SAY start lift 3")
+    expect send("ann", "SAY don't start!")
+      == ["WITHDRAWN 0 bottom", "CANCELED 1", "ERR wrong_lift name your own lift"]
+    expect outcomes(send("bea", "BACK 1 Lift 3 starten")) == ["CANCELED"]
+
+    clear_both(0)
+    expect send("bea", "SAY Lift 3 nicht frei")
+      == ["WITHDRAWN 0 top", "SENT 2 nicht alles frei, Lift 3"]
+    expect is_refused(send("bea", "SAY Lift 3 starten"), "not_clear")
+  })
+}
+
+test "a newcomer doesn't inherit an all-clear" {
+  with_pair(() => {
+    clear_both(0)
+    close("bea")
+    _ = receive("ann")
+    expect is_refused(send("ann", "CLEAR 1 lift 3 all clear"), "alone")
+    _ = send("cy", "JOIN 3 top en cy")
+    _ = send("ann", "CLEAR 1 lift 3 all clear")
+    expect is_refused(send("ann", "SAY start lift 3"), "not_clear")
+  })
+}
+
+test "when a stop and a restart cross, the lift ends up stopped" {
+  with_pair(() => {
+    clear_both(0)
+    _ = send("ann", "SAY start lift 3")
+    (ann, _) = simulate(only: [], () => {
+      tasks.all(() => send("ann", "stop"), () => send("bea", "BACK 1 Lift 3 starten"))
+    })
+
+    order = outcomes(ann + receive("ann"))
+    expect order == ["CONFIRMED", "RUNNING", "STOP"] or order == ["STOP", "CANCELED"]
+    expect is_refused(send("ann", "SAY slow lift 3"), "stopped")
+  })
+}
+
 // ## Starting up
 
 test "the relay won't start with a bad phrase table" {

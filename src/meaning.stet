@@ -12,6 +12,20 @@ pub data Meaning {
   chair: Number? = none,
 }
 
+pub fn Meaning.is_restart(self) -> Bool { @action is :start and not @is_negated }
+
+// "Do not start" and "not clear".
+pub fn Meaning.opposes_restart(self) -> Bool { @action is :start | :clear and @is_negated }
+
+// Whether obeying this would have the lift moving.
+pub fn Meaning.moves_lift(self) -> Bool {
+  match @action {
+    :start | :move(_) => not @is_negated
+    :stop => @is_negated
+    :clear | :task(_) => false
+  }
+}
+
 // What a number in a message counts.
 pub type Noun = lift | chair
 

@@ -8,7 +8,11 @@ import ./seats { End, Name, Number, Seat }
 pub data Join { seat: Seat, language: Language, name: Name }
 
 // What a station can send after that.
-pub type Command = say(text: Str) | say_back(id: Id, text: Str) | cancel(id: Id)
+pub type Command =
+  | say(text: Str)
+  | say_back(id: Id, text: Str)
+  | cancel(id: Id)
+  | clear(stop: Id, text: Str)
 
 // Returns a line as text that's safe to show on another station's terminal.
 pub fn printable(line: [u8]) -> Text {
@@ -40,6 +44,7 @@ pub fn parse_command(line: Str) -> Command {
   match command.upper_ascii() {
     "SAY" => :say(rest)
     "BACK" => :say_back(parse_id(id), text)
+    "CLEAR" => :clear(parse_id(id), text)
     "CANCEL" => :cancel(parse_id(rest))
     else => fail Refusal.unknown
   }
@@ -50,7 +55,7 @@ pub fn parse_command(line: Str) -> Command {
 pub fn spoken_part(line: Str) -> Str {
   command = parse_command(line) catch _ { return line.trim() }
   match command {
-    :say(text) | :say_back(_, text) => text
+    :say(text) | :say_back(_, text) | :clear(_, text) => text
     :cancel(_) => ""
   }
 }

@@ -18,6 +18,12 @@ pub table Refusal | advice: Str {
   not_open        | "no instruction with that number is waiting"
   not_receiver    | "only the other station can say it back"
   not_sender      | "only the station that sent it can cancel it"
+  stopped         | "the lift is stopped, and has to be restarted first"
+  not_clear       | "a restart needs a fresh all-clear from both stations"
+  use_clear       | "give an all-clear with CLEAR, and the number of the latest STOP"
+  not_all_clear   | "say all clear and name your own lift, with no chair"
+  stale           | "that isn't the number of the latest STOP"
+  running         | "the lift is already running"
 }
 
 pub fn Refusal.line(self) -> Text { "ERR {@name} {@advice}" }

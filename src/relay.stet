@@ -60,9 +60,10 @@ pub fn Relay.obey(edit self, edit tx: Tx, table: phrases.Table, seat: Seat, line
   match protocol.parse_command(line) {
     :say(text) => @say(edit tx, table, seat, text)
     :say_back(id, text) => @say_back(edit tx, table, seat, id, text)
+    :clear(stop, text) => @give_all_clear(edit tx, table, seat, stop, text)
     :cancel(id) => {
       @lifts.at_to_edit(seat.lift).cancel(seat.end, id)
-      @stations.tell_both(edit tx, seat.lift, _ => "CANCELED {id}")
+      @tell_canceled(edit tx, seat.lift, [id])
     }
   }
 }
@@ -71,7 +72,14 @@ fn Relay.say(edit self, edit tx: Tx, table: phrases.Table, seat: Seat, text: Str
   language = @trainee(seat).language
   meaning = reading.read(table, language, text)
   if @stations.trainee(seat.opposite()) is none { fail Refusal.alone }
-  id = @lifts.at_to_edit(seat.lift).instruct(Instruction { from: seat.end, meaning })
+  if meaning.opposes_restart() { @withdraw_all_clear(edit tx, seat) }
+
+  // The refusal is sent from here, so that a withdrawal stands even if the instruction doesn't.
+  id = @lifts.at_to_edit(seat.lift)
+      .instruct(Instruction { from: seat.end, meaning }) catch refusal {
+    return @stations.tell(edit tx, seat, refusal.line())
+  }
+
   @stations.tell(edit tx, seat, "SENT {id} {wording.gloss(table, language, meaning)}")
   @pass_on(edit tx, table, seat.opposite(), "HEAR", id, text, meaning)
 }
@@ -79,6 +87,7 @@ fn Relay.say(edit self, edit tx: Tx, table: phrases.Table, seat: Seat, text: Str
 fn Relay.say_back(edit self, edit tx: Tx, table: phrases.Table, seat: Seat, id: Id, text: Str) {
   sent = @lifts.at(seat.lift).instruction(id).meaning
   said = reading.read(table, @trainee(seat).language, text)
+  was_running = @lifts.at(seat.lift).is_running
   verdict = @lifts.at_to_edit(seat.lift).say_back(seat.end, id, said)
   @pass_on(edit tx, table, seat.opposite(), "SAIDBACK", id, text, said)
   match verdict {
@@ -92,6 +101,10 @@ fn Relay.say_back(edit self, edit tx: Tx, table: phrases.Table, seat: Seat, id: 
       seat.lift,
       language => "DIFFERS {id} {wording.differences(table, language, sent, said, parts)}",
     )
+  }
+
+  if @lifts.at(seat.lift).is_running and not was_running {
+    @stations.tell_both(edit tx, seat.lift, _ => "RUNNING {seat.lift}")
   }
 }
 
@@ -137,5 +150,34 @@ fn Relay.stop_lift(edit self, edit tx: Tx, lift: Number, notice: fn(Id, Language
   canceled = @lifts.at_to_edit(lift).stop()
   stop_id = @lifts.at(lift).last_stop
   @stations.tell_both(edit tx, lift, language => notice(stop_id, language))
-  for id in canceled { @stations.tell_both(edit tx, lift, _ => "CANCELED {id}") }
+  @tell_canceled(edit tx, lift, canceled)
+}
+
+fn Relay.tell_canceled(edit self, edit tx: Tx, lift: Number, ids: [Id]) {
+  for id in ids { @stations.tell_both(edit tx, lift, _ => "CANCELED {id}") }
+}
+
+// ## All-clears
+
+fn Relay.give_all_clear(
+  edit self,
+  edit tx: Tx,
+  table: phrases.Table,
+  seat: Seat,
+  stop: Id,
+  text: Str,
+) {
+  said = reading.read(table, @trainee(seat).language, text)
+  if @stations.trainee(seat.opposite()) is none { fail Refusal.alone }
+  @lifts.at_to_edit(seat.lift).give_all_clear(seat.end, stop, said)
+  @stations.tell_both(edit tx, seat.lift, _ => "CLEARED {stop} {seat.end.name}")
+}
+
+fn Relay.withdraw_all_clear(edit self, edit tx: Tx, seat: Seat) {
+  edit lift = @lifts.at_to_edit(seat.lift)
+  if lift.is_running or not lift.has_cleared(seat.end) { return }
+  stop = lift.last_stop
+  canceled = lift.withdraw_all_clear(seat.end)
+  @stations.tell_both(edit tx, seat.lift, _ => "WITHDRAWN {stop} {seat.end.name}")
+  @tell_canceled(edit tx, seat.lift, canceled)
 }
