@@ -1,10 +1,12 @@
 // say-it-back --listen HOST:PORT --phrases FILE
 //
-// A line relay between ski lift stations. README.md describes the protocol.
+// A line relay between ski lift stations. README.md describes the protocol. INSTRUCTORS holds
+// `name:token` pairs, and without it nobody can garble or review.
 
 import cli
 import io
 import net
+import settings
 import tasks
 import server/config
 import server/listener
@@ -28,13 +30,19 @@ fn load_phrases(file: cli.File) -> phrases.Table {
 fn main() {
   Options { listen: address, phrases: file } = cli.read<Options>("say-it-back")
   table = load_phrases(file)
+  instructors = if settings.has("INSTRUCTORS") {
+    config.tokens_from_env("INSTRUCTORS")
+  } else {
+    config.empty_tokens()
+  }
+
   with Shared = relay.new() {
     has_listened = listener.serve(
       address.host,
       address.port,
       talk.options,
       port => Console.line("listening on {address.line_with_port(port)}"),
-      connection => talk.handle_connection(edit connection, table),
+      connection => talk.handle_connection(edit connection, table, instructors),
       talk.send_goodbye,
     )
     if not has_listened { tasks.quit(1) }

@@ -6,10 +6,16 @@ import ./samples
 
 with scenarios
 
+const token = "0123456789abcdef0123456789abcdef"
 const arguments: List<Text> = ["--listen", "127.0.0.1:8090", "--phrases", "phrases.csv"]
 
 fn with_server(scenario: fn()) {
-  scenarios.run(main, settings: arguments, files: [("phrases.csv", samples.table_file)], scenario)
+  scenarios.run(
+    main,
+    settings: arguments + ["INSTRUCTORS=ida:{token}"],
+    files: [("phrases.csv", samples.table_file)],
+    scenario,
+  )
 }
 
 // Seats Ann at the bottom of lift 3, in English, and Bea at the top, in German.
@@ -339,6 +345,61 @@ test "when a stop and a restart cross, the lift ends up stopped" {
     order = outcomes(ann + receive("ann"))
     expect order == ["CONFIRMED", "RUNNING", "STOP"] or order == ["STOP", "CANCELED"]
     expect is_refused(send("ann", "SAY slow lift 3"), "stopped")
+  })
+}
+
+// ## Drills
+
+// Has Ida, the instructor, garble a number on lift 3.
+fn order_garble(noun: Str) {
+  _ = send("ida", "TEACH {token}")
+  expect send("ida", "GARBLE 3 {noun}") == ["GARBLING 3 {noun}"]
+}
+
+test "only an instructor can garble" {
+  with_pair(() => {
+    expect is_refused(send("ann", "GARBLE 3 chair"), "unknown")
+    expect is_refused(send("eve", "GARBLE 3 chair"), "join_first")
+    reply = write_bytes("guess", "TEACH guess\nGARBLE 3 chair\n", 1s)
+    expect reply.bytes().starts_with("ERR denied ") and reply.is_closed()
+
+    _ = send("ann", "SAY check lift 3 chair 12")
+    expect receive("bea")[0] == "HEAR 1 check lift 3 chair 12"
+    expect send("ida", "TEACH {token}") == ["TEACHING ida"]
+    expect is_refused(send("ida", "GARBLE 3 action"), "teach_usage")
+  })
+}
+
+test "a garble changes the next instruction with that number, and never a stop" {
+  with_pair(() => {
+    order_garble("chair")
+    for (line, heard) in [
+      ("SAY stop chair 12", "STOP 1 ann: stop chair 12"),
+      ("SAY check lift 3", "HEAR 2 check lift 3"),
+      ("SAY check lift 3 chair 12", "HEAR 3 check lift 3 chair 21"),
+      ("SAY check lift 3 chair 12", "HEAR 4 check lift 3 chair 12"),
+    ] {
+      expect not send("ann", line).any(reply => reply.contains("21"))
+      expect receive("bea")[0] == heard
+    }
+
+    order_garble("lift")
+    _ = send("ann", "SAY check lift three")
+    expect receive("bea") == ["HEAR 5 check lift four", "MEANS 5 prüfen, Lift 4"]
+
+    order_garble("lift")
+    order_garble("off")
+    _ = send("ann", "SAY check lift 3")
+    expect receive("bea")[0] == "HEAR 6 check lift 3"
+  })
+}
+
+test "saying back a garbled number doesn't confirm the instruction" {
+  with_pair(() => {
+    order_garble("chair")
+    _ = send("ann", "SAY check lift 3 chair 12")
+    expect outcomes(send("bea", "BACK 1 Lift 3 Sessel 21 prüfen")) == []
+    expect outcomes(send("bea", "BACK 1 Lift 3 Sessel 12 prüfen")) == ["CONFIRMED"]
   })
 }
 

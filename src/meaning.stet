@@ -29,6 +29,13 @@ pub fn Meaning.moves_lift(self) -> Bool {
 // What a number in a message counts.
 pub type Noun = lift | chair
 
+pub fn Meaning.number(self, noun: Noun) -> Number? {
+  match noun {
+    :lift => @lift
+    :chair => @chair
+  }
+}
+
 pub type Part = action | negation | lift | chair
 
 // Returns the parts in which a say-back differs from what was sent. Leaving a number out is a

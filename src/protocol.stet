@@ -1,10 +1,12 @@
 // Parses the lines that clients send. README.md lists the commands.
 import ./lifts { Id }
+import ./meaning { Noun }
 import ./phrases { Language }
 import ./refusal { Refusal }
 import ./seats { End, Name, Number, Seat }
 
 // The first line of a connection.
+pub type Opening = join(Join) | teach(token: Str)
 pub data Join { seat: Seat, language: Language, name: Name }
 
 // What a station can send after that.
@@ -13,6 +15,9 @@ pub type Command =
   | say_back(id: Id, text: Str)
   | cancel(id: Id)
   | clear(stop: Id, text: Str)
+
+// What an instructor can send.
+pub type Order = garble(lift: Number, noun: Noun?)
 
 // Returns a line as text that's safe to show on another station's terminal.
 pub fn printable(line: [u8]) -> Text {
@@ -24,11 +29,12 @@ pub fn printable(line: [u8]) -> Text {
   text
 }
 
-pub fn parse_join(line: Str) -> Join {
+pub fn parse_opening(line: Str) -> Opening {
   (command, rest) = first_word(line)
   match (command.upper_ascii(), rest.words().list()) {
     ("JOIN", [lift, end, language, name]) =>
-      join(lift, end, language, name) else fail Refusal.join_first
+      :join(join(lift, end, language, name) else fail Refusal.join_first)
+    ("TEACH", [token]) => :teach(token)
     else => fail Refusal.join_first
   }
 }
@@ -57,6 +63,16 @@ pub fn spoken_part(line: Str) -> Str {
   match command {
     :say(text) | :say_back(_, text) | :clear(_, text) => text
     :cancel(_) => ""
+  }
+}
+
+pub fn parse_order(line: Str) -> Order { order(line.lower_ascii()) else fail Refusal.teach_usage }
+
+fn order(line: Str) -> Order? {
+  match line.words().list() {
+    ["garble", lift, "off"] => :garble(try number(lift), none)
+    ["garble", lift, noun] => :garble(try number(lift), try Noun.from_name(noun))
+    else => none
   }
 }
 

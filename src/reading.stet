@@ -10,8 +10,8 @@ import ./words { Word }
 // A phrase or a number, which covers the words `first..end`. Something like "12a" has no term.
 data Token { term: Term?, first: Size, end: Size, clause: Size }
 
-// A number that follows its noun.
-data Mention { noun: Noun, number: Number }
+// A number that follows its noun, and covers the words `first..end`.
+data Mention { noun: Noun, number: Number, first: Size, end: Size }
 
 // The lifts that a stop names, and its first chair.
 pub data Stop { lifts: List<Number>, chair: Number? }
@@ -54,6 +54,30 @@ pub fn read(table: Table, language: Language, text: Str) -> Meaning fails Refusa
   }
 
   Meaning { action, is_negated: is_negated(tokens), lift: only_number(numbers, :lift), chair }
+}
+
+// Returns the message with another number wherever it gives that noun's. So that the change doesn't
+// stand out, a number in words stays in words if the table has them.
+pub fn with_number(
+  table: Table,
+  language: Language,
+  text: Str,
+  noun: Noun,
+  number: Number,
+) -> Text {
+  message = words.split(text)
+  var changed = "", done: Size = 0
+  for mention in mentions(tokenize(table, language, text, message)) {
+    if mention.noun != noun { continue }
+    (from, to) = (message[mention.first].from, message[mention.end - 1].to)
+    is_in_digits = words.part(text, from, to).chars.any(words.is_numeral)
+    spelled_out = if is_in_digits { none } else { table.wording(:number(number), language) }
+    changed.add(words.part(text, done, from))
+    changed.add(spelled_out else "{number}")
+    done = to
+  }
+
+  changed + words.part(text, done, text.size)
 }
 
 // At each word, the longest phrase wins.
@@ -113,7 +137,7 @@ fn mentions(tokens: [Token]) -> List<Mention> {
     if before.term is some(:noun(noun))
         and token.term is some(:number(number))
         and before.end == token.first {
-      found.push(Mention { noun, number })
+      found.push(Mention { noun, number, first: token.first, end: token.end })
     }
   }
 

@@ -121,6 +121,14 @@ test "nothing that's said around a stop can undo it" (before: Text, after: Text)
   expect find_stop(samples.table(), "en", "{before}. stop {after}") is not none
 }
 
+test "a number is changed wherever it's given, and nothing else is" {
+  table = samples.table()
+  expect with_number(table, "en", "Check lift 3 chair 3, yes chair three!", :chair, 4)
+    == "Check lift 3 chair 4, yes chair four!"
+  expect with_number(table, "fr", "vérifiez siège dix-sept, merci", :chair, 71)
+    == "vérifiez siège 71, merci"
+}
+
 test "any text is read or refused" (text: Text) {
   _ = read(samples.table(), "en", "slow lift 3 {text}") catch _ { return }
 }

@@ -1,6 +1,6 @@
 // Why a line was refused. The client gets ERR, the case's name and the advice.
 pub table Refusal | advice: Str {
-  join_first      | "begin with JOIN lift bottom|top language name"
+  join_first      | "begin with JOIN lift bottom|top language name, or TEACH token"
   unknown         | "there's no such command"
   taken           | "someone is already at that station"
   no_action       | "the phrase table has no action for that, so say the whole instruction"
@@ -24,6 +24,9 @@ pub table Refusal | advice: Str {
   not_all_clear   | "say all clear and name your own lift, with no chair"
   stale           | "that isn't the number of the latest STOP"
   running         | "the lift is already running"
+  denied          | "that isn't an instructor's token"
+  try_later       | "there have been too many wrong tokens"
+  teach_usage     | "send GARBLE lift chair|lift|off"
 }
 
 pub fn Refusal.line(self) -> Text { "ERR {@name} {@advice}" }

@@ -1,8 +1,11 @@
 // The state that all connections share, and what each command does to it. A change runs on a draft,
 // so a command that's refused leaves the state as it was and sends nothing.
+part garbling
+
 import shared_state { SharedState, Table, Tx, Visitor }
+import ./drills { Garble }
 import ./lifts { Id, Instruction, Lift }
-import ./meaning { Meaning, Part }
+import ./meaning { Meaning, Noun }
 import ./phrases { Language }
 import ./protocol { Command }
 import ./reading { Stop }
@@ -13,11 +16,16 @@ import ./wording
 
 pub shared port Shared = SharedState<Relay>
 
-pub type Relay { pub stations: Stations = Stations(), lifts: Table<Number, Lift> = Table() }
+pub type Relay {
+  pub stations: Stations = Stations(),
+  lifts: Table<Number, Lift> = Table(),
+  garble_orders: Table<Number, Noun> = Table(),
+}
 
 fn Relay.visit_tables(edit self, edit visitor: Visitor) {
   @stations.visit_tables(edit visitor)
   @lifts.visit(edit visitor)
+  @garble_orders.visit(edit visitor)
 }
 
 pub fn new() -> SharedState<Relay> { shared_state.new(Relay {}, Relay.visit_tables) }
@@ -81,7 +89,7 @@ fn Relay.say(edit self, edit tx: Tx, table: phrases.Table, seat: Seat, text: Str
   }
 
   @stations.tell(edit tx, seat, "SENT {id} {wording.gloss(table, language, meaning)}")
-  @pass_on(edit tx, table, seat.opposite(), "HEAR", id, text, meaning)
+  @deliver(edit tx, table, seat, id, text, meaning)
 }
 
 fn Relay.say_back(edit self, edit tx: Tx, table: phrases.Table, seat: Seat, id: Id, text: Str) {

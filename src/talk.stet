@@ -2,6 +2,8 @@
 import net
 import shared_state
 import tasks
+import server/auth_throttle
+import server/config
 import server/listener
 import ./phrases
 import ./protocol { Join }
@@ -20,12 +22,21 @@ pub const options: listener.Options = listener.Options {
   limits: tasks.Limits { cpu: :per_slice(10s), memory: 4 << 20 },
 }
 
-pub fn handle_connection(edit connection: listener.Connection, table: phrases.Table) {
+pub fn handle_connection(
+  edit connection: listener.Connection,
+  table: phrases.Table,
+  instructors: config.Tokens,
+) {
   connection.mark_idle()
   line = protocol.printable(connection.read_line(max_line_size))
 
   // A refused first line closes the connection, since the client may speak some other protocol.
-  serve_station(edit connection, table, protocol.parse_join(line)) catch Refusal(refusal) {
+  {
+    match protocol.parse_opening(line) {
+      :join(join) => serve_station(edit connection, table, join)
+      :teach(token) => serve_instructor(edit connection, instructors, token)
+    }
+  } catch Refusal(refusal) {
     connection.send("{refusal.line()}\n")
   }
 }
@@ -64,6 +75,32 @@ fn obey(table: phrases.Table, seat: Seat, line: Str) {
   shared_state.change(Shared, (state, tx) => state.obey(edit tx, table, seat, line)) catch refusal {
     // A refusal goes through the outbox too, so that it can't overtake a notice.
     shared_state.change(Shared, (state, tx) => state.stations.tell(edit tx, seat, refusal.line()))
+  }
+}
+
+fn serve_instructor(edit connection: listener.Connection, instructors: config.Tokens, token: Str) {
+  match auth_throttle.verify_token_text(connection.socket, token, instructors) {
+    :valid(name) => connection.send("TEACHING {name}\n")
+    :invalid => fail Refusal.denied
+    :try_later => fail Refusal.try_later
+  }
+
+  connection.idle_timeout = forever  // An exercise may run for a long time before its review.
+  loop {
+    connection.mark_idle()
+    line = protocol.printable(connection.read_line(max_line_size))
+    if line.is_blank() { continue }
+    reply = carry_out(protocol.parse_order(line)) catch refusal { refusal.line() }
+    connection.send("{reply}\n")
+  }
+}
+
+fn carry_out(order: protocol.Order) -> Text {
+  match order {
+    :garble(lift, noun) => {
+      shared_state.change(Shared, (state, _) => state.order_garble(lift, noun))
+      "GARBLING {lift} {if noun is some(chosen) { chosen.name } else { "off" }}"
+    }
   }
 }
 
