@@ -1,6 +1,7 @@
 // A drill is one instruction in which an instructor had a number garbled.
+import ./lifts { Id }
 import ./meaning { Meaning, Noun }
-import ./seats { Number }
+import ./seats { Name, Number }
 
 // Returns a likely slip for a number: its last two digits swapped, or else its neighbor.
 pub fn mishear(number: Number) -> Number {
@@ -33,6 +34,44 @@ pub fn Garble.applied_to(self, sent: Meaning) -> Meaning {
 }
 
 pub fn Garble.describe(self) -> Text { "{@noun.name} {@right} arrived as {@wrong}" }
+
+pub type Catcher = receiver | relay
+
+pub type Drill {
+  pub readonly id: Id,
+  pub readonly sender: Name,
+  pub readonly receiver: Name,
+  pub readonly garble: Garble,
+  pub readonly caught_by: Catcher? = none,
+}
+  // The credit stays with whoever caught it first.
+  claim every method { old @caught_by is none or @caught_by == old @caught_by }
+
+pub fn Drill.new(id: Id, sender: Name, receiver: Name, garble: Garble) -> Drill {
+  Drill { id, sender, receiver, garble }
+}
+
+// Returns false if it had been caught already.
+pub fn Drill.credit(edit self, catcher: Catcher) -> Bool {
+  claim result == (old @caught_by is none)
+  claim if result { @caught_by == catcher }
+
+  if @caught_by is not none { return false }
+  @caught_by = catcher
+  true
+}
+
+// Whom a say-back shows to have caught the garble.
+pub fn Drill.catcher_of(self, said: Meaning) -> Catcher {
+  if said.number(@garble.noun) == @garble.right { :receiver } else { :relay }
+}
+
+pub fn Drill.catcher_name(self) -> Text? {
+  match try @caught_by {
+    :receiver => "{@receiver}"
+    :relay => "the relay"
+  }
+}
 
 expect [3, 9, 11, 12, 99, 120, 9_999].map(number => mishear(number))
   == [4, 8, 12, 21, 98, 102, 9_998]

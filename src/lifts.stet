@@ -8,7 +8,7 @@ const max_unconfirmed = 20
 // Each lift numbers its own messages.
 pub type Id = Int
 
-pub data Instruction { from: End, meaning: Meaning }
+pub data Instruction { from: End, text: Text, meaning: Meaning }
 
 // A lift begins stopped, as if by message 0.
 pub type Lift {

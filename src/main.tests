@@ -359,6 +359,7 @@ fn order_garble(noun: Str) {
 test "only an instructor can garble" {
   with_pair(() => {
     expect is_refused(send("ann", "GARBLE 3 chair"), "unknown")
+    expect is_refused(send("ann", "REVIEW 3"), "unknown")
     expect is_refused(send("eve", "GARBLE 3 chair"), "join_first")
     reply = write_bytes("guess", "TEACH guess\nGARBLE 3 chair\n", 1s)
     expect reply.bytes().starts_with("ERR denied ") and reply.is_closed()
@@ -400,6 +401,72 @@ test "saying back a garbled number doesn't confirm the instruction" {
     _ = send("ann", "SAY check lift 3 chair 12")
     expect outcomes(send("bea", "BACK 1 Lift 3 Sessel 21 prüfen")) == []
     expect outcomes(send("bea", "BACK 1 Lift 3 Sessel 12 prüfen")) == ["CONFIRMED"]
+  })
+}
+
+// Ann sends chair 12, and Bea hears chair 21.
+fn send_garbled() {
+  order_garble("chair")
+  _ = send("ann", "SAY check lift 3 chair 12")
+  _ = receive("bea")
+}
+
+test "a receiver catches a garble by asking again, or by saying the right number" {
+  with_pair(() => {
+    send_garbled()
+    expect is_refused(send("ann", "AGAIN 1"), "not_receiver")
+    repeated: List<Text> = ["HEAR 1 check lift 3 chair 12", "MEANS 1 prüfen, Lift 3, Sessel 12"]
+    expect send("bea", "AGAIN 1") == ["GARBLED 1 chair 12 arrived as 21, caught by bea"] + repeated
+    expect send("bea", "AGAIN 1") == repeated
+
+    send_garbled()
+    expect send("bea", "BACK 2 Lift 3 Sessel 12 prüfen") == [
+      "GARBLED 2 chair 12 arrived as 21, caught by bea",
+      "CONFIRMED 2 prüfen, Lift 3, Sessel 12",
+    ]
+  })
+}
+
+test "the review says who caught each garble first, even after the trainees have gone" {
+  with_pair(() => {
+    for _ in 0..4 { send_garbled() }
+    _ = send("bea", "AGAIN 1")
+    expect send("bea", "BACK 2 Lift 3 Sessel 21 beladen") == [
+      "GARBLED 2 chair 12 arrived as 21, caught by the relay",
+      "DIFFERS 2 action: sent prüfen, said back beladen; chair: sent 12, said back 21",
+      "HEAR 2 check lift 3 chair 12",
+      "MEANS 2 prüfen, Lift 3, Sessel 12",
+    ]
+    expect outcomes(send("bea", "BACK 2 Lift 3 Sessel 12 prüfen")) == ["CONFIRMED"]
+    _ = send("ann", "CANCEL 3")
+    expect is_refused(send("bea", "AGAIN 3")[1..], "not_open")
+    expect send("ida", "REVIEW 3") == [
+      "REVIEW 3 drills=4 receiver=1 relay=1 nobody=1 open=1",
+      "DRILL 1 receiver ann to bea: chair 12 arrived as 21, caught by bea",
+      "DRILL 2 relay ann to bea: chair 12 arrived as 21, caught by the relay",
+      "DRILL 3 nobody ann to bea: chair 12 arrived as 21, canceled before anyone caught it",
+      "DRILL 4 open ann to bea: chair 12 arrived as 21, not caught yet",
+    ]
+
+    for name in ["ann", "bea"] { close(name) }
+    wait(1s)
+    expect send("ida", "REVIEW 3")[0] == "REVIEW 3 drills=4 receiver=1 relay=1 nobody=2 open=0"
+    expect send("ida", "REVIEW 4") == ["REVIEW 4 drills=0 receiver=0 relay=0 nobody=0 open=0"]
+  })
+}
+
+test "a lift keeps 100 drills, and never forgets one that's still open" {
+  with_pair(() => {
+    send_garbled()
+    for id in 2..=101 {
+      send_garbled()
+      _ = send("ann", "CANCEL {id}")
+    }
+
+    lines = send("ida", "REVIEW 3")
+    expect lines.size == 101
+      and lines[1].starts_with("DRILL 1 open")
+      and lines[2].starts_with("DRILL 3 ")
   })
 }
 

@@ -13,11 +13,12 @@ pub data Join { seat: Seat, language: Language, name: Name }
 pub type Command =
   | say(text: Str)
   | say_back(id: Id, text: Str)
+  | again(id: Id)
   | cancel(id: Id)
   | clear(stop: Id, text: Str)
 
 // What an instructor can send.
-pub type Order = garble(lift: Number, noun: Noun?)
+pub type Order = garble(lift: Number, noun: Noun?) | review(lift: Number)
 
 // Returns a line as text that's safe to show on another station's terminal.
 pub fn printable(line: [u8]) -> Text {
@@ -51,6 +52,7 @@ pub fn parse_command(line: Str) -> Command {
     "SAY" => :say(rest)
     "BACK" => :say_back(parse_id(id), text)
     "CLEAR" => :clear(parse_id(id), text)
+    "AGAIN" => :again(parse_id(rest))
     "CANCEL" => :cancel(parse_id(rest))
     else => fail Refusal.unknown
   }
@@ -62,7 +64,7 @@ pub fn spoken_part(line: Str) -> Str {
   command = parse_command(line) catch _ { return line.trim() }
   match command {
     :say(text) | :say_back(_, text) | :clear(_, text) => text
-    :cancel(_) => ""
+    :again(_) | :cancel(_) => ""
   }
 }
 
@@ -70,6 +72,7 @@ pub fn parse_order(line: Str) -> Order { order(line.lower_ascii()) else fail Ref
 
 fn order(line: Str) -> Order? {
   match line.words().list() {
+    ["review", lift] => :review(try number(lift))
     ["garble", lift, "off"] => :garble(try number(lift), none)
     ["garble", lift, noun] => :garble(try number(lift), try Noun.from_name(noun))
     else => none

@@ -16,8 +16,8 @@ pub table Refusal | advice: Str {
   wrong_lift      | "name your own lift"
   too_many        | "too many instructions are waiting to be said back"
   not_open        | "no instruction with that number is waiting"
-  not_receiver    | "only the other station can say it back"
-  not_sender      | "only the station that sent it can cancel it"
+  not_receiver    | "that's for the station that received it"
+  not_sender      | "that's for the station that sent it"
   stopped         | "the lift is stopped, and has to be restarted first"
   not_clear       | "a restart needs a fresh all-clear from both stations"
   use_clear       | "give an all-clear with CLEAR, and the number of the latest STOP"
@@ -26,7 +26,7 @@ pub table Refusal | advice: Str {
   running         | "the lift is already running"
   denied          | "that isn't an instructor's token"
   try_later       | "there have been too many wrong tokens"
-  teach_usage     | "send GARBLE lift chair|lift|off"
+  teach_usage     | "send GARBLE lift chair|lift|off, or REVIEW lift"
 }
 
 pub fn Refusal.line(self) -> Text { "ERR {@name} {@advice}" }

@@ -3,13 +3,14 @@
 part garbling
 
 import shared_state { SharedState, Table, Tx, Visitor }
-import ./drills { Garble }
+import ./drills { Catcher, Drill, Garble }
 import ./lifts { Id, Instruction, Lift }
 import ./meaning { Meaning, Noun }
 import ./phrases { Language }
 import ./protocol { Command }
 import ./reading { Stop }
 import ./refusal { Refusal }
+import ./review
 import ./seats { Number, Seat }
 import ./stations { Stations, Trainee }
 import ./wording
@@ -20,12 +21,14 @@ pub type Relay {
   pub stations: Stations = Stations(),
   lifts: Table<Number, Lift> = Table(),
   garble_orders: Table<Number, Noun> = Table(),
+  drills: Table<Number, List<Drill>> = Table(),
 }
 
 fn Relay.visit_tables(edit self, edit visitor: Visitor) {
   @stations.visit_tables(edit visitor)
   @lifts.visit(edit visitor)
   @garble_orders.visit(edit visitor)
+  @drills.visit(edit visitor)
 }
 
 pub fn new() -> SharedState<Relay> { shared_state.new(Relay {}, Relay.visit_tables) }
@@ -69,6 +72,7 @@ pub fn Relay.obey(edit self, edit tx: Tx, table: phrases.Table, seat: Seat, line
     :say(text) => @say(edit tx, table, seat, text)
     :say_back(id, text) => @say_back(edit tx, table, seat, id, text)
     :clear(stop, text) => @give_all_clear(edit tx, table, seat, stop, text)
+    :again(id) => @ask_again(edit tx, table, seat, id)
     :cancel(id) => {
       @lifts.at_to_edit(seat.lift).cancel(seat.end, id)
       @tell_canceled(edit tx, seat.lift, [id])
@@ -84,7 +88,7 @@ fn Relay.say(edit self, edit tx: Tx, table: phrases.Table, seat: Seat, text: Str
 
   // The refusal is sent from here, so that a withdrawal stands even if the instruction doesn't.
   id = @lifts.at_to_edit(seat.lift)
-      .instruct(Instruction { from: seat.end, meaning }) catch refusal {
+      .instruct(Instruction { from: seat.end, text, meaning }) catch refusal {
     return @stations.tell(edit tx, seat, refusal.line())
   }
 
@@ -98,6 +102,8 @@ fn Relay.say_back(edit self, edit tx: Tx, table: phrases.Table, seat: Seat, id: 
   was_running = @lifts.at(seat.lift).is_running
   verdict = @lifts.at_to_edit(seat.lift).say_back(seat.end, id, said)
   @pass_on(edit tx, table, seat.opposite(), "SAIDBACK", id, text, said)
+  catcher = @drill(seat.lift, id).map(drill => drill.catcher_of(said))
+  is_revealed = catcher is some(who) and @reveal_garble(edit tx, seat.lift, id, who)
   match verdict {
     :confirmed => @stations.tell_both(
       edit tx,
@@ -111,9 +117,30 @@ fn Relay.say_back(edit self, edit tx: Tx, table: phrases.Table, seat: Seat, id: 
     )
   }
 
+  if is_revealed and verdict is :differs(_) { @repeat(edit tx, table, seat.lift, id) }
   if @lifts.at(seat.lift).is_running and not was_running {
     @stations.tell_both(edit tx, seat.lift, _ => "RUNNING {seat.lift}")
   }
+}
+
+fn Relay.ask_again(edit self, edit tx: Tx, table: phrases.Table, seat: Seat, id: Id) {
+  if @lifts.at(seat.lift).instruction(id).from == seat.end { fail Refusal.not_receiver }
+  _ = @reveal_garble(edit tx, seat.lift, id, :receiver)
+  @repeat(edit tx, table, seat.lift, id)
+}
+
+// Delivers a waiting instruction again, as it was sent.
+fn Relay.repeat(edit self, edit tx: Tx, table: phrases.Table, lift: Number, id: Id) {
+  sent = @lifts.at(lift).unconfirmed.get(id) else panic("the instruction is waiting")
+  @pass_on(
+    edit tx,
+    table,
+    Seat { lift, end: sent.from.other() },
+    "HEAR",
+    id,
+    sent.text,
+    sent.meaning,
+  )
 }
 
 // Sends a station the other's words as they were typed, and then their meaning in its own language.

@@ -97,6 +97,7 @@ fn serve_instructor(edit connection: listener.Connection, instructors: config.To
 
 fn carry_out(order: protocol.Order) -> Text {
   match order {
+    :review(lift) => shared_state.read(Shared, state => state.review(lift))
     :garble(lift, noun) => {
       shared_state.change(Shared, (state, _) => state.order_garble(lift, noun))
       "GARBLING {lift} {if noun is some(chosen) { chosen.name } else { "off" }}"
