@@ -35,7 +35,7 @@ pub fn Garble.applied_to(self, sent: Meaning) -> Meaning {
 
 pub fn Garble.describe(self) -> Text { "{@noun.name} {@right} arrived as {@wrong}" }
 
-pub type Catcher = receiver | relay
+pub type Catcher = receiver | sender | relay
 
 pub type Drill {
   pub readonly id: Id,
@@ -43,6 +43,7 @@ pub type Drill {
   pub readonly receiver: Name,
   pub readonly garble: Garble,
   pub readonly caught_by: Catcher? = none,
+  pub readonly was_repeated: Bool = false,  // The receiver has said it back just as they heard it.
 }
   // The credit stays with whoever caught it first.
   claim every method { old @caught_by is none or @caught_by == old @caught_by }
@@ -61,14 +62,25 @@ pub fn Drill.credit(edit self, catcher: Catcher) -> Bool {
   true
 }
 
-// Whom a say-back shows to have caught the garble.
-pub fn Drill.catcher_of(self, said: Meaning) -> Catcher {
+// Whom a say-back shows to have caught the garble. It's none if the receiver repeated just what
+// they heard, since the sender gets a chance then.
+pub fn Drill.catcher_of(self, sent: Meaning, said: Meaning) -> Catcher? {
+  // A right say-back is never kept waiting.
+  claim if sent.number(@garble.noun) == @garble.right and said == sent { result == :receiver }
+
+  if said == @garble.applied_to(sent) { return none }
   if said.number(@garble.noun) == @garble.right { :receiver } else { :relay }
 }
+
+pub fn Drill.note_repeated(edit self) { @was_repeated = true }
+
+// Whether the relay is holding its verdict, to see if the sender notices.
+pub fn Drill.awaits_sender(self) -> Bool { @was_repeated and @caught_by is none }
 
 pub fn Drill.catcher_name(self) -> Text? {
   match try @caught_by {
     :receiver => "{@receiver}"
+    :sender => "{@sender}"
     :relay => "the relay"
   }
 }

@@ -1,7 +1,12 @@
-// What the relay does for an instructor.
+// Drills: how the relay garbles a number for an instructor, and sees who catches it.
 part of relay
 
 const max_drills_kept = 100  // For each lift.
+const time_to_object = 10s
+pub const hold_added = tasks.Notify.new()
+
+// A verdict that the relay keeps back until `due`, unless a trainee catches the garble first.
+pub data Hold { lift: Number, id: Id, due: MonotonicTime }
 
 // Has the lift's next instruction with such a number garbled, or with none, calls that off.
 pub fn Relay.order_garble(edit self, lift: Number, noun: Noun?) {
@@ -59,6 +64,55 @@ fn Relay.reveal_garble(edit self, edit tx: Tx, lift: Number, id: Id, catcher: Ca
   @stations.tell_both(edit tx, lift, _ => line)
   true
 }
+
+// ## The sender's chance
+
+fn Relay.hold_verdict(edit self, edit tx: Tx, receiver: Seat, id: Id) {
+  @stations.tell(edit tx, receiver, "WAIT {id}")
+  edit drill = @drills.at_to_edit(receiver.lift).first_where(kept => kept.id == id)
+    else panic("only a drill is held")
+  if drill.was_repeated { return }
+
+  drill.note_repeated()
+  @holds.push_back(Hold { lift: receiver.lift, id, due: Clock.monotonic() + time_to_object })
+  tx.wake_all(hold_added)
+}
+
+fn Relay.awaits_sender(self, lift: Number, id: Id) -> Bool {
+  @drill(lift, id) is some(drill) and drill.awaits_sender()
+}
+
+fn Relay.object(edit self, edit tx: Tx, table: phrases.Table, seat: Seat, id: Id) {
+  if @lifts.at(seat.lift).instruction(id).from != seat.end { fail Refusal.not_sender }
+  if not @awaits_sender(seat.lift, id) { fail Refusal.no_say_back }
+  @give_held_verdict(edit tx, table, seat.lift, id, :sender)
+}
+
+// Holds fall due in the order that they're returned.
+pub fn Relay.next_hold(edit self) -> Hold? { @holds.pop_front() }
+
+pub fn Relay.end_hold(edit self, edit tx: Tx, table: phrases.Table, hold: Hold) {
+  @give_held_verdict(edit tx, table, hold.lift, hold.id, :relay)
+}
+
+// This does nothing if the instruction has ended, or the garble has been caught meanwhile.
+fn Relay.give_held_verdict(
+  edit self,
+  edit tx: Tx,
+  table: phrases.Table,
+  lift: Number,
+  id: Id,
+  catcher: Catcher,
+) {
+  sent = @lifts.at(lift).unconfirmed.get(id)?.meaning else return
+  if not @reveal_garble(edit tx, lift, id, catcher) { return }
+
+  drill = @drill(lift, id) else panic("a drill is kept while its instruction waits")
+  @tell_differences(edit tx, table, lift, id, sent, drill.garble.applied_to(sent))
+  @repeat(edit tx, table, lift, id)
+}
+
+// ## The review
 
 pub fn Relay.review(self, lift: Number) -> Text {
   review.report(@lifts.get(lift) else Lift(lift), @drills.get(lift) else [])

@@ -1,5 +1,5 @@
 // One lift, and the rules for agreeing on its instructions. Other modules can't write its fields.
-import ./meaning { Meaning, Part }
+import ./meaning { Meaning }
 import ./refusal { Refusal }
 import ./seats { End, Number }
 
@@ -78,7 +78,7 @@ pub fn Lift.instruct(edit self, instruction: Instruction) -> Id {
   @last_id
 }
 
-pub type Verdict = confirmed | differs(parts: List<Part>)
+pub type Verdict = confirmed | differs
 
 pub fn Lift.say_back(edit self, by: End, id: Id, said: Meaning) -> Verdict {
   // **Agreement.** An instruction is confirmed exactly when it's still waiting, and the other
@@ -97,8 +97,7 @@ pub fn Lift.say_back(edit self, by: End, id: Id, said: Meaning) -> Verdict {
 
   instruction = @instruction(id)
   if instruction.from == by { fail Refusal.not_receiver }
-  parts = meaning.differences(instruction.meaning, said)
-  if not parts.is_empty() { return :differs(parts) }
+  if said != instruction.meaning { return :differs }
 
   @unconfirmed.retain((other, _) => other != id)
   if instruction.meaning.is_restart() { @is_running = true }

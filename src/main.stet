@@ -44,6 +44,7 @@ fn main() {
       port => Console.line("listening on {address.line_with_port(port)}"),
       connection => talk.handle_connection(edit connection, table, instructors),
       talk.send_goodbye,
+      background: () => talk.end_holds(table),
     )
     if not has_listened { tasks.quit(1) }
   }

@@ -427,6 +427,83 @@ test "a receiver catches a garble by asking again, or by saying the right number
   })
 }
 
+// Bea says back the garbled number, and Ann hears that with no verdict.
+fn repeat_garbled(id: Int) {
+  expect send("bea", "BACK {id} Lift 3 Sessel 21 prüfen") == ["WAIT {id}"]
+  expect receive("ann")
+    == ["SAIDBACK {id} Lift 3 Sessel 21 prüfen", "MEANS {id} check, lift 3, chair 21"]
+}
+
+test "a sender catches a garble by objecting to its say-back, or by canceling" {
+  with_pair(() => {
+    send_garbled()
+    expect is_refused(send("ann", "WRONG 1"), "no_say_back")
+    repeat_garbled(1)
+    expect is_refused(send("bea", "WRONG 1"), "not_sender")
+    expect send("ann", "WRONG 1") == [
+      "GARBLED 1 chair 12 arrived as 21, caught by ann",
+      "DIFFERS 1 chair: sent 12, said back 21",
+    ]
+    expect receive("bea").has("HEAR 1 check lift 3 chair 12")
+
+    send_garbled()
+    repeat_garbled(2)
+    expect send("ann", "CANCEL 2")
+      == ["GARBLED 2 chair 12 arrived as 21, caught by ann", "CANCELED 2"]
+    wait(20s)
+    expect receive("ann") == []
+    expect send("ida", "REVIEW 3")[0]
+      == "REVIEW 3 drills=2 receiver=0 sender=2 relay=0 nobody=0 open=0"
+  })
+}
+
+test "the relay catches a garble ten seconds after it's first said back" {
+  with_pair(() => {
+    send_garbled()
+    repeat_garbled(1)
+    wait(8s)
+    repeat_garbled(1)
+    wait(2s)
+    expect receive("ann") == [
+      "GARBLED 1 chair 12 arrived as 21, caught by the relay",
+      "DIFFERS 1 chair: sent 12, said back 21",
+    ]
+    expect is_refused(send("ann", "WRONG 1"), "no_say_back")
+    expect send("bea", "BACK 1 Lift 3 Sessel 21 prüfen").last()
+      == "DIFFERS 1 chair: sent 12, said back 21"
+  })
+}
+
+test "a stop ends a held verdict, and a shutdown doesn't wait for one" {
+  with_pair(() => {
+    send_garbled()
+    repeat_garbled(1)
+    expect outcomes(send("ann", "stop")) == ["STOP", "CANCELED"]
+    wait(20s)
+    expect receive("ann") == []
+
+    send_garbled()
+    repeat_garbled(3)
+    since = checkpoint()
+    send_sigterm()
+    expect since.exit_codes() == [0] and checkpoint().at - since.at < 1000
+  })
+}
+
+test "when both trainees catch a garble at once, one gets the credit" {
+  with_pair(() => {
+    send_garbled()
+    repeat_garbled(1)
+    (ann, _) = simulate(only: [], () => {
+      tasks.all(() => send("ann", "WRONG 1"), () => send("bea", "AGAIN 1"))
+    })
+
+    [notice] = (ann + receive("ann")).filter(line => line.starts_with("GARBLED"))
+      else panic("it's caught once")
+    expect send("ida", "REVIEW 3")[1].ends_with(notice.trim_prefix("GARBLED 1"))
+  })
+}
+
 test "the review says who caught each garble first, even after the trainees have gone" {
   with_pair(() => {
     for _ in 0..4 { send_garbled() }
@@ -441,7 +518,7 @@ test "the review says who caught each garble first, even after the trainees have
     _ = send("ann", "CANCEL 3")
     expect is_refused(send("bea", "AGAIN 3")[1..], "not_open")
     expect send("ida", "REVIEW 3") == [
-      "REVIEW 3 drills=4 receiver=1 relay=1 nobody=1 open=1",
+      "REVIEW 3 drills=4 receiver=1 sender=0 relay=1 nobody=1 open=1",
       "DRILL 1 receiver ann to bea: chair 12 arrived as 21, caught by bea",
       "DRILL 2 relay ann to bea: chair 12 arrived as 21, caught by the relay",
       "DRILL 3 nobody ann to bea: chair 12 arrived as 21, canceled before anyone caught it",
@@ -450,8 +527,10 @@ test "the review says who caught each garble first, even after the trainees have
 
     for name in ["ann", "bea"] { close(name) }
     wait(1s)
-    expect send("ida", "REVIEW 3")[0] == "REVIEW 3 drills=4 receiver=1 relay=1 nobody=2 open=0"
-    expect send("ida", "REVIEW 4") == ["REVIEW 4 drills=0 receiver=0 relay=0 nobody=0 open=0"]
+    expect send("ida", "REVIEW 3")[0]
+      == "REVIEW 3 drills=4 receiver=1 sender=0 relay=1 nobody=2 open=0"
+    expect send("ida", "REVIEW 4")
+      == ["REVIEW 4 drills=0 receiver=0 sender=0 relay=0 nobody=0 open=0"]
   })
 }
 

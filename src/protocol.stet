@@ -14,6 +14,7 @@ pub type Command =
   | say(text: Str)
   | say_back(id: Id, text: Str)
   | again(id: Id)
+  | wrong(id: Id)
   | cancel(id: Id)
   | clear(stop: Id, text: Str)
 
@@ -53,6 +54,7 @@ pub fn parse_command(line: Str) -> Command {
     "BACK" => :say_back(parse_id(id), text)
     "CLEAR" => :clear(parse_id(id), text)
     "AGAIN" => :again(parse_id(rest))
+    "WRONG" => :wrong(parse_id(rest))
     "CANCEL" => :cancel(parse_id(rest))
     else => fail Refusal.unknown
   }
@@ -64,7 +66,7 @@ pub fn spoken_part(line: Str) -> Str {
   command = parse_command(line) catch _ { return line.trim() }
   match command {
     :say(text) | :say_back(_, text) | :clear(_, text) => text
-    :again(_) | :cancel(_) => ""
+    :again(_) | :wrong(_) | :cancel(_) => ""
   }
 }
 

@@ -18,6 +18,7 @@ pub table Refusal | advice: Str {
   not_open        | "no instruction with that number is waiting"
   not_receiver    | "that's for the station that received it"
   not_sender      | "that's for the station that sent it"
+  no_say_back     | "no say-back is waiting for your answer"
   stopped         | "the lift is stopped, and has to be restarted first"
   not_clear       | "a restart needs a fresh all-clear from both stations"
   use_clear       | "give an all-clear with CLEAR, and the number of the latest STOP"

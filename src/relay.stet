@@ -2,7 +2,8 @@
 // so a command that's refused leaves the state as it was and sends nothing.
 part garbling
 
-import shared_state { SharedState, Table, Tx, Visitor }
+import shared_state { Queue, SharedState, Table, Tx, Visitor }
+import tasks
 import ./drills { Catcher, Drill, Garble }
 import ./lifts { Id, Instruction, Lift }
 import ./meaning { Meaning, Noun }
@@ -22,6 +23,7 @@ pub type Relay {
   lifts: Table<Number, Lift> = Table(),
   garble_orders: Table<Number, Noun> = Table(),
   drills: Table<Number, List<Drill>> = Table(),
+  holds: Queue<Hold> = Queue(),
 }
 
 fn Relay.visit_tables(edit self, edit visitor: Visitor) {
@@ -29,6 +31,7 @@ fn Relay.visit_tables(edit self, edit visitor: Visitor) {
   @lifts.visit(edit visitor)
   @garble_orders.visit(edit visitor)
   @drills.visit(edit visitor)
+  @holds.visit(edit visitor)
 }
 
 pub fn new() -> SharedState<Relay> { shared_state.new(Relay {}, Relay.visit_tables) }
@@ -73,10 +76,8 @@ pub fn Relay.obey(edit self, edit tx: Tx, table: phrases.Table, seat: Seat, line
     :say_back(id, text) => @say_back(edit tx, table, seat, id, text)
     :clear(stop, text) => @give_all_clear(edit tx, table, seat, stop, text)
     :again(id) => @ask_again(edit tx, table, seat, id)
-    :cancel(id) => {
-      @lifts.at_to_edit(seat.lift).cancel(seat.end, id)
-      @tell_canceled(edit tx, seat.lift, [id])
-    }
+    :wrong(id) => @object(edit tx, table, seat, id)
+    :cancel(id) => @cancel(edit tx, seat, id)
   }
 }
 
@@ -102,25 +103,53 @@ fn Relay.say_back(edit self, edit tx: Tx, table: phrases.Table, seat: Seat, id: 
   was_running = @lifts.at(seat.lift).is_running
   verdict = @lifts.at_to_edit(seat.lift).say_back(seat.end, id, said)
   @pass_on(edit tx, table, seat.opposite(), "SAIDBACK", id, text, said)
-  catcher = @drill(seat.lift, id).map(drill => drill.catcher_of(said))
-  is_revealed = catcher is some(who) and @reveal_garble(edit tx, seat.lift, id, who)
-  match verdict {
-    :confirmed => @stations.tell_both(
-      edit tx,
-      seat.lift,
-      language => "CONFIRMED {id} {wording.gloss(table, language, sent)}",
-    )
-    :differs(parts) => @stations.tell_both(
-      edit tx,
-      seat.lift,
-      language => "DIFFERS {id} {wording.differences(table, language, sent, said, parts)}",
-    )
+
+  var is_revealed = false
+  if @drill(seat.lift, id) is some(drill) and drill.caught_by is none {
+    catcher = drill.catcher_of(sent, said) else return @hold_verdict(edit tx, seat, id)
+    is_revealed = @reveal_garble(edit tx, seat.lift, id, catcher)
   }
 
-  if is_revealed and verdict is :differs(_) { @repeat(edit tx, table, seat.lift, id) }
-  if @lifts.at(seat.lift).is_running and not was_running {
-    @stations.tell_both(edit tx, seat.lift, _ => "RUNNING {seat.lift}")
+  match verdict {
+    :confirmed => {
+      @stations.tell_both(
+        edit tx,
+        seat.lift,
+        language => "CONFIRMED {id} {wording.gloss(table, language, sent)}",
+      )
+      if @lifts.at(seat.lift).is_running and not was_running {
+        @stations.tell_both(edit tx, seat.lift, _ => "RUNNING {seat.lift}")
+      }
+    }
+    :differs => {
+      @tell_differences(edit tx, table, seat.lift, id, sent, said)
+      if is_revealed { @repeat(edit tx, table, seat.lift, id) }
+    }
   }
+}
+
+fn Relay.tell_differences(
+  edit self,
+  edit tx: Tx,
+  table: phrases.Table,
+  lift: Number,
+  id: Id,
+  sent: Meaning,
+  said: Meaning,
+) {
+  @stations.tell_both(
+    edit tx,
+    lift,
+    language => "DIFFERS {id} {wording.differences(table, language, sent, said)}",
+  )
+}
+
+fn Relay.cancel(edit self, edit tx: Tx, seat: Seat, id: Id) {
+  @lifts.at_to_edit(seat.lift).cancel(seat.end, id)
+
+  // Calling it off on hearing the wrong number is as good as objecting.
+  if @awaits_sender(seat.lift, id) { _ = @reveal_garble(edit tx, seat.lift, id, :sender) }
+  @tell_canceled(edit tx, seat.lift, [id])
 }
 
 fn Relay.ask_again(edit self, edit tx: Tx, table: phrases.Table, seat: Seat, id: Id) {

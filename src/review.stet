@@ -4,7 +4,7 @@ import ./lifts { Lift }
 
 // Returns a line with the totals, and then one for each drill, oldest first.
 pub fn report(lift: Lift, history: [Drill]) -> Text {
-  totals = ["receiver", "relay", "nobody", "open"].map(word => {
+  totals = ["receiver", "sender", "relay", "nobody", "open"].map(word => {
     "{word}={history.count(drill => outcome(lift, drill) == word)}"
   })
 

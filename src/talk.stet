@@ -105,6 +105,19 @@ fn carry_out(order: protocol.Order) -> Text {
   }
 }
 
+// Gives each verdict that was held for a sender, once their time to object is up.
+pub fn end_holds(table: phrases.Table) {
+  tasks.workers(
+    max_tasks: 1,
+    () => relay.hold_added.wait_for_item(
+      () => shared_state.change(Shared, (state, _) => state.next_hold())
+    ),
+    hold => if tasks.sleep(hold.due - Clock.monotonic()) is :woke {
+      shared_state.change(Shared, (state, tx) => state.end_hold(edit tx, table, hold))
+    },
+  )
+}
+
 pub fn send_goodbye(socket: net.Conn, reason: listener.EndReason) {
   match reason {
     :full => _ = Net.write(socket, "BYE the relay is full\n")

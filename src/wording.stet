@@ -14,14 +14,8 @@ pub fn gloss(table: Table, language: Language, meaning: Meaning) -> Text {
   text
 }
 
-pub fn differences(
-  table: Table,
-  language: Language,
-  sent: Meaning,
-  said: Meaning,
-  parts: [Part],
-) -> Text {
-  parts
+pub fn differences(table: Table, language: Language, sent: Meaning, said: Meaning) -> Text {
+  meaning.differences(sent, said)
     .map(which => {
       (right, wrong) = (part(table, language, sent, which), part(table, language, said, which))
       "{which.name}: sent {right}, said back {wrong}"
