@@ -27,6 +27,9 @@ pub fn garble(sent: Meaning, noun: Noun) -> Garble? {
 pub fn Garble.applied_to(self, sent: Meaning) -> Meaning {
   claim result.number(@noun) == @wrong
 
+  // So repeating what was heard can never pass for repeating what was sent.
+  claim if sent.number(@noun) == @right { result != sent }
+
   match @noun {
     :lift => Meaning { ..sent, lift: @wrong }
     :chair => Meaning { ..sent, chair: @wrong }

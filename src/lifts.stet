@@ -31,6 +31,7 @@ pub type Lift {
     (@bottom_cleared is none or @bottom_cleared == old @bottom_cleared)
       and (@top_cleared is none or @top_cleared == old @top_cleared)
   }
+  claim every method except [stop] { @last_stop == old @last_stop }
   claim every method except [say_back] { old @is_running or not @is_running }
   // While it's stopped, the only movement that can be agreed on is a restart that both have
   // cleared.

@@ -66,6 +66,12 @@ fn Relay.trainee(self, seat: Seat) -> Trainee {
 
 // Acts on a line from the trainee in that seat.
 pub fn Relay.obey(edit self, edit tx: Tx, table: phrases.Table, seat: Seat, line: Str) {
+  // A line in which a stop is found is never refused, and leaves the speaker's lift stopped.
+  claim if reading.find_stop(table, (old self).trainee(seat).language, protocol.spoken_part(line))
+      is not none {
+    succeeds and @is_halted(seat.lift)
+  }
+
   spoken = protocol.spoken_part(line)
   if reading.find_stop(table, @trainee(seat).language, spoken) is some(stop) {
     return @pass_stop(edit tx, table, seat, spoken, stop)
@@ -190,6 +196,10 @@ fn Relay.pass_on(
 
 // ## Stops
 
+spec fn Relay.is_halted(self, number: Number) -> Bool {
+  @lifts.get(number) is some(lift) and not lift.is_running and lift.unconfirmed.is_empty()
+}
+
 // Stops the speaker's own lift, and any others that the stop names.
 fn Relay.pass_stop(
   edit self,
@@ -199,15 +209,30 @@ fn Relay.pass_stop(
   text: Str,
   stop: Stop,
 ) {
+  claim @is_halted(seat.lift)
+
   name = @trainee(seat).name
-  for lift in Set.of([seat.lift] + stop.lifts) {
-    if not @lifts.has(lift) { continue }  // Nobody has joined it, so it has never run.
-    speaker = if lift == seat.lift { "{name}" } else { "{name} at lift {seat.lift}" }
-    meaning = Meaning { action: :stop, lift, chair: stop.chair }
-    @stop_lift(edit tx, lift, (id, language) => {
-      "STOP {id} {speaker}: {text}\nMEANS {id} {wording.gloss(table, language, meaning)}"
-    })
+  for lift in Set.of(stop.lifts) {
+    // A lift that nobody has joined has never run.
+    if lift == seat.lift or not @lifts.has(lift) { continue }
+    @stop_for(edit tx, table, lift, "{name} at lift {seat.lift}: {text}", stop.chair)
   }
+
+  @stop_for(edit tx, table, seat.lift, "{name}: {text}", stop.chair)
+}
+
+fn Relay.stop_for(
+  edit self,
+  edit tx: Tx,
+  table: phrases.Table,
+  lift: Number,
+  message: Str,
+  chair: Number?,
+) {
+  meaning = Meaning { action: :stop, lift, chair }
+  @stop_lift(edit tx, lift, (id, language) => {
+    "STOP {id} {message}\nMEANS {id} {wording.gloss(table, language, meaning)}"
+  })
 }
 
 fn Relay.stop_lift(edit self, edit tx: Tx, lift: Number, notice: fn(Id, Language) -> Text) {
