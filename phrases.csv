@@ -1,5 +1,5 @@
 meaning,en,de,fr,it
-stop,stop|halt|emergency|estop,stopp|halt|stoppen|stoppe|stoppt|anhalten|nothalt|notstopp|notaus,arrêtez|arrête|arrêter|arrêt|stoppez|stoppe|stopper|halte,ferma|fermare|fermate|fermi|alt|emergenza
+stop,stop|halt|emergency|estop,stopp|halt|stoppen|stoppe|stoppt|anhalten|halten|haltet|nothalt|notstopp|notaus,arrêtez|arrête|arrêter|arrêt|stoppez|stoppe|stopper|halte,ferma|fermare|fermate|fermi|fermati|fermatevi|arresta|arrestare|alt|emergenza
 not stop,do not stop|don't stop|dont stop,nicht anhalten|nicht stoppen,n'arrêtez pas|n'arrête pas|ne pas arrêter|ne stoppez pas,non fermare|non fermate
 clear,all clear|clear,alles frei|frei,voie libre|libre|dégagé,via libera|libero|libera
 start,start|restart,starten|starte|anfahren|neustart,démarrer|démarrez|démarre|redémarrer|redémarrez,avviare|avvia|avviate|riavviare|riavvia
@@ -10,7 +10,7 @@ task load,load|board,beladen|einsteigen,embarquer|embarquez|charger|chargez,cari
 task unload,unload,entladen|aussteigen,débarquer|débarquez|décharger|déchargez,scaricare|scarica|scaricate
 task check,check|inspect,prüfen|pruefen|prüfe|kontrollieren,vérifier|vérifiez|vérifie|contrôlez,controllare|controlla|controllate
 task assist,assist|help,helfen|hilf,aider|aidez|aide,aiutare|aiuta|aiutate
-not,not|no|never|don't|dont|cannot|can't|cant|isn't|isnt|won't|mustn't|shouldn't|aren't|doesn't,nicht|nein|nie|niemals|kein|keine|keinen|keinesfalls,ne pas|ne|n|pas|jamais|ne jamais|non,non|no|mai
+not,not|no|never|don't|dont|cannot|can't|cant|isn't|isnt|won't|mustn't|shouldn't|aren't|doesn't|didn't|wasn't|hasn't|haven't|wouldn't|couldn't|needn't|ain't,nicht|nein|nie|niemals|kein|keine|keinen|keinesfalls,ne pas|ne|n|pas|jamais|ne jamais|non,non|no|mai
 lift,lift|lift number|chairlift,Lift|Lift Nummer|Lift Nr|Sessellift|Bahn|Sesselbahn,télésiège|télésiège numéro|remontée,seggiovia|seggiovia numero|impianto
 chair,chair|chair number|seat,Sessel|Sessel Nummer|Sessel Nr|Sitz,siège|siège numéro,seggiola|seggiola numero|seggiolino|sedia
 ignore,n|alt,alt|mai,dont|mai,

@@ -21,6 +21,7 @@ test "a negation is picked out, even in another language than the speaker's" {
   for (language, text) in [
     ("en", "do not slow lift 3"),
     ("en", "Don’t slow lift 3"),
+    ("en", "I wouldn't slow lift 3"),
     ("en", "nicht slow lift 3"),
     ("de", "Verlangsamen Sie Lift 3 nicht"),
     ("fr", "ne ralentissez pas le télésiège 3"),
@@ -94,6 +95,8 @@ test "a stop is found in any language, however it's put" {
     "slow and unload 12 or 13, halt",
     "ARRETEZ",
     "sofort anhalten",
+    "Halten Sie den Lift an",
+    "fermatevi",
     "ferma",
   ] {
     for language in table.languages { expect find_stop(table, language, text) is not none }

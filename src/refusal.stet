@@ -1,7 +1,7 @@
 // Why a line was refused. The client gets ERR, the case's name and the advice.
 pub table Refusal | advice: Str {
   join_first      | "begin with JOIN lift bottom|top language name, or TEACH token"
-  unknown         | "there's no such command"
+  unknown         | "send SAY, BACK, CLEAR, AGAIN, WRONG or CANCEL, or just stop"
   taken           | "someone is already at that station"
   no_action       | "the phrase table has no action for that, so say the whole instruction"
   two_actions     | "give one instruction at a time"
