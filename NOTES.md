@@ -16,3 +16,17 @@ SPEC.md is silent on these. Each has the answer that the program gives today.
 4. After a stop, nothing that was unconfirmed for that lift can ever be confirmed.
 5. A stopped lift doesn't run again until both stations have given an all-clear since the latest stop.
 6. Only an instructor can garble or review, and the review credits whoever caught the mistake first.
+
+## Other rules
+- A station that leaves or is disconnected stops its lift. That includes one that sends an overlong line, or stops reading.
+- A refused first line closes the connection. A later one doesn't.
+- Instructions and all-clears are refused while the other station is empty. Stops aren't.
+- Stops and all-clears aren't said back. A say-back with a stop word in it is a stop.
+- A message is refused if it's a question, has two actions, two lifts or two chairs, has a number that's neither's, or has a negation that's doubled or set apart from the action by punctuation.
+- Every language's phrases are understood from everyone, except number words. Where two languages share a phrase, the speaker's own meaning wins.
+- Saying "not clear" or "do not start" to a stopped lift takes back the speaker's all-clear at once (`WITHDRAWN`), and cancels any start that's waiting.
+- "Do not stop" is refused while the lift is stopped, as a move is.
+- Up to 20 instructions can wait on one lift.
+- A garble swaps a number's last two digits, or else changes it by one.
+- The receiver catches a garble by asking again or saying the right number. The sender catches it by objecting or canceling while the verdict is held. Otherwise the relay does, and at once if the say-back has a slip of its own.
+- A lift keeps its latest 100 drills for review, and drops none that's still open.

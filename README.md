@@ -1,3 +1,118 @@
 # Say It Back
 
-A line relay on which trainee ski lift operators practice passing instructions between the bottom and top stations.
+A line relay on which trainee ski lift operators practice passing instructions between the bottom and top stations, each in their own language. An instruction is agreed only when the receiver has said back its action, lift, chair and negation. An instructor can have a number garbled on the way, and then review who caught it.
+
+## Running it
+
+    stet build
+    export INSTRUCTORS=ida:$(od -An -N16 -tx1 /dev/urandom | tr -d ' ')
+    tmp/main --listen 127.0.0.1:7000 --phrases phrases.csv
+
+Trainees connect with any line client, such as `nc 127.0.0.1 7000`. INSTRUCTORS holds `name:token` pairs with commas between them, and without it nobody can garble or review. Stations don't sign in and nothing is encrypted, so keep the relay on the classroom's network. Nothing is saved.
+
+## An exercise
+
+`>` is what someone types, and `<` is what they're sent. Ann is at the bottom and Bea at the top.
+
+    ann > JOIN 3 bottom en ann
+    ann < JOINED 3 bottom
+    ann < STOP 0 (the lift is stopped)
+    bea > JOIN 3 top de bea
+    bea < JOINED 3 top
+    bea < STOP 0 (the lift is stopped)
+    bea < PAIRED en ann
+    ann < PAIRED de bea
+
+A lift begins stopped. Each station answers the latest STOP, by its number, with an all-clear. The start is then an instruction like any other.
+
+    ann > CLEAR 0 lift 3 all clear
+    both < CLEARED 0 bottom
+    bea > CLEAR 0 Lift 3 alles frei
+    both < CLEARED 0 top
+    ann > SAY start lift three
+    ann < SENT 1 start, lift 3
+    bea < HEAR 1 start lift three
+    bea < MEANS 1 starten, Lift 3
+    bea > BACK 1 Lift drei starten
+    ann < SAIDBACK 1 Lift drei starten
+    ann < MEANS 1 start, lift 3
+    ann < CONFIRMED 1 start, lift 3
+    bea < CONFIRMED 1 starten, Lift 3
+    both < RUNNING 3
+
+Ida, the instructor, garbles a chair number. Bea repeats what she heard, and Ann has ten seconds to notice before the relay does.
+
+    ida > TEACH her-token
+    ida < TEACHING ida
+    ida > GARBLE 3 chair
+    ida < GARBLING 3 chair
+    ann > SAY please slow lift 3 for chair 12
+    ann < SENT 2 slow, lift 3, chair 12
+    bea < HEAR 2 please slow lift 3 for chair 21
+    bea < MEANS 2 langsam, Lift 3, Sessel 21
+    bea > BACK 2 Lift 3 langsam, Sessel 21
+    bea < WAIT 2
+    ann < SAIDBACK 2 Lift 3 langsam, Sessel 21
+    ann < MEANS 2 slow, lift 3, chair 21
+    ann > WRONG 2
+    both < GARBLED 2 chair 12 arrived as 21, caught by ann
+    both < DIFFERS 2 chair: sent 12, said back 21
+    bea < HEAR 2 please slow lift 3 for chair 12
+    bea < MEANS 2 langsam, Lift 3, Sessel 12
+    ida > REVIEW 3
+    ida < REVIEW 3 drills=1 receiver=0 sender=1 relay=0 nobody=0 open=0
+    ida < DRILL 2 sender ann to bea: chair 12 arrived as 21, caught by ann
+
+A stop needs no command.
+
+    bea > Halt!
+    both < STOP 3 bea: Halt!
+    ann < MEANS 3 stop, lift 3
+    bea < MEANS 3 stopp, Lift 3
+    both < CANCELED 2
+
+## Commands
+
+Lines are UTF-8, of 1,024 bytes at most. A refusal is `ERR code advice`, and `BYE reason` means that the relay is closing the connection.
+
+| Who | Line | What it does |
+|-|-|-|
+| A trainee, first | `JOIN lift bottom\|top language name` | Takes a station. Lifts and chairs are numbered 0 to 9999 |
+| A station | `SAY words` | Sends an instruction, which has to name the station's lift |
+| | anything with a stop word | Stops the lift, and cancels its unconfirmed instructions |
+| | `CLEAR n words` | Answers stop n with an all-clear |
+| The receiver | `BACK n words` | Says instruction n back. After `DIFFERS`, try again |
+| | `AGAIN n` | Asks to hear it again, which catches a garble |
+| The sender | `WRONG n` | Objects to a say-back that has had no verdict |
+| | `CANCEL n` | Calls the instruction off |
+| An instructor, first | `TEACH token` | Signs in |
+| An instructor | `GARBLE lift chair\|lift\|off` | Garbles that number in the lift's next instruction that has one |
+| | `REVIEW lift` | Lists the lift's drills, and who caught each |
+
+## The phrase table
+
+[phrases.csv](phrases.csv) has English, German, French and Italian. Have someone who knows your resort's words go over it, since a word that it lacks is passed over, even a negation or a stop. The first column is a meaning, and each other column is a language. A cell holds phrases with `|` between them, and the relay itself uses the first. Case and accents don't matter, and words need spaces or punctuation between them.
+
+| Meaning | Its phrases |
+|-|-|
+| `stop`, `clear`, `start` | The three actions that the relay has rules for |
+| `not stop` | The only phrases in which a stop word isn't a stop |
+| `not` | Negations |
+| `lift`, `chair` | What comes right before each number |
+| `move NAME`, `task NAME` | Any other actions. A move is refused while the lift is stopped |
+| a number | That number in words. These cells may be empty |
+| `ignore` | Words that mean nothing here, though they do in another language. These cells may be empty |
+
+The rows down to `chair` are required.
+
+## What's proved, and what's tested
+
+These are proved of a lift's rules, for the meanings that were picked out of the trainees' words:
+
+- A say-back confirms an instruction exactly when it's still waiting, comes from the other station, and has the same action, lift, chair and negation. An instruction doesn't change while it waits, and one that has ended never comes back.
+- The parts that are listed as different are exactly those that differ.
+- A line in which a stop is found isn't refused, and leaves the speaker's lift stopped with nothing waiting to be confirmed.
+- A lift runs only if both stations have answered its latest stop with an all-clear, and it starts only when a start is said back.
+- A garbled instruction never has the same meaning as its original, and the credit for catching it never moves once it's given.
+
+The rest is only tested. That includes picking out meanings and finding stops, that the relay keeps the original and not the garbled copy, that stops aren't garbled, stopping other lifts, the lines that each station is sent, whom the review credits, and the instructors' sign-in. The tests compare long random exercises with a plain model, race stops against say-backs, and run the built relay with 200 lifts at once.
