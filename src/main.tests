@@ -348,6 +348,90 @@ test "when a stop and a restart cross, the lift ends up stopped" {
   })
 }
 
+// ## Warnings
+
+// Both have cleared stop 0, and Ann's start waits as instruction 1.
+fn with_start_waiting(scenario: fn()) {
+  with_pair(() => {
+    clear_both(0)
+    expect send("ann", "SAY start lift 3") == ["SENT 1 start, lift 3"]
+    _ = receive("bea")
+    scenario()
+  })
+}
+
+test "a warning that's refused still holds the lift until a new all-clear" {
+  (line, code) = each(
+    ("SAY Do not start lift 3, not clear", "two_actions"),
+    ("not clear", "unknown"),
+    ("CLEAR 0 lift 3 not clear", "not_all_clear"),
+    ("SAY No, lift 3 is not clear", "loose_negation"),
+    ("SAY lift 3 not clear, 2 people on the ramp", "loose_number"),
+    ("SAY don't start, someone under the chair", "no_chair"),
+    ("CLEAR 0 no, wait", "no_action"),  // The command's own word is a phrase for all-clear.
+  )
+  with_start_waiting(() => {
+    withdrawal: List<Text> = ["WITHDRAWN 0 bottom", "CANCELED 1"]
+    reply = send("ann", line)
+    expect reply.first_items(2) == withdrawal and is_refused(reply[2..], code)
+    expect receive("bea") == withdrawal
+    expect is_refused(send("bea", "BACK 1 Lift 3 starten"), "not_open")
+    expect is_refused(send("ann", "SAY start lift 3"), "not_clear")
+
+    expect send("ann", "CLEAR 0 lift 3 all clear") == ["CLEARED 0 bottom"]
+    expect send("ann", "SAY start lift 3") == ["SENT 2 start, lift 3"]
+    expect send("bea", "BACK 2 Lift 3 starten").last() == "RUNNING 3"
+  })
+}
+
+test "the receiver can warn too, even in a say-back that's refused, and withdraws only once" {
+  (line, code) =
+    each(("Nein, nicht frei!", "unknown"), ("BACK 1 Nein, nicht frei!", "loose_negation"))
+  with_start_waiting(() => {
+    withdrawal: List<Text> = ["WITHDRAWN 0 top", "CANCELED 1"]
+    reply = send("bea", line)
+    expect reply.first_items(2) == withdrawal and is_refused(reply[2..], code)
+    expect is_refused(send("bea", "Nein, nicht frei!"), "unknown")
+    expect receive("ann") == withdrawal
+  })
+}
+
+test "a say-back that's passed on takes nothing back, and nor does another negated action" {
+  with_start_waiting(() => {
+    expect send("bea", "BACK 1 Lift 3 nicht starten")
+      == ["DIFFERS 1 negation: sent none, said back nicht"]
+    expect receive("ann") == [
+      "SAIDBACK 1 Lift 3 nicht starten",
+      "MEANS 1 not start, lift 3",
+      "DIFFERS 1 negation: sent none, said back not",
+    ]
+    expect send("ann", "SAY do not load lift 3") == ["SENT 2 not load, lift 3"]
+    _ = receive("bea")
+    expect send("bea", "BACK 1 Lift 3 starten") == ["CONFIRMED 1 starten, Lift 3", "RUNNING 3"]
+  })
+}
+
+test "a warning with a stop in it is just a stop" {
+  with_start_waiting(() => {
+    expect send("ann", "not clear, stop!")
+      == ["STOP 2 ann: not clear, stop!", "MEANS 2 stop, lift 3", "CANCELED 1"]
+    expect receive("bea") == ["STOP 2 ann: not clear, stop!", "MEANS 2 stopp, Lift 3", "CANCELED 1"]
+  })
+}
+
+test "when a warning and a restart cross, the lift runs only if the restart came first" {
+  with_start_waiting(() => {
+    (ann, bea) = simulate(only: [], () => {
+      tasks.all(() => send("ann", "not clear"), () => send("bea", "BACK 1 Lift 3 starten"))
+    })
+
+    seen = (ann + receive("ann")).map(line => "{line.cut(' ').0}")
+    expect seen == ["WITHDRAWN", "CANCELED", "ERR"]
+      or seen == ["SAIDBACK", "MEANS", "CONFIRMED", "RUNNING", "ERR"]
+    expect outcomes(bea + receive("bea")) == outcomes(seen)
+  })
+}
+
 // ## Drills
 
 // Has Ida, the instructor, garble a number on lift 3.
