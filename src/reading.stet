@@ -2,7 +2,7 @@
 // is refused, and never guessed at. Words that aren't in the phrase table are passed over.
 import unicode
 import ./meaning { Action, Meaning, Noun }
-import ./phrases { Language, Table, Term }
+import ./phrases { Language, Phrase, Table, Term }
 import ./refusal { Refusal }
 import ./seats { Number }
 import ./words { Word }
@@ -36,6 +36,17 @@ pub fn find_stop(table: Table, language: Language, text: Str) -> Stop? {
     lifts: numbers.filter(mention => mention.noun is :lift).map(mention => mention.number),
     chair: numbers.first_where(mention => mention.noun is :chair)?.number,
   }
+}
+
+// Whether a line has a negation and a phrase for start or all-clear, anywhere in it. Like
+// `find_stop`, this tries every word, and doesn't mind how unclear the rest is.
+pub fn is_warning(table: Table, language: Language, line: Str) -> Bool {
+  message = words.split(line)
+  var found = List<Phrase>()
+  for at in 0..message.size { found.append(table.phrases_at(message[at..], language)) }
+
+  found.any(phrase => phrase.term is :negation | :not_stop)
+    and found.any(phrase => phrase.term is :action(:start | :clear))
 }
 
 pub fn read(table: Table, language: Language, text: Str) -> Meaning fails Refusal {

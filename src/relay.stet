@@ -72,6 +72,12 @@ pub fn Relay.obey(edit self, edit tx: Tx, table: phrases.Table, seat: Seat, line
     succeeds and @is_halted(seat.lift)
   }
 
+  // **Warnings.** After "not clear" or "do not start", other than in a say-back that's passed on, a
+  // stopped lift has no start waiting, and needs a new all-clear from the speaker.
+  claim if (old self).is_warned(table, seat, line) {
+    succeeds and (@is_held_by(seat) or Relay.say_back returned _ or Relay.give_all_clear returned _)
+  }
+
   spoken = protocol.spoken_part(line)
   if reading.find_stop(table, @trainee(seat).language, spoken) is some(stop) {
     return @pass_stop(edit tx, table, seat, spoken, stop)
@@ -247,6 +253,20 @@ fn Relay.tell_canceled(edit self, edit tx: Tx, lift: Number, ids: [Id]) {
 }
 
 // ## All-clears
+
+spec fn Relay.is_warned(self, table: phrases.Table, seat: Seat, line: Str) -> Bool {
+  @lifts.get(seat.lift) is some(lift)
+    and not lift.is_running
+    and @stations.trainee(seat) is some(speaker)
+    and reading.is_warning(table, speaker.language, line)
+}
+
+spec fn Relay.is_held_by(self, seat: Seat) -> Bool {
+  @lifts.get(seat.lift) is some(lift)
+    and not lift.is_running
+    and not lift.has_cleared(seat.end)
+    and every _, waiting in lift.unconfirmed { not waiting.meaning.is_restart() }
+}
 
 fn Relay.give_all_clear(
   edit self,

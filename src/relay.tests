@@ -61,16 +61,15 @@ fn Model.clear(edit self, by: End, stop: Int) -> List<Text> {
   ["CLEARED {stop}"]
 }
 
-fn Model.say(edit self, from: End, words: Words) -> List<Text> {
-  var events = List<Text>()
-  if words.is_negated
-      and words.action is "start" | "clear"
-      and not @is_running
-      and @all_clears.has(from) {
-    @all_clears.swap_remove(from)
-    events = ["WITHDRAWN {@latest_stop}"] + @end_where("CANCELED", each => each.words.is_start())
-  }
+fn Model.heed(edit self, from: End, words: Words) -> List<Text> {
+  is_warning = words.is_negated and words.action is "start" | "clear"
+  if not is_warning or @is_running or not @all_clears.has(from) { return [] }
+  @all_clears.swap_remove(from)
+  ["WITHDRAWN {@latest_stop}"] + @end_where("CANCELED", each => each.words.is_start())
+}
 
+fn Model.say(edit self, from: End, words: Words) -> List<Text> {
+  events = @heed(from, words)
   is_allowed = words.is_negated or match words.action {
     "start" => @is_running or @all_clears.size == 2
     "slow" => @is_running
@@ -87,8 +86,10 @@ fn Model.say(edit self, from: End, words: Words) -> List<Text> {
 }
 
 fn Model.say_back(edit self, by: End, id: Int, words: Words) -> List<Text> {
-  var events =
-    @end_where("CONFIRMED", each => each.id == id and each.from != by and each.words == words)
+  is_passed_on = @waiting.any(each => each.id == id and each.from != by)
+  if not is_passed_on { return @heed(by, words) }
+
+  var events = @end_where("CONFIRMED", each => each.id == id and each.words == words)
   if not events.is_empty() and words.is_start() and not @is_running {
     @is_running = true
     events.push("RUNNING 3")
@@ -127,7 +128,7 @@ fn Model.random_step(edit self, edit rng: random.Rng, end: End) -> (Text, List<T
   earlier = Waiting { id: rng.below(@messages + 2), from: end, words: any_words(edit rng) }
   target = if rng.below(5) == 0 { earlier } else { copy rng.choice(@waiting) else earlier }
   id = target.id
-  match rng.below(20) {
+  match rng.below(21) {
     0 => ("halt!", @stop())
     1 => ("CANCEL {id}", @end_where("CANCELED", each => each.id == id and each.from == end))
     2 => ("AGAIN {id}", [])
@@ -139,6 +140,13 @@ fn Model.random_step(edit self, edit rng: random.Rng, end: End) -> (Text, List<T
     8..=12 => {
       words = any_words(edit rng)
       ("SAY {words.spoken_at(end)}", @say(end, words))
+    }
+    13 => {
+      // The relay refuses each of these, but has to heed a warning in it.
+      words = any_words(edit rng)
+      command = ["", "SAY", "BACK {id}", "CANCEL {id}"][rng.below(4)]
+      flaw = ["?", ", 2 people", ", unload"][rng.below(3)]
+      ("{command} {words.spoken_at(end)}{flaw}", @heed(end, words))
     }
     else => {
       words = repeated(edit rng, target.words)
@@ -169,7 +177,7 @@ test "the relay agrees with the model, whatever is garbled" {
   for end in End.all { _ = state.events_at(end) }
 
   var restarts = 0
-  for _ in 0..3_000 {
+  for _ in 0..5_000 {
     end = End.all[rng.below(2)]
     match rng.below(100) {
       0 => {
@@ -190,4 +198,63 @@ test "the relay agrees with the model, whatever is garbled" {
   }
 
   expect restarts >= 5  // Or the exercise would have tried very little.
+}
+
+// ## Warnings in any words
+
+const commands: List<Text> = [
+  "", "SAY", "sya", "BACK", "BACK 1", "BACK 2", "BACK 9", "CLEAR 0", "CLEAR 7", "AGAIN 1",
+  "WRONG 1", "CANCEL 1",
+]
+
+const clutter: List<Text> = [
+  "", "", "", "lift 3", "lift 3", "lift 4", "chair", "chair 12", "2 people", "12a", "unload",
+  "ramp", ",", "!", "?",
+]
+
+fn pick(edit rng: random.Rng, choices: [Text]) -> Text { choices[rng.below(choices.size)] }
+
+// Both stations have cleared stop 0, and each has sent a start.
+fn ready_to_start(table: phrases.Table, language: Language) -> Relay {
+  var state = Relay {}, tx = Tx.for_test()
+  for end in End.all {
+    state.join(edit tx, Seat { lift: 3, end }, Trainee { name: "trainee", language })
+  }
+
+  for line in ["CLEAR 0 lift 3 all clear", "SAY start lift 3"] {
+    for end in End.all { state.obey(edit tx, table, Seat { lift: 3, end }, line) }
+  }
+
+  for end in End.all { _ = state.events_at(end) }
+  state
+}
+
+test "any negation with any phrase for start or all-clear withdraws, unless it's said back" {
+  table = samples.table()
+  language = table.languages[each(0..4)]
+  negations = samples.understood("not", language) + samples.understood("not stop", language)
+  go_aheads = samples.understood("start", language) + samples.understood("clear", language)
+  ready = ready_to_start(table, language)
+  var tx = Tx.for_test(), rng = random.new(0), mishandled = List<Text>()
+  for negation in negations {
+    for go_ahead in go_aheads {
+      var parts = [negation, go_ahead] + List.filled_by(3, _ => pick(edit rng, clutter))
+      rng.shuffle(edit parts)
+      line = "{pick(edit rng, commands)} {parts.join(" ")}"
+      speaker = Seat { lift: 3, end: End.all[rng.below(2)] }
+
+      var state = copy ready
+      state.obey(edit tx, table, speaker, line) catch _ {}
+      heard = state.stations.take_output(speaker.opposite()).text
+      is_passed_on = heard.starts_with("SAIDBACK ")
+      withdrawal = "WITHDRAWN 0 {speaker.end.name}\nCANCELED 1\nCANCELED 2\n"
+      outputs = [heard, state.stations.take_output(speaker).text]
+      is_right = outputs.all(output => output.starts_with(withdrawal) != is_passed_on)
+        and state.lifts.at(3).has_cleared(speaker.end) == is_passed_on
+        and state.lifts.at(3).has_cleared(speaker.end.other())
+      if not is_right { mishandled.push(line) }
+    }
+  }
+
+  expect mishandled == []
 }

@@ -4,3 +4,18 @@ import ./phrases
 pub const table_file: [u8] = embed "../phrases.csv"
 
 pub fn table() -> phrases.Table { phrases.parse(table_file.utf8_lossy()) }
+
+// Returns the phrases in a row that are understood from a speaker. It goes by the file, and not by
+// the relay's lookups.
+pub fn understood(label: Str, language: Str) -> List<Text> {
+  column = cells("meaning").find(language) else panic("the table has that language")
+  ignored = cells("ignore")[column].split('|').list()
+  cells(label).join("|").split('|').filter(phrase => not ignored.has(phrase)).map(kept => "{kept}")
+}
+
+fn cells(label: Str) -> List<Text> {
+  text = table_file.utf8_lossy()
+  row = text.lines().first_where(line => line.starts_with("{label},"))
+    else panic("the table has that row")
+  row.split(',').list()[1..].map(cell => "{cell}")
+}
