@@ -16,6 +16,7 @@ SPEC.md is silent on these. Each has the answer that the program gives today.
 4. After a stop, nothing that was unconfirmed for that lift can ever be confirmed.
 5. A stopped lift doesn't run again until both stations have given an all-clear since the latest stop.
 6. Only an instructor can garble or review, and the review credits whoever caught the mistake first.
+7. Once I've said "not clear" or "do not start" to a stopped lift, other than in a say-back that's passed on, it doesn't run until I give a new all-clear.
 
 ## Other rules
 - A station that leaves or is disconnected stops its lift. That includes one that sends an overlong line, or stops reading.
@@ -24,7 +25,7 @@ SPEC.md is silent on these. Each has the answer that the program gives today.
 - Stops and all-clears aren't said back. A say-back with a stop word in it is a stop.
 - A message is refused if it's a question, has two actions, two lifts or two chairs, has a number that's neither's, or has a negation that's doubled or set apart from the action by punctuation.
 - Every language's phrases are understood from everyone, except number words. Where two languages share a phrase, the speaker's own meaning wins.
-- Saying "not clear" or "do not start" to a stopped lift takes back the speaker's all-clear at once (`WITHDRAWN`), and cancels any start that's waiting.
+- In a warning, the command `CLEAR` counts as a phrase for all-clear, so `CLEAR 0 no, wait` withdraws. "Do not stop" counts as a negation.
 - "Do not stop" is refused while the lift is stopped, as a move is.
 - Up to 20 instructions can wait on one lift.
 - A garble swaps a number's last two digits, or else changes it by one.

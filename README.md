@@ -81,6 +81,7 @@ Lines are UTF-8, of 1,024 bytes at most. A refusal is `ERR code advice`, and `BY
 | A station | `SAY words` | Sends an instruction, which has to name the station's lift |
 | | anything with a stop word | Stops the lift, and cancels its unconfirmed instructions |
 | | `CLEAR n words` | Answers stop n with an all-clear |
+| | anything like "not clear" or "do not start" | Takes that all-clear back, as below |
 | The receiver | `BACK n words` | Says instruction n back. After `DIFFERS`, try again |
 | | `AGAIN n` | Asks to hear it again, which catches a garble |
 | The sender | `WRONG n` | Objects to a say-back that has had no verdict |
@@ -88,6 +89,17 @@ Lines are UTF-8, of 1,024 bytes at most. A refusal is `ERR code advice`, and `BY
 | An instructor, first | `TEACH token` | Signs in |
 | An instructor | `GARBLE lift chair\|lift\|off` | Garbles that number in the lift's next instruction that has one |
 | | `REVIEW lift` | Lists the lift's drills, and who caught each |
+
+## Warnings
+
+While the lift is stopped, any line that has a negation and a phrase for start or all-clear takes back the speaker's all-clear, and cancels every waiting start. The two can be anywhere in the line, which needs no command, and it doesn't matter what else is wrong with it. The line then gets its usual answer, which may be a refusal.
+
+    ann > not clear
+    both < WITHDRAWN 0 bottom
+    both < CANCELED 1
+    ann < ERR unknown send SAY, BACK, CLEAR, AGAIN, WRONG or CANCEL, or just stop
+
+A line with a stop is just a stop, and a say-back that's passed on as `SAIDBACK` is only compared. Nothing is withdrawn on a running lift, or from a station that hasn't cleared.
 
 ## The phrase table
 
@@ -113,6 +125,7 @@ These are proved of a lift's rules, for the meanings that were picked out of the
 - The parts that are listed as different are exactly those that differ.
 - A line in which a stop is found isn't refused, and leaves the speaker's lift stopped with nothing waiting to be confirmed.
 - A lift runs only if both stations have answered its latest stop with an all-clear, and it starts only when a start is said back.
+- A line in which a warning is found leaves a stopped lift stopped, with no start waiting and no all-clear from the speaker, unless it's accepted as a say-back or as a new all-clear.
 - A garbled instruction never has the same meaning as its original, and the credit for catching it never moves once it's given.
 
-The rest is only tested. That includes picking out meanings and finding stops, that the relay keeps the original and not the garbled copy, that stops aren't garbled, stopping other lifts, the lines that each station is sent, whom the review credits, and the instructors' sign-in. The tests compare long random exercises with a plain model, race stops against say-backs, and run the built relay with 200 lifts at once.
+The rest is only tested. That includes picking out meanings, finding stops and warnings, that the relay keeps the original and not the garbled copy, that stops aren't garbled, stopping other lifts, the lines that each station is sent, whom the review credits, and the instructors' sign-in. The tests compare long random exercises with a plain model, race stops against say-backs, and run the built relay with 200 lifts at once.

@@ -14,9 +14,6 @@ pub data Meaning {
 
 pub fn Meaning.is_restart(self) -> Bool { @action is :start and not @is_negated }
 
-// "Do not start" and "not clear".
-pub fn Meaning.opposes_restart(self) -> Bool { @action is :start | :clear and @is_negated }
-
 // Whether obeying this would have the lift moving.
 pub fn Meaning.moves_lift(self) -> Bool {
   match @action {

@@ -60,6 +60,11 @@ pub fn parse_command(line: Str) -> Command {
   }
 }
 
+pub fn is_say_back(line: Str) -> Bool {
+  command = parse_command(line) catch _ { return false }
+  command is :say_back(_, _)
+}
+
 // Returns the part of a line that's in the trainee's own words. That's all of it if it isn't a
 // command, since someone in a hurry may just type "stop".
 pub fn spoken_part(line: Str) -> Str {

@@ -1,5 +1,5 @@
-// The state that all connections share, and what each command does to it. A change runs on a draft,
-// so a command that's refused leaves the state as it was and sends nothing.
+// The state that all connections share, and what each command does to it. A command makes all of
+// its checks before it changes anything, since a refusal undoes nothing.
 part garbling
 
 import shared_state { Queue, SharedState, Table, Tx, Visitor }
@@ -69,7 +69,7 @@ pub fn Relay.obey(edit self, edit tx: Tx, table: phrases.Table, seat: Seat, line
   // A line in which a stop is found is never refused, and leaves the speaker's lift stopped.
   claim if reading.find_stop(table, (old self).trainee(seat).language, protocol.spoken_part(line))
       is not none {
-    succeeds and @is_halted(seat.lift)
+    succeeds and Refusal.line never called and @is_halted(seat.lift)
   }
 
   // **Warnings.** After "not clear" or "do not start", other than in a say-back that's passed on, a
@@ -82,6 +82,24 @@ pub fn Relay.obey(edit self, edit tx: Tx, table: phrases.Table, seat: Seat, line
   if reading.find_stop(table, @trainee(seat).language, spoken) is some(stop) {
     return @pass_stop(edit tx, table, seat, spoken, stop)
   }
+
+  // A say-back that's passed on is only compared, so it's heeded only once it has been refused.
+  if not protocol.is_say_back(line) { @heed_warning(edit tx, table, seat, line) }
+  @carry_out(edit tx, table, seat, line) catch refusal {
+    @heed_warning(edit tx, table, seat, line)
+    @stations.tell(edit tx, seat, refusal.line())
+  }
+}
+
+fn Relay.carry_out(edit self, edit tx: Tx, table: phrases.Table, seat: Seat, line: Str) {
+  // A refused command changes nothing about the lift, and sends nothing.
+  claim if fails {
+    identical(@lifts.get(seat.lift), (old @lifts).get(seat.lift))
+      and identical(@stations, old @stations)
+  }
+
+  claim if (old self).is_held_by(seat) { @is_held_by(seat) or Relay.give_all_clear returned _ }
+  claim if succeeds and protocol.is_say_back(line) { Relay.say_back returned _ }
 
   match protocol.parse_command(line) {
     :say(text) => @say(edit tx, table, seat, text)
@@ -97,14 +115,7 @@ fn Relay.say(edit self, edit tx: Tx, table: phrases.Table, seat: Seat, text: Str
   language = @trainee(seat).language
   meaning = reading.read(table, language, text)
   if @stations.trainee(seat.opposite()) is none { fail Refusal.alone }
-  if meaning.opposes_restart() { @withdraw_all_clear(edit tx, seat) }
-
-  // The refusal is sent from here, so that a withdrawal stands even if the instruction doesn't.
-  id = @lifts.at_to_edit(seat.lift)
-      .instruct(Instruction { from: seat.end, text, meaning }) catch refusal {
-    return @stations.tell(edit tx, seat, refusal.line())
-  }
-
+  id = @lifts.at_to_edit(seat.lift).instruct(Instruction { from: seat.end, text, meaning })
   @stations.tell(edit tx, seat, "SENT {id} {wording.gloss(table, language, meaning)}")
   @deliver(edit tx, table, seat, id, text, meaning)
 }
@@ -215,7 +226,7 @@ fn Relay.pass_stop(
   text: Str,
   stop: Stop,
 ) {
-  claim @is_halted(seat.lift)
+  claim @is_halted(seat.lift) and @is_held_by(seat)
 
   name = @trainee(seat).name
   for lift in Set.of(stop.lifts) {
@@ -282,11 +293,16 @@ fn Relay.give_all_clear(
   @stations.tell_both(edit tx, seat.lift, _ => "CLEARED {stop} {seat.end.name}")
 }
 
-fn Relay.withdraw_all_clear(edit self, edit tx: Tx, seat: Seat) {
-  edit lift = @lifts.at_to_edit(seat.lift)
+// Takes back the speaker's all-clear, if the line is a warning and there's one to take back.
+fn Relay.heed_warning(edit self, edit tx: Tx, table: phrases.Table, seat: Seat, line: Str) {
+  claim if (old self).is_warned(table, seat, line) { @is_held_by(seat) }
+
+  lift = @lifts.at(seat.lift)
   if lift.is_running or not lift.has_cleared(seat.end) { return }
+  if not reading.is_warning(table, @trainee(seat).language, line) { return }
+
   stop = lift.last_stop
-  canceled = lift.withdraw_all_clear(seat.end)
+  canceled = @lifts.at_to_edit(seat.lift).withdraw_all_clear(seat.end)
   @stations.tell_both(edit tx, seat.lift, _ => "WITHDRAWN {stop} {seat.end.name}")
   @tell_canceled(edit tx, seat.lift, canceled)
 }

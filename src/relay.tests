@@ -190,7 +190,7 @@ test "the relay agrees with the model, whatever is garbled" {
       11..=12 => if state.next_hold() is some(hold) { state.end_hold(edit tx, table, hold) }
       else => {
         (line, events) = model.random_step(edit rng, end)
-        state.obey(edit tx, table, Seat { lift: 3, end }, line) catch _ {}
+        state.obey(edit tx, table, Seat { lift: 3, end }, line)
         for listener in End.all { expect state.events_at(listener) == events }
         restarts += events.count(event => event == "RUNNING 3")
       }
@@ -244,7 +244,7 @@ test "any negation with any phrase for start or all-clear withdraws, unless it's
       speaker = Seat { lift: 3, end: End.all[rng.below(2)] }
 
       var state = copy ready
-      state.obey(edit tx, table, speaker, line) catch _ {}
+      state.obey(edit tx, table, speaker, line)
       heard = state.stations.take_output(speaker.opposite()).text
       is_passed_on = heard.starts_with("SAIDBACK ")
       withdrawal = "WITHDRAWN 0 {speaker.end.name}\nCANCELED 1\nCANCELED 2\n"

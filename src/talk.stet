@@ -72,10 +72,7 @@ fn serve_station(edit connection: listener.Connection, table: phrases.Table, joi
 
 fn obey(table: phrases.Table, seat: Seat, line: Str) {
   if line.is_blank() { return }
-  shared_state.change(Shared, (state, tx) => state.obey(edit tx, table, seat, line)) catch refusal {
-    // A refusal goes through the outbox too, so that it can't overtake a notice.
-    shared_state.change(Shared, (state, tx) => state.stations.tell(edit tx, seat, refusal.line()))
-  }
+  shared_state.change(Shared, (state, tx) => state.obey(edit tx, table, seat, line))
 }
 
 fn serve_instructor(edit connection: listener.Connection, instructors: config.Tokens, token: Str) {
