@@ -432,6 +432,63 @@ test "when a warning and a restart cross, the lift runs only if the restart came
   })
 }
 
+// ## Negations
+
+// The lift is running, and the next instruction is number 2.
+fn with_lift_running(scenario: fn()) {
+  with_start_waiting(() => {
+    expect send("bea", "BACK 1 Lift 3 starten").last() == "RUNNING 3"
+    _ = receive("ann")
+    scenario()
+  })
+}
+
+test "an instruction with a stray negation is refused, and not reversed" {
+  with_lift_running(() => {
+    for text in [
+      "slow lift 3 bar not down on chair 12",
+      "there's no bar on chair 12 so slow lift 3",
+      "child can't get off chair 12 slow lift 3",
+      "slow lift 3 no rush",
+      "don't forget to check chair 12 on lift 3",
+    ] {
+      expect send("ann", "SAY {text}") == ["ERR loose_negation put the negation next to the action"]
+    }
+
+    expect receive("bea") == []
+  })
+}
+
+test "a negation counts next to the action, or at the end of its clause" {
+  with_lift_running(() => {
+    for (name, text, reply) in [
+      ("ann", "do not load chair 12 on lift 3", "SENT 2 not load, lift 3, chair 12"),
+      ("ann", "ne ralentissez pas le télésiège 3", "SENT 3 not slow, lift 3"),
+      ("bea", "Sessel 12 an Lift 3 nicht beladen", "SENT 4 nicht beladen, Lift 3, Sessel 12"),
+      ("bea", "Verlangsamen Sie Lift 3 nicht, danke", "SENT 5 nicht langsam, Lift 3"),
+    ] {
+      expect send(name, "SAY {text}").last() == reply
+    }
+  })
+}
+
+test "a say-back with a stray negation is refused, and can be tried again" {
+  with_lift_running(() => {
+    expect send("ann", "SAY do not slow lift 3") == ["SENT 2 not slow, lift 3"]
+    _ = receive("bea")
+    expect is_refused(send("bea", "BACK 2 langsam Lift 3 kein Problem"), "loose_negation")
+    expect receive("ann") == []
+    expect send("bea", "BACK 2 Lift 3 nicht langsam") == ["CONFIRMED 2 nicht langsam, Lift 3"]
+  })
+}
+
+test "an all-clear with a stray negation is refused" {
+  with_pair(() => {
+    expect is_refused(send("ann", "CLEAR 0 lift 3 all clear with no ice on it"), "loose_negation")
+    expect receive("bea") == []
+  })
+}
+
 // ## Drills
 
 // Has Ida, the instructor, garble a number on lift 3.
