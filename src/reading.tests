@@ -35,6 +35,76 @@ test "a negation is picked out, even in another language than the speaker's" {
   expect read(table, "fr", "N'arrêtez pas") == Meaning { action: :stop, is_negated: true }
 }
 
+// What can stand on either side of a message's action.
+type Piece = negation | word | lift | comma
+
+// Returns every row of up to `most` pieces.
+fn rows_of_pieces(most: Int) -> List<List<Piece>> {
+  if most == 0 { return [[]] }
+  var rows: List<List<Piece>> = [[]]
+  for shorter in rows_of_pieces(most - 1) {
+    for piece in Piece.all { rows.push(shorter + [piece]) }
+  }
+
+  rows
+}
+
+// Whether the action is negated, by README.md's rule, or none if the message has to be refused.
+fn expected_negation(before: [Piece], after: [Piece]) -> Bool? {
+  clause = after[..after.find(:comma) else after.size]
+  is_before = before.last() == :negation
+  is_after = clause.first() == :negation or clause.last() == :negation
+  in_place = [is_before, is_after].count(is_there => is_there)
+  if (before + after).count(piece => piece is :negation) > in_place { none } else { in_place > 0 }
+}
+
+test "wherever a negation stands, it either counts or has the message refused" {
+  (language, negation, action) = each(
+    ("en", "not", "slow"),
+    ("en", "don't", "slow down"),
+    ("de", "nicht", "langsam"),
+    ("fr", "ne pas", "ralentir"),
+  )
+  table = samples.table()
+  rows = rows_of_pieces(3)
+  var misread = List<Text>()
+  for before in rows {
+    for after in rows {
+      text = "{spell(before, negation)} {action} {spell(after, negation)}"
+      found: Bool? = read(table, language, text).is_negated catch :loose_negation { none }
+      if found != expected_negation(before, after) { misread.push(text) }
+    }
+  }
+
+  expect misread == []
+}
+
+fn spell(pieces: [Piece], negation: Str) -> Text {
+  pieces
+    .map(piece => match piece {
+      :negation => "{negation}"
+      :word => "ramp"
+      :lift => "lift 3"
+      :comma => ","
+    })
+    .join(" ")
+}
+
+test "each of the table's negations counts in its place, and is refused out of it" {
+  table = samples.table()
+  for language in table.languages {
+    for negation in samples.understood("not", language) {
+      for text in ["{negation} load lift 3", "load {negation} lift 3", "load lift 3 {negation}"] {
+        expect read(table, language, text).is_negated
+      }
+
+      for text in ["{negation} lift 3 load", "load lift 3 {negation} rush", "load, {negation}"] {
+        expect read(table, language, text) fails :loose_negation
+      }
+    }
+  }
+}
+
 test "a message that could be misunderstood is refused" {
   table = samples.table()
   for (text, refusal) in [
