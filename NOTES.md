@@ -17,13 +17,16 @@ SPEC.md is silent on these. Each has the answer that the program gives today.
 5. A stopped lift doesn't run again until both stations have given an all-clear since the latest stop.
 6. Only an instructor can garble or review, and the review credits whoever caught the mistake first.
 7. Once I've said "not clear" or "do not start" to a stopped lift, other than in a say-back that's passed on, it doesn't run until I give a new all-clear.
+8. A negation that's out of place is refused. It's never applied to the action, and never dropped.
 
 ## Other rules
 - A station that leaves or is disconnected stops its lift. That includes one that sends an overlong line, or stops reading.
 - A refused first line closes the connection. A later one doesn't.
 - Instructions and all-clears are refused while the other station is empty. Stops aren't.
 - Stops and all-clears aren't said back. A say-back with a stop word in it is a stop.
-- A message is refused if it's a question, has two actions, two lifts or two chairs, has a number that's neither's, or has a negation that's doubled or set apart from the action by punctuation.
+- A message is refused if it's a question, has two actions, two lifts or two chairs, has a number that's neither's, or has two negations on one side of the action. It's also refused if it has a negation and gives the action twice.
+- A message with a stray negation gets another refusal than `loose_negation` if it's also a question, has no action or two, has a stray number, or has a chair with no number.
+- A hyphen or an apostrophe inside a word doesn't end a clause.
 - Every language's phrases are understood from everyone, except number words. Where two languages share a phrase, the speaker's own meaning wins.
 - In a warning, the command `CLEAR` counts as a phrase for all-clear, so `CLEAR 0 no, wait` withdraws. "Do not stop" counts as a negation.
 - "Do not stop" is refused while the lift is stopped, as a move is.

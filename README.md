@@ -90,6 +90,12 @@ Lines are UTF-8, of 1,024 bytes at most. A refusal is `ERR code advice`, and `BY
 | An instructor | `GARBLE lift chair\|lift\|off` | Garbles that number in the lift's next instruction that has one |
 | | `REVIEW lift` | Lists the lift's drills, and who caught each |
 
+## Negations
+
+A negation counts only where it's right before the action's phrase, right after it, or the last word of the action's clause, which ends at punctuation or at the end of the line. So `do not slow lift 3`, `ne ralentissez pas le télésiège 3` and `Verlangsamen Sie Lift 3 nicht, danke` are negated. An instruction, say-back or all-clear with a negation anywhere else, such as `slow lift 3 no rush` or `No, slow lift 3`, is refused with `ERR loose_negation`.
+
+A sentence can still fool this rule: `slow lift 3 the bar is down but the footrest is not` is taken for "not slow". So read the `SENT` line, which says what the relay understood, and `CANCEL` the instruction if that's wrong.
+
 ## Warnings
 
 While the lift is stopped, any line that has a negation and a phrase for start or all-clear takes back the speaker's all-clear, and cancels every waiting start. The two can be anywhere in the line, which needs no command, and it doesn't matter what else is wrong with it. The line then gets its usual answer, which may be a refusal.
@@ -128,4 +134,4 @@ These are proved of a lift's rules, for the meanings that were picked out of the
 - A line in which a warning is found leaves a stopped lift stopped, with no start waiting and no all-clear from the speaker, unless it's accepted as a say-back or as a new all-clear.
 - A garbled instruction never has the same meaning as its original, and the credit for catching it never moves once it's given.
 
-The rest is only tested. That includes picking out meanings, finding stops and warnings, that the relay keeps the original and not the garbled copy, that stops aren't garbled, stopping other lifts, the lines that each station is sent, whom the review credits, and the instructors' sign-in. The tests compare long random exercises with a plain model, race stops against say-backs, and run the built relay with 200 lifts at once.
+The rest is only tested. That includes picking out meanings, finding stops and warnings, that the relay keeps the original and not the garbled copy, that stops aren't garbled, stopping other lifts, the lines that each station is sent, whom the review credits, and the instructors' sign-in. The tests try a negation in every place near an action, compare long random exercises with a plain model, race stops against say-backs, and run the built relay with 200 lifts at once.

@@ -51,7 +51,8 @@ pub fn is_warning(table: Table, language: Language, line: Str) -> Bool {
 
 pub fn read(table: Table, language: Language, text: Str) -> Meaning fails Refusal {
   if text.chars.any(c => c is '?' | '¿' | '？' | '؟') { fail Refusal.question }
-  tokens = tokenize(table, language, text, words.split(text))
+  message = words.split(text)
+  tokens = tokenize(table, language, text, message)
   action = only_action(tokens)
 
   numbers = mentions(tokens)
@@ -64,7 +65,12 @@ pub fn read(table: Table, language: Language, text: Str) -> Meaning fails Refusa
     fail Refusal.no_chair
   }
 
-  Meaning { action, is_negated: is_negated(tokens), lift: only_number(numbers, :lift), chair }
+  Meaning {
+    action,
+    is_negated: is_negated(message, tokens),
+    lift: only_number(numbers, :lift),
+    chair,
+  }
 }
 
 // Returns the message with another number wherever it gives that noun's. So that the change doesn't
@@ -164,10 +170,9 @@ fn only_number(numbers: [Mention], noun: Noun) -> Number? {
   first.number
 }
 
-// A negation has to share a clause with the action, so "No, slow down" isn't taken for its
-// opposite. There may be one on each side, as in "ne ralentissez pas", but two in a row could
-// cancel.
-fn is_negated(tokens: [Token]) -> Bool {
+// There may be a negation on each side of the action, as in "ne ralentissez pas", but two on one
+// side could cancel.
+fn is_negated(message: [Word], tokens: [Token]) -> Bool {
   negations = tokens.filter(token => token.term is some(:negation))
   actions = tokens.filter(token => token.action() is not none)
   if negations.is_empty() { return actions.all(token => token.term is some(:not_stop)) }
@@ -175,9 +180,17 @@ fn is_negated(tokens: [Token]) -> Bool {
   [action] = actions else fail Refusal.loose_negation
   before = negations.count(negation => negation.first < action.first)
   is_plain = action.term is not some(:not_stop)
-    and negations.all(negation => negation.clause == action.clause)
+    and negations.all(negation => is_in_place(message, negation, action))
     and before <= 1
     and negations.size - before <= 1
   if not is_plain { fail Refusal.loose_negation }
   true
+}
+
+// A negation counts right before the action, right after it, or as the last word of its clause.
+// Anywhere else it may belong to something else, as in "No, slow down" and "slow lift 3 no rush".
+fn is_in_place(message: [Word], negation: Token, action: Token) -> Bool {
+  ends_clause = message.get(negation.end)?.clause != negation.clause
+  negation.clause == action.clause
+    and (negation.end == action.first or negation.first == action.end or ends_clause)
 }

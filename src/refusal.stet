@@ -8,7 +8,7 @@ pub table Refusal | advice: Str {
   two_numbers     | "name one lift, and one chair at most"
   loose_number    | "a number has to come right after the word for lift or chair, and be 0 to 9999"
   no_chair        | "give the chair's number"
-  loose_negation  | "it isn't plain what's being negated"
+  loose_negation  | "put the negation next to the action"
   question        | "a question isn't an instruction"
   language        | "the phrase table doesn't have that language"
   usage           | "that command takes a message's number first"
