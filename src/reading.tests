@@ -91,7 +91,7 @@ fn spell(pieces: [Piece], negation: Str) -> Text {
 }
 
 test "each of the table's negations counts in its place, and is refused out of it" {
-  table = samples.table()
+  table = each(samples.table(), samples.reversed_table())
   for language in table.languages {
     for negation in samples.understood("not", language) {
       for text in ["{negation} load lift 3", "load {negation} lift 3", "load lift 3 {negation}"] {

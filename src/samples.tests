@@ -5,6 +5,13 @@ pub const table_file: [u8] = embed "../phrases.csv"
 
 pub fn table() -> phrases.Table { phrases.parse(table_file.utf8_lossy()) }
 
+// The same table, with its rows in the opposite order.
+pub fn reversed_table() -> phrases.Table {
+  text = table_file.utf8_lossy()
+  lines = text.lines()
+  phrases.parse(([lines[0]] + lines[1..].reversed()).join("\n"))
+}
+
 // Returns the phrases in a row that are understood from a speaker. It goes by the file, and not by
 // the relay's lookups.
 pub fn understood(label: Str, language: Str) -> List<Text> {
