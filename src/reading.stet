@@ -97,14 +97,15 @@ pub fn with_number(
   changed + words.part(text, done, text.size)
 }
 
-// At each word, the longest phrase wins.
+// At each word, the longest phrase wins. A word that one foreign language ignores keeps the meaning
+// that it has in another.
 fn tokenize(table: Table, language: Language, text: Str, message: [Word]) -> List<Token> {
   var tokens = List<Token>(), at: Size = 0
   while at < message.size {
     word = message[at]
     spelling = words.part(text, word.from, word.to)
     found = table.phrases_at(message[at..], language)
-    if found.max_by(phrase => phrase.keys.size) is some(longest) {
+    if found.max_by(phrase => (phrase.keys.size, phrase.term is not :ignored)) is some(longest) {
       end = at + longest.keys.size
       tokens.push(Token { term: longest.term, first: at, end, clause: word.clause })
       at = end
