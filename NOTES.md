@@ -1,13 +1,7 @@
 # Notes
 
 ## Open questions
-SPEC.md is silent on these. Each has the answer that the program gives today.
-
-- **Whose lift does a stop stop?** Always the speaker's own, and also any other that it names. A wrong number in a panic shouldn't leave the speaker's lift running.
-- **Is "do not stop" a stop?** No, but only in the exact words that the phrase table lists for it. Any other line with a stop word is a stop, such as "No! Stop!".
-- **How can a trainee catch a garble, if the relay points out every difference?** When the receiver repeats a garbled number faithfully, the relay holds its verdict for ten seconds, so that the sender can object first.
-- **What makes an all-clear fresh?** It quotes the number of the latest stop. It doesn't expire with time.
-- **Should anything outlive the server?** Nothing does, not even the instructor's review. Every lift begins stopped, so restarting the server can't undo a stop.
+None.
 
 ## Rules that must always hold
 1. An instruction is confirmed only when the other station says back the action, lift, chair and negation that were first sent.
@@ -20,6 +14,11 @@ SPEC.md is silent on these. Each has the answer that the program gives today.
 8. A negation that's out of place is refused. It's never applied to the action, and never dropped.
 
 ## Other rules
+- A stop always stops the speaker's own lift, and also any other that it names. A wrong number in a panic shouldn't leave the speaker's lift running.
+- "Do not stop" isn't a stop, but only in the exact words that the phrase table lists for it. Any other line with a stop word is a stop, such as "No! Stop!".
+- When the receiver repeats a garbled number faithfully, the relay holds its verdict for ten seconds, so that the sender can object first.
+- An all-clear is fresh if it quotes the number of the latest stop. It doesn't expire with time.
+- Nothing outlives the server, not even the instructor's review. Every lift begins stopped, so restarting the server can't undo a stop.
 - A station that leaves or is disconnected stops its lift. That includes one that sends an overlong line, or stops reading.
 - A refused first line closes the connection. A later one doesn't.
 - Instructions and all-clears are refused while the other station is empty. Stops aren't.
