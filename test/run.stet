@@ -42,8 +42,12 @@ fn with_pair(
   play(edit bottom, edit top)
 }
 
-// Restarts the lift, fills its queue with the longest instructions, and stops it.
+// Holds the lift with the longest warning, restarts it, fills its queue with the longest
+// instructions, and stops it.
 fn exercise(edit bottom: Connection, edit top: Connection, lift: Int) {
+  ask(edit bottom, "CLEAR 0 lift {lift} all clear", "CLEARED 0 bottom")
+  ask(edit bottom, longest("not clear"), "WITHDRAWN 0 bottom")
+  read_up_to(edit bottom, "ERR unknown ")
   ask(edit bottom, "CLEAR 0 lift {lift} all clear", "CLEARED 0 bottom")
   ask(edit top, "CLEAR 0 Lift {lift} alles frei", "CLEARED 0 top")
   ask(edit bottom, "SAY start lift {lift}", "SENT 1 ")
