@@ -25,7 +25,7 @@ None.
 - Stops and all-clears aren't said back. A say-back with a stop word in it is a stop.
 - A message is refused if it's a question, has two actions, two lifts or two chairs, has a number that's neither's, or has two negations on one side of the action. It's also refused if it has a negation and gives the action twice.
 - A message with a stray negation gets another refusal than `loose_negation` if it's also a question, has no action or two, has a stray number, or has a chair with no number.
-- A hyphen or an apostrophe inside a word doesn't end a clause.
+- A hyphen or an apostrophe inside a word doesn't end a clause. Any usual stand-in for an apostrophe counts as one, such as ‘, ʼ or ′.
 - Every language's phrases are understood from everyone, except number words. Where two languages share a phrase, the speaker's own meaning wins.
 - In a warning, the command `CLEAR` counts as a phrase for all-clear, so `CLEAR 0 no, wait` withdraws. "Do not stop" counts as a negation.
 - "Do not stop" is refused while the lift is stopped, as a move is.

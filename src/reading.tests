@@ -35,6 +35,16 @@ test "a negation is picked out, even in another language than the speaker's" {
   expect read(table, "fr", "N'arrêtez pas") == Meaning { action: :stop, is_negated: true }
 }
 
+test "a negation counts, whichever apostrophe it's typed with" {
+  table = samples.table()
+  mark = each("'", "’", "‘", "‛", "ʼ", "ʻ", "ʹ", "′", "＇", "`", "´")
+  expect read(table, "en", "don{mark}t load lift 3").is_negated
+  expect read(table, "fr", "n{mark}embarquez télésiège 3").is_negated
+  expect is_warning(table, "en", "lift 3 isn{mark}t clear")
+  expect find_stop(table, "en", "don{mark}t stop") is none
+  expect find_stop(table, "en", "don't {mark}stop{mark}") is not none
+}
+
 // What can stand on either side of a message's action.
 type Piece = negation | word | lift | comma
 

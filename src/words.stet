@@ -44,7 +44,13 @@ fn runs(text: Str) -> List<(Size, Size)> {
   found
 }
 
+// Keyboards and phones type any of these for an apostrophe.
+fn is_apostrophe(c: Char) -> Bool {
+  c is '\'' | '’' | '‘' | '‛' | 'ʼ' | 'ʻ' | 'ʹ' | '′' | '＇' | '`' | '´'
+}
+
 fn is_word_char(c: Char) -> Bool {
+  if is_apostrophe(c) { return false }  // Unicode counts some of them as letters.
   is_mark = unicode.category(c) is :nonspacing_mark | :spacing_mark
   unicode.is_letter(c) or is_numeral(c) or is_mark or unicode.is_default_ignorable(c)
 }
@@ -61,7 +67,9 @@ fn key_of(word: Str) -> Text {
 
 // The gaps in "slow down", "don't" and "dix-sept" don't end a clause.
 fn joins_words(gap: Str) -> Bool {
-  unicode.trim(gap).is_empty() or gap is "'" | "’" | "`" | "´" | "-"
+  unicode.trim(gap).is_empty()
+    or gap == "-"
+    or (gap.char_count() == 1 and gap.chars.all(is_apostrophe))
 }
 
 expect split("N’ARRÊTEZ pas").map(word => word.key) == ["n", "arretez", "pas"]
