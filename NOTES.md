@@ -28,6 +28,7 @@ None.
 - A hyphen or an apostrophe inside a word doesn't end a clause. Any usual stand-in for an apostrophe counts as one, such as ‘, ʼ or ′.
 - Every language's phrases are understood from everyone, except number words. Where two languages share a phrase, the speaker's own meaning wins.
 - In a warning, the command `CLEAR` counts as a phrase for all-clear, so `CLEAR 0 no, wait` withdraws. "Do not stop" counts as a negation.
+- A negation inside a longer phrase of the table, such as "no problem", is part of that phrase. It still makes a warning, so an all-clear or a said-back start that has one is refused with `loose_negation`. The supplied table has no such phrase, apart from "do not stop".
 - "Do not stop" is refused while the lift is stopped, as a move is.
 - Up to 20 instructions can wait on one lift.
 - A garble swaps a number's last two digits, or else changes it by one.

@@ -14,6 +14,9 @@ pub data Meaning {
 
 pub fn Meaning.is_restart(self) -> Bool { @action is :start and not @is_negated }
 
+// Whether this is a start or an all-clear.
+pub fn Meaning.is_go_ahead(self) -> Bool { @action is :start | :clear and not @is_negated }
+
 // Whether obeying this would have the lift moving.
 pub fn Meaning.moves_lift(self) -> Bool {
   match @action {

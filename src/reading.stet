@@ -73,6 +73,14 @@ pub fn read(table: Table, language: Language, text: Str) -> Meaning fails Refusa
   }
 }
 
+// Reads `text`, the words of a say-back or an all-clear. A longer phrase such as "no problem" can
+// hide a negation from `read`, but a line that's a warning mustn't pass for a go-ahead.
+pub fn read_reply(table: Table, language: Language, line: Str, text: Str) -> Meaning fails Refusal {
+  meaning = read(table, language, text)
+  if meaning.is_go_ahead() and is_warning(table, language, line) { fail Refusal.loose_negation }
+  meaning
+}
+
 // Returns the message with another number wherever it gives that noun's. So that the change doesn't
 // stand out, a number in words stays in words if the table has them.
 pub fn with_number(

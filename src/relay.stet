@@ -75,7 +75,24 @@ pub fn Relay.obey(edit self, edit tx: Tx, table: phrases.Table, seat: Seat, line
   // **Warnings.** After "not clear" or "do not start", other than in a say-back that's passed on, a
   // stopped lift has no start waiting, and needs a new all-clear from the speaker.
   claim if (old self).is_warned(table, seat, line) {
-    succeeds and (@is_held_by(seat) or Relay.say_back returned _ or Relay.give_all_clear returned _)
+    succeeds and (@is_held_by(seat) or Relay.say_back returned _)
+  }
+
+  // No warning is taken for an all-clear, or confirms a start, so none sets the lift running.
+  claim if (old self).is_warned(table, seat, line) { not @lifts.at(seat.lift).is_running }
+  claim before Lift.give_all_clear(_, _, _, said) {
+    if said.is_go_ahead() { was_no_warning(table, (old self).trainee(seat), line) }
+  }
+
+  claim before Lift.say_back(_, _, _, said) {
+    if said.is_restart() { was_no_warning(table, (old self).trainee(seat), line) }
+  }
+
+  // A station holds its lift until it gives an all-clear itself, whatever anyone else says.
+  claim every holder: Seat {
+    if (old self).is_held_by(holder) {
+      @is_held_by(holder) or (holder == seat and Lift.give_all_clear returned _)
+    }
   }
 
   spoken = protocol.spoken_part(line)
@@ -98,13 +115,22 @@ fn Relay.carry_out(edit self, edit tx: Tx, table: phrases.Table, seat: Seat, lin
       and identical(@stations, old @stations)
   }
 
-  claim if (old self).is_held_by(seat) { @is_held_by(seat) or Relay.give_all_clear returned _ }
+  claim every holder: Seat {
+    if (old self).is_held_by(holder) {
+      @is_held_by(holder) or (holder == seat and Lift.give_all_clear returned _)
+    }
+  }
+
+  claim if (old self).is_held_by(seat) and (old self).is_warned(table, seat, line) {
+    @is_held_by(seat)
+  }
+
   claim if succeeds and protocol.is_say_back(line) { Relay.say_back returned _ }
 
   match protocol.parse_command(line) {
     :say(text) => @say(edit tx, table, seat, text)
-    :say_back(id, text) => @say_back(edit tx, table, seat, id, text)
-    :clear(stop, text) => @give_all_clear(edit tx, table, seat, stop, text)
+    :say_back(id, text) => @say_back(edit tx, table, seat, id, line, text)
+    :clear(stop, text) => @give_all_clear(edit tx, table, seat, stop, line, text)
     :again(id) => @ask_again(edit tx, table, seat, id)
     :wrong(id) => @object(edit tx, table, seat, id)
     :cancel(id) => @cancel(edit tx, seat, id)
@@ -120,9 +146,17 @@ fn Relay.say(edit self, edit tx: Tx, table: phrases.Table, seat: Seat, text: Str
   @deliver(edit tx, table, seat, id, text, meaning)
 }
 
-fn Relay.say_back(edit self, edit tx: Tx, table: phrases.Table, seat: Seat, id: Id, text: Str) {
+fn Relay.say_back(
+  edit self,
+  edit tx: Tx,
+  table: phrases.Table,
+  seat: Seat,
+  id: Id,
+  line: Str,
+  text: Str,
+) {
   sent = @lifts.at(seat.lift).instruction(id).meaning
-  said = reading.read(table, @trainee(seat).language, text)
+  said = reading.read_reply(table, @trainee(seat).language, line, text)
   was_running = @lifts.at(seat.lift).is_running
   verdict = @lifts.at_to_edit(seat.lift).say_back(seat.end, id, said)
   @pass_on(edit tx, table, seat.opposite(), "SAIDBACK", id, text, said)
@@ -227,9 +261,16 @@ fn Relay.pass_stop(
   stop: Stop,
 ) {
   claim @is_halted(seat.lift) and @is_held_by(seat)
+  claim every holder: Seat {
+    if (old self).is_held_by(holder) { @is_held_by(holder) }
+  }
 
   name = @trainee(seat).name
   for lift in Set.of(stop.lifts) {
+    invariant every holder: Seat {
+      if (old self).is_held_by(holder) { @is_held_by(holder) }
+    }
+
     // A lift that nobody has joined has never run.
     if lift == seat.lift or not @lifts.has(lift) { continue }
     @stop_for(edit tx, table, lift, "{name} at lift {seat.lift}: {text}", stop.chair)
@@ -253,6 +294,10 @@ fn Relay.stop_for(
 }
 
 fn Relay.stop_lift(edit self, edit tx: Tx, lift: Number, notice: fn(Id, Language) -> Text) {
+  claim every holder: Seat {
+    if (old self).is_held_by(holder) { @is_held_by(holder) }
+  }
+
   canceled = @lifts.at_to_edit(lift).stop()
   stop_id = @lifts.at(lift).last_stop
   @stations.tell_both(edit tx, lift, language => notice(stop_id, language))
@@ -272,6 +317,10 @@ spec fn Relay.is_warned(self, table: phrases.Table, seat: Seat, line: Str) -> Bo
     and reading.is_warning(table, speaker.language, line)
 }
 
+spec fn was_no_warning(table: phrases.Table, speaker: Trainee, line: Str) -> Bool {
+  reading.is_warning(table, speaker.language, line) returned false
+}
+
 spec fn Relay.is_held_by(self, seat: Seat) -> Bool {
   @lifts.get(seat.lift) is some(lift)
     and not lift.is_running
@@ -285,9 +334,10 @@ fn Relay.give_all_clear(
   table: phrases.Table,
   seat: Seat,
   stop: Id,
+  line: Str,
   text: Str,
 ) {
-  said = reading.read(table, @trainee(seat).language, text)
+  said = reading.read_reply(table, @trainee(seat).language, line, text)
   if @stations.trainee(seat.opposite()) is none { fail Refusal.alone }
   @lifts.at_to_edit(seat.lift).give_all_clear(seat.end, stop, said)
   @stations.tell_both(edit tx, seat.lift, _ => "CLEARED {stop} {seat.end.name}")
@@ -296,6 +346,9 @@ fn Relay.give_all_clear(
 // Takes back the speaker's all-clear, if the line is a warning and there's one to take back.
 fn Relay.heed_warning(edit self, edit tx: Tx, table: phrases.Table, seat: Seat, line: Str) {
   claim if (old self).is_warned(table, seat, line) { @is_held_by(seat) }
+  claim every holder: Seat {
+    if (old self).is_held_by(holder) { @is_held_by(holder) }
+  }
 
   lift = @lifts.at(seat.lift)
   if lift.is_running or not lift.has_cleared(seat.end) { return }

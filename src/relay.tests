@@ -258,3 +258,15 @@ test "any negation with any phrase for start or all-clear withdraws, unless it's
 
   expect mishandled == []
 }
+
+test "a warning is no go-ahead, even if a longer phrase hides its negation" {
+  (end, line) = each(
+    (End.bottom, "CLEAR 0 lift 3 clear no problem"),
+    (End.top, "BACK 1 start lift 3 no problem"),
+  )
+  table = phrases.parse("{samples.table_file.utf8_lossy()}ignore,no problem,,,\n")
+  var state = ready_to_start(table, "en"), tx = Tx.for_test()
+  state.obey(edit tx, table, Seat { lift: 3, end }, line)
+  expect state.stations.take_output(Seat { lift: 3, end }).text.lines()
+    == ["WITHDRAWN 0 {end.name}", "CANCELED 1", "CANCELED 2", Refusal.loose_negation.line()]
+}
