@@ -24,10 +24,10 @@ fn Relay.deliver(
   sent: Meaning,
 ) {
   garble = @take_garble(from.lift, sent)
-    else return @pass_on(edit tx, table, from.opposite(), "HEAR", id, text, sent)
+    else return @pass_on(edit tx, table, from.opposite(), :hear, id, text, sent)
   @record_drill(from.lift, Drill(id, @trainee(from).name, @trainee(from.opposite()).name, garble))
   garbled = reading.with_number(table, @trainee(from).language, text, garble.noun, garble.wrong)
-  @pass_on(edit tx, table, from.opposite(), "HEAR", id, garbled, garble.applied_to(sent))
+  @pass_on(edit tx, table, from.opposite(), :hear, id, garbled, garble.applied_to(sent))
 }
 
 fn Relay.take_garble(edit self, lift: Number, sent: Meaning) -> Garble? {
@@ -60,15 +60,16 @@ fn Relay.reveal_garble(edit self, edit tx: Tx, lift: Number, id: Id, catcher: Ca
   edit drill = history.first_where(kept => kept.id == id) else return false
   if not drill.credit(catcher) { return false }
 
-  line = "GARBLED {id} {drill.garble.describe()}, caught by {drill.catcher_name() else panic("it's caught")}"
-  @stations.tell_both(edit tx, lift, _ => line)
+  notice =
+    "{id} {drill.garble.describe()}, caught by {drill.catcher_name() else panic("it's caught")}"
+  @stations.tell_both(edit tx, lift, :garbled, _ => notice)
   true
 }
 
 // ## The sender's chance
 
 fn Relay.hold_verdict(edit self, edit tx: Tx, receiver: Seat, id: Id) {
-  @stations.tell(edit tx, receiver, "WAIT {id}")
+  @stations.tell(edit tx, receiver, :wait, "{id}")
   edit drill = @drills.at_to_edit(receiver.lift).first_where(kept => kept.id == id)
     else panic("only a drill is held")
   if drill.was_repeated { return }

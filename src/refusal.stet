@@ -30,4 +30,6 @@ pub table Refusal | advice: Str {
   teach_usage     | "send GARBLE lift chair|lift|off, or REVIEW lift"
 }
 
-pub fn Refusal.line(self) -> Text { "ERR {@name} {@advice}" }
+pub fn Refusal.reason(self) -> Text { "{@name} {@advice}" }
+
+pub fn Refusal.line(self) -> Text { "ERR {@reason()}" }

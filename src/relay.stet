@@ -7,13 +7,13 @@ import tasks
 import ./drills { Catcher, Drill, Garble }
 import ./lifts { Id, Instruction, Lift }
 import ./meaning { Meaning, Noun }
-import ./phrases { Language }
+import ./phrases
 import ./protocol { Command }
 import ./reading { Stop }
 import ./refusal { Refusal }
 import ./review
 import ./seats { Number, Seat }
-import ./stations { Stations, Trainee }
+import ./stations { Label, Stations, Trainee }
 import ./wording
 
 pub shared port Shared = SharedState<Relay>
@@ -42,20 +42,21 @@ pub fn Relay.join(edit self, edit tx: Tx, seat: Seat, trainee: Trainee) {
   if @stations.trainee(seat) is not none { fail Refusal.taken }
   @stations.seat(seat, trainee)
   if not @lifts.has(seat.lift) { @lifts.put(seat.lift, Lift(seat.lift)) }
-  @stations.tell(edit tx, seat, "JOINED {seat.lift} {seat.end.name}")
-  @stations.tell(edit tx, seat, "STOP {@lifts.at(seat.lift).last_stop} (the lift is stopped)")
+  @stations.tell(edit tx, seat, :joined, "{seat.lift} {seat.end.name}")
+  @stations.tell(edit tx, seat, :stop, "{@lifts.at(seat.lift).last_stop} (the lift is stopped)")
 
   partner = @stations.trainee(seat.opposite()) else return
-  @stations.tell(edit tx, seat, "PAIRED {partner.language} {partner.name}")
-  @stations.tell(edit tx, seat.opposite(), "PAIRED {trainee.language} {trainee.name}")
+  @stations.tell(edit tx, seat, :paired, "{partner.language} {partner.name}")
+  @stations.tell(edit tx, seat.opposite(), :paired, "{trainee.language} {trainee.name}")
 }
 
 // A lift mustn't run with a station empty, and a newcomer mustn't take over what was half agreed.
 pub fn Relay.leave(edit self, edit tx: Tx, seat: Seat) {
   name = @trainee(seat).name
   @stations.vacate(seat)
-  @stations.tell(edit tx, seat.opposite(), "LEFT {name}")
-  @stop_lift(edit tx, seat.lift, (id, _) => "STOP {id} ({name} left)")
+  @stations.tell(edit tx, seat.opposite(), :left, "{name}")
+  canceled = @stop_lift(edit tx, seat.lift, "({name} left)")
+  @tell_canceled(edit tx, seat.lift, canceled)
 }
 
 fn Relay.trainee(self, seat: Seat) -> Trainee {
@@ -69,7 +70,7 @@ pub fn Relay.obey(edit self, edit tx: Tx, table: phrases.Table, seat: Seat, line
   // A line in which a stop is found is never refused, and leaves the speaker's lift stopped.
   claim if reading.find_stop(table, (old self).trainee(seat).language, protocol.spoken_part(line))
       is not none {
-    succeeds and Refusal.line never called and @is_halted(seat.lift)
+    succeeds and Stations.tell(label: :refused) never called and @is_halted(seat.lift)
   }
 
   // **Warnings.** After "not clear" or "do not start", other than in a say-back that's passed on, a
@@ -79,7 +80,7 @@ pub fn Relay.obey(edit self, edit tx: Tx, table: phrases.Table, seat: Seat, line
   }
 
   // No warning is taken for an all-clear, or confirms a start, so none sets the lift running.
-  claim if (old self).is_warned(table, seat, line) { not @lifts.at(seat.lift).is_running }
+  claim if (old self).is_warned(table, seat, line) { @is_stopped(seat.lift) }
   claim before Lift.give_all_clear(_, _, _, said) {
     if said.is_go_ahead() { was_no_warning(table, (old self).trainee(seat), line) }
   }
@@ -104,7 +105,7 @@ pub fn Relay.obey(edit self, edit tx: Tx, table: phrases.Table, seat: Seat, line
   if not protocol.is_say_back(line) { @heed_warning(edit tx, table, seat, line) }
   @carry_out(edit tx, table, seat, line) catch refusal {
     @heed_warning(edit tx, table, seat, line)
-    @stations.tell(edit tx, seat, refusal.line())
+    @stations.tell(edit tx, seat, :refused, refusal.reason())
   }
 }
 
@@ -125,6 +126,7 @@ fn Relay.carry_out(edit self, edit tx: Tx, table: phrases.Table, seat: Seat, lin
     @is_held_by(seat)
   }
 
+  claim if (old self).is_warned(table, seat, line) { @is_stopped(seat.lift) }
   claim if succeeds and protocol.is_say_back(line) { Relay.say_back returned _ }
 
   match protocol.parse_command(line) {
@@ -138,11 +140,13 @@ fn Relay.carry_out(edit self, edit tx: Tx, table: phrases.Table, seat: Seat, lin
 }
 
 fn Relay.say(edit self, edit tx: Tx, table: phrases.Table, seat: Seat, text: Str) {
+  claim @keeps_holds_of(old self)
+
   language = @trainee(seat).language
   meaning = reading.read(table, language, text)
   if @stations.trainee(seat.opposite()) is none { fail Refusal.alone }
   id = @lifts.at_to_edit(seat.lift).instruct(Instruction { from: seat.end, text, meaning })
-  @stations.tell(edit tx, seat, "SENT {id} {wording.gloss(table, language, meaning)}")
+  @stations.tell(edit tx, seat, :sent, "{id} {wording.gloss(table, language, meaning)}")
   @deliver(edit tx, table, seat, id, text, meaning)
 }
 
@@ -155,11 +159,13 @@ fn Relay.say_back(
   line: Str,
   text: Str,
 ) {
+  claim @keeps_holds_of(old self)
+
   sent = @lifts.at(seat.lift).instruction(id).meaning
   said = reading.read_reply(table, @trainee(seat).language, line, text)
   was_running = @lifts.at(seat.lift).is_running
   verdict = @lifts.at_to_edit(seat.lift).say_back(seat.end, id, said)
-  @pass_on(edit tx, table, seat.opposite(), "SAIDBACK", id, text, said)
+  @pass_on(edit tx, table, seat.opposite(), :said_back, id, text, said)
 
   var is_revealed = false
   if @drill(seat.lift, id) is some(drill) and drill.caught_by is none {
@@ -172,10 +178,11 @@ fn Relay.say_back(
       @stations.tell_both(
         edit tx,
         seat.lift,
-        language => "CONFIRMED {id} {wording.gloss(table, language, sent)}",
+        :confirmed,
+        language => "{id} {wording.gloss(table, language, sent)}",
       )
       if @lifts.at(seat.lift).is_running and not was_running {
-        @stations.tell_both(edit tx, seat.lift, _ => "RUNNING {seat.lift}")
+        @stations.tell_both(edit tx, seat.lift, :running, _ => "{seat.lift}")
       }
     }
     :differs => {
@@ -197,11 +204,14 @@ fn Relay.tell_differences(
   @stations.tell_both(
     edit tx,
     lift,
-    language => "DIFFERS {id} {wording.differences(table, language, sent, said)}",
+    :differs,
+    language => "{id} {wording.differences(table, language, sent, said)}",
   )
 }
 
 fn Relay.cancel(edit self, edit tx: Tx, seat: Seat, id: Id) {
+  claim @keeps_holds_of(old self)
+
   @lifts.at_to_edit(seat.lift).cancel(seat.end, id)
 
   // Calling it off on hearing the wrong number is as good as objecting.
@@ -222,7 +232,7 @@ fn Relay.repeat(edit self, edit tx: Tx, table: phrases.Table, lift: Number, id: 
     edit tx,
     table,
     Seat { lift, end: sent.from.other() },
-    "HEAR",
+    :hear,
     id,
     sent.text,
     sent.meaning,
@@ -235,17 +245,21 @@ fn Relay.pass_on(
   edit tx: Tx,
   table: phrases.Table,
   to: Seat,
-  label: Str,
+  label: Label,
   id: Id,
   text: Str,
   meaning: Meaning,
 ) {
   listener = @stations.trainee(to) else return
-  @stations.tell(edit tx, to, "{label} {id} {text}")
-  @stations.tell(edit tx, to, "MEANS {id} {wording.gloss(table, listener.language, meaning)}")
+  @stations.tell(edit tx, to, label, "{id} {text}")
+  @stations.tell(edit tx, to, :means, "{id} {wording.gloss(table, listener.language, meaning)}")
 }
 
 // ## Stops
+
+spec fn Relay.is_stopped(self, number: Number) -> Bool {
+  @lifts.get(number) is some(lift) and not lift.is_running
+}
 
 spec fn Relay.is_halted(self, number: Number) -> Bool {
   @lifts.get(number) is some(lift) and not lift.is_running and lift.unconfirmed.is_empty()
@@ -261,15 +275,11 @@ fn Relay.pass_stop(
   stop: Stop,
 ) {
   claim @is_halted(seat.lift) and @is_held_by(seat)
-  claim every holder: Seat {
-    if (old self).is_held_by(holder) { @is_held_by(holder) }
-  }
+  claim @keeps_holds_of(old self)
 
   name = @trainee(seat).name
   for lift in Set.of(stop.lifts) {
-    invariant every holder: Seat {
-      if (old self).is_held_by(holder) { @is_held_by(holder) }
-    }
+    invariant @keeps_holds_of(old self)
 
     // A lift that nobody has joined has never run.
     if lift == seat.lift or not @lifts.has(lift) { continue }
@@ -287,25 +297,29 @@ fn Relay.stop_for(
   message: Str,
   chair: Number?,
 ) {
-  meaning = Meaning { action: :stop, lift, chair }
-  @stop_lift(edit tx, lift, (id, language) => {
-    "STOP {id} {message}\nMEANS {id} {wording.gloss(table, language, meaning)}"
-  })
-}
-
-fn Relay.stop_lift(edit self, edit tx: Tx, lift: Number, notice: fn(Id, Language) -> Text) {
-  claim every holder: Seat {
-    if (old self).is_held_by(holder) { @is_held_by(holder) }
-  }
-
-  canceled = @lifts.at_to_edit(lift).stop()
-  stop_id = @lifts.at(lift).last_stop
-  @stations.tell_both(edit tx, lift, language => notice(stop_id, language))
+  canceled = @stop_lift(edit tx, lift, message)
+  (id, meaning) = (@lifts.at(lift).last_stop, Meaning { action: :stop, lift, chair })
+  @stations.tell_both(
+    edit tx,
+    lift,
+    :means,
+    language => "{id} {wording.gloss(table, language, meaning)}",
+  )
   @tell_canceled(edit tx, lift, canceled)
 }
 
+// Returns the instructions that it canceled.
+fn Relay.stop_lift(edit self, edit tx: Tx, lift: Number, message: Str) -> List<Id> {
+  claim @keeps_holds_of(old self)
+
+  canceled = @lifts.at_to_edit(lift).stop()
+  id = @lifts.at(lift).last_stop
+  @stations.tell_both(edit tx, lift, :stop, _ => "{id} {message}")
+  canceled
+}
+
 fn Relay.tell_canceled(edit self, edit tx: Tx, lift: Number, ids: [Id]) {
-  for id in ids { @stations.tell_both(edit tx, lift, _ => "CANCELED {id}") }
+  for id in ids { @stations.tell_both(edit tx, lift, :canceled, _ => "{id}") }
 }
 
 // ## All-clears
@@ -328,6 +342,12 @@ spec fn Relay.is_held_by(self, seat: Seat) -> Bool {
     and every _, waiting in lift.unconfirmed { not waiting.meaning.is_restart() }
 }
 
+spec fn Relay.keeps_holds_of(self, earlier: Relay) -> Bool {
+  every holder: Seat {
+    if earlier.is_held_by(holder) { @is_held_by(holder) }
+  }
+}
+
 fn Relay.give_all_clear(
   edit self,
   edit tx: Tx,
@@ -337,18 +357,20 @@ fn Relay.give_all_clear(
   line: Str,
   text: Str,
 ) {
+  claim every holder: Seat {
+    if (old self).is_held_by(holder) and holder != seat { @is_held_by(holder) }
+  }
+
   said = reading.read_reply(table, @trainee(seat).language, line, text)
   if @stations.trainee(seat.opposite()) is none { fail Refusal.alone }
   @lifts.at_to_edit(seat.lift).give_all_clear(seat.end, stop, said)
-  @stations.tell_both(edit tx, seat.lift, _ => "CLEARED {stop} {seat.end.name}")
+  @stations.tell_both(edit tx, seat.lift, :cleared, _ => "{stop} {seat.end.name}")
 }
 
 // Takes back the speaker's all-clear, if the line is a warning and there's one to take back.
 fn Relay.heed_warning(edit self, edit tx: Tx, table: phrases.Table, seat: Seat, line: Str) {
   claim if (old self).is_warned(table, seat, line) { @is_held_by(seat) }
-  claim every holder: Seat {
-    if (old self).is_held_by(holder) { @is_held_by(holder) }
-  }
+  claim @keeps_holds_of(old self)
 
   lift = @lifts.at(seat.lift)
   if lift.is_running or not lift.has_cleared(seat.end) { return }
@@ -356,6 +378,6 @@ fn Relay.heed_warning(edit self, edit tx: Tx, table: phrases.Table, seat: Seat, 
 
   stop = lift.last_stop
   canceled = @lifts.at_to_edit(seat.lift).withdraw_all_clear(seat.end)
-  @stations.tell_both(edit tx, seat.lift, _ => "WITHDRAWN {stop} {seat.end.name}")
+  @stations.tell_both(edit tx, seat.lift, :withdrawn, _ => "{stop} {seat.end.name}")
   @tell_canceled(edit tx, seat.lift, canceled)
 }

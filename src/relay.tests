@@ -156,7 +156,7 @@ fn Model.random_step(edit self, edit rng: random.Rng, end: End) -> (Text, List<T
 }
 
 fn Relay.seat_trainee(edit self, edit tx: Tx, end: End) {
-  language: Language = if end is :top { "de" } else { "en" }
+  language: phrases.Language = if end is :top { "de" } else { "en" }
   @join(edit tx, Seat { lift: 3, end }, Trainee { name: "trainee", language })
 }
 
@@ -215,7 +215,7 @@ const clutter: List<Text> = [
 fn pick(edit rng: random.Rng, choices: [Text]) -> Text { choices[rng.below(choices.size)] }
 
 // Both stations have cleared stop 0, and each has sent a start.
-fn ready_to_start(table: phrases.Table, language: Language) -> Relay {
+fn ready_to_start(table: phrases.Table, language: phrases.Language) -> Relay {
   var state = Relay {}, tx = Tx.for_test()
   for end in End.all {
     state.join(edit tx, Seat { lift: 3, end }, Trainee { name: "trainee", language })

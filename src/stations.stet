@@ -10,6 +10,27 @@ const output_added = tasks.Notify.new()
 // If `is_last` is set, the connection ends after this text.
 pub data Outbox { text: Text = "", is_last: Bool = false }
 
+// The first word of a line that's sent to a station.
+pub table Label | word: Str {
+  joined        | "JOINED"
+  paired        | "PAIRED"
+  left          | "LEFT"
+  sent          | "SENT"
+  hear          | "HEAR"
+  means         | "MEANS"
+  said_back     | "SAIDBACK"
+  wait          | "WAIT"
+  garbled       | "GARBLED"
+  differs       | "DIFFERS"
+  confirmed     | "CONFIRMED"
+  running       | "RUNNING"
+  canceled      | "CANCELED"
+  stop          | "STOP"
+  cleared       | "CLEARED"
+  withdrawn     | "WITHDRAWN"
+  refused       | "ERR"
+}
+
 pub data Trainee { name: Name, language: Language }
 
 pub type Stations {
@@ -37,19 +58,26 @@ pub fn Stations.vacate(edit self, seat: Seat) {
 }
 
 // Queues a line for whoever is in the seat, if anyone is.
-pub fn Stations.tell(edit self, edit tx: Tx, seat: Seat, line: Str) {
+pub fn Stations.tell(edit self, edit tx: Tx, seat: Seat, label: Label, rest: Str) {
   edit outbox = @outboxes.get_to_edit(seat) else return
   if outbox.is_last { return }
-  outbox.is_last = outbox.text.size + line.size >= max_outbox_size
-  outbox.text.add(if outbox.is_last { "BYE you fell too far behind\n" } else { "{line}\n" })
+  line = "{label.word} {rest}\n"
+  outbox.is_last = outbox.text.size + line.size > max_outbox_size
+  outbox.text.add(if outbox.is_last { "BYE you fell too far behind\n" } else { line })
   tx.wake_all(output_signal(seat))
 }
 
 // Tells both stations of a lift, each in its own language.
-pub fn Stations.tell_both(edit self, edit tx: Tx, lift: Number, line_in: fn(Language) -> Text) {
+pub fn Stations.tell_both(
+  edit self,
+  edit tx: Tx,
+  lift: Number,
+  label: Label,
+  rest_in: fn(Language) -> Text,
+) {
   for end in End.all {
     seat = Seat { lift, end }
-    if @trainee(seat) is some(trainee) { @tell(edit tx, seat, line_in(trainee.language)) }
+    if @trainee(seat) is some(trainee) { @tell(edit tx, seat, label, rest_in(trainee.language)) }
   }
 }
 
