@@ -69,8 +69,9 @@ pub fn Drill.credit(edit self, catcher: Catcher) -> Bool {
 // they heard, since the sender gets a chance then.
 pub fn Drill.catcher_of(self, sent: Meaning, said: Meaning) -> Catcher? {
   // A right say-back is never kept waiting.
-  claim if sent.number(@garble.noun) == @garble.right and said == sent { result == :receiver }
+  claim if said == sent { result == :receiver }
 
+  if said == sent { return :receiver }
   if said == @garble.applied_to(sent) { return none }
   if said.number(@garble.noun) == @garble.right { :receiver } else { :relay }
 }

@@ -10,9 +10,23 @@ import settings
 import tasks
 import server/config
 import server/listener
+import ./lifts { Lift }
 import ./phrases
-import ./relay { Shared }
+import ./relay { Relay, Shared }
+import ./stations { Stations }
 import ./talk
+
+// **Agreement.** No station is told CONFIRMED or RUNNING except in answer to a say-back that a lift
+// has confirmed. The claims of `Relay.say` and `Relay.say_back` say what the lift compares.
+claim before Stations.tell(_, _, _, label, _) inside Relay.join,
+  Relay.leave,
+  Relay.obey,
+  Relay.end_hold {
+    if label is :confirmed | :running { Lift.say_back returned :confirmed }
+  }
+
+claim never uses Lift.instruct except [Relay.say]
+claim never uses Lift.say_back except [Relay.say_back]
 
 data Options is cli.Cli {
   listen: net.Address,  // where stations connect

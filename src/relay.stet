@@ -139,7 +139,21 @@ fn Relay.carry_out(edit self, edit tx: Tx, table: phrases.Table, seat: Seat, lin
   }
 }
 
+spec fn Relay.waiting(self, lift: Number, id: Id) -> Instruction? {
+  (try @lifts.get(lift)).unconfirmed.get(id)
+}
+
 fn Relay.say(edit self, edit tx: Tx, table: phrases.Table, seat: Seat, text: Str) {
+  // The lift keeps the sender's own words and their meaning, whatever the receiver hears.
+  claim if succeeds {
+    any Lift.instruct(_, _) returned id {
+      @waiting(seat.lift, id) is some(kept)
+        and kept.from == seat.end
+        and kept.text == text
+        and kept.meaning == reading.read(table, (old self).trainee(seat).language, text)
+    }
+  }
+
   claim @keeps_holds_of(old self)
 
   language = @trainee(seat).language
@@ -159,6 +173,43 @@ fn Relay.say_back(
   line: Str,
   text: Str,
 ) {
+  // The speaker's words are compared with what their lift has kept.
+  claim before Lift.say_back(lift, by, number, said) {
+    identical(lift, (old @lifts).at(seat.lift))
+      and by == seat.end
+      and number == id
+      and reading.read(table, (old self).trainee(seat).language, text) returned said
+  }
+
+  // CONFIRMED is only sent once the lift has confirmed, and it gives what was first sent.
+  claim before Stations.tell(_, _, to, label, rest) {
+    if label is :confirmed {
+      to.lift == seat.lift
+        and Lift.say_back returned :confirmed
+        and any wording.gloss(_, _, meaning) returned words {
+          meaning == (old self).waiting(seat.lift, id)?.meaning and rest == "{id} {words}"
+        }
+    }
+  }
+
+  // RUNNING is only sent once that has started the lift.
+  claim before Stations.tell(_, _, to, label, _) {
+    if label is :running {
+      to.lift == seat.lift
+        and (old self).is_stopped(seat.lift)
+        and any Lift.say_back(lift, _, _, _) returned :confirmed { lift.is_running }
+    }
+  }
+
+  // Nothing is agreed, and no lift starts, without both stations being told.
+  claim after Lift.say_back(_, _, _, _) returned :confirmed {
+    @stations.have_been_told(seat.lift, :confirmed)
+  }
+
+  claim if (old self).is_stopped(seat.lift) and not @is_stopped(seat.lift) {
+    succeeds and @stations.have_been_told(seat.lift, :running)
+  }
+
   claim @keeps_holds_of(old self)
 
   sent = @lifts.at(seat.lift).instruction(id).meaning

@@ -81,6 +81,16 @@ pub fn Stations.tell_both(
   }
 }
 
+// Whether a line with that label has been queued for everyone at the lift.
+pub spec fn Stations.have_been_told(self, lift: Number, label: Label) -> Bool {
+  @has_been_told(Seat { lift, end: :bottom }, label)
+    and @has_been_told(Seat { lift, end: :top }, label)
+}
+
+spec fn Stations.has_been_told(self, seat: Seat, label: Label) -> Bool {
+  not @trainees.has(seat) or Stations.tell(seat: seat, label: label) returned _
+}
+
 // This is woken when a line is queued for the seat.
 pub fn output_signal(seat: Seat) -> tasks.Notify {
   output_added.derive(seat.lift).derive(Int(seat.end))
