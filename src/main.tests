@@ -348,6 +348,25 @@ test "when a stop and a restart cross, the lift ends up stopped" {
   })
 }
 
+test "when another lift's stop and a restart cross, the lift ends up stopped" {
+  with_pair(() => {
+    _ = send("cy", "JOIN 4 top en cy")
+    clear_both(0)
+    _ = send("ann", "SAY start lift 3")
+    (_, bea) = simulate(only: [], () => {
+      tasks.all(
+        () => send("cy", "stop lift 9 and lift three"),
+        () => send("bea", "BACK 1 Lift 3 starten"),
+      )
+    })
+
+    order = outcomes(receive("ann"))
+    expect order == ["CONFIRMED", "RUNNING", "STOP"] or order == ["STOP", "CANCELED"]
+    expect outcomes(bea + receive("bea")) == order
+    expect is_refused(send("ann", "SAY start lift 3"), "not_clear")
+  })
+}
+
 // ## Warnings
 
 // Both have cleared stop 0, and Ann's start waits as instruction 1.

@@ -52,6 +52,9 @@ pub fn Relay.join(edit self, edit tx: Tx, seat: Seat, trainee: Trainee) {
 
 // A lift mustn't run with a station empty, and a newcomer mustn't take over what was half agreed.
 pub fn Relay.leave(edit self, edit tx: Tx, seat: Seat) {
+  claim @has_stopped_since(old self, seat.lift) and @stations.have_been_told(seat.lift, :stop)
+  claim @keeps_holds_of(old self)
+
   name = @trainee(seat).name
   @stations.vacate(seat)
   @stations.tell(edit tx, seat.opposite(), :left, "{name}")
@@ -71,6 +74,12 @@ pub fn Relay.obey(edit self, edit tx: Tx, table: phrases.Table, seat: Seat, line
   claim if reading.find_stop(table, (old self).trainee(seat).language, protocol.spoken_part(line))
       is not none {
     succeeds and Stations.tell(label: :refused) never called and @is_halted(seat.lift)
+  }
+
+  // It stops every other lift that it names too, and each one's stations are told.
+  claim if reading.find_stop(table, (old self).trainee(seat).language, protocol.spoken_part(line))
+      is some(stop) {
+    @has_passed(old self, seat, stop)
   }
 
   // **Warnings.** After "not clear" or "do not start", other than in a say-back that's passed on, a
@@ -316,6 +325,27 @@ spec fn Relay.is_halted(self, number: Number) -> Bool {
   @lifts.get(number) is some(lift) and not lift.is_running and lift.unconfirmed.is_empty()
 }
 
+// Whether the lift has had a new stop, which nobody has answered.
+spec fn Relay.has_stopped_since(self, earlier: Relay, number: Number) -> Bool {
+  @is_halted(number)
+    and @lifts.get(number) is some(lift)
+    and earlier.lifts.get(number) is some(earlier_lift)
+    and lift.last_stop > earlier_lift.last_id
+    and not lift.has_cleared(:bottom)
+    and not lift.has_cleared(:top)
+}
+
+// Whether a stop has reached the lifts that it should, and no others.
+spec fn Relay.has_passed(self, earlier: Relay, from: Seat, stop: Stop) -> Bool {
+  every number: Number {
+    if number == from.lift or (stop.lifts.has(number) and earlier.lifts.has(number)) {
+      @has_stopped_since(earlier, number) and @stations.have_been_told(number, :stop)
+    } else {
+      identical(@lifts.get(number), earlier.lifts.get(number))
+    }
+  }
+}
+
 // Stops the speaker's own lift, and any others that the stop names.
 fn Relay.pass_stop(
   edit self,
@@ -326,11 +356,20 @@ fn Relay.pass_stop(
   stop: Stop,
 ) {
   claim @is_halted(seat.lift) and @is_held_by(seat)
+  claim @has_passed(old self, seat, stop)
   claim @keeps_holds_of(old self)
 
   name = @trainee(seat).name
-  for lift in Set.of(stop.lifts) {
+  named = Set.of(stop.lifts).keys()
+  for at, lift in named {
     invariant @keeps_holds_of(old self)
+    invariant every number: Number {
+      if number != seat.lift and named[..at].has(number) and (old @lifts).has(number) {
+        @has_stopped_since(old self, number) and @stations.have_been_told(number, :stop)
+      } else {
+        identical(@lifts.get(number), (old @lifts).get(number))
+      }
+    }
 
     // A lift that nobody has joined has never run.
     if lift == seat.lift or not @lifts.has(lift) { continue }
@@ -348,6 +387,11 @@ fn Relay.stop_for(
   message: Str,
   chair: Number?,
 ) {
+  claim @has_stopped_since(old self, lift) and @stations.have_been_told(lift, :stop)
+  claim every other: Number {
+    other == lift or identical(@lifts.get(other), (old @lifts).get(other))
+  }
+
   canceled = @stop_lift(edit tx, lift, message)
   (id, meaning) = (@lifts.at(lift).last_stop, Meaning { action: :stop, lift, chair })
   @stations.tell_both(
@@ -361,6 +405,7 @@ fn Relay.stop_for(
 
 // Returns the instructions that it canceled.
 fn Relay.stop_lift(edit self, edit tx: Tx, lift: Number, message: Str) -> List<Id> {
+  claim @has_stopped_since(old self, lift) and @stations.have_been_told(lift, :stop)
   claim @keeps_holds_of(old self)
 
   canceled = @lifts.at_to_edit(lift).stop()

@@ -200,6 +200,24 @@ test "the relay agrees with the model, whatever is garbled" {
   expect restarts >= 5  // Or the exercise would have tried very little.
 }
 
+test "a station that falls behind misses no stop before it's told BYE, and its partner none at all" {
+  table = samples.table()
+  (speaker, laggard) = (Seat { lift: 3, end: :bottom }, Seat { lift: 3, end: :top })
+  var state = Relay {}, tx = Tx.for_test()
+  for end in End.all { state.seat_trainee(edit tx, end) }
+  for end in End.all { _ = state.events_at(end) }
+
+  for id in 1..=100 {
+    state.obey(edit tx, table, speaker, "stop{"!".repeat(1_000)}")
+    expect state.events_at(speaker.end) == ["STOP {id}"]
+  }
+
+  var snapshot = copy state
+  outbox = snapshot.stations.take_output(laggard)
+  expect outbox.is_last and outbox.text.ends_with("\nBYE you fell too far behind\n")
+  expect state.events_at(laggard.end) == List.filled_by(62, i => "STOP {i + 1}")  // That's 64 KB.
+}
+
 // ## Warnings in any words
 
 const commands: List<Text> = [

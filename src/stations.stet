@@ -37,6 +37,8 @@ pub type Stations {
   trainees: Table<Seat, Trainee> = Table(),
   outboxes: Table<Seat, Outbox> = Table(),
 }
+  // Whoever is seated can be told.
+  claim every seat: Seat { @trainees.has(seat) == @outboxes.has(seat) }
 
 pub fn Stations.new() -> Stations { Stations {} }
 
@@ -59,6 +61,16 @@ pub fn Stations.vacate(edit self, seat: Seat) {
 
 // Queues a line for whoever is in the seat, if anyone is.
 pub fn Stations.tell(edit self, edit tx: Tx, seat: Seat, label: Label, rest: Str) {
+  // The line goes after those that are queued already, unless the station is being disconnected.
+  claim if (old @outboxes).get(seat) is some(earlier) {
+    @outboxes.get(seat) is some(outbox)
+      and (outbox.text == earlier.text + "{label.word} {rest}\n" or outbox.is_last)
+  }
+
+  claim every other: Seat {
+    other == seat or @outboxes.get(other) == (old @outboxes).get(other)
+  }
+
   edit outbox = @outboxes.get_to_edit(seat) else return
   if outbox.is_last { return }
   line = "{label.word} {rest}\n"

@@ -8,9 +8,9 @@ import server/listener
 import ./phrases
 import ./protocol { Join }
 import ./refusal { Refusal }
-import ./relay { Shared }
+import ./relay { Relay, Shared }
 import ./seats { Seat }
-import ./stations { Trainee }
+import ./stations { Stations, Trainee }
 
 const max_line_size = 1_024
 
@@ -45,10 +45,15 @@ pub fn handle_connection(
 unique type Presence { seat: Seat } cleanup leave(seat)
 
 fn leave(seat: Seat) {
+  claim Relay.leave(seat: seat) returned _
+
   shared_state.change(Shared, (state, tx) => state.leave(edit tx, seat))
 }
 
 fn serve_station(edit connection: listener.Connection, table: phrases.Table, join: Join) {
+  // Once a station has been served, it leaves its seat, whether its connection ends or fails.
+  claim Stations.take_output never called or leave(join.seat) called
+
   Join { seat, language, name } = join
   if not table.languages.has(language) { fail Refusal.language }
   shared_state.change(Shared, (state, tx) => state.join(edit tx, seat, Trainee { name, language }))
