@@ -11,7 +11,7 @@ pub type Term = action(Action) | not_stop | negation | noun(Noun) | number(Numbe
 // The name of one of the table's columns.
 pub type Language = Name
 
-pub data Phrase { keys: List<Text>, language: Language, term: Term }
+pub data Phrase { keys: List<Text>, language: Language, term: Term } where keys.size > 0
 
 pub type Table {
   pub readonly languages: List<Language>,

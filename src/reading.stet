@@ -16,9 +16,23 @@ data Mention { noun: Noun, number: Number, first: Size, end: Size }
 // The lifts that a stop names, and its first chair.
 pub data Stop { lifts: List<Number>, chair: Number? }
 
+// Whether a phrase with that meaning begins at any word.
+spec fn has_term(table: Table, language: Language, message: [Word], term: Term) -> Bool {
+  any at in 0..message.size {
+    table.phrases_at(message[at..], language).any(phrase => phrase.term == term)
+  }
+}
+
 // Any message with a stop phrase is a stop, however unclear the rest of it is. The one exception is
 // a stop phrase inside one of the table's ways to say "do not stop".
 pub fn find_stop(table: Table, language: Language, text: Str) -> Stop? {
+  spec all_words = words.split(text)
+  claim if has_term(table, language, all_words, :action(:stop)) {
+    result is not none or has_term(table, language, all_words, :not_stop)
+  } else {
+    result is none
+  }
+
   message = words.split(text)
   tokens = tokenize(table, language, text, message)
   exceptions = tokens.filter(token => token.term is some(:not_stop))
@@ -50,6 +64,30 @@ pub fn is_warning(table: Table, language: Language, line: Str) -> Bool {
 }
 
 pub fn read(table: Table, language: Language, text: Str) -> Meaning fails Refusal {
+  spec all_words = words.split(text)
+  spec found = tokenize(table, language, text, all_words)
+
+  // **Negations.** A message is only accepted if each negation is in its place, and is applied.
+  claim if succeeds {
+    every negation in found {
+      if negation.term is some(:negation) {
+        result.is_negated and any action in found {
+          action.action() == result.action and belongs_to(all_words, negation, action)
+        }
+      }
+    }
+  }
+
+  // None is made up, and "do not stop" is only ever overruled by a stop.
+  claim if succeeds and result.is_negated {
+    found.any(token => token.term is some(:negation | :not_stop))
+  }
+
+  claim if succeeds and found.any(token => token.term is some(:not_stop)) {
+    result.action is :stop
+      and (result.is_negated or found.any(token => token.term is some(:action(:stop))))
+  }
+
   if text.chars.any(c => c is '?' | '¿' | '？' | '؟') { fail Refusal.question }
   message = words.split(text)
   tokens = tokenize(table, language, text, message)
@@ -105,15 +143,55 @@ pub fn with_number(
   changed + words.part(text, done, text.size)
 }
 
-// At each word, the longest phrase wins. A word that one foreign language ignores keeps the meaning
-// that it has in another.
+// Where foreign languages share a phrase, a negation wins, and any meaning wins over none.
+table precedence(term: Term) -> Int {
+  :negation => 2
+  :ignored  => 0
+  else      => 1
+}
+
+// Whether a negation that begins at that word has a token, or is part of another phrase that begins
+// earlier or ends later.
+spec fn accounts_for(tokens: [Token], at: Int, negation: Phrase) -> Bool {
+  any token in tokens {
+    token.first <= at < token.end
+      and (token.term is some(:negation) or token.first < at or token.end > at + negation.keys.size)
+  }
+}
+
+// Whether a token is a number, or else has the meaning of a phrase that begins where it does.
+spec fn is_in_table(table: Table, language: Language, message: [Word], token: Token) -> Bool {
+  token.first < message.size
+    and (token.term is none | some(:number(_))
+      or table.phrases_at(message[token.first..], language)
+        .any(phrase => phrase.term == token.term))
+}
+
+// At each word, the longest phrase wins.
 fn tokenize(table: Table, language: Language, text: Str, message: [Word]) -> List<Token> {
+  // No negation is passed over.
+  claim every start in 0..message.size {
+    every phrase in table.phrases_at(message[start..], language) {
+      if phrase.term is :negation { accounts_for(result, start, phrase) }
+    }
+  }
+
+  // No meaning is made up.
+  claim every token in result { is_in_table(table, language, message, token) }
+
   var tokens = List<Token>(), at: Size = 0
   while at < message.size {
+    invariant every token in tokens { is_in_table(table, language, message, token) }
+    invariant every start in 0..min(at, message.size) {
+      every phrase in table.phrases_at(message[start..], language) {
+        if phrase.term is :negation { accounts_for(tokens, start, phrase) }
+      }
+    }
+
     word = message[at]
     spelling = words.part(text, word.from, word.to)
     found = table.phrases_at(message[at..], language)
-    if found.max_by(phrase => (phrase.keys.size, phrase.term is not :ignored)) is some(longest) {
+    if found.max_by(phrase => (phrase.keys.size, precedence(phrase.term))) is some(longest) {
       end = at + longest.keys.size
       tokens.push(Token { term: longest.term, first: at, end, clause: word.clause })
       at = end
@@ -179,9 +257,25 @@ fn only_number(numbers: [Mention], noun: Noun) -> Number? {
   first.number
 }
 
+// README.md's rule, for the claims: a negation is in the action's clause, and is right before the
+// action, right after it, or last in that clause.
+spec fn belongs_to(message: [Word], negation: Token, action: Token) -> Bool {
+  is_last = negation.end >= message.size or message[negation.end].clause != action.clause
+  negation.clause == action.clause
+    and (negation.end == action.first or action.end == negation.first or is_last)
+}
+
 // There may be a negation on each side of the action, as in "ne ralentissez pas", but two on one
 // side could cancel.
 fn is_negated(message: [Word], tokens: [Token]) -> Bool {
+  // A message with no negation isn't refused, and nor is one whose only negation is in its place.
+  claim if not tokens.any(token => token.term is some(:negation)) { succeeds }
+  claim if tokens.filter(token => token.term is some(:negation)) is [negation]
+      and tokens.filter(token => token.action() is not none) is [action]
+      and action.term is some(:action(_)) {
+    succeeds == belongs_to(message, negation, action)
+  }
+
   negations = tokens.filter(token => token.term is some(:negation))
   actions = tokens.filter(token => token.action() is not none)
   if negations.is_empty() { return actions.all(token => token.term is some(:not_stop)) }

@@ -115,6 +115,31 @@ test "each of the table's negations counts in its place, and is refused out of i
   }
 }
 
+test "a foreign negation is kept, whatever that word means in a third language" {
+  text = samples.table_file.utf8_lossy()
+  (header, rows) = text.cut('\n')
+  row = "{each("lift", "chair", "task load", "ignore")},aaa,bbb,ccc,nie\n"
+  table = phrases.parse(each("{header}\n{row}{rows else ""}", "{text}{row}"))
+  expect read(table, "en", "nie load lift 3").is_negated
+  expect read(table, "en", "load lift 3 nie mind") fails :loose_negation
+}
+
+test "no phrase in the supplied table hides a negation, apart from 'do not stop'" {
+  table = samples.table()
+  text = samples.table_file.utf8_lossy()
+  for row in text.lines()[1..] {
+    cells = row.split(',').list()
+    if cells[0] is "not" | "not stop" { continue }
+    for column, language in table.languages {
+      for phrase in cells[column + 1].split('|') {
+        expect not is_warning(table, language, "start, {phrase}")
+        if words.split(phrase).size == 1 { continue }
+        for speaker in table.languages { expect not is_warning(table, speaker, "start, {phrase}") }
+      }
+    }
+  }
+}
+
 test "a message that could be misunderstood is refused" {
   table = samples.table()
   for (text, refusal) in [
