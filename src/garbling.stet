@@ -23,6 +23,14 @@ fn Relay.deliver(
   text: Str,
   sent: Meaning,
 ) {
+  // With no order, the receiver hears just what was sent. An order is used only once.
+  claim before Relay.pass_on(_, _, _, to, _, _, heard, meaning) {
+    to == from.opposite()
+      and ((old @garble_orders).has(from.lift) or (heard == text and meaning == sent))
+  }
+
+  claim Drill.new never called or not @garble_orders.has(from.lift)
+
   garble = @take_garble(from.lift, sent)
     else return @pass_on(edit tx, table, from.opposite(), :hear, id, text, sent)
   @record_drill(from.lift, Drill(id, @trainee(from).name, @trainee(from.opposite()).name, garble))

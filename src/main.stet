@@ -8,11 +8,13 @@ import io
 import net
 import settings
 import tasks
+import server/auth_throttle
 import server/config
 import server/listener
 import ./lifts { Lift }
 import ./phrases
 import ./relay { Relay, Shared }
+import ./review
 import ./stations { Stations }
 import ./talk
 
@@ -27,6 +29,12 @@ claim before Stations.tell(_, _, _, label, _) inside Relay.join,
 
 claim never uses Lift.instruct except [Relay.say]
 claim never uses Lift.say_back except [Relay.say_back]
+
+// **Instructors.** Only a connection whose token has been accepted can garble or review.
+claim before Relay.order_garble(_, _, _) inside talk.handle_connection { is_instructor() }
+claim before review.report(_, _) inside talk.handle_connection { is_instructor() }
+
+spec fn is_instructor() -> Bool { auth_throttle.verify_token_text returned :valid(_) }
 
 data Options is cli.Cli {
   listen: net.Address,  // where stations connect

@@ -531,6 +531,27 @@ test "only an instructor can garble" {
   })
 }
 
+test "an instructor's sign-in is no use to another connection, and nor is a near miss" {
+  with_pair(() => {
+    expect send("ida", "TEACH {token}") == ["TEACHING ida"]
+    expect is_refused(send("ann", "TEACH {token}"), "unknown")
+    expect is_refused(send("ann", "GARBLE 3 chair"), "unknown")
+    expect is_refused(send("eve", "REVIEW 3"), "join_first")
+    for guess in ["ida", "ida:{token}", "{token}0", token.first_bytes(31), token.upper_ascii()] {
+      reply = write_bytes("guess {guess}", "TEACH {guess}\nREVIEW 3\n", 1s)
+      expect reply.bytes() == "ERR denied that isn't an instructor's token\n".bytes
+      expect reply.is_closed()
+    }
+  })
+}
+
+test "without INSTRUCTORS, nobody can sign in" {
+  scenarios.run(main, settings: arguments, files: [("phrases.csv", samples.table_file)], () => {
+    expect is_refused(send("ida", "TEACH {token}"), "denied")
+    expect is_refused(send("eve", "TEACH "), "join_first")
+  })
+}
+
 test "a garble changes the next instruction with that number, and never a stop" {
   with_pair(() => {
     order_garble("chair")

@@ -25,6 +25,12 @@ pub type Relay {
   drills: Table<Number, List<Drill>> = Table(),
   holds: Queue<Hold> = Queue(),
 }
+  // An order to garble comes about in only one way.
+  claim every method except [order_garble] {
+    every lift: Number {
+      not @garble_orders.has(lift) or @garble_orders.get(lift) == (old @garble_orders).get(lift)
+    }
+  }
 
 fn Relay.visit_tables(edit self, edit visitor: Visitor) {
   @stations.visit_tables(edit visitor)
@@ -73,13 +79,23 @@ pub fn Relay.obey(edit self, edit tx: Tx, table: phrases.Table, seat: Seat, line
   // A line in which a stop is found is never refused, and leaves the speaker's lift stopped.
   claim if reading.find_stop(table, (old self).trainee(seat).language, protocol.spoken_part(line))
       is not none {
-    succeeds and Stations.tell(label: :refused) never called and @is_halted(seat.lift)
+    succeeds and @is_halted(seat.lift)
+  }
+
+  claim before Stations.tell(_, _, _, label, _) {
+    if label is :refused { was_no_stop(table, (old self).trainee(seat), line) }
   }
 
   // It stops every other lift that it names too, and each one's stations are told.
   claim if reading.find_stop(table, (old self).trainee(seat).language, protocol.spoken_part(line))
       is some(stop) {
     @has_passed(old self, seat, stop)
+  }
+
+  // Nothing is garbled unless an instructor has ordered it on this lift, and a stop never is.
+  claim before drills.garble(_, noun) {
+    (old @garble_orders).get(seat.lift) == noun
+      and was_no_stop(table, (old self).trainee(seat), line)
   }
 
   // **Warnings.** After "not clear" or "do not start", other than in a say-back that's passed on, a
@@ -323,6 +339,12 @@ spec fn Relay.is_stopped(self, number: Number) -> Bool {
 
 spec fn Relay.is_halted(self, number: Number) -> Bool {
   @lifts.get(number) is some(lift) and not lift.is_running and lift.unconfirmed.is_empty()
+}
+
+spec fn was_no_stop(table: phrases.Table, speaker: Trainee, line: Str) -> Bool {
+  any protocol.spoken_part(whole) returned spoken {
+    whole == line and reading.find_stop(table, speaker.language, spoken) returned none
+  }
 }
 
 // Whether the lift has had a new stop, which nobody has answered.
