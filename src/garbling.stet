@@ -29,6 +29,12 @@ fn Relay.deliver(
       and ((old @garble_orders).has(from.lift) or (heard == text and meaning == sent))
   }
 
+  claim before Drill.new(drilled, sender, receiver, _) {
+    drilled == id
+      and sender == (old self).trainee(from).name
+      and receiver == (old self).trainee(from.opposite()).name
+  }
+
   claim Drill.new never called or not @garble_orders.has(from.lift)
 
   garble = @take_garble(from.lift, sent)
@@ -64,6 +70,10 @@ fn Relay.drill(self, lift: Number, id: Id) -> Drill? {
 // If the instruction has a garble that nobody has caught yet, this gives the credit, tells both
 // stations and returns true.
 fn Relay.reveal_garble(edit self, edit tx: Tx, lift: Number, id: Id, catcher: Catcher) -> Bool {
+  claim before Drill.credit(credited, to) {
+    to == catcher and credited.id == id and (old self).drill(lift, id) == credited
+  }
+
   edit history = @drills.get_to_edit(lift) else return false
   edit drill = history.first_where(kept => kept.id == id) else return false
   if not drill.credit(catcher) { return false }
@@ -101,6 +111,10 @@ fn Relay.object(edit self, edit tx: Tx, table: phrases.Table, seat: Seat, id: Id
 pub fn Relay.next_hold(edit self) -> Hold? { @holds.pop_front() }
 
 pub fn Relay.end_hold(edit self, edit tx: Tx, table: phrases.Table, hold: Hold) {
+  // No trainee is credited for letting the time run out, and waiting confirms nothing.
+  claim before Drill.credit(drill, catcher) { drill.id == hold.id and catcher is :relay }
+  claim identical(@lifts, old @lifts)
+
   @give_held_verdict(edit tx, table, hold.lift, hold.id, :relay)
 }
 

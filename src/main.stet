@@ -11,6 +11,7 @@ import tasks
 import server/auth_throttle
 import server/config
 import server/listener
+import ./drills { Drill }
 import ./lifts { Lift }
 import ./phrases
 import ./relay { Relay, Shared }
@@ -33,6 +34,9 @@ claim never uses Lift.say_back except [Relay.say_back]
 // **Instructors.** Only a connection whose token has been accepted can garble or review.
 claim before Relay.order_garble(_, _, _) inside talk.handle_connection { is_instructor() }
 claim before review.report(_, _) inside talk.handle_connection { is_instructor() }
+
+// The claims of these two say who gets the credit for catching a garble.
+claim never uses Drill.credit except [Relay.carry_out, Relay.end_hold]
 
 spec fn is_instructor() -> Bool { auth_throttle.verify_token_text returned :valid(_) }
 

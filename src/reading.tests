@@ -1,3 +1,4 @@
+import ./drills
 import ./samples
 import ./wording
 
@@ -235,6 +236,23 @@ test "a number is changed wherever it's given, and nothing else is" {
     == "Check lift 3 chair 4, yes chair four!"
   expect with_number(table, "fr", "vérifiez siège dix-sept, merci", :chair, 71)
     == "vérifiez siège 71, merci"
+}
+
+test "a garbled message reads as the garbled meaning, in digits or in words" {
+  table = samples.table()
+  language = table.languages[each(0..4)]
+  noun = each(Noun.all)
+  for number in List.filled_by(121, i => Number(i)) + [1_000, 1_001, 9_999] {
+    sent = Meaning { action: :task("load"), is_negated: true, lift: number, chair: number }
+    garble = drills.garble(sent, noun) else panic("it has both numbers")
+    in_digits = wording.gloss(table, language, sent)
+    in_words =
+      in_digits.replace("{number}", table.wording(:number(number), language) else "{number}")
+    for text in [in_digits, in_words] {
+      heard = with_number(table, language, text, noun, garble.wrong)
+      expect read(table, language, heard) == garble.applied_to(sent)
+    }
+  }
 }
 
 test "any text is read or refused" (text: Text) {

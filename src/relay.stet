@@ -154,6 +154,14 @@ fn Relay.carry_out(edit self, edit tx: Tx, table: phrases.Table, seat: Seat, lin
   claim if (old self).is_warned(table, seat, line) { @is_stopped(seat.lift) }
   claim if succeeds and protocol.is_say_back(line) { Relay.say_back returned _ }
 
+  // **Credit.** A trainee is only credited for their own line, and the sender only once the garble
+  // has been said back.
+  claim before Drill.credit(drill, catcher) {
+    (old self).waiting(seat.lift, drill.id) is some(sent)
+      and (catcher is :sender) == (sent.from == seat.end)
+      and (catcher is not :sender or drill.was_repeated)
+  }
+
   match protocol.parse_command(line) {
     :say(text) => @say(edit tx, table, seat, text)
     :say_back(id, text) => @say_back(edit tx, table, seat, id, line, text)

@@ -2,7 +2,7 @@
 // NOTES.md. The model knows only the words that were typed, and calls none of the relay's code.
 import random
 import ./samples
-import ./seats { End }
+import ./seats { End, Name }
 
 // An instruction's parts, with the action in English.
 data Words { action: Text, is_negated: Bool, lift: Int, chair: Int? }
@@ -32,6 +32,29 @@ fn Words.is_start(self) -> Bool { @action == "start" and not @is_negated }
 
 data Waiting { id: Int, from: End, words: Words }
 
+// A garbled instruction. `outcome` is the review's word for whoever caught it.
+data Mishap {
+  sent: Waiting,
+  noun: Text,
+  heard: Words,
+  sender: Text,
+  receiver: Text,
+  was_repeated: Bool = false,
+  outcome: Text? = none,
+}
+
+fn Words.number(self, noun: Str) -> Int? {
+  if noun == "lift" { @lift } else { @chair }
+}
+
+fn Mishap.catcher(self) -> Text? {
+  match try @outcome {
+    "sender" => @sender
+    "receiver" => @receiver
+    else => "the relay"
+  }
+}
+
 // Each method returns the events that both stations should be told of.
 type Model {
   messages: Int = 0,
@@ -39,6 +62,102 @@ type Model {
   is_running: Bool = false,
   all_clears: Set<End> = Set(),
   waiting: List<Waiting> = [],
+  names: Map<End, Text> = Map(),
+  noun_to_garble: Text? = none,
+  mishaps: List<Mishap> = [],
+  held_verdicts: Deque<Int> = Deque(),
+}
+
+fn Model.garble(edit self, sent: Waiting) {
+  noun = copy @noun_to_garble else return
+  if sent.words.number(noun) is none { return }
+  heard = if noun == "lift" {
+    Words { ..sent.words, lift: 4 }
+  } else {
+    Words { ..sent.words, chair: if sent.words.chair == 12 { 21 } else { 12 } }
+  }
+
+  if @mishaps.size == 100 {
+    _ = @mishaps.remove(
+      @mishaps.find_where(each => not @waiting.has(each.sent)) else panic("20 can wait")
+    )
+  }
+
+  (sender, receiver) = (@names[sent.from], @names[sent.from.other()])
+  @mishaps.push(Mishap { sent, noun, heard, sender, receiver })
+  @noun_to_garble = none
+}
+
+// Finds an instruction's garble, if it can still be caught.
+fn Model.uncaught(self, id: Int) -> Mishap? {
+  @mishaps.first_where(
+    each => each.sent.id == id and each.outcome is none and @waiting.has(each.sent)
+  )
+}
+
+fn Model.credit_if(edit self, id: Int, outcome: Str, deserves: fn(Mishap) -> Bool) -> List<Text> {
+  if not (@uncaught(id) is some(found) and deserves(found)) { return [] }
+  edit mishap = @mishaps.first_where(each => each.sent.id == id) else panic("it was found")
+  mishap.outcome = outcome
+  ["GARBLED {id} {mishap.catcher() else panic("it's caught")}"]
+}
+
+fn Model.object(edit self, by: End, id: Int) -> List<Text> {
+  @credit_if(id, "sender", mishap => mishap.sent.from == by and mishap.was_repeated)
+}
+
+fn Model.cancel(edit self, by: End, id: Int) -> List<Text> {
+  caught = @object(by, id)
+  caught + @end_where("CANCELED", each => each.id == id and each.from == by)
+}
+
+fn Model.ask_again(edit self, by: End, id: Int) -> List<Text> {
+  @credit_if(id, "receiver", mishap => mishap.sent.from != by)
+}
+
+fn Model.hear_say_back(edit self, id: Int, words: Words) -> List<Text> {
+  mishap = @uncaught(id) else return []
+  if words != mishap.heard {
+    is_right = words.number(mishap.noun) == mishap.sent.words.number(mishap.noun)
+    return @credit_if(id, if is_right { "receiver" } else { "relay" }, _ => true)
+  }
+
+  if not mishap.was_repeated { @held_verdicts.push_back(id) }
+  for edit each in @mishaps {
+    if each.sent.id == id { each.was_repeated = true }
+  }
+
+  []
+}
+
+fn Model.end_hold(edit self) -> List<Text> {
+  id = @held_verdicts.pop_front() else return []
+  @credit_if(id, "relay", _ => true)
+}
+
+fn Model.outcome(self, mishap: Mishap) -> Text {
+  mishap.outcome else if @waiting.has(mishap.sent) { "open" } else { "nobody" }
+}
+
+const outcomes: List<Text> = ["receiver", "sender", "relay", "nobody", "open"]
+
+fn Model.review(self) -> List<Text> {
+  totals = outcomes.map(word => "{word}={@mishaps.count(each => @outcome(each) == word)}")
+  var lines: List<Text> = ["REVIEW 3 drills={@mishaps.size} {totals.join(" ")}"]
+  for mishap in @mishaps {
+    right = mishap.sent.words.number(mishap.noun) else panic("it has that number")
+    wrong = mishap.heard.number(mishap.noun) else panic("it has that number")
+    ending = match @outcome(mishap) {
+      "open" => "not caught yet"
+      "nobody" => "canceled before anyone caught it"
+      else => "caught by {mishap.catcher() else panic("it's caught")}"
+    }
+
+    who = "{@outcome(mishap)} {mishap.sender} to {mishap.receiver}"
+    lines.push("DRILL {mishap.sent.id} {who}: {mishap.noun} {right} arrived as {wrong}, {ending}")
+  }
+
+  lines
 }
 
 fn Model.end_where(edit self, event: Str, matches: fn(Waiting) -> Bool) -> List<Text> {
@@ -79,7 +198,9 @@ fn Model.say(edit self, from: End, words: Words) -> List<Text> {
 
   if is_allowed and words.lift == 3 and @waiting.size < 20 {
     @messages += 1
-    @waiting.push(Waiting { id: @messages, from, words })
+    sent = Waiting { id: @messages, from, words }
+    @waiting.push(sent)
+    @garble(sent)
   }
 
   events
@@ -89,13 +210,14 @@ fn Model.say_back(edit self, by: End, id: Int, words: Words) -> List<Text> {
   is_passed_on = @waiting.any(each => each.id == id and each.from != by)
   if not is_passed_on { return @heed(by, words) }
 
+  caught = @hear_say_back(id, words)
   var events = @end_where("CONFIRMED", each => each.id == id and each.words == words)
   if not events.is_empty() and words.is_start() and not @is_running {
     @is_running = true
     events.push("RUNNING 3")
   }
 
-  events
+  caught + events
 }
 
 fn any_words(edit rng: random.Rng) -> Words {
@@ -123,16 +245,36 @@ fn repeated(edit rng: random.Rng, words: Words) -> Words {
   }
 }
 
+// A step that's about one garble. By chance alone, a sender would hardly ever get to object.
+fn Model.drill_step(
+  edit self,
+  edit rng: random.Rng,
+  end: End,
+  mishap: Mishap,
+) -> (Text, List<Text>) {
+  id = mishap.sent.id
+  match rng.below(8) {
+    0 => ("CANCEL {id}", @cancel(end, id))
+    1 => ("AGAIN {id}", @ask_again(end, id))
+    2 | 3 => ("WRONG {id}", @object(end, id))
+    else => ("BACK {id} {mishap.heard.spoken_at(end)}", @say_back(end, id, mishap.heard))
+  }
+}
+
 // Takes a step in the model, and returns the line that takes it in the relay, with its events.
 fn Model.random_step(edit self, edit rng: random.Rng, end: End) -> (Text, List<Text>) {
   earlier = Waiting { id: rng.below(@messages + 2), from: end, words: any_words(edit rng) }
   target = if rng.below(5) == 0 { earlier } else { copy rng.choice(@waiting) else earlier }
   id = target.id
+  if @uncaught(id) is some(mishap) and rng.below(2) == 0 {
+    return @drill_step(edit rng, end, mishap)
+  }
+
   match rng.below(21) {
     0 => ("halt!", @stop())
-    1 => ("CANCEL {id}", @end_where("CANCELED", each => each.id == id and each.from == end))
-    2 => ("AGAIN {id}", [])
-    3 => ("WRONG {id}", [])
+    1 => ("CANCEL {id}", @cancel(end, id))
+    2 => ("AGAIN {id}", @ask_again(end, id))
+    3 => ("WRONG {id}", @object(end, id))
     4..=7 => {
       stop = @latest_stop + [0, 0, 0, -1, 1][rng.below(5)]
       ("CLEAR {stop} lift 3 all clear", @clear(end, stop))
@@ -155,9 +297,9 @@ fn Model.random_step(edit self, edit rng: random.Rng, end: End) -> (Text, List<T
   }
 }
 
-fn Relay.seat_trainee(edit self, edit tx: Tx, end: End) {
+fn Relay.seat_trainee(edit self, edit tx: Tx, end: End, name: Name = "trainee") {
   language: phrases.Language = if end is :top { "de" } else { "en" }
-  @join(edit tx, Seat { lift: 3, end }, Trainee { name: "trainee", language })
+  @join(edit tx, Seat { lift: 3, end }, Trainee { name, language })
 }
 
 fn Relay.events_at(edit self, end: End) -> List<Text> {
@@ -166,28 +308,42 @@ fn Relay.events_at(edit self, end: End) -> List<Text> {
     [word, id, ..]
       if word is "STOP" | "CANCELED" | "CONFIRMED" | "CLEARED" | "WITHDRAWN" | "RUNNING" =>
         "{word} {id}"
+    ["GARBLED", id, ..] => "GARBLED {id} {line.cut_text("caught by ").1 else ""}"
     else => none
   })
 }
 
-test "the relay agrees with the model, whatever is garbled" {
+test "the relay agrees with the model, on what's confirmed and on who caught each garble" {
   table = samples.table()
   var state = Relay {}, model = Model {}, tx = Tx.for_test(), rng = random.new(each(0..4))
-  for end in End.all { state.seat_trainee(edit tx, end) }
+  for end in End.all {
+    state.seat_trainee(edit tx, end, "{end.name}")
+    model.names[end] = "{end.name}"
+  }
+
   for end in End.all { _ = state.events_at(end) }
 
-  var restarts = 0
-  for _ in 0..5_000 {
+  var restarts = 0, reviewed = Set<Text>()
+  for step in 0..15_000 {
     end = End.all[rng.below(2)]
     match rng.below(100) {
       0 => {
         state.leave(edit tx, Seat { lift: 3, end })
-        state.seat_trainee(edit tx, end)
+        state.seat_trainee(edit tx, end, "{end.name}{step}")
+        model.names[end] = "{end.name}{step}"
         expect state.events_at(end.other()) == model.stop()
         expect state.events_at(end) == ["STOP {model.latest_stop}"]
       }
-      1..=10 => state.order_garble(3, Noun.all[rng.below(2)])
-      11..=12 => if state.next_hold() is some(hold) { state.end_hold(edit tx, table, hold) }
+      1..=10 => {
+        noun = Noun.all[rng.below(2)]
+        state.order_garble(3, noun)
+        model.noun_to_garble = "{noun.name}"
+      }
+      11..=12 => {
+        if state.next_hold() is some(hold) { state.end_hold(edit tx, table, hold) }
+        events = model.end_hold()
+        for listener in End.all { expect state.events_at(listener) == events }
+      }
       else => {
         (line, events) = model.random_step(edit rng, end)
         state.obey(edit tx, table, Seat { lift: 3, end }, line)
@@ -195,9 +351,15 @@ test "the relay agrees with the model, whatever is garbled" {
         restarts += events.count(event => event == "RUNNING 3")
       }
     }
+
+    if step % 100 == 99 {
+      expect state.review(3) == model.review().join("\n")
+      reviewed.extend(model.mishaps.map(mishap => model.outcome(mishap)))
+    }
   }
 
-  expect restarts >= 5  // Or the exercise would have tried very little.
+  // Or the exercise would have tried very little.
+  expect restarts >= 5 and reviewed == Set.of(outcomes) and model.mishaps.size == 100
 }
 
 test "a station that falls behind misses no stop before it's told BYE, and its partner none at all" {
