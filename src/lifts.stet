@@ -51,6 +51,15 @@ pub type Lift {
     }
   }
 
+// Whether this could be that lift at a later time.
+pub spec fn Lift.follows(self, earlier: Lift) -> Bool {
+  @last_id >= earlier.last_id
+    and @last_stop >= earlier.last_stop
+    and every id, instruction in @unconfirmed {
+      id > earlier.last_id or earlier.unconfirmed.get(id) == instruction
+    }
+}
+
 pub fn Lift.new(number: Number) -> Lift { Lift { number } }
 
 pub fn Lift.instruction(self, id: Id) -> Instruction {

@@ -31,6 +31,9 @@ claim before Stations.tell(_, _, _, label, _) inside Relay.join,
 claim never uses Lift.instruct except [Relay.say]
 claim never uses Lift.say_back except [Relay.say_back]
 
+// **Restarts.** An all-clear only comes from a station's line.
+claim never uses Lift.give_all_clear except [Relay.obey]
+
 // **Instructors.** Only a connection whose token has been accepted can garble or review.
 claim before Relay.order_garble(_, _, _) inside talk.handle_connection { is_instructor() }
 claim before review.report(_, _) inside talk.handle_connection { is_instructor() }

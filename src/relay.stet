@@ -25,6 +25,15 @@ pub type Relay {
   drills: Table<Number, List<Drill>> = Table(),
   holds: Queue<Hold> = Queue(),
 }
+  // No lift is forgotten or set back, so an instruction keeps its first meaning while it waits, and
+  // one that a stop has canceled never returns.
+  claim every method {
+    every number: Number {
+      if (old @lifts).get(number) is some(earlier) {
+        @lifts.get(number) is some(lift) and lift.follows(earlier)
+      }
+    }
+  }
   // An order to garble comes about in only one way.
   claim every method except [order_garble] {
     every lift: Number {
@@ -45,6 +54,14 @@ pub fn new() -> SharedState<Relay> { shared_state.new(Relay {}, Relay.visit_tabl
 // ## Pairing
 
 pub fn Relay.join(edit self, edit tx: Tx, seat: Seat, trainee: Trainee) {
+  // Joining changes no lift, and a new one begins stopped.
+  claim every number: Number {
+    identical(@lifts.get(number), (old @lifts).get(number))
+      or (not (old @lifts).has(number)
+        and @is_held_by(Seat { lift: number, end: :bottom })
+        and @is_held_by(Seat { lift: number, end: :top }))
+  }
+
   if @stations.trainee(seat) is not none { fail Refusal.taken }
   @stations.seat(seat, trainee)
   if not @lifts.has(seat.lift) { @lifts.put(seat.lift, Lift(seat.lift)) }
