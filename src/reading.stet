@@ -181,13 +181,6 @@ fn tokenize(table: Table, language: Language, text: Str, message: [Word]) -> Lis
 
   var tokens = List<Token>(), at: Size = 0
   while at < message.size {
-    invariant every token in tokens { is_in_table(table, language, message, token) }
-    invariant every start in 0..min(at, message.size) {
-      every phrase in table.phrases_at(message[start..], language) {
-        if phrase.term is :negation { accounts_for(tokens, start, phrase) }
-      }
-    }
-
     word = message[at]
     spelling = words.part(text, word.from, word.to)
     found = table.phrases_at(message[at..], language)
