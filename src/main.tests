@@ -234,6 +234,15 @@ test "losing a station stops the lift" {
   })
 }
 
+test "a station that falls too far behind is disconnected, which stops the lift" {
+  with_pair(() => {
+    for _ in 0..12 { _ = exchange("ann", "stop{"!".repeat(1_000)}\n".repeat(20)) }
+    reply = write_bytes("bea", "", 1s)
+    expect reply.bytes().ends_with("\nBYE you fell too far behind\n") and reply.is_closed()
+    expect receive("ann") == ["LEFT bea", "STOP 241 (bea left)"]
+  })
+}
+
 test "when a stop and a say-back cross, both stations see the same one win" {
   with_pair(() => {
     _ = send("ann", "SAY check lift 3")
