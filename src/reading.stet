@@ -55,9 +55,24 @@ pub fn find_stop(table: Table, language: Language, text: Str) -> Stop? {
 // Whether a line has a negation and a phrase for start or all-clear, anywhere in it. Like
 // `find_stop`, this tries every word, and doesn't mind how unclear the rest is.
 pub fn is_warning(table: Table, language: Language, line: Str) -> Bool {
+  spec all_words = words.split(line)
+  spec has_negation = has_term(table, language, all_words, :negation)
+    or has_term(table, language, all_words, :not_stop)
+  spec has_go_ahead = has_term(table, language, all_words, :action(:start))
+    or has_term(table, language, all_words, :action(:clear))
+  claim result == (has_negation and has_go_ahead)
+
   message = words.split(line)
   var found = List<Phrase>()
-  for at in 0..message.size { found.append(table.phrases_at(message[at..], language)) }
+  for at in 0..message.size {
+    invariant every start in 0..at {
+      every phrase in table.phrases_at(message[start..], language) { found.has(phrase) }
+    }
+
+    invariant every phrase in found { has_term(table, language, message, phrase.term) }
+
+    found.append(table.phrases_at(message[at..], language))
+  }
 
   found.any(phrase => phrase.term is :negation | :not_stop)
     and found.any(phrase => phrase.term is :action(:start | :clear))

@@ -124,7 +124,9 @@ pub fn Relay.obey(edit self, edit tx: Tx, table: phrases.Table, seat: Seat, line
   // No warning is taken for an all-clear, or confirms a start, so none sets the lift running.
   claim if (old self).is_warned(table, seat, line) { @is_stopped(seat.lift) }
   claim before Lift.give_all_clear(_, _, _, said) {
-    if said.is_go_ahead() { was_no_warning(table, (old self).trainee(seat), line) }
+    if said.action is :clear and not said.is_negated {
+      was_no_warning(table, (old self).trainee(seat), line)
+    }
   }
 
   claim before Lift.say_back(_, _, _, said) {
@@ -500,6 +502,13 @@ fn Relay.give_all_clear(
   line: Str,
   text: Str,
 ) {
+  // The lift is given the speaker's own words, and the stop that they quoted.
+  claim before Lift.give_all_clear(_, by, answered, said) {
+    by == seat.end
+      and answered == stop
+      and reading.read(table, (old self).trainee(seat).language, text) returned said
+  }
+
   claim every holder: Seat {
     if (old self).is_held_by(holder) and holder != seat { @is_held_by(holder) }
   }
