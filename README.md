@@ -121,17 +121,35 @@ A line with a stop is just a stop, and a say-back that's passed on as `SAIDBACK`
 | a number | That number in words. These cells may be empty |
 | `ignore` | Words that mean nothing here, though they do in another language. These cells may be empty |
 
-The rows down to `chair` are required.
+The rows down to `chair` are required. Keep negations out of the phrases for other things. With `lift no` as a phrase for lift, `lift no 3 all clear` would be a warning, and be refused as an all-clear.
 
 ## What's proved, and what's tested
 
-These are proved of a lift's rules, for the meanings that were picked out of the trainees' words:
+The proofs hold for any phrase table. They begin with the phrases that were looked up in a line, and end with the lines that are queued for each station. They don't rule out a panic, which undoes that line's changes and ends its connection.
 
-- A say-back confirms an instruction exactly when it's still waiting, comes from the other station, and has the same action, lift, chair and negation. An instruction doesn't change while it waits, and one that has ended never comes back.
-- The parts that are listed as different are exactly those that differ.
-- A line in which a stop is found isn't refused, and leaves the speaker's lift stopped with nothing waiting to be confirmed.
+**Agreement**
+- A lift keeps each instruction as the sender gave it, whatever the receiver hears. It doesn't change while it waits, and one that has ended never comes back.
+- A say-back confirms it exactly when it's still waiting, comes from the other station, and has that original's action, lift, chair and negation. A garbled instruction never has the same meaning as its original.
+- Both stations are sent `CONFIRMED` when the lift confirms, and `RUNNING` when that starts the lift. Neither is sent except in answer to a say-back that's confirmed.
+- The parts that are picked out as different are exactly those that differ. Their wording is only tested.
+
+**Stops**
+- Words with a stop phrase are a stop, if they have no "do not stop" too. Those that have both are only tested, and so is finding the lifts that a stop names.
+- A stop is never refused or garbled. It stops the speaker's lift and each named lift that anyone has joined, and changes no other. Each is left with nothing waiting and no all-clear, and its stations are sent `STOP`. The rest of that line, and the `CANCELED` lines, are only tested.
+- A station whose connection ends leaves its seat, which stops the lift and sends `STOP` to the other station.
+
+**Restarts and warnings**
 - A lift runs only if both stations have answered its latest stop with an all-clear, and it starts only when a start is said back.
-- A line in which a warning is found leaves a stopped lift stopped, with no start waiting and no all-clear from the speaker, unless it's accepted as a say-back or as a new all-clear.
-- A garbled instruction never has the same meaning as its original, and the credit for catching it never moves once it's given.
+- A line is a warning exactly when it has a negation and a phrase for start or all-clear. On a stopped lift, it leaves no start waiting and no all-clear from the speaker, unless it's passed on as a say-back. Only the speaker's own new all-clear ends that.
+- A warning is never accepted as an all-clear, and never confirms a start. That holds because the relay checks each all-clear and said-back start for a warning, and refuses it.
 
-The rest is only tested. That includes picking out meanings, finding stops and warnings, that the relay keeps the original and not the garbled copy, that stops aren't garbled, stopping other lifts, the lines that each station is sent, whom the review credits, and the instructors' sign-in. The tests try a negation in every place near an action, compare long random exercises with a plain model, race stops against say-backs, and run the built relay with 200 lifts at once.
+**Negations**
+- A message is only understood if each negation in it is in its place, and then the action is negated. Without a negation or a "do not stop", it never is.
+- No negation is passed over, unless it's part of another of the table's phrases. That the supplied table has no such phrase but "do not stop" is only tested.
+- The check on a negation's place passes a single one that's placed rightly. Two, as in "ne … pas", are only tested, and so is that the whole message is then accepted.
+
+**Drills**
+- Only a connection whose token was accepted can garble or review, and nothing is garbled without an order for that lift. Checking the token is only tested.
+- A trainee is only credited for a line from their own station, and the sender only after the garble has been said back. When the time runs out, only the relay is. A drill's credit never moves once it's given. Which lines earn it, the ten seconds and the review's text are only tested.
+
+The rest is only tested. That includes parsing commands, splitting a line into words and clauses, loading the table and looking phrases up, picking out actions and numbers, and getting the queued lines to a station. A station that's too far behind is disconnected instead. The tests try a negation in every place near an action and every stop phrase after every command, compare long random exercises and their reviews with a plain model, race stops against say-backs, and run the built relay with 200 lifts at once.
