@@ -517,6 +517,19 @@ test "an all-clear with a stray negation is refused" {
   })
 }
 
+// ## Characters that aren't what they seem
+
+test "an invisible mark hides no stop, negation or number" {
+  with_pair(() => {
+    _ = send("cy", "JOIN 4 top en cy")
+    expect is_refused(send("ann", "CLEAR 0 lift 3 n\u{200e}ot clear"), "not_all_clear")
+    expect send("ann", "SAY un\u{200f}load lift 3") == ["SENT 1 unload, lift 3"]
+    expect is_refused(send("ann", "SAY load lift 3 no \u{200b} rush"), "loose_negation")
+    expect outcomes(send("ann", "st\u{200e}op lift 4\u{200b}")) == ["STOP", "CANCELED"]
+    expect outcomes(receive("cy")) == ["STOP"]
+  })
+}
+
 // ## Drills
 
 // Has Ida, the instructor, garble a number on lift 3.
