@@ -1,0 +1,54 @@
+// Follows a line from its bytes to what the relay makes of it.
+import unicode
+import ./meaning { Meaning }
+import ./phrases
+import ./reading { Stop }
+import ./samples
+
+// `meaning` is none if the words are refused.
+data Understanding { stop: Stop?, is_warning: Bool, meaning: Meaning? }
+
+fn understand(table: phrases.Table, language: Language, bytes: [u8]) -> Understanding {
+  line = printable(bytes)
+  meaning: Meaning? = reading.read(table, language, line) catch _ { none }
+  Understanding {
+    stop: reading.find_stop(table, language, line),
+    is_warning: reading.is_warning(table, language, line),
+    meaning,
+  }
+}
+
+const messages: List<(Language, Text)> = [
+  ("en", "don't unload lift 3 chair 12"),
+  ("en", "slow down lift 3 no rush"),
+  ("en", "lift 3 isn't clear"),
+  ("en", "stop lift 14"),
+  ("de", "Lift 3 nicht anhalten"),
+  ("fr", "déchargez télésiège 3 siège dix-sept"),
+]
+
+// Returns the text with `extra` in each place where it could go.
+fn insertions(text: Str, extra: [u8]) -> List<List<u8>> {
+  var lines: List<List<u8>> = [concat([text, extra])]
+  for (at, _) in unicode.char_indices(text) {
+    lines.push(concat([text.bytes[..at], extra, text.bytes[at..]]))
+  }
+
+  lines
+}
+
+test "an invisible character changes nothing, wherever it is" {
+  table = samples.table()
+  (language, text) = each(messages)
+  plain = understand(table, language, text)
+  var misread = List<Text>()
+  for code in 0..0x1_0000 {
+    c = Char.of(u32(code)) else continue
+    if not unicode.is_default_ignorable(c) { continue }
+    for line in insertions(text, "{c}") {
+      if understand(table, language, line) != plain { misread.push(line.utf8_lossy()) }
+    }
+  }
+
+  expect misread == []
+}
