@@ -1,4 +1,5 @@
 // Parses the lines that clients send. README.md lists the commands.
+import unicode
 import ./lifts { Id }
 import ./meaning { Noun }
 import ./phrases { Language }
@@ -25,7 +26,11 @@ pub type Order = garble(lift: Number, noun: Noun?) | review(lift: Number)
 pub fn printable(line: [u8]) -> Text {
   var text = ""
   for c in line.utf8_lossy().chars {
-    text.push_char(if c.is_unsafe_to_print() { ' ' } else { c })
+    if not c.is_unsafe_to_print() {
+      text.push_char(c)
+    } else if not unicode.is_default_ignorable(c) {  // A space for one of those would split a word.
+      text.push(' ')
+    }
   }
 
   text

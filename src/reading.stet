@@ -197,7 +197,6 @@ fn tokenize(table: Table, language: Language, text: Str, message: [Word]) -> Lis
   var tokens = List<Token>(), at: Size = 0
   while at < message.size {
     word = message[at]
-    spelling = words.part(text, word.from, word.to)
     found = table.phrases_at(message[at..], language)
     if found.max_by(phrase => (phrase.keys.size, precedence(phrase.term))) is some(longest) {
       end = at + longest.keys.size
@@ -206,6 +205,7 @@ fn tokenize(table: Table, language: Language, text: Str, message: [Word]) -> Lis
       continue
     }
 
+    spelling = words.visible(text, word.from, word.to)
     if spelling.chars.any(words.is_numeral) {
       term = number_in_digits(spelling).map(number => Term.number(number))
       tokens.push(Token { term, first: at, end: at + 1, clause: word.clause })

@@ -10,7 +10,7 @@ pub fn split(text: Str) -> List<Word> {
   for (from, to) in runs(text) {
     key = key_of(part(text, from, to))
     if key.is_empty() { continue }
-    if words.last() is some(last) and not joins_words(part(text, last.to, from)) { clause += 1 }
+    if words.last() is some(last) and not joins_words(visible(text, last.to, from)) { clause += 1 }
     words.push(Word { key, from, to, clause })
   }
 
@@ -19,6 +19,16 @@ pub fn split(text: Str) -> List<Word> {
 
 pub fn part(text: Str, from: Size, to: Size) -> Str {
   text.slice(from, to) else panic("words begin and end between characters")
+}
+
+// Returns that part without its invisible characters.
+pub fn visible(text: Str, from: Size, to: Size) -> Text {
+  var seen = ""
+  for c in part(text, from, to).chars {
+    if not unicode.is_default_ignorable(c) { seen.push_char(c) }
+  }
+
+  seen
 }
 
 pub fn is_numeral(c: Char) -> Bool {
