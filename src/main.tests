@@ -530,6 +530,28 @@ test "an invisible mark hides no stop, negation or number" {
   })
 }
 
+fn send_bytes(connection: Str, line: [u8]) -> List<Text> {
+  _ = write_bytes(connection, line, 200ms)
+  send(connection, "")
+}
+
+test "words that are damaged by another encoding or by an editing key are refused" {
+  line = each(
+    concat(["CLEAR 0 lift 3 isn", [0x92], "t clear"]),  // An apostrophe in Windows-1252.
+    concat(["SAY d", [0xe9], "charger lift 3"]),        // An é in Latin-1.
+    concat(["SAY \u{1b}[Adon't load lift 3"]),          // The up arrow.
+    concat(["SAY donm\u{8}'t load lift 3"]),            // A backspace.
+  )
+  with_pair(() => {
+    expect is_refused(send_bytes("ann", line), "unreadable")
+    expect receive("bea") == []
+  })
+}
+
+test "an arrow key before a stop doesn't hide it" {
+  with_pair(() => { expect outcomes(send("ann", "\u{1b}[Astop")) == ["STOP"] })
+}
+
 // ## Drills
 
 // Has Ida, the instructor, garble a number on lift 3.
