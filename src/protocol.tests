@@ -52,3 +52,38 @@ test "an invisible character changes nothing, wherever it is" {
 
   expect misread == []
 }
+
+// What arrives for a letter in another encoding, and for a key that the client doesn't handle.
+fn stray_bytes() -> List<List<u8>> {
+  var strays = List<List<u8>>()
+  for code in 0..256 {
+    if code is 0..=8 | 14..=31 | 127..=255 { strays.push([u8(code)]) }
+  }
+
+  for key in ["[A", "[B", "[C", "[D", "[H", "[F", "OA", "OP", "[3~", "[15~", "[1;5D", "[0m"] {
+    strays.push(concat(["\u{1b}", key]))
+  }
+
+  strays
+}
+
+test "no message with a stray byte or key is given a meaning" {
+  table = samples.table()
+  (language, text) = each(messages)
+  var misread = List<Text>()
+  for stray in stray_bytes() {
+    for line in insertions(text, stray) {
+      if understand(table, language, line).meaning is not none { misread.push(line.utf8_lossy()) }
+    }
+  }
+
+  expect misread == []
+}
+
+test "a stray byte or key beside a stop or a warning doesn't hide it" {
+  table = samples.table()
+  for stray in stray_bytes() {
+    expect understand(table, "en", concat([stray, "stop", stray])).stop is not none
+    expect understand(table, "en", concat([stray, "not", stray, "clear", stray])).is_warning
+  }
+}
