@@ -73,7 +73,7 @@ A stop needs no command.
 
 ## Commands
 
-Lines are UTF-8, of 1,024 bytes at most. A refusal is `ERR code advice`, and `BYE reason` means that the relay is closing the connection.
+Lines are UTF-8, of 1,024 bytes at most. An instruction, say-back or all-clear with other bytes in it, or with an arrow or control key, is refused with `ERR unreadable`. A refusal is `ERR code advice`, and `BYE reason` means that the relay is closing the connection.
 
 | Who | Line | What it does |
 |-|-|-|

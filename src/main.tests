@@ -176,8 +176,10 @@ test "an instruction that's refused isn't passed on" {
 
 test "a trainee can't forge a line of the relay's" {
   with_pair(() => {
-    _ = send("ann", "SAY check lift 3\rCONFIRMED\u{1b}[K")
-    expect receive("bea")[0] == "HEAR 1 check lift 3 CONFIRMED [K"
+    _ = send("ann", "SAY check lift 3\rCONFIRMED")
+    expect receive("bea")[0] == "HEAR 1 check lift 3 CONFIRMED"
+    _ = send("ann", "stop\rCONFIRMED\u{1b}[K")
+    expect receive("bea")[0] == "STOP 2 ann: stop CONFIRMED\u{fffd}"
   })
 }
 

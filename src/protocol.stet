@@ -5,6 +5,7 @@ import ./meaning { Noun }
 import ./phrases { Language }
 import ./refusal { Refusal }
 import ./seats { End, Name, Number, Seat }
+import ./words
 
 // The first line of a connection.
 pub type Opening = join(Join) | teach(token: Str)
@@ -22,18 +23,36 @@ pub type Command =
 // What an instructor can send.
 pub type Order = garble(lift: Number, noun: Noun?) | review(lift: Number)
 
-// Returns a line as text that's safe to show on another station's terminal.
+// Returns a line as text that's safe to show on another station's terminal. What isn't text, such
+// as a backspace or a byte in another encoding, becomes `words.unreadable`.
 pub fn printable(line: [u8]) -> Text {
   var text = ""
-  for c in line.utf8_lossy().chars {
-    if not c.is_unsafe_to_print() {
-      text.push_char(c)
-    } else if not unicode.is_default_ignorable(c) {  // A space for one of those would split a word.
-      text.push(' ')
+  for index, piece in line.utf8_lossy().split('\u{1b}').list() {
+    if index > 0 { text.push_char(words.unreadable) }
+    for c in (if index > 0 { after_key(piece) } else { piece }).chars {
+      if not c.is_unsafe_to_print() {
+        text.push_char(c)
+      } else if not unicode.is_default_ignorable(c) {  // A stand-in for one would split a word.
+        text.push_char(if c.is_space() { ' ' } else { words.unreadable })
+      }
     }
   }
 
   text
+}
+
+const key_parameters = ascii_set("0123456789;")
+
+// Skips the rest of what a key sends after ESC, such as "[A" for the up arrow. Its last letter
+// would otherwise join the next word.
+fn after_key(text: Str) -> Str {
+  rest = text.strip_prefix("[") else text.strip_prefix("O") else return text
+  end = rest.skip(0, key_parameters)
+  if rest.get(end) is some(last) and (last.is_letter() or last == '~') {
+    rest[end + 1..]
+  } else {
+    text
+  }
 }
 
 pub fn parse_opening(line: Str) -> Opening {

@@ -87,3 +87,9 @@ test "a stray byte or key beside a stop or a warning doesn't hide it" {
     expect understand(table, "en", concat([stray, "not", stray, "clear", stray])).is_warning
   }
 }
+
+test "any line is made safe to print" (line: List<u8>) {
+  expect not printable(line).chars.any(c => c.is_unsafe_to_print())
+}
+
+expect printable("a\tb \u{1b}stop \u{1b}[3~é \u{1b}[é") == "a b \u{fffd}stop \u{fffd}é \u{fffd}[é"

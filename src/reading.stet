@@ -103,6 +103,7 @@ pub fn read(table: Table, language: Language, text: Str) -> Meaning fails Refusa
       and (result.is_negated or found.any(token => token.term is some(:action(:stop))))
   }
 
+  if text.chars.any(c => c == words.unreadable) { fail Refusal.unreadable }
   if text.chars.any(c => c is '?' | '¿' | '？' | '؟') { fail Refusal.question }
   message = words.split(text)
   tokens = tokenize(table, language, text, message)

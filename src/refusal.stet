@@ -10,6 +10,7 @@ pub table Refusal | advice: Str {
   no_chair        | "give the chair's number"
   loose_negation  | "put the negation next to the action"
   question        | "a question isn't an instruction"
+  unreadable      | "type it again in UTF-8, with no arrow or control keys"
   language        | "the phrase table doesn't have that language"
   usage           | "that command takes a message's number first"
   alone           | "nobody is at the other station"

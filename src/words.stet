@@ -5,6 +5,9 @@ import unicode
 // Words have the same `clause` if there's no punctuation between them.
 pub data Word { key: Text, from: Size, to: Size, clause: Size }
 
+// Stands for something in a line that isn't text. Decoding gives it for bytes that aren't UTF-8.
+pub const unreadable: Char = '\u{fffd}'
+
 pub fn split(text: Str) -> List<Word> {
   var words = List<Word>(), clause = 0
   for (from, to) in runs(text) {
