@@ -519,6 +519,14 @@ test "an all-clear with a stray negation is refused" {
   })
 }
 
+test "a slip at the apostrophe doesn't drop a negation" {
+  (isnt, dont) = each(("isn' t", "don' t"), ("isn;t", "don\"t"), ("wasnt", "shouldnt"))
+  with_pair(() => {
+    expect is_refused(send("ann", "CLEAR 0 lift 3 {isnt} clear"), "not_all_clear")
+    expect send("ann", "SAY {dont} load lift 3") == ["SENT 1 not load, lift 3"]
+  })
+}
+
 // ## Characters that aren't what they seem
 
 test "an invisible mark hides no stop, negation or number" {
