@@ -46,6 +46,19 @@ test "a negation counts, whichever apostrophe it's typed with" {
   expect find_stop(table, "en", "don't {mark}stop{mark}") is not none
 }
 
+test "each negation with an apostrophe is still one with any slip there, and hides no stop" {
+  table = samples.table()
+  slip = each("", " ", "' ", " '", " ’ ", "''", "\"", ";", ",", ".", "#", "-")
+  for right in samples.understood("not", "en").filter(phrase => phrase.contains("'")) {
+    negation = right.replace("'", slip)
+    expect read(table, "en", "{negation} load lift 3").is_negated
+    expect read(table, "en", "load lift 3 {negation} rush") fails :loose_negation
+    expect read(table, "en", "{negation}, load lift 3") fails :loose_negation
+    expect is_warning(table, "en", "lift 3 {negation} clear")
+    expect find_stop(table, "en", "{negation}! stop") is not none
+  }
+}
+
 // What can stand on either side of a message's action.
 type Piece = negation | word | lift | comma
 
