@@ -26,6 +26,7 @@ None.
 - A message is refused if it's a question, has two actions, two lifts or two chairs, has a number that's neither's, or has two negations on one side of the action. It's also refused if it has a negation and gives the action twice.
 - A message with a stray negation gets another refusal than `loose_negation` if it's also unreadable or a question, has no action or two, has a stray number, or has a chair with no number.
 - A hyphen or an apostrophe inside a word doesn't end a clause. Any usual stand-in for an apostrophe counts as one, such as ‘, ʼ or ′.
+- A negation still counts with any punctuation for its apostrophe, as in `don;t` or `don' t`. With a stop word, that's a stop.
 - An invisible character, such as a text-direction mark, changes nothing in a trainee's words. It doesn't count as a space.
 - A stop or a warning counts even in an unreadable line, if its own words are whole. What's unreadable is passed on as �.
 - Every language's phrases are understood from everyone, except number words. Where two languages share a phrase, the speaker's own meaning wins. If it's foreign to the speaker in both, a negation wins.

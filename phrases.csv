@@ -10,7 +10,7 @@ task load,load|board,beladen|einsteigen,embarquer|embarquez|charger|chargez,cari
 task unload,unload,entladen|aussteigen,débarquer|débarquez|décharger|déchargez,scaricare|scarica|scaricate
 task check,check|inspect,prüfen|pruefen|prüfe|kontrollieren,vérifier|vérifiez|vérifie|contrôlez,controllare|controlla|controllate
 task assist,assist|help,helfen|hilf,aider|aidez|aide,aiutare|aiuta|aiutate
-not,not|no|never|don't|dont|cannot|can't|cant|isn't|isnt|won't|mustn't|shouldn't|aren't|doesn't|didn't|wasn't|hasn't|haven't|wouldn't|couldn't|needn't|ain't,nicht|nein|nie|niemals|kein|keine|keinen|keinesfalls,ne pas|ne|n|pas|jamais|ne jamais|non,non|no|mai
+not,not|no|never|don't|dont|cannot|can't|cant|isn't|isnt|won't|wont|mustn't|mustnt|shouldn't|shouldnt|aren't|arent|doesn't|doesnt|didn't|didnt|wasn't|wasnt|hasn't|hasnt|haven't|havent|wouldn't|wouldnt|couldn't|couldnt|needn't|neednt|ain't|aint|weren't|werent|hadn't|hadnt|shan't|shant,nicht|nein|nie|niemals|kein|keine|keinen|keinesfalls,ne pas|ne|n|pas|jamais|ne jamais|non,non|no|mai
 lift,lift|lift number|chairlift,Lift|Lift Nummer|Lift Nr|Sessellift|Bahn|Sesselbahn,télésiège|télésiège numéro|remontée,seggiovia|seggiovia numero|impianto
 chair,chair|chair number|seat,Sessel|Sessel Nummer|Sessel Nr|Sitz,siège|siège numéro,seggiola|seggiola numero|seggiolino|sedia
 ignore,n|alt,alt|mai,dont|mai,

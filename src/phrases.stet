@@ -125,9 +125,14 @@ pub fn Table.phrases_at(self, message: [Word], language: Language) -> List<Phras
   })
 }
 
+// Punctuation breaks a phrase, except before a negation's lone letter. There it's a slip for the
+// apostrophe, as in "don;t".
 fn Phrase.begins(self, message: [Word]) -> Bool {
   @keys.size <= message.size and every i in 0..@keys.size {
-    message[i].key == @keys[i] and message[i].clause == message[0].clause
+    message[i].key == @keys[i]
+      and (i == 0
+        or message[i].clause == message[i - 1].clause
+        or (@term is :negation and @keys[i].size == 1))
   }
 }
 

@@ -8,6 +8,7 @@ import ./seats { Number }
 import ./words { Word }
 
 // A phrase or a number, which covers the words `first..end`. Something like "12a" has no term.
+// `clause` is that of its last word.
 data Token { term: Term?, first: Size, end: Size, clause: Size }
 
 // A number that follows its noun, and covers the words `first..end`.
@@ -201,7 +202,7 @@ fn tokenize(table: Table, language: Language, text: Str, message: [Word]) -> Lis
     found = table.phrases_at(message[at..], language)
     if found.max_by(phrase => (phrase.keys.size, precedence(phrase.term))) is some(longest) {
       end = at + longest.keys.size
-      tokens.push(Token { term: longest.term, first: at, end, clause: word.clause })
+      tokens.push(Token { term: longest.term, first: at, end, clause: message[end - 1].clause })
       at = end
       continue
     }
