@@ -527,6 +527,21 @@ test "a slip at the apostrophe doesn't drop a negation" {
   })
 }
 
+// ## Numbers
+
+test "a number that begins the next sentence isn't the lift's or the chair's" {
+  with_pair(() => {
+    _ = send("cy", "JOIN 1 top en cy")
+    _ = send("di", "JOIN 2 top en di")
+    _ = send("ann", "Stop the lift! 2 people fell")
+    _ = send("ann", "stop the lift, one child fell")
+    expect receive("cy") == [] and receive("di") == []
+
+    line = "SAY assist lift 3, someone fell off the chair. 2 people are hurt"
+    expect is_refused(send("ann", line), "loose_number")
+  })
+}
+
 // ## Characters that aren't what they seem
 
 test "an invisible mark hides no stop, negation or number" {
