@@ -154,6 +154,32 @@ test "no phrase in the supplied table hides a negation, apart from 'do not stop'
   }
 }
 
+test "a count in the next clause names no lift or chair, but a number on its own does" {
+  table = samples.table()
+  language = table.languages[each(0..4)]
+  noun = each(Noun.all)
+  for phrase in samples.understood(noun.name, language) {
+    for two in ["2", table.wording(:number(2), language) else panic("the table has it")] {
+      for mark in [", ", ",", "; ", "! ", "!!", "... ", "… ", " - ", " — ", " (", ". "] {
+        // That's how "Lift Nr. 2" is written.
+        if mark == ". " and phrase.contains(" ") { continue }
+        count = "{phrase}{mark}{two} people fell"
+        expect find_stop(table, language, "stop {count}") == Stop { lifts: [], chair: none }
+        expect read(table, language, "check {count}") fails :loose_number
+        expect read(table, language, "check {phrase}{mark}{two}, please").number(noun) == 2
+      }
+
+      for mark in [" ", "-", " #", ": ", ": #", " № ", "° "] {
+        expect read(table, language, "{phrase}{mark}{two} check").number(noun) == 2
+      }
+    }
+  }
+
+  expect read(table, language, "Lift Nr. 3 Sessel Nr.12 prüfen")
+    == Meaning { action: :task("check"), lift: 3, chair: 12 }
+  expect find_stop(table, language, "stop lift... 4!") == Stop { lifts: [4], chair: none }
+}
+
 test "a message that could be misunderstood is refused" {
   table = samples.table()
   for (text, refusal) in [
