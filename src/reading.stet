@@ -46,7 +46,7 @@ pub fn find_stop(table: Table, language: Language, text: Str) -> Stop? {
 
   if not has_stop { return none }
 
-  numbers = mentions(tokens)
+  numbers = mentions(text, message, tokens)
   Stop {
     lifts: numbers.filter(mention => mention.noun is :lift).map(mention => mention.number),
     chair: numbers.first_where(mention => mention.noun is :chair)?.number,
@@ -110,7 +110,7 @@ pub fn read(table: Table, language: Language, text: Str) -> Meaning fails Refusa
   tokens = tokenize(table, language, text, message)
   action = only_action(tokens)
 
-  numbers = mentions(tokens)
+  numbers = mentions(text, message, tokens)
   if numbers.size != tokens.count(token => token.term is none | some(:number(_))) {
     fail Refusal.loose_number
   }
@@ -147,7 +147,7 @@ pub fn with_number(
 ) -> Text {
   message = words.split(text)
   var changed = "", done: Size = 0
-  for mention in mentions(tokenize(table, language, text, message)) {
+  for mention in mentions(text, message, tokenize(table, language, text, message)) {
     if mention.noun != noun { continue }
     (from, to) = (message[mention.first].from, message[mention.end - 1].to)
     is_in_digits = words.part(text, from, to).chars.any(words.is_numeral)
@@ -244,18 +244,32 @@ fn only_action(tokens: [Token]) -> Action {
   first
 }
 
-fn mentions(tokens: [Token]) -> List<Mention> {
+fn mentions(text: Str, message: [Word], tokens: [Token]) -> List<Mention> {
   var found = List<Mention>()
   for i in 1..tokens.size {
     (before, token) = (tokens[i - 1], tokens[i])
     if before.term is some(:noun(noun))
         and token.term is some(:number(number))
-        and before.end == token.first {
+        and before.end == token.first
+        and not is_cut_off(text, message, before, token) {
       found.push(Mention { noun, number, first: token.first, end: token.end })
     }
   }
 
   found
+}
+
+// Whether a number begins a new thought, and only happens to follow the noun, as in "Stop the lift!
+// 2 people fell". It doesn't if it stands alone, or after a label such as "lift #" or "Lift Nr.".
+fn is_cut_off(text: Str, message: [Word], noun: Token, number: Token) -> Bool {
+  if number.clause == noun.clause or message.get(number.end)?.clause != number.clause {
+    return false
+  }
+
+  gap = words.visible(text, message[noun.end - 1].to, message[number.first].from)
+  is_abbreviation = noun.end - noun.first > 1 and unicode.trim(gap) == "."
+  is_label = gap.chars.all(c => c.is_space() or c is '#' | '№' | '°' | ':')
+  not (is_abbreviation or is_label)
 }
 
 fn only_number(numbers: [Mention], noun: Noun) -> Number? {
