@@ -542,6 +542,13 @@ test "a number that begins the next sentence isn't the lift's or the chair's" {
   })
 }
 
+test "a stop doesn't give half of a number as the chair" {
+  with_pair(() => {
+    _ = send("ann", "Stop! chair twenty-one")
+    expect receive("bea") == ["STOP 1 ann: Stop! chair twenty-one", "MEANS 1 stopp, Lift 3"]
+  })
+}
+
 // ## Characters that aren't what they seem
 
 test "an invisible mark hides no stop, negation or number" {
