@@ -251,6 +251,22 @@ test "a stop is found in any language, however it's put" {
     == Stop { lifts: [4, 5], chair: 12 }
 }
 
+test "a stop gives the whole of a chair's number, or no chair" {
+  table = samples.table()
+  language = table.languages[each(0..4)]
+  joiner = each(" ", "-", " and ", " et ")
+  for number in 21..=199 {
+    // It's said as 100, its tens and its ones, leaving out any zeros.
+    parts = [number / 100 * 100, number / 10 % 10 * 10, number % 10].filter(part => part > 0)
+    spoken = parts
+      .map(part => table.wording(:number(Number(part)), language) else panic("the table has it"))
+      .join(joiner)
+    stop = find_stop(table, language, "stop chair {spoken} lift 3") else panic("it's a stop")
+    expect stop.chair == number or (stop.chair is none and parts.size > 1)
+    expect find_stop(table, language, "stop chair {number}, 2 people fell")?.chair == number
+  }
+}
+
 test "a plain 'do not stop' isn't a stop, and nor is part of another word" {
   table = samples.table()
   for text in [
