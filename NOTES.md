@@ -15,6 +15,7 @@ None.
 
 ## Other rules
 - A stop always stops the speaker's own lift, and also any other that it names. A wrong number in a panic shouldn't leave the speaker's lift running.
+- A stop's `MEANS` line gives its first chair, unless another number follows in that clause, as in `chair twenty-one`.
 - "Do not stop" isn't a stop, but only in the exact words that the phrase table lists for it. Any other line with a stop word is a stop, such as "No! Stop!".
 - When the receiver repeats a garbled number faithfully, the relay holds its verdict for ten seconds, so that the sender can object first.
 - An all-clear is fresh if it quotes the number of the latest stop. It doesn't expire with time.

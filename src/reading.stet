@@ -14,7 +14,7 @@ data Token { term: Term?, first: Size, end: Size, clause: Size }
 // A number that follows its noun, and covers the words `first..end`.
 data Mention { noun: Noun, number: Number, first: Size, end: Size }
 
-// The lifts that a stop names, and its first chair.
+// The lifts that a stop names, and its first chair, if that number is plain.
 pub data Stop { lifts: List<Number>, chair: Number? }
 
 // Whether a phrase with that meaning begins at any word.
@@ -47,10 +47,23 @@ pub fn find_stop(table: Table, language: Language, text: Str) -> Stop? {
   if not has_stop { return none }
 
   numbers = mentions(text, message, tokens)
+  chair = numbers.first_where(mention => mention.noun is :chair)
   Stop {
     lifts: numbers.filter(mention => mention.noun is :lift).map(mention => mention.number),
-    chair: numbers.first_where(mention => mention.noun is :chair)?.number,
+    chair: if chair is some(first) and not runs_on(message, tokens, first) {
+      first.number
+    } else {
+      none
+    },
   }
+}
+
+// Whether another number comes next in the clause, so that this may be only the start of one, as in
+// "twenty-one" or "vingt et un".
+fn runs_on(message: [Word], tokens: [Token], mention: Mention) -> Bool {
+  tokens.first_where(token => token.first >= mention.end) is some(next)
+    and next.term is none | some(:number(_))
+    and next.clause == message[mention.first].clause
 }
 
 // Whether a line has a negation and a phrase for start or all-clear, anywhere in it. Like
