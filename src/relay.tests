@@ -451,6 +451,14 @@ test "a warning is no go-ahead, even if a longer phrase hides its negation" {
     == ["WITHDRAWN 0 {end.name}", "CANCELED 1", "CANCELED 2", Refusal.loose_negation.line()]
 }
 
+test "CLEAR with a negation withdraws, even if the table doesn't have the word 'clear'" {
+  table = phrases.parse(samples.table_file.utf8_lossy().replace("all clear|clear", "all clear"))
+  speaker = Seat { lift: 3, end: :bottom }
+  var state = ready_to_start(table, "en"), tx = Tx.for_test()
+  state.obey(edit tx, table, speaker, "CLEAR 0 no, wait")
+  expect state.events_at(:top) == ["WITHDRAWN 0", "CANCELED 1", "CANCELED 2"]
+}
+
 // ## Stops in any words
 
 test "each of the table's stop phrases is a stop, after any command and among any clutter" {
