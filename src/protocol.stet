@@ -89,6 +89,9 @@ pub fn is_say_back(line: Str) -> Bool {
   command is :say_back(_, _)
 }
 
+// Whether a line's command is CLEAR, whatever comes after that.
+pub fn begins_with_clear(line: Str) -> Bool { first_word(line).0.upper_ascii() == "CLEAR" }
+
 // Returns the part of a line that's in the trainee's own words. That's all of it if it isn't a
 // command, since someone in a hurry may just type "stop".
 pub fn spoken_part(line: Str) -> Str {

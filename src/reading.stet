@@ -3,6 +3,7 @@
 import unicode
 import ./meaning { Action, Meaning, Noun }
 import ./phrases { Language, Phrase, Table, Term }
+import ./protocol
 import ./refusal { Refusal }
 import ./seats { Number }
 import ./words { Word }
@@ -74,6 +75,7 @@ pub fn is_warning(table: Table, language: Language, line: Str) -> Bool {
     or has_term(table, language, all_words, :not_stop)
   spec has_go_ahead = has_term(table, language, all_words, :action(:start))
     or has_term(table, language, all_words, :action(:clear))
+    or protocol.begins_with_clear(line)
   claim result == (has_negation and has_go_ahead)
 
   message = words.split(line)

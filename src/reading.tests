@@ -129,6 +129,18 @@ test "each of the table's negations counts in its place, and is refused out of i
   }
 }
 
+test "the command CLEAR with a negation is a warning, in a table of any one language" {
+  language: Language = each("en", "de", "fr", "it")
+  table = samples.table_in(language)
+  negation = table.wording(:negation, language) else panic("every table has one")
+  for command in ["CLEAR 0", "clear 7", " Clear"] {
+    expect is_warning(table, language, "{command} {negation}, ramp")
+    expect not is_warning(table, language, "{command} ramp")
+  }
+
+  expect not is_warning(table, language, "BACK 1 {negation}, ramp")
+}
+
 test "a foreign negation is kept, whatever that word means in a third language" {
   text = samples.table_file.utf8_lossy()
   (header, rows) = text.cut('\n')

@@ -12,6 +12,14 @@ pub fn reversed_table() -> phrases.Table {
   phrases.parse(([lines[0]] + lines[1..].reversed()).join("\n"))
 }
 
+// The same table, with just one of its languages.
+pub fn table_in(language: Str) -> phrases.Table {
+  column = cells("meaning").find(language) else panic("the table has that language")
+  text = table_file.utf8_lossy()
+  labels = text.lines().map(line => "{line.cut(',').0}")
+  phrases.parse(labels.map(label => "{label},{cells(label)[column]}").join("\n"))
+}
+
 // Returns the phrases in a row that are understood from a speaker. It goes by the file, and not by
 // the relay's lookups.
 pub fn understood(label: Str, language: Str) -> List<Text> {
