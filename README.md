@@ -140,7 +140,7 @@ The proofs hold for any phrase table. They begin with the phrases that were look
 
 **Restarts and warnings**
 - A lift runs only if both stations have answered its latest stop with an all-clear, and it starts only when a start is said back.
-- A line is a warning exactly when it has a negation and a phrase for start or all-clear. On a stopped lift, it leaves no start waiting and no all-clear from the speaker, unless it's passed on as a say-back. Only the speaker's own new all-clear ends that.
+- A line is a warning exactly when it has a negation, and either a phrase for start or all-clear or the command `CLEAR`. On a stopped lift, it leaves no start waiting and no all-clear from the speaker, unless it's passed on as a say-back. Only the speaker's own new all-clear ends that.
 - A warning is never accepted as an all-clear, and never confirms a start. That holds because the relay checks each all-clear and said-back start for a warning, and refuses it.
 
 **Negations**

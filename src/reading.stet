@@ -67,8 +67,9 @@ fn runs_on(message: [Word], tokens: [Token], mention: Mention) -> Bool {
     and next.clause == message[mention.first].clause
 }
 
-// Whether a line has a negation and a phrase for start or all-clear, anywhere in it. Like
-// `find_stop`, this tries every word, and doesn't mind how unclear the rest is.
+// Whether a line has a negation and a phrase for start or all-clear, anywhere in it. The command
+// CLEAR counts as one. Like `find_stop`, this tries every word, and doesn't mind how unclear the
+// rest is.
 pub fn is_warning(table: Table, language: Language, line: Str) -> Bool {
   spec all_words = words.split(line)
   spec has_negation = has_term(table, language, all_words, :negation)
@@ -91,7 +92,8 @@ pub fn is_warning(table: Table, language: Language, line: Str) -> Bool {
   }
 
   found.any(phrase => phrase.term is :negation | :not_stop)
-    and found.any(phrase => phrase.term is :action(:start | :clear))
+    and (found.any(phrase => phrase.term is :action(:start | :clear))
+      or protocol.begins_with_clear(line))
 }
 
 pub fn read(table: Table, language: Language, text: Str) -> Meaning fails Refusal {
