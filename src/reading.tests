@@ -46,6 +46,13 @@ test "a negation counts, whichever apostrophe it's typed with" {
   expect find_stop(table, "en", "don't {mark}stop{mark}") is not none
 }
 
+test "a hyphen inside a word doesn't end a clause, however it's typed" {
+  table = samples.table()
+  hyphen = each("-", "\u{2010}", "\u{2011}", "\u{fe63}", "\u{ff0d}")
+  expect read(table, "en", "slow lift 3 no{hyphen}show on the ramp") fails :loose_negation
+  expect read(table, "fr", "vérifiez siège dix{hyphen}sept").chair == 17
+}
+
 test "each negation with an apostrophe is still one with any slip there, and hides no stop" {
   table = samples.table()
   slip = each("", " ", "' ", " '", " ’ ", "''", "\"", ";", ",", ".", "#", "-")
