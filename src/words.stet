@@ -62,6 +62,8 @@ fn is_apostrophe(c: Char) -> Bool {
   c is '\'' | '’' | '‘' | '‛' | 'ʼ' | 'ʻ' | 'ʹ' | '′' | '＇' | '`' | '´'
 }
 
+fn is_hyphen(c: Char) -> Bool { c is '-' | '\u{2010}' | '\u{2011}' | '\u{fe63}' | '\u{ff0d}' }
+
 fn is_word_char(c: Char) -> Bool {
   if is_apostrophe(c) { return false }  // Unicode counts some of them as letters.
   is_mark = unicode.category(c) is :nonspacing_mark | :spacing_mark
@@ -81,8 +83,7 @@ fn key_of(word: Str) -> Text {
 // The gaps in "slow down", "don't" and "dix-sept" don't end a clause.
 fn joins_words(gap: Str) -> Bool {
   unicode.trim(gap).is_empty()
-    or gap == "-"
-    or (gap.char_count() == 1 and gap.chars.all(is_apostrophe))
+    or (gap.char_count() == 1 and gap.chars.all(c => is_hyphen(c) or is_apostrophe(c)))
 }
 
 expect split("N’ARRÊTEZ pas").map(word => word.key) == ["n", "arretez", "pas"]
