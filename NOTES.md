@@ -1,7 +1,14 @@
 # Notes
 
 ## Open questions
-None.
+1. **Should an all-clear or a start be refused if it has a word that the table lacks?** Such words are passed over, so `CLEAR 0 lift 3 almost clear` is an all-clear, and `SAY start loading lift 3` is a start. Likewise `nobody should load lift 3` and `un-load lift 3` are "load", and `chair twenty-oen` is chair 20. Refusing them means listing harmless words, such as "please", under `ignore`.
+2. **Should the table have more words for stop?** `Not-Aus!`, `Notfall!` and `urgence` aren't stops, though `Notaus` and `emergency` are. Nor is a stop word that's misspelled, backspaced over, or not in UTF-8.
+3. **Should "do not stop" with no command be a stop?** `the brakes don't stop` and `Bügel schließt nicht anhalten!` get `ERR unknown`, and the lift runs on. Only a `SAY` or a `BACK` has a use for that phrase.
+4. **Should a warning stop a running lift?** `not clear` just after `RUNNING` gets `ERR unknown`, and the partner isn't told. That's the agreed rule, but a warning that loses the race with a start is lost.
+5. **How else may a stop name another lift?** Only `lift N` does. `stop lift 1 and 2`, `stop lifts 1 and 2` and `arrêtez le télésiège n°2` leave lift 2 running, and `stop lift twenty-one` stops lift 20 and not 21. The speaker isn't told which others stopped. Stopping every number in the line would cover the first three, but would also stop lift 2 for "2 people".
+6. **Should a receiver get the credit after `WAIT`?** It's only sent in a drill, so whoever repeats a garble and then types `AGAIN` is reviewed as having caught it. The credit could go to the relay instead.
+7. **Should an instructor be able to stop a lift?** Their `stop lift 3` gets `ERR teach_usage`.
+8. **How soon should a dead link stop the lift?** It's left to TCP keepalive, which takes 100 to 200 seconds on an idle link. Until then the seat stays taken.
 
 ## Rules that must always hold
 1. An instruction is confirmed only when the other station says back the action, lift, chair and negation that were first sent.

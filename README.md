@@ -152,4 +152,4 @@ The proofs hold for any phrase table. They begin with the phrases that were look
 - Only a connection whose token was accepted can garble or review, and nothing is garbled without an order for that lift. Checking the token is only tested.
 - A trainee is only credited for a line from their own station, and the sender only after the garble has been said back. When the time runs out, only the relay is. A drill's credit never moves once it's given. Which lines earn it, the ten seconds and the review's text are only tested.
 
-The rest is only tested. That includes parsing commands, splitting a line into words and clauses, loading the table and looking phrases up, picking out actions and numbers, and getting the queued lines to a station. A station that's too far behind is disconnected instead. The tests try a negation in every place near an action and every stop phrase after every command, compare long random exercises and their reviews with a plain model, race stops against say-backs, and run the built relay with 200 lifts at once.
+The rest is only tested. That includes decoding a line's bytes, parsing commands, splitting a line into words and clauses, loading the table and looking phrases up, picking out actions and numbers, accepting a good instruction, and getting the queued lines to a station. A station that's too far behind is disconnected instead. The tests try a negation in every place near an action, every stop phrase after every command, and stray bytes and invisible characters in every place in a message. They also compare long random exercises and their reviews with a plain model, race stops against say-backs, and run the built relay with 200 lifts at once.
