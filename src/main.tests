@@ -378,6 +378,55 @@ test "when another lift's stop and a restart cross, the lift ends up stopped" {
   })
 }
 
+// ## Unknown words
+
+fn is_refused_for(lines: [Text], word: Str) -> Bool {
+  is_refused(lines, "unknown_word") and lines[0].contains("'{word}'")
+}
+
+test "an all-clear with a word that the table lacks is refused, but not one with harmless words" {
+  with_pair(() => {
+    expect is_refused_for(send("ann", "CLEAR 0 lift 3 almost clear"), "almost")
+    line = "CLEAR 0 lift 3 clear except for the child under the chairlift"
+    expect is_refused_for(send("ann", line), "except")
+    expect receive("bea") == []
+    expect is_refused_for(send("bea", "CLEAR 0 Lift 3 fast frei"), "fast")
+    expect is_refused(send("ann", "SAY start lift 3"), "not_clear")
+
+    expect send("ann", "CLEAR 0 lift 3 is all clear, thanks") == ["CLEARED 0 bottom"]
+    expect send("bea", "CLEAR 0 Lift 3 ist frei, danke") == ["CLEARED 0 bottom", "CLEARED 0 top"]
+  })
+}
+
+test "a start or its say-back with a word that the table lacks is refused" {
+  with_pair(() => {
+    clear_both(0)
+    expect is_refused_for(send("ann", "SAY start loading lift 3"), "loading")
+    expect receive("bea") == []
+    expect send("ann", "SAY please start lift three") == ["SENT 1 start, lift 3"]
+    _ = receive("bea")
+    expect is_refused_for(send("bea", "BACK 1 Lift 3 später starten"), "später")
+    expect receive("ann") == []
+    expect send("bea", "BACK 1 Lift 3 bitte starten")
+      == ["CONFIRMED 1 starten, Lift 3", "RUNNING 3"]
+  })
+}
+
+test "other instructions and say-backs pass over words that the table lacks" {
+  with_pair(() => {
+    clear_both(0)
+    expect send("ann", "SAY do not start lift 3 yet")
+      == ["WITHDRAWN 0 bottom", "SENT 1 not start, lift 3"]
+    expect receive("bea")
+      == ["WITHDRAWN 0 bottom", "HEAR 1 do not start lift 3 yet", "MEANS 1 nicht starten, Lift 3"]
+    expect send("ann", "SAY check chair 12 on lift 3 for ice") == ["SENT 2 check, lift 3, chair 12"]
+    expect is_refused(send("ann", "SAY lift 3 almost clear"), "use_clear")
+
+    expect outcomes(send("bea", "BACK 1 Lift 3 noch nicht starten")) == ["CONFIRMED"]
+    expect send("bea", "BACK 2 Lift 3 fast frei")[0].starts_with("DIFFERS 2 ")
+  })
+}
+
 // ## Warnings
 
 // Both have cleared stop 0, and Ann's start waits as instruction 1.
