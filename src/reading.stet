@@ -25,6 +25,19 @@ spec fn has_term(table: Table, language: Language, message: [Word], term: Term) 
   }
 }
 
+// Whether each word is a number, or is part of a phrase that's understood from that speaker.
+pub spec fn has_only_known_words(table: Table, language: Language, text: Str) -> Bool {
+  message = words.split(text)
+  every at in 0..message.size { is_known(table, language, text, message, at) }
+}
+
+spec fn is_known(table: Table, language: Language, text: Str, message: [Word], at: Int) -> Bool {
+  words.visible(text, message[at].from, message[at].to).chars.any(words.is_numeral)
+    or any start in 0..=at {
+      table.phrases_at(message[start..], language).any(phrase => at < start + phrase.keys.size)
+    }
+}
+
 // Any message with a stop phrase is a stop, however unclear the rest of it is. The one exception is
 // a stop phrase inside one of the table's ways to say "do not stop".
 pub fn find_stop(table: Table, language: Language, text: Str) -> Stop? {

@@ -206,6 +206,13 @@ fn Relay.say(edit self, edit tx: Tx, table: phrases.Table, seat: Seat, text: Str
     }
   }
 
+  // No start is passed on if it has a word that the table lacks.
+  claim before Lift.instruct(_, instruction) {
+    if instruction.meaning.is_restart() {
+      reading.has_only_known_words(table, (old self).trainee(seat).language, text)
+    }
+  }
+
   claim @keeps_holds_of(old self)
 
   language = @trainee(seat).language
@@ -231,6 +238,13 @@ fn Relay.say_back(
       and by == seat.end
       and number == id
       and reading.read(table, (old self).trainee(seat).language, text) returned said
+  }
+
+  // No start is confirmed by a say-back that has a word that the table lacks.
+  claim before Lift.say_back(_, _, _, said) {
+    if said.is_restart() {
+      reading.has_only_known_words(table, (old self).trainee(seat).language, text)
+    }
   }
 
   // CONFIRMED is only sent once the lift has confirmed, and it gives what was first sent.
@@ -507,6 +521,11 @@ fn Relay.give_all_clear(
     by == seat.end
       and answered == stop
       and reading.read(table, (old self).trainee(seat).language, text) returned said
+  }
+
+  // No all-clear counts if it has a word that the table lacks.
+  claim if succeeds {
+    reading.has_only_known_words(table, (old self).trainee(seat).language, text)
   }
 
   claim every holder: Seat {

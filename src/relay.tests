@@ -270,7 +270,7 @@ fn Model.random_step(edit self, edit rng: random.Rng, end: End) -> (Text, List<T
     return @drill_step(edit rng, end, mishap)
   }
 
-  match rng.below(21) {
+  match rng.below(22) {
     0 => ("halt!", @stop())
     1 => ("CANCEL {id}", @cancel(end, id))
     2 => ("AGAIN {id}", @ask_again(end, id))
@@ -289,6 +289,16 @@ fn Model.random_step(edit self, edit rng: random.Rng, end: End) -> (Text, List<T
       command = ["", "SAY", "BACK {id}", "CANCEL {id}"][rng.below(4)]
       flaw = ["?", ", 2 people", ", unload"][rng.below(3)]
       ("{command} {words.spoken_at(end)}{flaw}", @heed(end, words))
+    }
+    14 => {
+      // A word that the table lacks has a go-ahead refused, and is otherwise passed over.
+      words = repeated(edit rng, target.words)
+      text = "maybe {words.spoken_at(end)}"
+      match rng.below(3) {
+        0 => ("CLEAR {@latest_stop} lift 3 maybe clear", [])
+        1 => ("SAY {text}", if words.is_start() { [] } else { @say(end, words) })
+        else => ("BACK {id} {text}", if words.is_start() { [] } else { @say_back(end, id, words) })
+      }
     }
     else => {
       words = repeated(edit rng, target.words)
@@ -457,6 +467,68 @@ test "CLEAR with a negation withdraws, even if the table doesn't have the word '
   var state = ready_to_start(table, "en"), tx = Tx.for_test()
   state.obey(edit tx, table, speaker, "CLEAR 0 no, wait")
   expect state.events_at(:top) == ["WITHDRAWN 0", "CANCELED 1", "CANCELED 2"]
+}
+
+// ## Go-aheads in any words
+
+// Returns each all-clear, start and said-back start that the table has for lift 3, with `extra` in
+// each place between its phrases. They're for the top station, once it's `ready_to_start`.
+fn go_aheads_with(extra: Str, language: Str) -> List<Text> {
+  var lines = List<Text>()
+  for (command, label) in [("CLEAR 0", "clear"), ("SAY", "start"), ("BACK 1", "start")] {
+    for action in samples.understood(label, language) {
+      lines.push("{command} {extra} lift 3 {action}")
+      lines.push("{command} lift 3, {extra} {action}")
+      lines.push("{command} {action} lift 3 {extra}")
+    }
+  }
+
+  lines
+}
+
+test "a go-ahead with an unknown word anywhere is refused by that word, and changes nothing" {
+  table = samples.table()
+  language = table.languages[each(0..4)]
+  ready = ready_to_start(table, language)
+  speaker = Seat { lift: 3, end: :top }
+  hedges = "almost Soon if maybe fast SPÄTER wenn presque bientôt si quasi dopo se 几乎"
+  pieces_of_phrases = "down speed arrière thank"
+  foreign_number = if language == "it" { "four" } else { "due" }
+  var tx = Tx.for_test(), mishandled = List<Text>()
+  for word in "{hedges} {pieces_of_phrases} {foreign_number}".words() {
+    for line in go_aheads_with(word, language) {
+      var state = copy ready
+      state.obey(edit tx, table, speaker, "{line}, roughly")
+      is_right = state.stations.take_output(speaker).text.lines() is [reply]
+        and reply.starts_with("ERR unknown_word ")
+        and reply.contains("'{word}'")
+        and not state.stations.has_output(speaker.opposite())
+        and state.lifts.at(3) == ready.lifts.at(3)
+      if not is_right { mishandled.push(line) }
+    }
+  }
+
+  expect mishandled == []
+}
+
+test "a go-ahead is accepted with any harmless word anywhere" {
+  table = samples.table()
+  language = table.languages[each(0..4)]
+  ready = ready_to_start(table, language)
+  harmless = [
+    "please", "thanks", "thank you", "over", "the", "is", "bitte", "danke", "Ende", "der", "ist",
+    "s'il vous plaît", "merci", "à vous", "le", "est", "per favore", "grazie", "passo", "la", "è",
+  ]
+  var tx = Tx.for_test(), mishandled = List<Text>()
+  for phrase in harmless {
+    for line in go_aheads_with(phrase, language) {
+      var state = copy ready
+      state.obey(edit tx, table, Seat { lift: 3, end: :top }, line)
+      if not state.stations.has_output(Seat { lift: 3, end: :bottom }) { mishandled.push(line) }
+    }
+  }
+
+  expect mishandled == []
 }
 
 // ## Stops in any words
