@@ -1,14 +1,13 @@
 # Notes
 
 ## Open questions
-1. **Should an all-clear or a start be refused if it has a word that the table lacks?** Such words are passed over, so `CLEAR 0 lift 3 almost clear` is an all-clear, and `SAY start loading lift 3` is a start. Likewise `nobody should load lift 3` and `un-load lift 3` are "load", and `chair twenty-oen` is chair 20. Refusing them means listing harmless words, such as "please", under `ignore`.
-2. **Should the table have more words for stop?** `Not-Aus!`, `Notfall!` and `urgence` aren't stops, though `Notaus` and `emergency` are. Nor is a stop word that's misspelled, backspaced over, or not in UTF-8.
-3. **Should "do not stop" with no command be a stop?** `the brakes don't stop` and `Bügel schließt nicht anhalten!` get `ERR unknown`, and the lift runs on. Only a `SAY` or a `BACK` has a use for that phrase.
-4. **Should a warning stop a running lift?** `not clear` just after `RUNNING` gets `ERR unknown`, and the partner isn't told. That's the agreed rule, but a warning that loses the race with a start is lost.
-5. **How else may a stop name another lift?** Only `lift N` does. `stop lift 1 and 2`, `stop lifts 1 and 2` and `arrêtez le télésiège n°2` leave lift 2 running, and `stop lift twenty-one` stops lift 20 and not 21. The speaker isn't told which others stopped. Stopping every number in the line would cover the first three, but would also stop lift 2 for "2 people".
-6. **Should a receiver get the credit after `WAIT`?** It's only sent in a drill, so whoever repeats a garble and then types `AGAIN` is reviewed as having caught it. The credit could go to the relay instead.
-7. **Should an instructor be able to stop a lift?** Their `stop lift 3` gets `ERR teach_usage`.
-8. **How soon should a dead link stop the lift?** It's left to TCP keepalive, which takes 100 to 200 seconds on an idle link. Until then the seat stays taken.
+1. **Should the table have more words for stop?** `Not-Aus!`, `Notfall!` and `urgence` aren't stops, though `Notaus` and `emergency` are. Nor is a stop word that's misspelled, backspaced over, or not in UTF-8.
+2. **Should "do not stop" with no command be a stop?** `the brakes don't stop` and `Bügel schließt nicht anhalten!` get `ERR unknown`, and the lift runs on. Only a `SAY` or a `BACK` has a use for that phrase.
+3. **Should a warning stop a running lift?** `not clear` just after `RUNNING` gets `ERR unknown`, and the partner isn't told. That's the agreed rule, but a warning that loses the race with a start is lost.
+4. **How else may a stop name another lift?** Only `lift N` does. `stop lift 1 and 2`, `stop lifts 1 and 2` and `arrêtez le télésiège n°2` leave lift 2 running, and `stop lift twenty-one` stops lift 20 and not 21. The speaker isn't told which others stopped. Stopping every number in the line would cover the first three, but would also stop lift 2 for "2 people".
+5. **Should a receiver get the credit after `WAIT`?** It's only sent in a drill, so whoever repeats a garble and then types `AGAIN` is reviewed as having caught it. The credit could go to the relay instead.
+6. **Should an instructor be able to stop a lift?** Their `stop lift 3` gets `ERR teach_usage`.
+7. **How soon should a dead link stop the lift?** It's left to TCP keepalive, which takes 100 to 200 seconds on an idle link. Until then the seat stays taken.
 
 ## Rules that must always hold
 1. An instruction is confirmed only when the other station says back the action, lift, chair and negation that were first sent.
@@ -19,6 +18,7 @@
 6. Only an instructor can garble or review, and the review credits whoever caught the mistake first.
 7. Once I've said "not clear" or "do not start" to a stopped lift, other than in a say-back that's passed on, it doesn't run until I give a new all-clear.
 8. A negation that's out of place is refused. It's never applied to the action, and never dropped.
+9. An all-clear, a start or a say-back with a word that the table lacks never helps to start a lift.
 
 ## Other rules
 - A stop always stops the speaker's own lift, and also any other that it names. A wrong number in a panic shouldn't leave the speaker's lift running.
@@ -34,6 +34,7 @@
 - A message is refused if it's a question, has two actions, two lifts or two chairs, has a number that's neither's, or has two negations on one side of the action. It's also refused if it has a negation and gives the action twice.
 - A number isn't the lift's or the chair's if punctuation comes before it and more words follow in its clause, as in `Stop the lift! 2 people fell`. The exceptions are `#`, `№`, `°`, `:` and the period after a phrase of several words, such as `Lift Nr.`.
 - A message with a stray negation gets another refusal than `loose_negation` if it's also unreadable or a question, has no action or two, has a stray number, or has a chair with no number.
+- `unknown_word` comes after the refusals for how a message is worded, such as `loose_negation`, and before those that depend on the lift, such as `stale` and `not_clear`. It's only for a `CLEAR` that means all-clear, and a `SAY` or a `BACK` that means start.
 - A hyphen or an apostrophe inside a word doesn't end a clause. Any usual stand-in for an apostrophe counts as one, such as ‘, ʼ or ′.
 - A negation still counts with any punctuation for its apostrophe, as in `don;t` or `don' t`. With a stop word, that's a stop.
 - An invisible character, such as a text-direction mark, changes nothing in a trainee's words. It doesn't count as a space.

@@ -96,6 +96,15 @@ A negation counts only where it's right before the action's phrase, right after 
 
 A sentence can still fool this rule: `slow lift 3 the bar is down but the footrest is not` is taken for "not slow". So read the `SENT` line, which says what the relay understood, and `CANCEL` the instruction if that's wrong.
 
+## Unknown words
+
+An all-clear, a start, or a say-back that means start is refused if it has a word that's neither a number nor part of a phrase of the table. The advice names the first such word. Nothing changes, and the partner is sent nothing.
+
+    ann > CLEAR 0 lift 3 almost clear
+    ann < ERR unknown_word the relay can't tell what 'almost' means here
+
+Harmless words, such as "please", "thanks" and "is", are in the table under `ignore`. Any other message, including "do not start", has its unknown words passed over, so `nobody should load lift 3` is taken for "load".
+
 ## Warnings
 
 While the lift is stopped, any line that has a negation and a phrase for start or all-clear takes back the speaker's all-clear, and cancels every waiting start. The two can be anywhere in the line, which needs no command, and it doesn't matter what else is wrong with it. The line then gets its usual answer, which may be a refusal.
@@ -109,7 +118,7 @@ A line with a stop is just a stop, and a say-back that's passed on as `SAIDBACK`
 
 ## The phrase table
 
-[phrases.csv](phrases.csv) has English, German, French and Italian. Have someone who knows your resort's words go over it, since a word that it lacks is passed over, even a negation or a stop. The first column is a meaning, and each other column is a language. A cell holds phrases with `|` between them, and the relay itself uses the first. Case and accents don't matter, and words need spaces or punctuation between them.
+[phrases.csv](phrases.csv) has English, German, French and Italian. Have someone who knows your resort's words go over it, since a word that it lacks is usually passed over, even a negation or a stop. The first column is a meaning, and each other column is a language. A cell holds phrases with `|` between them, and the relay itself uses the first. Case and accents don't matter, and words need spaces or punctuation between them.
 
 | Meaning | Its phrases |
 |-|-|
@@ -119,7 +128,7 @@ A line with a stop is just a stop, and a say-back that's passed on as `SAIDBACK`
 | `lift`, `chair` | What comes right before each number |
 | `move NAME`, `task NAME` | Any other actions. A move is refused while the lift is stopped |
 | a number | That number in words. These cells may be empty |
-| `ignore` | Words that mean nothing here, though they do in another language. These cells may be empty |
+| `ignore` | Words that mean nothing here: harmless ones, and those that only mean something in another language. They're allowed in an all-clear or a start, so list none that expresses doubt, delay or a condition. These cells may be empty |
 
 The rows down to `chair` are required. Keep negations out of the phrases for other things. With `lift no` as a phrase for lift, `lift no 3 all clear` would be a warning, and be refused as an all-clear.
 
@@ -142,6 +151,7 @@ The proofs hold for any phrase table. They begin with the phrases that were look
 - A lift runs only if both stations have answered its latest stop with an all-clear, and it starts only when a start is said back.
 - A line is a warning exactly when it has a negation, and either a phrase for start or all-clear or the command `CLEAR`. On a stopped lift, it leaves no start waiting and no all-clear from the speaker, unless it's passed on as a say-back. Only the speaker's own new all-clear ends that.
 - A warning is never accepted as an all-clear, and never confirms a start. That holds because the relay checks each all-clear and said-back start for a warning, and refuses it.
+- No all-clear counts, and no start is sent or confirmed, unless each of its words has a digit or is part of a phrase of the table. Which word the refusal names is only tested, and so is that harmless words are accepted.
 
 **Negations**
 - A message is only understood if each negation in it is in its place, and then the action is negated. Without a negation or a "do not stop", it never is.

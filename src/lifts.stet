@@ -67,7 +67,7 @@ pub fn Lift.instruction(self, id: Id) -> Instruction {
 }
 
 fn Lift.refusal(self, meaning: Meaning) -> Refusal? {
-  if meaning.action is :clear and not meaning.is_negated { return :use_clear }
+  if meaning.is_all_clear() { return :use_clear }
   if meaning.lift != @number { return :wrong_lift }
   if meaning.moves_lift() and not @is_running {
     if not meaning.is_restart() { return :stopped }

@@ -14,6 +14,8 @@ pub data Meaning {
 
 pub fn Meaning.is_restart(self) -> Bool { @action is :start and not @is_negated }
 
+pub fn Meaning.is_all_clear(self) -> Bool { @action is :clear and not @is_negated }
+
 // Whether this is a start or an all-clear.
 pub fn Meaning.is_go_ahead(self) -> Bool { @action is :start | :clear and not @is_negated }
 

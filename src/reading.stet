@@ -1,10 +1,11 @@
 // Picks out a message's action, lift, chair and negation. A message that could be taken in two ways
-// is refused, and never guessed at. Words that aren't in the phrase table are passed over.
+// is refused, and never guessed at. Words that aren't in the phrase table are passed over, except
+// by `check_words`.
 import unicode
 import ./meaning { Action, Meaning, Noun }
 import ./phrases { Language, Phrase, Table, Term }
 import ./protocol
-import ./refusal { Refusal }
+import ./refusal { Refusal, UnknownWord }
 import ./seats { Number }
 import ./words { Word }
 
@@ -75,7 +76,8 @@ pub fn find_stop(table: Table, language: Language, text: Str) -> Stop? {
 // Whether another number comes next in the clause, so that this may be only the start of one, as in
 // "twenty-one" or "vingt et un".
 fn runs_on(message: [Word], tokens: [Token], mention: Mention) -> Bool {
-  tokens.first_where(token => token.first >= mention.end) is some(next)
+  tokens.first_where(token => token.first >= mention.end and token.term is not some(:ignored))
+      is some(next)
     and next.term is none | some(:number(_))
     and next.clause == message[mention.first].clause
 }
@@ -166,6 +168,20 @@ pub fn read_reply(table: Table, language: Language, line: Str, text: Str) -> Mea
   meaning
 }
 
+// Fails at the first word that's neither a number nor in a phrase. A message that helps to start a
+// lift has to pass this, since such a word may be "almost" or "later".
+pub fn check_words(table: Table, language: Language, text: Str) fails UnknownWord {
+  claim if succeeds { has_only_known_words(table, language, text) }
+
+  message = words.split(text)
+  tokens = tokenize(table, language, text, message)
+  for at, word in message {
+    if not tokens.any(token => token.first <= at < token.end) {
+      fail UnknownWord { word: words.visible(text, word.from, word.to) }
+    }
+  }
+}
+
 // Returns the message with another number wherever it gives that noun's. So that the change doesn't
 // stand out, a number in words stays in words if the table has them.
 pub fn with_number(
@@ -225,6 +241,12 @@ fn tokenize(table: Table, language: Language, text: Str, message: [Word]) -> Lis
 
   // No meaning is made up.
   claim every token in result { is_in_table(table, language, message, token) }
+
+  // No token covers a word that the table lacks.
+  claim every token in result {
+    token.end <= message.size
+      and every at in token.first..token.end { is_known(table, language, text, message, at) }
+  }
 
   var tokens = List<Token>(), at: Size = 0
   while at < message.size {

@@ -273,7 +273,7 @@ test "a stop is found in any language, however it's put" {
 test "a stop gives the whole of a chair's number, or no chair" {
   table = samples.table()
   language = table.languages[each(0..4)]
-  joiner = each(" ", "-", " and ", " et ")
+  joiner = each(" ", "-", " and ", " et ", " e ")
   for number in 21..=199 {
     // It's said as 100, its tens and its ones, leaving out any zeros.
     parts = [number / 100 * 100, number / 10 % 10 * 10, number % 10].filter(part => part > 0)

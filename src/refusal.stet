@@ -34,3 +34,10 @@ pub table Refusal | advice: Str {
 pub fn Refusal.reason(self) -> Text { "{@name} {@advice}" }
 
 pub fn Refusal.line(self) -> Text { "ERR {@reason()}" }
+
+// The one refusal whose advice depends on the line. `word` is as it was typed.
+pub data UnknownWord { word: Text }
+
+pub fn UnknownWord.reason(self) -> Text {
+  "unknown_word the relay can't tell what '{@word}' means here"
+}

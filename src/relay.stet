@@ -10,7 +10,7 @@ import ./meaning { Meaning, Noun }
 import ./phrases
 import ./protocol { Command }
 import ./reading { Stop }
-import ./refusal { Refusal }
+import ./refusal { Refusal, UnknownWord }
 import ./review
 import ./seats { Number, Seat }
 import ./stations { Label, Stations, Trainee }
@@ -147,9 +147,12 @@ pub fn Relay.obey(edit self, edit tx: Tx, table: phrases.Table, seat: Seat, line
 
   // A say-back that's passed on is only compared, so it's heeded only once it has been refused.
   if not protocol.is_say_back(line) { @heed_warning(edit tx, table, seat, line) }
-  @carry_out(edit tx, table, seat, line) catch refusal {
+  @carry_out(edit tx, table, seat, line) catch e {
     @heed_warning(edit tx, table, seat, line)
-    @stations.tell(edit tx, seat, :refused, refusal.reason())
+    match e {
+      Refusal(refusal) => @stations.tell(edit tx, seat, :refused, refusal.reason())
+      UnknownWord(unknown) => @stations.tell(edit tx, seat, :refused, unknown.reason())
+    }
   }
 }
 
@@ -217,6 +220,7 @@ fn Relay.say(edit self, edit tx: Tx, table: phrases.Table, seat: Seat, text: Str
 
   language = @trainee(seat).language
   meaning = reading.read(table, language, text)
+  if meaning.is_restart() { reading.check_words(table, language, text) }
   if @stations.trainee(seat.opposite()) is none { fail Refusal.alone }
   id = @lifts.at_to_edit(seat.lift).instruct(Instruction { from: seat.end, text, meaning })
   @stations.tell(edit tx, seat, :sent, "{id} {wording.gloss(table, language, meaning)}")
@@ -280,6 +284,7 @@ fn Relay.say_back(
 
   sent = @lifts.at(seat.lift).instruction(id).meaning
   said = reading.read_reply(table, @trainee(seat).language, line, text)
+  if said.is_restart() { reading.check_words(table, @trainee(seat).language, text) }
   was_running = @lifts.at(seat.lift).is_running
   verdict = @lifts.at_to_edit(seat.lift).say_back(seat.end, id, said)
   @pass_on(edit tx, table, seat.opposite(), :said_back, id, text, said)
@@ -533,6 +538,7 @@ fn Relay.give_all_clear(
   }
 
   said = reading.read_reply(table, @trainee(seat).language, line, text)
+  if said.is_all_clear() { reading.check_words(table, @trainee(seat).language, text) }
   if @stations.trainee(seat.opposite()) is none { fail Refusal.alone }
   @lifts.at_to_edit(seat.lift).give_all_clear(seat.end, stop, said)
   @stations.tell_both(edit tx, seat.lift, :cleared, _ => "{stop} {seat.end.name}")

@@ -50,6 +50,11 @@ fn exercise(edit bottom: Connection, edit top: Connection, lift: Int) {
   read_up_to(edit bottom, "ERR unknown ")
   ask(edit bottom, "CLEAR 0 lift {lift} all clear", "CLEARED 0 bottom")
   ask(edit top, "CLEAR 0 Lift {lift} alles frei", "CLEARED 0 top")
+  ask(
+    edit bottom,
+    "{longest("SAY start lift {lift}").first_bytes(1_018)} soon",
+    "ERR unknown_word ",
+  )
   ask(edit bottom, "SAY start lift {lift}", "SENT 1 ")
   ask(edit top, "BACK 1 Lift {lift} starten", "RUNNING {lift}")
   for id in 2..22 {
