@@ -259,10 +259,10 @@ test "when a stop and a say-back cross, both stations see the same one win" {
 }
 
 fn outcomes(lines: [Text]) -> List<Text> {
-  lines
-    .map(line => "{line.cut(' ').0}")
-    .filter(word => word is "CONFIRMED" | "CANCELED" | "STOP" | "RUNNING")
+  labels(lines).filter(word => word is "CONFIRMED" | "CANCELED" | "STOP" | "RUNNING")
 }
+
+fn labels(lines: [Text]) -> List<Text> { lines.map(line => "{line.cut(' ').0}") }
 
 // ## Restarts
 
@@ -498,20 +498,19 @@ test "a warning with a stop in it is just a stop" {
   })
 }
 
-test "when a warning and a restart cross, the lift runs only if the restart came first" {
+test "when a warning and a restart cross, the lift ends up stopped" {
   with_start_waiting(() => {
     (ann, bea) = simulate(only: [], () => {
       tasks.all(() => send("ann", "not clear"), () => send("bea", "BACK 1 Lift 3 starten"))
     })
 
-    seen = (ann + receive("ann")).map(line => "{line.cut(' ').0}")
+    seen = labels(ann + receive("ann"))
     expect seen == ["WITHDRAWN", "CANCELED", "ERR"]
-      or seen == ["SAIDBACK", "MEANS", "CONFIRMED", "RUNNING", "ERR"]
+      or seen == ["SAIDBACK", "MEANS", "CONFIRMED", "RUNNING", "STOP", "MEANS"]
     expect outcomes(bea + receive("bea")) == outcomes(seen)
+    expect is_refused(send("bea", "SAY Lift 3 starten"), "not_clear")
   })
 }
-
-// ## Negations
 
 // The lift is running, and the next instruction is number 2.
 fn with_lift_running(scenario: fn()) {
@@ -521,6 +520,45 @@ fn with_lift_running(scenario: fn()) {
     scenario()
   })
 }
+
+test "a warning on a running lift is a stop, and gets no other answer" {
+  (command, spoken) = each(
+    ("", "nicht frei!"),
+    ("SAY", "Lift 3 nicht starten"),
+    ("CLEAR 0", "nein"),
+    ("BACK 1", "Lift 3 nicht starten"),
+  )
+  with_lift_running(() => {
+    _ = send("ann", "SAY slow lift 3")
+    _ = receive("bea")
+    expect send("bea", "{command} {spoken}")
+      == ["STOP 3 bea: {spoken}", "MEANS 3 stopp, Lift 3", "CANCELED 2"]
+    expect receive("ann") == ["STOP 3 bea: {spoken}", "MEANS 3 stop, lift 3", "CANCELED 2"]
+    expect is_refused(send("ann", "SAY start lift 3"), "not_clear")
+  })
+}
+
+test "a warning on a running lift gives its chair, but stops no other lift" {
+  with_lift_running(() => {
+    _ = send("cy", "JOIN 4 top en cy")
+    expect send("ann", "lift 4 not clear at chair 12")
+      == ["STOP 2 ann: lift 4 not clear at chair 12", "MEANS 2 stop, lift 3, chair 12"]
+    expect receive("cy") == []
+  })
+}
+
+test "a say-back that's passed on doesn't stop a running lift" {
+  with_lift_running(() => {
+    _ = send("ann", "SAY slow lift 3")
+    _ = receive("bea")
+    [verdict] = send("bea", "BACK 2 Lift 3 nicht starten") else panic("there's one line")
+    expect verdict.starts_with("DIFFERS 2 ")
+    expect labels(receive("ann")) == ["SAIDBACK", "MEANS", "DIFFERS"]
+    expect is_refused(send("ann", "CLEAR 0 lift 3 all clear"), "running")
+  })
+}
+
+// ## Negations
 
 test "an instruction with a stray negation is refused, and not reversed" {
   with_lift_running(() => {
