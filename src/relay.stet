@@ -116,13 +116,24 @@ pub fn Relay.obey(edit self, edit tx: Tx, table: phrases.Table, seat: Seat, line
   }
 
   // **Warnings.** After "not clear" or "do not start", other than in a say-back that's passed on, a
-  // stopped lift has no start waiting, and needs a new all-clear from the speaker.
+  // lift is stopped, has no start waiting, and needs a new all-clear from the speaker.
   claim if (old self).is_warned(table, seat, line) {
     succeeds and (@is_held_by(seat) or Relay.say_back returned _)
   }
 
+  // If it was running, that's a stop that both stations are told of, and it changes no other lift.
+  claim if (old self).is_warned(table, seat, line)
+      and not (old self).is_stopped(seat.lift)
+      and reading.find_stop(table, (old self).trainee(seat).language, protocol.spoken_part(line))
+        is none {
+    @has_passed(old self, seat, Stop { lifts: [], chair: none }) or Relay.say_back returned _
+  }
+
   // No warning is taken for an all-clear, or confirms a start, so none sets the lift running.
-  claim if (old self).is_warned(table, seat, line) { @is_stopped(seat.lift) }
+  claim if (old self).is_warned(table, seat, line) and (old self).is_stopped(seat.lift) {
+    @is_stopped(seat.lift)
+  }
+
   claim before Lift.give_all_clear(_, _, _, said) {
     if said.action is :clear and not said.is_negated {
       was_no_warning(table, (old self).trainee(seat), line)
@@ -173,7 +184,10 @@ fn Relay.carry_out(edit self, edit tx: Tx, table: phrases.Table, seat: Seat, lin
     @is_held_by(seat)
   }
 
-  claim if (old self).is_warned(table, seat, line) { @is_stopped(seat.lift) }
+  claim if (old self).is_warned(table, seat, line) and (old self).is_stopped(seat.lift) {
+    @is_stopped(seat.lift)
+  }
+
   claim if succeeds and protocol.is_say_back(line) { Relay.say_back returned _ }
 
   // **Credit.** A trainee is only credited for their own line, and the sender only once the garble
@@ -489,8 +503,7 @@ fn Relay.tell_canceled(edit self, edit tx: Tx, lift: Number, ids: [Id]) {
 // ## All-clears
 
 spec fn Relay.is_warned(self, table: phrases.Table, seat: Seat, line: Str) -> Bool {
-  @lifts.get(seat.lift) is some(lift)
-    and not lift.is_running
+  @lifts.has(seat.lift)
     and @stations.trainee(seat) is some(speaker)
     and reading.is_warning(table, speaker.language, line)
 }

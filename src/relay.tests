@@ -30,6 +30,8 @@ fn Words.spoken_at(self, end: End) -> Text {
 
 fn Words.is_start(self) -> Bool { @action == "start" and not @is_negated }
 
+fn Words.is_warning(self) -> Bool { @is_negated and @action is "start" | "clear" }
+
 data Waiting { id: Int, from: End, words: Words }
 
 // A garbled instruction. `outcome` is the review's word for whoever caught it.
@@ -181,13 +183,14 @@ fn Model.clear(edit self, by: End, stop: Int) -> List<Text> {
 }
 
 fn Model.heed(edit self, from: End, words: Words) -> List<Text> {
-  is_warning = words.is_negated and words.action is "start" | "clear"
-  if not is_warning or @is_running or not @all_clears.has(from) { return [] }
+  if words.is_warning() and @is_running { return @stop() }
+  if not words.is_warning() or not @all_clears.has(from) { return [] }
   @all_clears.swap_remove(from)
   ["WITHDRAWN {@latest_stop}"] + @end_where("CANCELED", each => each.words.is_start())
 }
 
 fn Model.say(edit self, from: End, words: Words) -> List<Text> {
+  if words.is_warning() and @is_running { return @stop() }
   events = @heed(from, words)
   is_allowed = words.is_negated or match words.action {
     "start" => @is_running or @all_clears.size == 2
@@ -323,6 +326,11 @@ fn Relay.events_at(edit self, end: End) -> List<Text> {
   })
 }
 
+fn Relay.labels_at(edit self, end: End) -> List<Text> {
+  output = @stations.take_output(Seat { lift: 3, end })
+  output.text.lines().map(line => "{line.cut(' ').0}")
+}
+
 test "the relay agrees with the model, on what's confirmed and on who caught each garble" {
   table = samples.table()
   var state = Relay {}, model = Model {}, tx = Tx.for_test(), rng = random.new(each(0..4))
@@ -419,31 +427,68 @@ fn ready_to_start(table: phrases.Table, language: phrases.Language) -> Relay {
   state
 }
 
-test "any negation with any phrase for start or all-clear withdraws, unless it's said back" {
-  table = samples.table()
-  language = table.languages[each(0..4)]
+// Returns each negation with each phrase for start or all-clear, after a command and among clutter.
+fn warnings(edit rng: random.Rng, language: Str) -> List<Text> {
   negations = samples.understood("not", language) + samples.understood("not stop", language)
   go_aheads = samples.understood("start", language) + samples.understood("clear", language)
-  ready = ready_to_start(table, language)
-  var tx = Tx.for_test(), rng = random.new(0), mishandled = List<Text>()
+  var lines = List<Text>()
   for negation in negations {
     for go_ahead in go_aheads {
       var parts = [negation, go_ahead] + List.filled_by(3, _ => pick(edit rng, clutter))
       rng.shuffle(edit parts)
-      line = "{pick(edit rng, commands)} {parts.join(" ")}"
-      speaker = Seat { lift: 3, end: End.all[rng.below(2)] }
-
-      var state = copy ready
-      state.obey(edit tx, table, speaker, line)
-      heard = state.stations.take_output(speaker.opposite()).text
-      is_passed_on = heard.starts_with("SAIDBACK ")
-      withdrawal = "WITHDRAWN 0 {speaker.end.name}\nCANCELED 1\nCANCELED 2\n"
-      outputs = [heard, state.stations.take_output(speaker).text]
-      is_right = outputs.all(output => output.starts_with(withdrawal) != is_passed_on)
-        and state.lifts.at(3).has_cleared(speaker.end) == is_passed_on
-        and state.lifts.at(3).has_cleared(speaker.end.other())
-      if not is_right { mishandled.push(line) }
+      lines.push("{pick(edit rng, commands)} {parts.join(" ")}")
     }
+  }
+
+  lines
+}
+
+test "any negation with any phrase for start or all-clear withdraws, unless it's said back" {
+  table = samples.table()
+  language = table.languages[each(0..4)]
+  ready = ready_to_start(table, language)
+  var tx = Tx.for_test(), rng = random.new(0), mishandled = List<Text>()
+  for line in warnings(edit rng, language) {
+    speaker = Seat { lift: 3, end: End.all[rng.below(2)] }
+    var state = copy ready
+    state.obey(edit tx, table, speaker, line)
+    heard = state.stations.take_output(speaker.opposite()).text
+    is_passed_on = heard.starts_with("SAIDBACK ")
+    withdrawal = "WITHDRAWN 0 {speaker.end.name}\nCANCELED 1\nCANCELED 2\n"
+    outputs = [heard, state.stations.take_output(speaker).text]
+    is_right = outputs.all(output => output.starts_with(withdrawal) != is_passed_on)
+      and state.lifts.at(3).has_cleared(speaker.end) == is_passed_on
+      and state.lifts.at(3).has_cleared(speaker.end.other())
+    if not is_right { mishandled.push(line) }
+  }
+
+  expect mishandled == []
+}
+
+test "on a running lift, any such warning is a stop and nothing else, unless it's said back" {
+  table = samples.table()
+  language = table.languages[each(0..4)]
+  var running = ready_to_start(table, language), tx = Tx.for_test()
+  running.obey(edit tx, table, Seat { lift: 3, end: :top }, "BACK 1 start lift 3")
+  for end in End.all {
+    expect running.events_at(end) == ["CONFIRMED 1", "RUNNING 3"]
+  }
+
+  var rng = random.new(0), mishandled = List<Text>()
+  for line in warnings(edit rng, language) {
+    speaker = Seat { lift: 3, end: End.all[rng.below(2)] }
+    var state = copy running
+    state.obey(edit tx, table, speaker, line)
+    (heard, answer) = (state.labels_at(speaker.end.other()), state.labels_at(speaker.end))
+    is_right = if heard.first() == "SAIDBACK" {
+      answer == ["DIFFERS"] and state.lifts.at(3).is_running
+    } else {
+      heard == ["STOP", "MEANS", "CANCELED"]
+        and answer == heard
+        and not state.lifts.at(3).is_running
+    }
+
+    if not is_right { mishandled.push(line) }
   }
 
   expect mishandled == []
