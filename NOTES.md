@@ -3,11 +3,10 @@
 ## Open questions
 1. **Should the table have more words for stop?** `Not-Aus!`, `Notfall!` and `urgence` aren't stops, though `Notaus` and `emergency` are. Nor is a stop word that's misspelled, backspaced over, or not in UTF-8.
 2. **Should "do not stop" with no command be a stop?** `the brakes don't stop` and `Bügel schließt nicht anhalten!` get `ERR unknown`, and the lift runs on. Only a `SAY` or a `BACK` has a use for that phrase.
-3. **Should a warning stop a running lift?** `not clear` just after `RUNNING` gets `ERR unknown`, and the partner isn't told. That's the agreed rule, but a warning that loses the race with a start is lost.
-4. **How else may a stop name another lift?** Only `lift N` does. `stop lift 1 and 2`, `stop lifts 1 and 2` and `arrêtez le télésiège n°2` leave lift 2 running, and `stop lift twenty-one` stops lift 20 and not 21. The speaker isn't told which others stopped. Stopping every number in the line would cover the first three, but would also stop lift 2 for "2 people".
-5. **Should a receiver get the credit after `WAIT`?** It's only sent in a drill, so whoever repeats a garble and then types `AGAIN` is reviewed as having caught it. The credit could go to the relay instead.
-6. **Should an instructor be able to stop a lift?** Their `stop lift 3` gets `ERR teach_usage`.
-7. **How soon should a dead link stop the lift?** It's left to TCP keepalive, which takes 100 to 200 seconds on an idle link. Until then the seat stays taken.
+3. **How else may a stop name another lift?** Only `lift N` does. `stop lift 1 and 2`, `stop lifts 1 and 2` and `arrêtez le télésiège n°2` leave lift 2 running, and `stop lift twenty-one` stops lift 20 and not 21. The speaker isn't told which others stopped. Stopping every number in the line would cover the first three, but would also stop lift 2 for "2 people".
+4. **Should a receiver get the credit after `WAIT`?** It's only sent in a drill, so whoever repeats a garble and then types `AGAIN` is reviewed as having caught it. The credit could go to the relay instead.
+5. **Should an instructor be able to stop a lift?** Their `stop lift 3` gets `ERR teach_usage`.
+6. **How soon should a dead link stop the lift?** It's left to TCP keepalive, which takes 100 to 200 seconds on an idle link. Until then the seat stays taken.
 
 ## Rules that must always hold
 1. An instruction is confirmed only when the other station says back the action, lift, chair and negation that were first sent.
@@ -16,8 +15,8 @@
 4. After a stop, nothing that was unconfirmed for that lift can ever be confirmed.
 5. A stopped lift doesn't run again until both stations have given an all-clear since the latest stop.
 6. Only an instructor can garble or review, and the review credits whoever caught the mistake first.
-7. Once I've said "not clear" or "do not start" to a stopped lift, other than in a say-back that's passed on, it doesn't run until I give a new all-clear.
-8. A negation that's out of place is refused. It's never applied to the action, and never dropped.
+7. Once I've said "not clear" or "do not start", other than in a say-back that's passed on, my lift doesn't run until I give a new all-clear, even if it was running.
+8. A negation that's out of place is refused, unless its line stops the lift. It's never applied to the action, and never dropped.
 9. An all-clear, a start or a say-back with a word that the table lacks never helps to start a lift.
 
 ## Other rules
@@ -41,7 +40,8 @@
 - A stop or a warning counts even in an unreadable line, if its own words are whole. What's unreadable is passed on as �.
 - Every language's phrases are understood from everyone, except number words. Where two languages share a phrase, the speaker's own meaning wins. If it's foreign to the speaker in both, a negation wins.
 - In a warning, the command `CLEAR` counts as a phrase for all-clear, so `CLEAR 0 no, wait` withdraws. "Do not stop" counts as a negation.
-- A negation inside a longer phrase of the table, such as "no problem", is part of that phrase. It still makes a warning, so an all-clear or a said-back start that has one is refused with `loose_negation`. The supplied table has no such phrase, apart from "do not stop".
+- A warning that stops a running lift is shown as any stop is: `STOP` has the words after the command, and `MEANS` has their first chair.
+- A negation inside a longer phrase of the table, such as "no problem", is part of that phrase. It still makes a warning, so an all-clear or a said-back start that has one is refused with `loose_negation`, or stops a running lift. The supplied table has no such phrase, apart from "do not stop".
 - "Do not stop" is refused while the lift is stopped, as a move is.
 - Up to 20 instructions can wait on one lift.
 - A garble swaps a number's last two digits, or else changes it by one.

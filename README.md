@@ -81,7 +81,7 @@ Lines are UTF-8, of 1,024 bytes at most. An instruction, say-back or all-clear w
 | A station | `SAY words` | Sends an instruction, which has to name the station's lift |
 | | anything with a stop word | Stops the lift, and cancels its unconfirmed instructions |
 | | `CLEAR n words` | Answers stop n with an all-clear |
-| | anything like "not clear" or "do not start" | Takes that all-clear back, as below |
+| | anything like "not clear" or "do not start" | Takes that all-clear back, or stops a running lift, as below |
 | The receiver | `BACK n words` | Says instruction n back. After `DIFFERS`, try again |
 | | `AGAIN n` | Asks to hear it again, which catches a garble |
 | The sender | `WRONG n` | Objects to a say-back that has had no verdict |
@@ -107,14 +107,23 @@ Harmless words, such as "please", "thanks" and "is", are in the table under `ign
 
 ## Warnings
 
-While the lift is stopped, any line that has a negation and a phrase for start or all-clear takes back the speaker's all-clear, and cancels every waiting start. The two can be anywhere in the line, which needs no command, and it doesn't matter what else is wrong with it. The line then gets its usual answer, which may be a refusal.
+A warning is any line that has a negation and a phrase for start or all-clear. The two can be anywhere in the line, which needs no command, and it doesn't matter what else is wrong with it.
+
+While the lift is stopped, a warning takes back the speaker's all-clear, and cancels every waiting start. The line then gets its usual answer, which may be a refusal.
 
     ann > not clear
     both < WITHDRAWN 0 bottom
     both < CANCELED 1
     ann < ERR unknown send SAY, BACK, CLEAR, AGAIN, WRONG or CANCEL, or just stop
 
-A line with a stop is just a stop, and a say-back that's passed on as `SAIDBACK` is only compared. Nothing is withdrawn on a running lift, or from a station that hasn't cleared.
+While the lift is running, a warning is a stop of the speaker's own lift, and of no other. It gets no other answer.
+
+    ann > not clear
+    both < STOP 2 ann: not clear
+    ann < MEANS 2 stop, lift 3
+    bea < MEANS 2 stopp, Lift 3
+
+A line with a stop is just a stop, and a say-back that's passed on as `SAIDBACK` is only compared. Nothing is withdrawn from a station that hasn't cleared.
 
 ## The phrase table
 
@@ -149,7 +158,8 @@ The proofs hold for any phrase table. They begin with the phrases that were look
 
 **Restarts and warnings**
 - A lift runs only if both stations have answered its latest stop with an all-clear, and it starts only when a start is said back.
-- A line is a warning exactly when it has a negation, and either a phrase for start or all-clear or the command `CLEAR`. On a stopped lift, it leaves no start waiting and no all-clear from the speaker, unless it's passed on as a say-back. Only the speaker's own new all-clear ends that.
+- A line is a warning exactly when it has a negation, and either a phrase for start or all-clear or the command `CLEAR`. It leaves the lift stopped, with no start waiting and no all-clear from the speaker, unless it's passed on as a say-back. Only the speaker's own new all-clear ends that.
+- If the lift was running, its stations are sent `STOP`, and a warning that isn't a stop already changes no other lift. That the line gets no other answer is only tested.
 - A warning is never accepted as an all-clear, and never confirms a start. That holds because the relay checks each all-clear and said-back start for a warning, and refuses it.
 - No all-clear counts, and no start is sent or confirmed, unless each of its words has a digit or is part of a phrase of the table. Which word the refusal names is only tested, and so is that harmless words are accepted.
 

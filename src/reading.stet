@@ -62,15 +62,22 @@ pub fn find_stop(table: Table, language: Language, text: Str) -> Stop? {
   if not has_stop { return none }
 
   numbers = mentions(text, message, tokens)
-  chair = numbers.first_where(mention => mention.noun is :chair)
   Stop {
     lifts: numbers.filter(mention => mention.noun is :lift).map(mention => mention.number),
-    chair: if chair is some(first) and not runs_on(message, tokens, first) {
-      first.number
-    } else {
-      none
-    },
+    chair: first_chair(message, tokens, numbers),
   }
+}
+
+// Returns the chair that a stop in these words would give.
+pub fn find_chair(table: Table, language: Language, text: Str) -> Number? {
+  message = words.split(text)
+  tokens = tokenize(table, language, text, message)
+  first_chair(message, tokens, mentions(text, message, tokens))
+}
+
+fn first_chair(message: [Word], tokens: [Token], numbers: [Mention]) -> Number? {
+  first = try numbers.first_where(mention => mention.noun is :chair)
+  if runs_on(message, tokens, first) { none } else { first.number }
 }
 
 // Whether another number comes next in the clause, so that this may be only the start of one, as in

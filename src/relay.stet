@@ -157,9 +157,9 @@ pub fn Relay.obey(edit self, edit tx: Tx, table: phrases.Table, seat: Seat, line
   }
 
   // A say-back that's passed on is only compared, so it's heeded only once it has been refused.
-  if not protocol.is_say_back(line) { @heed_warning(edit tx, table, seat, line) }
+  if not protocol.is_say_back(line) and @heed_warning(edit tx, table, seat, line) { return }
   @carry_out(edit tx, table, seat, line) catch e {
-    @heed_warning(edit tx, table, seat, line)
+    if @heed_warning(edit tx, table, seat, line) { return }
     match e {
       Refusal(refusal) => @stations.tell(edit tx, seat, :refused, refusal.reason())
       UnknownWord(unknown) => @stations.tell(edit tx, seat, :refused, unknown.reason())
@@ -557,17 +557,30 @@ fn Relay.give_all_clear(
   @stations.tell_both(edit tx, seat.lift, :cleared, _ => "{stop} {seat.end.name}")
 }
 
-// Takes back the speaker's all-clear, if the line is a warning and there's one to take back.
-fn Relay.heed_warning(edit self, edit tx: Tx, table: phrases.Table, seat: Seat, line: Str) {
+// If the line is a warning, this stops the speaker's lift, or else takes back their all-clear.
+// Returns true for a stop, which is all the answer that the line gets.
+fn Relay.heed_warning(edit self, edit tx: Tx, table: phrases.Table, seat: Seat, line: Str) -> Bool {
   claim if (old self).is_warned(table, seat, line) { @is_held_by(seat) }
+  claim result == ((old self).is_warned(table, seat, line) and not (old self).is_stopped(seat.lift))
+  claim if result { @has_passed(old self, seat, Stop { lifts: [], chair: none }) }
   claim @keeps_holds_of(old self)
 
-  lift = @lifts.at(seat.lift)
-  if lift.is_running or not lift.has_cleared(seat.end) { return }
-  if not reading.is_warning(table, @trainee(seat).language, line) { return }
+  // A running lift has both all-clears, and a stopped one may have none to take back.
+  (lift, language) = (@lifts.at(seat.lift), @trainee(seat).language)
+  if not lift.has_cleared(seat.end) or not reading.is_warning(table, language, line) {
+    return false
+  }
+
+  if lift.is_running {
+    spoken = protocol.spoken_part(line)
+    chair = reading.find_chair(table, language, spoken)
+    @pass_stop(edit tx, table, seat, spoken, Stop { lifts: [], chair })
+    return true
+  }
 
   stop = lift.last_stop
   canceled = @lifts.at_to_edit(seat.lift).withdraw_all_clear(seat.end)
   @stations.tell_both(edit tx, seat.lift, :withdrawn, _ => "{stop} {seat.end.name}")
   @tell_canceled(edit tx, seat.lift, canceled)
+  false
 }

@@ -43,7 +43,7 @@ fn with_pair(
 }
 
 // Holds the lift with the longest warning, restarts it, fills its queue with the longest
-// instructions, and stops it.
+// instructions, and stops it. Then it restarts it again, and stops it with that warning.
 fn exercise(edit bottom: Connection, edit top: Connection, lift: Int) {
   ask(edit bottom, "CLEAR 0 lift {lift} all clear", "CLEARED 0 bottom")
   ask(edit bottom, longest("not clear"), "WITHDRAWN 0 bottom")
@@ -65,6 +65,12 @@ fn exercise(edit bottom: Connection, edit top: Connection, lift: Int) {
   ask(edit top, longest("Halt"), "STOP 22 ")
   read_up_to(edit bottom, "CANCELED 21")
   ask(edit top, "BACK 21 Lift {lift} langsam", "ERR not_open ")
+
+  ask(edit bottom, "CLEAR 22 lift {lift} all clear", "CLEARED 22 bottom")
+  ask(edit top, "CLEAR 22 Lift {lift} alles frei", "CLEARED 22 top")
+  ask(edit bottom, "SAY start lift {lift}", "SENT 23 ")
+  ask(edit top, "BACK 23 Lift {lift} starten", "RUNNING {lift}")
+  ask(edit bottom, longest("not clear"), "STOP 24 ")
 }
 
 // A station that never reads is dropped, and its partner's stops pass all the while.
