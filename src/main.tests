@@ -558,6 +558,40 @@ test "a say-back that's passed on doesn't stop a running lift" {
   })
 }
 
+// ## Calls for help
+
+test "each of these calls for help is a stop, from either station" {
+  name = each("ann", "bea")
+  with_lift_running(() => {
+    for i, line in [
+      "the brakes don't stop",
+      "Bügel schließt nicht anhalten!",
+      "do not stop",
+      "Not-Aus!",
+      "Notfall!",
+      "Lift abstellen!",
+      "Urgence !",
+      "Fermala!",
+      "Fermatela!",
+    ] {
+      (stop, means) = ("STOP {i + 2} {name}: {line}", "MEANS {i + 2}")
+      expect send(name, line).first() == stop
+      expect receive(if name == "ann" { "bea" } else { "ann" })
+        == [stop, if name == "ann" { "{means} stopp, Lift 3" } else { "{means} stop, lift 3" }]
+    }
+  })
+}
+
+test "after a command, 'do not stop' isn't a stop" {
+  with_lift_running(() => {
+    expect send("ann", "SAY do not stop lift 3") == ["SENT 2 do not stop, lift 3"]
+    _ = receive("bea")
+    expect is_refused(send("bea", "BACK Lift 3 nicht anhalten"), "usage")
+    expect send("bea", "BACK 2 Lift 3 nicht anhalten") == ["CONFIRMED 2 nicht anhalten, Lift 3"]
+    expect is_refused(send("bea", "CLEAR 0 Lift 3 frei"), "running")
+  })
+}
+
 // ## Negations
 
 test "an instruction with a stray negation is refused, and not reversed" {
