@@ -84,6 +84,12 @@ pub fn parse_command(line: Str) -> Command {
   }
 }
 
+// Whether a line begins with a command's word, even if the rest is wrong.
+pub fn has_command(line: Str) -> Bool {
+  _ = parse_command(line) catch refusal { return refusal is not :unknown }
+  true
+}
+
 pub fn is_say_back(line: Str) -> Bool {
   command = parse_command(line) catch _ { return false }
   command is :say_back(_, _)

@@ -12,7 +12,7 @@ fn understand(table: phrases.Table, language: Language, bytes: [u8]) -> Understa
   line = printable(bytes)
   meaning: Meaning? = reading.read(table, language, line) catch _ { none }
   Understanding {
-    stop: reading.find_stop(table, language, line),
+    stop: reading.find_stop(table, language, "SAY {line}"),
     is_warning: reading.is_warning(table, language, line),
     meaning,
   }

@@ -39,16 +39,18 @@ spec fn is_known(table: Table, language: Language, text: Str, message: [Word], a
     }
 }
 
-// Any message with a stop phrase is a stop, however unclear the rest of it is. The one exception is
-// a stop phrase inside one of the table's ways to say "do not stop".
-pub fn find_stop(table: Table, language: Language, text: Str) -> Stop? {
-  spec all_words = words.split(text)
+// Any line with a stop phrase is a stop, however unclear the rest of it is. The one exception is a
+// stop phrase inside one of the table's ways to say "do not stop", and only after a command.
+pub fn find_stop(table: Table, language: Language, line: Str) -> Stop? {
+  spec all_words = words.split(protocol.spoken_part(line))
   claim if has_term(table, language, all_words, :action(:stop)) {
-    result is not none or has_term(table, language, all_words, :not_stop)
+    result is not none
+      or (protocol.has_command(line) and has_term(table, language, all_words, :not_stop))
   } else {
     result is none
   }
 
+  text = protocol.spoken_part(line)
   message = words.split(text)
   tokens = tokenize(table, language, text, message)
   exceptions = tokens.filter(token => token.term is some(:not_stop))

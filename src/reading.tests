@@ -42,8 +42,8 @@ test "a negation counts, whichever apostrophe it's typed with" {
   expect read(table, "en", "don{mark}t load lift 3").is_negated
   expect read(table, "fr", "n{mark}embarquez télésiège 3").is_negated
   expect is_warning(table, "en", "lift 3 isn{mark}t clear")
-  expect find_stop(table, "en", "don{mark}t stop") is none
-  expect find_stop(table, "en", "don't {mark}stop{mark}") is not none
+  expect find_stop(table, "en", "SAY don{mark}t stop") is none
+  expect find_stop(table, "en", "SAY don't {mark}stop{mark}") is not none
 }
 
 test "a hyphen inside a word doesn't end a clause, however it's typed" {
@@ -62,7 +62,7 @@ test "each negation with an apostrophe is still one with any slip there, and hid
     expect read(table, "en", "load lift 3 {negation} rush") fails :loose_negation
     expect read(table, "en", "{negation}, load lift 3") fails :loose_negation
     expect is_warning(table, "en", "lift 3 {negation} clear")
-    expect find_stop(table, "en", "{negation}! stop") is not none
+    expect find_stop(table, "en", "SAY {negation}! stop") is not none
   }
 }
 
@@ -247,6 +247,7 @@ test "whatever the relay puts into words, it reads back with the same meaning" (
 
 test "a stop is found in any language, however it's put" {
   table = samples.table()
+  command = each("", "SAY ")
   for text in [
     "STOP",
     "⚠️stop!!",
@@ -263,7 +264,9 @@ test "a stop is found in any language, however it's put" {
     "fermatevi",
     "ferma",
   ] {
-    for language in table.languages { expect find_stop(table, language, text) is not none }
+    for language in table.languages {
+      expect find_stop(table, language, "{command}{text}") is not none
+    }
   }
 
   expect find_stop(table, "en", "stop lift four and lift 5, chair 12")
@@ -286,12 +289,12 @@ test "a stop gives the whole of a chair's number, or no chair" {
   }
 }
 
-test "a plain 'do not stop' isn't a stop, and nor is part of another word" {
+test "after a command, a plain 'do not stop' isn't a stop, and nor is part of another word" {
   table = samples.table()
   for text in [
     "do not stop lift 3", "Don't stop", "nicht anhalten", "n'arrêtez pas", "it's unstoppable",
   ] {
-    for language in table.languages { expect find_stop(table, language, text) is none }
+    for language in table.languages { expect find_stop(table, language, "SAY {text}") is none }
   }
 }
 
@@ -301,7 +304,9 @@ test "a longer phrase can't hide a stop" {
 }
 
 test "nothing that's said around a stop can undo it" (before: Text, after: Text) {
-  expect find_stop(samples.table(), "en", "{before}. stop {after}") is not none
+  for command in ["", "SAY "] {
+    expect find_stop(samples.table(), "en", "{command}{before}. stop {after}") is not none
+  }
 }
 
 test "a number is changed wherever it's given, and nothing else is" {

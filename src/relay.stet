@@ -94,8 +94,7 @@ fn Relay.trainee(self, seat: Seat) -> Trainee {
 // Acts on a line from the trainee in that seat.
 pub fn Relay.obey(edit self, edit tx: Tx, table: phrases.Table, seat: Seat, line: Str) {
   // A line in which a stop is found is never refused, and leaves the speaker's lift stopped.
-  claim if reading.find_stop(table, (old self).trainee(seat).language, protocol.spoken_part(line))
-      is not none {
+  claim if reading.find_stop(table, (old self).trainee(seat).language, line) is not none {
     succeeds and @is_halted(seat.lift)
   }
 
@@ -104,8 +103,7 @@ pub fn Relay.obey(edit self, edit tx: Tx, table: phrases.Table, seat: Seat, line
   }
 
   // It stops every other lift that it names too, and each one's stations are told.
-  claim if reading.find_stop(table, (old self).trainee(seat).language, protocol.spoken_part(line))
-      is some(stop) {
+  claim if reading.find_stop(table, (old self).trainee(seat).language, line) is some(stop) {
     @has_passed(old self, seat, stop)
   }
 
@@ -124,8 +122,7 @@ pub fn Relay.obey(edit self, edit tx: Tx, table: phrases.Table, seat: Seat, line
   // If it was running, that's a stop that both stations are told of, and it changes no other lift.
   claim if (old self).is_warned(table, seat, line)
       and not (old self).is_stopped(seat.lift)
-      and reading.find_stop(table, (old self).trainee(seat).language, protocol.spoken_part(line))
-        is none {
+      and reading.find_stop(table, (old self).trainee(seat).language, line) is none {
     @has_passed(old self, seat, Stop { lifts: [], chair: none }) or Relay.say_back returned _
   }
 
@@ -151,9 +148,8 @@ pub fn Relay.obey(edit self, edit tx: Tx, table: phrases.Table, seat: Seat, line
     }
   }
 
-  spoken = protocol.spoken_part(line)
-  if reading.find_stop(table, @trainee(seat).language, spoken) is some(stop) {
-    return @pass_stop(edit tx, table, seat, spoken, stop)
+  if reading.find_stop(table, @trainee(seat).language, line) is some(stop) {
+    return @pass_stop(edit tx, table, seat, protocol.spoken_part(line), stop)
   }
 
   // A say-back that's passed on is only compared, so it's heeded only once it has been refused.
@@ -402,9 +398,7 @@ spec fn Relay.is_halted(self, number: Number) -> Bool {
 }
 
 spec fn was_no_stop(table: phrases.Table, speaker: Trainee, line: Str) -> Bool {
-  any protocol.spoken_part(whole) returned spoken {
-    whole == line and reading.find_stop(table, speaker.language, spoken) returned none
-  }
+  reading.find_stop(table, speaker.language, line) returned none
 }
 
 // Whether the lift has had a new stop, which nobody has answered.

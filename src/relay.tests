@@ -597,6 +597,26 @@ test "each of the table's stop phrases is a stop, after any command and among an
   expect mishandled == []
 }
 
+test "each way to say 'do not stop' is a stop exactly when the line has no command" {
+  table = samples.table()
+  language = table.languages[each(0..4)]
+  ready = ready_to_start(table, language)
+  var tx = Tx.for_test(), rng = random.new(0), mishandled = List<Text>()
+  for phrase in samples.understood("not stop", language) {
+    for command in commands {
+      line = "{command} {pick(edit rng, clutter)} {phrase} {pick(edit rng, clutter)}"
+      var state = copy ready
+      state.obey(edit tx, table, Seat { lift: 3, end: End.all[rng.below(2)] }, line)
+      for end in End.all {
+        is_stop = state.events_at(end) == ["STOP 3", "CANCELED 1", "CANCELED 2"]
+        if is_stop != (command is "" | "sya") { mishandled.push(line) }
+      }
+    }
+  }
+
+  expect mishandled == []
+}
+
 test "a stop reaches as many lifts as a line can name, and no others" {
   table = samples.table()
   var state = Relay {}, tx = Tx.for_test()
