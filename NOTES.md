@@ -1,12 +1,10 @@
 # Notes
 
 ## Open questions
-1. **Should the table have more words for stop?** `Not-Aus!`, `Notfall!` and `urgence` aren't stops, though `Notaus` and `emergency` are. Nor is a stop word that's misspelled, backspaced over, or not in UTF-8.
-2. **Should "do not stop" with no command be a stop?** `the brakes don't stop` and `Bügel schließt nicht anhalten!` get `ERR unknown`, and the lift runs on. Only a `SAY` or a `BACK` has a use for that phrase.
-3. **How else may a stop name another lift?** Only `lift N` does. `stop lift 1 and 2`, `stop lifts 1 and 2` and `arrêtez le télésiège n°2` leave lift 2 running, and `stop lift twenty-one` stops lift 20 and not 21. The speaker isn't told which others stopped. Stopping every number in the line would cover the first three, but would also stop lift 2 for "2 people".
-4. **Should a receiver get the credit after `WAIT`?** It's only sent in a drill, so whoever repeats a garble and then types `AGAIN` is reviewed as having caught it. The credit could go to the relay instead.
-5. **Should an instructor be able to stop a lift?** Their `stop lift 3` gets `ERR teach_usage`.
-6. **How soon should a dead link stop the lift?** It's left to TCP keepalive, which takes 100 to 200 seconds on an idle link. Until then the seat stays taken.
+1. **How else may a stop name another lift?** Only `lift N` does. `stop lift 1 and 2`, `stop lifts 1 and 2` and `arrêtez le télésiège n°2` leave lift 2 running, and `stop lift twenty-one` stops lift 20 and not 21. The speaker isn't told which others stopped. Stopping every number in the line would cover the first three, but would also stop lift 2 for "2 people".
+2. **Should a receiver get the credit after `WAIT`?** It's only sent in a drill, so whoever repeats a garble and then types `AGAIN` is reviewed as having caught it. The credit could go to the relay instead.
+3. **Should an instructor be able to stop a lift?** Their `stop lift 3` gets `ERR teach_usage`.
+4. **How soon should a dead link stop the lift?** It's left to TCP keepalive, which takes 100 to 200 seconds on an idle link. Until then the seat stays taken.
 
 ## Rules that must always hold
 1. An instruction is confirmed only when the other station says back the action, lift, chair and negation that were first sent.
@@ -22,7 +20,8 @@
 ## Other rules
 - A stop always stops the speaker's own lift, and also any other that it names. A wrong number in a panic shouldn't leave the speaker's lift running.
 - A stop's `MEANS` line gives its first chair, unless another number follows in that clause, as in `chair twenty-one`.
-- "Do not stop" isn't a stop, but only in the exact words that the phrase table lists for it. Any other line with a stop word is a stop, such as "No! Stop!".
+- After a command, "do not stop" isn't a stop, but only in the exact words that the phrase table lists for it. Any other line with a stop word is a stop, such as `SAY No! Stop!` and `SAY Lift 3 nicht abstellen`.
+- A line has a command if its first word is one, even if the rest is wrong. So `BACK do not stop` gets `ERR usage`.
 - When the receiver repeats a garbled number faithfully, the relay holds its verdict for ten seconds, so that the sender can object first.
 - An all-clear is fresh if it quotes the number of the latest stop. It doesn't expire with time.
 - Nothing outlives the server, not even the instructor's review. Every lift begins stopped, so restarting the server can't undo a stop.
@@ -41,7 +40,7 @@
 - Every language's phrases are understood from everyone, except number words. Where two languages share a phrase, the speaker's own meaning wins. If it's foreign to the speaker in both, a negation wins.
 - In a warning, the command `CLEAR` counts as a phrase for all-clear, so `CLEAR 0 no, wait` withdraws. "Do not stop" counts as a negation.
 - A warning that stops a running lift is shown as any stop is: `STOP` has the words after the command, and `MEANS` has their first chair.
-- A negation inside a longer phrase of the table, such as "no problem", is part of that phrase. It still makes a warning, so an all-clear or a said-back start that has one is refused with `loose_negation`, or stops a running lift. The supplied table has no such phrase, apart from "do not stop".
+- A negation inside a longer phrase of the table, such as "no problem", is part of that phrase. It still makes a warning, so an all-clear or a said-back start that has one is refused with `loose_negation`, or stops a running lift. The supplied table has no such phrase, apart from "do not stop" and "Not-Aus", which is a stop.
 - "Do not stop" is refused while the lift is stopped, as a move is.
 - Up to 20 instructions can wait on one lift.
 - A garble swaps a number's last two digits, or else changes it by one.

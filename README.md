@@ -63,7 +63,7 @@ Ida, the instructor, garbles a chair number. Bea repeats what she heard, and Ann
     ida < REVIEW 3 drills=1 receiver=0 sender=1 relay=0 nobody=0 open=0
     ida < DRILL 2 sender ann to bea: chair 12 arrived as 21, caught by ann
 
-A stop needs no command.
+A stop needs no command. Without one, any stop word is a stop, even in `the brakes don't stop`. To tell your partner not to stop, send `SAY do not stop lift 3`.
 
     bea > Halt!
     both < STOP 3 bea: Halt!
@@ -132,7 +132,7 @@ A line with a stop is just a stop, and a say-back that's passed on as `SAIDBACK`
 | Meaning | Its phrases |
 |-|-|
 | `stop`, `clear`, `start` | The three actions that the relay has rules for |
-| `not stop` | The only phrases in which a stop word isn't a stop |
+| `not stop` | The only phrases in which a stop word isn't a stop, and then only after a command |
 | `not` | Negations |
 | `lift`, `chair` | What comes right before each number |
 | `move NAME`, `task NAME` | Any other actions. A move is refused while the lift is stopped |
@@ -152,7 +152,7 @@ The proofs hold for any phrase table. They begin with the phrases that were look
 - The parts that are picked out as different are exactly those that differ. Their wording is only tested.
 
 **Stops**
-- Words with a stop phrase are a stop, if they have no "do not stop" too. Those that have both are only tested, and so is finding the lifts that a stop names.
+- A line with a stop phrase is a stop, unless it has both a command and a "do not stop". Those lines are only tested, and so is finding the lifts that a stop names.
 - A stop is never refused or garbled. It stops the speaker's lift and each named lift that anyone has joined, and changes no other. Each is left with nothing waiting and no all-clear, and its stations are sent `STOP`. The rest of that line, and the `CANCELED` lines, are only tested.
 - A station whose connection ends leaves its seat, which stops the lift and sends `STOP` to the other station.
 
@@ -165,7 +165,7 @@ The proofs hold for any phrase table. They begin with the phrases that were look
 
 **Negations**
 - A message is only understood if each negation in it is in its place, and then the action is negated. Without a negation or a "do not stop", it never is.
-- No negation is passed over, unless it's part of another of the table's phrases. That the supplied table has no such phrase but "do not stop" is only tested.
+- No negation is passed over, unless it's part of another of the table's phrases. That the supplied table has no such phrase but "do not stop" and "Not-Aus" is only tested.
 - The check on a negation's place passes a single one that's placed rightly. Two, as in "ne … pas", are only tested, and so is that the whole message is then accepted.
 
 **Drills**

@@ -1,5 +1,5 @@
 meaning,en,de,fr,it
-stop,stop|halt|emergency|estop,stopp|halt|stoppen|stoppe|stoppt|anhalten|halten|haltet|nothalt|notstopp|notaus,arrêtez|arrête|arrêter|arrêt|stoppez|stoppe|stopper|halte,ferma|fermare|fermate|fermi|fermati|fermatevi|arresta|arrestare|alt|emergenza
+stop,stop|halt|emergency|estop,stopp|halt|stoppen|stoppe|stoppt|anhalten|halten|haltet|nothalt|notstopp|notaus|not-aus|notfall|abstellen,arrêtez|arrête|arrêter|arrêt|stoppez|stoppe|stopper|halte|urgence,ferma|fermare|fermate|fermi|fermati|fermatevi|arresta|arrestare|alt|emergenza|fermala|fermatela
 not stop,do not stop|don't stop|dont stop,nicht anhalten|nicht stoppen,n'arrêtez pas|n'arrête pas|ne pas arrêter|ne stoppez pas,non fermare|non fermate
 clear,all clear|clear,alles frei|frei,voie libre|libre|dégagé,via libera|libero|libera
 start,start|restart,starten|starte|anfahren|neustart,démarrer|démarrez|démarre|redémarrer|redémarrez,avviare|avvia|avviate|riavviare|riavvia

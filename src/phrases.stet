@@ -5,7 +5,7 @@ import ./seats { Name, Number }
 import ./words { Word }
 
 // What a row of the table means. `not_stop` is for the only phrases in which a stop word isn't a
-// stop.
+// stop, if it comes after a command.
 pub type Term = action(Action) | not_stop | negation | noun(Noun) | number(Number) | ignored
 
 // The name of one of the table's columns.

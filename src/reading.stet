@@ -53,7 +53,8 @@ pub fn find_stop(table: Table, language: Language, line: Str) -> Stop? {
   text = protocol.spoken_part(line)
   message = words.split(text)
   tokens = tokenize(table, language, text, message)
-  exceptions = tokens.filter(token => token.term is some(:not_stop))
+  has_command = protocol.has_command(line)
+  exceptions = tokens.filter(token => has_command and token.term is some(:not_stop))
 
   // This tries every word, so that a longer phrase can't hide a stop.
   has_stop = any at in 0..message.size {

@@ -157,7 +157,7 @@ test "a foreign negation is kept, whatever that word means in a third language" 
   expect read(table, "en", "load lift 3 nie mind") fails :loose_negation
 }
 
-test "no phrase in the supplied table hides a negation, apart from 'do not stop'" {
+test "no phrase in the supplied table hides a negation, apart from 'do not stop' and 'Not-Aus'" {
   table = samples.table()
   text = samples.table_file.utf8_lossy()
   for row in text.lines()[1..] {
@@ -165,6 +165,8 @@ test "no phrase in the supplied table hides a negation, apart from 'do not stop'
     if cells[0] is "not" | "not stop" { continue }
     for column, language in table.languages {
       for phrase in cells[column + 1].split('|') {
+        // Its "not" is no loss, since a line that has it is a stop.
+        if cells[0] == "stop" and phrase == "not-aus" { continue }
         expect not is_warning(table, language, "start, {phrase}")
         if words.split(phrase).size == 1 { continue }
         for speaker in table.languages { expect not is_warning(table, speaker, "start, {phrase}") }

@@ -443,6 +443,12 @@ fn warnings(edit rng: random.Rng, language: Str) -> List<Text> {
   lines
 }
 
+fn is_bare_do_not_stop(line: Str, language: Str) -> Bool {
+  command = (line.words().first() else "").upper_ascii()
+  command is not "SAY" | "BACK" | "CLEAR" | "AGAIN" | "WRONG" | "CANCEL"
+    and samples.understood("not stop", language).any(phrase => line.contains(phrase))
+}
+
 test "any negation with any phrase for start or all-clear withdraws, unless it's said back" {
   table = samples.table()
   language = table.languages[each(0..4)]
@@ -452,6 +458,14 @@ test "any negation with any phrase for start or all-clear withdraws, unless it's
     speaker = Seat { lift: 3, end: End.all[rng.below(2)] }
     var state = copy ready
     state.obey(edit tx, table, speaker, line)
+    if is_bare_do_not_stop(line, language) {
+      for end in End.all {
+        expect state.events_at(end) == ["STOP 3", "CANCELED 1", "CANCELED 2"]
+      }
+
+      continue
+    }
+
     heard = state.stations.take_output(speaker.opposite()).text
     is_passed_on = heard.starts_with("SAIDBACK ")
     withdrawal = "WITHDRAWN 0 {speaker.end.name}\nCANCELED 1\nCANCELED 2\n"
