@@ -778,6 +778,7 @@ test "saying back a garbled number doesn't confirm the instruction" {
     order_garble("chair")
     _ = send("ann", "SAY check lift 3 chair 12")
     expect outcomes(send("bea", "BACK 1 Lift 3 Sessel 21 prüfen")) == []
+    expect outcomes(send("ann", "WRONG 1")) == []
     expect outcomes(send("bea", "BACK 1 Lift 3 Sessel 12 prüfen")) == ["CONFIRMED"]
   })
 }
@@ -840,7 +841,7 @@ test "the relay catches a garble ten seconds after it's first said back" {
     send_garbled()
     repeat_garbled(1)
     wait(8s)
-    repeat_garbled(1)
+    expect send("bea", "BACK 1 Lift 3 Sessel 21 prüfen") == ["WAIT 1"]
     wait(2s)
     expect receive("ann") == [
       "GARBLED 1 chair 12 arrived as 21, caught by the relay",
@@ -849,6 +850,82 @@ test "the relay catches a garble ten seconds after it's first said back" {
     expect is_refused(send("ann", "WRONG 1"), "no_say_back")
     expect send("bea", "BACK 1 Lift 3 Sessel 21 prüfen").last()
       == "DIFFERS 1 chair: sent 12, said back 21"
+  })
+}
+
+// The lift is running, and Bea has repeated the garble in instruction 2.
+fn with_verdict_held(scenario: fn()) {
+  with_lift_running(() => {
+    order_garble("chair")
+    _ = send("ann", "SAY check chair 12 on lift 3")
+    _ = receive("bea")
+    expect send("bea", "BACK 2 Sessel 21 an Lift 3 prüfen") == ["WAIT 2"]
+    expect labels(receive("ann")) == ["SAIDBACK", "MEANS"]
+    scenario()
+  })
+}
+
+const second_tries: List<Text> = [
+  "AGAIN 2",
+  "BACK 2 Sessel 12 an Lift 3 prüfen",
+  "BACK 2 Sessel 21 an Lift 3 prüfen",
+  "BACK 2 Lift 3 beladen",
+]
+
+test "a receiver who has repeated a garble is only told to wait, and the sender can still object" {
+  with_verdict_held(() => {
+    for line in second_tries { expect send("bea", line) == ["WAIT 2"] }
+    expect receive("ann") == []
+    expect send("ann", "WRONG 2")[0] == "GARBLED 2 chair 12 arrived as 21, caught by ann"
+    expect outcomes(send("bea", "BACK 2 Sessel 12 an Lift 3 prüfen")) == ["CONFIRMED"]
+    expect send("ida", "REVIEW 3")[0]
+      == "REVIEW 3 drills=1 receiver=0 sender=1 relay=0 nobody=0 open=0"
+  })
+}
+
+test "the relay gets the credit ten seconds after the first WAIT, however often the receiver asks" {
+  with_verdict_held(() => {
+    for line in second_tries {
+      wait(2s)
+      expect send("bea", line) == ["WAIT 2"]
+    }
+
+    expect receive("ann") == []
+    wait(1s)
+    expect receive("ann").first() == "GARBLED 2 chair 12 arrived as 21, caught by the relay"
+  })
+}
+
+test "a stop or a warning in a say-back stops the lift while its verdict is held" {
+  spoken = each("Halt!", "Lift 3 nicht starten", "Lift 3 nicht frei")
+  with_verdict_held(() => {
+    expect send("bea", "BACK 2 {spoken}")
+      == ["STOP 3 bea: {spoken}", "MEANS 3 stopp, Lift 3", "CANCELED 2"]
+    expect receive("ann") == ["STOP 3 bea: {spoken}", "MEANS 3 stop, lift 3", "CANCELED 2"]
+  })
+}
+
+test "a warning in a say-back withdraws while its verdict is held" {
+  with_start_waiting(() => {
+    send_garbled()
+    repeat_garbled(2)
+    expect send("bea", "BACK 2 Lift 3 nicht starten") == ["WITHDRAWN 0 top", "CANCELED 1", "WAIT 2"]
+    expect receive("ann") == ["WITHDRAWN 0 top", "CANCELED 1"]
+  })
+}
+
+test "refusals and other instructions go on as usual while a verdict is held" {
+  with_verdict_held(() => {
+    expect is_refused(send("bea", "BACK 2 roger"), "no_action")
+    expect is_refused_for(send("bea", "BACK 2 Lift 3 später starten"), "später")
+    expect is_refused(send("ann", "BACK 2 check chair 12 on lift 3"), "not_receiver")
+    expect is_refused(send("ann", "AGAIN 2"), "not_receiver")
+    _ = send("ann", "SAY slow lift 3")
+    expect outcomes(send("bea", "BACK 3 Lift 3 langsam")) == ["CONFIRMED"]
+
+    _ = send("ann", "stop")
+    _ = receive("bea")
+    for line in second_tries { expect is_refused(send("bea", line), "not_open") }
   })
 }
 
@@ -868,7 +945,7 @@ test "a stop ends a held verdict, and a shutdown doesn't wait for one" {
   })
 }
 
-test "when both trainees catch a garble at once, one gets the credit" {
+test "when the sender objects just as the receiver asks again, the sender gets the credit" {
   with_pair(() => {
     send_garbled()
     repeat_garbled(1)
@@ -878,6 +955,7 @@ test "when both trainees catch a garble at once, one gets the credit" {
 
     [notice] = (ann + receive("ann")).filter(line => line.starts_with("GARBLED"))
       else panic("it's caught once")
+    expect notice.ends_with("caught by ann")
     expect send("ida", "REVIEW 3")[1].ends_with(notice.trim_prefix("GARBLED 1"))
   })
 }
