@@ -50,6 +50,9 @@ pub type Drill {
 }
   // The credit stays with whoever caught it first.
   claim every method { old @caught_by is none or @caught_by == old @caught_by }
+  // A receiver who has repeated the garble never gets the credit for it.
+  claim if @was_repeated { @caught_by is not some(:receiver) }
+  claim every method { @was_repeated or not old @was_repeated }
 
 pub fn Drill.new(id: Id, sender: Name, receiver: Name, garble: Garble) -> Drill {
   Drill { id, sender, receiver, garble }
@@ -57,6 +60,8 @@ pub fn Drill.new(id: Id, sender: Name, receiver: Name, garble: Garble) -> Drill 
 
 // Returns false if it had been caught already.
 pub fn Drill.credit(edit self, catcher: Catcher) -> Bool {
+  proved require catcher is not :receiver or not @awaits_sender()
+
   claim result == (old @caught_by is none)
   claim if result { @caught_by == catcher }
 
@@ -76,7 +81,11 @@ pub fn Drill.catcher_of(self, sent: Meaning, said: Meaning) -> Catcher? {
   if said.number(@garble.noun) == @garble.right { :receiver } else { :relay }
 }
 
-pub fn Drill.note_repeated(edit self) { @was_repeated = true }
+pub fn Drill.note_repeated(edit self) {
+  proved require @caught_by is none
+
+  @was_repeated = true
+}
 
 // Whether the relay is holding its verdict, to see if the sender notices.
 pub fn Drill.awaits_sender(self) -> Bool { @was_repeated and @caught_by is none }

@@ -70,6 +70,8 @@ fn Relay.drill(self, lift: Number, id: Id) -> Drill? {
 // If the instruction has a garble that nobody has caught yet, this gives the credit, tells both
 // stations and returns true.
 fn Relay.reveal_garble(edit self, edit tx: Tx, lift: Number, id: Id, catcher: Catcher) -> Bool {
+  proved require catcher is not :receiver or not @awaits_sender(lift, id)
+
   claim before Drill.credit(credited, to) {
     to == catcher and credited.id == id and (old self).drill(lift, id) == credited
   }
@@ -87,6 +89,10 @@ fn Relay.reveal_garble(edit self, edit tx: Tx, lift: Number, id: Id, catcher: Ca
 // ## The sender's chance
 
 fn Relay.hold_verdict(edit self, edit tx: Tx, receiver: Seat, id: Id) {
+  proved require @drill(receiver.lift, id) is some(uncaught) and uncaught.caught_by is none
+
+  claim @awaits_sender(receiver.lift, id)
+
   @stations.tell(edit tx, receiver, :wait, "{id}")
   edit drill = @drills.at_to_edit(receiver.lift).first_where(kept => kept.id == id)
     else panic("only a drill is held")
@@ -95,6 +101,15 @@ fn Relay.hold_verdict(edit self, edit tx: Tx, receiver: Seat, id: Id) {
   drill.note_repeated()
   @holds.push_back(Hold { lift: receiver.lift, id, due: Clock.monotonic() + time_to_object })
   tx.wake_all(hold_added)
+}
+
+// Whether a say-back is just what the receiver heard, in a drill that nobody has caught.
+spec fn Relay.repeats_garble(self, lift: Number, id: Id, said: Meaning) -> Bool {
+  @waiting(lift, id) is some(sent)
+    and @drill(lift, id) is some(drill)
+    and drill.caught_by is none
+    and said != sent.meaning
+    and said == drill.garble.applied_to(sent.meaning)
 }
 
 fn Relay.awaits_sender(self, lift: Number, id: Id) -> Bool {

@@ -261,6 +261,15 @@ fn Relay.say_back(
     }
   }
 
+  // One that's accepted is passed on, and if it repeats a garble, the drill keeps note of that.
+  claim if succeeds {
+    Relay.pass_on(to: seat.opposite(), label: :said_back, text: text) returned _
+  }
+
+  claim after Lift.say_back(_, _, _, said) returned _ {
+    if (old self).repeats_garble(seat.lift, id, said) { @awaits_sender(seat.lift, id) }
+  }
+
   // CONFIRMED is only sent once the lift has confirmed, and it gives what was first sent.
   claim before Stations.tell(_, _, to, label, rest) {
     if label is :confirmed {

@@ -114,7 +114,7 @@ fn Model.cancel(edit self, by: End, id: Int) -> List<Text> {
 }
 
 fn Model.ask_again(edit self, by: End, id: Int) -> List<Text> {
-  @credit_if(id, "receiver", mishap => mishap.sent.from != by)
+  @credit_if(id, "receiver", mishap => mishap.sent.from != by and not mishap.was_repeated)
 }
 
 fn Model.hear_say_back(edit self, id: Int, words: Words) -> List<Text> {
@@ -124,7 +124,7 @@ fn Model.hear_say_back(edit self, id: Int, words: Words) -> List<Text> {
     return @credit_if(id, if is_right { "receiver" } else { "relay" }, _ => true)
   }
 
-  if not mishap.was_repeated { @held_verdicts.push_back(id) }
+  @held_verdicts.push_back(id)
   for edit each in @mishaps {
     if each.sent.id == id { each.was_repeated = true }
   }
@@ -210,7 +210,8 @@ fn Model.say(edit self, from: End, words: Words) -> List<Text> {
 }
 
 fn Model.say_back(edit self, by: End, id: Int, words: Words) -> List<Text> {
-  is_passed_on = @waiting.any(each => each.id == id and each.from != by)
+  is_held = @uncaught(id) is some(mishap) and mishap.was_repeated
+  is_passed_on = not is_held and @waiting.any(each => each.id == id and each.from != by)
   if not is_passed_on { return @heed(by, words) }
 
   caught = @hear_say_back(id, words)
@@ -256,10 +257,11 @@ fn Model.drill_step(
   mishap: Mishap,
 ) -> (Text, List<Text>) {
   id = mishap.sent.id
-  match rng.below(8) {
+  match rng.below(9) {
     0 => ("CANCEL {id}", @cancel(end, id))
     1 => ("AGAIN {id}", @ask_again(end, id))
     2 | 3 => ("WRONG {id}", @object(end, id))
+    4 => ("BACK {id} {mishap.sent.words.spoken_at(end)}", @say_back(end, id, mishap.sent.words))
     else => ("BACK {id} {mishap.heard.spoken_at(end)}", @say_back(end, id, mishap.heard))
   }
 }
