@@ -2,9 +2,8 @@
 
 ## Open questions
 1. **How else may a stop name another lift?** Only `lift N` does. `stop lift 1 and 2`, `stop lifts 1 and 2` and `arrêtez le télésiège n°2` leave lift 2 running, and `stop lift twenty-one` stops lift 20 and not 21. The speaker isn't told which others stopped. Stopping every number in the line would cover the first three, but would also stop lift 2 for "2 people".
-2. **Should a receiver get the credit after `WAIT`?** It's only sent in a drill, so whoever repeats a garble and then types `AGAIN` is reviewed as having caught it. The credit could go to the relay instead.
-3. **Should an instructor be able to stop a lift?** Their `stop lift 3` gets `ERR teach_usage`.
-4. **How soon should a dead link stop the lift?** It's left to TCP keepalive, which takes 100 to 200 seconds on an idle link. Until then the seat stays taken.
+2. **Should an instructor be able to stop a lift?** Their `stop lift 3` gets `ERR teach_usage`.
+3. **How soon should a dead link stop the lift?** It's left to TCP keepalive, which takes 100 to 200 seconds on an idle link. Until then the seat stays taken.
 
 ## Rules that must always hold
 1. An instruction is confirmed only when the other station says back the action, lift, chair and negation that were first sent.
@@ -12,7 +11,7 @@
 3. My stop is never refused, and waits for nobody to say it back.
 4. After a stop, nothing that was unconfirmed for that lift can ever be confirmed.
 5. A stopped lift doesn't run again until both stations have given an all-clear since the latest stop.
-6. Only an instructor can garble or review, and the review credits whoever caught the mistake first.
+6. Only an instructor can garble or review, and the review credits whoever caught the mistake first. A receiver who has repeated a garble never gets the credit for it.
 7. Once I've said "not clear" or "do not start", other than in a say-back that's passed on, my lift doesn't run until I give a new all-clear, even if it was running.
 8. A negation that's out of place is refused, unless its line stops the lift. It's never applied to the action, and never dropped.
 9. An all-clear, a start or a say-back with a word that the table lacks never helps to start a lift.
@@ -23,6 +22,7 @@
 - After a command, "do not stop" isn't a stop, but only in the exact words that the phrase table lists for it. Any other line with a stop word is a stop, such as `SAY No! Stop!` and `SAY Lift 3 nicht abstellen`.
 - A line has a command if its first word is one, even if the rest is wrong. So `BACK do not stop` gets `ERR usage`.
 - When the receiver repeats a garbled number faithfully, the relay holds its verdict for ten seconds, so that the sender can object first.
+- While a verdict is held, the receiver's `BACK` isn't passed on, so a warning in it counts. On a stopped lift it's still answered with `WAIT`, even if it has just canceled that start.
 - An all-clear is fresh if it quotes the number of the latest stop. It doesn't expire with time.
 - Nothing outlives the server, not even the instructor's review. Every lift begins stopped, so restarting the server can't undo a stop.
 - A station that leaves or is disconnected stops its lift. That includes one that sends an overlong line, or stops reading.
@@ -44,5 +44,5 @@
 - "Do not stop" is refused while the lift is stopped, as a move is.
 - Up to 20 instructions can wait on one lift.
 - A garble swaps a number's last two digits, or else changes it by one.
-- The receiver catches a garble by asking again or saying the right number. The sender catches it by objecting or canceling while the verdict is held. Otherwise the relay does, and at once if the say-back has a slip of its own.
+- The receiver catches a garble by asking again or saying the right number, before repeating it. A refused say-back doesn't count as repeating it. The sender catches it by objecting or canceling while the verdict is held. Otherwise the relay does, and at once if the say-back has a slip of its own.
 - A lift keeps its latest 100 drills for review, and drops none that's still open.

@@ -63,6 +63,8 @@ Ida, the instructor, garbles a chair number. Bea repeats what she heard, and Ann
     ida < REVIEW 3 drills=1 receiver=0 sender=1 relay=0 nobody=0 open=0
     ida < DRILL 2 sender ann to bea: chair 12 arrived as 21, caught by ann
 
+While the verdict is held, Bea's `AGAIN 2` or `BACK 2` gets only `WAIT 2` again. Nothing is passed on, the ten seconds don't start over, and only Ann or the relay can get the credit. Stops, warnings and refusals work as at any other time.
+
 A stop needs no command. Without one, any stop word is a stop, even in `the brakes don't stop`. To tell your partner not to stop, send `SAY do not stop lift 3`.
 
     bea > Halt!
@@ -83,7 +85,7 @@ Lines are UTF-8, of 1,024 bytes at most. An instruction, say-back or all-clear w
 | | `CLEAR n words` | Answers stop n with an all-clear |
 | | anything like "not clear" or "do not start" | Takes that all-clear back, or stops a running lift, as below |
 | The receiver | `BACK n words` | Says instruction n back. After `DIFFERS`, try again |
-| | `AGAIN n` | Asks to hear it again, which catches a garble |
+| | `AGAIN n` | Asks to hear it again, which catches a garble that they haven't repeated |
 | The sender | `WRONG n` | Objects to a say-back that has had no verdict |
 | | `CANCEL n` | Calls the instruction off |
 | An instructor, first | `TEACH token` | Signs in |
@@ -147,7 +149,7 @@ The proofs hold for any phrase table. They begin with the phrases that were look
 
 **Agreement**
 - A lift keeps each instruction as the sender gave it, whatever the receiver hears. It doesn't change while it waits, and one that has ended never comes back.
-- A say-back confirms it exactly when it's still waiting, comes from the other station, and has that original's action, lift, chair and negation. A garbled instruction never has the same meaning as its original.
+- A say-back confirms it exactly when it's still waiting, comes from the other station, and has that original's action, lift, chair and negation. That's of a say-back that the relay accepts, which leaves out any while its verdict is held. A garbled instruction never has the same meaning as its original.
 - Both stations are sent `CONFIRMED` when the lift confirms, and `RUNNING` when that starts the lift. Neither is sent except in answer to a say-back that's confirmed.
 - The parts that are picked out as different are exactly those that differ. Their wording is only tested.
 
@@ -170,6 +172,6 @@ The proofs hold for any phrase table. They begin with the phrases that were look
 
 **Drills**
 - Only a connection whose token was accepted can garble or review, and nothing is garbled without an order for that lift. Checking the token is only tested.
-- A trainee is only credited for a line from their own station, and the sender only after the garble has been said back. When the time runs out, only the relay is. A drill's credit never moves once it's given. Which lines earn it, the ten seconds and the review's text are only tested.
+- A trainee is only credited for a line from their own station, and the sender only after the garble has been said back. When the time runs out, only the relay is. A receiver whose say-back repeated the garble, and was passed on, never is. A drill's credit never moves once it's given. Which other lines earn it, the `WAIT` lines, the ten seconds and the review's text are only tested.
 
 The rest is only tested. That includes decoding a line's bytes, parsing commands, splitting a line into words and clauses, loading the table and looking phrases up, picking out actions and numbers, accepting a good instruction, and getting the queued lines to a station. A station that's too far behind is disconnected instead. The tests try a negation in every place near an action, every stop phrase after every command, and stray bytes and invisible characters in every place in a message. They also compare long random exercises and their reviews with a plain model, race stops against say-backs, and run the built relay with 200 lifts at once.

@@ -73,7 +73,7 @@ pub fn Drill.credit(edit self, catcher: Catcher) -> Bool {
 // Whom a say-back shows to have caught the garble. It's none if the receiver repeated just what
 // they heard, since the sender gets a chance then.
 pub fn Drill.catcher_of(self, sent: Meaning, said: Meaning) -> Catcher? {
-  // A right say-back is never kept waiting.
+  // A right say-back never begins a wait.
   claim if said == sent { result == :receiver }
 
   if said == sent { return :receiver }

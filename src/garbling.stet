@@ -8,6 +8,10 @@ pub const hold_added = tasks.Notify.new()
 // A verdict that the relay keeps back until `due`, unless a trainee catches the garble first.
 pub data Hold { lift: Number, id: Id, due: MonotonicTime }
 
+// Turns away the receiver's AGAIN or BACK while the verdict is held, since WAIT has given the drill
+// away. Like a refused line, it changes nothing and isn't passed on, so a warning in it counts.
+data StillHeld { id: Id }
+
 // Has the lift's next instruction with such a number garbled, or with none, calls that off.
 pub fn Relay.order_garble(edit self, lift: Number, noun: Noun?) {
   if noun is some(chosen) { @garble_orders.put(lift, chosen) } else { @garble_orders.remove(lift) }
@@ -96,8 +100,6 @@ fn Relay.hold_verdict(edit self, edit tx: Tx, receiver: Seat, id: Id) {
   @stations.tell(edit tx, receiver, :wait, "{id}")
   edit drill = @drills.at_to_edit(receiver.lift).first_where(kept => kept.id == id)
     else panic("only a drill is held")
-  if drill.was_repeated { return }
-
   drill.note_repeated()
   @holds.push_back(Hold { lift: receiver.lift, id, due: Clock.monotonic() + time_to_object })
   tx.wake_all(hold_added)
@@ -142,6 +144,8 @@ fn Relay.give_held_verdict(
   id: Id,
   catcher: Catcher,
 ) {
+  proved require catcher is not :receiver
+
   sent = @lifts.at(lift).unconfirmed.get(id)?.meaning else return
   if not @reveal_garble(edit tx, lift, id, catcher) { return }
 

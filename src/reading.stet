@@ -33,6 +33,7 @@ pub spec fn has_only_known_words(table: Table, language: Language, text: Str) ->
 }
 
 spec fn is_known(table: Table, language: Language, text: Str, message: [Word], at: Int) -> Bool {
+  opaque
   words.visible(text, message[at].from, message[at].to).chars.any(words.is_numeral)
     or any start in 0..=at {
       table.phrases_at(message[start..], language).any(phrase => at < start + phrase.keys.size)

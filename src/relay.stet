@@ -152,22 +152,23 @@ pub fn Relay.obey(edit self, edit tx: Tx, table: phrases.Table, seat: Seat, line
     return @pass_stop(edit tx, table, seat, protocol.spoken_part(line), stop)
   }
 
-  // A say-back that's passed on is only compared, so it's heeded only once it has been refused.
+  // A say-back that's passed on is only compared, so it's heeded only once it has failed.
   if not protocol.is_say_back(line) and @heed_warning(edit tx, table, seat, line) { return }
   @carry_out(edit tx, table, seat, line) catch e {
     if @heed_warning(edit tx, table, seat, line) { return }
     match e {
       Refusal(refusal) => @stations.tell(edit tx, seat, :refused, refusal.reason())
       UnknownWord(unknown) => @stations.tell(edit tx, seat, :refused, unknown.reason())
+      StillHeld(held) => @stations.tell(edit tx, seat, :wait, "{held.id}")
     }
   }
 }
 
 fn Relay.carry_out(edit self, edit tx: Tx, table: phrases.Table, seat: Seat, line: Str) {
-  // A refused command changes nothing about the lift, and sends nothing.
+  // A command that fails changes no lift, and sends nothing.
   claim if fails {
-    identical(@lifts.get(seat.lift), (old @lifts).get(seat.lift))
-      and identical(@stations, old @stations)
+    identical(@stations, old @stations)
+      and every number: Number { identical(@lifts.get(number), (old @lifts).get(number)) }
   }
 
   claim every holder: Seat {
@@ -254,10 +255,11 @@ fn Relay.say_back(
       and reading.read(table, (old self).trainee(seat).language, text) returned said
   }
 
-  // No start is confirmed by a say-back that has a word that the table lacks.
+  // No start is confirmed by a warning, or by a say-back that has a word that the table lacks.
   claim before Lift.say_back(_, _, _, said) {
     if said.is_restart() {
-      reading.has_only_known_words(table, (old self).trainee(seat).language, text)
+      was_no_warning(table, (old self).trainee(seat), line)
+        and reading.has_only_known_words(table, (old self).trainee(seat).language, text)
     }
   }
 
@@ -300,10 +302,20 @@ fn Relay.say_back(
   }
 
   claim @keeps_holds_of(old self)
+  claim if fails {
+    identical(@stations, old @stations)
+      and every number: Number { identical(@lifts.get(number), (old @lifts).get(number)) }
+  }
 
-  sent = @lifts.at(seat.lift).instruction(id).meaning
+  claim if (old self).is_warned(table, seat, line) and (old self).is_stopped(seat.lift) {
+    @is_stopped(seat.lift)
+  }
+
+  Instruction { from, meaning: sent, .. } = @lifts.at(seat.lift).instruction(id)
   said = reading.read_reply(table, @trainee(seat).language, line, text)
   if said.is_restart() { reading.check_words(table, @trainee(seat).language, text) }
+  if from != seat.end and @awaits_sender(seat.lift, id) { fail StillHeld { id } }
+
   was_running = @lifts.at(seat.lift).is_running
   verdict = @lifts.at_to_edit(seat.lift).say_back(seat.end, id, said)
   @pass_on(edit tx, table, seat.opposite(), :said_back, id, text, said)
@@ -362,6 +374,7 @@ fn Relay.cancel(edit self, edit tx: Tx, seat: Seat, id: Id) {
 
 fn Relay.ask_again(edit self, edit tx: Tx, table: phrases.Table, seat: Seat, id: Id) {
   if @lifts.at(seat.lift).instruction(id).from == seat.end { fail Refusal.not_receiver }
+  if @awaits_sender(seat.lift, id) { fail StillHeld { id } }
   _ = @reveal_garble(edit tx, seat.lift, id, :receiver)
   @repeat(edit tx, table, seat.lift, id)
 }
