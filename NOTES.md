@@ -1,9 +1,9 @@
 # Notes
 
 ## Open questions
-1. **How else may a stop name another lift?** Only `lift N` does. `stop lift 1 and 2`, `stop lifts 1 and 2` and `arrêtez le télésiège n°2` leave lift 2 running, and `stop lift twenty-one` stops lift 20 and not 21. The speaker isn't told which others stopped. Stopping every number in the line would cover the first three, but would also stop lift 2 for "2 people".
-2. **Should an instructor be able to stop a lift?** Their `stop lift 3` gets `ERR teach_usage`.
-3. **How soon should a dead link stop the lift?** It's left to TCP keepalive, which takes 100 to 200 seconds on an idle link. Until then the seat stays taken.
+1. **Should a warning count in a `BACK` while its verdict is held?** It does, since that line isn't passed on, and rule 7 only excuses one that is. So `BACK 2 Lift 3 nicht starten` stops a running lift then, though at any other time it would only be compared.
+2. **Is a call for help that happens to begin with a command's word a line with no command?** It's taken to have one, so `back up, the brakes don't stop` gets `ERR usage`, and the lift runs on. Stopping there would also stop the lift for a `BACK do not stop lift 3` that has only lost its number.
+3. **Should a symbol, or a question with no question mark, have an all-clear refused?** Only words are checked, so `CLEAR 0 lift 3 clear ❌` and `CLEAR 0 is lift 3 clear` are all-clears.
 
 ## Rules that must always hold
 1. An instruction is confirmed only when the other station says back the action, lift, chair and negation that were first sent.
@@ -18,6 +18,10 @@
 
 ## Other rules
 - A stop always stops the speaker's own lift, and also any other that it names. A wrong number in a panic shouldn't leave the speaker's lift running.
+- Only "lift N" names another lift, and the speaker isn't told which others stopped.
+- A stop word that's misspelled, backspaced over or not in UTF-8 is no stop.
+- An instructor can't stop a lift.
+- A dead link is left to TCP keepalive, so it takes minutes to stop its lift and free its seat.
 - A stop's `MEANS` line gives its first chair, unless another number follows in that clause, as in `chair twenty-one`.
 - After a command, "do not stop" isn't a stop, but only in the exact words that the phrase table lists for it. Any other line with a stop word is a stop, such as `SAY No! Stop!` and `SAY Lift 3 nicht abstellen`.
 - A line has a command if its first word is one, even if the rest is wrong. So `BACK do not stop` gets `ERR usage`.

@@ -143,6 +143,13 @@ A line with a stop is just a stop, and a say-back that's passed on as `SAIDBACK`
 
 The rows down to `chair` are required. Keep negations out of the phrases for other things. With `lift no` as a phrase for lift, `lift no 3 all clear` would be a warning, and be refused as an all-clear.
 
+## Limits
+
+- **A misspelled stop is no stop.** Nor is one that's backspaced over, isn't in UTF-8, or uses a word that the table lacks. If you aren't sent `STOP`, the lift hasn't stopped.
+- **Only "lift N" names another lift.** `stop lift 1 and 2`, `stop lifts 1 and 2` and `arrêtez le télésiège n°2` leave lift 2 running, and `stop lift twenty-one` stops lift 20 and not 21. Your own lift always stops, but you aren't told which others did.
+- **An instructor can't stop a lift.** Their `stop lift 3` gets `ERR teach_usage`.
+- **A dead link takes minutes to notice.** It's left to TCP keepalive, which takes 100 to 200 seconds on an idle link. Until then the lift runs on, and the seat stays taken.
+
 ## What's proved, and what's tested
 
 The proofs hold for any phrase table. They begin with the phrases that were looked up in a line, and end with the lines that are queued for each station. They don't rule out a panic, which undoes that line's changes and ends its connection.

@@ -582,6 +582,17 @@ test "each of these calls for help is a stop, from either station" {
   })
 }
 
+test "a misspelled stop, an instructor's, and one that names it loosely leave a lift running" {
+  with_lift_running(() => {
+    expect is_refused(send("ann", "sotp!"), "unknown")
+    _ = send("ida", "TEACH {token}")
+    expect is_refused(send("ida", "stop lift 3"), "teach_usage")
+    _ = send("cy", "JOIN 4 top en cy")
+    expect outcomes(send("cy", "stop lift 4 and 3")) == ["STOP"]
+    expect receive("bea") == []
+  })
+}
+
 test "after a command, 'do not stop' isn't a stop" {
   with_lift_running(() => {
     expect send("ann", "SAY do not stop lift 3") == ["SENT 2 do not stop, lift 3"]
