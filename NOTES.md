@@ -36,7 +36,7 @@
 - A message is refused if it's a question, has two actions, two lifts or two chairs, has a number that's neither's, or has two negations on one side of the action. It's also refused if it has a negation and gives the action twice.
 - A number isn't the lift's or the chair's if punctuation comes before it and more words follow in its clause, as in `Stop the lift! 2 people fell`. The exceptions are `#`, `№`, `°`, `:` and the period after a phrase of several words, such as `Lift Nr.`.
 - A message with a stray negation gets another refusal than `loose_negation` if it's also unreadable or a question, has no action or two, has a stray number, or has a chair with no number.
-- `unknown_word` comes after the refusals for how a message is worded, such as `loose_negation`, and before those that depend on the lift, such as `stale` and `not_clear`. It's only for a `CLEAR` that means all-clear, and a `SAY` or a `BACK` that means start.
+- `unknown_word` comes after `not_open` and the refusals for how a message is worded, such as `loose_negation`. It comes before the others that depend on the lift, such as `stale` and `not_clear`. It's only for a `CLEAR` that means all-clear, and a `SAY` or a `BACK` that means start.
 - A hyphen or an apostrophe inside a word doesn't end a clause. Any usual stand-in for an apostrophe counts as one, such as ‘, ʼ or ′.
 - A negation still counts with any punctuation for its apostrophe, as in `don;t` or `don' t`. With a stop word, that's a stop.
 - An invisible character, such as a text-direction mark, changes nothing in a trainee's words. It doesn't count as a space.

@@ -141,7 +141,7 @@ A line with a stop is just a stop, and a say-back that's passed on as `SAIDBACK`
 | a number | That number in words. These cells may be empty |
 | `ignore` | Words that mean nothing here: harmless ones, and those that only mean something in another language. They're allowed in an all-clear or a start, so list none that expresses doubt, delay or a condition. These cells may be empty |
 
-The rows down to `chair` are required. Keep negations out of the phrases for other things. With `lift no` as a phrase for lift, `lift no 3 all clear` would be a warning, and be refused as an all-clear.
+The rows down to `chair` are required. Keep negations out of the phrases for other things than a stop. With `lift no` as a phrase for lift, `lift no 3 all clear` would be a warning, and be refused as an all-clear.
 
 ## Limits
 
@@ -156,7 +156,7 @@ The proofs hold for any phrase table. They begin with the phrases that were look
 
 **Agreement**
 - A lift keeps each instruction as the sender gave it, whatever the receiver hears. It doesn't change while it waits, and one that has ended never comes back.
-- A say-back confirms it exactly when it's still waiting, comes from the other station, and has that original's action, lift, chair and negation. That's of a say-back that the relay accepts, which leaves out any while its verdict is held. A garbled instruction never has the same meaning as its original.
+- A say-back that gets as far as being compared confirms it exactly when it's still waiting, comes from the other station, and has that original's action, lift, chair and negation. One that can't be read, or that comes while the verdict is held, isn't compared. A garbled instruction never has the same meaning as its original.
 - Both stations are sent `CONFIRMED` when the lift confirms, and `RUNNING` when that starts the lift. Neither is sent except in answer to a say-back that's confirmed.
 - The parts that are picked out as different are exactly those that differ. Their wording is only tested.
 
@@ -179,6 +179,6 @@ The proofs hold for any phrase table. They begin with the phrases that were look
 
 **Drills**
 - Only a connection whose token was accepted can garble or review, and nothing is garbled without an order for that lift. Checking the token is only tested.
-- A trainee is only credited for a line from their own station, and the sender only after the garble has been said back. When the time runs out, only the relay is. A receiver whose say-back repeated the garble, and was passed on, never is. A drill's credit never moves once it's given. Which other lines earn it, the `WAIT` lines, the ten seconds and the review's text are only tested.
+- A trainee is only credited for a line from their own station, and the sender only after the garble has been said back. When the time runs out, only the relay is. Once a say-back that repeats the garble has been passed on, the receiver can't get the credit. A drill's credit never moves once it's given. Which other lines earn it, the `WAIT` lines, the ten seconds and the review's text are only tested.
 
 The rest is only tested. That includes decoding a line's bytes, parsing commands, splitting a line into words and clauses, loading the table and looking phrases up, picking out actions and numbers, accepting a good instruction, and getting the queued lines to a station. A station that's too far behind is disconnected instead. The tests try a negation in every place near an action, every stop phrase after every command, and stray bytes and invisible characters in every place in a message. They also compare long random exercises and their reviews with a plain model, race stops against say-backs, and run the built relay with 200 lifts at once.
