@@ -5,7 +5,7 @@ const max_drills_kept = 100  // For each lift.
 const time_to_object = 10s
 pub const hold_added = tasks.Notify.new()
 
-// A verdict that the relay keeps back until `due`, unless a trainee catches the garble first.
+// A verdict that the relay keeps back until `due`, unless the sender catches the garble first.
 pub data Hold { lift: Number, id: Id, due: MonotonicTime }
 
 // Turns away the receiver's AGAIN or BACK while the verdict is held, since WAIT has given the drill
