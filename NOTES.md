@@ -1,34 +1,42 @@
 # Notes
 
 ## Open questions
-1. **Should a warning count in a `BACK` while its verdict is held?** It does, since that line isn't passed on, and rule 7 only excuses one that is. So `BACK 2 Lift 3 nicht starten` stops a running lift then, though at any other time it would only be compared.
-2. **Is a call for help that happens to begin with a command's word a line with no command?** It's taken to have one, so `back up, the brakes don't stop` gets `ERR usage`, and the lift runs on. Stopping there would also stop the lift for a `BACK do not stop lift 3` that has only lost its number.
-3. **Should a symbol, or a question with no question mark, have an all-clear refused?** Only words are checked, so `CLEAR 0 lift 3 clear ❌` and `CLEAR 0 is lift 3 clear` are all-clears.
+1. **Should a line of over 1,024 bytes be shown to watchers, or count as an instructor's stop?** It's never read, and ends the connection as before. So a trainee's shows only as `GONE`, and an instructor's stops nothing.
 
 ## Rules that must always hold
 1. An instruction is confirmed only when the other station says back the action, lift, chair and negation that were first sent.
 2. A garbled number is never agreed on, and a stop is never garbled.
-3. My stop is never refused, and waits for nobody to say it back.
+3. My stop is never refused, whether I'm a trainee or an instructor, and waits for nobody to say it back.
 4. After a stop, nothing that was unconfirmed for that lift can ever be confirmed.
 5. A stopped lift doesn't run again until both stations have given an all-clear since the latest stop.
-6. Only an instructor can garble or review, and the review credits whoever caught the mistake first. A receiver who has repeated a garble never gets the credit for it.
+6. Only an instructor can garble, review, watch, see scores or use the instructor's stop, and the review credits whoever caught the mistake first. A receiver who has repeated a garble never gets the credit for it.
 7. Once I've said "not clear" or "do not start", other than in a say-back that's passed on, my lift doesn't run until I give a new all-clear, even if it was running.
 8. A negation that's out of place is refused, unless its line stops the lift. It's never applied to the action, and never dropped.
 9. An all-clear, a start or a say-back with a word that the table lacks never helps to start a lift.
+10. An instructor can't clear or start a lift.
+11. Watching changes nothing for trainees, even if the watcher stalls or leaves: the same lines, the same credit, and no stop held up.
+12. A watcher who stays connected misses no line.
+13. No count in a score ever goes down, and no drill is both caught and missed from one station.
 
 ## Other rules
 - A stop always stops the speaker's own lift, and also any other that it names. A wrong number in a panic shouldn't leave the speaker's lift running.
 - Only "lift N" names another lift, and the speaker isn't told which others stopped.
 - A stop word that's misspelled, backspaced over or not in UTF-8 is no stop.
-- An instructor can't stop a lift.
+- An instructor's `STOP 3` or `STOP lift 3` stops that lift, if anyone has ever joined it. Any other line of theirs with a stop word, in any language, stops every lift that anyone has joined.
+- An instructor's line that begins with the word `STOP` is a stop even if the table lacks that word. A well-formed `GARBLE`, `REVIEW`, `WATCH` or `SCORES` is never one, whatever the table holds.
+- Watching a lift doesn't count as joining it. A watch belongs to one connection, and not to the instructor's name.
+- A watcher is sent `TOLD` when the line is queued for the station, so one that's leaving may never read it. `STOPPED` comes after the `TOLD` lines of that stop.
+- Only a say-back that's passed on is scored, and only an `AGAIN` that's answered with `HEAR`. A say-back can be both a slip and a catch, if it puts the garbled number right and gets something else wrong.
+- Scores follow the exact name, for the first 1,000 names to be seated. A `JOIN` that's refused doesn't count.
 - A dead link is left to TCP keepalive, so it takes minutes to stop its lift and free its seat.
 - A stop's `MEANS` line gives its first chair, unless another number follows in that clause, as in `chair twenty-one`.
 - After a command, "do not stop" isn't a stop, but only in the exact words that the phrase table lists for it. Any other line with a stop word is a stop, such as `SAY No! Stop!` and `SAY Lift 3 nicht abstellen`.
-- A line has a command if its first word is one, even if the rest is wrong. So `BACK do not stop` gets `ERR usage`.
+- A line that would get `ERR usage` has no command, so any stop word in it is a stop, as in `BACK do not stop lift 3`.
 - When the receiver repeats a garbled number faithfully, the relay holds its verdict for ten seconds, so that the sender can object first.
 - While a verdict is held, the receiver's `BACK` isn't passed on, so a warning in it counts. On a stopped lift it's still answered with `WAIT`, even if it has just canceled that start.
 - An all-clear is fresh if it quotes the number of the latest stop. It doesn't expire with time.
-- Nothing outlives the server, not even the instructor's review. Every lift begins stopped, so restarting the server can't undo a stop.
+- Only an all-clear's words are checked, so a symbol, or a question with no question mark, doesn't have it refused.
+- Nothing outlives the server, not even the instructor's review or the scores. Every lift begins stopped, so restarting the server can't undo a stop.
 - A station that leaves or is disconnected stops its lift. That includes one that sends an overlong line, or stops reading.
 - A refused first line closes the connection. A later one doesn't.
 - Instructions and all-clears are refused while the other station is empty. Stops aren't.
