@@ -65,7 +65,7 @@ Ida, the instructor, garbles a chair number. Bea repeats what she heard, and Ann
 
 While the verdict is held, Bea's `AGAIN 2` or `BACK 2` gets only `WAIT 2` again. Nothing is passed on, the ten seconds don't start over, and only Ann or the relay can get the credit. Stops, warnings and refusals work as at any other time.
 
-A stop needs no command. Without one, any stop word is a stop, even in `the brakes don't stop`. To tell your partner not to stop, send `SAY do not stop lift 3`.
+A stop needs no command. Without one, any stop word is a stop, even in `the brakes don't stop`. The same goes for a line that would get `ERR usage`, such as `back up, the brakes don't stop`. To tell your partner not to stop, send `SAY do not stop lift 3`.
 
     bea > Halt!
     both < STOP 3 bea: Halt!
@@ -148,6 +148,7 @@ The rows down to `chair` are required. Keep negations out of the phrases for oth
 - **A misspelled stop is no stop.** Nor is one that's backspaced over, isn't in UTF-8, or uses a word that the table lacks. If you aren't sent `STOP`, the lift hasn't stopped.
 - **Only "lift N" names another lift.** `stop lift 1 and 2`, `stop lifts 1 and 2` and `arrêtez le télésiège n°2` leave lift 2 running, and `stop lift twenty-one` stops lift 20 and not 21. Your own lift always stops, but you aren't told which others did.
 - **An instructor can't stop a lift.** Their `stop lift 3` gets `ERR teach_usage`.
+- **Only an all-clear's words are checked.** A symbol or a question with no question mark goes unnoticed, so `CLEAR 0 lift 3 clear ❌` and `CLEAR 0 is lift 3 clear` are all-clears.
 - **A dead link takes minutes to notice.** It's left to TCP keepalive, which takes 100 to 200 seconds on an idle link. Until then the lift runs on, and the seat stays taken.
 
 ## What's proved, and what's tested

@@ -398,6 +398,11 @@ test "an all-clear with a word that the table lacks is refused, but not one with
   })
 }
 
+test "a symbol or an unmarked question doesn't have an all-clear refused" {
+  text = each("lift 3 clear ❌", "is lift 3 clear")
+  with_pair(() => { expect send("ann", "CLEAR 0 {text}") == ["CLEARED 0 bottom"] })
+}
+
 test "a start or its say-back with a word that the table lacks is refused" {
   with_pair(() => {
     clear_both(0)
@@ -565,6 +570,10 @@ test "each of these calls for help is a stop, from either station" {
   with_lift_running(() => {
     for i, line in [
       "the brakes don't stop",
+      "back up, the brakes don't stop",
+      "BACK do not stop lift 3",
+      "BACK Lift 3 nicht anhalten",
+      "CANCEL 1 don't stop",
       "Bügel schließt nicht anhalten!",
       "do not stop",
       "Not-Aus!",
@@ -597,7 +606,6 @@ test "after a command, 'do not stop' isn't a stop" {
   with_lift_running(() => {
     expect send("ann", "SAY do not stop lift 3") == ["SENT 2 do not stop, lift 3"]
     _ = receive("bea")
-    expect is_refused(send("bea", "BACK Lift 3 nicht anhalten"), "usage")
     expect send("bea", "BACK 2 Lift 3 nicht anhalten") == ["CONFIRMED 2 nicht anhalten, Lift 3"]
     expect is_refused(send("bea", "CLEAR 0 Lift 3 frei"), "running")
   })

@@ -84,9 +84,9 @@ pub fn parse_command(line: Str) -> Command {
   }
 }
 
-// Whether a line begins with a command's word, even if the rest is wrong.
+// A command's word isn't enough without its number, since a call for help may begin with "back".
 pub fn has_command(line: Str) -> Bool {
-  _ = parse_command(line) catch refusal { return refusal is not :unknown }
+  _ = parse_command(line) catch _ { return false }
   true
 }
 

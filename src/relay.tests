@@ -446,9 +446,14 @@ fn warnings(edit rng: random.Rng, language: Str) -> List<Text> {
 }
 
 fn is_bare_do_not_stop(line: Str, language: Str) -> Bool {
-  command = (line.words().first() else "").upper_ascii()
-  command is not "SAY" | "BACK" | "CLEAR" | "AGAIN" | "WRONG" | "CANCEL"
-    and samples.understood("not stop", language).any(phrase => line.contains(phrase))
+  shouted = line.upper_ascii()
+  has_command = match shouted.words().list() {
+    ["SAY", ..] => true
+    ["BACK" | "CLEAR", id, ..] => id.bytes.all(byte => byte.is_digit())
+    else => false
+  }
+
+  not has_command and samples.understood("not stop", language).any(phrase => line.contains(phrase))
 }
 
 test "any negation with any phrase for start or all-clear withdraws, unless it's said back" {
@@ -613,7 +618,7 @@ test "each of the table's stop phrases is a stop, after any command and among an
   expect mishandled == []
 }
 
-test "each way to say 'do not stop' is a stop exactly when the line has no command" {
+test "each way to say 'do not stop' is a stop exactly when the line isn't a well-formed command" {
   table = samples.table()
   language = table.languages[each(0..4)]
   ready = ready_to_start(table, language)
@@ -625,7 +630,9 @@ test "each way to say 'do not stop' is a stop exactly when the line has no comma
       state.obey(edit tx, table, Seat { lift: 3, end: End.all[rng.below(2)] }, line)
       for end in End.all {
         is_stop = state.events_at(end) == ["STOP 3", "CANCELED 1", "CANCELED 2"]
-        if is_stop != (command is "" | "sya") { mishandled.push(line) }
+        if is_stop != (command is "" | "sya" | "BACK" | "AGAIN 1" | "WRONG 1" | "CANCEL 1") {
+          mishandled.push(line)
+        }
       }
     }
   }
