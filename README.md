@@ -8,7 +8,7 @@ A line relay on which trainee ski lift operators practice passing instructions b
     export INSTRUCTORS=ida:$(od -An -N16 -tx1 /dev/urandom | tr -d ' ')
     tmp/main --listen 127.0.0.1:7000 --phrases phrases.csv
 
-Trainees connect with any line client, such as `nc 127.0.0.1 7000`. INSTRUCTORS holds `name:token` pairs with commas between them, and without it nobody can garble or review. Stations don't sign in and nothing is encrypted, so keep the relay on the classroom's network. Nothing is saved.
+Trainees connect with any line client, such as `nc 127.0.0.1 7000`. INSTRUCTORS holds `name:token` pairs with commas between them, and without it nobody can sign in as an instructor. Stations don't sign in and nothing is encrypted, so keep the relay on the classroom's network. Nothing is saved.
 
 ## An exercise
 
@@ -91,6 +91,18 @@ Lines are UTF-8, of 1,024 bytes at most. An instruction, say-back or all-clear w
 | An instructor, first | `TEACH token` | Signs in |
 | An instructor | `GARBLE lift chair\|lift\|off` | Garbles that number in the lift's next instruction that has one |
 | | `REVIEW lift` | Lists the lift's drills, and who caught each |
+| | `STOP lift` | Stops that lift |
+| | anything else with a stop word | Stops every lift |
+
+## An instructor's stop
+
+    ida > STOP 3
+    ida < STOPPED 3
+    both < STOP 4 instructor ida: STOP 3
+    ann < MEANS 4 stop, lift 3
+    bea < MEANS 4 stopp, Lift 3
+
+Only `STOP 3` or `STOP lift 3`, in any letter case, stops just one lift. Any other line with a stop word, in any of the table's languages, stops every lift that anyone has ever joined, and gets `STOPPED all`. So does a `STOP` for a lift that nobody has joined. Only its two stations can restart a lift.
 
 ## Negations
 
@@ -147,7 +159,6 @@ The rows down to `chair` are required. Keep negations out of the phrases for oth
 
 - **A misspelled stop is no stop.** Nor is one that's backspaced over, isn't in UTF-8, or uses a word that the table lacks. If you aren't sent `STOP`, the lift hasn't stopped.
 - **Only "lift N" names another lift.** `stop lift 1 and 2`, `stop lifts 1 and 2` and `arrêtez le télésiège n°2` leave lift 2 running, and `stop lift twenty-one` stops lift 20 and not 21. Your own lift always stops, but you aren't told which others did.
-- **An instructor can't stop a lift.** Their `stop lift 3` gets `ERR teach_usage`.
 - **Only an all-clear's words are checked.** A symbol or a question with no question mark goes unnoticed, so `CLEAR 0 lift 3 clear ❌` and `CLEAR 0 is lift 3 clear` are all-clears.
 - **A dead link takes minutes to notice.** It's left to TCP keepalive, which takes 100 to 200 seconds on an idle link. Until then the lift runs on, and the seat stays taken.
 

@@ -1,7 +1,7 @@
 // say-it-back --listen HOST:PORT --phrases FILE
 //
 // A line relay between ski lift stations. README.md describes the protocol. INSTRUCTORS holds
-// `name:token` pairs, and without it nobody can garble or review.
+// `name:token` pairs, and without it nobody can sign in as an instructor.
 
 import cli
 import io

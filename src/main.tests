@@ -591,11 +591,9 @@ test "each of these calls for help is a stop, from either station" {
   })
 }
 
-test "a misspelled stop, an instructor's, and one that names it loosely leave a lift running" {
+test "a misspelled stop and one that names it loosely leave a lift running" {
   with_lift_running(() => {
     expect is_refused(send("ann", "sotp!"), "unknown")
-    _ = send("ida", "TEACH {token}")
-    expect is_refused(send("ida", "stop lift 3"), "teach_usage")
     _ = send("cy", "JOIN 4 top en cy")
     expect outcomes(send("cy", "stop lift 4 and 3")) == ["STOP"]
     expect receive("bea") == []
@@ -1021,6 +1019,107 @@ test "a lift keeps 100 drills, and never forgets one that's still open" {
     expect lines.size == 101
       and lines[1].starts_with("DRILL 1 open")
       and lines[2].starts_with("DRILL 3 ")
+  })
+}
+
+// ## An instructor's stop
+
+fn sign_in(connection: Str = "ida") { expect send(connection, "TEACH {token}") == ["TEACHING ida"] }
+
+// Lift 3 is running, and so is lift 4, with Cy and Di. Ida has signed in.
+fn with_two_lifts_running(scenario: fn()) {
+  with_lift_running(() => {
+    _ = send("cy", "JOIN 4 bottom en cy")
+    _ = send("di", "JOIN 4 top en di")
+    for name in ["cy", "di"] { _ = send(name, "CLEAR 0 lift 4 all clear") }
+    _ = send("cy", "SAY start lift 4")
+    expect send("di", "BACK 1 start lift 4").last() == "RUNNING 4"
+    _ = receive("cy")
+    sign_in()
+    scenario()
+  })
+}
+
+test "an instructor stops one lift by its number, and then all of them by a stop word" {
+  line = each("stop lift 3", "STOP 3", "Stop  LIFT 3")
+  with_two_lifts_running(() => {
+    _ = send("ann", "SAY slow lift 3")
+    _ = receive("bea")
+    expect send("ida", line) == ["STOPPED 3"]
+    stop = "STOP 3 instructor ida: {line}"
+    expect receive("ann") == [stop, "MEANS 3 stop, lift 3", "CANCELED 2"]
+    expect receive("bea") == [stop, "MEANS 3 stopp, Lift 3", "CANCELED 2"]
+    expect receive("cy") == [] and receive("di") == []
+    expect is_refused(send("bea", "BACK 2 Lift 3 langsam"), "not_open")
+    expect is_refused(send("ann", "SAY start lift 3"), "not_clear")
+
+    expect send("ida", "Halt!") == ["STOPPED all"]
+    expect receive("ann") == ["STOP 4 instructor ida: Halt!", "MEANS 4 stop, lift 3"]
+    expect receive("cy") == ["STOP 2 instructor ida: Halt!", "MEANS 2 stop, lift 4"]
+    expect is_refused(send("ann", "CLEAR 3 lift 3 all clear"), "stale")
+    clear_both(4)
+    expect send("ann", "SAY start lift 3") == ["SENT 5 start, lift 3"]
+  })
+}
+
+test "an instructor's stop in any other words stops each lift that anyone has joined" {
+  with_two_lifts_running(() => {
+    for i, line in [
+      "STOP",
+      "stop 3 and 4",
+      "do not stop lift 3",
+      "STOP 9",
+      "STOP 10000",
+      "stop lift 3 chair 12",
+      "SAY do not stop lift 3",
+      "REVIEW 3 halt",
+      "Alt!",  // This is only a stop in Italian and French.
+    ] {
+      expect send("ida", line) == ["STOPPED all"]
+      stop = "STOP {i + 2} instructor ida: {line}"
+      expect receive("ann") == [stop, "MEANS {i + 2} stop, lift 3"]
+      expect receive("di") == [stop, "MEANS {i + 2} stop, lift 4"]
+    }
+
+    expect send("eve", "JOIN 9 top en eve") == ["JOINED 9 top", "STOP 0 (the lift is stopped)"]
+  })
+}
+
+test "an instructor's stop isn't refused with nobody there, and an empty lift can be named" {
+  with_server(() => {
+    sign_in()
+    expect send("ida", "STOP 3") == ["STOPPED all"]
+    _ = send("ann", "JOIN 3 bottom en ann")
+    close("ann")
+    wait(1s)
+    expect send("ida", "STOP 3") == ["STOPPED 3"]
+    expect send("ann", "JOIN 3 bottom en ann").last() == "STOP 2 (the lift is stopped)"
+  })
+}
+
+test "an instructor can't clear or start a lift, and nobody else can stop them all" {
+  with_two_lifts_running(() => {
+    expect is_refused(send("eve", "STOP 4"), "join_first")
+    expect send("ann", "STOP all") == ["STOP 2 ann: STOP all", "MEANS 2 stop, lift 3"]
+    for line in ["CLEAR 2 lift 3 all clear", "SAY start lift 3", "START 3"] {
+      expect is_refused(send("ida", line), "teach_usage")
+    }
+
+    expect receive("ann") == [] and receive("cy") == []
+  })
+}
+
+test "when an instructor's stop and a restart cross, the lift ends up stopped" {
+  with_start_waiting(() => {
+    sign_in()
+    (_, bea) = simulate(only: [], () => {
+      tasks.all(() => send("ida", "STOP 3"), () => send("bea", "BACK 1 Lift 3 starten"))
+    })
+
+    order = outcomes(receive("ann"))
+    expect order == ["CONFIRMED", "RUNNING", "STOP"] or order == ["STOP", "CANCELED"]
+    expect outcomes(bea + receive("bea")) == order
+    expect is_refused(send("ann", "SAY start lift 3"), "not_clear")
   })
 }
 

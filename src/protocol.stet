@@ -21,7 +21,10 @@ pub type Command =
   | clear(stop: Id, text: Str)
 
 // What an instructor can send.
-pub type Order = garble(lift: Number, noun: Noun?) | review(lift: Number)
+pub type Order =
+  | garble(lift: Number, noun: Noun?)
+  | review(lift: Number)
+  | stop(lift: Number?)  // With none, it's for every lift.
 
 // Returns a line as text that's safe to show on another station's terminal. What isn't text, such
 // as a backspace or a byte in another encoding, becomes `words.unreadable`.
@@ -115,6 +118,8 @@ fn order(line: Str) -> Order? {
     ["review", lift] => :review(try number(lift))
     ["garble", lift, "off"] => :garble(try number(lift), none)
     ["garble", lift, noun] => :garble(try number(lift), try Noun.from_name(noun))
+    ["stop", lift] | ["stop", "lift", lift] => :stop(number(lift))
+    ["stop", ..] => :stop(none)
     else => none
   }
 }

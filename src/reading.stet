@@ -72,6 +72,21 @@ pub fn find_stop(table: Table, language: Language, line: Str) -> Stop? {
   }
 }
 
+// Reads an instructor's line. They have no language of their own, so a stop word in any counts.
+pub fn read_order(table: Table, line: Str) -> protocol.Order fails Refusal {
+  protocol.parse_order(line) catch refusal {
+    message = words.split(line)
+    has_stop = table.languages.any(language => {
+      any at in 0..message.size {
+        table.phrases_at(message[at..], language).any(phrase => phrase.term is :action(:stop))
+      }
+    })
+
+    if not has_stop { fail refusal }
+    :stop(none)
+  }
+}
+
 // Returns the chair that a stop in these words would give.
 pub fn find_chair(table: Table, language: Language, text: Str) -> Number? {
   message = words.split(text)

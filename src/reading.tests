@@ -339,3 +339,17 @@ test "a garbled message reads as the garbled meaning, in digits or in words" {
 test "any text is read or refused" (text: Text) {
   _ = read(samples.table(), "en", "slow lift 3 {text}") catch _ { return }
 }
+
+test "a stop phrase in any language is an instructor's stop of every lift" {
+  table = samples.table()
+  for language in table.languages {
+    for phrase in samples.understood("stop", language) + samples.understood("not stop", language) {
+      expect read_order(table, "GARBLE 3 {phrase.upper_ascii()}!") == :stop(none)
+    }
+  }
+}
+
+test "an instructor's STOP needs no such word in the table" {
+  table = samples.table_in("it")
+  expect read_order(table, "STOP 3") == :stop(3) and read_order(table, "STOP") == :stop(none)
+}

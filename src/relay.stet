@@ -477,6 +477,26 @@ fn Relay.pass_stop(
   @stop_for(edit tx, table, seat.lift, "{name}: {text}", stop.chair)
 }
 
+// Stops the named lift if anyone has joined it, and returns its number. Otherwise this stops every
+// lift, since a wrong number in a panic shouldn't leave the right one running.
+pub fn Relay.order_stop(
+  edit self,
+  edit tx: Tx,
+  table: phrases.Table,
+  instructor: Str,
+  line: Str,
+  named: Number?,
+) -> Number? {
+  message = "instructor {instructor}: {line.trim()}"
+  if named is some(lift) and @lifts.has(lift) {
+    @stop_for(edit tx, table, lift, message, none)
+    return lift
+  }
+
+  for lift in @lifts.keys().sorted() { @stop_for(edit tx, table, lift, message, none) }
+  none
+}
+
 fn Relay.stop_for(
   edit self,
   edit tx: Tx,

@@ -7,6 +7,7 @@ import server/config
 import server/listener
 import ./phrases
 import ./protocol { Join }
+import ./reading
 import ./refusal { Refusal }
 import ./relay { Relay, Shared }
 import ./seats { Seat }
@@ -34,7 +35,7 @@ pub fn handle_connection(
   {
     match protocol.parse_opening(line) {
       :join(join) => serve_station(edit connection, table, join)
-      :teach(token) => serve_instructor(edit connection, instructors, token)
+      :teach(token) => serve_instructor(edit connection, table, instructors, token)
     }
   } catch Refusal(refusal) {
     connection.send("{refusal.line()}\n")
@@ -80,29 +81,42 @@ fn obey(table: phrases.Table, seat: Seat, line: Str) {
   shared_state.change(Shared, (state, tx) => state.obey(edit tx, table, seat, line))
 }
 
-fn serve_instructor(edit connection: listener.Connection, instructors: config.Tokens, token: Str) {
-  match auth_throttle.verify_token_text(connection.socket, token, instructors) {
-    :valid(name) => connection.send("TEACHING {name}\n")
+fn serve_instructor(
+  edit connection: listener.Connection,
+  table: phrases.Table,
+  instructors: config.Tokens,
+  token: Str,
+) {
+  name = match auth_throttle.verify_token_text(connection.socket, token, instructors) {
+    :valid(owner) => owner
     :invalid => fail Refusal.denied
     :try_later => fail Refusal.try_later
   }
 
+  connection.send("TEACHING {name}\n")
   connection.idle_timeout = forever  // An exercise may run for a long time before its review.
   loop {
     connection.mark_idle()
     line = protocol.printable(connection.read_line(max_line_size))
     if line.is_blank() { continue }
-    reply = carry_out(protocol.parse_order(line)) catch refusal { refusal.line() }
+    reply = carry_out(table, name, line) catch refusal { refusal.line() }
     connection.send("{reply}\n")
   }
 }
 
-fn carry_out(order: protocol.Order) -> Text {
-  match order {
+fn carry_out(table: phrases.Table, name: Str, line: Str) -> Text {
+  match reading.read_order(table, line) {
     :review(lift) => shared_state.read(Shared, state => state.review(lift))
     :garble(lift, noun) => {
       shared_state.change(Shared, (state, _) => state.order_garble(lift, noun))
       "GARBLING {lift} {if noun is some(chosen) { chosen.name } else { "off" }}"
+    }
+    :stop(named) => {
+      stopped = shared_state.change(
+        Shared,
+        (state, tx) => state.order_stop(edit tx, table, name, line, named),
+      )
+      if stopped is some(lift) { "STOPPED {lift}" } else { "STOPPED all" }
     }
   }
 }
