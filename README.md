@@ -91,6 +91,7 @@ Lines are UTF-8, of 1,024 bytes at most. An instruction, say-back or all-clear w
 | An instructor, first | `TEACH token` | Signs in |
 | An instructor | `GARBLE lift chair\|lift\|off` | Garbles that number in the lift's next instruction that has one |
 | | `REVIEW lift` | Lists the lift's drills, and who caught each |
+| | `SCORES` | Lists each trainee's score |
 | | `STOP lift` | Stops that lift |
 | | anything else with a stop word | Stops every lift |
 
@@ -103,6 +104,23 @@ Lines are UTF-8, of 1,024 bytes at most. An instruction, say-back or all-clear w
     bea < MEANS 4 stopp, Lift 3
 
 Only `STOP 3` or `STOP lift 3`, in any letter case, stops just one lift. Any other line with a stop word, in any of the table's languages, stops every lift that anyone has ever joined, and gets `STOPPED all`. So does a `STOP` for a lift that nobody has joined. Only its two stations can restart a lift.
+
+## Scores
+
+`SCORES` gives the number of trainees, and then a line for each, in the order that they first joined.
+
+    ida > SCORES
+    ida < SCORES 2
+    ida < SCORE ann agreed=0 slips=0 caught=1 missed=0 false_alarms=0
+    ida < SCORE bea agreed=1 slips=0 caught=0 missed=1 false_alarms=0
+
+| Count | What it counts |
+|-|-|
+| `agreed` | Their say-backs that were confirmed |
+| `slips` | Their say-backs that meant neither what was sent nor what they last heard for that instruction |
+| `false_alarms` | Instructions that weren't garbled, but that they asked to hear again before any say-back. Each counts once |
+
+Only a say-back that's passed on counts, and a refused `AGAIN` doesn't.
 
 ## Negations
 
@@ -160,6 +178,8 @@ The rows down to `chair` are required. Keep negations out of the phrases for oth
 - **A misspelled stop is no stop.** Nor is one that's backspaced over, isn't in UTF-8, or uses a word that the table lacks. If you aren't sent `STOP`, the lift hasn't stopped.
 - **Only "lift N" names another lift.** `stop lift 1 and 2`, `stop lifts 1 and 2` and `arrêtez le télésiège n°2` leave lift 2 running, and `stop lift twenty-one` stops lift 20 and not 21. Your own lift always stops, but you aren't told which others did.
 - **Only an all-clear's words are checked.** A symbol or a question with no question mark goes unnoticed, so `CLEAR 0 lift 3 clear ❌` and `CLEAR 0 is lift 3 clear` are all-clears.
+- **Scores go by name, and end with the server.** They follow the exact name across lifts and reconnections, so namesakes share one, and `Bea` isn't `bea`. They're kept whether or not anyone watches, and include drills that the review has dropped.
+- **Only the first 1,000 names are scored.** Later ones practice as usual, and once there is one, the first line is `SCORES 1000 full`.
 - **A dead link takes minutes to notice.** It's left to TCP keepalive, which takes 100 to 200 seconds on an idle link. Until then the lift runs on, and the seat stays taken.
 
 ## What's proved, and what's tested

@@ -1123,6 +1123,56 @@ test "when an instructor's stop and a restart cross, the lift ends up stopped" {
   })
 }
 
+// ## Scores
+
+// Returns a trainee's counts, as Ida is sent them.
+fn score(name: Str) -> Text {
+  lines = send("ida", "SCORES")
+  [counts] =
+    lines.filter_map(line => line.strip_prefix("SCORE {name} ")) else panic("a name has one score")
+  counts
+}
+
+const blank_score = "agreed=0 slips=0 caught=0 missed=0 false_alarms=0"
+
+test "a refused line isn't scored, and nor is asking again after a say-back" {
+  with_lift_running(() => {
+    sign_in()
+    for _ in 0..2 { _ = send("ann", "SAY slow lift 3") }
+    for line in ["AGAIN 2", "BACK 2 slow lift 3"] {
+      expect is_refused(send("ann", line), "not_receiver")
+    }
+
+    for line in ["AGAIN 9", "BACK 2 Lift 3 schneller", "AGAIN 2", "BACK 3 roger"] {
+      _ = send("bea", line)
+    }
+
+    expect score("bea") == "agreed=1 slips=1 caught=0 missed=0 false_alarms=0"
+    for _ in 0..2 { _ = send("bea", "AGAIN 3") }
+    expect score("bea") == "agreed=1 slips=1 caught=0 missed=0 false_alarms=1"
+    expect score("ann") == blank_score
+  })
+}
+
+test "namesakes share a score, and only a name that's been seated has one" {
+  with_lift_running(() => {
+    sign_in()
+    expect is_refused(send("eve", "JOIN 3 top en eve"), "taken")
+    _ = send("cy", "JOIN 4 top en Bea")
+    _ = send("di", "JOIN 4 bottom en bea")
+    _ = send("cy", "SAY check lift 4")
+    _ = send("di", "BACK 1 check lift 4")
+    expect send("ida", "scores") == [
+      "SCORES 3",
+      "SCORE ann {blank_score}",
+      "SCORE bea agreed=2 slips=0 caught=0 missed=0 false_alarms=0",
+      "SCORE Bea {blank_score}",
+    ]
+    expect is_refused(send("ann", "SCORES"), "unknown")
+    expect is_refused(send("flo", "SCORES"), "join_first")
+  })
+}
+
 // ## Starting up
 
 test "the relay won't start with a bad phrase table" {

@@ -24,6 +24,7 @@ pub type Command =
 pub type Order =
   | garble(lift: Number, noun: Noun?)
   | review(lift: Number)
+  | scores
   | stop(lift: Number?)  // With none, it's for every lift.
 
 // Returns a line as text that's safe to show on another station's terminal. What isn't text, such
@@ -118,6 +119,7 @@ fn order(line: Str) -> Order? {
     ["review", lift] => :review(try number(lift))
     ["garble", lift, "off"] => :garble(try number(lift), none)
     ["garble", lift, noun] => :garble(try number(lift), try Noun.from_name(noun))
+    ["scores"] => :scores
     ["stop", lift] | ["stop", "lift", lift] => :stop(number(lift))
     ["stop", ..] => :stop(none)
     else => none

@@ -1,6 +1,6 @@
 // The state that all connections share, and what each command does to it. A command makes all of
 // its checks before it changes anything, since a refusal undoes nothing.
-part garbling
+part garbling, scoring
 
 import shared_state { Queue, SharedState, Table, Tx, Visitor }
 import tasks
@@ -12,6 +12,7 @@ import ./protocol { Command }
 import ./reading { Stop }
 import ./refusal { Refusal, UnknownWord }
 import ./review
+import ./scores { Scores }
 import ./seats { Number, Seat }
 import ./stations { Label, Stations, Trainee }
 import ./wording
@@ -24,6 +25,9 @@ pub type Relay {
   garble_orders: Table<Number, Noun> = Table(),
   drills: Table<Number, List<Drill>> = Table(),
   holds: Queue<Hold> = Queue(),
+  pub readonly scores: Scores = Scores(),
+  // The waiting instructions that have been said back or asked for again.
+  answered: Table<Number, Set<Id>> = Table(),
 }
   // No lift is forgotten or set back, so an instruction keeps its first meaning while it waits, and
   // one that a stop has canceled never returns.
@@ -47,6 +51,8 @@ fn Relay.visit_tables(edit self, edit visitor: Visitor) {
   @garble_orders.visit(edit visitor)
   @drills.visit(edit visitor)
   @holds.visit(edit visitor)
+  @scores.visit_tables(edit visitor)
+  @answered.visit(edit visitor)
 }
 
 pub fn new() -> SharedState<Relay> { shared_state.new(Relay {}, Relay.visit_tables) }
@@ -64,6 +70,7 @@ pub fn Relay.join(edit self, edit tx: Tx, seat: Seat, trainee: Trainee) {
 
   if @stations.trainee(seat) is not none { fail Refusal.taken }
   @stations.seat(seat, trainee)
+  @scores.enroll(trainee.name)
   if not @lifts.has(seat.lift) { @lifts.put(seat.lift, Lift(seat.lift)) }
   @stations.tell(edit tx, seat, :joined, "{seat.lift} {seat.end.name}")
   @stations.tell(edit tx, seat, :stop, "{@lifts.at(seat.lift).last_stop} (the lift is stopped)")
@@ -319,6 +326,7 @@ fn Relay.say_back(
   was_running = @lifts.at(seat.lift).is_running
   verdict = @lifts.at_to_edit(seat.lift).say_back(seat.end, id, said)
   @pass_on(edit tx, table, seat.opposite(), :said_back, id, text, said)
+  @score_say_back(seat, id, sent, said)
 
   var is_revealed = false
   if @drill(seat.lift, id) is some(drill) and drill.caught_by is none {
@@ -375,6 +383,7 @@ fn Relay.cancel(edit self, edit tx: Tx, seat: Seat, id: Id) {
 fn Relay.ask_again(edit self, edit tx: Tx, table: phrases.Table, seat: Seat, id: Id) {
   if @lifts.at(seat.lift).instruction(id).from == seat.end { fail Refusal.not_receiver }
   if @awaits_sender(seat.lift, id) { fail StillHeld { id } }
+  @score_asking_again(seat, id)
   _ = @reveal_garble(edit tx, seat.lift, id, :receiver)
   @repeat(edit tx, table, seat.lift, id)
 }

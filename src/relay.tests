@@ -68,6 +68,24 @@ type Model {
   noun_to_garble: Text? = none,
   mishaps: List<Mishap> = [],
   held_verdicts: Deque<Int> = Deque(),
+  last_heard: Map<Int, Words> = Map(),
+  may_be_false_alarms: Set<Int> = Set(),
+  scores: Map<Text, Map<Text, Int>> = Map(),
+}
+
+fn Model.seat(edit self, end: End, name: Str) {
+  @names[end] = name
+  if not @scores.has(name) { @scores[name] = Map.of(counts, count => (count, 0)) }
+}
+
+const counts: List<Text> = ["agreed", "slips", "caught", "missed", "false_alarms"]
+
+fn Model.score(edit self, end: End, count: Str) { @scores[@names[end]][count] += 1 }
+
+fn Model.score_lines(self) -> List<Text> {
+  ["SCORES {@scores.size}"] + @scores.map((name, score) => {
+    "SCORE {name} {score.map((count, value) => "{count}={value}").join(" ")}"
+  })
 }
 
 fn Model.garble(edit self, sent: Waiting) {
@@ -88,6 +106,8 @@ fn Model.garble(edit self, sent: Waiting) {
   (sender, receiver) = (@names[sent.from], @names[sent.from.other()])
   @mishaps.push(Mishap { sent, noun, heard, sender, receiver })
   @noun_to_garble = none
+  @last_heard[sent.id] = heard
+  @may_be_false_alarms.swap_remove(sent.id)
 }
 
 // Finds an instruction's garble, if it can still be caught.
@@ -101,6 +121,7 @@ fn Model.credit_if(edit self, id: Int, outcome: Str, deserves: fn(Mishap) -> Boo
   if not (@uncaught(id) is some(found) and deserves(found)) { return [] }
   edit mishap = @mishaps.first_where(each => each.sent.id == id) else panic("it was found")
   mishap.outcome = outcome
+  @last_heard[id] = mishap.sent.words
   ["GARBLED {id} {mishap.catcher() else panic("it's caught")}"]
 }
 
@@ -114,6 +135,11 @@ fn Model.cancel(edit self, by: End, id: Int) -> List<Text> {
 }
 
 fn Model.ask_again(edit self, by: End, id: Int) -> List<Text> {
+  if @waiting.any(each => each.id == id and each.from != by) and @may_be_false_alarms.has(id) {
+    @may_be_false_alarms.swap_remove(id)
+    @score(by, "false_alarms")
+  }
+
   @credit_if(id, "receiver", mishap => mishap.sent.from != by and not mishap.was_repeated)
 }
 
@@ -203,6 +229,8 @@ fn Model.say(edit self, from: End, words: Words) -> List<Text> {
     @messages += 1
     sent = Waiting { id: @messages, from, words }
     @waiting.push(sent)
+    @last_heard[sent.id] = words
+    _ = @may_be_false_alarms.add(sent.id)
     @garble(sent)
   }
 
@@ -214,8 +242,14 @@ fn Model.say_back(edit self, by: End, id: Int, words: Words) -> List<Text> {
   is_passed_on = not is_held and @waiting.any(each => each.id == id and each.from != by)
   if not is_passed_on { return @heed(by, words) }
 
+  @may_be_false_alarms.swap_remove(id)
+  if words != @last_heard[id] and @waiting.any(each => each.id == id and each.words != words) {
+    @score(by, "slips")
+  }
+
   caught = @hear_say_back(id, words)
   var events = @end_where("CONFIRMED", each => each.id == id and each.words == words)
+  if not events.is_empty() { @score(by, "agreed") }
   if not events.is_empty() and words.is_start() and not @is_running {
     @is_running = true
     events.push("RUNNING 3")
@@ -333,12 +367,12 @@ fn Relay.labels_at(edit self, end: End) -> List<Text> {
   output.text.lines().map(line => "{line.cut(' ').0}")
 }
 
-test "the relay agrees with the model, on what's confirmed and on who caught each garble" {
+test "the relay agrees with the model, on what's confirmed, who caught each garble and the scores" {
   table = samples.table()
   var state = Relay {}, model = Model {}, tx = Tx.for_test(), rng = random.new(each(0..4))
   for end in End.all {
     state.seat_trainee(edit tx, end, "{end.name}")
-    model.names[end] = "{end.name}"
+    model.seat(end, end.name)
   }
 
   for end in End.all { _ = state.events_at(end) }
@@ -350,7 +384,7 @@ test "the relay agrees with the model, on what's confirmed and on who caught eac
       0 => {
         state.leave(edit tx, Seat { lift: 3, end })
         state.seat_trainee(edit tx, end, "{end.name}{step}")
-        model.names[end] = "{end.name}{step}"
+        model.seat(end, "{end.name}{step}")
         expect state.events_at(end.other()) == model.stop()
         expect state.events_at(end) == ["STOP {model.latest_stop}"]
       }
@@ -374,6 +408,7 @@ test "the relay agrees with the model, on what's confirmed and on who caught eac
 
     if step % 100 == 99 {
       expect state.review(3) == model.review().join("\n")
+      expect state.scores.report() == model.score_lines().join("\n")
       reviewed.extend(model.mishaps.map(mishap => model.outcome(mishap)))
     }
   }

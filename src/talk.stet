@@ -107,6 +107,7 @@ fn serve_instructor(
 fn carry_out(table: phrases.Table, name: Str, line: Str) -> Text {
   match reading.read_order(table, line) {
     :review(lift) => shared_state.read(Shared, state => state.review(lift))
+    :scores => shared_state.read(Shared, state => state.scores.report())
     :garble(lift, noun) => {
       shared_state.change(Shared, (state, _) => state.order_garble(lift, noun))
       "GARBLING {lift} {if noun is some(chosen) { chosen.name } else { "off" }}"

@@ -1,0 +1,34 @@
+// What a receiver's answers add to their score.
+part of relay
+
+// Call this before the say-back reveals a garble, since the receiver then hears the original.
+fn Relay.score_say_back(edit self, receiver: Seat, id: Id, sent: Meaning, said: Meaning) {
+  heard = if @drill(receiver.lift, id) is some(drill) and drill.caught_by is none {
+    drill.garble.applied_to(sent)
+  } else {
+    sent
+  }
+
+  _ = @note_answer(receiver.lift, id)
+  if said == sent {
+    @scores.add(@trainee(receiver).name, :agreed)
+  } else if said != heard {
+    @scores.add(@trainee(receiver).name, :slips)
+  }
+}
+
+fn Relay.score_asking_again(edit self, receiver: Seat, id: Id) {
+  is_first = @note_answer(receiver.lift, id)
+  if is_first and @drill(receiver.lift, id) is none {
+    @scores.add(@trainee(receiver).name, :false_alarms)
+  }
+}
+
+// Returns whether this is the first answer to that instruction, and forgets those that have ended.
+fn Relay.note_answer(edit self, lift: Number, id: Id) -> Bool {
+  waiting = @lifts.at(lift).unconfirmed
+  edit answered = @answered.get_or_insert(lift, Set())
+  is_first = answered.add(id)
+  answered.retain(kept => waiting.has(kept))
+  is_first
+}
