@@ -118,6 +118,8 @@ Only `STOP 3` or `STOP lift 3`, in any letter case, stops just one lift. Any oth
 |-|-|
 | `agreed` | Their say-backs that were confirmed |
 | `slips` | Their say-backs that meant neither what was sent nor what they last heard for that instruction |
+| `caught` | Drills credited to them, as receiver or sender |
+| `missed` | Drills that they said back without earning the credit, or in which, as sender, they let the ten seconds run out. Each misses a drill once at most, and a later stop doesn't undo that |
 | `false_alarms` | Instructions that weren't garbled, but that they asked to hear again before any say-back. Each counts once |
 
 Only a say-back that's passed on counts, and a refused `AGAIN` doesn't.

@@ -84,6 +84,14 @@ fn Relay.reveal_garble(edit self, edit tx: Tx, lift: Number, id: Id, catcher: Ca
   edit drill = history.first_where(kept => kept.id == id) else return false
   if not drill.credit(catcher) { return false }
 
+  // A receiver who repeated the garble was scored then, since a stop may come before the verdict.
+  match catcher {
+    :receiver => @scores.add(drill.receiver, :caught)
+    :sender => @scores.add(drill.sender, :caught)
+    :relay if drill.was_repeated => @scores.add(drill.sender, :missed)
+    :relay => @scores.add(drill.receiver, :missed)
+  }
+
   notice =
     "{id} {drill.garble.describe()}, caught by {drill.catcher_name() else panic("it's caught")}"
   @stations.tell_both(edit tx, lift, :garbled, _ => notice)
@@ -101,6 +109,7 @@ fn Relay.hold_verdict(edit self, edit tx: Tx, receiver: Seat, id: Id) {
   edit drill = @drills.at_to_edit(receiver.lift).first_where(kept => kept.id == id)
     else panic("only a drill is held")
   drill.note_repeated()
+  @scores.add(drill.receiver, :missed)
   @holds.push_back(Hold { lift: receiver.lift, id, due: Clock.monotonic() + time_to_object })
   tx.wake_all(hold_added)
 }

@@ -122,6 +122,8 @@ fn Model.credit_if(edit self, id: Int, outcome: Str, deserves: fn(Mishap) -> Boo
   edit mishap = @mishaps.first_where(each => each.sent.id == id) else panic("it was found")
   mishap.outcome = outcome
   @last_heard[id] = mishap.sent.words
+  if outcome == "sender" { @scores[mishap.sender]["caught"] += 1 }
+  if outcome == "receiver" { @scores[mishap.receiver]["caught"] += 1 }
   ["GARBLED {id} {mishap.catcher() else panic("it's caught")}"]
 }
 
@@ -145,8 +147,9 @@ fn Model.ask_again(edit self, by: End, id: Int) -> List<Text> {
 
 fn Model.hear_say_back(edit self, id: Int, words: Words) -> List<Text> {
   mishap = @uncaught(id) else return []
+  is_right = words.number(mishap.noun) == mishap.sent.words.number(mishap.noun)
+  if not is_right { @scores[mishap.receiver]["missed"] += 1 }
   if words != mishap.heard {
-    is_right = words.number(mishap.noun) == mishap.sent.words.number(mishap.noun)
     return @credit_if(id, if is_right { "receiver" } else { "relay" }, _ => true)
   }
 
@@ -160,6 +163,7 @@ fn Model.hear_say_back(edit self, id: Int, words: Words) -> List<Text> {
 
 fn Model.end_hold(edit self) -> List<Text> {
   id = @held_verdicts.pop_front() else return []
+  if @uncaught(id) is some(mishap) { @scores[mishap.sender]["missed"] += 1 }
   @credit_if(id, "relay", _ => true)
 }
 
