@@ -1255,6 +1255,36 @@ test "namesakes share a score, and only a name that's been seated has one" {
   })
 }
 
+// ## An instructor's connection
+
+test "an instructor's answers come in order, and before the goodbye" {
+  with_server(() => {
+    reply = write_bytes("ida", "TEACH {token}\nSCORES\n\nSTOP\n{"x".repeat(1_025)}\n", 1s)
+    expect reply.bytes().utf8_lossy()
+      == "TEACHING ida\nSCORES 0\nSTOPPED all\nBYE that line is too long\n"
+  })
+}
+
+test "an instructor who asks for megabytes of answers before reading any gets them all" {
+  with_pair(() => {
+    for _ in 0..20 { send_garbled() }
+    review = send("ida", "REVIEW 3")
+    lines = exchange("ida", "REVIEW 3\n".repeat(3_000))
+    expect lines.size == 3_000 * review.size
+      and lines.chunks(review.size).all(each => each == review)
+  })
+}
+
+test "a shutdown doesn't wait for an idle instructor" {
+  with_server(() => {
+    sign_in()
+    since = checkpoint()
+    send_sigterm()
+    expect since.exit_codes() == [0] and checkpoint().at - since.at < 1000
+    expect receive("ida") == ["BYE the relay is shutting down"]
+  })
+}
+
 // ## Starting up
 
 test "the relay won't start with a bad phrase table" {

@@ -1,6 +1,7 @@
 // Who is at each station, and the lines that each has yet to be sent.
 import shared_state { Table, Tx, Visitor }
 import tasks
+import ./feeds { Feeds }
 import ./phrases { Language }
 import ./seats { End, Name, Number, Seat }
 
@@ -36,6 +37,7 @@ pub data Trainee { name: Name, language: Language }
 pub type Stations {
   trainees: Table<Seat, Trainee> = Table(),
   outboxes: Table<Seat, Outbox> = Table(),
+  pub feeds: Feeds = Feeds(),
 }
   // Whoever is seated can be told.
   claim every seat: Seat { @trainees.has(seat) == @outboxes.has(seat) }
@@ -45,6 +47,7 @@ pub fn Stations.new() -> Stations { Stations {} }
 pub fn Stations.visit_tables(edit self, edit visitor: Visitor) {
   @trainees.visit(edit visitor)
   @outboxes.visit(edit visitor)
+  @feeds.visit_tables(edit visitor)
 }
 
 pub fn Stations.trainee(self, seat: Seat) -> Trainee? { @trainees.get(seat) }

@@ -5,6 +5,7 @@ import tasks
 import server/auth_throttle
 import server/config
 import server/listener
+import ./feeds { FeedId }
 import ./phrases
 import ./protocol { Join }
 import ./reading
@@ -81,6 +82,13 @@ fn obey(table: phrases.Table, seat: Seat, line: Str) {
   shared_state.change(Shared, (state, tx) => state.obey(edit tx, table, seat, line))
 }
 
+// However an instructor's connection ends, this is dropped and their feed is closed.
+unique type Session { feed: FeedId } cleanup close_feed(feed)
+
+fn close_feed(feed: FeedId) {
+  shared_state.change(Shared, (state, tx) => state.stations.feeds.close(edit tx, feed))
+}
+
 fn serve_instructor(
   edit connection: listener.Connection,
   table: phrases.Table,
@@ -94,14 +102,74 @@ fn serve_instructor(
   }
 
   connection.send("TEACHING {name}\n")
+  connection.flush()
   connection.idle_timeout = forever  // An exercise may run for a long time before its review.
+  session = Session { feed: shared_state.change(Shared, (state, _) => state.stations.feeds.open()) }
+
+  // Another task does the writing, so that a stop is read even while the instructor is behind.
+  socket = connection.socket
+  (reason, was_all_sent) = tasks.all(
+    () => take_orders(edit connection, table, name, session.feed),
+    () => send_feed(socket, session.feed),
+  )
+  if not was_all_sent { fail listener.EndReason.aborted }
+  if reason is some(ending) { fail ending }
+}
+
+// Returns why reading failed, or none if the feed was closed first. To fail here would cancel the
+// sending of the last answers.
+fn take_orders(
+  edit connection: listener.Connection,
+  table: phrases.Table,
+  name: Str,
+  feed: FeedId,
+) -> listener.EndReason? {
   loop {
-    connection.mark_idle()
-    line = protocol.printable(connection.read_line(max_line_size))
+    next = next_order(edit connection, feed) catch reason {
+      shared_state.change(Shared, (state, tx) => state.stations.feeds.finish(edit tx, feed))
+      return reason
+    }
+
+    line = try next
     if line.is_blank() { continue }
     reply = carry_out(table, name, line) catch refusal { refusal.line() }
-    connection.send("{reply}\n")
+    shared_state.change(Shared, (state, tx) => state.stations.feeds.answer(edit tx, feed, reply))
   }
+}
+
+// Returns none once the feed is closed.
+fn next_order(edit connection: listener.Connection, feed: FeedId) -> Text? {
+  signal = feeds.signal(feed)
+  has_room = signal.wait_until(
+    forever,
+    () => shared_state.read(Shared, state => state.stations.feeds.has_room_for_answer(feed)),
+  )
+  if not has_room { fail listener.EndReason.aborted }
+
+  connection.mark_idle()
+  line = try connection.read_line_or(
+    max_line_size,
+    signal,
+    () => shared_state.read(Shared, state => not state.stations.feeds.is_open(feed)),
+  )
+  protocol.printable(line)
+}
+
+// Sends the feed up to its end, and closes it. Returns false if a write failed.
+fn send_feed(socket: net.ConnId, feed: FeedId) -> Bool {
+  var was_sent = true
+  while feeds.signal(feed).wait_until(
+    forever,
+    () => shared_state.read(Shared, state => state.stations.feeds.has_output(feed)),
+  ) {
+    output =
+      shared_state.change(Shared, (state, tx) => state.stations.feeds.take_output(edit tx, feed))
+    was_sent = net.write_counted(socket, output.joined(), options.write_timeout).0 is :sent
+    if output.is_last or not was_sent { break }
+  }
+
+  close_feed(feed)
+  was_sent
 }
 
 fn carry_out(table: phrases.Table, name: Str, line: Str) -> Text {
