@@ -91,9 +91,23 @@ Lines are UTF-8, of 1,024 bytes at most. An instruction, say-back or all-clear w
 | An instructor, first | `TEACH token` | Signs in |
 | An instructor | `GARBLE lift chair\|lift\|off` | Garbles that number in the lift's next instruction that has one |
 | | `REVIEW lift` | Lists the lift's drills, and who caught each |
+| | `WATCH lift`, `WATCH lift off` | Begins or ends watching a lift |
 | | `SCORES` | Lists each trainee's score |
 | | `STOP lift` | Stops that lift |
 | | anything else with a stop word | Stops every lift |
+
+## Watching
+
+    ida > WATCH 3
+    ida < WATCHING 3 running bottom=ann top=bea
+    ida < TYPED 3 bottom ann SAY slow lift 3
+    ida < TOLD 3 bottom ann SENT 2 slow, lift 3
+    ida < TOLD 3 top bea HEAR 2 slow lift 3
+    ida < TOLD 3 top bea MEANS 2 langsam, Lift 3
+    ida < GONE 3 top bea
+    ida < TOLD 3 bottom ann LEFT bea
+
+A watcher gets `TYPED` for each nonblank line from a seated trainee, even a refused one, `TOLD` for each line that a station is sent except `BYE`, and `GONE` when a station's connection ends. Each station's lines come in order, a `TYPED` or `GONE` comes before the lines that it causes, and none splits an answer of several lines. Nobody need have joined the lift yet. An instructor can watch many lifts, and many can watch one. Trainees aren't told.
 
 ## An instructor's stop
 
@@ -180,6 +194,7 @@ The rows down to `chair` are required. Keep negations out of the phrases for oth
 - **A misspelled stop is no stop.** Nor is one that's backspaced over, isn't in UTF-8, or uses a word that the table lacks. If you aren't sent `STOP`, the lift hasn't stopped.
 - **Only "lift N" names another lift.** `stop lift 1 and 2`, `stop lifts 1 and 2` and `arrêtez le télésiège n°2` leave lift 2 running, and `stop lift twenty-one` stops lift 20 and not 21. Your own lift always stops, but you aren't told which others did.
 - **Only an all-clear's words are checked.** A symbol or a question with no question mark goes unnoticed, so `CLEAR 0 lift 3 clear ❌` and `CLEAR 0 is lift 3 clear` are all-clears.
+- **A watcher has to keep reading.** One who falls behind by more than 256 KB, plus 16 KB for each lift that they watch, is sent `BYE` and disconnected. One whose link takes nothing for ten seconds is just disconnected. No line before that is skipped, and until then their own stops pass at once. The exception is that an instructor's next line waits while over 1 MB of their answers is still to be sent.
 - **Scores go by name, and end with the server.** They follow the exact name across lifts and reconnections, so namesakes share one, and `Bea` isn't `bea`. They're kept whether or not anyone watches, and include drills that the review has dropped.
 - **Only the first 1,000 names are scored.** Later ones practice as usual, and once there is one, the first line is `SCORES 1000 full`.
 - **A dead link takes minutes to notice.** It's left to TCP keepalive, which takes 100 to 200 seconds on an idle link. Until then the lift runs on, and the seat stays taken.

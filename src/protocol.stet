@@ -24,6 +24,8 @@ pub type Command =
 pub type Order =
   | garble(lift: Number, noun: Noun?)
   | review(lift: Number)
+  | watch(lift: Number)
+  | unwatch(lift: Number)
   | scores
   | stop(lift: Number?)  // With none, it's for every lift.
 
@@ -119,6 +121,8 @@ fn order(line: Str) -> Order? {
     ["review", lift] => :review(try number(lift))
     ["garble", lift, "off"] => :garble(try number(lift), none)
     ["garble", lift, noun] => :garble(try number(lift), try Noun.from_name(noun))
+    ["watch", lift] => :watch(try number(lift))
+    ["watch", lift, "off"] => :unwatch(try number(lift))
     ["scores"] => :scores
     ["stop", lift] | ["stop", "lift", lift] => :stop(number(lift))
     ["stop", ..] => :stop(none)

@@ -28,7 +28,7 @@ pub table Refusal | advice: Str {
   running         | "the lift is already running"
   denied          | "that isn't an instructor's token"
   try_later       | "there have been too many wrong tokens"
-  teach_usage     | "send GARBLE lift chair|lift|off, REVIEW lift, SCORES or STOP lift"
+  teach_usage     | "send GARBLE lift chair|lift|off, REVIEW lift, WATCH lift [off], SCORES or STOP lift"
 }
 
 pub fn Refusal.reason(self) -> Text { "{@name} {@advice}" }

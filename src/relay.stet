@@ -13,7 +13,7 @@ import ./reading { Stop }
 import ./refusal { Refusal, UnknownWord }
 import ./review
 import ./scores { Scores }
-import ./seats { Number, Seat }
+import ./seats { End, Number, Seat }
 import ./stations { Label, Stations, Trainee }
 import ./wording
 
@@ -86,7 +86,7 @@ pub fn Relay.leave(edit self, edit tx: Tx, seat: Seat) {
   claim @keeps_holds_of(old self)
 
   name = @trainee(seat).name
-  @stations.vacate(seat)
+  @stations.vacate(edit tx, seat)
   @stations.tell(edit tx, seat.opposite(), :left, "{name}")
   canceled = @stop_lift(edit tx, seat.lift, "({name} left)")
   @tell_canceled(edit tx, seat.lift, canceled)
@@ -94,6 +94,17 @@ pub fn Relay.leave(edit self, edit tx: Tx, seat: Seat) {
 
 fn Relay.trainee(self, seat: Seat) -> Trainee {
   @stations.trainee(seat) else panic("someone is in that seat")
+}
+
+// Says whether a lift is running, and who is at each end.
+pub fn Relay.status(self, lift: Number) -> Text {
+  var text = if @lifts.get(lift)?.is_running == true { "running" } else { "stopped" }
+  for end in End.all {
+    text.add(" {end.name}=")
+    if @stations.trainee(Seat { lift, end }) is some(trainee) { text.add(trainee.name) }
+  }
+
+  text
 }
 
 // ## Instructions
@@ -155,6 +166,7 @@ pub fn Relay.obey(edit self, edit tx: Tx, table: phrases.Table, seat: Seat, line
     }
   }
 
+  @stations.show_typed(edit tx, seat, line)
   if reading.find_stop(table, @trainee(seat).language, line) is some(stop) {
     return @pass_stop(edit tx, table, seat, protocol.spoken_part(line), stop)
   }

@@ -57,12 +57,23 @@ pub fn Stations.seat(edit self, seat: Seat, take trainee: Trainee) {
   @outboxes.put(seat, Outbox {})
 }
 
-pub fn Stations.vacate(edit self, seat: Seat) {
+pub fn Stations.vacate(edit self, edit tx: Tx, seat: Seat) {
+  if @trainees.get(seat) is some(trainee) {
+    @feeds.show(edit tx, seat.lift, () => "GONE {describe(seat, trainee)}")
+  }
+
   @trainees.remove(seat)
   @outboxes.remove(seat)
 }
 
-// Queues a line for whoever is in the seat, if anyone is.
+// Shows watchers a line from the trainee in that seat.
+pub fn Stations.show_typed(edit self, edit tx: Tx, seat: Seat, line: Str) {
+  @feeds.show(edit tx, seat.lift, () => "TYPED {describe(seat, @trainees.at(seat))} {line}")
+}
+
+fn describe(seat: Seat, trainee: Trainee) -> Text { "{seat.lift} {seat.end.name} {trainee.name}" }
+
+// Queues a line for whoever is in the seat, if anyone is, and shows it to watchers.
 pub fn Stations.tell(edit self, edit tx: Tx, seat: Seat, label: Label, rest: Str) {
   // The line goes after those that are queued already, unless the station is being disconnected.
   claim if (old @outboxes).get(seat) is some(earlier) {
@@ -80,6 +91,12 @@ pub fn Stations.tell(edit self, edit tx: Tx, seat: Seat, label: Label, rest: Str
   outbox.is_last = outbox.text.size + line.size > max_outbox_size
   outbox.text.add(if outbox.is_last { "BYE you fell too far behind\n" } else { line })
   tx.wake_all(output_signal(seat))
+  if outbox.is_last { return }
+  @feeds.show(
+    edit tx,
+    seat.lift,
+    () => "TOLD {describe(seat, @trainees.at(seat))} {label.word} {rest}",
+  )
 }
 
 // Tells both stations of a lift, each in its own language.

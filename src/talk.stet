@@ -132,7 +132,9 @@ fn take_orders(
 
     line = try next
     if line.is_blank() { continue }
-    reply = carry_out(table, name, line) catch refusal { refusal.line() }
+
+    // Nothing waits between these two, so WATCHING comes before the watch's first line.
+    reply = carry_out(table, name, feed, line) catch refusal { refusal.line() }
     shared_state.change(Shared, (state, tx) => state.stations.feeds.answer(edit tx, feed, reply))
   }
 }
@@ -172,13 +174,21 @@ fn send_feed(socket: net.ConnId, feed: FeedId) -> Bool {
   was_sent
 }
 
-fn carry_out(table: phrases.Table, name: Str, line: Str) -> Text {
+fn carry_out(table: phrases.Table, name: Str, feed: FeedId, line: Str) -> Text {
   match reading.read_order(table, line) {
     :review(lift) => shared_state.read(Shared, state => state.review(lift))
     :scores => shared_state.read(Shared, state => state.scores.report())
     :garble(lift, noun) => {
       shared_state.change(Shared, (state, _) => state.order_garble(lift, noun))
       "GARBLING {lift} {if noun is some(chosen) { chosen.name } else { "off" }}"
+    }
+    :watch(lift) => shared_state.change(Shared, (state, _) => {
+      state.stations.feeds.watch(feed, lift)
+      "WATCHING {lift} {state.status(lift)}"
+    })
+    :unwatch(lift) => {
+      shared_state.change(Shared, (state, _) => state.stations.feeds.unwatch(feed, lift))
+      "WATCHING {lift} off"
     }
     :stop(named) => {
       stopped = shared_state.change(
