@@ -10,6 +10,7 @@ const allowance_per_lift = 16 << 10
 
 // An instructor's next line isn't read while more than this of their answers is unsent.
 const max_answers_size = 1 << 20
+const piece_size = 64 << 10
 const feed_changed = tasks.Notify.new()
 
 // Each connection has a feed of its own, even if two share a token.
@@ -25,10 +26,11 @@ pub type Feed {
 
 fn Feed.visit_tables(edit self, edit visitor: Visitor) { @texts.visit(edit visitor) }
 
-pub fn Feed.joined(self) -> Text {
-  var whole = ""
-  @texts.each(text => whole.add(text.value))
-  whole
+// Takes the text for one write. Until then, a line is shared by all who watch its lift.
+pub fn Feed.take_piece(edit self) -> Text? {
+  var piece = ""
+  while piece.size < piece_size and @texts.pop_front() is some(text) { piece.add(text.value) }
+  if piece.is_empty() { none } else { piece }
 }
 
 pub type Feeds {

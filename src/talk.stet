@@ -21,7 +21,9 @@ pub const options: listener.Options = listener.Options {
   write_timeout: 10s,
   files_per_connection: 0,
   memory_per_connection: 160 << 10,  // A full outbox, and another that's being sent.
-  limits: tasks.Limits { cpu: :per_slice(10s), memory: 4 << 20 },
+  // A cap on memory would undo a stop that reaches enough stations and watchers. What a connection
+  // holds otherwise is bounded by the sizes of its lines and its outbox or feed.
+  limits: tasks.Limits { cpu: :per_slice(10s) },
 }
 
 pub fn handle_connection(
@@ -164,9 +166,12 @@ fn send_feed(socket: net.ConnId, feed: FeedId) -> Bool {
     forever,
     () => shared_state.read(Shared, state => state.stations.feeds.has_output(feed)),
   ) {
-    output =
+    var output =
       shared_state.change(Shared, (state, tx) => state.stations.feeds.take_output(edit tx, feed))
-    was_sent = net.write_counted(socket, output.joined(), options.write_timeout).0 is :sent
+    while was_sent and output.take_piece() is some(piece) {
+      was_sent = net.write_counted(socket, piece, options.write_timeout).0 is :sent
+    }
+
     if output.is_last or not was_sent { break }
   }
 
