@@ -1,6 +1,7 @@
 // Plays long random exercises on the relay and on a plain model, which is written from the rules in
 // NOTES.md. The model knows only the words that were typed, and calls none of the relay's code.
 import random
+import ./feeds { FeedId }
 import ./samples
 import ./seats { End, Name }
 
@@ -402,6 +403,11 @@ test "the relay agrees with the model, on what's confirmed, who caught each garb
         events = model.end_hold()
         for listener in End.all { expect state.events_at(listener) == events }
       }
+      13 if step % 2 == 0 => {
+        _ = state.order_stop(edit tx, table, "ida", "Halt!", Number.of(3 + rng.below(2)))
+        events = model.stop()
+        for listener in End.all { expect state.events_at(listener) == events }
+      }
       else => {
         (line, events) = model.random_step(edit rng, end)
         state.obey(edit tx, table, Seat { lift: 3, end }, line)
@@ -437,6 +443,118 @@ test "a station that falls behind misses no stop before it's told BYE, and its p
   outbox = snapshot.stations.take_output(laggard)
   expect outbox.is_last and outbox.text.ends_with("\nBYE you fell too far behind\n")
   expect state.events_at(laggard.end) == List.filled_by(62, i => "STOP {i + 1}")  // That's 64 KB.
+}
+
+// ## Watching
+
+fn Relay.add_watcher(edit self) -> FeedId {
+  feed = @stations.feeds.open()
+  @stations.feeds.watch(feed, 3)
+  feed
+}
+
+fn Relay.shown_to(edit self, edit tx: Tx, feed: FeedId) -> List<Text> {
+  var output = @stations.feeds.take_output(edit tx, feed), lines = List<Text>()
+  while output.take_piece() is some(piece) { lines.append(piece.lines().map(line => "{line}")) }
+  lines
+}
+
+// Returns the text that a watcher's lines say was sent to that station.
+fn told(shown: [Text], end: End) -> Text {
+  shown
+    .filter_map(line => line.strip_prefix("TOLD 3 {end.name} trainee ").map(rest => "{rest}\n"))
+    .join("")
+}
+
+type Step = type_line(Text) | rejoin | garble | end_hold | instructor_stop
+
+fn Relay.take_step(edit self, edit tx: Tx, table: phrases.Table, end: End, step: Step) {
+  match step {
+    :type_line(line) => @obey(edit tx, table, Seat { lift: 3, end }, line)
+    :rejoin => {
+      @leave(edit tx, Seat { lift: 3, end })
+      @seat_trainee(edit tx, end)
+    }
+    :garble => @order_garble(3, :chair)
+    :end_hold => if @next_hold() is some(hold) { @end_hold(edit tx, table, hold) }
+    :instructor_stop => _ = @order_stop(edit tx, table, "ida", "Halt!", none)
+  }
+}
+
+// The model only serves to choose lines that make sense.
+fn Model.choose_step(edit self, edit rng: random.Rng, end: End) -> Step {
+  match rng.below(100) {
+    0 | 1 => {
+      _ = @stop()
+      if rng.below(2) == 0 { :rejoin } else { :instructor_stop }
+    }
+    2..=11 => {
+      @noun_to_garble = "chair"
+      :garble
+    }
+    12..=14 => {
+      _ = @end_hold()
+      :end_hold
+    }
+    else => :type_line(@random_step(edit rng, end).0)
+  }
+}
+
+test "watchers who read, stall or leave change nothing, and one who reads sees every line" {
+  table = samples.table()
+  var watched = Relay {}, model = Model {}, tx = Tx.for_test(), rng = random.new(each(0..2))
+  for end in End.all {
+    watched.seat_trainee(edit tx, end)
+    model.seat(end, "trainee")
+  }
+
+  for end in End.all { _ = watched.events_at(end) }
+
+  var alone = copy watched, visitor = watched.add_watcher()
+  (reader, stalled) = (watched.add_watcher(), watched.add_watcher())
+  for _ in 0..4_000 {
+    end = End.all[rng.below(2)]
+    step = model.choose_step(edit rng, end)
+    alone.take_step(edit tx, table, end, step)
+    watched.take_step(edit tx, table, end, step)
+
+    shown = watched.shown_to(edit tx, reader)
+    causes: List<Text> = match step {
+      :type_line(line) => ["TYPED 3 {end.name} trainee {line}"]
+      :rejoin => ["GONE 3 {end.name} trainee"]
+      else => []
+    }
+
+    expect shown.first_items(causes.size) == causes
+    expect shown[causes.size..].all(line => line.starts_with("TOLD "))
+    for listener in End.all {
+      output = alone.stations.take_output(Seat { lift: 3, end: listener })
+      expect watched.stations.take_output(Seat { lift: 3, end: listener }) == output
+      expect told(shown, listener) == output.text
+    }
+
+    if rng.below(50) == 0 {
+      watched.stations.feeds.close(edit tx, visitor)
+      visitor = watched.add_watcher()
+    }
+  }
+
+  expect watched.review(3) == alone.review(3) and watched.scores.report() == alone.scores.report()
+  expect watched.shown_to(edit tx, stalled).last() == "BYE you fell too far behind"
+}
+
+test "a watcher isn't shown the lines that a station fell too far behind to be sent" {
+  table = samples.table()
+  var state = Relay {}, tx = Tx.for_test(), shown = List<Text>()
+  watcher = state.add_watcher()
+  state.seat_trainee(edit tx, :top)
+  for _ in 0..100 {
+    _ = state.order_stop(edit tx, table, "ida", "stop{"!".repeat(1_000)}", none)
+    shown.append(state.shown_to(edit tx, watcher))
+  }
+
+  expect state.stations.take_output(Seat { lift: 3, end: :top }).text
+    == "{told(shown, :top)}BYE you fell too far behind\n"
 }
 
 // ## Warnings in any words
