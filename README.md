@@ -210,8 +210,9 @@ The proofs hold for any phrase table. They begin with the phrases that were look
 - The parts that are picked out as different are exactly those that differ. Their wording is only tested.
 
 **Stops**
-- A line with a stop phrase is a stop, unless it has both a command and a "do not stop". Those lines are only tested, and so is finding the lifts that a stop names.
+- A line with a stop phrase is a stop, unless it has both a well-formed command and a "do not stop". Those lines are only tested, and so is finding the lifts that a stop names.
 - A stop is never refused or garbled. It stops the speaker's lift and each named lift that anyone has joined, and changes no other. Each is left with nothing waiting and no all-clear, and its stations are sent `STOP`. The rest of that line, and the `CANCELED` lines, are only tested.
+- An instructor's line with a stop word in any language is never refused, and unless it's a well-formed command it stops every lift that anyone has joined. One that's parsed as `STOP n` stops just that lift, or all of them if nobody has joined it. Each is left as after any stop. An instructor can't clear or start a lift.
 - A station whose connection ends leaves its seat, which stops the lift and sends `STOP` to the other station.
 
 **Restarts and warnings**
@@ -227,7 +228,14 @@ The proofs hold for any phrase table. They begin with the phrases that were look
 - The check on a negation's place passes a single one that's placed rightly. Two, as in "ne … pas", are only tested, and so is that the whole message is then accepted.
 
 **Drills**
-- Only a connection whose token was accepted can garble or review, and nothing is garbled without an order for that lift. Checking the token is only tested.
+- Nothing is garbled without an order for that lift.
 - A trainee is only credited for a line from their own station, and the sender only after the garble has been said back. When the time runs out, only the relay is. Once a say-back that repeats the garble has been passed on, the receiver can't get the credit. A drill's credit never moves once it's given. Which other lines earn it, the `WAIT` lines, the ten seconds and the review's text are only tested.
 
-The rest is only tested. That includes decoding a line's bytes, parsing commands, splitting a line into words and clauses, loading the table and looking phrases up, picking out actions and numbers, accepting a good instruction, and getting the queued lines to a station. A station that's too far behind is disconnected instead. The tests try a negation in every place near an action, every stop phrase after every command, and stray bytes and invisible characters in every place in a message. They also compare long random exercises and their reviews with a plain model, race stops against say-backs, and run the built relay with 200 lifts at once.
+**Instructors, watching and scores**
+- Only a connection whose token was accepted can garble, review, watch, see scores or use the instructor's stop. Checking the token is only tested.
+- All that's proved here holds whoever is watching, and whether a line is queued for a station depends only on that station's own backlog. That a whole exercise gives the same lines and credit when it's watched is only tested. So is what a watcher is sent, and that a stalled one holds up no stop.
+- No count in a score ever goes down.
+- No drill is both caught and missed from one station. A catch or a miss is only scored at the moment that a drill comes to have it, for that trainee, and once.
+- No slip is scored for repeating a garble that hasn't been revealed, and no false alarm for asking about a garbled instruction. That everything is counted that should be is only tested, and so is the limit on names.
+
+The rest is only tested. That includes decoding a line's bytes, parsing commands, splitting a line into words and clauses, loading the table and looking phrases up, picking out actions and numbers, accepting a good instruction, and getting the queued lines to a station. A station that's too far behind is disconnected instead. The tests try a negation in every place near an action, every stop phrase after every command, and stray bytes and invisible characters in every place in a message. They also compare long random exercises and their reviews and scores with a plain model, race stops against say-backs, and run the built relay with 200 lifts at once, under an instructor who watches and stops them all.

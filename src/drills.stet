@@ -1,6 +1,7 @@
 // A drill is one instruction in which an instructor had a number garbled.
 import ./lifts { Id }
 import ./meaning { Meaning, Noun }
+import ./scores { Mark }
 import ./seats { Name, Number }
 
 // Returns a likely slip for a number: its last two digits swapped, or else its neighbor.
@@ -53,6 +54,29 @@ pub type Drill {
   // A receiver who has repeated the garble never gets the credit for it.
   claim if @was_repeated { @caught_by is not some(:receiver) }
   claim every method { @was_repeated or not old @was_repeated }
+  // **Scores.** No drill is both caught and missed from one station, and a miss is never undone.
+  claim every role: Catcher { not (@caught_by == role and @is_missed_by(role)) }
+  claim every method {
+    every role: Catcher { @is_missed_by(role) or not (old self).is_missed_by(role) }
+  }
+
+spec fn Drill.is_missed_by(self, role: Catcher) -> Bool {
+  match role {
+    :receiver => @was_repeated or @caught_by is some(:relay)
+    :sender => @was_repeated and @caught_by is some(:relay)
+    :relay => false
+  }
+}
+
+// Whether that trainee has caught or missed the drill since it was `earlier`.
+pub spec fn Drill.has_earned(self, earlier: Drill, name: Name, mark: Mark) -> Bool {
+  (name == @receiver and @is_marked(:receiver, mark) and not earlier.is_marked(:receiver, mark))
+    or (name == @sender and @is_marked(:sender, mark) and not earlier.is_marked(:sender, mark))
+}
+
+spec fn Drill.is_marked(self, role: Catcher, mark: Mark) -> Bool {
+  (mark is :caught and @caught_by == role) or (mark is :missed and @is_missed_by(role))
+}
 
 pub fn Drill.new(id: Id, sender: Name, receiver: Name, garble: Garble) -> Drill {
   Drill { id, sender, receiver, garble }

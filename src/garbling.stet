@@ -71,6 +71,20 @@ fn Relay.drill(self, lift: Number, id: Id) -> Drill? {
   (try @drills.get(lift)).first_where(drill => drill.id == id)
 }
 
+// A catch or a miss is only scored as the drill comes to have it, and so once at most.
+spec fn Relay.has_earned(
+  self,
+  earlier: Relay,
+  lift: Number,
+  id: Id,
+  name: Name,
+  mark: Mark,
+) -> Bool {
+  @drill(lift, id) is some(drill)
+    and earlier.drill(lift, id) is some(earlier_drill)
+    and drill.has_earned(earlier_drill, name, mark)
+}
+
 // If the instruction has a garble that nobody has caught yet, this gives the credit, tells both
 // stations and returns true.
 fn Relay.reveal_garble(edit self, edit tx: Tx, lift: Number, id: Id, catcher: Catcher) -> Bool {
@@ -79,6 +93,9 @@ fn Relay.reveal_garble(edit self, edit tx: Tx, lift: Number, id: Id, catcher: Ca
   claim before Drill.credit(credited, to) {
     to == catcher and credited.id == id and (old self).drill(lift, id) == credited
   }
+
+  claim Scores.add.calls.size <= 1
+  claim every Scores.add(_, name, mark) returned _ { @has_earned(old self, lift, id, name, mark) }
 
   edit history = @drills.get_to_edit(lift) else return false
   edit drill = history.first_where(kept => kept.id == id) else return false
@@ -101,9 +118,15 @@ fn Relay.reveal_garble(edit self, edit tx: Tx, lift: Number, id: Id, catcher: Ca
 // ## The sender's chance
 
 fn Relay.hold_verdict(edit self, edit tx: Tx, receiver: Seat, id: Id) {
-  proved require @drill(receiver.lift, id) is some(uncaught) and uncaught.caught_by is none
+  proved require @drill(receiver.lift, id) is some(uncaught)
+    and uncaught.caught_by is none
+    and not uncaught.was_repeated
 
   claim @awaits_sender(receiver.lift, id)
+  claim Scores.add.calls.size <= 1
+  claim every Scores.add(_, name, mark) returned _ {
+    @has_earned(old self, receiver.lift, id, name, mark)
+  }
 
   @stations.tell(edit tx, receiver, :wait, "{id}")
   edit drill = @drills.at_to_edit(receiver.lift).first_where(kept => kept.id == id)

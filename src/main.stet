@@ -12,10 +12,12 @@ import server/auth_throttle
 import server/config
 import server/listener
 import ./drills { Drill }
+import ./feeds { Feeds }
 import ./lifts { Lift }
 import ./phrases
 import ./relay { Relay, Shared }
 import ./review
+import ./scores { Scores }
 import ./stations { Stations }
 import ./talk
 
@@ -24,6 +26,7 @@ import ./talk
 claim before Stations.tell(_, _, _, label, _) inside Relay.join,
   Relay.leave,
   Relay.obey,
+  Relay.order_stop,
   Relay.end_hold {
     if label is :confirmed | :running { Lift.say_back returned :confirmed }
   }
@@ -34,12 +37,25 @@ claim never uses Lift.say_back except [Relay.say_back]
 // **Restarts.** An all-clear only comes from a station's line.
 claim never uses Lift.give_all_clear except [Relay.obey]
 
-// **Instructors.** Only a connection whose token has been accepted can garble or review.
+// **Instructors.** Only a connection whose token has been accepted can garble, review, watch, see
+// scores or use the instructor's stop.
 claim before Relay.order_garble(_, _, _) inside talk.handle_connection { is_instructor() }
 claim before review.report(_, _) inside talk.handle_connection { is_instructor() }
+claim before Feeds.watch(_, _, _) inside talk.handle_connection { is_instructor() }
+claim before Feeds.take_output(_, _, _) inside talk.handle_connection { is_instructor() }
+claim before Scores.report(_) inside talk.handle_connection { is_instructor() }
+claim before Relay.order_stop(_, _, _, _, _, _) inside talk.handle_connection { is_instructor() }
 
 // The claims of these two say who gets the credit for catching a garble.
 claim never uses Drill.credit except [Relay.carry_out, Relay.end_hold]
+
+// **Scores.** Only these four count anything, and their claims say what.
+claim never uses Scores.add except [
+  Relay.score_say_back,
+  Relay.score_asking_again,
+  Relay.reveal_garble,
+  Relay.hold_verdict,
+]
 
 spec fn is_instructor() -> Bool { auth_throttle.verify_token_text returned :valid(_) }
 

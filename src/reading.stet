@@ -74,16 +74,28 @@ pub fn find_stop(table: Table, language: Language, line: Str) -> Stop? {
 
 // Reads an instructor's line. They have no language of their own, so a stop word in any counts.
 pub fn read_order(table: Table, line: Str) -> protocol.Order fails Refusal {
+  // A line with a stop word is never refused. Unless it's a well-formed order, it's for every lift.
+  claim every language in table.languages {
+    if has_term(table, language, words.split(line), :action(:stop)) {
+      succeeds and (protocol.parse_order(line) returned result or result is :stop(none))
+    }
+  }
+
   protocol.parse_order(line) catch refusal {
     message = words.split(line)
-    has_stop = table.languages.any(language => {
-      any at in 0..message.size {
-        table.phrases_at(message[at..], language).any(phrase => phrase.term is :action(:stop))
-      }
-    })
+    for language in table.languages {
+      if has_stop_word(table, language, message) { return :stop(none) }
+    }
 
-    if not has_stop { fail refusal }
-    :stop(none)
+    fail refusal
+  }
+}
+
+fn has_stop_word(table: Table, language: Language, message: [Word]) -> Bool {
+  claim result == has_term(table, language, message, :action(:stop))
+
+  any at in 0..message.size {
+    table.phrases_at(message[at..], language).any(phrase => phrase.term is :action(:stop))
   }
 }
 

@@ -12,8 +12,8 @@ import ./protocol { Command }
 import ./reading { Stop }
 import ./refusal { Refusal, UnknownWord }
 import ./review
-import ./scores { Scores }
-import ./seats { End, Number, Seat }
+import ./scores { Mark, Scores }
+import ./seats { End, Name, Number, Seat }
 import ./stations { Label, Stations, Trainee }
 import ./wording
 
@@ -44,6 +44,8 @@ pub type Relay {
       not @garble_orders.has(lift) or @garble_orders.get(lift) == (old @garble_orders).get(lift)
     }
   }
+  // **Scores.** No count ever goes down.
+  claim every method { @scores.follows(old @scores) }
 
 fn Relay.visit_tables(edit self, edit visitor: Visitor) {
   @stations.visit_tables(edit visitor)
@@ -291,6 +293,13 @@ fn Relay.say_back(
     if (old self).repeats_garble(seat.lift, id, said) { @awaits_sender(seat.lift, id) }
   }
 
+  // Nobody is blamed for a slip that was the relay's garble.
+  claim before Scores.add(_, _, mark) {
+    every Lift.say_back(_, _, _, said) returned _ {
+      if mark is :slips { not (old self).repeats_garble(seat.lift, id, said) }
+    }
+  }
+
   // CONFIRMED is only sent once the lift has confirmed, and it gives what was first sent.
   claim before Stations.tell(_, _, to, label, rest) {
     if label is :confirmed {
@@ -309,6 +318,11 @@ fn Relay.say_back(
         and (old self).is_stopped(seat.lift)
         and any Lift.say_back(lift, _, _, _) returned :confirmed { lift.is_running }
     }
+  }
+
+  // This is the part of those two that main's rule on agreement relies on.
+  claim before Stations.tell(_, _, _, label, _) {
+    if label is :confirmed | :running { Lift.say_back returned :confirmed }
   }
 
   // Nothing is agreed, and no lift starts, without both stations being told.
@@ -337,6 +351,7 @@ fn Relay.say_back(
 
   was_running = @lifts.at(seat.lift).is_running
   verdict = @lifts.at_to_edit(seat.lift).say_back(seat.end, id, said)
+  prove from != seat.end
   @pass_on(edit tx, table, seat.opposite(), :said_back, id, text, said)
   @score_say_back(seat, id, sent, said)
 
@@ -393,6 +408,13 @@ fn Relay.cancel(edit self, edit tx: Tx, seat: Seat, id: Id) {
 }
 
 fn Relay.ask_again(edit self, edit tx: Tx, table: phrases.Table, seat: Seat, id: Id) {
+  // Nobody is blamed for asking about an instruction that was garbled.
+  claim before Scores.add(_, name, mark) {
+    if mark is :false_alarms {
+      name == (old self).trainee(seat).name and (old self).drill(seat.lift, id) is none
+    }
+  }
+
   if @lifts.at(seat.lift).instruction(id).from == seat.end { fail Refusal.not_receiver }
   if @awaits_sender(seat.lift, id) { fail StillHeld { id } }
   @score_asking_again(seat, id)
@@ -508,13 +530,36 @@ pub fn Relay.order_stop(
   line: Str,
   named: Number?,
 ) -> Number? {
+  claim succeeds
+    and result == if named is some(lift) and (old @lifts).has(lift) { named } else { none }
+  claim every number: Number {
+    if (old @lifts).has(number) and (result is none or result == number) {
+      @has_stopped_since(old self, number) and @stations.have_been_told(number, :stop)
+    } else {
+      identical(@lifts.get(number), (old @lifts).get(number))
+    }
+  }
+
   message = "instructor {instructor}: {line.trim()}"
   if named is some(lift) and @lifts.has(lift) {
     @stop_for(edit tx, table, lift, message, none)
     return lift
   }
 
-  for lift in @lifts.keys().sorted() { @stop_for(edit tx, table, lift, message, none) }
+  joined = @lifts.keys().sorted()
+  prove every number: Number { joined.has(number) == @lifts.has(number) }
+  for at, lift in joined {
+    invariant every number: Number {
+      if joined[..at].has(number) {
+        @has_stopped_since(old self, number) and @stations.have_been_told(number, :stop)
+      } else {
+        identical(@lifts.get(number), (old @lifts).get(number))
+      }
+    }
+
+    @stop_for(edit tx, table, lift, message, none)
+  }
+
   none
 }
 

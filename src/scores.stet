@@ -25,7 +25,16 @@ pub fn Scores.count(self, name: Name, mark: Mark) -> Int {
   score.get(mark) else 0
 }
 
+// Whether these could be those scores at a later time.
+pub spec fn Scores.follows(self, earlier: Scores) -> Bool {
+  every name: Name {
+    every mark: Mark { @count(name, mark) >= earlier.count(name, mark) }
+  }
+}
+
 pub fn Scores.enroll(edit self, name: Name) {
+  claim @follows(old self)
+
   if @counts.has(name) { return }
   if @names.size() >= max_names {
     @is_full = true
@@ -38,8 +47,16 @@ pub fn Scores.enroll(edit self, name: Name) {
 
 // This does nothing for a name that came too late to be scored.
 pub fn Scores.add(edit self, name: Name, mark: Mark) {
+  claim @follows(old self)
+  claim every other: Name {
+    every kind: Mark {
+      is_added = other == name and kind == mark and (old @counts).has(name)
+      @count(other, kind) == (old self).count(other, kind) + if is_added { 1 } else { 0 }
+    }
+  }
+
   edit score = @counts.get_to_edit(name) else return
-  score.increment(mark)
+  score.get_or_insert(mark, 0) += 1
 }
 
 // Returns a line with the number of trainees, and then one for each.

@@ -3,6 +3,13 @@ part of relay
 
 // Call this before the say-back reveals a garble, since the receiver then hears the original.
 fn Relay.score_say_back(edit self, receiver: Seat, id: Id, sent: Meaning, said: Meaning) {
+  claim before Scores.add(_, name, mark) {
+    name == (old self).trainee(receiver).name
+      and if said == sent { mark is :agreed } else { mark is :slips }
+  }
+
+  claim identical(self, Relay { ..old self, scores: @scores, answered: @answered })
+
   heard = if @drill(receiver.lift, id) is some(drill) and drill.caught_by is none {
     drill.garble.applied_to(sent)
   } else {
@@ -18,6 +25,8 @@ fn Relay.score_say_back(edit self, receiver: Seat, id: Id, sent: Meaning, said: 
 }
 
 fn Relay.score_asking_again(edit self, receiver: Seat, id: Id) {
+  claim before Scores.add(_, _, mark) { mark is :false_alarms }
+
   is_first = @note_answer(receiver.lift, id)
   if is_first and @drill(receiver.lift, id) is none {
     @scores.add(@trainee(receiver).name, :false_alarms)

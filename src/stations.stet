@@ -85,6 +85,16 @@ pub fn Stations.tell(edit self, edit tx: Tx, seat: Seat, label: Label, rest: Str
     other == seat or @outboxes.get(other) == (old @outboxes).get(other)
   }
 
+  // Whether it's disconnected doesn't depend on who watches, and they're shown each line that it's
+  // sent.
+  claim if (old @outboxes).get(seat) is some(earlier) and @outboxes.get(seat) is some(outbox) {
+    outbox.is_last
+        == (earlier.is_last or earlier.text.size + "{label.word} {rest}\n".size > max_outbox_size)
+      and (outbox.is_last or Feeds.show(lift: seat.lift) returned _)
+  }
+
+  claim identical(@trainees, old @trainees)
+
   edit outbox = @outboxes.get_to_edit(seat) else return
   if outbox.is_last { return }
   line = "{label.word} {rest}\n"
@@ -107,6 +117,8 @@ pub fn Stations.tell_both(
   label: Label,
   rest_in: fn(Language) -> Text,
 ) {
+  claim @have_been_told(lift, label) and identical(@trainees, old @trainees)
+
   for end in End.all {
     seat = Seat { lift, end }
     if @trainee(seat) is some(trainee) { @tell(edit tx, seat, label, rest_in(trainee.language)) }

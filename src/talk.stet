@@ -6,6 +6,7 @@ import server/auth_throttle
 import server/config
 import server/listener
 import ./feeds { FeedId }
+import ./lifts { Lift }
 import ./phrases
 import ./protocol { Join }
 import ./reading
@@ -97,6 +98,10 @@ fn serve_instructor(
   instructors: config.Tokens,
   token: Str,
 ) {
+  // An instructor can't clear or start a lift.
+  claim never uses Lift.give_all_clear
+  claim never uses Lift.say_back
+
   name = match auth_throttle.verify_token_text(connection.socket, token, instructors) {
     :valid(owner) => owner
     :invalid => fail Refusal.denied
@@ -180,6 +185,11 @@ fn send_feed(socket: net.ConnId, feed: FeedId) -> Bool {
 }
 
 fn carry_out(table: phrases.Table, name: Str, feed: FeedId, line: Str) -> Text {
+  // A line that's read as a stop is carried out, and never refused.
+  claim after reading.read_order(_, _) returned order {
+    if order is :stop(lift) { succeeds and Relay.order_stop(named: lift) returned _ }
+  }
+
   match reading.read_order(table, line) {
     :review(lift) => shared_state.read(Shared, state => state.review(lift))
     :scores => shared_state.read(Shared, state => state.scores.report())
