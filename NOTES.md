@@ -2,6 +2,7 @@
 
 ## Open questions
 1. **Should a line of over 1,024 bytes be shown to watchers, or count as an instructor's stop?** It's never read, and ends the connection as before. So a trainee's shows only as `GONE`, and an instructor's stops nothing.
+2. **Should an instructor's stop overtake their own earlier commands?** Their lines are carried out in order, and the next one isn't read while over 1 MB of answers is unsent, such as ten full `SCORES` lists beyond what their link holds. Watched lines never count toward that.
 
 ## Rules that must always hold
 1. An instruction is confirmed only when the other station says back the action, lift, chair and negation that were first sent.

@@ -1473,6 +1473,17 @@ test "an instructor who asks for megabytes of answers before reading any gets th
   })
 }
 
+test "a watcher who has stopped reading doesn't spoil a shutdown" {
+  with_lift_running(() => {
+    sign_in()
+    _ = send("ida", "WATCH 3")
+    flood(100)
+    since = checkpoint()
+    send_sigterm()
+    expect since.exit_codes() == [0] and checkpoint().at - since.at <= 4000
+  })
+}
+
 test "a shutdown doesn't wait for an idle instructor" {
   with_server(() => {
     sign_in()
