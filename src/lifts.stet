@@ -101,6 +101,7 @@ pub fn Lift.say_back(edit self, by: End, id: Id, said: Meaning) -> Verdict {
     and said.is_negated == sent.meaning.is_negated
 
   claim (succeeds and result is :confirmed) == is_repeated
+  claim if succeeds { (old @unconfirmed).get(id) is some(sent) and sent.from != by }
   claim if is_repeated { not @unconfirmed.has(id) } else { identical(self, old self) }
   claim @is_running
     == (old @is_running or (is_repeated and said.action is :start and not said.is_negated))

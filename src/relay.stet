@@ -351,7 +351,6 @@ fn Relay.say_back(
 
   was_running = @lifts.at(seat.lift).is_running
   verdict = @lifts.at_to_edit(seat.lift).say_back(seat.end, id, said)
-  prove from != seat.end
   @pass_on(edit tx, table, seat.opposite(), :said_back, id, text, said)
   @score_say_back(seat, id, sent, said)
 
