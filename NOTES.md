@@ -1,15 +1,15 @@
 # Notes
 
 ## Open questions
-1. **Should a line of over 1,024 bytes be shown to watchers, or count as an instructor's stop?** It's never read, and ends the connection as before. So a trainee's shows only as `GONE`, and an instructor's stops nothing.
-2. **Should an instructor's stop overtake their own earlier commands?** Their lines are carried out in order, and the next one isn't read while over 1 MB of answers is unsent, such as ten full `SCORES` lists beyond what their link holds. Watched lines never count toward that.
+1. **Should an instruction still wait after a swap?** The ticket doesn't say. It does, with the same trainee as its sender, and so do its drill and a held verdict. If it stayed with the end, a sender could confirm their own instruction (rule 1).
+2. **Is an all-clear the trainee's or the end's?** The ticket doesn't say, so a restart needs one from each trainee and one from each end. If it only stayed with the end, one trainee could clear both ends over their partner's "not clear" (rule 7). If it only went with the trainee, a lift could start with one end never cleared (rule 5). So if Ann clears the bottom, they swap, and Bea clears the bottom too, Ann still has to clear the top.
 
 ## Rules that must always hold
-1. An instruction is confirmed only when the other station says back the action, lift, chair and negation that were first sent.
+1. An instruction is confirmed only when the other station says back the action, lift, chair and negation that were first sent. Its sender can never confirm it, even after a swap.
 2. A garbled number is never agreed on, and a stop is never garbled.
 3. My stop is never refused, whether I'm a trainee or an instructor, and waits for nobody to say it back.
 4. After a stop, nothing that was unconfirmed for that lift can ever be confirmed.
-5. A stopped lift doesn't run again until both stations have given an all-clear since the latest stop.
+5. A stopped lift doesn't run again until both stations have given an all-clear since the latest stop. That means both trainees, and both ends.
 6. Only an instructor can garble, review, watch, see scores or use the instructor's stop, and the review credits whoever caught the mistake first. A receiver who has repeated a garble never gets the credit for it.
 7. Once I've said "not clear" or "do not start", other than in a say-back that's passed on, my lift doesn't run until I give a new all-clear, even if it was running.
 8. A negation that's out of place is refused, unless its line stops the lift. It's never applied to the action, and never dropped.
@@ -18,6 +18,8 @@
 11. Watching changes nothing for trainees, even if the watcher stalls or leaves: the same lines, the same credit, and no stop held up.
 12. A watcher who stays connected misses no line.
 13. No count in a score ever goes down, and no drill is both caught and missed from one station.
+14. Nobody changes ends unless both have asked since their lift's latest stop or swap.
+15. Across a swap, I get every line that's meant for me, once and in order, and none that's meant only for my partner.
 
 ## Other rules
 - A stop always stops the speaker's own lift, and also any other that it names. A wrong number in a panic shouldn't leave the speaker's lift running.
@@ -25,6 +27,7 @@
 - A stop word that's misspelled, backspaced over or not in UTF-8 is no stop.
 - An instructor's `STOP 3` or `STOP lift 3` stops that lift, if anyone has ever joined it. Any other line of theirs with a stop word, in any language, stops every lift that anyone has joined.
 - An instructor's line that begins with the word `STOP` is a stop even if the table lacks that word. A well-formed `GARBLE`, `REVIEW`, `WATCH` or `SCORES` is never one, whatever the table holds.
+- An instructor's lines are carried out in order, so their stop doesn't overtake their earlier commands.
 - Watching a lift doesn't count as joining it. A watch belongs to one connection, and not to the instructor's name.
 - A watcher is sent `TOLD` when the line is queued for the station, so one that's leaving may never read it. `STOPPED` comes after the `TOLD` lines of that stop.
 - Only a say-back that's passed on is scored, and only an `AGAIN` that's answered with `HEAR`. A say-back can be both a slip and a catch, if it puts the garbled number right and gets something else wrong.
@@ -40,6 +43,8 @@
 - Nothing outlives the server, not even the instructor's review or the scores. Every lift begins stopped, so restarting the server can't undo a stop.
 - A station that leaves or is disconnected stops its lift. That includes one that sends an overlong line, or stops reading.
 - A refused first line closes the connection. A later one doesn't.
+- An offer to swap doesn't expire, and only a stop or the swap ends it. A stop of a lift that's already stopped does, but a warning that only withdraws an all-clear doesn't.
+- `WITHDRAWN` names the end where the speaker is now, and that end has to be cleared again. Once neither trainee's all-clear stands, both ends do.
 - Instructions and all-clears are refused while the other station is empty. Stops aren't.
 - Stops and all-clears aren't said back. A say-back with a stop word in it is a stop.
 - A message is refused if it's a question, has two actions, two lifts or two chairs, has a number that's neither's, or has two negations on one side of the action. It's also refused if it has a negation and gives the action twice.

@@ -192,6 +192,7 @@ The rows down to `chair` are required. Keep negations out of the phrases for oth
 ## Limits
 
 - **A misspelled stop is no stop.** Nor is one that's backspaced over, isn't in UTF-8, or uses a word that the table lacks. If you aren't sent `STOP`, the lift hasn't stopped.
+- **An instructor's overlong line stops nothing.** A line of over 1,024 bytes is never read, even if it has a stop word, and only ends its connection. A trainee who sends one leaves, which stops their own lift, and watchers see `GONE` but not the line.
 - **Only "lift N" names another lift.** `stop lift 1 and 2`, `stop lifts 1 and 2` and `arrêtez le télésiège n°2` leave lift 2 running, and `stop lift twenty-one` stops lift 20 and not 21. Your own lift always stops, but you aren't told which others did.
 - **Only an all-clear's words are checked.** A symbol or a question with no question mark goes unnoticed, so `CLEAR 0 lift 3 clear ❌` and `CLEAR 0 is lift 3 clear` are all-clears.
 - **A watcher has to keep reading.** One who falls behind by more than 256 KB, plus 16 KB for each lift that they watch, is sent `BYE` and disconnected. One whose link takes nothing for ten seconds is just disconnected. No line before that is skipped, and until then their own stops pass at once. The exception is that an instructor's next line waits while over 1 MB of their answers is still to be sent.
