@@ -84,6 +84,7 @@ Lines are UTF-8, of 1,024 bytes at most. An instruction, say-back or all-clear w
 | | anything with a stop word | Stops the lift, and cancels its unconfirmed instructions |
 | | `CLEAR n words` | Answers stop n with an all-clear |
 | | anything like "not clear" or "do not start" | Takes that all-clear back, or stops a running lift, as below |
+| | `SWAP` | Offers to change ends, or accepts the partner's offer |
 | The receiver | `BACK n words` | Says instruction n back. After `DIFFERS`, try again |
 | | `AGAIN n` | Asks to hear it again, which catches a garble that they haven't repeated |
 | The sender | `WRONG n` | Objects to a say-back that has had no verdict |
@@ -95,6 +96,18 @@ Lines are UTF-8, of 1,024 bytes at most. An instruction, say-back or all-clear w
 | | `SCORES` | Lists each trainee's score |
 | | `STOP lift` | Stops that lift |
 | | anything else with a stop word | Stops every lift |
+
+## Swapping ends
+
+    ann > SWAP
+    both < SWAPPING ann
+    bea > SWAP
+    ann < SWAPPED 3 top
+    bea < SWAPPED 3 bottom
+
+The exercise goes on while an offer stands, and any stop of the lift ends the offer, with no extra line. A swap isn't a stop, and takes no message number: a running lift runs on, and a stopped one stays stopped. `SWAP` is refused if the other station is empty, or if anything comes after it, unless that stops the lift.
+
+Each trainee keeps their name, language, score and all-clear. They also stay the sender or the receiver of each waiting instruction, so nobody can say back their own. An instructor's garble order and watches stay with the lift, and a watcher sees the second `SWAP` at the old end and each `SWAPPED` at the new one.
 
 ## Watching
 
@@ -162,7 +175,7 @@ While the lift is stopped, a warning takes back the speaker's all-clear, and can
     ann > not clear
     both < WITHDRAWN 0 bottom
     both < CANCELED 1
-    ann < ERR unknown send SAY, BACK, CLEAR, AGAIN, WRONG or CANCEL, or just stop
+    ann < ERR unknown send SAY, BACK, CLEAR, AGAIN, WRONG, CANCEL or SWAP, or just stop
 
 While the lift is running, a warning is a stop of the speaker's own lift, and of no other. It gets no other answer.
 

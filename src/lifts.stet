@@ -17,9 +17,11 @@ pub type Lift {
   pub readonly last_stop: Id = 0,
   pub readonly unconfirmed: Map<Id, Instruction> = Map(),
   pub readonly is_running: Bool = false,
-  // The stop that each station's all-clear answered.
+  // The stop that the trainee who is now at each end has answered with an all-clear.
   pub readonly bottom_cleared: Id? = none,
   pub readonly top_cleared: Id? = none,
+  pub readonly swap_offered_by: End? = none,
+  pub readonly is_swapped: Bool = false,  // It has had an odd number of swaps.
 }
   // **Restarts.** A lift only runs if both stations have answered its latest stop with an
   // all-clear.
@@ -132,6 +134,7 @@ pub fn Lift.stop(edit self) -> List<Id> {
   canceled = @unconfirmed.keys()
   @unconfirmed = Map()
   @is_running = false
+  @swap_offered_by = none
   @last_id += 1
   @last_stop = @last_id
   canceled
@@ -178,4 +181,19 @@ pub fn Lift.withdraw_all_clear(edit self, by: End) -> List<Id> {
   }
 
   canceled
+}
+
+// Returns true if the partner had asked already, so that the two have changed ends. Each keeps
+// their own instructions and all-clear, or one trainee could act for both.
+pub fn Lift.ask_to_swap(edit self, by: End) -> Bool {
+  if @swap_offered_by != by.other() {
+    @swap_offered_by = by
+    return false
+  }
+
+  @swap_offered_by = none
+  @is_swapped = not @is_swapped
+  swap(edit @bottom_cleared, edit @top_cleared)
+  for _, edit waiting in @unconfirmed { waiting.from = waiting.from.other() }
+  true
 }

@@ -1453,6 +1453,171 @@ test "a watcher's own stop passes at once, however far behind they are" {
   })
 }
 
+// ## Swapping ends
+
+fn partner_of(name: Str) -> Str {
+  if name == "ann" { "bea" } else { "ann" }
+}
+
+fn offer_swap(name: Str) {
+  expect send(name, "SWAP") == ["SWAPPING {name}"]
+  expect receive(partner_of(name)) == ["SWAPPING {name}"]
+}
+
+// Ann goes to the top, and Bea to the bottom.
+fn swap_ends() {
+  offer_swap("ann")
+  expect send("bea", "swap") == ["SWAPPED 3 bottom"]
+  expect receive("ann") == ["SWAPPED 3 top"]
+}
+
+test "two trainees swap ends and back, with their names, languages and scores" {
+  with_lift_running(() => {
+    sign_in()
+    offer_swap("ann")
+    swap_ends()
+    expect send("ann", "SAY slow lift 3") == ["SENT 2 slow, lift 3"]
+    expect receive("bea") == ["HEAR 2 slow lift 3", "MEANS 2 langsam, Lift 3"]
+    expect send("bea", "BACK 2 Lift 3 langsam") == ["CONFIRMED 2 langsam, Lift 3"]
+    expect receive("ann").last() == "CONFIRMED 2 slow, lift 3"
+    expect score("ann") == blank_score and score("bea").starts_with("agreed=2 ")
+
+    offer_swap("bea")
+    expect send("ann", "SWAP") == ["SWAPPED 3 bottom"]
+    expect receive("bea") == ["SWAPPED 3 top"]
+    expect send("ida", "WATCH 3") == [both_running]
+  })
+}
+
+test "any stop ends an offer, and a swap leaves the lift stopped" {
+  (name, line) = each(
+    ("bea", "Halt"),
+    ("ann", "not clear"),
+    ("cy", "stop lift 3"),
+    ("ida", "STOP 3"),
+    ("ida", "STOP"),
+  )
+  with_two_lifts_running(() => {
+    offer_swap("ann")
+    reply = send(name, line)
+    for trainee in ["ann", "bea"] {
+      expect labels(if trainee == name { reply } else { receive(trainee) }) == ["STOP", "MEANS"]
+    }
+
+    offer_swap("bea")
+    expect send("ann", "SWAP") == ["SWAPPED 3 top"]
+    expect receive("bea") == ["SWAPPED 3 bottom"]
+    expect is_refused(send("ann", "SAY start lift 3"), "not_clear")
+    expect send("ann", "CLEAR 2 lift 3 all clear") == ["CLEARED 2 top"]
+    expect send("bea", "CLEAR 2 Lift 3 alles frei") == ["CLEARED 2 top", "CLEARED 2 bottom"]
+    expect send("ann", "SAY start lift 3") == ["CLEARED 2 bottom", "SENT 3 start, lift 3"]
+    expect send("bea", "BACK 3 Lift 3 starten").last() == "RUNNING 3"
+  })
+}
+
+test "a watcher sees SWAP typed at the old end, and SWAPPED told at the new one" {
+  with_lift_running(() => {
+    sign_in()
+    _ = send("ida", "WATCH 3")
+    for name in ["ann", "bea"] { _ = send(name, "SWAP") }
+    expect receive("ida") == [
+      "TYPED 3 bottom ann SWAP",
+      "TOLD 3 bottom ann SWAPPING ann",
+      "TOLD 3 top bea SWAPPING ann",
+      "TYPED 3 top bea SWAP",
+      "TOLD 3 bottom bea SWAPPED 3 bottom",
+      "TOLD 3 top ann SWAPPED 3 top",
+    ]
+    expect send("ida", "WATCH 3") == ["WATCHING 3 running bottom=bea top=ann"]
+  })
+}
+
+test "a trainee who leaves frees the seat that they now hold, and a newcomer inherits no offer" {
+  with_lift_running(() => {
+    swap_ends()
+    offer_swap("bea")
+    close("ann")
+    expect receive("bea") == ["LEFT ann", "STOP 2 (ann left)"]
+    expect is_refused(send("bea", "SWAP"), "alone")
+    expect is_refused(send("early", "JOIN 3 bottom fr cy"), "taken")
+    expect send("cy", "JOIN 3 top fr cy")
+      == ["JOINED 3 top", "STOP 2 (the lift is stopped)", "PAIRED de bea"]
+    expect send("cy", "SWAP") == ["SWAPPING cy"]
+    expect send("bea", "SWAP") == ["PAIRED fr cy", "SWAPPING cy", "SWAPPED 3 top"]
+    expect receive("cy") == ["SWAPPED 3 bottom"]
+  })
+}
+
+test "an order to garble stays with the lift across a swap" {
+  with_lift_running(() => {
+    order_garble("chair")
+    swap_ends()
+    _ = send("bea", "SAY Sessel 12 an Lift 3 prüfen")
+    expect receive("ann")
+      == ["HEAR 2 Sessel 21 an Lift 3 prüfen", "MEANS 2 check, lift 3, chair 21"]
+    _ = send("ann", "AGAIN 2")
+    expect send("ida", "REVIEW 3")[1]
+      == "DRILL 2 receiver bea to ann: chair 12 arrived as 21, caught by ann"
+  })
+}
+
+test "SWAP with more after it is refused or stops the lift, and an instructor's is refused" {
+  line = each("SWAP stop", "SWAP do not stop", "SWAP not clear")
+  with_lift_running(() => {
+    sign_in()
+    expect send("ann", "SWAP now") == ["ERR usage send SWAP with nothing after it"]
+    expect send("ann", "SWOP")
+      == ["ERR unknown send SAY, BACK, CLEAR, AGAIN, WRONG, CANCEL or SWAP, or just stop"]
+    expect is_refused(send("ida", "SWAP"), "teach_usage")
+    expect receive("bea") == []
+    offer_swap("bea")
+    expect send("ann", line) == ["STOP 2 ann: {line}", "MEANS 2 stop, lift 3"]
+    expect receive("bea") == ["STOP 2 ann: {line}", "MEANS 2 stopp, Lift 3"]
+    expect send("ida", "WATCH 3") == ["WATCHING 3 stopped bottom=ann top=bea"]
+  })
+}
+
+test "a waiting instruction keeps its sender, who can't confirm it from the other end" {
+  with_start_waiting(() => {
+    swap_ends()
+    for line in ["BACK 1 start lift 3", "AGAIN 1"] {
+      expect is_refused(send("ann", line), "not_receiver")
+    }
+
+    expect is_refused(send("bea", "CANCEL 1"), "not_sender")
+    expect send("bea", "AGAIN 1") == ["HEAR 1 start lift 3", "MEANS 1 starten, Lift 3"]
+    expect receive("ann") == []
+    expect send("bea", "BACK 1 Lift 3 starten") == ["CONFIRMED 1 starten, Lift 3", "RUNNING 3"]
+  })
+}
+
+test "a held verdict waits for the same sender after a swap" {
+  catcher = each("ann", "the relay")
+  with_verdict_held(() => {
+    swap_ends()
+    for line in second_tries { expect send("bea", line) == ["WAIT 2"] }
+    expect is_refused(send("bea", "WRONG 2"), "not_sender")
+    if catcher == "ann" { _ = write_bytes("ann", "WRONG 2\n", 0s) } else { wait(10s) }
+    expect receive("ann") == [
+      "GARBLED 2 chair 12 arrived as 21, caught by {catcher}",
+      "DIFFERS 2 chair: sent 12, said back 21",
+    ]
+    expect labels(receive("bea")) == ["GARBLED", "DIFFERS", "HEAR", "MEANS"]
+  })
+}
+
+test "a swap doesn't let one trainee clear both ends over the other's warning" {
+  with_start_waiting(() => {
+    expect send("bea", "nicht frei")[0] == "WITHDRAWN 0 top"
+    _ = receive("ann")
+    swap_ends()
+    expect send("ann", "CLEAR 0 lift 3 all clear") == ["CLEARED 0 top"]
+    expect is_refused(send("ann", "SAY start lift 3"), "not_clear")
+    expect send("bea", "CLEAR 0 Lift 3 alles frei").last() == "CLEARED 0 bottom"
+    expect send("bea", "SAY Lift 3 starten") == ["SENT 2 starten, Lift 3"]
+  })
+}
+
 // ## An instructor's connection
 
 test "an instructor's answers come in order, and before the goodbye" {

@@ -19,6 +19,7 @@ pub type Command =
   | wrong(id: Id)
   | cancel(id: Id)
   | clear(stop: Id, text: Str)
+  | swap
 
 // What an instructor can send.
 pub type Order =
@@ -86,6 +87,7 @@ pub fn parse_command(line: Str) -> Command {
     "AGAIN" => :again(parse_id(rest))
     "WRONG" => :wrong(parse_id(rest))
     "CANCEL" => :cancel(parse_id(rest))
+    "SWAP" => if rest.is_empty() { :swap } else { fail Refusal.swap_usage }
     else => fail Refusal.unknown
   }
 }
@@ -110,7 +112,7 @@ pub fn spoken_part(line: Str) -> Str {
   command = parse_command(line) catch _ { return line.trim() }
   match command {
     :say(text) | :say_back(_, text) | :clear(_, text) => text
-    :again(_) | :wrong(_) | :cancel(_) => ""
+    :again(_) | :wrong(_) | :cancel(_) | :swap => ""
   }
 }
 

@@ -1,7 +1,7 @@
-// Why a line was refused. The client gets ERR, the case's name and the advice.
+// Why a line was refused. The client gets ERR, a code and the advice.
 pub table Refusal | advice: Str {
   join_first      | "begin with JOIN lift bottom|top language name, or TEACH token"
-  unknown         | "send SAY, BACK, CLEAR, AGAIN, WRONG or CANCEL, or just stop"
+  unknown         | "send SAY, BACK, CLEAR, AGAIN, WRONG, CANCEL or SWAP, or just stop"
   taken           | "someone is already at that station"
   no_action       | "the phrase table has no action for that, so say the whole instruction"
   two_actions     | "give one instruction at a time"
@@ -13,6 +13,7 @@ pub table Refusal | advice: Str {
   unreadable      | "type it again in UTF-8, with no arrow or control keys"
   language        | "the phrase table doesn't have that language"
   usage           | "that command takes a message's number first"
+  swap_usage      | "send SWAP with nothing after it"
   alone           | "nobody is at the other station"
   wrong_lift      | "name your own lift"
   too_many        | "too many instructions are waiting to be said back"
@@ -31,7 +32,11 @@ pub table Refusal | advice: Str {
   teach_usage     | "send GARBLE lift chair|lift|off, REVIEW lift, WATCH lift [off], SCORES or STOP lift"
 }
 
-pub fn Refusal.reason(self) -> Text { "{@name} {@advice}" }
+fn Refusal.code(self) -> Str {
+  if self is :swap_usage { "usage" } else { @name }
+}
+
+pub fn Refusal.reason(self) -> Text { "{@code()} {@advice}" }
 
 pub fn Refusal.line(self) -> Text { "ERR {@reason()}" }
 

@@ -1,6 +1,6 @@
 // The state that all connections share, and what each command does to it. A command makes all of
 // its checks before it changes anything, since a refusal undoes nothing.
-part garbling, scoring
+part garbling, scoring, swapping
 
 import shared_state { Queue, SharedState, Table, Tx, Visitor }
 import tasks
@@ -13,7 +13,7 @@ import ./reading { Stop }
 import ./refusal { Refusal, UnknownWord }
 import ./review
 import ./scores { Mark, Scores }
-import ./seats { End, Name, Number, Seat }
+import ./seats { End, Link, Name, Number, Seat }
 import ./stations { Label, Stations, Trainee }
 import ./wording
 
@@ -223,6 +223,7 @@ fn Relay.carry_out(edit self, edit tx: Tx, table: phrases.Table, seat: Seat, lin
     :again(id) => @ask_again(edit tx, table, seat, id)
     :wrong(id) => @object(edit tx, table, seat, id)
     :cancel(id) => @cancel(edit tx, seat, id)
+    :swap => @ask_to_swap(edit tx, seat)
   }
 }
 

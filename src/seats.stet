@@ -21,6 +21,10 @@ pub data Seat { lift: Number, end: End }
 
 pub fn Seat.opposite(self) -> Seat { Seat { lift: @lift, end: @end.other() } }
 
+// Stands for a trainee's connection, which outlasts a swap. `home` is their end whenever the lift
+// has had an even number of swaps, so it needn't be the one that they joined at.
+pub data Link { lift: Number, home: End }
+
 // A trainee's name is shown to others, so it can't hold anything that would pass for a message.
 pub type Name = Text where is_name(it)
 

@@ -29,6 +29,8 @@ pub table Label | word: Str {
   stop          | "STOP"
   cleared       | "CLEARED"
   withdrawn     | "WITHDRAWN"
+  swapping      | "SWAPPING"
+  swapped       | "SWAPPED"
   refused       | "ERR"
 }
 
@@ -66,6 +68,19 @@ pub fn Stations.vacate(edit self, edit tx: Tx, seat: Seat) {
   @outboxes.remove(seat)
 }
 
+// Has a lift's two trainees change seats, each with the lines that they have yet to be sent.
+pub fn Stations.swap_ends(edit self, lift: Number) {
+  swap_rows(edit @trainees, lift)
+  swap_rows(edit @outboxes, lift)
+}
+
+fn swap_rows<Row: Copy + Owned>(edit rows: Table<Seat, Row>, lift: Number) {
+  (bottom, top) = (Seat { lift, end: :bottom }, Seat { lift, end: :top })
+  (from_bottom, from_top) = (copy rows.at(bottom), copy rows.at(top))
+  rows.put(bottom, from_top)
+  rows.put(top, from_bottom)
+}
+
 // Shows watchers a line from the trainee in that seat.
 pub fn Stations.show_typed(edit self, edit tx: Tx, seat: Seat, line: Str) {
   @feeds.show(edit tx, seat.lift, () => "TYPED {describe(seat, @trainees.at(seat))} {line}")
@@ -100,7 +115,7 @@ pub fn Stations.tell(edit self, edit tx: Tx, seat: Seat, label: Label, rest: Str
   line = "{label.word} {rest}\n"
   outbox.is_last = outbox.text.size + line.size > max_outbox_size
   outbox.text.add(if outbox.is_last { "BYE you fell too far behind\n" } else { line })
-  tx.wake_all(output_signal(seat))
+  tx.wake_all(output_signal(seat.lift))
   if outbox.is_last { return }
   @feeds.show(
     edit tx,
@@ -135,10 +150,8 @@ spec fn Stations.has_been_told(self, seat: Seat, label: Label) -> Bool {
   not @trainees.has(seat) or Stations.tell(seat: seat, label: label) returned _
 }
 
-// This is woken when a line is queued for the seat.
-pub fn output_signal(seat: Seat) -> tasks.Notify {
-  output_added.derive(seat.lift).derive(Int(seat.end))
-}
+// This is woken when a line is queued for either end, since a trainee's may change while they wait.
+pub fn output_signal(lift: Number) -> tasks.Notify { output_added.derive(lift) }
 
 pub fn Stations.has_output(self, seat: Seat) -> Bool { @outboxes.at(seat).text != "" }
 

@@ -12,8 +12,8 @@ import ./protocol { Join }
 import ./reading
 import ./refusal { Refusal }
 import ./relay { Relay, Shared }
-import ./seats { Seat }
-import ./stations { Stations, Trainee }
+import ./seats { Link }
+import ./stations { Outbox, Stations, Trainee }
 
 const max_line_size = 1_024
 
@@ -47,42 +47,52 @@ pub fn handle_connection(
 }
 
 // However a station's connection ends, even in a panic, this is dropped and its seat is freed.
-unique type Presence { seat: Seat } cleanup leave(seat)
+unique type Presence { link: Link } cleanup leave(link)
 
-fn leave(seat: Seat) {
-  claim Relay.leave(seat: seat) returned _
+fn leave(link: Link) {
+  claim Relay.leave returned _
+  claim before Relay.leave(state, _, seat) { seat == state.seat_of(link) }
 
-  shared_state.change(Shared, (state, tx) => state.leave(edit tx, seat))
+  shared_state.change(Shared, (state, tx) => state.leave(edit tx, state.seat_of(link)))
 }
 
 fn serve_station(edit connection: listener.Connection, table: phrases.Table, join: Join) {
   // Once a station has been served, it leaves its seat, whether its connection ends or fails.
-  claim Stations.take_output never called or leave(join.seat) called
+  claim Stations.take_output never called
+    or any Relay.link_at(_, joined) returned own { joined == join.seat and leave(own) called }
 
   Join { seat, language, name } = join
   if not table.languages.has(language) { fail Refusal.language }
-  shared_state.change(Shared, (state, tx) => state.join(edit tx, seat, Trainee { name, language }))
-  presence = Presence { seat }
+  link = shared_state.change(Shared, (state, tx) => {
+    state.join(edit tx, seat, Trainee { name, language })
+    state.link_at(seat)
+  })
+
+  presence = Presence { link }
   connection.idle_timeout = forever  // A station may only listen. TCP keepalive drops a dead one.
   loop {
-    outbox = shared_state.change(Shared, (state, _) => state.stations.take_output(presence.seat))
+    outbox = take_output(presence.link)
     connection.send(outbox.text)
     if outbox.is_last { return }
 
     connection.mark_idle()
     line = connection.read_line_or(
       max_line_size,
-      stations.output_signal(seat),
-      () => shared_state.read(Shared, state => state.stations.has_output(seat)),
+      stations.output_signal(link.lift),
+      () => shared_state.read(Shared, state => state.stations.has_output(state.seat_of(link))),
     ) else continue
 
-    obey(table, seat, protocol.printable(line))
+    obey(table, link, protocol.printable(line))
   }
 }
 
-fn obey(table: phrases.Table, seat: Seat, line: Str) {
+fn take_output(link: Link) -> Outbox {
+  shared_state.change(Shared, (state, _) => state.stations.take_output(state.seat_of(link)))
+}
+
+fn obey(table: phrases.Table, link: Link, line: Str) {
   if line.is_blank() { return }
-  shared_state.change(Shared, (state, tx) => state.obey(edit tx, table, seat, line))
+  shared_state.change(Shared, (state, tx) => state.obey(edit tx, table, state.seat_of(link), line))
 }
 
 // However an instructor's connection ends, this is dropped and their feed is closed.
