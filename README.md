@@ -109,6 +109,8 @@ The exercise goes on while an offer stands, and any stop of the lift ends the of
 
 Each trainee keeps their name, language, score and all-clear. They also stay the sender or the receiver of each waiting instruction, so nobody can say back their own. An instructor's garble order and watches stay with the lift, and a watcher sees the second `SWAP` at the old end and each `SWAPPED` at the new one.
 
+A restart needs an all-clear from each trainee, and one from each end. So if Ann clears the bottom, they swap, and Bea clears the bottom too, a start gets `ERR not_clear` until the top has been cleared. If both ends were cleared before the swap, nothing more is needed.
+
 ## Watching
 
     ida > WATCH 3

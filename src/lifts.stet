@@ -20,12 +20,24 @@ pub type Lift {
   // The stop that the trainee who is now at each end has answered with an all-clear.
   pub readonly bottom_cleared: Id? = none,
   pub readonly top_cleared: Id? = none,
+  // Where all-clears have been given since the latest stop. A swap doesn't move these.
+  cleared_ends: Set<End> = Set(),
   pub readonly swap_offered_by: End? = none,
   pub readonly is_swapped: Bool = false,  // It has had an odd number of swaps.
 }
   // **Restarts.** A lift only runs if both stations have answered its latest stop with an
   // all-clear.
   claim if @is_running { @bottom_cleared == @last_stop and @top_cleared == @last_stop }
+  // Nor does it run, or have a start waiting, unless each end has been cleared.
+  claim if @is_running { @are_ends_cleared() }
+  claim every _, instruction in @unconfirmed {
+    if instruction.meaning.is_restart() { @are_ends_cleared() }
+  }
+  claim every method except [give_all_clear] {
+    every end in @cleared_ends {
+      (old @cleared_ends).has(end) and @last_stop == old @last_stop
+    }
+  }
   // Nobody can clear a stop ahead of time, and no other step counts as an all-clear.
   claim (@bottom_cleared else @last_stop) <= @last_stop
     and (@top_cleared else @last_stop) <= @last_stop
@@ -73,7 +85,9 @@ fn Lift.refusal(self, meaning: Meaning) -> Refusal? {
   if meaning.lift != @number { return :wrong_lift }
   if meaning.moves_lift() and not @is_running {
     if not meaning.is_restart() { return :stopped }
-    if not (@has_cleared(:bottom) and @has_cleared(:top)) { return :not_clear }
+    if not (@has_cleared(:bottom) and @has_cleared(:top) and @are_ends_cleared()) {
+      return :not_clear
+    }
   }
 
   if @unconfirmed.size >= max_unconfirmed { :too_many } else { none }
@@ -134,19 +148,22 @@ pub fn Lift.stop(edit self) -> List<Id> {
   canceled = @unconfirmed.keys()
   @unconfirmed = Map()
   @is_running = false
+  @cleared_ends = Set()
   @swap_offered_by = none
   @last_id += 1
   @last_stop = @last_id
   canceled
 }
 
-// Whether that station has given an all-clear since the latest stop.
+// Whether the trainee at that end has given an all-clear since the latest stop.
 pub fn Lift.has_cleared(self, end: End) -> Bool {
   match end {
     :bottom => @bottom_cleared == @last_stop
     :top => @top_cleared == @last_stop
   }
 }
+
+fn Lift.are_ends_cleared(self) -> Bool { @cleared_ends.has(:bottom) and @cleared_ends.has(:top) }
 
 // An all-clear quotes the stop that it answers, so one that crosses a newer stop doesn't count.
 pub fn Lift.give_all_clear(edit self, by: End, stop: Id, said: Meaning) {
@@ -156,10 +173,12 @@ pub fn Lift.give_all_clear(edit self, by: End, stop: Id, said: Meaning) {
       and said == Meaning { action: :clear, lift: @number })
   claim if succeeds { @has_cleared(by) } else { identical(self, old self) }
   claim @has_cleared(by.other()) == old @has_cleared(by.other())
+  claim @cleared_ends.has(by.other()) == (old @cleared_ends).has(by.other())
 
   if @is_running { fail Refusal.running }
   if stop != @last_stop { fail Refusal.stale }
   if said != (Meaning { action: :clear, lift: @number }) { fail Refusal.not_all_clear }
+  @cleared_ends.add(by)
   match by {
     :bottom => @bottom_cleared = stop
     :top => @top_cleared = stop
@@ -180,6 +199,9 @@ pub fn Lift.withdraw_all_clear(edit self, by: End) -> List<Id> {
     :top => @top_cleared = none
   }
 
+  // Unless the partner has one too, any all-clear at the other end was the speaker's own.
+  @cleared_ends.swap_remove(by)
+  if not @has_cleared(by.other()) { @cleared_ends = Set() }
   canceled
 }
 

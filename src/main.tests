@@ -1618,6 +1618,31 @@ test "a swap doesn't let one trainee clear both ends over the other's warning" {
   })
 }
 
+test "two all-clears from the same end don't restart a lift" {
+  with_pair(() => {
+    _ = send("ann", "CLEAR 0 lift 3 all clear")
+    _ = receive("bea")
+    swap_ends()
+    expect send("bea", "CLEAR 0 Lift 3 alles frei") == ["CLEARED 0 bottom"]
+    expect is_refused(send("bea", "SAY Lift 3 starten"), "not_clear")
+    expect send("ann", "CLEAR 0 lift 3 all clear").last() == "CLEARED 0 top"
+    expect send("ann", "SAY start lift 3") == ["SENT 1 start, lift 3"]
+  })
+}
+
+test "a warning takes back an all-clear that was given at the other end, but not an offer" {
+  with_pair(() => {
+    _ = send("ann", "CLEAR 0 lift 3 all clear")
+    _ = receive("bea")
+    swap_ends()
+    offer_swap("bea")
+    expect send("ann", "not clear")[0] == "WITHDRAWN 0 top"
+    expect send("ann", "CLEAR 0 lift 3 all clear\nSWAP") == ["CLEARED 0 top", "SWAPPED 3 bottom"]
+    expect send("bea", "CLEAR 0 Lift 3 alles frei").last() == "CLEARED 0 top"
+    expect is_refused(send("bea", "SAY Lift 3 starten"), "not_clear")
+  })
+}
+
 // ## An instructor's connection
 
 test "an instructor's answers come in order, and before the goodbye" {
