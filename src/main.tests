@@ -1643,6 +1643,69 @@ test "a warning takes back an all-clear that was given at the other end, but not
   })
 }
 
+test "when both swap and talk at once, each gets just their own lines, in order" {
+  with_lift_running(() => {
+    sign_in()
+    _ = send("ida", "WATCH 3")
+    (ann, bea) = simulate(
+      only: [],
+      () => tasks.all(
+        () => send("ann", "SAY slow lift 3\nSWAP\nSWAP now\nSWAP"),
+        () => send("bea", "SWAP\nSAY Lift 3 prüfen\nSWAP\nAGAIN 9"),
+      ),
+    )
+
+    seen = receive("ida").map(line => line.replace("TOLD 3 top ", "TOLD 3 bottom "))
+    for (name, lines, code) in [("ann", ann, "usage"), ("bea", bea, "not_open")] {
+      expect after_prefix(seen, "TOLD 3 bottom {name} ") == lines + receive(name)
+      expect is_refused(lines.filter(line => line.starts_with("ERR ")), code)
+      expect labels(lines).has("SWAPPED")
+    }
+  })
+}
+
+test "when a stop and a swap cross, they only swap if the swap came first" {
+  with_lift_running(() => {
+    sign_in()
+    offer_swap("ann")
+    _ = simulate(only: [], () => tasks.all(() => send("ida", "STOP 3"), () => send("bea", "SWAP")))
+    (order, status) = (labels(receive("ann")), send("ida", "WATCH 3")[0])
+    expect (order == ["SWAPPED", "STOP", "MEANS"]
+        and status.ends_with("stopped bottom=bea top=ann"))
+      or (order == ["STOP", "MEANS", "SWAPPING"] and status.ends_with("stopped bottom=ann top=bea"))
+  })
+}
+
+test "when a trainee leaves just as their offer is taken, the partner keeps a seat" {
+  with_lift_running(() => {
+    sign_in()
+    offer_swap("ann")
+    (_, bea) = simulate(only: [], () => {
+      tasks.all(() => send("ann", "x".repeat(1_025)), () => send("bea", "SWAP"))
+    })
+
+    (order, status) = (labels(bea + receive("bea")), send("ida", "WATCH 3")[0])
+    expect (order == ["SWAPPED", "LEFT", "STOP"] and status.ends_with("stopped bottom=bea top="))
+      or (order == ["LEFT", "STOP", "ERR"] and status.ends_with("stopped bottom= top=bea"))
+  })
+}
+
+test "a trainee who is behind keeps their backlog across a swap, and holds nobody up" {
+  with_lift_running(() => {
+    offer_swap("ann")
+    text = "slow lift 3{"!".repeat(1_000)}"
+    var backlog = List<Text>()
+    for id in 2..102 {
+      expect labels(send("bea", "SAY {text}\nCANCEL {id}")) == ["SENT", "CANCELED"]
+      backlog += ["HEAR {id} {text}", "MEANS {id} slow, lift 3", "CANCELED {id}"]
+    }
+
+    expect send("bea", "SWAP") == ["SWAPPED 3 bottom"]
+    expect receive("ann") == backlog + ["SWAPPED 3 top"]
+    expect receive("bea") == []
+  })
+}
+
 // ## An instructor's connection
 
 test "an instructor's answers come in order, and before the goodbye" {

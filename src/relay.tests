@@ -1,5 +1,6 @@
 // Plays long random exercises on the relay and on a plain model, which is written from the rules in
 // NOTES.md. The model knows only the words that were typed, and calls none of the relay's code.
+// It knows each trainee by the end where they began, and `end_of` says where they are now.
 import random
 import ./feeds { FeedId }
 import ./samples
@@ -15,7 +16,7 @@ const german: Map<Text, Text> = Map.of_pairs([
   ("clear", "frei"),
 ])
 
-// The bottom station speaks English, and the top German.
+// The trainee who began at the bottom speaks English, and the other German.
 fn Words.spoken_at(self, end: End) -> Text {
   chair = if @chair is some(number) {
     "{if end is :top { "Sessel" } else { "chair" }} {number}"
@@ -64,6 +65,9 @@ type Model {
   latest_stop: Int = 0,
   is_running: Bool = false,
   all_clears: Set<End> = Set(),
+  cleared_ends: Set<End> = Set(),
+  asked_to_swap: Set<End> = Set(),
+  swaps: Int = 0,
   waiting: List<Waiting> = [],
   names: Map<End, Text> = Map(),
   noun_to_garble: Text? = none,
@@ -204,12 +208,32 @@ fn Model.stop(edit self) -> List<Text> {
   @latest_stop = @messages
   @is_running = false
   @all_clears = Set()
+  @cleared_ends = Set()
+  @asked_to_swap = Set()
   ["STOP {@latest_stop}"] + @end_where("CANCELED", _ => true)
+}
+
+fn Model.end_of(self, trainee: End) -> End {
+  if @swaps % 2 == 0 { trainee } else { trainee.other() }
+}
+
+fn Model.swap(edit self, by: End) -> List<Text> {
+  _ = @asked_to_swap.add(by)
+  if @asked_to_swap.size < 2 { return ["SWAPPING {@names[by]}"] }
+  @asked_to_swap = Set()
+  @swaps += 1
+  ["SWAPPED 3"]
+}
+
+fn Model.status(self) -> Text {
+  ends = Map.of(End.all, trainee => (@end_of(trainee), @names[trainee]))
+  "{if @is_running { "running" } else { "stopped" }} bottom={ends[:bottom]} top={ends[:top]}"
 }
 
 fn Model.clear(edit self, by: End, stop: Int) -> List<Text> {
   if @is_running or stop != @latest_stop { return [] }
   _ = @all_clears.add(by)
+  _ = @cleared_ends.add(@end_of(by))
   ["CLEARED {stop}"]
 }
 
@@ -217,6 +241,8 @@ fn Model.heed(edit self, from: End, words: Words) -> List<Text> {
   if words.is_warning() and @is_running { return @stop() }
   if not words.is_warning() or not @all_clears.has(from) { return [] }
   @all_clears.swap_remove(from)
+  @cleared_ends.swap_remove(@end_of(from))
+  if @all_clears.is_empty() { @cleared_ends = Set() }
   ["WITHDRAWN {@latest_stop}"] + @end_where("CANCELED", each => each.words.is_start())
 }
 
@@ -224,7 +250,7 @@ fn Model.say(edit self, from: End, words: Words) -> List<Text> {
   if words.is_warning() and @is_running { return @stop() }
   events = @heed(from, words)
   is_allowed = words.is_negated or match words.action {
-    "start" => @is_running or @all_clears.size == 2
+    "start" => @is_running or (@all_clears.size == 2 and @cleared_ends.size == 2)
     "slow" => @is_running
     "clear" => false
     else => true
@@ -314,7 +340,7 @@ fn Model.random_step(edit self, edit rng: random.Rng, end: End) -> (Text, List<T
     return @drill_step(edit rng, end, mishap)
   }
 
-  match rng.below(22) {
+  match rng.below(23) {
     0 => ("halt!", @stop())
     1 => ("CANCEL {id}", @cancel(end, id))
     2 => ("AGAIN {id}", @ask_again(end, id))
@@ -344,6 +370,7 @@ fn Model.random_step(edit self, edit rng: random.Rng, end: End) -> (Text, List<T
         else => ("BACK {id} {text}", if words.is_start() { [] } else { @say_back(end, id, words) })
       }
     }
+    15 => ("SWAP", @swap(end))
     else => {
       words = repeated(edit rng, target.words)
       ("BACK {id} {words.spoken_at(end)}", @say_back(end, id, words))
@@ -351,9 +378,12 @@ fn Model.random_step(edit self, edit rng: random.Rng, end: End) -> (Text, List<T
   }
 }
 
+// Finds the seat of the trainee who began at that end, as their connection would.
+fn Relay.seat_now(self, home: End) -> Seat { @seat_of(Link { lift: 3, home }) }
+
 fn Relay.seat_trainee(edit self, edit tx: Tx, end: End, name: Name = "trainee") {
   language: phrases.Language = if end is :top { "de" } else { "en" }
-  @join(edit tx, Seat { lift: 3, end }, Trainee { name, language })
+  @join(edit tx, @seat_now(end), Trainee { name, language })
 }
 
 fn Relay.events_at(edit self, end: End) -> List<Text> {
@@ -362,6 +392,7 @@ fn Relay.events_at(edit self, end: End) -> List<Text> {
     [word, id, ..]
       if word is "STOP" | "CANCELED" | "CONFIRMED" | "CLEARED" | "WITHDRAWN" | "RUNNING" =>
         "{word} {id}"
+    [word, subject, ..] if word is "SWAPPING" | "SWAPPED" => "{word} {subject}"
     ["GARBLED", id, ..] => "GARBLED {id} {line.cut_text("caught by ").1 else ""}"
     else => none
   })
@@ -387,11 +418,11 @@ test "the relay agrees with the model, on what's confirmed, who caught each garb
     end = End.all[rng.below(2)]
     match rng.below(100) {
       0 => {
-        state.leave(edit tx, Seat { lift: 3, end })
+        state.leave(edit tx, state.seat_now(end))
         state.seat_trainee(edit tx, end, "{end.name}{step}")
         model.seat(end, "{end.name}{step}")
-        expect state.events_at(end.other()) == model.stop()
-        expect state.events_at(end) == ["STOP {model.latest_stop}"]
+        expect state.events_at(model.end_of(end.other())) == model.stop()
+        expect state.events_at(model.end_of(end)) == ["STOP {model.latest_stop}"]
       }
       1..=10 => {
         noun = Noun.all[rng.below(2)]
@@ -410,12 +441,13 @@ test "the relay agrees with the model, on what's confirmed, who caught each garb
       }
       else => {
         (line, events) = model.random_step(edit rng, end)
-        state.obey(edit tx, table, Seat { lift: 3, end }, line)
+        state.obey(edit tx, table, state.seat_now(end), line)
         for listener in End.all { expect state.events_at(listener) == events }
         restarts += events.count(event => event == "RUNNING 3")
       }
     }
 
+    expect state.status(3) == model.status()
     if step % 100 == 99 {
       expect state.review(3) == model.review().join("\n")
       expect state.scores.report() == model.score_lines().join("\n")
@@ -425,6 +457,7 @@ test "the relay agrees with the model, on what's confirmed, who caught each garb
 
   // Or the exercise would have tried very little.
   expect restarts >= 5 and reviewed == Set.of(outcomes) and model.mishaps.size == 100
+  expect model.swaps >= 50
 }
 
 test "a station that falls behind misses no stop before it's told BYE, and its partner none at all" {
@@ -470,9 +503,9 @@ type Step = type_line(Text) | rejoin | garble | end_hold | instructor_stop
 
 fn Relay.take_step(edit self, edit tx: Tx, table: phrases.Table, end: End, step: Step) {
   match step {
-    :type_line(line) => @obey(edit tx, table, Seat { lift: 3, end }, line)
+    :type_line(line) => @obey(edit tx, table, @seat_now(end), line)
     :rejoin => {
-      @leave(edit tx, Seat { lift: 3, end })
+      @leave(edit tx, @seat_now(end))
       @seat_trainee(edit tx, end)
     }
     :garble => @order_garble(3, :chair)
@@ -514,14 +547,15 @@ test "watchers who read, stall or leave change nothing, and one who reads sees e
   (reader, stalled) = (watched.add_watcher(), watched.add_watcher())
   for _ in 0..4_000 {
     end = End.all[rng.below(2)]
+    place = model.end_of(end)
     step = model.choose_step(edit rng, end)
     alone.take_step(edit tx, table, end, step)
     watched.take_step(edit tx, table, end, step)
 
     shown = watched.shown_to(edit tx, reader)
     causes: List<Text> = match step {
-      :type_line(line) => ["TYPED 3 {end.name} trainee {line}"]
-      :rejoin => ["GONE 3 {end.name} trainee"]
+      :type_line(line) => ["TYPED 3 {place.name} trainee {line}"]
+      :rejoin => ["GONE 3 {place.name} trainee"]
       else => []
     }
 
@@ -555,6 +589,44 @@ test "a watcher isn't shown the lines that a station fell too far behind to be s
 
   expect state.stations.take_output(Seat { lift: 3, end: :top }).text
     == "{told(shown, :top)}BYE you fell too far behind\n"
+}
+
+// ## Swapping ends
+
+// Takes a trainee's lines, without those about swaps or the names of ends.
+fn Relay.lines_for(edit self, home: End) -> List<Text> {
+  output = @stations.take_output(@seat_now(home))
+  output.text.lines()
+    .filter(line => not line.starts_with("SWAP"))
+    .map(line => "{line.trim_suffix(" bottom").trim_suffix(" top")}")
+}
+
+test "trainees who swap with lines unread get the same lines and credit as two who never swap" {
+  table = samples.table()
+  var swapping = Relay {}, model = Model {}, tx = Tx.for_test(), rng = random.new(each(0..2))
+  for end in End.all {
+    swapping.seat_trainee(edit tx, end)
+    model.seat(end, "trainee")
+  }
+
+  var staying = copy swapping
+  for _ in 0..4_000 {
+    end = End.all[rng.below(2)]
+    step = model.choose_step(edit rng, end)
+    if step is :type_line("SWAP") { continue }
+    staying.take_step(edit tx, table, end, step)
+    swapping.take_step(edit tx, table, end, step)
+
+    // A swap between two all-clears does change what follows, and the model's test covers that.
+    if model.all_clears.size != 1 and rng.below(2) == 0 {
+      swapping.take_step(edit tx, table, End.all[rng.below(2)], :type_line("SWAP"))
+    }
+
+    if rng.below(10) == 0 { expect swapping.lines_for(end) == staying.lines_for(end) }
+  }
+
+  for end in End.all { expect swapping.lines_for(end) == staying.lines_for(end) }
+  expect swapping.review(3) == staying.review(3)
 }
 
 // ## Warnings in any words

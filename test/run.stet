@@ -54,7 +54,8 @@ fn with_instructor<E>(port: net.Port, play: fn(edit Connection) fails E) {
 }
 
 // Holds the lift with the longest warning, restarts it, fills its queue with the longest
-// instructions, and stops it. Then it restarts it again, and stops it with that warning.
+// instructions, swaps ends and back, and stops it. Then it restarts it again, and stops it with
+// that warning.
 fn exercise(edit bottom: Connection, edit top: Connection, lift: Int) {
   ask(edit bottom, "CLEAR 0 lift {lift} all clear", "CLEARED 0 bottom")
   ask(edit bottom, longest("not clear"), "WITHDRAWN 0 bottom")
@@ -72,7 +73,10 @@ fn exercise(edit bottom: Connection, edit top: Connection, lift: Int) {
     ask(edit bottom, longest("SAY slow lift {lift}"), "SENT {id} ")
   }
 
+  ask(edit bottom, longest("SWAP"), "ERR usage ")
+  swap_ends(edit bottom, edit top, lift)
   ask(edit top, longest("BACK 2 Lift {lift} langsam"), "CONFIRMED 2 ")
+  swap_ends(edit top, edit bottom, lift)
   ask(edit top, longest("Halt"), "STOP 22 ")
   read_up_to(edit bottom, "CANCELED 21")
   ask(edit top, "BACK 21 Lift {lift} langsam", "ERR not_open ")
@@ -82,6 +86,12 @@ fn exercise(edit bottom: Connection, edit top: Connection, lift: Int) {
   ask(edit bottom, "SAY start lift {lift}", "SENT 23 ")
   ask(edit top, "BACK 23 Lift {lift} starten", "RUNNING {lift}")
   ask(edit bottom, longest("not clear"), "STOP 24 ")
+}
+
+fn swap_ends(edit bottom: Connection, edit top: Connection, lift: Int) {
+  ask(edit bottom, "SWAP", "SWAPPING ")
+  ask(edit top, "SWAP", "SWAPPED {lift} bottom")
+  read_up_to(edit bottom, "SWAPPED {lift} top")
 }
 
 // A station that never reads is dropped, and its partner's stops pass all the while.
