@@ -42,8 +42,12 @@ pub type Lift {
   claim (@bottom_cleared else @last_stop) <= @last_stop
     and (@top_cleared else @last_stop) <= @last_stop
   claim every method except [give_all_clear] {
-    (@bottom_cleared is none or @bottom_cleared == old @bottom_cleared)
-      and (@top_cleared is none or @top_cleared == old @top_cleared)
+    if @is_swapped == old @is_swapped {
+      (@bottom_cleared is none or @bottom_cleared == old @bottom_cleared)
+        and (@top_cleared is none or @top_cleared == old @top_cleared)
+    } else {
+      @bottom_cleared == old @top_cleared and @top_cleared == old @bottom_cleared
+    }
   }
   claim every method except [stop] { @last_stop == old @last_stop }
   claim every method except [say_back] { old @is_running or not @is_running }
@@ -58,19 +62,31 @@ pub type Lift {
   }
   // Nothing from before the latest stop is still waiting to be confirmed.
   claim @last_stop <= @last_id and every id, _ in @unconfirmed { @last_stop < id <= @last_id }
-  // An instruction never changes while it waits, and one that has ended never comes back.
+  // An instruction keeps its words and its sender while it waits, and one that has ended never
+  // comes back.
   claim every method {
     @last_id >= old @last_id and every id, instruction in @unconfirmed {
-      id > old @last_id or (old @unconfirmed).get(id) == instruction
+      id > old @last_id or (old @unconfirmed).get(id) == @as_it_was(instruction, old self)
     }
   }
+  // **Swaps.** No other step makes an offer or moves anyone, and no offer outlasts a stop.
+  claim every method except [ask_to_swap] {
+    @is_swapped == old @is_swapped
+      and @swap_offered_by == if @last_stop == old @last_stop { old @swap_offered_by } else { none }
+  }
+
+// The instruction, with the end where its sender was at that earlier time.
+spec fn Lift.as_it_was(self, instruction: Instruction, earlier: Lift) -> Instruction {
+  if @is_swapped == earlier.is_swapped { return instruction }
+  Instruction { ..instruction, from: instruction.from.other() }
+}
 
 // Whether this could be that lift at a later time.
 pub spec fn Lift.follows(self, earlier: Lift) -> Bool {
   @last_id >= earlier.last_id
     and @last_stop >= earlier.last_stop
     and every id, instruction in @unconfirmed {
-      id > earlier.last_id or earlier.unconfirmed.get(id) == instruction
+      id > earlier.last_id or earlier.unconfirmed.get(id) == @as_it_was(instruction, earlier)
     }
 }
 
@@ -208,6 +224,15 @@ pub fn Lift.withdraw_all_clear(edit self, by: End) -> List<Id> {
 // Returns true if the partner had asked already, so that the two have changed ends. Each keeps
 // their own instructions and all-clear, or one trainee could act for both.
 pub fn Lift.ask_to_swap(edit self, by: End) -> Bool {
+  // **Swaps.** They change ends exactly when both have asked, and that uses the offer up.
+  claim result == (old @swap_offered_by is some(first) and first != by)
+  claim (@is_swapped != old @is_swapped) == result
+  claim if result { @swap_offered_by is none } else { @swap_offered_by == by }
+
+  // It's no stop or start, takes no number and ends no instruction.
+  claim @is_running == old @is_running and @last_id == old @last_id
+  claim every id: Id { @unconfirmed.has(id) == (old @unconfirmed).has(id) }
+
   if @swap_offered_by != by.other() {
     @swap_offered_by = by
     return false

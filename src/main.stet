@@ -37,6 +37,11 @@ claim never uses Lift.say_back except [Relay.say_back]
 // **Restarts.** An all-clear only comes from a station's line.
 claim never uses Lift.give_all_clear except [Relay.obey]
 
+// **Swaps.** Nobody changes ends except by a station's SWAP. The claims of these two say when.
+claim never uses Relay.ask_to_swap except [Relay.carry_out]
+claim never uses Lift.ask_to_swap except [Relay.ask_to_swap]
+claim never uses Stations.swap_ends except [Relay.ask_to_swap]
+
 // **Instructors.** Only a connection whose token has been accepted can garble, review, watch, see
 // scores or use the instructor's stop.
 claim before Relay.order_garble(_, _, _) inside talk.handle_connection { is_instructor() }

@@ -44,6 +44,12 @@ pub type Relay {
       not @garble_orders.has(lift) or @garble_orders.get(lift) == (old @garble_orders).get(lift)
     }
   }
+  // Only a station's line moves anyone.
+  claim every method except [obey, carry_out, ask_to_swap] {
+    every lift: Number {
+      (@lifts.get(lift)?.is_swapped == true) == ((old @lifts).get(lift)?.is_swapped == true)
+    }
+  }
   // **Scores.** No count ever goes down.
   claim every method { @scores.follows(old @scores) }
 
@@ -136,7 +142,7 @@ pub fn Relay.obey(edit self, edit tx: Tx, table: phrases.Table, seat: Seat, line
   // **Warnings.** After "not clear" or "do not start", other than in a say-back that's passed on, a
   // lift is stopped, has no start waiting, and needs a new all-clear from the speaker.
   claim if (old self).is_warned(table, seat, line) {
-    succeeds and (@is_held_by(seat) or Relay.say_back returned _)
+    succeeds and (@is_held_by(@seat_since(old self, seat)) or Relay.say_back returned _)
   }
 
   // If it was running, that's a stop that both stations are told of, and it changes no other lift.
@@ -161,10 +167,12 @@ pub fn Relay.obey(edit self, edit tx: Tx, table: phrases.Table, seat: Seat, line
     if said.is_restart() { was_no_warning(table, (old self).trainee(seat), line) }
   }
 
-  // A station holds its lift until it gives an all-clear itself, whatever anyone else says.
+  // A trainee holds their lift until they give an all-clear themselves, whatever anyone else says
+  // and whichever end they move to.
   claim every holder: Seat {
     if (old self).is_held_by(holder) {
-      @is_held_by(holder) or (holder == seat and Lift.give_all_clear returned _)
+      @is_held_by(@seat_since(old self, holder))
+        or (holder == seat and Lift.give_all_clear returned _)
     }
   }
 
@@ -175,7 +183,11 @@ pub fn Relay.obey(edit self, edit tx: Tx, table: phrases.Table, seat: Seat, line
 
   // A say-back that's passed on is only compared, so it's heeded only once it has failed.
   if not protocol.is_say_back(line) and @heed_warning(edit tx, table, seat, line) { return }
+  prove @keeps_holds_of(old self)
+  prove @seat_since(old self, seat) == seat
   @carry_out(edit tx, table, seat, line) catch e {
+    prove @keeps_holds_of(old self)
+    prove @seat_since(old self, seat) == seat
     if @heed_warning(edit tx, table, seat, line) { return }
     match e {
       Refusal(refusal) => @stations.tell(edit tx, seat, :refused, refusal.reason())
@@ -194,12 +206,13 @@ fn Relay.carry_out(edit self, edit tx: Tx, table: phrases.Table, seat: Seat, lin
 
   claim every holder: Seat {
     if (old self).is_held_by(holder) {
-      @is_held_by(holder) or (holder == seat and Lift.give_all_clear returned _)
+      @is_held_by(@seat_since(old self, holder))
+        or (holder == seat and Lift.give_all_clear returned _)
     }
   }
 
   claim if (old self).is_held_by(seat) and (old self).is_warned(table, seat, line) {
-    @is_held_by(seat)
+    @is_held_by(@seat_since(old self, seat))
   }
 
   claim if (old self).is_warned(table, seat, line) and (old self).is_stopped(seat.lift) {
@@ -214,6 +227,13 @@ fn Relay.carry_out(edit self, edit tx: Tx, table: phrases.Table, seat: Seat, lin
     (old self).waiting(seat.lift, drill.id) is some(sent)
       and (catcher is :sender) == (sent.from == seat.end)
       and (catcher is not :sender or drill.was_repeated)
+  }
+
+  // Only a trainee's own SWAP counts as their asking.
+  claim before Lift.ask_to_swap(lift, by) {
+    identical(lift, (old @lifts).at(seat.lift))
+      and by == seat.end
+      and protocol.parse_command(line) is :swap
   }
 
   match protocol.parse_command(line) {
@@ -466,7 +486,7 @@ spec fn was_no_stop(table: phrases.Table, speaker: Trainee, line: Str) -> Bool {
   reading.find_stop(table, speaker.language, line) returned none
 }
 
-// Whether the lift has had a new stop, which nobody has answered.
+// Whether the lift has had a new stop, which nobody has answered and no offer has outlasted.
 spec fn Relay.has_stopped_since(self, earlier: Relay, number: Number) -> Bool {
   @is_halted(number)
     and @lifts.get(number) is some(lift)
@@ -474,6 +494,7 @@ spec fn Relay.has_stopped_since(self, earlier: Relay, number: Number) -> Bool {
     and lift.last_stop > earlier_lift.last_id
     and not lift.has_cleared(:bottom)
     and not lift.has_cleared(:top)
+    and lift.swap_offered_by is none
 }
 
 // Whether a stop has reached the lifts that it should, and no others.
@@ -665,6 +686,7 @@ fn Relay.heed_warning(edit self, edit tx: Tx, table: phrases.Table, seat: Seat, 
   claim if (old self).is_warned(table, seat, line) { @is_held_by(seat) }
   claim result == ((old self).is_warned(table, seat, line) and not (old self).is_stopped(seat.lift))
   claim if result { @has_passed(old self, seat, Stop { lifts: [], chair: none }) }
+  claim if not (old self).is_warned(table, seat, line) { identical(self, old self) }
   claim @keeps_holds_of(old self)
 
   // A running lift has both all-clears, and a stopped one may have none to take back.

@@ -70,6 +70,12 @@ pub fn Stations.vacate(edit self, edit tx: Tx, seat: Seat) {
 
 // Has a lift's two trainees change seats, each with the lines that they have yet to be sent.
 pub fn Stations.swap_ends(edit self, lift: Number) {
+  claim every seat: Seat {
+    from = if seat.lift == lift { seat.opposite() } else { seat }
+    @trainees.get(seat) == (old @trainees).get(from)
+      and @outboxes.get(seat) == (old @outboxes).get(from)
+  }
+
   swap_rows(edit @trainees, lift)
   swap_rows(edit @outboxes, lift)
 }
@@ -81,8 +87,18 @@ fn swap_rows<Row: Copy + Owned>(edit rows: Table<Seat, Row>, lift: Number) {
   rows.put(top, from_bottom)
 }
 
+// Whether the seat has the trainee who was in `from`, and begins with the lines that were there.
+pub spec fn Stations.carries_on(self, seat: Seat, earlier: Stations, from: Seat) -> Bool {
+  @trainees.get(seat) == earlier.trainees.get(from)
+    and if earlier.outboxes.get(from) is some(unsent) {
+      @outboxes.get(seat) is some(outbox) and outbox.text.starts_with(unsent.text)
+    }
+}
+
 // Shows watchers a line from the trainee in that seat.
 pub fn Stations.show_typed(edit self, edit tx: Tx, seat: Seat, line: Str) {
+  claim identical(self, Stations { ..old self, feeds: @feeds })
+
   @feeds.show(edit tx, seat.lift, () => "TYPED {describe(seat, @trainees.at(seat))} {line}")
 }
 
@@ -109,6 +125,7 @@ pub fn Stations.tell(edit self, edit tx: Tx, seat: Seat, label: Label, rest: Str
   }
 
   claim identical(@trainees, old @trainees)
+  claim every any_seat: Seat { @carries_on(any_seat, old self, any_seat) }
 
   edit outbox = @outboxes.get_to_edit(seat) else return
   if outbox.is_last { return }
