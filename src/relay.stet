@@ -664,7 +664,8 @@ fn Relay.give_all_clear(
       and reading.read(table, (old self).trainee(seat).language, text) returned said
   }
 
-  // No all-clear counts if it has a word that the table lacks.
+  // No all-clear counts if it's a warning, or has a word that the table lacks.
+  claim if (old self).is_warned(table, seat, line) { fails }
   claim if succeeds {
     reading.has_only_known_words(table, (old self).trainee(seat).language, text)
   }
