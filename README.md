@@ -217,36 +217,43 @@ The rows down to `chair` are required. Keep negations out of the phrases for oth
 
 ## What's proved, and what's tested
 
-The proofs hold for any phrase table. They begin with the phrases that were looked up in a line, and end with the lines that are queued for each station. They don't rule out a panic, which undoes that line's changes and ends its connection.
+The rules below are proved for any phrase table, except where they say "only tested". They all share three gaps:
+
+- **They're about what the relay understood, which may not be what was meant.** Finding the commands, phrases and numbers in a line is only tested, so a stop, a negation or part of a number can be missed. For example, a French trainee's `dont start lift 3` is taken for "start", and `Sessel hundert einundzwanzig` for chair 100. [REVIEWS.md](REVIEWS.md) has the known cases.
+- **"Sent" means queued for that station.** Delivering the line is only tested, and a station that's too far behind is disconnected instead.
+- **A panic isn't ruled out.** It undoes that line's changes and ends its connection.
 
 **Agreement**
 - A lift keeps each instruction as the sender gave it, whatever the receiver hears. Its words and its sender don't change while it waits, even across a swap, and one that has ended never comes back.
-- A say-back that gets as far as being compared confirms it exactly when it's still waiting, comes from the other station, and has that original's action, lift, chair and negation. One that can't be read, or that comes while the verdict is held, isn't compared. A garbled instruction never has the same meaning as its original.
+- An instruction is confirmed only while it's waiting, and only if the other station says back the original's action, lift, chair and negation. Once such a say-back is compared, it always confirms. Which ones are turned away before that, for their wording or because the verdict is held, is only tested.
+- A garble always picks a different number, so repeating that number confirms nothing. Putting it into the lines that the receiver hears is only tested.
 - Both stations are sent `CONFIRMED` when the lift confirms, and `RUNNING` when that starts the lift. Neither is sent except in answer to a say-back that's confirmed.
 - The parts that are picked out as different are exactly those that differ. Their wording is only tested.
 
 **Stops**
 - A line with a stop phrase is a stop, unless it has both a well-formed command and a "do not stop". Those lines are only tested, and so is finding the lifts that a stop names.
-- A stop is never refused or garbled. It stops the speaker's lift and each named lift that anyone has joined, and changes no other. Each is left with nothing waiting and no all-clear, and its stations are sent `STOP`. The rest of that line, and the `CANCELED` lines, are only tested.
-- An instructor's line with a stop word in any language is never refused, and unless it's a well-formed command it stops every lift that anyone has joined. One that's parsed as `STOP n` stops just that lift, or all of them if nobody has joined it. Each is left as after any stop. An instructor can't clear or start a lift.
+- A stop is never refused or garbled. It stops the speaker's lift and each named lift that anyone has joined, and changes no other. Each is left with nothing waiting and no all-clear, and its stations are sent `STOP`. The text after `STOP`, and the `MEANS` and `CANCELED` lines, are only tested.
+- An instructor's line with a stop word in any language is never refused, and unless it's a well-formed command it stops every lift that anyone has joined. The command `STOP n` stops just that lift, or all of them if nobody has joined it. Each is left as after any stop. An instructor can't clear or start a lift.
 - A station whose connection ends leaves the seat that it then holds, which stops the lift and sends `STOP` to the other station.
 
 **Restarts and warnings**
-- A lift runs only if both trainees have answered its latest stop with an all-clear, and one has come from each end since that stop. It starts only when a start is said back.
-- A line is a warning exactly when it has a negation, and either a phrase for start or all-clear or the command `CLEAR`. It leaves the lift stopped, with no start waiting and no all-clear from the speaker, unless it's passed on as a say-back. Only the speaker's own new all-clear ends that, whichever end they move to.
-- If the lift was running, its stations are sent `STOP`, and a warning that isn't a stop already changes no other lift. That the line gets no other answer is only tested.
+- A lift starts only when a start is said back. It runs only if both trainees have answered its latest stop with an all-clear that still stands.
+- It also needs an all-clear from each end since that stop. That one needn't still stand: after a swap, an end can count as cleared even though the trainee who cleared it has taken that all-clear back.
+- A line is a warning exactly when it has a negation (or "do not stop") together with a phrase for start, a phrase for all-clear or the command `CLEAR`.
+- Unless it's passed on as a say-back, a warning leaves the lift stopped, with no start waiting. It stays so until the speaker gives a new all-clear, whichever end they move to, or until someone who takes their place does.
+- When a warning stops a running lift, both stations are sent `STOP`. No other lift changes, unless the line is also an ordinary stop. That the line gets no other answer is only tested.
 - A warning is never accepted as an all-clear, and never confirms a start. That holds because the relay checks each all-clear and said-back start for a warning, and refuses it.
 - No all-clear counts, and no start is sent or confirmed, unless each of its words has a digit or is part of a phrase of the table. Which word the refusal names is only tested, and so is that harmless words are accepted.
 
 **Swaps**
-- Two trainees change ends exactly when one asks while the other's offer stands. Only a trainee's own `SWAP` makes an offer, and each stop or swap of their lift ends it.
-- A swap neither stops nor starts the lift, takes no message number, ends no instruction and moves nobody on another lift. Both trainees are sent `SWAPPING` or `SWAPPED`. The rest of those lines is only tested.
-- A swap moves each trainee's name, language and unsent lines to the seat that their connection then looks up, and those lines stay ahead of any new one. That the connection then sends each line once, and none of the partner's, is only tested: in races, with a backlog, and by comparing random exercises with and without swaps.
+- Two trainees change ends only when one asks while the other's offer stands. Only a trainee's own `SWAP` makes an offer, and each stop or swap of their lift ends it. That every well-formed `SWAP` is acted on is only tested.
+- A swap neither stops nor starts the lift, takes no message number, ends no instruction and moves nobody on another lift. Both trainees are sent `SWAPPING` for an offer, and `SWAPPED` for a swap. The text after those words is only tested.
+- Each trainee's name, language and undelivered lines go with them, and those lines stay ahead of any new one. That they then get each line once, and none of their partner's, is only tested: in races, with a backlog, and by comparing random exercises with and without swaps.
 
 **Negations**
 - A message is only understood if each negation in it is in its place, and then the action is negated. Without a negation or a "do not stop", it never is.
-- No negation is passed over, unless it's part of another of the table's phrases. That the supplied table has no such phrase but "do not stop" and "Not-Aus" is only tested.
-- The check on a negation's place passes a single one that's placed rightly. Two, as in "ne … pas", are only tested, and so is that the whole message is then accepted.
+- No negation that's found is passed over, unless it's part of a longer phrase. That the supplied table has no such phrase but "do not stop" and "Not-Aus" is only tested. Another language's negation isn't found if the speaker's own language lists that word with another meaning. In the supplied table that loses `dont` from French speakers, `mai` from French and German ones, and `n'` from English ones.
+- If a message gives its action once, a single negation in the right place isn't refused as out of place. A pair, as in "ne … pas", is only tested.
 
 **Drills**
 - Nothing is garbled without an order for that lift.
@@ -259,4 +266,4 @@ The proofs hold for any phrase table. They begin with the phrases that were look
 - No drill is both caught and missed from one station. A catch or a miss is only scored at the moment that a drill comes to have it, for that trainee, and once.
 - No slip is scored for repeating a garble that hasn't been revealed, and no false alarm for asking about a garbled instruction. That everything is counted that should be is only tested, and so is the limit on names.
 
-The rest is only tested. That includes decoding a line's bytes, parsing commands, splitting a line into words and clauses, loading the table and looking phrases up, picking out actions and numbers, accepting a good instruction, and getting the queued lines to a station. A station that's too far behind is disconnected instead. The tests try a negation in every place near an action, every stop phrase after every command, and stray bytes and invisible characters in every place in a message. They also compare long random exercises and their reviews and scores with a plain model, race stops against say-backs and swaps, and run the built relay with 200 lifts at once, under an instructor who watches and stops them all.
+The rest is only tested. That includes loading the table, decoding a line's bytes, splitting it into words and clauses, picking out its action, and accepting a good instruction. The tests try a negation in every place near an action, every stop phrase after every command, and stray bytes and invisible characters in every place in a message. They also compare long random exercises and their reviews and scores with a plain model, race stops against say-backs and swaps, and run the built relay with 200 lifts at once, under an instructor who watches and stops them all.
