@@ -18,11 +18,11 @@ fn with_server(scenario: fn()) {
   )
 }
 
-// Seats Ann at the bottom of lift 3, in English, and Bea at the top, in German.
-fn with_pair(scenario: fn()) {
+// Seats Ann at the bottom of lift 3, in English, and Bea at the top, usually in German.
+fn with_pair(scenario: fn(), bea_speaks: Str = "de") {
   with_server(() => {
     _ = send("ann", "JOIN 3 bottom en ann")
-    _ = send("bea", "JOIN 3 top de bea")
+    _ = send("bea", "JOIN 3 top {bea_speaks} bea")
     _ = receive("ann")
     scenario()
   })
@@ -435,8 +435,8 @@ test "other instructions and say-backs pass over words that the table lacks" {
 // ## Warnings
 
 // Both have cleared stop 0, and Ann's start waits as instruction 1.
-fn with_start_waiting(scenario: fn()) {
-  with_pair(() => {
+fn with_start_waiting(scenario: fn(), bea_speaks: Str = "de") {
+  with_pair(bea_speaks: bea_speaks, () => {
     clear_both(0)
     expect send("ann", "SAY start lift 3") == ["SENT 1 start, lift 3"]
     _ = receive("bea")
@@ -518,8 +518,8 @@ test "when a warning and a restart cross, the lift ends up stopped" {
 }
 
 // The lift is running, and the next instruction is number 2.
-fn with_lift_running(scenario: fn()) {
-  with_start_waiting(() => {
+fn with_lift_running(scenario: fn(), bea_speaks: Str = "de") {
+  with_start_waiting(bea_speaks: bea_speaks, () => {
     expect send("bea", "BACK 1 Lift 3 starten").last() == "RUNNING 3"
     _ = receive("ann")
     scenario()
@@ -662,6 +662,41 @@ test "a slip at the apostrophe doesn't drop a negation" {
   with_pair(() => {
     expect is_refused(send("ann", "CLEAR 0 lift 3 {isnt} clear"), "not_all_clear")
     expect send("ann", "SAY {dont} load lift 3") == ["SENT 1 not load, lift 3"]
+  })
+}
+
+test "a French trainee's 'dont start' starts nothing, and is a warning" {
+  with_start_waiting(bea_speaks: "fr", () => {
+    expect send("bea", "BACK 1 dont start lift 3")
+      == ["DIFFERS 1 negation: sent none, said back ne pas"]
+    _ = receive("ann")
+    withdrawal: List<Text> = ["WITHDRAWN 0 top", "CANCELED 1"]
+    reply = send("bea", "dont start")
+    expect reply.first_items(2) == withdrawal and is_refused(reply[2..], "unknown")
+    expect receive("ann") == withdrawal
+  })
+}
+
+test "a German trainee's 'mai' is a negation, and her 'Alt!' is a stop" {
+  with_start_waiting(() => {
+    expect send("bea", "BACK 1 mai avviare seggiovia 3")
+      == ["DIFFERS 1 negation: sent none, said back nicht"]
+    _ = receive("ann")
+    stop = "STOP 2 bea: Lift 3 starten Alt!"
+    expect send("bea", "BACK 1 Lift 3 starten Alt!")
+      == [stop, "MEANS 2 stopp, Lift 3", "CANCELED 1"]
+    expect receive("ann") == [stop, "MEANS 2 stop, lift 3", "CANCELED 1"]
+  })
+}
+
+test "an English trainee's 'n' and 'Alt!' count, and an innocent French 'dont' is refused" {
+  with_lift_running(bea_speaks: "fr", () => {
+    expect send("ann", "SAY n'embarquez personne au télésiège 3") == ["SENT 2 not load, lift 3"]
+    _ = receive("bea")
+    line = "SAY vérifiez le siège 12 dont la barre est cassée, télésiège 3"
+    expect is_refused(send("bea", line), "loose_negation")
+    expect send("ann", "Alt!") == ["STOP 3 ann: Alt!", "MEANS 3 stop, lift 3", "CANCELED 2"]
+    expect receive("bea") == ["STOP 3 ann: Alt!", "MEANS 3 arrêtez, télésiège 3", "CANCELED 2"]
   })
 }
 
