@@ -56,7 +56,7 @@ test "a hyphen inside a word doesn't end a clause, however it's typed" {
 test "each negation with an apostrophe is still one with any slip there, and hides no stop" {
   table = samples.table()
   slip = each("", " ", "' ", " '", " ’ ", "''", "\"", ";", ",", ".", "#", "-")
-  for right in samples.understood("not", "en").filter(phrase => phrase.contains("'")) {
+  for right in samples.all_phrases("not").filter(phrase => phrase.contains("'")) {
     negation = right.replace("'", slip)
     expect read(table, "en", "{negation} load lift 3").is_negated
     expect read(table, "en", "load lift 3 {negation} rush") fails :loose_negation
@@ -124,7 +124,7 @@ fn spell(pieces: [Piece], negation: Str) -> Text {
 test "each of the table's negations counts in its place, and is refused out of it" {
   table = each(samples.table(), samples.reversed_table())
   for language in table.languages {
-    for negation in samples.understood("not", language) {
+    for negation in samples.all_phrases("not") {
       for text in ["{negation} load lift 3", "load {negation} lift 3", "load lift 3 {negation}"] {
         expect read(table, language, text).is_negated
       }
@@ -179,7 +179,7 @@ test "a count in the next clause names no lift or chair, but a number on its own
   table = samples.table()
   language = table.languages[each(0..4)]
   noun = each(Noun.all)
-  for phrase in samples.understood(noun.name, language) {
+  for phrase in samples.all_phrases(noun.name) {
     for two in ["2", table.wording(:number(2), language) else panic("the table has it")] {
       for mark in [", ", ",", "; ", "! ", "!!", "... ", "… ", " - ", " — ", " (", ". "] {
         // That's how "Lift Nr. 2" is written.
@@ -342,10 +342,8 @@ test "any text is read or refused" (text: Text) {
 
 test "a stop phrase in any language is an instructor's stop of every lift" {
   table = samples.table()
-  for language in table.languages {
-    for phrase in samples.understood("stop", language) + samples.understood("not stop", language) {
-      expect read_order(table, "GARBLE 3 {phrase.upper_ascii()}!") == :stop(none)
-    }
+  for phrase in samples.all_phrases("stop") + samples.all_phrases("not stop") {
+    expect read_order(table, "GARBLE 3 {phrase.upper_ascii()}!") == :stop(none)
   }
 }
 

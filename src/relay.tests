@@ -659,9 +659,9 @@ fn ready_to_start(table: phrases.Table, language: phrases.Language) -> Relay {
 }
 
 // Returns each negation with each phrase for start or all-clear, after a command and among clutter.
-fn warnings(edit rng: random.Rng, language: Str) -> List<Text> {
-  negations = samples.understood("not", language) + samples.understood("not stop", language)
-  go_aheads = samples.understood("start", language) + samples.understood("clear", language)
+fn warnings(edit rng: random.Rng) -> List<Text> {
+  negations = samples.all_phrases("not") + samples.all_phrases("not stop")
+  go_aheads = samples.all_phrases("start") + samples.all_phrases("clear")
   var lines = List<Text>()
   for negation in negations {
     for go_ahead in go_aheads {
@@ -674,7 +674,7 @@ fn warnings(edit rng: random.Rng, language: Str) -> List<Text> {
   lines
 }
 
-fn is_bare_do_not_stop(line: Str, language: Str) -> Bool {
+fn is_bare_do_not_stop(line: Str) -> Bool {
   shouted = line.upper_ascii()
   has_command = match shouted.words().list() {
     ["SAY", ..] => true
@@ -682,7 +682,7 @@ fn is_bare_do_not_stop(line: Str, language: Str) -> Bool {
     else => false
   }
 
-  not has_command and samples.understood("not stop", language).any(phrase => line.contains(phrase))
+  not has_command and samples.all_phrases("not stop").any(phrase => line.contains(phrase))
 }
 
 test "any negation with any phrase for start or all-clear withdraws, unless it's said back" {
@@ -690,11 +690,11 @@ test "any negation with any phrase for start or all-clear withdraws, unless it's
   language = table.languages[each(0..4)]
   ready = ready_to_start(table, language)
   var tx = Tx.for_test(), rng = random.new(0), mishandled = List<Text>()
-  for line in warnings(edit rng, language) {
+  for line in warnings(edit rng) {
     speaker = Seat { lift: 3, end: End.all[rng.below(2)] }
     var state = copy ready
     state.obey(edit tx, table, speaker, line)
-    if is_bare_do_not_stop(line, language) {
+    if is_bare_do_not_stop(line) {
       for end in End.all {
         expect state.events_at(end) == ["STOP 3", "CANCELED 1", "CANCELED 2"]
       }
@@ -725,7 +725,7 @@ test "on a running lift, any such warning is a stop and nothing else, unless it'
   }
 
   var rng = random.new(0), mishandled = List<Text>()
-  for line in warnings(edit rng, language) {
+  for line in warnings(edit rng) {
     speaker = Seat { lift: 3, end: End.all[rng.below(2)] }
     var state = copy running
     state.obey(edit tx, table, speaker, line)
@@ -768,10 +768,10 @@ test "CLEAR with a negation withdraws, even if the table doesn't have the word '
 
 // Returns each all-clear, start and said-back start that the table has for lift 3, with `extra` in
 // each place between its phrases. They're for the top station, once it's `ready_to_start`.
-fn go_aheads_with(extra: Str, language: Str) -> List<Text> {
+fn go_aheads_with(extra: Str) -> List<Text> {
   var lines = List<Text>()
   for (command, label) in [("CLEAR 0", "clear"), ("SAY", "start"), ("BACK 1", "start")] {
-    for action in samples.understood(label, language) {
+    for action in samples.all_phrases(label) {
       lines.push("{command} {extra} lift 3 {action}")
       lines.push("{command} lift 3, {extra} {action}")
       lines.push("{command} {action} lift 3 {extra}")
@@ -791,7 +791,7 @@ test "a go-ahead with an unknown word anywhere is refused by that word, and chan
   foreign_number = if language == "it" { "four" } else { "due" }
   var tx = Tx.for_test(), mishandled = List<Text>()
   for word in "{hedges} {pieces_of_phrases} {foreign_number}".words() {
-    for line in go_aheads_with(word, language) {
+    for line in go_aheads_with(word) {
       var state = copy ready
       state.obey(edit tx, table, speaker, "{line}, roughly")
       is_right = state.stations.take_output(speaker).text.lines() is [reply]
@@ -816,7 +816,7 @@ test "a go-ahead is accepted with any harmless word anywhere" {
   ]
   var tx = Tx.for_test(), mishandled = List<Text>()
   for phrase in harmless {
-    for line in go_aheads_with(phrase, language) {
+    for line in go_aheads_with(phrase) {
       var state = copy ready
       state.obey(edit tx, table, Seat { lift: 3, end: :top }, line)
       if not state.stations.has_output(Seat { lift: 3, end: :bottom }) { mishandled.push(line) }
@@ -833,7 +833,7 @@ test "each of the table's stop phrases is a stop, after any command and among an
   language = table.languages[each(0..4)]
   ready = ready_to_start(table, language)
   var tx = Tx.for_test(), rng = random.new(0), mishandled = List<Text>()
-  for stop in samples.understood("stop", language) {
+  for stop in samples.all_phrases("stop") {
     for command in commands {
       line = "{command} {pick(edit rng, clutter)} {stop} {pick(edit rng, clutter)}"
       var state = copy ready
@@ -852,7 +852,7 @@ test "each way to say 'do not stop' is a stop exactly when the line isn't a well
   language = table.languages[each(0..4)]
   ready = ready_to_start(table, language)
   var tx = Tx.for_test(), rng = random.new(0), mishandled = List<Text>()
-  for phrase in samples.understood("not stop", language) {
+  for phrase in samples.all_phrases("not stop") {
     for command in commands {
       line = "{command} {pick(edit rng, clutter)} {phrase} {pick(edit rng, clutter)}"
       var state = copy ready

@@ -20,12 +20,10 @@ pub fn table_in(language: Str) -> phrases.Table {
   phrases.parse(labels.map(label => "{label},{cells(label)[column]}").join("\n"))
 }
 
-// Returns the phrases in a row that are understood from a speaker. It goes by the file, and not by
-// the relay's lookups.
-pub fn understood(label: Str, language: Str) -> List<Text> {
-  column = cells("meaning").find(language) else panic("the table has that language")
-  ignored = cells("ignore")[column].split('|').list()
-  cells(label).join("|").split('|').filter(phrase => not ignored.has(phrase)).map(kept => "{kept}")
+// Returns a row's phrases in all languages, since each has to be understood from every speaker. It
+// goes by the file, and not by the relay's lookups.
+pub fn all_phrases(label: Str) -> List<Text> {
+  cells(label).join("|").split('|').map(phrase => "{phrase}")
 }
 
 fn cells(label: Str) -> List<Text> {
