@@ -20,6 +20,7 @@
 13. No count in a score ever goes down, and no drill is both caught and missed from one station.
 14. Nobody changes ends unless both have asked since their lift's latest stop or swap.
 15. Across a swap, I get every line that's meant for me, once and in order, and none that's meant only for my partner.
+16. No negation or stop word of the supplied table is lost because of the language that I joined in.
 
 ## Other rules
 - A stop always stops the speaker's own lift, and also any other that it names. A wrong number in a panic shouldn't leave the speaker's lift running.

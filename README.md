@@ -202,7 +202,11 @@ A line with a stop is just a stop, and a say-back that's passed on as `SAIDBACK`
 | a number | That number in words. These cells may be empty |
 | `ignore` | Words that mean nothing here: harmless ones, and those that only mean something in another language. They're allowed in an all-clear or a start, so list none that expresses doubt, delay or a condition. These cells may be empty |
 
-The rows down to `chair` are required. Keep negations out of the phrases for other things than a stop. With `lift no` as a phrase for lift, `lift no 3 all clear` would be a warning, and be refused as an all-clear.
+The rows down to `chair` are required.
+
+Where two languages share a word, the speaker's own meaning wins, so a negation or a stop word that's listed with another meaning is lost from that language's speakers. The supplied table has no such word. The price is that an innocent French `dont` or `mai` is taken for a negation, and a German `alt` stops the lift.
+
+Keep negations out of the phrases for other things than a stop. With `lift no` as a phrase for lift, `lift no 3 all clear` would be a warning, and be refused as an all-clear.
 
 ## Limits
 
@@ -219,7 +223,7 @@ The rows down to `chair` are required. Keep negations out of the phrases for oth
 
 The rules below are proved for any phrase table, except where they say "only tested". They all share three gaps:
 
-- **They're about what the relay understood, which may not be what was meant.** Finding the commands, phrases and numbers in a line is only tested, so a stop, a negation or part of a number can be missed. For example, a French trainee's `dont start lift 3` is taken for "start", and `Sessel hundert einundzwanzig` for chair 100. [REVIEWS.md](REVIEWS.md) has the known cases.
+- **They're about what the relay understood, which may not be what was meant.** Finding the commands, phrases and numbers in a line is only tested, so a stop, a negation or part of a number can be missed. For example, `nobody should load lift 3` is taken for "load", and `Sessel hundert einundzwanzig` for chair 100. [REVIEWS.md](REVIEWS.md) has the known cases.
 - **"Sent" means queued for that station.** Delivering the line is only tested, and a station that's too far behind is disconnected instead.
 - **A panic isn't ruled out.** It undoes that line's changes and ends its connection.
 
@@ -252,7 +256,7 @@ The rules below are proved for any phrase table, except where they say "only tes
 
 **Negations**
 - A message is only understood if each negation in it is in its place, and then the action is negated. Without a negation or a "do not stop", it never is.
-- No negation that's found is passed over, unless it's part of a longer phrase. That the supplied table has no such phrase but "do not stop" and "Not-Aus" is only tested. Another language's negation isn't found if the speaker's own language lists that word with another meaning. In the supplied table that loses `dont` from French speakers, `mai` from French and German ones, and `n'` from English ones.
+- No negation that's found is passed over, unless it's part of a longer phrase. That the supplied table has no such phrase but "do not stop" and "Not-Aus" is only tested. Another language's negation isn't found if the speaker's own language lists that word with another meaning. That the supplied table loses no negation or stop word in that way is only tested, for each of them in each language.
 - If a message gives its action once, a single negation in the right place isn't refused as out of place. A pair, as in "ne … pas", is only tested.
 
 **Drills**

@@ -1108,7 +1108,7 @@ test "an instructor's stop in any other words stops each lift that anyone has jo
       "stop lift 3 chair 12",
       "SAY do not stop lift 3",
       "REVIEW 3 halt",
-      "Alt!",  // This is only a stop in Italian and French.
+      "Alt!",  // This is Italian.
     ] {
       expect send("ida", line) == ["STOPPED all"]
       stop = "STOP {i + 2} instructor ida: {line}"

@@ -11,8 +11,8 @@ const smallest = """
   chair,chair
   """
 
-fn terms(text: Str, language: Language) -> List<Term> {
-  samples.table().phrases_at(words.split(text), language).map(phrase => phrase.term)
+fn terms(text: Str, language: Language, table: Table = samples.table()) -> List<Term> {
+  table.phrases_at(words.split(text), language).map(phrase => phrase.term)
 }
 
 test "a table with a mistake is refused, and says what's wrong" {
@@ -45,6 +45,8 @@ test "other languages count, apart from their numbers and words that the speaker
   expect terms("nicht", "en") == [:negation]
   expect terms("due", "it") == [:number(2)]
   expect terms("due", "en") == []
-  expect terms("alt", "it") == [:action(:stop)]
-  expect terms("alt", "de") == [:ignored]
+
+  table = parse("{samples.table_file.utf8_lossy()}ignore,,alt,,\n")
+  expect terms("alt", "it", table) == [:action(:stop)]
+  expect terms("alt", "de", table) == [:ignored]
 }

@@ -347,6 +347,11 @@ test "a stop phrase in any language is an instructor's stop of every lift" {
   }
 }
 
+test "an instructor's stop word counts even if another language ignores it" {
+  table = phrases.parse("{samples.table_file.utf8_lossy()}ignore,alt,alt,alt,\n")
+  expect read_order(table, "Alt!") == :stop(none)
+}
+
 test "an instructor's STOP needs no such word in the table" {
   table = samples.table_in("it")
   expect read_order(table, "STOP 3") == :stop(3) and read_order(table, "STOP") == :stop(none)
