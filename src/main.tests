@@ -1678,6 +1678,44 @@ test "a warning takes back an all-clear that was given at the other end, but not
   })
 }
 
+test "a warning takes back the partner's all-clear for the end where the speaker now is" {
+  with_pair(() => {
+    _ = send("ann", "CLEAR 0 lift 3 all clear")
+    _ = receive("bea")
+    swap_ends()
+    reply = send("bea", "nicht frei")
+    expect reply.first() == "WITHDRAWN 0 bottom" and is_refused(reply[1..], "unknown")
+    expect receive("ann") == ["WITHDRAWN 0 bottom"]
+
+    offer_swap("ann")
+    expect send("bea", "SWAP\nCLEAR 0 Lift 3 alles frei") == ["SWAPPED 3 top", "CLEARED 0 top"]
+    _ = receive("ann")
+    expect is_refused(send("ann", "SAY start lift 3"), "not_clear")
+    expect send("ann", "CLEAR 0 lift 3 all clear") == ["CLEARED 0 bottom"]
+    expect send("ann", "SAY start lift 3") == ["SENT 1 start, lift 3"]
+    expect send("bea", "BACK 1 Lift 3 starten").last() == "RUNNING 3"
+  })
+}
+
+test "after a swap, one warning can take back the all-clears of both ends" {
+  with_pair(() => {
+    clear_both(0)
+    swap_ends()
+    expect send("ann", "SAY start lift 3") == ["SENT 1 start, lift 3"]
+    _ = receive("bea")
+    withdrawal: List<Text> = ["WITHDRAWN 0 bottom", "WITHDRAWN 0 top", "CANCELED 1"]
+    reply = send("ann", "sorry, the bottom was not clear")
+    expect reply.first_items(3) == withdrawal and is_refused(reply[3..], "unknown")
+    expect is_refused(send("ann", "sorry, the bottom was not clear"), "unknown")
+    expect receive("bea") == withdrawal
+
+    expect send("ann", "CLEAR 0 lift 3 all clear") == ["CLEARED 0 top"]
+    expect is_refused(send("ann", "SAY start lift 3"), "not_clear")
+    expect send("bea", "CLEAR 0 Lift 3 alles frei").last() == "CLEARED 0 bottom"
+    expect send("ann", "SAY start lift 3") == ["CLEARED 0 bottom", "SENT 2 start, lift 3"]
+  })
+}
+
 test "when both swap and talk at once, each gets just their own lines, in order" {
   with_lift_running(() => {
     sign_in()
