@@ -36,6 +36,9 @@ fn Words.is_warning(self) -> Bool { @is_negated and @action is "start" | "clear"
 
 data Waiting { id: Int, from: End, words: Words }
 
+// An all-clear or a warning: who gave it, and where they were.
+data Report { trainee: End, place: End }
+
 // A garbled instruction. `outcome` is the review's word for whoever caught it.
 data Mishap {
   sent: Waiting,
@@ -64,8 +67,7 @@ type Model {
   messages: Int = 0,
   latest_stop: Int = 0,
   is_running: Bool = false,
-  all_clears: Set<End> = Set(),
-  cleared_ends: Set<End> = Set(),
+  all_clears: List<Report> = [],
   asked_to_swap: Set<End> = Set(),
   swaps: Int = 0,
   waiting: List<Waiting> = [],
@@ -207,8 +209,7 @@ fn Model.stop(edit self) -> List<Text> {
   @messages += 1
   @latest_stop = @messages
   @is_running = false
-  @all_clears = Set()
-  @cleared_ends = Set()
+  @all_clears = []
   @asked_to_swap = Set()
   ["STOP {@latest_stop}"] + @end_where("CANCELED", _ => true)
 }
@@ -232,25 +233,30 @@ fn Model.status(self) -> Text {
 
 fn Model.clear(edit self, by: End, stop: Int) -> List<Text> {
   if @is_running or stop != @latest_stop { return [] }
-  _ = @all_clears.add(by)
-  _ = @cleared_ends.add(@end_of(by))
+  @all_clears.push(Report { trainee: by, place: @end_of(by) })
   ["CLEARED {stop}"]
 }
 
 fn Model.heed(edit self, from: End, words: Words) -> List<Text> {
   if words.is_warning() and @is_running { return @stop() }
-  if not words.is_warning() or not @all_clears.has(from) { return [] }
-  @all_clears.swap_remove(from)
-  @cleared_ends.swap_remove(@end_of(from))
-  if @all_clears.is_empty() { @cleared_ends = Set() }
-  ["WITHDRAWN {@latest_stop}"] + @end_where("CANCELED", each => each.words.is_start())
+  taken_back = @all_clears.filter(each => each.trainee == from or each.place == @end_of(from))
+  if not words.is_warning() or taken_back.is_empty() { return [] }
+  @all_clears.retain(each => not taken_back.has(each))
+  places = End.all.filter(place => taken_back.any(each => each.place == place))
+  places.map(place => "WITHDRAWN {@latest_stop} {place.name}")
+    + @end_where("CANCELED", each => each.words.is_start())
+}
+
+fn are_enough(all_clears: [Report]) -> Bool {
+  Set.of(all_clears.map(each => each.trainee)).size == 2
+    and Set.of(all_clears.map(each => each.place)).size == 2
 }
 
 fn Model.say(edit self, from: End, words: Words) -> List<Text> {
   if words.is_warning() and @is_running { return @stop() }
   events = @heed(from, words)
   is_allowed = words.is_negated or match words.action {
-    "start" => @is_running or (@all_clears.size == 2 and @cleared_ends.size == 2)
+    "start" => @is_running or are_enough(@all_clears)
     "slow" => @is_running
     "clear" => false
     else => true
@@ -389,9 +395,9 @@ fn Relay.seat_trainee(edit self, edit tx: Tx, end: End, name: Name = "trainee") 
 fn Relay.events_at(edit self, end: End) -> List<Text> {
   output = @stations.take_output(Seat { lift: 3, end })
   output.text.lines().filter_map(line => match line.words().list() {
-    [word, id, ..]
-      if word is "STOP" | "CANCELED" | "CONFIRMED" | "CLEARED" | "WITHDRAWN" | "RUNNING" =>
-        "{word} {id}"
+    [word, id, ..] if word is "STOP" | "CANCELED" | "CONFIRMED" | "CLEARED" | "RUNNING" =>
+      "{word} {id}"
+    ["WITHDRAWN", ..] => "{line}"
     [word, subject, ..] if word is "SWAPPING" | "SWAPPED" => "{word} {subject}"
     ["GARBLED", id, ..] => "GARBLED {id} {line.cut_text("caught by ").1 else ""}"
     else => none
@@ -618,7 +624,7 @@ test "trainees who swap with lines unread get the same lines and credit as two w
     swapping.take_step(edit tx, table, end, step)
 
     // A swap between two all-clears does change what follows, and the model's test covers that.
-    if model.all_clears.size != 1 and rng.below(2) == 0 {
+    if Set.of(model.all_clears.map(each => each.trainee)).size != 1 and rng.below(2) == 0 {
       swapping.take_step(edit tx, table, End.all[rng.below(2)], :type_line("SWAP"))
     }
 
@@ -627,6 +633,57 @@ test "trainees who swap with lines unread get the same lines and credit as two w
 
   for end in End.all { expect swapping.lines_for(end) == staying.lines_for(end) }
   expect swapping.review(3) == staying.review(3)
+}
+
+// Each trainee is known by the end where they began.
+type Move = clear(End) | warn(End) | swap
+
+const moves: List<Move> = [:clear(:bottom), :clear(:top), :warn(:bottom), :warn(:top), :swap]
+
+// Returns the all-clears after which no warning has come from the same trainee or the same end.
+fn standing_after(history: [Move]) -> List<Report> {
+  var standing = List<Report>(), warnings = List<Report>()
+  for at, move in reverse history {
+    (:clear(trainee) | :warn(trainee)) = move else continue
+    is_swapped = history[..at].count(earlier => earlier is :swap) % 2 == 1
+    report = Report { trainee, place: if is_swapped { trainee.other() } else { trainee } }
+    if move is :warn(_) {
+      warnings.push(report)
+    } else if warnings.all(later => later.trainee != trainee and later.place != report.place) {
+      standing.push(report)
+    }
+  }
+
+  standing
+}
+
+// Tries to start the lift after `history`, and after each way to add up to `more` moves to it.
+fn Relay.try_starts(self, table: phrases.Table, history: [Move], more: Int) {
+  var starting = copy self, tx = Tx.for_test()
+  starting.take_step(edit tx, table, :bottom, :type_line("SAY start lift 3"))
+  starting.take_step(edit tx, table, :top, :type_line("BACK 1 start lift 3"))
+  expect (history, starting.lifts.at(3).is_running)
+    == (history, are_enough(standing_after(history)))
+
+  if more == 0 { return }
+  for move in moves {
+    var next = copy self
+    match move {
+      :clear(trainee) => next.take_step(edit tx, table, trainee, :type_line("CLEAR 0 lift 3 clear"))
+      :warn(trainee) => next.take_step(edit tx, table, trainee, :type_line("not clear"))
+      :swap => for trainee in End.all {
+        next.take_step(edit tx, table, trainee, :type_line("SWAP"))
+      }
+    }
+
+    next.try_starts(table, history + [move], more - 1)
+  }
+}
+
+test "however they clear, warn and swap, a lift starts just when enough all-clears still stand" {
+  var state = Relay {}, tx = Tx.for_test()
+  for end in End.all { state.seat_trainee(edit tx, end) }
+  state.try_starts(samples.table(), [], 6)
 }
 
 // ## Warnings in any words
@@ -761,7 +818,7 @@ test "CLEAR with a negation withdraws, even if the table doesn't have the word '
   speaker = Seat { lift: 3, end: :bottom }
   var state = ready_to_start(table, "en"), tx = Tx.for_test()
   state.obey(edit tx, table, speaker, "CLEAR 0 no, wait")
-  expect state.events_at(:top) == ["WITHDRAWN 0", "CANCELED 1", "CANCELED 2"]
+  expect state.events_at(:top) == ["WITHDRAWN 0 bottom", "CANCELED 1", "CANCELED 2"]
 }
 
 // ## Go-aheads in any words
