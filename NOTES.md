@@ -1,15 +1,14 @@
 # Notes
 
 ## Open questions
-1. **Should an instruction still wait after a swap?** The ticket doesn't say. It does, with the same trainee as its sender, and so do its drill and a held verdict. If it stayed with the end, a sender could confirm their own instruction (rule 1).
-2. **Is an all-clear the trainee's or the end's?** The ticket doesn't say, so a restart needs one from each trainee and one from each end. If it only stayed with the end, one trainee could clear both ends over their partner's "not clear" (rule 7). If it only went with the trainee, a lift could start with one end never cleared (rule 5). So if Ann clears the bottom, they swap, and Bea clears the bottom too, Ann still has to clear the top.
+None.
 
 ## Rules that must always hold
 1. An instruction is confirmed only when the other station says back the action, lift, chair and negation that were first sent. Its sender can never confirm it, even after a swap.
 2. A garbled number is never agreed on, and a stop is never garbled.
 3. My stop is never refused, whether I'm a trainee or an instructor, and waits for nobody to say it back.
 4. After a stop, nothing that was unconfirmed for that lift can ever be confirmed.
-5. A stopped lift doesn't run again until both stations have given an all-clear since the latest stop. That means both trainees, and both ends.
+5. A stopped lift doesn't run again until both stations have given an all-clear since the latest stop. That means one that still stands from each trainee, and from each end.
 6. Only an instructor can garble, review, watch, see scores or use the instructor's stop, and the review credits whoever caught the mistake first. A receiver who has repeated a garble never gets the credit for it.
 7. Once I've said "not clear" or "do not start", other than in a say-back that's passed on, my lift doesn't run until I give a new all-clear, even if it was running.
 8. A negation that's out of place is refused, unless its line stops the lift. It's never applied to the action, and never dropped.
@@ -21,6 +20,7 @@
 14. Nobody changes ends unless both have asked since their lift's latest stop or swap.
 15. Across a swap, I get every line that's meant for me, once and in order, and none that's meant only for my partner.
 16. No negation or stop word of the supplied table is lost because of the language that I joined in.
+17. An all-clear that was taken back never helps to start a lift, however we swap.
 
 ## Other rules
 - A stop always stops the speaker's own lift, and also any other that it names. A wrong number in a panic shouldn't leave the speaker's lift running.
@@ -45,7 +45,7 @@
 - A station that leaves or is disconnected stops its lift. That includes one that sends an overlong line, or stops reading.
 - A refused first line closes the connection. A later one doesn't.
 - An offer to swap doesn't expire, and only a stop or the swap ends it. A stop of a lift that's already stopped does, but a warning that only withdraws an all-clear doesn't.
-- `WITHDRAWN` names the end where the speaker is now, and that end has to be cleared again. Once neither trainee's all-clear stands, both ends do.
+- An instruction's drill and held verdict stay with its sender and receiver across a swap, as the instruction does.
 - Instructions and all-clears are refused while the other station is empty. Stops aren't.
 - Stops and all-clears aren't said back. A say-back with a stop word in it is a stop.
 - A message is refused if it's a question, has two actions, two lifts or two chairs, has a number that's neither's, or has two negations on one side of the action. It's also refused if it has a negation and gives the action twice.

@@ -109,7 +109,7 @@ The exercise goes on while an offer stands, and any stop of the lift ends the of
 
 Each trainee keeps their name, language, score and all-clear. They also stay the sender or the receiver of each waiting instruction, so nobody can say back their own. An instructor's garble order and watches stay with the lift, and a watcher sees the second `SWAP` at the old end and each `SWAPPED` at the new one.
 
-A restart needs an all-clear from each trainee, and one from each end. So if Ann clears the bottom, they swap, and Bea clears the bottom too, a start gets `ERR not_clear` until the top has been cleared. If both ends were cleared before the swap, nothing more is needed.
+A restart needs a standing all-clear from each trainee, and one from each end. So if Ann clears the bottom, they swap, and Bea clears the bottom too, a start gets `ERR not_clear` until the top has been cleared. If both ends were cleared before the swap, nothing more is needed. But a warning from either trainee then takes back both: their own, and the one for the end where they now are.
 
 ## Watching
 
@@ -172,7 +172,7 @@ Harmless words, such as "please", "thanks" and "is", are in the table under `ign
 
 A warning is any line that has a negation and a phrase for start or all-clear. The two can be anywhere in the line, which needs no command, and it doesn't matter what else is wrong with it.
 
-While the lift is stopped, a warning takes back the speaker's all-clear, and cancels every waiting start. The line then gets its usual answer, which may be a refusal.
+While the lift is stopped, a warning takes back every all-clear that the speaker gave, and every one that was given at the end where they now are. If it takes any back, both get `WITHDRAWN` once for each end where one of those was given, bottom first, and every waiting start is canceled. The line then gets its usual answer, which may be a refusal.
 
     ann > not clear
     both < WITHDRAWN 0 bottom
@@ -186,7 +186,7 @@ While the lift is running, a warning is a stop of the speaker's own lift, and of
     ann < MEANS 2 stop, lift 3
     bea < MEANS 2 stopp, Lift 3
 
-A line with a stop is just a stop, and a say-back that's passed on as `SAIDBACK` is only compared. Nothing is withdrawn from a station that hasn't cleared.
+A line with a stop is just a stop, and a say-back that's passed on as `SAIDBACK` is only compared.
 
 ## The phrase table
 
@@ -241,10 +241,10 @@ The rules below are proved for any phrase table, except where they say "only tes
 - A station whose connection ends leaves the seat that it then holds, which stops the lift and sends `STOP` to the other station.
 
 **Restarts and warnings**
-- A lift starts only when a start is said back. It runs only if both trainees have answered its latest stop with an all-clear that still stands.
-- It also needs an all-clear from each end since that stop. That one needn't still stand: after a swap, an end can count as cleared even though the trainee who cleared it has taken that all-clear back.
+- A lift starts only when a start is said back. It runs only while an all-clear for its latest stop stands from each trainee, and from each end.
+- An all-clear counts only for the trainee who gave it and the end where they gave it. One that was taken back never returns, however they swap.
 - A line is a warning exactly when it has a negation (or "do not stop") together with a phrase for start, a phrase for all-clear or the command `CLEAR`.
-- Unless it's passed on as a say-back, a warning leaves the lift stopped, with no start waiting. It stays so until the speaker gives a new all-clear, whichever end they move to, or until someone who takes their place does.
+- Unless it's passed on as a say-back, a warning leaves the lift stopped, with no start waiting. It stays so until the speaker gives a new all-clear, whichever end they move to, or until someone who takes their place does. It also leaves no all-clear for the end where it was said. The `WITHDRAWN` lines are only tested.
 - When a warning stops a running lift, both stations are sent `STOP`. No other lift changes, unless the line is also an ordinary stop. That the line gets no other answer is only tested.
 - A warning is never accepted as an all-clear, and never confirms a start. That holds because the relay checks each all-clear and said-back start for a warning, and refuses it.
 - No all-clear counts, and no start is sent or confirmed, unless each of its words has a digit or is part of a phrase of the table. Which word the refusal names is only tested, and so is that harmless words are accepted.
@@ -270,4 +270,4 @@ The rules below are proved for any phrase table, except where they say "only tes
 - No drill is both caught and missed from one station. A catch or a miss is only scored at the moment that a drill comes to have it, for that trainee, and once.
 - No slip is scored for repeating a garble that hasn't been revealed, and no false alarm for asking about a garbled instruction. That everything is counted that should be is only tested, and so is the limit on names.
 
-The rest is only tested. That includes loading the table, decoding a line's bytes, splitting it into words and clauses, picking out its action, and accepting a good instruction. The tests try a negation in every place near an action, every stop phrase after every command, and stray bytes and invisible characters in every place in a message. They also compare long random exercises and their reviews and scores with a plain model, race stops against say-backs and swaps, and run the built relay with 200 lifts at once, under an instructor who watches and stops them all.
+The rest is only tested. That includes loading the table, decoding a line's bytes, splitting it into words and clauses, picking out its action, and accepting a good instruction. The tests try a negation in every place near an action, every stop phrase after every command, and stray bytes and invisible characters in every place in a message. They try every history of up to six all-clears, warnings and swaps. They also compare long random exercises and their reviews and scores with a plain model, race stops against say-backs and swaps, and run the built relay with 200 lifts at once, under an instructor who watches and stops them all.

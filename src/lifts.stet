@@ -10,6 +10,10 @@ pub type Id = Int
 
 pub data Instruction { from: End, text: Text, meaning: Meaning }
 
+// Who gave an all-clear, and at which end. A trainee is known by their `home`, as in a Link, so a
+// swap changes neither part.
+data AllClear { home: End, given_at: End }
+
 // A lift begins stopped, as if by message 0.
 pub type Lift {
   pub readonly number: Number,
@@ -17,48 +21,27 @@ pub type Lift {
   pub readonly last_stop: Id = 0,
   pub readonly unconfirmed: Map<Id, Instruction> = Map(),
   pub readonly is_running: Bool = false,
-  // The stop that the trainee who is now at each end has answered with an all-clear.
-  pub readonly bottom_cleared: Id? = none,
-  pub readonly top_cleared: Id? = none,
-  // Where all-clears have been given since the latest stop. A swap doesn't move these.
-  cleared_ends: Set<End> = Set(),
+  all_clears: Set<AllClear> = Set(),  // Those that answer the latest stop, and still stand.
   pub readonly swap_offered_by: End? = none,
   pub readonly is_swapped: Bool = false,  // It has had an odd number of swaps.
 }
-  // **Restarts.** A lift only runs if both stations have answered its latest stop with an
-  // all-clear.
-  claim if @is_running { @bottom_cleared == @last_stop and @top_cleared == @last_stop }
-  // Nor does it run, or have a start waiting, unless each end has been cleared.
-  claim if @is_running { @are_ends_cleared() }
+  // **Restarts.** A lift only runs, or has a start waiting, while an all-clear stands from each
+  // trainee and from each end.
+  claim if @is_running { @is_fully_cleared() }
   claim every _, instruction in @unconfirmed {
-    if instruction.meaning.is_restart() { @are_ends_cleared() }
+    if instruction.meaning.is_restart() { @is_fully_cleared() }
   }
+  // No other step gives an all-clear, changes one or brings one back, and none outlasts a stop.
   claim every method except [give_all_clear] {
-    every end in @cleared_ends {
-      (old @cleared_ends).has(end) and @last_stop == old @last_stop
-    }
-  }
-  // Nobody can clear a stop ahead of time, and no other step counts as an all-clear.
-  claim (@bottom_cleared else @last_stop) <= @last_stop
-    and (@top_cleared else @last_stop) <= @last_stop
-  claim every method except [give_all_clear] {
-    if @is_swapped == old @is_swapped {
-      (@bottom_cleared is none or @bottom_cleared == old @bottom_cleared)
-        and (@top_cleared is none or @top_cleared == old @top_cleared)
-    } else {
-      @bottom_cleared == old @top_cleared and @top_cleared == old @bottom_cleared
+    every given in @all_clears {
+      (old @all_clears).has(given) and @last_stop == old @last_stop
     }
   }
   claim every method except [stop] { @last_stop == old @last_stop }
   claim every method except [say_back] { old @is_running or not @is_running }
-  // While it's stopped, the only movement that can be agreed on is a restart that both have
-  // cleared.
+  // While it's stopped, the only movement that can be agreed on is a restart.
   claim every _, instruction in @unconfirmed {
-    if instruction.meaning.moves_lift() and not @is_running {
-      instruction.meaning.is_restart()
-        and @bottom_cleared == @last_stop
-        and @top_cleared == @last_stop
-    }
+    if instruction.meaning.moves_lift() and not @is_running { instruction.meaning.is_restart() }
   }
   // Nothing from before the latest stop is still waiting to be confirmed.
   claim @last_stop <= @last_id and every id, _ in @unconfirmed { @last_stop < id <= @last_id }
@@ -101,9 +84,7 @@ fn Lift.refusal(self, meaning: Meaning) -> Refusal? {
   if meaning.lift != @number { return :wrong_lift }
   if meaning.moves_lift() and not @is_running {
     if not meaning.is_restart() { return :stopped }
-    if not (@has_cleared(:bottom) and @has_cleared(:top) and @are_ends_cleared()) {
-      return :not_clear
-    }
+    if not @is_fully_cleared() { return :not_clear }
   }
 
   if @unconfirmed.size >= max_unconfirmed { :too_many } else { none }
@@ -164,22 +145,32 @@ pub fn Lift.stop(edit self) -> List<Id> {
   canceled = @unconfirmed.keys()
   @unconfirmed = Map()
   @is_running = false
-  @cleared_ends = Set()
+  @all_clears = Set()
   @swap_offered_by = none
   @last_id += 1
   @last_stop = @last_id
   canceled
 }
 
-// Whether the trainee at that end has given an all-clear since the latest stop.
-pub fn Lift.has_cleared(self, end: End) -> Bool {
-  match end {
-    :bottom => @bottom_cleared == @last_stop
-    :top => @top_cleared == @last_stop
-  }
+fn Lift.home_of(self, end: End) -> End {
+  if @is_swapped { end.other() } else { end }
 }
 
-fn Lift.are_ends_cleared(self) -> Bool { @cleared_ends.has(:bottom) and @cleared_ends.has(:top) }
+// Whether the trainee who is now at that end has an all-clear that stands, wherever they gave it.
+pub fn Lift.has_cleared(self, end: End) -> Bool {
+  @all_clears.has(AllClear { home: @home_of(end), given_at: :bottom })
+    or @all_clears.has(AllClear { home: @home_of(end), given_at: :top })
+}
+
+// Whether an all-clear that was given at that end stands, whoever gave it.
+pub fn Lift.is_cleared_at(self, end: End) -> Bool {
+  @all_clears.has(AllClear { home: :bottom, given_at: end })
+    or @all_clears.has(AllClear { home: :top, given_at: end })
+}
+
+fn Lift.is_fully_cleared(self) -> Bool {
+  @has_cleared(:bottom) and @has_cleared(:top) and @is_cleared_at(:bottom) and @is_cleared_at(:top)
+}
 
 // An all-clear quotes the stop that it answers, so one that crosses a newer stop doesn't count.
 pub fn Lift.give_all_clear(edit self, by: End, stop: Id, said: Meaning) {
@@ -188,37 +179,40 @@ pub fn Lift.give_all_clear(edit self, by: End, stop: Id, said: Meaning) {
       and stop == @last_stop
       and said == Meaning { action: :clear, lift: @number })
   claim if succeeds { @has_cleared(by) } else { identical(self, old self) }
-  claim @has_cleared(by.other()) == old @has_cleared(by.other())
-  claim @cleared_ends.has(by.other()) == (old @cleared_ends).has(by.other())
+  claim every given: AllClear {
+    @all_clears.has(given)
+      == ((old @all_clears).has(given)
+        or (succeeds and given.home == @home_of(by) and given.given_at == by))
+  }
 
   if @is_running { fail Refusal.running }
   if stop != @last_stop { fail Refusal.stale }
   if said != (Meaning { action: :clear, lift: @number }) { fail Refusal.not_all_clear }
-  @cleared_ends.add(by)
-  match by {
-    :bottom => @bottom_cleared = stop
-    :top => @top_cleared = stop
-  }
+  @all_clears.add(AllClear { home: @home_of(by), given_at: by })
 }
 
-// Returns the restarts that it canceled.
-pub fn Lift.withdraw_all_clear(edit self, by: End) -> List<Id> {
+// The ends where the withdrawn all-clears were given, bottom first, and the canceled restarts.
+pub data Withdrawal { ends: List<End>, canceled: List<Id> }
+
+pub fn Lift.withdraw_all_clears(edit self, by: End) -> Withdrawal {
   require not @is_running
 
-  claim not @has_cleared(by)
+  // **Warnings.** Nothing that the speaker gave still stands, and nor does anything for their end.
+  claim not @has_cleared(by) and not @is_cleared_at(by)
+
+  // The partner's all-clear for the other end is left alone.
+  spec partners = AllClear { home: (old self).home_of(by.other()), given_at: by.other() }
+  claim @all_clears.has(partners) == (old @all_clears).has(partners)
+
+  home = @home_of(by)
+  withdrawn = @all_clears.filter(given => given.home == home or given.given_at == by)
+  @all_clears.retain(given => not withdrawn.has(given))
+  ends = End.all.filter(end => withdrawn.any(given => given.given_at == end))
 
   canceled =
     @unconfirmed.filter_map((id, waiting) => if waiting.meaning.is_restart() { id } else { none })
   @unconfirmed.retain((_, waiting) => not waiting.meaning.is_restart())
-  match by {
-    :bottom => @bottom_cleared = none
-    :top => @top_cleared = none
-  }
-
-  // Unless the partner has one too, any all-clear at the other end was the speaker's own.
-  @cleared_ends.swap_remove(by)
-  if not @has_cleared(by.other()) { @cleared_ends = Set() }
-  canceled
+  Withdrawal { ends, canceled }
 }
 
 // Returns true if the partner had asked already, so that the two have changed ends. Each keeps
@@ -232,6 +226,7 @@ pub fn Lift.ask_to_swap(edit self, by: End) -> Bool {
   // It's no stop or start, takes no number and ends no instruction.
   claim @is_running == old @is_running and @last_id == old @last_id
   claim every id: Id { @unconfirmed.has(id) == (old @unconfirmed).has(id) }
+  claim identical(@all_clears, old @all_clears)
 
   if @swap_offered_by != by.other() {
     @swap_offered_by = by
@@ -240,7 +235,6 @@ pub fn Lift.ask_to_swap(edit self, by: End) -> Bool {
 
   @swap_offered_by = none
   @is_swapped = not @is_swapped
-  swap(edit @bottom_cleared, edit @top_cleared)
   for _, edit waiting in @unconfirmed { waiting.from = waiting.from.other() }
   true
 }

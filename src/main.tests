@@ -1671,7 +1671,7 @@ test "a warning takes back an all-clear that was given at the other end, but not
     _ = receive("bea")
     swap_ends()
     offer_swap("bea")
-    expect send("ann", "not clear")[0] == "WITHDRAWN 0 top"
+    expect send("ann", "not clear")[0] == "WITHDRAWN 0 bottom"
     expect send("ann", "CLEAR 0 lift 3 all clear\nSWAP") == ["CLEARED 0 top", "SWAPPED 3 bottom"]
     expect send("bea", "CLEAR 0 Lift 3 alles frei").last() == "CLEARED 0 top"
     expect is_refused(send("bea", "SAY Lift 3 starten"), "not_clear")

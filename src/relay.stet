@@ -145,6 +145,11 @@ pub fn Relay.obey(edit self, edit tx: Tx, table: phrases.Table, seat: Seat, line
     succeeds and (@is_held_by(@seat_since(old self, seat)) or Relay.say_back returned _)
   }
 
+  // The end where they said it needs a new all-clear too, whoever had cleared it.
+  claim if (old self).is_warned(table, seat, line) {
+    not @is_cleared_at(seat) or Relay.say_back returned _
+  }
+
   // If it was running, that's a stop that both stations are told of, and it changes no other lift.
   claim if (old self).is_warned(table, seat, line)
       and not (old self).is_stopped(seat.lift)
@@ -217,6 +222,10 @@ fn Relay.carry_out(edit self, edit tx: Tx, table: phrases.Table, seat: Seat, lin
 
   claim if (old self).is_warned(table, seat, line) and (old self).is_stopped(seat.lift) {
     @is_stopped(seat.lift)
+  }
+
+  claim if (old self).is_warned(table, seat, line) and not (old self).is_cleared_at(seat) {
+    not @is_cleared_at(seat)
   }
 
   claim if succeeds and protocol.is_say_back(line) { Relay.say_back returned _ }
@@ -642,6 +651,10 @@ spec fn Relay.is_held_by(self, seat: Seat) -> Bool {
     and every _, waiting in lift.unconfirmed { not waiting.meaning.is_restart() }
 }
 
+spec fn Relay.is_cleared_at(self, seat: Seat) -> Bool {
+  @lifts.get(seat.lift) is some(lift) and lift.is_cleared_at(seat.end)
+}
+
 spec fn Relay.keeps_holds_of(self, earlier: Relay) -> Bool {
   every holder: Seat {
     if earlier.is_held_by(holder) { @is_held_by(holder) }
@@ -681,20 +694,20 @@ fn Relay.give_all_clear(
   @stations.tell_both(edit tx, seat.lift, :cleared, _ => "{stop} {seat.end.name}")
 }
 
-// If the line is a warning, this stops the speaker's lift, or else takes back their all-clear.
-// Returns true for a stop, which is all the answer that the line gets.
+// If the line is a warning, this stops the speaker's lift, or else takes back their all-clears and
+// their end's. Returns true for a stop, which is all the answer that the line gets.
 fn Relay.heed_warning(edit self, edit tx: Tx, table: phrases.Table, seat: Seat, line: Str) -> Bool {
-  claim if (old self).is_warned(table, seat, line) { @is_held_by(seat) }
+  claim if (old self).is_warned(table, seat, line) {
+    @is_held_by(seat) and not @is_cleared_at(seat)
+  }
+
   claim result == ((old self).is_warned(table, seat, line) and not (old self).is_stopped(seat.lift))
   claim if result { @has_passed(old self, seat, Stop { lifts: [], chair: none }) }
   claim if not (old self).is_warned(table, seat, line) { identical(self, old self) }
   claim @keeps_holds_of(old self)
 
-  // A running lift has both all-clears, and a stopped one may have none to take back.
   (lift, language) = (@lifts.at(seat.lift), @trainee(seat).language)
-  if not lift.has_cleared(seat.end) or not reading.is_warning(table, language, line) {
-    return false
-  }
+  if not reading.is_warning(table, language, line) { return false }
 
   if lift.is_running {
     spoken = protocol.spoken_part(line)
@@ -704,8 +717,11 @@ fn Relay.heed_warning(edit self, edit tx: Tx, table: phrases.Table, seat: Seat, 
   }
 
   stop = lift.last_stop
-  canceled = @lifts.at_to_edit(seat.lift).withdraw_all_clear(seat.end)
-  @stations.tell_both(edit tx, seat.lift, :withdrawn, _ => "{stop} {seat.end.name}")
-  @tell_canceled(edit tx, seat.lift, canceled)
+  withdrawal = @lifts.at_to_edit(seat.lift).withdraw_all_clears(seat.end)
+  for end in withdrawal.ends {
+    @stations.tell_both(edit tx, seat.lift, :withdrawn, _ => "{stop} {end.name}")
+  }
+
+  @tell_canceled(edit tx, seat.lift, withdrawal.canceled)
   false
 }

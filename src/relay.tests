@@ -623,9 +623,15 @@ test "trainees who swap with lines unread get the same lines and credit as two w
     staying.take_step(edit tx, table, end, step)
     swapping.take_step(edit tx, table, end, step)
 
-    // A swap between two all-clears does change what follows, and the model's test covers that.
-    if Set.of(model.all_clears.map(each => each.trainee)).size != 1 and rng.below(2) == 0 {
-      swapping.take_step(edit tx, table, End.all[rng.below(2)], :type_line("SWAP"))
+    // On a stopped lift with an all-clear, a swap does change what follows, and the model's test
+    // covers that. So there they swap and swap back.
+    lift = staying.lifts.at(3)
+    if rng.below(2) == 0 {
+      has_all_clear = not lift.is_running and End.all.any(place => lift.has_cleared(place))
+      askers = if has_all_clear { End.all[..] + End.all } else { [End.all[rng.below(2)]] }
+      for asker in askers {
+        swapping.take_step(edit tx, table, asker, :type_line("SWAP"))
+      }
     }
 
     if rng.below(10) == 0 { expect swapping.lines_for(end) == staying.lines_for(end) }
