@@ -526,6 +526,16 @@ fn with_lift_running(scenario: fn(), bea_speaks: Str = "de") {
   })
 }
 
+// Cy and Di join that lift, and start it.
+fn run_other_lift(lift: Int) {
+  _ = send("cy", "JOIN {lift} bottom en cy")
+  _ = send("di", "JOIN {lift} top en di")
+  for name in ["cy", "di"] { _ = send(name, "CLEAR 0 lift {lift} all clear") }
+  _ = send("cy", "SAY start lift {lift}")
+  expect send("di", "BACK 1 start lift {lift}").last() == "RUNNING {lift}"
+  _ = receive("cy")
+}
+
 test "a warning on a running lift is a stop, and gets no other answer" {
   (command, spoken) = each(
     ("", "nicht frei!"),
@@ -719,6 +729,42 @@ test "a stop doesn't give half of a number as the chair" {
   with_pair(() => {
     _ = send("ann", "Stop! chair twenty-one")
     expect receive("bea") == ["STOP 1 ann: Stop! chair twenty-one", "MEANS 1 stopp, Lift 3"]
+  })
+}
+
+test "a number in words that runs on is refused, and one before a phrase of the table counts" {
+  with_lift_running(() => {
+    expect send("ann", "SAY check chair 100 on lift 3") == ["SENT 2 check, lift 3, chair 100"]
+    _ = receive("bea")
+    line = "BACK 2 Sessel hundert einundzwanzig an Lift 3 prüfen"
+    expect is_refused(send("bea", line), "loose_number")
+    expect receive("ann") == []
+    expect send("bea", "BACK 2 Sessel hundert an Lift drei prüfen")
+      == ["CONFIRMED 2 prüfen, Lift 3, Sessel 100"]
+    _ = receive("ann")
+
+    for text in [
+      "check the chair one more time on lift 3",
+      "check chair twenty-oen on lift 3",
+      "start lift three soon",
+    ] {
+      expect is_refused(send("ann", "SAY {text}"), "loose_number")
+    }
+
+    expect send("ann", "SAY slow lift three for chair twelve") == ["SENT 3 slow, lift 3, chair 12"]
+    expect send("ann", "SAY check chair 12 carefully, lift 3") == ["SENT 4 check, lift 3, chair 12"]
+  })
+}
+
+test "a stop leaves out a chair whose number runs on, but stops a lift whose number does" {
+  with_lift_running(() => {
+    run_other_lift(2)
+    stop = "STOP 2 bea: Halt! Sessel hundert einundzwanzig"
+    expect send("bea", "Halt! Sessel hundert einundzwanzig") == [stop, "MEANS 2 stopp, Lift 3"]
+    expect receive("ann") == [stop, "MEANS 2 stop, lift 3"]
+    expect send("ann", "CLEAR 2 all clear on lift 3") == ["CLEARED 2 bottom"]
+    expect outcomes(send("ann", "stop lift two now")) == ["STOP"]
+    expect receive("cy") == ["STOP 2 ann at lift 3: stop lift two now", "MEANS 2 stop, lift 2"]
   })
 }
 
@@ -1064,12 +1110,7 @@ fn sign_in(connection: Str = "ida") { expect send(connection, "TEACH {token}") =
 // Lift 3 is running, and so is lift 4, with Cy and Di. Ida has signed in.
 fn with_two_lifts_running(scenario: fn()) {
   with_lift_running(() => {
-    _ = send("cy", "JOIN 4 bottom en cy")
-    _ = send("di", "JOIN 4 top en di")
-    for name in ["cy", "di"] { _ = send(name, "CLEAR 0 lift 4 all clear") }
-    _ = send("cy", "SAY start lift 4")
-    expect send("di", "BACK 1 start lift 4").last() == "RUNNING 4"
-    _ = receive("cy")
+    run_other_lift(4)
     sign_in()
     scenario()
   })
