@@ -174,6 +174,18 @@ pub fn read(table: Table, language: Language, text: Str) -> Meaning fails Refusa
       and (result.is_negated or found.any(token => token.term is some(:action(:stop))))
   }
 
+  // **Numbers.** None that's in words is accepted if it runs on into a word that the table lacks.
+  claim if succeeds {
+    every number in found {
+      if number.term is some(:number(_))
+          and not has_digit(text, all_words[number.first])
+          and all_words.get(number.end)?.clause == number.clause {
+        table.phrases_at(all_words[number.end..], language)
+          .any(phrase => phrase.term is not :number(_))
+      }
+    }
+  }
+
   if text.chars.any(c => c == words.unreadable) { fail Refusal.unreadable }
   if text.chars.any(c => c is '?' | '¿' | '？' | '؟') { fail Refusal.question }
   message = words.split(text)
@@ -307,6 +319,10 @@ fn tokenize(table: Table, language: Language, text: Str, message: [Word]) -> Lis
   }
 
   tokens
+}
+
+fn has_digit(text: Str, word: Word) -> Bool {
+  words.part(text, word.from, word.to).chars.any(words.is_numeral)
 }
 
 // The digits may be in any script.

@@ -291,6 +291,48 @@ test "a stop gives the whole of a chair's number, or no chair" {
   }
 }
 
+// Returns each number that the table has in that language, with each of its spellings.
+fn spelled_numbers(language: Str) -> List<(Int, Text)> {
+  samples.labels()
+    .filter_map(label => label.to_int())
+    .flat_map(number => samples.phrases_in("{number}", language).map(phrase => (number, phrase)))
+}
+
+test "a number in words that runs on into an unknown word is refused, or is no stop's chair" {
+  table = samples.table()
+  language = table.languages[each(0..4)]
+  foreign_number = if language == "it" { "four" } else { "due" }
+  for (number, spelled) in spelled_numbers(language) {
+    for word in "einundzwanzig ventuno oen et more down 几乎 {foreign_number}".words() {
+      for gap in [" ", "-", "'", " \u{200b} "] {
+        more = "{gap}{word}"
+        for noun in Noun.all {
+          expect read(table, language, "check {noun.name} {spelled}{more}") fails refusal
+            and refusal.reason().starts_with("loose_number ")
+          expect read(table, language, "check {noun.name} {number}{more}").number(noun) == number
+        }
+
+        line = "stop lift {spelled}{more} chair {spelled}{more}"
+        expect find_stop(table, language, line) == Stop { lifts: [Number(number)], chair: none }
+        expect find_chair(table, language, "not clear at chair {spelled}{more}") is none
+      }
+    }
+  }
+}
+
+test "a number in words counts at the end of its clause, and before any other kind of phrase" {
+  table = samples.table()
+  language = table.languages[each(0..4)]
+  harmless = "on for an für au du pour della per please".words().map(word => " {word} ramp")
+  others: List<Text> = ["", ", ramp", "! ramp", " - ramp", " (ramp)", " lift 3", " check", " not"]
+  for (number, spelled) in spelled_numbers(language) {
+    for rest in harmless + others {
+      expect read(table, language, "check chair {spelled}{rest}").chair == number
+      expect find_stop(table, language, "stop chair {spelled}{rest}")?.chair == number
+    }
+  }
+}
+
 test "after a command, a plain 'do not stop' isn't a stop, and nor is part of another word" {
   table = samples.table()
   for text in [

@@ -15,15 +15,25 @@ pub fn reversed_table() -> phrases.Table {
 // The same table, with just one of its languages.
 pub fn table_in(language: Str) -> phrases.Table {
   column = cells("meaning").find(language) else panic("the table has that language")
-  text = table_file.utf8_lossy()
-  labels = text.lines().map(line => "{line.cut(',').0}")
-  phrases.parse(labels.map(label => "{label},{cells(label)[column]}").join("\n"))
+  phrases.parse(labels().map(label => "{label},{cells(label)[column]}").join("\n"))
 }
 
 // Returns a row's phrases in all languages, since each has to be understood from every speaker. It
 // goes by the file, and not by the relay's lookups.
 pub fn all_phrases(label: Str) -> List<Text> {
   cells(label).join("|").split('|').map(phrase => "{phrase}")
+}
+
+// Returns a row's phrases in one language.
+pub fn phrases_in(label: Str, language: Str) -> List<Text> {
+  column = cells("meaning").find(language) else panic("the table has that language")
+  cells(label)[column].split('|').map(phrase => "{phrase}")
+}
+
+// Returns each row's first cell.
+pub fn labels() -> List<Text> {
+  text = table_file.utf8_lossy()
+  text.lines().map(line => "{line.cut(',').0}")
 }
 
 fn cells(label: Str) -> List<Text> {
