@@ -1,7 +1,7 @@
 # Notes
 
 ## Open questions
-None.
+1. **Should a number in words count when a harmless word and then an unknown one follow it?** By the ticket's rule it does, so that `chair twelve on the ramp` works. But accents don't matter, so Italian's `e` ("and") is the table's `è` ("is"), and `seggiola cento e ventuno` (121) is chair 100. Taking `è` out of the table would mend that, and would have `seggiovia 3 è libera` refused as an all-clear.
 
 ## Rules that must always hold
 1. An instruction is confirmed only when the other station says back the action, lift, chair and negation that were first sent. Its sender can never confirm it, even after a swap.
@@ -21,6 +21,7 @@ None.
 15. Across a swap, I get every line that's meant for me, once and in order, and none that's meant only for my partner.
 16. No negation or stop word of the supplied table is lost because of the language that I joined in.
 17. An all-clear that was taken back never helps to start a lift, however we swap.
+18. A number in words that runs on into a word that the table lacks is never confirmed.
 
 ## Other rules
 - A stop always stops the speaker's own lift, and also any other that it names. A wrong number in a panic shouldn't leave the speaker's lift running.
@@ -34,7 +35,7 @@ None.
 - Only a say-back that's passed on is scored, and only an `AGAIN` that's answered with `HEAR`. A say-back can be both a slip and a catch, if it puts the garbled number right and gets something else wrong.
 - Scores follow the exact name, for the first 1,000 names to be seated. A `JOIN` that's refused doesn't count.
 - A dead link is left to TCP keepalive, so it takes minutes to stop its lift and free its seat.
-- A stop's `MEANS` line gives its first chair, unless another number follows in that clause, as in `chair twenty-one`.
+- A stop's `MEANS` line gives its first chair, unless another number follows in that clause, as in `chair 20 or 21`, or it's a number in words that doesn't count. It never gives a later chair instead.
 - After a command, "do not stop" isn't a stop, but only in the exact words that the phrase table lists for it. Any other line with a stop word is a stop, such as `SAY No! Stop!` and `SAY Lift 3 nicht abstellen`.
 - A line that would get `ERR usage` has no command, so any stop word in it is a stop, as in `BACK do not stop lift 3`.
 - When the receiver repeats a garbled number faithfully, the relay holds its verdict for ten seconds, so that the sender can object first.

@@ -159,6 +159,14 @@ A negation counts only where it's right before the action's phrase, right after 
 
 A sentence can still fool this rule: `slow lift 3 the bar is down but the footrest is not` is taken for "not slow". So read the `SENT` line, which says what the relay understood, and `CANCEL` the instruction if that's wrong.
 
+## Numbers in words
+
+A number in words counts only if it's followed by punctuation that ends its clause, by the end of the line, or by a phrase of the table that isn't a number. So `slow lift three for chair twelve` is understood, while `Sessel hundert einundzwanzig` and `check the chair one more time` are refused with `ERR loose_number`. A stop is never refused, but its `MEANS` leaves such a chair out.
+
+That rule doesn't apply to digits, so `chair 2 more times` is chair 2. Nor does it apply to the lifts that a stop names, since a needless stop is better than a missed one. So `stop the lift one moment` also stops lift 1.
+
+A harmless word ends a number even if it was meant as part of it. `chair twenty for`, with a slip for "four", is chair 20. `seggiola cento e ventuno` is chair 100, since the table has `è` and accents don't matter.
+
 ## Unknown words
 
 An all-clear, a start, or a say-back that means start is refused if it has a word that's neither a number nor part of a phrase of the table. The advice names the first such word. Nothing changes, and the partner is sent nothing.
@@ -166,7 +174,7 @@ An all-clear, a start, or a say-back that means start is refused if it has a wor
     ann > CLEAR 0 lift 3 almost clear
     ann < ERR unknown_word the relay can't tell what 'almost' means here
 
-Harmless words, such as "please", "thanks" and "is", are in the table under `ignore`. Any other message, including "do not start", has its unknown words passed over, so `nobody should load lift 3` is taken for "load".
+Harmless words, such as "please", "thanks", "is", "on" and "for", are in the table under `ignore`. Any other message, including "do not start", has its unknown words passed over, so `nobody should load lift 3` is taken for "load".
 
 ## Warnings
 
@@ -223,7 +231,7 @@ Keep negations out of the phrases for other things than a stop. With `lift no` a
 
 The rules below are proved for any phrase table, except where they say "only tested". They all share three gaps:
 
-- **They're about what the relay understood, which may not be what was meant.** Finding the commands, phrases and numbers in a line is only tested, so a stop, a negation or part of a number can be missed. For example, `nobody should load lift 3` is taken for "load", and `Sessel hundert einundzwanzig` for chair 100. [REVIEWS.md](REVIEWS.md) has the known cases.
+- **They're about what the relay understood, which may not be what was meant.** Finding the commands, phrases and numbers in a line is only tested, so a stop, a negation or part of a number can be missed. For example, `nobody should load lift 3` is taken for "load", and `seggiola cento e ventuno` for chair 100. [REVIEWS.md](REVIEWS.md) has the known cases.
 - **"Sent" means queued for that station.** Delivering the line is only tested, and a station that's too far behind is disconnected instead.
 - **A panic isn't ruled out.** It undoes that line's changes and ends its connection.
 
@@ -258,6 +266,9 @@ The rules below are proved for any phrase table, except where they say "only tes
 - A message is only understood if each negation in it is in its place, and then the action is negated. Without a negation or a "do not stop", it never is.
 - No negation that's found is passed over, unless it's part of a longer phrase. That the supplied table has no such phrase but "do not stop" and "Not-Aus" is only tested. Another language's negation isn't found if the speaker's own language lists that word with another meaning. That the supplied table loses no negation or stop word in that way is only tested, for each of them in each language.
 - If a message gives its action once, a single negation in the right place isn't refused as out of place. A pair, as in "ne … pas", is only tested.
+
+**Numbers in words**
+- A message is only understood if each number in words that's found in it ends its clause, or comes right before a phrase of the table that isn't a number. So none that runs on into an unknown word is sent or confirmed. That the others are accepted is only tested, and so is a stop's chair.
 
 **Drills**
 - Nothing is garbled without an order for that lift.

@@ -13,7 +13,7 @@ task assist,assist|help,helfen|hilf,aider|aidez|aide,aiutare|aiuta|aiutate
 not,not|no|never|don't|dont|cannot|can't|cant|isn't|isnt|won't|wont|mustn't|mustnt|shouldn't|shouldnt|aren't|arent|doesn't|doesnt|didn't|didnt|wasn't|wasnt|hasn't|hasnt|haven't|havent|wouldn't|wouldnt|couldn't|couldnt|needn't|neednt|ain't|aint|weren't|werent|hadn't|hadnt|shan't|shant,nicht|nein|nie|niemals|kein|keine|keinen|keinesfalls,ne pas|ne|n|pas|jamais|ne jamais|non,non|no|mai
 lift,lift|lift number|chairlift,Lift|Lift Nummer|Lift Nr|Sessellift|Bahn|Sesselbahn,télésiège|télésiège numéro|remontée,seggiovia|seggiovia numero|impianto
 chair,chair|chair number|seat,Sessel|Sessel Nummer|Sessel Nr|Sitz,siège|siège numéro,seggiola|seggiola numero|seggiolino|sedia
-ignore,please|thanks|thank you|over|the|is,bitte|danke|Ende|der|die|das|den|ist|Sie,s'il vous plaît|s'il te plaît|merci|à vous|terminé|le|la|l|est,per favore|per piacere|grazie|passo|il|lo|la|l|è
+ignore,please|thanks|thank you|over|the|is|on|for,bitte|danke|Ende|der|die|das|den|ist|Sie|an|für,s'il vous plaît|s'il te plaît|merci|à vous|terminé|le|la|l|est|au|du|pour,per favore|per piacere|grazie|passo|il|lo|la|l|è|della|per
 0,zero,null,zéro,zero
 1,one,eins,un,uno
 2,two,zwei|zwo,deux,due

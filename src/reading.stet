@@ -13,8 +13,8 @@ import ./words { Word }
 // `clause` is that of its last word.
 data Token { term: Term?, first: Size, end: Size, clause: Size }
 
-// A number that follows its noun, and covers the words `first..end`.
-data Mention { noun: Noun, number: Number, first: Size, end: Size }
+// A number that follows its noun. `token` is the number's.
+data Mention { noun: Noun, number: Number, token: Token }
 
 // The lifts that a stop names, and its first chair, if that number is plain.
 pub data Stop { lifts: List<Number>, chair: Number? }
@@ -68,7 +68,7 @@ pub fn find_stop(table: Table, language: Language, line: Str) -> Stop? {
   numbers = mentions(text, message, tokens)
   Stop {
     lifts: numbers.filter(mention => mention.noun is :lift).map(mention => mention.number),
-    chair: first_chair(message, tokens, numbers),
+    chair: first_chair(text, message, tokens, numbers),
   }
 }
 
@@ -103,21 +103,32 @@ fn has_stop_word(table: Table, language: Language, message: [Word]) -> Bool {
 pub fn find_chair(table: Table, language: Language, text: Str) -> Number? {
   message = words.split(text)
   tokens = tokenize(table, language, text, message)
-  first_chair(message, tokens, mentions(text, message, tokens))
+  first_chair(text, message, tokens, mentions(text, message, tokens))
 }
 
-fn first_chair(message: [Word], tokens: [Token], numbers: [Mention]) -> Number? {
-  first = try numbers.first_where(mention => mention.noun is :chair)
-  if runs_on(message, tokens, first) { none } else { first.number }
+fn first_chair(text: Str, message: [Word], tokens: [Token], numbers: [Mention]) -> Number? {
+  Mention { number, token, .. } = try numbers.first_where(mention => mention.noun is :chair)
+  is_doubtful = runs_on(message, tokens, token) or is_open_ended(text, message, tokens, token)
+  if is_doubtful { none } else { number }
 }
 
 // Whether another number comes next in the clause, so that this may be only the start of one, as in
 // "twenty-one" or "vingt et un".
-fn runs_on(message: [Word], tokens: [Token], mention: Mention) -> Bool {
-  tokens.first_where(token => token.first >= mention.end and token.term is not some(:ignored))
+fn runs_on(message: [Word], tokens: [Token], number: Token) -> Bool {
+  tokens.first_where(token => token.first >= number.end and token.term is not some(:ignored))
       is some(next)
-    and next.term is none | some(:number(_))
-    and next.clause == message[mention.first].clause
+    and next.is_number()
+    and next.clause == message[number.first].clause
+}
+
+// Whether this is a number in words that nothing ends: no punctuation, and no phrase other than a
+// number. The next word may be the rest of it, as in "hundert einundzwanzig", or what it counts, as
+// in "one more time".
+fn is_open_ended(text: Str, message: [Word], tokens: [Token], token: Token) -> Bool {
+  token.term is some(:number(_))
+    and not has_digit(text, message[token.first])
+    and message.get(token.end)?.clause == token.clause
+    and not tokens.any(next => next.first == token.end and not next.is_number())
 }
 
 // Whether a line has a negation and a phrase for start or all-clear, anywhere in it. The command
@@ -193,9 +204,9 @@ pub fn read(table: Table, language: Language, text: Str) -> Meaning fails Refusa
   action = only_action(tokens)
 
   numbers = mentions(text, message, tokens)
-  if numbers.size != tokens.count(token => token.term is none | some(:number(_))) {
-    fail Refusal.loose_number
-  }
+  if numbers.size != tokens.count(token => token.is_number()) { fail Refusal.loose_number }
+
+  if tokens.any(token => is_open_ended(text, message, tokens, token)) { fail Refusal.open_number }
 
   chair = only_number(numbers, :chair)
   if chair is none and tokens.any(token => token.term is some(:noun(:chair))) {
@@ -245,12 +256,16 @@ pub fn with_number(
   var changed = "", done: Size = 0
   for mention in mentions(text, message, tokenize(table, language, text, message)) {
     if mention.noun != noun { continue }
-    (from, to) = (message[mention.first].from, message[mention.end - 1].to)
-    is_in_digits = words.part(text, from, to).chars.any(words.is_numeral)
-    spelled_out = if is_in_digits { none } else { table.wording(:number(number), language) }
-    changed.add(words.part(text, done, from))
+    (first, last) = (message[mention.token.first], message[mention.token.end - 1])
+    spelled_out = if has_digit(text, first) {
+      none
+    } else {
+      table.wording(:number(number), language)
+    }
+
+    changed.add(words.part(text, done, first.from))
     changed.add(spelled_out else "{number}")
-    done = to
+    done = last.to
   }
 
   changed + words.part(text, done, text.size)
@@ -335,6 +350,8 @@ fn number_in_digits(spelling: Str) -> Number? {
   number
 }
 
+fn Token.is_number(self) -> Bool { @term is none | some(:number(_)) }
+
 fn Token.action(self) -> Action? {
   match try @term {
     :action(action) => action
@@ -358,7 +375,7 @@ fn mentions(text: Str, message: [Word], tokens: [Token]) -> List<Mention> {
         and token.term is some(:number(number))
         and before.end == token.first
         and not is_cut_off(text, message, before, token) {
-      found.push(Mention { noun, number, first: token.first, end: token.end })
+      found.push(Mention { noun, number, token })
     }
   }
 

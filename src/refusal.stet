@@ -7,6 +7,7 @@ pub table Refusal | advice: Str {
   two_actions     | "give one instruction at a time"
   two_numbers     | "name one lift, and one chair at most"
   loose_number    | "a number has to come right after the word for lift or chair, and be 0 to 9999"
+  open_number     | "the relay can't tell where that number ends, so give it in digits"
   no_chair        | "give the chair's number"
   loose_negation  | "put the negation next to the action"
   question        | "a question isn't an instruction"
@@ -32,8 +33,13 @@ pub table Refusal | advice: Str {
   teach_usage     | "send GARBLE lift chair|lift|off, REVIEW lift, WATCH lift [off], SCORES or STOP lift"
 }
 
+// Some refusals share a code, and differ only in their advice.
 fn Refusal.code(self) -> Str {
-  if self is :swap_usage { "usage" } else { @name }
+  match self {
+    :swap_usage => "usage"
+    :open_number => "loose_number"
+    else => @name
+  }
 }
 
 pub fn Refusal.reason(self) -> Text { "{@code()} {@advice}" }

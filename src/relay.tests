@@ -876,6 +876,7 @@ test "a go-ahead is accepted with any harmless word anywhere" {
   harmless = [
     "please", "thanks", "thank you", "over", "the", "is", "bitte", "danke", "Ende", "der", "ist",
     "s'il vous plaît", "merci", "à vous", "le", "est", "per favore", "grazie", "passo", "la", "è",
+    "on", "for", "an", "für", "au", "du", "pour", "della", "per",
   ]
   var tx = Tx.for_test(), mishandled = List<Text>()
   for phrase in harmless {
