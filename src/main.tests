@@ -710,6 +710,41 @@ test "an English trainee's 'n' and 'Alt!' count, and an innocent French 'dont' i
   })
 }
 
+test "a negation that may be another word is refused, but still makes a warning" {
+  with_lift_running(() => {
+    for (name, text) in [
+      ("bea", "Kind in Not helfen, Sessel 12, Lift 3"),
+      ("bea", "Lift 3 Not-Entladen"),
+      ("ann", "unload non-skiers from lift 3"),
+    ] {
+      expect is_refused(send(name, "SAY {text}"), "loose_negation")
+      expect receive(partner_of(name)) == []
+    }
+
+    expect send("bea", "SAY do not load lift 3") == ["SENT 2 nicht beladen, Lift 3"]
+    expect send("bea", "SAY Lift 3 nicht load") == ["SENT 3 nicht beladen, Lift 3"]
+    expect send("bea", "SAY Lift 3 not starten")
+      == ["STOP 4 bea: Lift 3 not starten", "MEANS 4 stopp, Lift 3", "CANCELED 2", "CANCELED 3"]
+  })
+}
+
+test "'nouveau-né' doesn't reverse a call for help" {
+  with_lift_running(bea_speaks: "fr", () => {
+    line = "SAY télésiège 3, siège 12, aidez la mère avec le nouveau-né"
+    expect is_refused(send("bea", line), "loose_negation")
+    expect receive("ann") == []
+  })
+}
+
+test "'Not-Entladen' doesn't confirm 'do not unload'" {
+  with_lift_running(() => {
+    _ = send("ann", "SAY do not unload lift 3")
+    _ = receive("bea")
+    expect is_refused(send("bea", "BACK 2 Lift 3 Not-Entladen"), "loose_negation")
+    expect receive("ann") == []
+  })
+}
+
 // ## Numbers
 
 test "a number that begins the next sentence isn't the lift's or the chair's" {
