@@ -136,6 +136,79 @@ test "each of the table's negations counts in its place, and is refused out of i
   }
 }
 
+// Whether the text is read as negated, or none if it's refused for its negation.
+fn negation_in(table: Table, language: Language, text: Str) -> Bool? {
+  read(table, language, text).is_negated catch refusal {
+    expect refusal.reason().starts_with("loose_negation ")
+    none
+  }
+}
+
+test "a negation counts just if the speaker's language has it, or one that has the action's phrase" {
+  table = samples.table()
+  speaker = table.languages[each(0..4)]
+  label = each("start", "clear", "move slow", "move reverse", "task unload", "task assist")
+  var misread = List<Text>()
+  for negation in samples.all_phrases("not") {
+    languages = table.languages.filter(each => samples.phrases_in("not", each).has(negation))
+    for action in samples.all_phrases(label) {
+      counts = languages.any(each => each == speaker or samples.phrases_in(label, each).has(action))
+      for text in ["{negation} {action} lift 3", "{action} lift 3 {negation}"] {
+        if negation_in(table, speaker, text) != (if counts { true } else { none }) {
+          misread.push(text)
+        }
+      }
+    }
+  }
+
+  expect misread == []
+}
+
+test "an action's phrase is in each language that lists it, even if the speaker's does too" {
+  table = phrases.parse("{samples.table_file.utf8_lossy()}task check,check,check,a,b\n")
+  expect negation_in(table, "de", "do not check Lift 3") == true
+  expect negation_in(table, "de", "non check Lift 3") is none
+}
+
+test "a negation that a hyphen joins to another word is refused, but still makes a warning" {
+  table = samples.table()
+  language = table.languages[each(0..4)]
+  var misread = List<Text>()
+  for negation in samples.phrases_in("not", language) {
+    for hyphen in ["-", "\u{2010}", "\u{2011}", "\u{fe63}", "\u{ff0d}", "\u{200e}-\u{200b}"] {
+      for text in [
+        "{negation}{hyphen}start lift 3",
+        "start{hyphen}{negation} lift 3",
+        "ramp{hyphen}{negation} start lift 3",
+        "start {negation}{hyphen}ramp lift 3",
+        "start lift 3 ramp{hyphen}{negation}",
+        "start lift 3{hyphen}{negation}",
+      ] {
+        if negation_in(table, language, text) is not none or not is_warning(table, language, text) {
+          misread.push(text)
+        }
+      }
+    }
+
+    // A hyphen with a space beside it joins nothing.
+    expect negation_in(table, language, "lift 3 - {negation} start") == true
+  }
+
+  expect misread == []
+}
+
+test "neither a hyphen nor the speaker's language spoils a 'do not stop'" {
+  table = samples.table()
+  for language in table.languages {
+    for phrase in samples.all_phrases("not stop") {
+      for text in [phrase, "lift 3-{phrase.replace(" ", "-")}-now"] {
+        expect find_stop(table, language, "SAY {text}") is none
+        expect negation_in(table, language, text) == true
+      }
+    }
+  }
+}
+
 test "the command CLEAR with a negation is a warning, in a table of any one language" {
   language: Language = each("en", "de", "fr", "it")
   table = samples.table_in(language)
