@@ -53,11 +53,12 @@
 - A number isn't the lift's or the chair's if punctuation comes before it and more words follow in its clause, as in `Stop the lift! 2 people fell`. The exceptions are `#`, `№`, `°`, `:` and the period after a phrase of several words, such as `Lift Nr.`.
 - A message with a stray negation gets another refusal than `loose_negation` if it's also unreadable or a question, has no action or two, has a stray number, or has a chair with no number.
 - `unknown_word` comes after `not_open` and the refusals for how a message is worded, such as `loose_negation`. It comes before the others that depend on the lift, such as `stale` and `not_clear`. It's only for a `CLEAR` that means all-clear, and a `SAY` or a `BACK` that means start.
+- A hyphen only joins a negation to a word or a number if there's no space beside it, and a dash doesn't. One inside the negation's own phrase, as in `don-t` or `ne-pas`, does no harm.
 - A hyphen or an apostrophe inside a word doesn't end a clause. Any usual stand-in for an apostrophe counts as one, such as ‘, ʼ or ′.
 - A negation still counts with any punctuation for its apostrophe, as in `don;t` or `don' t`. With a stop word, that's a stop.
 - An invisible character, such as a text-direction mark, changes nothing in a trainee's words. It doesn't count as a space.
 - A stop or a warning counts even in an unreadable line, if its own words are whole. What's unreadable is passed on as �.
-- Every language's phrases are understood from everyone, except number words. Where two languages share a phrase, the speaker's own meaning wins. If it's foreign to the speaker in both, a negation wins.
+- Every language's phrases are understood from everyone, except number words, and a foreign negation with an action of another language. Where two languages share a phrase, the speaker's own meaning wins. If it's foreign to the speaker in both, a negation wins.
 - In a warning, the command `CLEAR` counts as a phrase for all-clear, so `CLEAR 0 no, wait` withdraws. "Do not stop" counts as a negation.
 - A warning that stops a running lift is shown as any stop is: `STOP` has the words after the command, and `MEANS` has their first chair.
 - A negation inside a longer phrase of the table, such as "no problem", is part of that phrase. It still makes a warning, so an all-clear or a said-back start that has one is refused with `loose_negation`, or stops a running lift. The supplied table has no such phrase, apart from "do not stop" and "Not-Aus", which is a stop.

@@ -157,7 +157,14 @@ Only a say-back that's passed on counts, and a refused `AGAIN` doesn't.
 
 A negation counts only where it's right before the action's phrase, right after it, or the last word of the action's clause, which ends at punctuation or at the end of the line. So `do not slow lift 3`, `ne ralentissez pas le télésiège 3` and `Verlangsamen Sie Lift 3 nicht, danke` are negated. An instruction, say-back or all-clear with a negation anywhere else, such as `slow lift 3 no rush` or `No, slow lift 3`, is refused with `ERR loose_negation`.
 
-A sentence can still fool this rule: `slow lift 3 the bar is down but the footrest is not` is taken for "not slow". So read the `SENT` line, which says what the relay understood, and `CANCEL` the instruction if that's wrong.
+So is one whose negation may really be another word:
+
+- **A hyphen joins it to another word,** as in `unload non-skiers`, `Not-Entladen` or `nouveau-né`.
+- **The speaker's language lacks it, and it has no language in common with the action's phrase.** So a German trainee's `Kind in Not helfen` is refused, while their `do not load` and `nicht load` are negated.
+
+Such a negation still makes a warning. Neither rule applies to a stop, or to the table's phrases for "do not stop".
+
+A sentence can still fool these rules: `ralentissez le télésiège 3 au pas` ("to a walking pace") and `slow lift 3 the bar is down but the footrest is not` are both taken for "not slow". So read the `SENT` line, which says what the relay understood, and `CANCEL` the instruction if that's wrong.
 
 ## Numbers in words
 
@@ -265,7 +272,7 @@ The rules below are proved for any phrase table, except where they say "only tes
 **Negations**
 - A message is only understood if each negation in it is in its place, and then the action is negated. Without a negation or a "do not stop", it never is.
 - No negation that's found is passed over, unless it's part of a longer phrase. That the supplied table has no such phrase but "do not stop" and "Not-Aus" is only tested. Another language's negation isn't found if the speaker's own language lists that word with another meaning. That the supplied table loses no negation or stop word in that way is only tested, for each of them in each language.
-- If a message gives its action once, a single negation in the right place isn't refused as out of place. A pair, as in "ne … pas", is only tested.
+- If a message gives its action once, a single negation in the right place isn't refused as out of place. A pair, as in "ne … pas", is only tested. So is which negations are then refused for a hyphen or for their language.
 
 **Numbers in words**
 - A message is only understood if each number in words that's found in it ends its clause, or comes right before a phrase of the table that isn't a number. So none that runs on into an unknown word is sent or confirmed. That the others are accepted is only tested, and so is a stop's chair.

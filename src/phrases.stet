@@ -136,6 +136,14 @@ fn Phrase.begins(self, message: [Word]) -> Bool {
   }
 }
 
+// Returns each language in which just those words have that meaning, whoever is speaking.
+pub fn Table.languages_of(self, spoken: [Word], term: Term) -> List<Language> {
+  keys = spoken.map(word => word.key)
+  (@by_first_word.get(keys[0]) else return [])
+    .filter(phrase => phrase.keys == keys and phrase.term == term)
+    .map(phrase => phrase.language)
+}
+
 // Returns the usual way to say something. A language may have no word for a number.
 pub fn Table.wording(self, term: Term, language: Language) -> Text? {
   @wordings.get((language, term))

@@ -213,12 +213,12 @@ pub fn read(table: Table, language: Language, text: Str) -> Meaning fails Refusa
     fail Refusal.no_chair
   }
 
-  Meaning {
-    action,
-    is_negated: is_negated(message, tokens),
-    lift: only_number(numbers, :lift),
-    chair,
+  has_negation = is_negated(message, tokens)
+  if tokens.any(token => is_doubtful_negation(table, language, text, message, tokens, token)) {
+    fail Refusal.maybe_negation
   }
+
+  Meaning { action, is_negated: has_negation, lift: only_number(numbers, :lift), chair }
 }
 
 // Reads `text`, the words of a say-back or an all-clear. A longer phrase such as "no problem" can
@@ -443,4 +443,30 @@ fn is_in_place(message: [Word], negation: Token, action: Token) -> Bool {
   ends_clause = message.get(negation.end)?.clause != negation.clause
   negation.clause == action.clause
     and (negation.end == action.first or negation.first == action.end or ends_clause)
+}
+
+// Whether this only may be a negation. It may be part of a longer word, as in "non-skiers", or an
+// ordinary word of the speaker's or the action's language, as in "Kind in Not helfen".
+fn is_doubtful_negation(
+  table: Table,
+  language: Language,
+  text: Str,
+  message: [Word],
+  tokens: [Token],
+  token: Token,
+) -> Bool {
+  if token.term is not some(:negation) { return false }
+  if words.has_hyphen_before(text, message, token.first)
+      or words.has_hyphen_before(text, message, token.end) {
+    return true
+  }
+
+  in_use = [language] + tokens
+    .filter(other => other.action() is not none)
+    .flat_map(action => action.languages(table, message))
+  not token.languages(table, message).any(its => in_use.has(its))
+}
+
+fn Token.languages(self, table: Table, message: [Word]) -> List<Language> {
+  table.languages_of(message[@first..@end], @term else return [])
 }

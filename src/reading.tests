@@ -23,7 +23,7 @@ test "a negation is picked out, even in another language than the speaker's" {
     ("en", "do not slow lift 3"),
     ("en", "Don’t slow lift 3"),
     ("en", "I wouldn't slow lift 3"),
-    ("en", "nicht slow lift 3"),
+    ("en", "nicht langsam lift 3"),
     ("de", "Verlangsamen Sie Lift 3 nicht"),
     ("fr", "ne ralentissez pas le télésiège 3"),
     ("fr", "télésiège 3, ne pas ralentir"),
@@ -123,13 +123,23 @@ fn spell(pieces: [Piece], negation: Str) -> Text {
 
 test "each of the table's negations counts in its place, and is refused out of it" {
   table = each(samples.table(), samples.reversed_table())
+  spoken = table.languages[each(0..4)]
+  load = samples.phrases_in("task load", spoken)[0]
   for language in table.languages {
-    for negation in samples.all_phrases("not") {
-      for text in ["{negation} load lift 3", "load {negation} lift 3", "load lift 3 {negation}"] {
+    for negation in samples.phrases_in("not", spoken) {
+      for text in [
+        "{negation} {load} lift 3",
+        "{load} {negation} lift 3",
+        "{load} lift 3 {negation}",
+      ] {
         expect read(table, language, text).is_negated
       }
 
-      for text in ["{negation} lift 3 load", "load lift 3 {negation} rush", "load, {negation}"] {
+      for text in [
+        "{negation} lift 3 {load}",
+        "{load} lift 3 {negation} rush",
+        "{load}, {negation}",
+      ] {
         expect read(table, language, text) fails :loose_negation
       }
     }
@@ -226,7 +236,8 @@ test "a foreign negation is kept, whatever that word means in a third language" 
   (header, rows) = text.cut('\n')
   row = "{each("lift", "chair", "task load", "ignore")},aaa,bbb,ccc,nie\n"
   table = phrases.parse(each("{header}\n{row}{rows else ""}", "{text}{row}"))
-  expect read(table, "en", "nie load lift 3").is_negated
+  expect read(table, "en", "nie beladen lift 3").is_negated
+  expect read(table, "en", "nie load lift 3") fails :maybe_negation
   expect read(table, "en", "load lift 3 nie mind") fails :loose_negation
 }
 

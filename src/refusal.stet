@@ -10,6 +10,7 @@ pub table Refusal | advice: Str {
   open_number     | "the relay can't tell where that number ends, so give it in digits"
   no_chair        | "give the chair's number"
   loose_negation  | "put the negation next to the action"
+  maybe_negation  | "give a negation in your own language with no hyphen, or reword what looks like one"
   question        | "a question isn't an instruction"
   unreadable      | "type it again in UTF-8, with no arrow or control keys"
   language        | "the phrase table doesn't have that language"
@@ -38,6 +39,7 @@ fn Refusal.code(self) -> Str {
   match self {
     :swap_usage => "usage"
     :open_number => "loose_number"
+    :maybe_negation => "loose_negation"
     else => @name
   }
 }

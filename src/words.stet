@@ -34,6 +34,13 @@ pub fn visible(text: Str, from: Size, to: Size) -> Text {
   seen
 }
 
+// Whether a hyphen joins the word at that position to the one before it.
+pub fn has_hyphen_before(text: Str, message: [Word], at: Size) -> Bool {
+  0 < at < message.size
+    and visible(text, message[at - 1].to, message[at].from).char_list() is [c]
+    and is_hyphen(c)
+}
+
 pub fn is_numeral(c: Char) -> Bool {
   unicode.category(c) is :decimal_number | :letter_number | :other_number
 }
