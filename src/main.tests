@@ -838,6 +838,24 @@ test "an arrow key before a stop doesn't hide it" {
   with_pair(() => { expect outcomes(send("ann", "\u{1b}[Astop")) == ["STOP"] })
 }
 
+test "a stop or a warning counts straight after an Alt key, a function key or Escape" {
+  typed = each("bstop", "fstop", "[[Astop", "[Astop", "stop", "bnot clear", "[[Enot clear")
+  with_lift_running(() => {
+    stop = "STOP 2 ann: \u{fffd}{if typed.ends_with("stop") { "stop" } else { "not clear" }}"
+    expect send("ann", "\u{1b}{typed}") == [stop, "MEANS 2 stop, lift 3"]
+    expect receive("bea") == [stop, "MEANS 2 stopp, Lift 3"]
+  })
+}
+
+test "an instructor's stop counts after an Alt key too, but nobody's does after a plain letter" {
+  with_lift_running(() => {
+    sign_in()
+    expect is_refused(send("ann", "bstop"), "unknown")
+    expect is_refused(send("ida", "bstop"), "teach_usage")
+    expect send("ida", "\u{1b}bstop") == ["STOPPED all"]
+  })
+}
+
 // ## Drills
 
 // Has Ida, the instructor, garble a number on lift 3.
