@@ -88,6 +88,55 @@ test "a stray byte or key beside a stop or a warning doesn't hide it" {
   }
 }
 
+// What terminals send for Escape alone, for Alt with each character, and for function keys.
+fn escape_keys() -> List<Text> {
+  var endings: List<Text> = ["", "é", "ß", "ж", "\u{7f}", "\u{1b}[D", "\u{1b}OP"]
+  for code in 32..127 { endings.push("{Char(u8(code))}") }
+  for key in "[[A [[B [[C [[D [[E OP OQ OR OS O2P [1;2P [15~ [24;5~ [11^ [23$ [M [224z [57376;1:1u".words() {
+    endings.push(key)
+  }
+
+  endings.map(ending => "\u{1b}{ending}")
+}
+
+test "each phrase of a stop or a warning counts straight after any key that sends ESC" {
+  table = samples.table()
+  language = table.languages[each(0..4)]
+  var missed = List<Text>()
+  for key in escape_keys() {
+    for phrase in samples.all_phrases("stop") {
+      if understand(table, language, "{key}{phrase}").stop is none { missed.push("{key}{phrase}") }
+    }
+
+    negated = samples.all_phrases("not").map(phrase => "{key}{phrase} {key}clear")
+    go_aheads = samples.all_phrases("start") + samples.all_phrases("clear")
+    for line in negated + go_aheads.map(phrase => "{key}{phrase} \u{1b}not") {
+      if not understand(table, language, line).is_warning { missed.push(line) }
+    }
+
+    line = "{key}lift 4 {key}chair 12 {key}STOP"
+    if understand(table, language, line).stop != (Stop { lifts: [4], chair: 12 }) {
+      missed.push(line)
+    }
+  }
+
+  expect missed == []
+}
+
+test "only what a key may have sent is skipped, so the end of a longer word is no stop" {
+  table = samples.table()
+  for line in [
+    "bstop",
+    "\u{8}bstop",
+    "\u{1b} bstop",
+    "\u{1b}nonstop",
+    "\u{1b}[Asalt",
+    "\u{1b}[[Abstop",
+  ] {
+    expect understand(table, "en", line).stop is none
+  }
+}
+
 test "any line is made safe to print" (line: List<u8>) {
   expect not printable(line).chars.any(c => c.is_unsafe_to_print())
 }
