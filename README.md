@@ -75,7 +75,7 @@ A stop needs no command. Without one, any stop word is a stop, even in `the brak
 
 ## Commands
 
-Lines are UTF-8, of 1,024 bytes at most. An instruction, say-back or all-clear with other bytes in it, or with an arrow or control key, is refused with `ERR unreadable`. A refusal is `ERR code advice`, and `BYE reason` means that the relay is closing the connection.
+Lines are UTF-8, of 1,024 bytes at most. An instruction, say-back or all-clear with other bytes in it, or with an arrow or control key, is refused with `ERR unreadable`. A stop or a warning still counts, even if it's typed straight after Escape, or an arrow, Alt or function key. A refusal is `ERR code advice`, and `BYE reason` means that the relay is closing the connection.
 
 | Who | Line | What it does |
 |-|-|-|
@@ -226,6 +226,7 @@ Keep negations out of the phrases for other things than a stop. With `lift no` a
 ## Limits
 
 - **A misspelled stop is no stop.** Nor is one that's backspaced over, isn't in UTF-8, or uses a word that the table lacks. If you aren't sent `STOP`, the lift hasn't stopped.
+- **An Alt key that types a letter is just that letter.** Some terminals send `â` for Alt-B, and not ESC and `b`. A `stop` straight after that is misspelled.
 - **An instructor's overlong line stops nothing.** A line of over 1,024 bytes is never read, even if it has a stop word, and only ends its connection. A trainee who sends one leaves, which stops their own lift, and watchers see `GONE` but not the line.
 - **Only "lift N" names another lift.** `stop lift 1 and 2`, `stop lifts 1 and 2` and `arrêtez le télésiège n°2` leave lift 2 running, and `stop lift twenty-one` stops lift 20 and not 21. Your own lift always stops, but you aren't told which others did.
 - **Only an all-clear's words are checked.** A symbol or a question with no question mark goes unnoticed, so `CLEAR 0 lift 3 clear ❌` and `CLEAR 0 is lift 3 clear` are all-clears.
@@ -288,4 +289,4 @@ The rules below are proved for any phrase table, except where they say "only tes
 - No drill is both caught and missed from one station. A catch or a miss is only scored at the moment that a drill comes to have it, for that trainee, and once.
 - No slip is scored for repeating a garble that hasn't been revealed, and no false alarm for asking about a garbled instruction. That everything is counted that should be is only tested, and so is the limit on names.
 
-The rest is only tested. That includes loading the table, decoding a line's bytes, splitting it into words and clauses, picking out its action, and accepting a good instruction. The tests try a negation in every place near an action, every stop phrase after every command, and stray bytes and invisible characters in every place in a message. They try every history of up to six all-clears, warnings and swaps. They also compare long random exercises and their reviews and scores with a plain model, race stops against say-backs and swaps, and run the built relay with 200 lifts at once, under an instructor who watches and stops them all.
+The rest is only tested. That includes loading the table, decoding a line's bytes, splitting it into words and clauses, picking out its action, and accepting a good instruction. The tests try a negation in every place near an action, every stop phrase after every command, each phrase of a stop or a warning after every Alt key, and stray bytes and invisible characters in every place in a message. They try every history of up to six all-clears, warnings and swaps. They also compare long random exercises and their reviews and scores with a plain model, race stops against say-backs and swaps, and run the built relay with 200 lifts at once, under an instructor who watches and stops them all.

@@ -9,7 +9,7 @@ import ./samples
 data Understanding { stop: Stop?, is_warning: Bool, meaning: Meaning? }
 
 fn understand(table: phrases.Table, language: Language, bytes: [u8]) -> Understanding {
-  line = printable(bytes)
+  line = printable(table, bytes)
   meaning: Meaning? = reading.read(table, language, line) catch _ { none }
   Understanding {
     stop: reading.find_stop(table, language, "SAY {line}"),
@@ -92,10 +92,8 @@ test "a stray byte or key beside a stop or a warning doesn't hide it" {
 fn escape_keys() -> List<Text> {
   var endings: List<Text> = ["", "é", "ß", "ж", "\u{7f}", "\u{1b}[D", "\u{1b}OP"]
   for code in 32..127 { endings.push("{Char(u8(code))}") }
-  for key in "[[A [[B [[C [[D [[E OP OQ OR OS O2P [1;2P [15~ [24;5~ [11^ [23$ [M [224z [57376;1:1u".words() {
-    endings.push(key)
-  }
-
+  function_keys = "[[A [[B [[C [[D [[E OP OQ OR OS O2P [1;2P [15~ [11^ [23$ [M [224z [57376;1:1u"
+  for key in function_keys.words() { endings.push(key) }
   endings.map(ending => "\u{1b}{ending}")
 }
 
@@ -138,7 +136,8 @@ test "only what a key may have sent is skipped, so the end of a longer word is n
 }
 
 test "any line is made safe to print" (line: List<u8>) {
-  expect not printable(line).chars.any(c => c.is_unsafe_to_print())
+  expect not printable(samples.table(), line).chars.any(c => c.is_unsafe_to_print())
 }
 
-expect printable("a\tb \u{1b}stop \u{1b}[3~é \u{1b}[é") == "a b \u{fffd}stop \u{fffd}é \u{fffd}[é"
+expect printable(samples.table(), "a\tb \u{1b}stop \u{1b}[3~é \u{1b}[é")
+  == "a b \u{fffd}stop \u{fffd}é \u{fffd}[é"

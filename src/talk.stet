@@ -33,7 +33,7 @@ pub fn handle_connection(
   instructors: config.Tokens,
 ) {
   connection.mark_idle()
-  line = protocol.printable(connection.read_line(max_line_size))
+  line = protocol.printable(table, connection.read_line(max_line_size))
 
   // A refused first line closes the connection, since the client may speak some other protocol.
   {
@@ -82,7 +82,7 @@ fn serve_station(edit connection: listener.Connection, table: phrases.Table, joi
       () => shared_state.read(Shared, state => state.stations.has_output(state.seat_of(link))),
     ) else continue
 
-    obey(table, link, protocol.printable(line))
+    obey(table, link, protocol.printable(table, line))
   }
 }
 
@@ -142,7 +142,7 @@ fn take_orders(
   feed: FeedId,
 ) -> listener.EndReason? {
   loop {
-    next = next_order(edit connection, feed) catch reason {
+    next = next_order(edit connection, table, feed) catch reason {
       shared_state.change(Shared, (state, tx) => state.stations.feeds.finish(edit tx, feed))
       return reason
     }
@@ -157,7 +157,7 @@ fn take_orders(
 }
 
 // Returns none once the feed is closed.
-fn next_order(edit connection: listener.Connection, feed: FeedId) -> Text? {
+fn next_order(edit connection: listener.Connection, table: phrases.Table, feed: FeedId) -> Text? {
   signal = feeds.signal(feed)
   has_room = signal.wait_until(
     forever,
@@ -171,7 +171,7 @@ fn next_order(edit connection: listener.Connection, feed: FeedId) -> Text? {
     signal,
     () => shared_state.read(Shared, state => not state.stations.feeds.is_open(feed)),
   )
-  protocol.printable(line)
+  protocol.printable(table, line)
 }
 
 // Sends the feed up to its end, and closes it. Returns false if a write failed.

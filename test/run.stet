@@ -53,12 +53,15 @@ fn with_instructor<E>(port: net.Port, play: fn(edit Connection) fails E) {
   play(edit instructor)
 }
 
-// Holds the lift with the longest warning, restarts it, fills its queue with the longest
+// Holds the lift with the longest warnings, restarts it, fills its queue with the longest
 // instructions, swaps ends and back, and stops it. Then it restarts it again, and stops it with
-// that warning.
+// such a warning.
 fn exercise(edit bottom: Connection, edit top: Connection, lift: Int) {
   ask(edit bottom, "CLEAR 0 lift {lift} all clear", "CLEARED 0 bottom")
   ask(edit bottom, longest("not clear"), "WITHDRAWN 0 bottom")
+  read_up_to(edit bottom, "ERR unknown ")
+  ask(edit bottom, "CLEAR 0 lift {lift} all clear", "CLEARED 0 bottom")
+  ask(edit bottom, "{"\u{1b}b".repeat(507)}not clear!", "WITHDRAWN 0 bottom")
   read_up_to(edit bottom, "ERR unknown ")
   ask(edit bottom, "CLEAR 0 lift {lift} all clear", "CLEARED 0 bottom")
   ask(edit top, "CLEAR 0 Lift {lift} alles frei", "CLEARED 0 top")
