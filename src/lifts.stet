@@ -12,7 +12,7 @@ pub data Instruction { from: End, text: Text, meaning: Meaning }
 
 // Who gave an all-clear, and at which end. A trainee is known by their `home`, as in a Link, so a
 // swap changes neither part.
-data AllClear { home: End, given_at: End }
+pub data AllClear { home: End, given_at: End }
 
 // A lift begins stopped, as if by message 0.
 pub type Lift {
@@ -21,7 +21,8 @@ pub type Lift {
   pub readonly last_stop: Id = 0,
   pub readonly unconfirmed: Map<Id, Instruction> = Map(),
   pub readonly is_running: Bool = false,
-  all_clears: Set<AllClear> = Set(),  // Those that answer the latest stop, and still stand.
+  // Those that answer the latest stop, and still stand.
+  pub readonly all_clears: Set<AllClear> = Set(),
   pub readonly swap_offered_by: End? = none,
   pub readonly is_swapped: Bool = false,  // It has had an odd number of swaps.
 }
@@ -139,7 +140,7 @@ pub fn Lift.cancel(edit self, by: End, id: Id) {
 pub fn Lift.stop(edit self) -> List<Id> {
   // **Stops.** A stop can't be refused, and cancels every unconfirmed instruction.
   claim succeeds and @unconfirmed.is_empty() and @last_stop > old @last_id
-  claim not @is_running and not @has_cleared(:bottom) and not @has_cleared(:top)
+  claim not @is_running and @all_clears.is_empty()
   claim result == (old @unconfirmed).keys()
 
   canceled = @unconfirmed.keys()

@@ -205,7 +205,6 @@ pub fn read(table: Table, language: Language, text: Str) -> Meaning fails Refusa
 
   numbers = mentions(text, message, tokens)
   if numbers.size != tokens.count(token => token.is_number()) { fail Refusal.loose_number }
-
   if tokens.any(token => is_open_ended(text, message, tokens, token)) { fail Refusal.open_number }
 
   chair = only_number(numbers, :chair)
@@ -361,6 +360,10 @@ fn Token.action(self) -> Action? {
 }
 
 fn only_action(tokens: [Token]) -> Action {
+  claim if succeeds {
+    every token in tokens { token.action() is none or token.action() == result }
+  }
+
   actions = tokens.filter_map(token => token.action())
   first = actions.first() else fail Refusal.no_action
   if actions.any(action => action != first) { fail Refusal.two_actions }
@@ -421,6 +424,21 @@ fn is_negated(message: [Word], tokens: [Token]) -> Bool {
       and tokens.filter(token => token.action() is not none) is [action]
       and action.term is some(:action(_)) {
     succeeds == belongs_to(message, negation, action)
+  }
+
+  // What `read` claims of negations comes from these two.
+  claim if succeeds {
+    every negation in tokens {
+      if negation.term is some(:negation) {
+        result and any action in tokens {
+          action.action() is not none and belongs_to(message, negation, action)
+        }
+      }
+    }
+  }
+
+  claim if succeeds and not result and tokens.any(token => token.term is some(:not_stop)) {
+    tokens.any(token => token.term is some(:action(_)))
   }
 
   negations = tokens.filter(token => token.term is some(:negation))

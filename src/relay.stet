@@ -278,6 +278,8 @@ fn Relay.say(edit self, edit tx: Tx, table: phrases.Table, seat: Seat, text: Str
     }
   }
 
+  claim @is_stopped(seat.lift) == (old self).is_stopped(seat.lift)
+  claim @is_cleared_at(seat) == (old self).is_cleared_at(seat)
   claim @keeps_holds_of(old self)
 
   language = @trainee(seat).language
@@ -364,6 +366,7 @@ fn Relay.say_back(
     succeeds and @stations.have_been_told(seat.lift, :running)
   }
 
+  claim @is_cleared_at(seat) == (old self).is_cleared_at(seat)
   claim @keeps_holds_of(old self)
   claim if fails {
     identical(@stations, old @stations)
@@ -427,6 +430,8 @@ fn Relay.tell_differences(
 }
 
 fn Relay.cancel(edit self, edit tx: Tx, seat: Seat, id: Id) {
+  claim @is_stopped(seat.lift) == (old self).is_stopped(seat.lift)
+  claim @is_cleared_at(seat) == (old self).is_cleared_at(seat)
   claim @keeps_holds_of(old self)
 
   @lifts.at_to_edit(seat.lift).cancel(seat.end, id)
@@ -501,8 +506,7 @@ spec fn Relay.has_stopped_since(self, earlier: Relay, number: Number) -> Bool {
     and @lifts.get(number) is some(lift)
     and earlier.lifts.get(number) is some(earlier_lift)
     and lift.last_stop > earlier_lift.last_id
-    and not lift.has_cleared(:bottom)
-    and not lift.has_cleared(:top)
+    and lift.all_clears.is_empty()
     and lift.swap_offered_by is none
 }
 
@@ -526,19 +530,27 @@ fn Relay.pass_stop(
   text: Str,
   stop: Stop,
 ) {
-  claim @is_halted(seat.lift) and @is_held_by(seat)
+  claim @is_halted(seat.lift) and @is_held_by(seat) and not @is_cleared_at(seat)
   claim @has_passed(old self, seat, stop)
   claim @keeps_holds_of(old self)
 
   name = @trainee(seat).name
   named = Set.of(stop.lifts).keys()
+  prove every number: Number { named.has(number) == stop.lifts.has(number) }
   for at, lift in named {
     invariant @keeps_holds_of(old self)
     invariant every number: Number {
       if number != seat.lift and named[..at].has(number) and (old @lifts).has(number) {
-        @has_stopped_since(old self, number) and @stations.have_been_told(number, :stop)
+        @has_stopped_since(old self, number)
       } else {
         identical(@lifts.get(number), (old @lifts).get(number))
+      }
+    }
+
+    // This is kept apart since it mentions calls, and callers need a proof without those.
+    invariant every number in named[..at] {
+      if number != seat.lift and (old @lifts).has(number) {
+        @stations.have_been_told(number, :stop)
       }
     }
 
@@ -601,7 +613,8 @@ fn Relay.stop_for(
   message: Str,
   chair: Number?,
 ) {
-  claim @has_stopped_since(old self, lift) and @stations.have_been_told(lift, :stop)
+  claim @has_stopped_since(old self, lift)
+  claim @stations.have_been_told(lift, :stop)
   claim every other: Number {
     other == lift or identical(@lifts.get(other), (old @lifts).get(other))
   }
@@ -619,7 +632,8 @@ fn Relay.stop_for(
 
 // Returns the instructions that it canceled.
 fn Relay.stop_lift(edit self, edit tx: Tx, lift: Number, message: Str) -> List<Id> {
-  claim @has_stopped_since(old self, lift) and @stations.have_been_told(lift, :stop)
+  claim @has_stopped_since(old self, lift)
+  claim @stations.have_been_told(lift, :stop)
   claim @keeps_holds_of(old self)
 
   canceled = @lifts.at_to_edit(lift).stop()

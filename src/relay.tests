@@ -627,7 +627,7 @@ test "trainees who swap with lines unread get the same lines and credit as two w
     // covers that. So there they swap and swap back.
     lift = staying.lifts.at(3)
     if rng.below(2) == 0 {
-      has_all_clear = not lift.is_running and End.all.any(place => lift.has_cleared(place))
+      has_all_clear = not lift.is_running and not lift.all_clears.is_empty()
       askers = if has_all_clear { End.all[..] + End.all } else { [End.all[rng.below(2)]] }
       for asker in askers {
         swapping.take_step(edit tx, table, asker, :type_line("SWAP"))

@@ -23,6 +23,7 @@ fn Relay.ask_to_swap(edit self, edit tx: Tx, seat: Seat) {
 
   claim Stations.tell.calls.size <= 2
   claim @is_stopped(seat.lift) == (old self).is_stopped(seat.lift)
+  claim @is_cleared_at(seat) == (old self).is_cleared_at(seat)
   claim every holder: Seat {
     if (old self).is_held_by(holder) { @is_held_by(@seat_since(old self, holder)) }
   }
