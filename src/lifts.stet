@@ -28,7 +28,12 @@ pub type Lift {
 }
   // **Restarts.** A lift only runs, or has a start waiting, while an all-clear stands from each
   // trainee and from each end.
-  claim if @is_running { @is_fully_cleared() }
+  claim if @is_running {
+    every end: End {
+      (any given in @all_clears { given.home == end })
+        and (any given in @all_clears { given.given_at == end })
+    }
+  }
   claim every _, instruction in @unconfirmed {
     if instruction.meaning.is_restart() { @is_fully_cleared() }
   }

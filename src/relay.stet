@@ -720,8 +720,9 @@ fn Relay.heed_warning(edit self, edit tx: Tx, table: phrases.Table, seat: Seat, 
   claim if not (old self).is_warned(table, seat, line) { identical(self, old self) }
   claim @keeps_holds_of(old self)
 
+  // A running lift has all its all-clears, and a stopped one may have none to take back.
   (lift, language) = (@lifts.at(seat.lift), @trainee(seat).language)
-  if not reading.is_warning(table, language, line) { return false }
+  if lift.all_clears.is_empty() or not reading.is_warning(table, language, line) { return false }
 
   if lift.is_running {
     spoken = protocol.spoken_part(line)
