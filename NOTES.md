@@ -59,7 +59,7 @@
 - An invisible character, such as a text-direction mark, changes nothing in a trainee's words. It doesn't count as a space.
 - A stop or a warning counts even in an unreadable line, if its own words are whole. What's unreadable is passed on as �.
 - What follows ESC may be a key's or the next word's. It's read in the way that gives a stop, or else a negation, or else another phrase. So Escape and then `salt` is taken for Alt-S and the stop `alt`.
-- Every language's phrases are understood from everyone, except number words, and a foreign negation with an action of another language. Where two languages share a phrase, the speaker's own meaning wins. If it's foreign to the speaker in both, a negation wins.
+- Every language's phrases are understood from everyone, except number words, and a foreign negation with an action of another language. Where two languages that are both foreign to the speaker share a phrase, a negation wins.
 - In a warning, the command `CLEAR` counts as a phrase for all-clear, so `CLEAR 0 no, wait` withdraws. "Do not stop" counts as a negation.
 - A warning that stops a running lift is shown as any stop is: `STOP` has the words after the command, and `MEANS` has their first chair.
 - A negation inside a longer phrase of the table, such as "no problem", is part of that phrase. It still makes a warning, so an all-clear or a said-back start that has one is refused with `loose_negation`, or stops a running lift. The supplied table has no such phrase, apart from "do not stop" and "Not-Aus", which is a stop.

@@ -181,7 +181,7 @@ An all-clear, a start, or a say-back that means start is refused if it has a wor
     ann > CLEAR 0 lift 3 almost clear
     ann < ERR unknown_word the relay can't tell what 'almost' means here
 
-Harmless words, such as "please", "thanks", "is", "on" and "for", are in the table under `ignore`. Any other message, including "do not start", has its unknown words passed over, so `nobody should load lift 3` is taken for "load".
+Harmless words, such as "please", "thanks", "is", "on" and "for", are in the table under `ignore`. Any other message, including "do not start", has its unknown words passed over, unless one comes right after a number in words. So `nobody should load lift 3` is taken for "load".
 
 ## Warnings
 
@@ -239,7 +239,7 @@ Keep negations out of the phrases for other things than a stop. With `lift no` a
 
 The rules below are proved for any phrase table, except where they say "only tested". They all share three gaps:
 
-- **They're about what the relay understood, which may not be what was meant.** Finding the commands, phrases and numbers in a line is only tested, so a stop, a negation or part of a number can be missed. For example, `nobody should load lift 3` is taken for "load", and `seggiola cento e ventuno` for chair 100. [REVIEWS.md](REVIEWS.md) has the known cases.
+- **They're about what the relay understood, which may not be what was meant.** Finding the commands, phrases and numbers in a line is only tested, so a stop, a negation or part of a number can be missed. For example, `nobody should load lift 3` is taken for "load", and `seggiola cento e ventuno` for chair 100. [REVIEWS.md](REVIEWS.md) has more cases, though some of those have since been fixed.
 - **"Sent" means queued for that station.** Delivering the line is only tested, and a station that's too far behind is disconnected instead.
 - **A panic isn't ruled out.** It undoes that line's changes and ends its connection.
 

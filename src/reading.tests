@@ -461,6 +461,16 @@ test "a garbled message reads as the garbled meaning, in digits or in words" {
   }
 }
 
+test "the misreadings that README.md warns of are as it says" {
+  table = samples.table()
+  expect find_stop(table, "en", "stop the lift one moment")?.lifts == [1]
+  expect read(table, "en", "check chair 2 more times").chair == 2
+  expect read(table, "en", "check chair twenty for").chair == 20
+  expect read(table, "it", "controllare seggiola cento e ventuno").chair == 100
+  expect read(table, "fr", "ralentissez le télésiège 3 au pas")
+    == Meaning { action: :move("slow"), is_negated: true, lift: 3 }
+}
+
 test "any text is read or refused" (text: Text) {
   _ = read(samples.table(), "en", "slow lift 3 {text}") catch _ { return }
 }
