@@ -174,6 +174,33 @@ test "an instruction that's refused isn't passed on" {
   })
 }
 
+test "a line with several faults is refused for the first that the relay looks for" {
+  with_lift_running(() => {
+    for (text, code) in [
+      ("no, slow and unload lift 3?", "question"),
+      ("no, slow and unload lift 3, 2 people", "two_actions"),
+      ("no, slow lift three soon, the chair", "loose_number"),
+      ("no, slow lift 3, the chair", "no_chair"),
+      ("no, slow lift 3 chair 1 chair 2", "two_numbers"),
+      ("no, slow lift 3 lift 4", "loose_negation"),
+    ] {
+      expect is_refused(send("ann", "SAY {text}"), code)
+    }
+
+    expect receive("bea") == []
+  })
+}
+
+test "an instruction doesn't cancel an earlier one that it contradicts" {
+  with_lift_running(() => {
+    expect send("ann", "SAY reverse lift 3") == ["SENT 2 reverse, lift 3"]
+    expect send("ann", "SAY do not reverse lift 3") == ["SENT 3 not reverse, lift 3"]
+    expect labels(receive("bea")) == ["HEAR", "MEANS", "HEAR", "MEANS"]
+    expect send("bea", "BACK 3 Lift 3 nicht rückwärts") == ["CONFIRMED 3 nicht rückwärts, Lift 3"]
+    expect send("bea", "BACK 2 Lift 3 rückwärts") == ["CONFIRMED 2 rückwärts, Lift 3"]
+  })
+}
+
 test "a trainee can't forge a line of the relay's" {
   with_pair(() => {
     _ = send("ann", "SAY check lift 3\rCONFIRMED")
@@ -847,6 +874,18 @@ test "a stop or a warning counts straight after an Alt key, a function key or Es
   })
 }
 
+test "an instruction after an Alt key is refused, and a watcher sees it without the key's letter" {
+  with_lift_running(() => {
+    sign_in()
+    _ = send("ida", "WATCH 3")
+    reply = send("ann", "SAY \u{1b}bslow lift 3")
+    expect is_refused(reply, "unreadable")
+    expect receive("bea") == []
+    expect receive("ida")
+      == ["TYPED 3 bottom ann SAY \u{fffd}slow lift 3", "TOLD 3 bottom ann {reply[0]}"]
+  })
+}
+
 test "an instructor's stop counts after an Alt key too, but nobody's does after a plain letter" {
   with_lift_running(() => {
     sign_in()
@@ -1062,6 +1101,24 @@ test "a warning in a say-back withdraws while its verdict is held" {
     repeat_garbled(2)
     expect send("bea", "BACK 2 Lift 3 nicht starten") == ["WITHDRAWN 0 top", "CANCELED 1", "WAIT 2"]
     expect receive("ann") == ["WITHDRAWN 0 top", "CANCELED 1"]
+  })
+}
+
+test "a warning that cancels a garbled start while its verdict is held leaves the drill uncaught" {
+  with_pair(() => {
+    clear_both(0)
+    order_garble("lift")
+    _ = send("ann", "SAY start lift three")
+    expect receive("bea")[0] == "HEAR 1 start lift four"
+    expect send("bea", "BACK 1 Lift vier starten") == ["WAIT 1"]
+    expect send("bea", "BACK 1 Lift 3 nicht starten") == ["WITHDRAWN 0 top", "CANCELED 1", "WAIT 1"]
+    expect labels(receive("ann")) == ["SAIDBACK", "MEANS", "WITHDRAWN", "CANCELED"]
+    wait(20s)
+    expect receive("ann") == [] and receive("bea") == []
+    expect send("ida", "REVIEW 3")[0]
+      == "REVIEW 3 drills=1 receiver=0 sender=0 relay=0 nobody=1 open=0"
+    expect score("ann") == blank_score
+    expect score("bea") == "agreed=0 slips=0 caught=0 missed=1 false_alarms=0"
   })
 }
 
@@ -1674,6 +1731,41 @@ test "a trainee who leaves frees the seat that they now hold, and a newcomer inh
     expect send("cy", "SWAP") == ["SWAPPING cy"]
     expect send("bea", "SWAP") == ["PAIRED fr cy", "SWAPPING cy", "SWAPPED 3 top"]
     expect receive("cy") == ["SWAPPED 3 bottom"]
+  })
+}
+
+test "a newcomer after a swap gives and takes back just their own all-clear" {
+  with_lift_running(() => {
+    swap_ends()
+    close("ann")
+    expect receive("bea") == ["LEFT ann", "STOP 2 (ann left)"]
+    _ = send("cy", "JOIN 3 top en cy")
+    expect send("bea", "CLEAR 2 Lift 3 alles frei") == ["PAIRED en cy", "CLEARED 2 bottom"]
+    expect send("cy", "CLEAR 2 lift 3 all clear") == ["CLEARED 2 bottom", "CLEARED 2 top"]
+    reply = send("cy", "not clear")
+    expect reply.first() == "WITHDRAWN 2 top" and is_refused(reply[1..], "unknown")
+    expect receive("bea") == ["CLEARED 2 top", "WITHDRAWN 2 top"]
+    expect is_refused(send("bea", "SAY Lift 3 starten"), "not_clear")
+
+    expect send("cy", "CLEAR 2 lift 3 all clear") == ["CLEARED 2 top"]
+    expect send("bea", "SAY Lift 3 starten") == ["CLEARED 2 top", "SENT 3 starten, Lift 3"]
+    expect send("cy", "BACK 3 start lift 3").last() == "RUNNING 3"
+  })
+}
+
+test "after a swap, a say-back with the right number and a slip catches the garble" {
+  with_lift_running(() => {
+    order_garble("chair")
+    _ = send("ann", "SAY check chair 12 on lift 3")
+    _ = receive("bea")
+    swap_ends()
+    expect send("bea", "BACK 2 Sessel 12 an Lift 3 beladen") == [
+      "GARBLED 2 chair 12 arrived as 21, caught by bea",
+      "DIFFERS 2 action: sent prüfen, said back beladen",
+      "HEAR 2 check chair 12 on lift 3",
+      "MEANS 2 prüfen, Lift 3, Sessel 12",
+    ]
+    expect score("bea") == "agreed=1 slips=1 caught=1 missed=0 false_alarms=0"
   })
 }
 
