@@ -41,6 +41,11 @@ fn is_refused(lines: [Text], code: Str) -> Bool {
   lines is [line] and line.starts_with("ERR {code} ")
 }
 
+// Whether a warning took something back, as `withdrawal` tells, and was then refused.
+fn is_refused_after(lines: [Text], withdrawal: [Text], code: Str) -> Bool {
+  lines.first_items(withdrawal.size) == withdrawal and is_refused(lines[withdrawal.size..], code)
+}
+
 // ## Pairing
 
 test "the two ends of a lift are paired, and other lifts hear nothing of it" {
@@ -483,8 +488,7 @@ test "a warning that's refused still holds the lift until a new all-clear" {
   )
   with_start_waiting(() => {
     withdrawal: List<Text> = ["WITHDRAWN 0 bottom", "CANCELED 1"]
-    reply = send("ann", line)
-    expect reply.first_items(2) == withdrawal and is_refused(reply[2..], code)
+    expect is_refused_after(send("ann", line), withdrawal, code)
     expect receive("bea") == withdrawal
     expect is_refused(send("bea", "BACK 1 Lift 3 starten"), "not_open")
     expect is_refused(send("ann", "SAY start lift 3"), "not_clear")
@@ -500,8 +504,7 @@ test "the receiver can warn too, even in a say-back that's refused, and withdraw
     each(("Nein, nicht frei!", "unknown"), ("BACK 1 Nein, nicht frei!", "loose_negation"))
   with_start_waiting(() => {
     withdrawal: List<Text> = ["WITHDRAWN 0 top", "CANCELED 1"]
-    reply = send("bea", line)
-    expect reply.first_items(2) == withdrawal and is_refused(reply[2..], code)
+    expect is_refused_after(send("bea", line), withdrawal, code)
     expect is_refused(send("bea", "Nein, nicht frei!"), "unknown")
     expect receive("ann") == withdrawal
   })
@@ -622,7 +625,7 @@ test "each of these calls for help is a stop, from either station" {
     ] {
       (stop, means) = ("STOP {i + 2} {name}: {line}", "MEANS {i + 2}")
       expect send(name, line).first() == stop
-      expect receive(if name == "ann" { "bea" } else { "ann" })
+      expect receive(partner_of(name))
         == [stop, if name == "ann" { "{means} stopp, Lift 3" } else { "{means} stop, lift 3" }]
     }
   })
@@ -708,8 +711,7 @@ test "a French trainee's 'dont start' starts nothing, and is a warning" {
       == ["DIFFERS 1 negation: sent none, said back ne pas"]
     _ = receive("ann")
     withdrawal: List<Text> = ["WITHDRAWN 0 top", "CANCELED 1"]
-    reply = send("bea", "dont start")
-    expect reply.first_items(2) == withdrawal and is_refused(reply[2..], "unknown")
+    expect is_refused_after(send("bea", "dont start"), withdrawal, "unknown")
     expect receive("ann") == withdrawal
   })
 }
@@ -897,9 +899,8 @@ test "an instructor's stop counts after an Alt key too, but nobody's does after 
 
 // ## Drills
 
-// Has Ida, the instructor, garble a number on lift 3.
+// Has Ida, who has signed in, garble a number on lift 3.
 fn order_garble(noun: Str) {
-  _ = send("ida", "TEACH {token}")
   expect send("ida", "GARBLE 3 {noun}") == ["GARBLING 3 {noun}"]
 }
 
@@ -941,6 +942,7 @@ test "without INSTRUCTORS, nobody can sign in" {
 
 test "a garble changes the next instruction with that number, and never a stop" {
   with_pair(() => {
+    sign_in()
     order_garble("chair")
     for (line, heard) in [
       ("SAY stop chair 12", "STOP 1 ann: stop chair 12"),
@@ -965,6 +967,7 @@ test "a garble changes the next instruction with that number, and never a stop" 
 
 test "saying back a garbled number doesn't confirm the instruction" {
   with_pair(() => {
+    sign_in()
     order_garble("chair")
     _ = send("ann", "SAY check lift 3 chair 12")
     expect outcomes(send("bea", "BACK 1 Lift 3 Sessel 21 prüfen")) == []
@@ -982,6 +985,7 @@ fn send_garbled() {
 
 test "a receiver catches a garble by asking again, or by saying the right number" {
   with_pair(() => {
+    sign_in()
     send_garbled()
     expect is_refused(send("ann", "AGAIN 1"), "not_receiver")
     repeated: List<Text> = ["HEAR 1 check lift 3 chair 12", "MEANS 1 prüfen, Lift 3, Sessel 12"]
@@ -1005,6 +1009,7 @@ fn repeat_garbled(id: Int) {
 
 test "a sender catches a garble by objecting to its say-back, or by canceling" {
   with_pair(() => {
+    sign_in()
     send_garbled()
     expect is_refused(send("ann", "WRONG 1"), "no_say_back")
     repeat_garbled(1)
@@ -1028,6 +1033,7 @@ test "a sender catches a garble by objecting to its say-back, or by canceling" {
 
 test "the relay catches a garble ten seconds after it's first said back" {
   with_pair(() => {
+    sign_in()
     send_garbled()
     repeat_garbled(1)
     wait(8s)
@@ -1043,14 +1049,12 @@ test "the relay catches a garble ten seconds after it's first said back" {
   })
 }
 
-// The lift is running, and Bea has repeated the garble in instruction 2.
+// The lift is running, Ida has signed in, and Bea has repeated the garble in instruction 2.
 fn with_verdict_held(scenario: fn()) {
   with_lift_running(() => {
-    order_garble("chair")
-    _ = send("ann", "SAY check chair 12 on lift 3")
-    _ = receive("bea")
-    expect send("bea", "BACK 2 Sessel 21 an Lift 3 prüfen") == ["WAIT 2"]
-    expect labels(receive("ann")) == ["SAIDBACK", "MEANS"]
+    sign_in()
+    send_garbled()
+    repeat_garbled(2)
     scenario()
   })
 }
@@ -1097,6 +1101,7 @@ test "a stop or a warning in a say-back stops the lift while its verdict is held
 
 test "a warning in a say-back withdraws while its verdict is held" {
   with_start_waiting(() => {
+    sign_in()
     send_garbled()
     repeat_garbled(2)
     expect send("bea", "BACK 2 Lift 3 nicht starten") == ["WITHDRAWN 0 top", "CANCELED 1", "WAIT 2"]
@@ -1106,6 +1111,7 @@ test "a warning in a say-back withdraws while its verdict is held" {
 
 test "a warning that cancels a garbled start while its verdict is held leaves the drill uncaught" {
   with_pair(() => {
+    sign_in()
     clear_both(0)
     order_garble("lift")
     _ = send("ann", "SAY start lift three")
@@ -1139,6 +1145,7 @@ test "refusals and other instructions go on as usual while a verdict is held" {
 
 test "a stop ends a held verdict, and a shutdown doesn't wait for one" {
   with_pair(() => {
+    sign_in()
     send_garbled()
     repeat_garbled(1)
     expect outcomes(send("ann", "stop")) == ["STOP", "CANCELED"]
@@ -1155,6 +1162,7 @@ test "a stop ends a held verdict, and a shutdown doesn't wait for one" {
 
 test "when the sender objects just as the receiver asks again, the sender gets the credit" {
   with_pair(() => {
+    sign_in()
     send_garbled()
     repeat_garbled(1)
     (ann, _) = simulate(only: [], () => {
@@ -1170,6 +1178,7 @@ test "when the sender objects just as the receiver asks again, the sender gets t
 
 test "the review says who caught each garble first, even after the trainees have gone" {
   with_pair(() => {
+    sign_in()
     for _ in 0..4 { send_garbled() }
     _ = send("bea", "AGAIN 1")
     expect send("bea", "BACK 2 Lift 3 Sessel 21 beladen") == [
@@ -1200,6 +1209,7 @@ test "the review says who caught each garble first, even after the trainees have
 
 test "a lift keeps 100 drills, and never forgets one that's still open" {
   with_pair(() => {
+    sign_in()
     send_garbled()
     for id in 2..=101 {
       send_garbled()
@@ -1346,6 +1356,7 @@ test "nothing is scored while a verdict is held, and the garble is a slip once i
 
 test "a receiver's score counts false alarms, slips, catches and misses" {
   with_lift_running(() => {
+    sign_in()
     _ = send("ann", "SAY slow lift 3")
     for line in ["AGAIN 2", "AGAIN 2", "BACK 2 Lift 3 schneller"] { _ = send("bea", line) }
     expect is_refused(send("bea", "BACK 2 Lift 3 langsam?"), "question")
@@ -1380,6 +1391,7 @@ test "a stop spares the sender a miss but not the receiver, whose score follows 
 
 test "scores outlast the review's drills, and stop at 1,000 names" {
   with_lift_running(() => {
+    sign_in()
     for id in 2..152 {
       send_garbled()
       _ = send("bea", "AGAIN {id}\nBACK {id} Sessel 12 an Lift 3 prüfen")
@@ -1473,6 +1485,7 @@ test "an instructor can watch a lift before anyone joins it, until they call tha
 
 test "a watcher sees both sides of a drill once, even after asking twice" {
   with_lift_running(() => {
+    sign_in()
     order_garble("chair")
     for _ in 0..2 { expect send("ida", "WATCH 3") == [both_running] }
     _ = send("ann", "SAY check chair 12 on lift 3")
@@ -1742,8 +1755,7 @@ test "a newcomer after a swap gives and takes back just their own all-clear" {
     _ = send("cy", "JOIN 3 top en cy")
     expect send("bea", "CLEAR 2 Lift 3 alles frei") == ["PAIRED en cy", "CLEARED 2 bottom"]
     expect send("cy", "CLEAR 2 lift 3 all clear") == ["CLEARED 2 bottom", "CLEARED 2 top"]
-    reply = send("cy", "not clear")
-    expect reply.first() == "WITHDRAWN 2 top" and is_refused(reply[1..], "unknown")
+    expect is_refused_after(send("cy", "not clear"), ["WITHDRAWN 2 top"], "unknown")
     expect receive("bea") == ["CLEARED 2 top", "WITHDRAWN 2 top"]
     expect is_refused(send("bea", "SAY Lift 3 starten"), "not_clear")
 
@@ -1755,6 +1767,7 @@ test "a newcomer after a swap gives and takes back just their own all-clear" {
 
 test "after a swap, a say-back with the right number and a slip catches the garble" {
   with_lift_running(() => {
+    sign_in()
     order_garble("chair")
     _ = send("ann", "SAY check chair 12 on lift 3")
     _ = receive("bea")
@@ -1771,6 +1784,7 @@ test "after a swap, a say-back with the right number and a slip catches the garb
 
 test "an order to garble stays with the lift across a swap" {
   with_lift_running(() => {
+    sign_in()
     order_garble("chair")
     swap_ends()
     _ = send("bea", "SAY Sessel 12 an Lift 3 prüfen")
@@ -1869,8 +1883,7 @@ test "a warning takes back the partner's all-clear for the end where the speaker
     _ = send("ann", "CLEAR 0 lift 3 all clear")
     _ = receive("bea")
     swap_ends()
-    reply = send("bea", "nicht frei")
-    expect reply.first() == "WITHDRAWN 0 bottom" and is_refused(reply[1..], "unknown")
+    expect is_refused_after(send("bea", "nicht frei"), ["WITHDRAWN 0 bottom"], "unknown")
     expect receive("ann") == ["WITHDRAWN 0 bottom"]
 
     offer_swap("ann")
@@ -1890,8 +1903,7 @@ test "after a swap, one warning can take back the all-clears of both ends" {
     expect send("ann", "SAY start lift 3") == ["SENT 1 start, lift 3"]
     _ = receive("bea")
     withdrawal: List<Text> = ["WITHDRAWN 0 bottom", "WITHDRAWN 0 top", "CANCELED 1"]
-    reply = send("ann", "sorry, the bottom was not clear")
-    expect reply.first_items(3) == withdrawal and is_refused(reply[3..], "unknown")
+    expect is_refused_after(send("ann", "sorry, the bottom was not clear"), withdrawal, "unknown")
     expect is_refused(send("ann", "sorry, the bottom was not clear"), "unknown")
     expect receive("bea") == withdrawal
 
@@ -1977,6 +1989,7 @@ test "an instructor's answers come in order, and before the goodbye" {
 
 test "an instructor who asks for megabytes of answers before reading any gets them all" {
   with_pair(() => {
+    sign_in()
     for _ in 0..20 { send_garbled() }
     review = send("ida", "REVIEW 3")
     lines = exchange("ida", "REVIEW 3\n".repeat(3_000))
