@@ -1,0 +1,140 @@
+// Comparing a say-back with its instruction, and giving the verdict.
+part of relay
+
+fn Relay.say_back(
+  edit self,
+  edit tx: Tx,
+  table: phrases.Table,
+  seat: Seat,
+  id: Id,
+  line: Str,
+  text: Str,
+) {
+  // The speaker's words are compared with what their lift has kept.
+  claim before Lift.say_back(lift, by, number, said) {
+    identical(lift, (old @lifts).at(seat.lift))
+      and by == seat.end
+      and number == id
+      and reading.read(table, (old self).trainee(seat).language, text) returned said
+  }
+
+  // No start is confirmed by a warning, or by a say-back that has a word that the table lacks.
+  claim before Lift.say_back(_, _, _, said) {
+    if said.is_restart() {
+      was_no_warning(table, (old self).trainee(seat), line)
+        and reading.has_only_known_words(table, (old self).trainee(seat).language, text)
+    }
+  }
+
+  // One that's accepted is passed on, and if it repeats a garble, the drill keeps note of that.
+  claim if succeeds {
+    Relay.pass_on(to: seat.opposite(), label: :said_back, text: text) returned _
+  }
+
+  claim after Lift.say_back(_, _, _, said) returned _ {
+    if (old self).repeats_garble(seat.lift, id, said) { @awaits_sender(seat.lift, id) }
+  }
+
+  // Nobody is blamed for a slip that was the relay's garble.
+  claim before Scores.add(_, _, mark) {
+    every Lift.say_back(_, _, _, said) returned _ {
+      if mark is :slips { not (old self).repeats_garble(seat.lift, id, said) }
+    }
+  }
+
+  // CONFIRMED is only sent once the lift has confirmed, and it gives what was first sent.
+  claim before Stations.tell(_, _, to, label, rest) {
+    if label is :confirmed {
+      to.lift == seat.lift
+        and Lift.say_back returned :confirmed
+        and any wording.gloss(_, _, meaning) returned words {
+          meaning == (old self).waiting(seat.lift, id)?.meaning and rest == "{id} {words}"
+        }
+    }
+  }
+
+  // RUNNING is only sent once that has started the lift.
+  claim before Stations.tell(_, _, to, label, _) {
+    if label is :running {
+      to.lift == seat.lift
+        and (old self).is_stopped(seat.lift)
+        and any Lift.say_back(lift, _, _, _) returned :confirmed { lift.is_running }
+    }
+  }
+
+  // This is the part of those two that main's rule on agreement relies on.
+  claim before Stations.tell(_, _, _, label, _) {
+    if label is :confirmed | :running { Lift.say_back returned :confirmed }
+  }
+
+  // Nothing is agreed, and no lift starts, without both stations being told.
+  claim after Lift.say_back(_, _, _, _) returned :confirmed {
+    @stations.have_been_told(seat.lift, :confirmed)
+  }
+
+  claim if (old self).is_stopped(seat.lift) and not @is_stopped(seat.lift) {
+    succeeds and @stations.have_been_told(seat.lift, :running)
+  }
+
+  claim @is_cleared_at(seat) == (old self).is_cleared_at(seat)
+  claim @keeps_holds_of(old self)
+  claim if fails {
+    identical(@stations, old @stations)
+      and every number: Number { identical(@lifts.get(number), (old @lifts).get(number)) }
+  }
+
+  claim if (old self).is_warned(table, seat, line) and (old self).is_stopped(seat.lift) {
+    @is_stopped(seat.lift)
+  }
+
+  Instruction { from, meaning: sent, .. } = @lifts.at(seat.lift).instruction(id)
+  said = reading.read_reply(table, @trainee(seat).language, line, text)
+  if said.is_restart() { reading.check_words(table, @trainee(seat).language, text) }
+  if from != seat.end and @awaits_sender(seat.lift, id) { fail StillHeld { id } }
+
+  was_running = @lifts.at(seat.lift).is_running
+  verdict = @lifts.at_to_edit(seat.lift).say_back(seat.end, id, said)
+  @pass_on(edit tx, table, seat.opposite(), :said_back, id, text, said)
+  @score_say_back(seat, id, sent, said)
+
+  var is_revealed = false
+  if @drill(seat.lift, id) is some(drill) and drill.caught_by is none {
+    catcher = drill.catcher_of(sent, said) else return @hold_verdict(edit tx, seat, id)
+    is_revealed = @reveal_garble(edit tx, seat.lift, id, catcher)
+  }
+
+  match verdict {
+    :confirmed => {
+      @stations.tell_both(
+        edit tx,
+        seat.lift,
+        :confirmed,
+        language => "{id} {wording.gloss(table, language, sent)}",
+      )
+      if @lifts.at(seat.lift).is_running and not was_running {
+        @stations.tell_both(edit tx, seat.lift, :running, _ => "{seat.lift}")
+      }
+    }
+    :differs => {
+      @tell_differences(edit tx, table, seat.lift, id, sent, said)
+      if is_revealed { @repeat(edit tx, table, seat.lift, id) }
+    }
+  }
+}
+
+fn Relay.tell_differences(
+  edit self,
+  edit tx: Tx,
+  table: phrases.Table,
+  lift: Number,
+  id: Id,
+  sent: Meaning,
+  said: Meaning,
+) {
+  @stations.tell_both(
+    edit tx,
+    lift,
+    :differs,
+    language => "{id} {wording.differences(table, language, sent, said)}",
+  )
+}
