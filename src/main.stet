@@ -11,13 +11,13 @@ import tasks
 import server/auth_throttle
 import server/config
 import server/listener
-import ./drills { Drill }
+import ./drill_record { Drill }
 import ./feeds { Feeds }
 import ./lifts { Lift }
 import ./phrases
 import ./relay { Relay, Shared }
 import ./review
-import ./scores { Scores }
+import ./scoreboard { Scores }
 import ./stations { Stations }
 import ./talk
 

@@ -1,4 +1,4 @@
-import ./drills
+import ./drill_record
 import ./samples
 import ./wording
 
@@ -450,7 +450,7 @@ test "a garbled message reads as the garbled meaning, in digits or in words" {
   noun = each(Noun.all)
   for number in List.filled_by(121, i => Number(i)) + [1_000, 1_001, 9_999] {
     sent = Meaning { action: :task("load"), is_negated: true, lift: number, chair: number }
-    garble = drills.garble(sent, noun) else panic("it has both numbers")
+    garble = drill_record.garble(sent, noun) else panic("it has both numbers")
     in_digits = wording.gloss(table, language, sent)
     in_words =
       in_digits.replace("{number}", table.wording(:number(number), language) else "{number}")

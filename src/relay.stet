@@ -1,11 +1,11 @@
 // The state that all connections share, and what each command does to it. A command makes all of
 // its checks before it changes anything, since a refusal undoes nothing.
 part relay/instructions, relay/say_backs, relay/stops, relay/all_clears
-part garbling, scoring, relay/swaps
+part relay/drill_steps, relay/scoring_rules, relay/swaps
 
 import shared_state { Queue, SharedState, Table, Tx, Visitor }
 import tasks
-import ./drills { Catcher, Drill, Garble }
+import ./drill_record { Catcher, Drill, Garble }
 import ./lifts { Id, Instruction, Lift }
 import ./meaning { Meaning, Noun }
 import ./phrases
@@ -13,7 +13,7 @@ import ./protocol { Command }
 import ./reading { Stop }
 import ./refusal { Refusal, UnknownWord }
 import ./review
-import ./scores { Mark, Scores }
+import ./scoreboard { Mark, Scores }
 import ./seats { End, Link, Name, Number, Seat }
 import ./stations { Label, Stations, Trainee }
 import ./wording
@@ -135,7 +135,7 @@ pub fn Relay.obey(edit self, edit tx: Tx, table: phrases.Table, seat: Seat, line
   }
 
   // Nothing is garbled unless an instructor has ordered it on this lift, and a stop never is.
-  claim before drills.garble(_, noun) {
+  claim before drill_record.garble(_, noun) {
     (old @garble_orders).get(seat.lift) == noun
       and was_no_stop(table, (old self).trainee(seat), line)
   }

@@ -1,5 +1,5 @@
 // The instructor's review of a lift's drills.
-import ./drills { Drill }
+import ./drill_record { Drill }
 import ./lifts { Lift }
 
 // Returns a line with the totals, and then one for each drill, oldest first.

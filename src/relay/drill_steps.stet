@@ -49,7 +49,7 @@ fn Relay.deliver(
 }
 
 fn Relay.take_garble(edit self, lift: Number, sent: Meaning) -> Garble? {
-  garble = try drills.garble(sent, try @garble_orders.get(lift))
+  garble = try drill_record.garble(sent, try @garble_orders.get(lift))
   @garble_orders.remove(lift)
   garble
 }

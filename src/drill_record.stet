@@ -1,7 +1,7 @@
 // A drill is one instruction in which an instructor had a number garbled.
 import ./lifts { Id }
 import ./meaning { Meaning, Noun }
-import ./scores { Mark }
+import ./scoreboard { Mark }
 import ./seats { Name, Number }
 
 // Returns a likely slip for a number: its last two digits swapped, or else its neighbor.
