@@ -409,6 +409,45 @@ fn Relay.labels_at(edit self, end: End) -> List<Text> {
   output.text.lines().map(line => "{line.cut(' ').0}")
 }
 
+type Step =
+  | type_line(Text)
+  | rejoin(Name)
+  | garble(Noun)
+  | end_hold
+  | instructor_stop(lift: Number?)
+
+fn Relay.take_step(edit self, edit tx: Tx, table: phrases.Table, end: End, step: Step) {
+  match step {
+    :type_line(line) => @obey(edit tx, table, @seat_now(end), line)
+    :rejoin(name) => {
+      @leave(edit tx, @seat_now(end))
+      @seat_trainee(edit tx, end, name)
+    }
+    :garble(noun) => @order_garble(3, noun)
+    :end_hold => if @next_hold() is some(hold) { @end_hold(edit tx, table, hold) }
+    :instructor_stop(lift) => _ = @order_stop(edit tx, table, "ida", "Halt!", lift)
+  }
+}
+
+// The model only serves to choose lines that make sense.
+fn Model.choose_step(edit self, edit rng: random.Rng, end: End) -> Step {
+  match rng.below(100) {
+    0 | 1 => {
+      _ = @stop()
+      if rng.below(2) == 0 { :rejoin("trainee") } else { :instructor_stop(none) }
+    }
+    2..=11 => {
+      @noun_to_garble = "chair"
+      :garble(:chair)
+    }
+    12..=14 => {
+      _ = @end_hold()
+      :end_hold
+    }
+    else => :type_line(@random_step(edit rng, end).0)
+  }
+}
+
 test "the relay agrees with the model, on what's confirmed, who caught each garble and the scores" {
   table = samples.table()
   var state = Relay {}, model = Model {}, tx = Tx.for_test(), rng = random.new(each(0..4))
@@ -420,41 +459,34 @@ test "the relay agrees with the model, on what's confirmed, who caught each garb
   for end in End.all { _ = state.events_at(end) }
 
   var restarts = 0, reviewed = Set<Text>()
-  for step in 0..15_000 {
+  for turn in 0..15_000 {
     end = End.all[rng.below(2)]
-    match rng.below(100) {
+    (step, events) = match rng.below(100) {
       0 => {
-        state.leave(edit tx, state.seat_now(end))
-        state.seat_trainee(edit tx, end, "{end.name}{step}")
-        model.seat(end, "{end.name}{step}")
-        expect state.events_at(model.end_of(end.other())) == model.stop()
-        expect state.events_at(model.end_of(end)) == ["STOP {model.latest_stop}"]
+        model.seat(end, "{end.name}{turn}")
+        (Step.rejoin("{end.name}{turn}"), model.stop())
       }
       1..=10 => {
         noun = Noun.all[rng.below(2)]
-        state.order_garble(3, noun)
         model.noun_to_garble = "{noun.name}"
+        (Step.garble(noun), List<Text>())
       }
-      11..=12 => {
-        if state.next_hold() is some(hold) { state.end_hold(edit tx, table, hold) }
-        events = model.end_hold()
-        for listener in End.all { expect state.events_at(listener) == events }
-      }
-      13 if step % 2 == 0 => {
-        _ = state.order_stop(edit tx, table, "ida", "Halt!", Number.of(3 + rng.below(2)))
-        events = model.stop()
-        for listener in End.all { expect state.events_at(listener) == events }
-      }
+      11..=12 => (Step.end_hold, model.end_hold())
+      13 if turn % 2 == 0 => (Step.instructor_stop(Number.of(3 + rng.below(2))), model.stop())
       else => {
-        (line, events) = model.random_step(edit rng, end)
-        state.obey(edit tx, table, state.seat_now(end), line)
-        for listener in End.all { expect state.events_at(listener) == events }
-        restarts += events.count(event => event == "RUNNING 3")
+        (line, expected) = model.random_step(edit rng, end)
+        (Step.type_line(line), expected)
       }
     }
 
+    state.take_step(edit tx, table, end, step)
+    expect state.events_at(model.end_of(end.other())) == events
+    expect state.events_at(model.end_of(end))
+      == if step is :rejoin(_) { ["STOP {model.latest_stop}"] } else { events }
+    restarts += events.count(event => event == "RUNNING 3")
+
     expect state.status(3) == model.status()
-    if step % 100 == 99 {
+    if turn % 100 == 99 {
       expect state.review(3) == model.review().join("\n")
       expect state.scores.report() == model.score_lines().join("\n")
       reviewed.extend(model.mishaps.map(mishap => model.outcome(mishap)))
@@ -505,40 +537,6 @@ fn told(shown: [Text], end: End) -> Text {
     .join("")
 }
 
-type Step = type_line(Text) | rejoin | garble | end_hold | instructor_stop
-
-fn Relay.take_step(edit self, edit tx: Tx, table: phrases.Table, end: End, step: Step) {
-  match step {
-    :type_line(line) => @obey(edit tx, table, @seat_now(end), line)
-    :rejoin => {
-      @leave(edit tx, @seat_now(end))
-      @seat_trainee(edit tx, end)
-    }
-    :garble => @order_garble(3, :chair)
-    :end_hold => if @next_hold() is some(hold) { @end_hold(edit tx, table, hold) }
-    :instructor_stop => _ = @order_stop(edit tx, table, "ida", "Halt!", none)
-  }
-}
-
-// The model only serves to choose lines that make sense.
-fn Model.choose_step(edit self, edit rng: random.Rng, end: End) -> Step {
-  match rng.below(100) {
-    0 | 1 => {
-      _ = @stop()
-      if rng.below(2) == 0 { :rejoin } else { :instructor_stop }
-    }
-    2..=11 => {
-      @noun_to_garble = "chair"
-      :garble
-    }
-    12..=14 => {
-      _ = @end_hold()
-      :end_hold
-    }
-    else => :type_line(@random_step(edit rng, end).0)
-  }
-}
-
 test "watchers who read, stall or leave change nothing, and one who reads sees every line" {
   table = samples.table()
   var watched = Relay {}, model = Model {}, tx = Tx.for_test(), rng = random.new(each(0..2))
@@ -561,7 +559,7 @@ test "watchers who read, stall or leave change nothing, and one who reads sees e
     shown = watched.shown_to(edit tx, reader)
     causes: List<Text> = match step {
       :type_line(line) => ["TYPED 3 {place.name} trainee {line}"]
-      :rejoin => ["GONE 3 {place.name} trainee"]
+      :rejoin(_) => ["GONE 3 {place.name} trainee"]
       else => []
     }
 
