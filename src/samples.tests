@@ -1,4 +1,5 @@
-// The phrase table that comes with the relay, for the other tests.
+// The phrase table that comes with the relay, and other pieces of lines, for the other tests.
+import random
 import ./phrases
 
 pub const table_file: [u8] = embed "../phrases.csv"
@@ -42,3 +43,17 @@ fn cells(label: Str) -> List<Text> {
     else panic("the table has that row")
   row.split(',').list()[1..].map(cell => "{cell}")
 }
+
+// ## What may stand around a phrase
+
+pub const commands: List<Text> = [
+  "", "SAY", "sya", "BACK", "BACK 1", "BACK 2", "BACK 9", "CLEAR 0", "CLEAR 7", "AGAIN 1",
+  "WRONG 1", "CANCEL 1",
+]
+
+pub const clutter: List<Text> = [
+  "", "", "", "lift 3", "lift 3", "lift 4", "chair", "chair 12", "2 people", "12a", "unload",
+  "ramp", ",", "!", "?",
+]
+
+pub fn pick(edit rng: random.Rng, choices: [Text]) -> Text { choices[rng.below(choices.size)] }
