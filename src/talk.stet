@@ -14,6 +14,7 @@ import ./refusal { Refusal }
 import ./relay { Relay, Shared }
 import ./seats { Link }
 import ./stations { Outbox, Stations, Trainee }
+import ./terminal
 
 const max_line_size = 1_024
 
@@ -33,7 +34,7 @@ pub fn handle_connection(
   instructors: config.Tokens,
 ) {
   connection.mark_idle()
-  line = protocol.printable(table, connection.read_line(max_line_size))
+  line = terminal.printable(table, connection.read_line(max_line_size))
 
   // A refused first line closes the connection, since the client may speak some other protocol.
   {
@@ -82,7 +83,7 @@ fn serve_station(edit connection: listener.Connection, table: phrases.Table, joi
       () => shared_state.read(Shared, state => state.stations.has_output(state.seat_of(link))),
     ) else continue
 
-    obey(table, link, protocol.printable(table, line))
+    obey(table, link, terminal.printable(table, line))
   }
 }
 
@@ -171,7 +172,7 @@ fn next_order(edit connection: listener.Connection, table: phrases.Table, feed: 
     signal,
     () => shared_state.read(Shared, state => not state.stations.feeds.is_open(feed)),
   )
-  protocol.printable(table, line)
+  terminal.printable(table, line)
 }
 
 // Sends the feed up to its end, and closes it. Returns false if a write failed.

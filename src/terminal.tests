@@ -1,7 +1,7 @@
 // Follows a line from its bytes to what the relay makes of it.
 import unicode
 import ./meaning { Meaning }
-import ./phrases
+import ./phrases { Language }
 import ./reading { Stop }
 import ./samples
 
