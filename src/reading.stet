@@ -5,7 +5,7 @@ import unicode
 import ./meaning { Action, Meaning, Noun }
 import ./phrases { Language, Phrase, Table, Term }
 import ./protocol
-import ./refusal { Refusal, UnknownWord }
+import ./refusal { Refusal }
 import ./seats { Number }
 import ./words { Word }
 
@@ -230,14 +230,14 @@ pub fn read_reply(table: Table, language: Language, line: Str, text: Str) -> Mea
 
 // Fails at the first word that's neither a number nor in a phrase. A message that helps to start a
 // lift has to pass this, since such a word may be "almost" or "later".
-pub fn check_words(table: Table, language: Language, text: Str) fails UnknownWord {
+pub fn check_words(table: Table, language: Language, text: Str) fails Refusal {
   claim if succeeds { has_only_known_words(table, language, text) }
 
   message = words.split(text)
   tokens = tokenize(table, language, text, message)
   for at, word in message {
     if not tokens.any(token => token.first <= at < token.end) {
-      fail UnknownWord { word: words.visible(text, word.from, word.to) }
+      fail Refusal.unknown_word(words.visible(text, word.from, word.to))
     }
   }
 }

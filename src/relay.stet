@@ -11,7 +11,7 @@ import ./meaning { Meaning, Noun }
 import ./phrases
 import ./protocol { Command }
 import ./reading { Stop }
-import ./refusal { Refusal, UnknownWord }
+import ./refusal { Refusal }
 import ./review
 import ./scoreboard { Mark, Scores }
 import ./seats { End, Link, Name, Number, Seat }
@@ -197,7 +197,6 @@ pub fn Relay.obey(edit self, edit tx: Tx, table: phrases.Table, seat: Seat, line
     if @heed_warning(edit tx, table, seat, line) { return }
     match e {
       Refusal(refusal) => @stations.tell(edit tx, seat, :refused, refusal.reason())
-      UnknownWord(unknown) => @stations.tell(edit tx, seat, :refused, unknown.reason())
       StillHeld(held) => @stations.tell(edit tx, seat, :wait, "{held.id}")
     }
   }
