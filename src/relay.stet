@@ -25,7 +25,7 @@ pub type Relay {
   lifts: Table<Number, Lift> = Table(),
   garble_orders: Table<Number, Noun> = Table(),
   drills: Table<Number, List<Drill>> = Table(),
-  holds: Queue<Hold> = Queue(),
+  held_verdicts: Queue<HeldVerdict> = Queue(),
   pub readonly scores: Scores = Scores(),
   // The waiting instructions that have been said back or asked for again.
   answered: Table<Number, Set<Id>> = Table(),
@@ -59,7 +59,7 @@ fn Relay.visit_tables(edit self, edit visitor: Visitor) {
   @lifts.visit(edit visitor)
   @garble_orders.visit(edit visitor)
   @drills.visit(edit visitor)
-  @holds.visit(edit visitor)
+  @held_verdicts.visit(edit visitor)
   @scores.visit_tables(edit visitor)
   @answered.visit(edit visitor)
 }
@@ -73,8 +73,8 @@ pub fn Relay.join(edit self, edit tx: Tx, seat: Seat, trainee: Trainee) {
   claim every number: Number {
     identical(@lifts.get(number), (old @lifts).get(number))
       or (not (old @lifts).has(number)
-        and @is_held_by(Seat { lift: number, end: :bottom })
-        and @is_held_by(Seat { lift: number, end: :top }))
+        and @needs_all_clear_from(Seat { lift: number, end: :bottom })
+        and @needs_all_clear_from(Seat { lift: number, end: :top }))
   }
 
   if @stations.trainee(seat) is not none { fail Refusal.taken }
@@ -92,7 +92,7 @@ pub fn Relay.join(edit self, edit tx: Tx, seat: Seat, trainee: Trainee) {
 // A lift mustn't run with a station empty, and a newcomer mustn't take over what was half agreed.
 pub fn Relay.leave(edit self, edit tx: Tx, seat: Seat) {
   claim @has_stopped_since(old self, seat.lift) and @stations.have_been_told(seat.lift, :stop)
-  claim @keeps_holds_of(old self)
+  claim @still_needs_all_clears(old self)
 
   name = @trainee(seat).name
   @stations.vacate(edit tx, seat)
@@ -122,7 +122,7 @@ pub fn Relay.status(self, lift: Number) -> Text {
 pub fn Relay.obey(edit self, edit tx: Tx, table: phrases.Table, seat: Seat, line: Str) {
   // A line in which a stop is found is never refused, and leaves the speaker's lift stopped.
   claim if reading.find_stop(table, (old self).trainee(seat).language, line) is not none {
-    succeeds and @is_halted(seat.lift)
+    succeeds and @is_stopped_with_nothing_waiting(seat.lift)
   }
 
   claim before Stations.tell(_, _, _, label, _) {
@@ -143,7 +143,7 @@ pub fn Relay.obey(edit self, edit tx: Tx, table: phrases.Table, seat: Seat, line
   // **Warnings.** After "not clear" or "do not start", other than in a say-back that's passed on, a
   // lift is stopped, has no start waiting, and needs a new all-clear from the speaker.
   claim if (old self).is_warned(table, seat, line) {
-    succeeds and (@is_held_by(@seat_since(old self, seat)) or Relay.say_back returned _)
+    succeeds and (@needs_all_clear_from(@seat_since(old self, seat)) or Relay.say_back returned _)
   }
 
   // The end where they said it needs a new all-clear too, whoever had cleared it.
@@ -173,12 +173,12 @@ pub fn Relay.obey(edit self, edit tx: Tx, table: phrases.Table, seat: Seat, line
     if said.is_restart() { was_no_warning(table, (old self).trainee(seat), line) }
   }
 
-  // A trainee holds their lift until they give an all-clear themselves, whatever anyone else says
-  // and whichever end they move to.
-  claim every holder: Seat {
-    if (old self).is_held_by(holder) {
-      @is_held_by(@seat_since(old self, holder))
-        or (holder == seat and Lift.give_all_clear returned _)
+  // A lift that needs a trainee's all-clear stays stopped until they give it themselves, whatever
+  // anyone else says and whichever end they move to.
+  claim every trainee: Seat {
+    if (old self).needs_all_clear_from(trainee) {
+      @needs_all_clear_from(@seat_since(old self, trainee))
+        or (trainee == seat and Lift.give_all_clear returned _)
     }
   }
 
@@ -189,15 +189,15 @@ pub fn Relay.obey(edit self, edit tx: Tx, table: phrases.Table, seat: Seat, line
 
   // A say-back that's passed on is only compared, so it's heeded only once it has failed.
   if not protocol.is_say_back(line) and @heed_warning(edit tx, table, seat, line) { return }
-  prove @keeps_holds_of(old self)
+  prove @still_needs_all_clears(old self)
   prove @seat_since(old self, seat) == seat
   @carry_out(edit tx, table, seat, line) catch e {
-    prove @keeps_holds_of(old self)
+    prove @still_needs_all_clears(old self)
     prove @seat_since(old self, seat) == seat
     if @heed_warning(edit tx, table, seat, line) { return }
     match e {
       Refusal(refusal) => @stations.tell(edit tx, seat, :refused, refusal.reason())
-      StillHeld(held) => @stations.tell(edit tx, seat, :wait, "{held.id}")
+      VerdictIsHeld(held) => @stations.tell(edit tx, seat, :wait, "{held.id}")
     }
   }
 }
@@ -209,15 +209,15 @@ fn Relay.carry_out(edit self, edit tx: Tx, table: phrases.Table, seat: Seat, lin
       and every number: Number { identical(@lifts.get(number), (old @lifts).get(number)) }
   }
 
-  claim every holder: Seat {
-    if (old self).is_held_by(holder) {
-      @is_held_by(@seat_since(old self, holder))
-        or (holder == seat and Lift.give_all_clear returned _)
+  claim every trainee: Seat {
+    if (old self).needs_all_clear_from(trainee) {
+      @needs_all_clear_from(@seat_since(old self, trainee))
+        or (trainee == seat and Lift.give_all_clear returned _)
     }
   }
 
-  claim if (old self).is_held_by(seat) and (old self).is_warned(table, seat, line) {
-    @is_held_by(@seat_since(old self, seat))
+  claim if (old self).needs_all_clear_from(seat) and (old self).is_warned(table, seat, line) {
+    @needs_all_clear_from(@seat_since(old self, seat))
   }
 
   claim if (old self).is_warned(table, seat, line) and (old self).is_stopped(seat.lift) {

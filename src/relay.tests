@@ -63,7 +63,7 @@ fn Relay.take_step(edit self, edit tx: Tx, table: phrases.Table, end: End, step:
       @seat_trainee(edit tx, end, name)
     }
     :garble(noun) => @order_garble(3, noun)
-    :end_hold => if @next_hold() is some(hold) { @end_hold(edit tx, table, hold) }
+    :end_hold => if @next_held_verdict() is some(hold) { @end_hold(edit tx, table, hold) }
     :instructor_stop(lift) => _ = @order_stop(edit tx, table, "ida", "Halt!", lift)
   }
 }

@@ -152,7 +152,7 @@ fn take_orders(
     if line.is_blank() { continue }
 
     // Nothing waits between these two, so WATCHING comes before the watch's first line.
-    reply = carry_out(table, name, feed, line) catch refusal { refusal.line() }
+    reply = answer_order(table, name, feed, line) catch refusal { refusal.line() }
     shared_state.change(Shared, (state, tx) => state.stations.feeds.answer(edit tx, feed, reply))
   }
 }
@@ -195,7 +195,8 @@ fn send_feed(socket: net.ConnId, feed: FeedId) -> Bool {
   was_sent
 }
 
-fn carry_out(table: phrases.Table, name: Str, feed: FeedId, line: Str) -> Text {
+// Acts on an instructor's line, and returns what to tell them.
+fn answer_order(table: phrases.Table, name: Str, feed: FeedId, line: Str) -> Text {
   // A line that's read as a stop is carried out, and never refused.
   claim after reading.read_order(_, _) returned order {
     if order is :stop(lift) { succeeds and Relay.order_stop(named: lift) returned _ }
@@ -230,8 +231,8 @@ fn carry_out(table: phrases.Table, name: Str, feed: FeedId, line: Str) -> Text {
 pub fn end_holds(table: phrases.Table) {
   tasks.workers(
     max_tasks: 1,
-    () => relay.hold_added.wait_for_item(
-      () => shared_state.change(Shared, (state, _) => state.next_hold())
+    () => relay.verdict_held.wait_for_item(
+      () => shared_state.change(Shared, (state, _) => state.next_held_verdict())
     ),
     hold => if tasks.sleep(hold.due - Clock.monotonic()) is :woke {
       shared_state.change(Shared, (state, tx) => state.end_hold(edit tx, table, hold))

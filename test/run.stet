@@ -53,9 +53,9 @@ fn with_instructor<E>(port: net.Port, play: fn(edit Connection) fails E) {
   play(edit instructor)
 }
 
-// Holds the lift with the longest warnings, restarts it, fills its queue with the longest
-// instructions, swaps ends and back, and stops it. Then it restarts it again, and stops it with
-// such a warning.
+// Takes back all-clears with the longest warnings, restarts the lift, fills its queue with the
+// longest instructions, swaps ends and back, and stops it. Then it restarts it again, and stops it
+// with such a warning.
 fn exercise(edit bottom: Connection, edit top: Connection, lift: Int) {
   ask(edit bottom, "CLEAR 0 lift {lift} all clear", "CLEARED 0 bottom")
   ask(edit bottom, longest("not clear"), "WITHDRAWN 0 bottom")

@@ -11,7 +11,8 @@ spec fn was_no_warning(table: phrases.Table, speaker: Trainee, line: Str) -> Boo
   reading.is_warning(table, speaker.language, line) returned false
 }
 
-spec fn Relay.is_held_by(self, seat: Seat) -> Bool {
+// Whether the lift is stopped, with no start waiting and no all-clear from that trainee.
+spec fn Relay.needs_all_clear_from(self, seat: Seat) -> Bool {
   @lifts.get(seat.lift) is some(lift)
     and not lift.is_running
     and not lift.has_cleared(seat.end)
@@ -22,9 +23,10 @@ spec fn Relay.is_cleared_at(self, seat: Seat) -> Bool {
   @lifts.get(seat.lift) is some(lift) and lift.is_cleared_at(seat.end)
 }
 
-spec fn Relay.keeps_holds_of(self, earlier: Relay) -> Bool {
-  every holder: Seat {
-    if earlier.is_held_by(holder) { @is_held_by(holder) }
+// Whether each all-clear that was needed then is still needed.
+spec fn Relay.still_needs_all_clears(self, earlier: Relay) -> Bool {
+  every trainee: Seat {
+    if earlier.needs_all_clear_from(trainee) { @needs_all_clear_from(trainee) }
   }
 }
 
@@ -50,8 +52,10 @@ fn Relay.give_all_clear(
     reading.has_only_known_words(table, (old self).trainee(seat).language, text)
   }
 
-  claim every holder: Seat {
-    if (old self).is_held_by(holder) and holder != seat { @is_held_by(holder) }
+  claim every trainee: Seat {
+    if (old self).needs_all_clear_from(trainee) and trainee != seat {
+      @needs_all_clear_from(trainee)
+    }
   }
 
   said = reading.read_reply(table, @trainee(seat).language, line, text)
@@ -65,13 +69,13 @@ fn Relay.give_all_clear(
 // their end's. Returns true for a stop, which is all the answer that the line gets.
 fn Relay.heed_warning(edit self, edit tx: Tx, table: phrases.Table, seat: Seat, line: Str) -> Bool {
   claim if (old self).is_warned(table, seat, line) {
-    @is_held_by(seat) and not @is_cleared_at(seat)
+    @needs_all_clear_from(seat) and not @is_cleared_at(seat)
   }
 
   claim result == ((old self).is_warned(table, seat, line) and not (old self).is_stopped(seat.lift))
   claim if result { @has_passed(old self, seat, Stop { lifts: [], chair: none }) }
   claim if not (old self).is_warned(table, seat, line) { identical(self, old self) }
-  claim @keeps_holds_of(old self)
+  claim @still_needs_all_clears(old self)
 
   // A running lift has all its all-clears, and a stopped one may have none to take back.
   (lift, language) = (@lifts.at(seat.lift), @trainee(seat).language)

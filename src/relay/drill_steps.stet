@@ -3,14 +3,14 @@ part of relay
 
 const max_drills_kept = 100  // For each lift.
 const time_to_object = 10s
-pub const hold_added = tasks.Notify.new()
+pub const verdict_held = tasks.Notify.new()
 
 // A verdict that the relay keeps back until `due`, unless the sender catches the garble first.
-pub data Hold { lift: Number, id: Id, due: MonotonicTime }
+pub data HeldVerdict { lift: Number, id: Id, due: MonotonicTime }
 
 // Turns away the receiver's AGAIN or BACK while the verdict is held, since WAIT has given the drill
 // away. Like a refused line, it changes nothing and isn't passed on, so a warning in it counts.
-data StillHeld { id: Id }
+data VerdictIsHeld { id: Id }
 
 // Has the lift's next instruction with such a number garbled, or with none, calls that off.
 pub fn Relay.order_garble(edit self, lift: Number, noun: Noun?) {
@@ -133,8 +133,13 @@ fn Relay.hold_verdict(edit self, edit tx: Tx, receiver: Seat, id: Id) {
     else panic("only a drill is held")
   drill.note_repeated()
   @scores.add(drill.receiver, :missed)
-  @holds.push_back(Hold { lift: receiver.lift, id, due: Clock.monotonic() + time_to_object })
-  tx.wake_all(hold_added)
+  @held_verdicts.push_back(HeldVerdict {
+    lift: receiver.lift,
+    id,
+    due: Clock.monotonic() + time_to_object,
+  })
+
+  tx.wake_all(verdict_held)
 }
 
 // Whether a say-back is just what the receiver heard, in a drill that nobody has caught.
@@ -156,10 +161,10 @@ fn Relay.object(edit self, edit tx: Tx, table: phrases.Table, seat: Seat, id: Id
   @give_held_verdict(edit tx, table, seat.lift, id, :sender)
 }
 
-// Holds fall due in the order that they're returned.
-pub fn Relay.next_hold(edit self) -> Hold? { @holds.pop_front() }
+// They fall due in the order that they're returned.
+pub fn Relay.next_held_verdict(edit self) -> HeldVerdict? { @held_verdicts.pop_front() }
 
-pub fn Relay.end_hold(edit self, edit tx: Tx, table: phrases.Table, hold: Hold) {
+pub fn Relay.end_hold(edit self, edit tx: Tx, table: phrases.Table, hold: HeldVerdict) {
   // No trainee is credited for letting the time run out, and waiting confirms nothing.
   claim before Drill.credit(drill, catcher) { drill.id == hold.id and catcher is :relay }
   claim identical(@lifts, old @lifts)

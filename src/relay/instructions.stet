@@ -25,7 +25,7 @@ fn Relay.say(edit self, edit tx: Tx, table: phrases.Table, seat: Seat, text: Str
 
   claim @is_stopped(seat.lift) == (old self).is_stopped(seat.lift)
   claim @is_cleared_at(seat) == (old self).is_cleared_at(seat)
-  claim @keeps_holds_of(old self)
+  claim @still_needs_all_clears(old self)
 
   language = @trainee(seat).language
   meaning = reading.read(table, language, text)
@@ -39,7 +39,7 @@ fn Relay.say(edit self, edit tx: Tx, table: phrases.Table, seat: Seat, text: Str
 fn Relay.cancel(edit self, edit tx: Tx, seat: Seat, id: Id) {
   claim @is_stopped(seat.lift) == (old self).is_stopped(seat.lift)
   claim @is_cleared_at(seat) == (old self).is_cleared_at(seat)
-  claim @keeps_holds_of(old self)
+  claim @still_needs_all_clears(old self)
 
   @lifts.at_to_edit(seat.lift).cancel(seat.end, id)
 
@@ -57,7 +57,7 @@ fn Relay.ask_again(edit self, edit tx: Tx, table: phrases.Table, seat: Seat, id:
   }
 
   if @lifts.at(seat.lift).instruction(id).from == seat.end { fail Refusal.not_receiver }
-  if @awaits_sender(seat.lift, id) { fail StillHeld { id } }
+  if @awaits_sender(seat.lift, id) { fail VerdictIsHeld { id } }
   @score_asking_again(seat, id)
   _ = @reveal_garble(edit tx, seat.lift, id, :receiver)
   @repeat(edit tx, table, seat.lift, id)

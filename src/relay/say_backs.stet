@@ -77,7 +77,7 @@ fn Relay.say_back(
   }
 
   claim @is_cleared_at(seat) == (old self).is_cleared_at(seat)
-  claim @keeps_holds_of(old self)
+  claim @still_needs_all_clears(old self)
   claim if fails {
     identical(@stations, old @stations)
       and every number: Number { identical(@lifts.get(number), (old @lifts).get(number)) }
@@ -90,7 +90,7 @@ fn Relay.say_back(
   Instruction { from, meaning: sent, .. } = @lifts.at(seat.lift).instruction(id)
   said = reading.read_reply(table, @trainee(seat).language, line, text)
   if said.is_restart() { reading.check_words(table, @trainee(seat).language, text) }
-  if from != seat.end and @awaits_sender(seat.lift, id) { fail StillHeld { id } }
+  if from != seat.end and @awaits_sender(seat.lift, id) { fail VerdictIsHeld { id } }
 
   was_running = @lifts.at(seat.lift).is_running
   verdict = @lifts.at_to_edit(seat.lift).say_back(seat.end, id, said)

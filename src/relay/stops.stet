@@ -5,7 +5,7 @@ spec fn Relay.is_stopped(self, number: Number) -> Bool {
   @lifts.get(number) is some(lift) and not lift.is_running
 }
 
-spec fn Relay.is_halted(self, number: Number) -> Bool {
+spec fn Relay.is_stopped_with_nothing_waiting(self, number: Number) -> Bool {
   @lifts.get(number) is some(lift) and not lift.is_running and lift.unconfirmed.is_empty()
 }
 
@@ -15,7 +15,7 @@ spec fn was_no_stop(table: phrases.Table, speaker: Trainee, line: Str) -> Bool {
 
 // Whether the lift has had a new stop, which nobody has answered and no offer has outlasted.
 spec fn Relay.has_stopped_since(self, earlier: Relay, number: Number) -> Bool {
-  @is_halted(number)
+  @is_stopped_with_nothing_waiting(number)
     and @lifts.get(number) is some(lift)
     and earlier.lifts.get(number) is some(earlier_lift)
     and lift.last_stop > earlier_lift.last_id
@@ -43,15 +43,17 @@ fn Relay.pass_stop(
   text: Str,
   stop: Stop,
 ) {
-  claim @is_halted(seat.lift) and @is_held_by(seat) and not @is_cleared_at(seat)
+  claim @is_stopped_with_nothing_waiting(seat.lift)
+    and @needs_all_clear_from(seat)
+    and not @is_cleared_at(seat)
   claim @has_passed(old self, seat, stop)
-  claim @keeps_holds_of(old self)
+  claim @still_needs_all_clears(old self)
 
   name = @trainee(seat).name
   named = Set.of(stop.lifts).keys()
   prove every number: Number { named.has(number) == stop.lifts.has(number) }
   for at, lift in named {
-    invariant @keeps_holds_of(old self)
+    invariant @still_needs_all_clears(old self)
     invariant every number: Number {
       if number != seat.lift and named[..at].has(number) and (old @lifts).has(number) {
         @has_stopped_since(old self, number)
@@ -147,7 +149,7 @@ fn Relay.stop_for(
 fn Relay.stop_lift(edit self, edit tx: Tx, lift: Number, message: Str) -> List<Id> {
   claim @has_stopped_since(old self, lift)
   claim @stations.have_been_told(lift, :stop)
-  claim @keeps_holds_of(old self)
+  claim @still_needs_all_clears(old self)
 
   canceled = @lifts.at_to_edit(lift).stop()
   id = @lifts.at(lift).last_stop

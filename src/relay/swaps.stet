@@ -24,8 +24,10 @@ fn Relay.ask_to_swap(edit self, edit tx: Tx, seat: Seat) {
   claim Stations.tell.calls.size <= 2
   claim @is_stopped(seat.lift) == (old self).is_stopped(seat.lift)
   claim @is_cleared_at(seat) == (old self).is_cleared_at(seat)
-  claim every holder: Seat {
-    if (old self).is_held_by(holder) { @is_held_by(@seat_since(old self, holder)) }
+  claim every trainee: Seat {
+    if (old self).needs_all_clear_from(trainee) {
+      @needs_all_clear_from(@seat_since(old self, trainee))
+    }
   }
 
   if @stations.trainee(seat.opposite()) is none { fail Refusal.alone }

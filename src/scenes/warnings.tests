@@ -8,7 +8,7 @@ import ./steps {
 
 with scenarios
 
-test "a warning that's refused still holds the lift until a new all-clear" {
+test "a warning that's refused still keeps the lift stopped until a new all-clear" {
   (line, code) = each(
     ("SAY Do not start lift 3, not clear", "two_actions"),
     ("not clear", "unknown"),
