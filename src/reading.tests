@@ -391,7 +391,7 @@ test "a number in words that runs on into an unknown word is refused, or is no s
       for gap in [" ", "-", "'", " \u{200b} "] {
         more = "{gap}{word}"
         for noun in Noun.all {
-          expect read(table, language, "check {noun.name} {spelled}{more}") fails :open_number
+          expect read(table, language, "check {noun.name} {spelled}{more}") fails :run_on_number
           expect read(table, language, "check {noun.name} {number}{more}").number(noun) == number
         }
 

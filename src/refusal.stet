@@ -8,7 +8,7 @@ pub table Refusal    | code: Str = name | advice: Str {
   two_actions        | _                | "give one instruction at a time"
   two_numbers        | _                | "name one lift, and one chair at most"
   loose_number       | _                | "a number has to come right after the word for lift or chair, and be 0 to 9999"
-  open_number        | "loose_number"   | "the relay can't tell where that number ends, so give it in digits"
+  run_on_number      | "loose_number"   | "the relay can't tell where that number ends, so give it in digits"
   no_chair           | _                | "give the chair's number"
   loose_negation     | _                | "put the negation next to the action"
   maybe_negation     | "loose_negation" | "give a negation in your own language with no hyphen, or reword what looks like one"

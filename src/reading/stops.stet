@@ -1,0 +1,78 @@
+// Which lines are stops, and which lifts and chair they name.
+part of reading
+
+// The lifts that a stop names, and its first chair, if that number is plain.
+pub data Stop { lifts: List<Number>, chair: Number? }
+
+// Any line with a stop phrase is a stop, however unclear the rest of it is. The one exception is a
+// stop phrase inside one of the table's ways to say "do not stop", and only after a command.
+pub fn find_stop(table: Table, language: Language, line: Str) -> Stop? {
+  spec all_words = words.split(protocol.spoken_part(line))
+  claim if has_term(table, language, all_words, :action(:stop)) {
+    result is not none
+      or (protocol.has_command(line) and has_term(table, language, all_words, :not_stop))
+  } else {
+    result is none
+  }
+
+  text = protocol.spoken_part(line)
+  message = words.split(text)
+  tokens = tokenize(table, language, text, message)
+  has_command = protocol.has_command(line)
+  exceptions = tokens.filter(token => has_command and token.term is some(:not_stop))
+
+  // This tries every word, so that a longer phrase can't hide a stop.
+  has_stop = any at in 0..message.size {
+    table.phrases_at(message[at..], language).any(phrase => phrase.term is :action(:stop))
+      and not exceptions.any(token => token.first <= at < token.end)
+  }
+
+  if not has_stop { return none }
+
+  numbers = mentions(text, message, tokens)
+  Stop {
+    lifts: numbers.filter(mention => mention.noun is :lift).map(mention => mention.number),
+    chair: first_chair(text, message, tokens, numbers),
+  }
+}
+
+// Returns the chair that a stop in these words would give.
+pub fn find_chair(table: Table, language: Language, text: Str) -> Number? {
+  message = words.split(text)
+  tokens = tokenize(table, language, text, message)
+  first_chair(text, message, tokens, mentions(text, message, tokens))
+}
+
+fn first_chair(text: Str, message: [Word], tokens: [Token], numbers: [Mention]) -> Number? {
+  Mention { number, token, .. } = try numbers.first_where(mention => mention.noun is :chair)
+  is_doubtful =
+    is_before_another_number(message, tokens, token) or runs_on(text, message, tokens, token)
+  if is_doubtful { none } else { number }
+}
+
+// Reads an instructor's line. They have no language of their own, so a stop word in any counts.
+pub fn read_order(table: Table, line: Str) -> protocol.Order fails Refusal {
+  // A line with a stop word is never refused. Unless it's a well-formed order, it's for every lift.
+  claim every language in table.languages {
+    if has_term(table, language, words.split(line), :action(:stop)) {
+      succeeds and (protocol.parse_order(line) returned result or result is :stop(none))
+    }
+  }
+
+  protocol.parse_order(line) catch refusal {
+    message = words.split(line)
+    for language in table.languages {
+      if has_stop_word(table, language, message) { return :stop(none) }
+    }
+
+    fail refusal
+  }
+}
+
+fn has_stop_word(table: Table, language: Language, message: [Word]) -> Bool {
+  claim result == has_term(table, language, message, :action(:stop))
+
+  any at in 0..message.size {
+    table.phrases_at(message[at..], language).any(phrase => phrase.term is :action(:stop))
+  }
+}
