@@ -1,7 +1,7 @@
 // Picks out a message's action, lift, chair and negation. It goes by the phrase table and by where
 // words stand, and knows no grammar. So it refuses the kinds of wording that are known to mislead
 // it, but can still misread a sentence, as README.md's limits show.
-part reading/tokens, reading/stops, reading/warnings, reading/numbers, reading/negations
+part reading/messages, reading/stops, reading/warnings, reading/numbers, reading/negations
 
 import unicode
 import ./meaning { Action, Meaning, Noun }
@@ -11,22 +11,14 @@ import ./refusal { Refusal }
 import ./seats { Number }
 import ./words { Word }
 
-// Whether each word is a number, or is part of a phrase that's understood from that speaker.
-pub spec fn has_only_known_words(table: Table, language: Language, text: Str) -> Bool {
-  message = words.split(text)
-  every at in 0..message.size { is_known(table, language, text, message, at) }
-}
-
-pub fn read(table: Table, language: Language, text: Str) -> Meaning fails Refusal {
-  spec all_words = words.split(text)
-  spec found = tokenize(table, language, text, all_words)
-
+// The order of the checks decides which refusal a message with several faults gets.
+pub fn Message.read(self) -> Meaning fails Refusal {
   // **Negations.** A message is only accepted if each negation is in its place, and is applied.
   claim if succeeds {
-    every negation in found {
+    every negation in @tokens {
       if negation.term is some(:negation) {
-        result.is_negated and any action in found {
-          action.action() == result.action and belongs_to(all_words, negation, action)
+        result.is_negated and any action in @tokens {
+          action.action() == result.action and belongs_to(@words, negation, action)
         }
       }
     }
@@ -34,70 +26,69 @@ pub fn read(table: Table, language: Language, text: Str) -> Meaning fails Refusa
 
   // None is made up, and "do not stop" is only ever overruled by a stop.
   claim if succeeds and result.is_negated {
-    found.any(token => token.term is some(:negation | :not_stop))
+    @tokens.any(token => token.term is some(:negation | :not_stop))
   }
 
-  claim if succeeds and found.any(token => token.term is some(:not_stop)) {
+  claim if succeeds and @tokens.any(token => token.term is some(:not_stop)) {
     result.action is :stop
-      and (result.is_negated or found.any(token => token.term is some(:action(:stop))))
+      and (result.is_negated or @tokens.any(token => token.term is some(:action(:stop))))
   }
 
   // **Numbers.** None that's in words is accepted if it runs on into a word that the table lacks.
   claim if succeeds {
-    every number in found {
+    every number in @tokens {
       if number.term is some(:number(_))
-          and not has_digit(text, all_words[number.first])
-          and all_words.get(number.end)?.clause == number.clause {
-        table.phrases_at(all_words[number.end..], language)
+          and not @is_in_digits(number)
+          and @words.get(number.end)?.clause == number.clause {
+        @table.phrases_at(@words[number.end..], @language)
           .any(phrase => phrase.term is not :number(_))
       }
     }
   }
 
-  if text.chars.any(c => c == words.unreadable) { fail Refusal.unreadable }
-  if text.chars.any(c => c is '?' | '¿' | '？' | '؟') { fail Refusal.question }
-  message = words.split(text)
-  tokens = tokenize(table, language, text, message)
-  action = only_action(tokens)
+  if @text.chars.any(c => c == words.unreadable) { fail Refusal.unreadable }
+  if @text.chars.any(c => c is '?' | '¿' | '？' | '؟') { fail Refusal.question }
+  action = @only_action()
 
-  numbers = mentions(text, message, tokens)
-  if numbers.size != tokens.count(token => token.is_number()) { fail Refusal.loose_number }
-  if tokens.any(token => runs_on(text, message, tokens, token)) { fail Refusal.run_on_number }
+  numbers = @mentions()
+  if numbers.size != @tokens.count(token => token.is_number()) { fail Refusal.loose_number }
+  if @tokens.any(token => @runs_on(token)) { fail Refusal.run_on_number }
 
   chair = only_number(numbers, :chair)
-  if chair is none and tokens.any(token => token.term is some(:noun(:chair))) {
+  if chair is none and @tokens.any(token => token.term is some(:noun(:chair))) {
     fail Refusal.no_chair
   }
 
-  has_negation = is_negated(message, tokens)
-  if tokens.any(token => is_doubtful_negation(table, language, text, message, tokens, token)) {
-    fail Refusal.maybe_negation
-  }
+  is_negated = @is_negated()
+  if @tokens.any(token => @is_doubtful_negation(token)) { fail Refusal.maybe_negation }
 
-  Meaning { action, is_negated: has_negation, lift: only_number(numbers, :lift), chair }
+  Meaning { action, is_negated, lift: only_number(numbers, :lift), chair }
 }
 
-// Fails at the first word that's neither a number nor in a phrase. A message that helps to start a
-// lift has to pass this, since such a word may be "almost" or "later".
-pub fn check_words(table: Table, language: Language, text: Str) fails Refusal {
-  claim if succeeds { has_only_known_words(table, language, text) }
+fn Message.only_action(self) -> Action {
+  claim if succeeds {
+    every token in @tokens { token.action() is none or token.action() == result }
+  }
 
-  message = words.split(text)
-  tokens = tokenize(table, language, text, message)
-  for at, word in message {
-    if not tokens.any(token => token.first <= at < token.end) {
-      fail Refusal.unknown_word(words.visible(text, word.from, word.to))
+  actions = @tokens.filter_map(token => token.action())
+  first = actions.first() else fail Refusal.no_action
+  if actions.any(action => action != first) { fail Refusal.two_actions }
+  first
+}
+
+// Fails at the first word that's neither a number nor in a phrase, which `read` passes over. A
+// message that helps to start a lift has to pass this, since the word may be "almost" or "later".
+pub fn Message.check_words(self) fails Refusal {
+  claim if succeeds { @has_only_known_words() }
+
+  for at, word in @words {
+    if not @tokens.any(token => token.first <= at < token.end) {
+      fail Refusal.unknown_word(words.visible(@text, word.from, word.to))
     }
   }
 }
 
-fn only_action(tokens: [Token]) -> Action {
-  claim if succeeds {
-    every token in tokens { token.action() is none or token.action() == result }
-  }
-
-  actions = tokens.filter_map(token => token.action())
-  first = actions.first() else fail Refusal.no_action
-  if actions.any(action => action != first) { fail Refusal.two_actions }
-  first
+// Whether each word is a number, or is part of a phrase that's understood from that speaker.
+pub spec fn Message.has_only_known_words(self) -> Bool {
+  every at in 0..@words.size { is_known(@table, @language, @text, @words, at) }
 }

@@ -2,6 +2,10 @@ import ./drill_record
 import ./samples
 import ./wording
 
+fn read(table: Table, language: Language, text: Str) -> Meaning fails Refusal {
+  Message(table, language, text).read()
+}
+
 test "the same instruction is picked out of any wording" {
   table = samples.table()
   for (language, text) in [
@@ -397,7 +401,7 @@ test "a number in words that runs on into an unknown word is refused, or is no s
 
         line = "stop lift {spelled}{more} chair {spelled}{more}"
         expect find_stop(table, language, line) == Stop { lifts: [Number(number)], chair: none }
-        expect find_chair(table, language, "not clear at chair {spelled}{more}") is none
+        expect Message(table, language, "not clear at chair {spelled}{more}").find_chair() is none
       }
     }
   }
@@ -438,9 +442,9 @@ test "nothing that's said around a stop can undo it" (before: Text, after: Text)
 
 test "a number is changed wherever it's given, and nothing else is" {
   table = samples.table()
-  expect with_number(table, "en", "Check lift 3 chair 3, yes chair three!", :chair, 4)
+  expect Message(table, "en", "Check lift 3 chair 3, yes chair three!").with_number(:chair, 4)
     == "Check lift 3 chair 4, yes chair four!"
-  expect with_number(table, "fr", "vérifiez siège dix-sept, merci", :chair, 71)
+  expect Message(table, "fr", "vérifiez siège dix-sept, merci").with_number(:chair, 71)
     == "vérifiez siège 71, merci"
 }
 
@@ -455,7 +459,7 @@ test "a garbled message reads as the garbled meaning, in digits or in words" {
     in_words =
       in_digits.replace("{number}", table.wording(:number(number), language) else "{number}")
     for text in [in_digits, in_words] {
-      heard = with_number(table, language, text, noun, garble.wrong)
+      heard = Message(table, language, text).with_number(noun, garble.wrong)
       expect read(table, language, heard) == garble.applied_to(sent)
     }
   }

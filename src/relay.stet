@@ -10,7 +10,7 @@ import ./lifts { Id, Instruction, Lift }
 import ./meaning { Meaning, Noun }
 import ./phrases
 import ./protocol { Command }
-import ./reading { Stop }
+import ./reading { Message, Stop }
 import ./refusal { Refusal }
 import ./review
 import ./scoreboard { Mark, Scores }

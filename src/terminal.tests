@@ -2,7 +2,7 @@
 import unicode
 import ./meaning { Meaning }
 import ./phrases { Language }
-import ./reading { Stop }
+import ./reading { Message, Stop }
 import ./samples
 
 // `meaning` is none if the words are refused.
@@ -10,7 +10,7 @@ data Understanding { stop: Stop?, is_warning: Bool, meaning: Meaning? }
 
 fn understand(table: phrases.Table, language: Language, bytes: [u8]) -> Understanding {
   line = printable(table, bytes)
-  meaning: Meaning? = reading.read(table, language, line) catch _ { none }
+  meaning: Meaning? = Message(table, language, line).read() catch _ { none }
   Understanding {
     stop: reading.find_stop(table, language, "SAY {line}"),
     is_warning: reading.is_warning(table, language, line),

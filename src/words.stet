@@ -34,13 +34,6 @@ pub fn visible(text: Str, from: Size, to: Size) -> Text {
   seen
 }
 
-// Whether a hyphen joins the word at that position to the one before it.
-pub fn has_hyphen_before(text: Str, message: [Word], at: Size) -> Bool {
-  0 < at < message.size
-    and visible(text, message[at - 1].to, message[at].from).char_list() is [c]
-    and is_hyphen(c)
-}
-
 pub fn is_numeral(c: Char) -> Bool {
   unicode.category(c) is :decimal_number | :letter_number | :other_number
 }
@@ -69,7 +62,7 @@ fn is_apostrophe(c: Char) -> Bool {
   c is '\'' | '’' | '‘' | '‛' | 'ʼ' | 'ʻ' | 'ʹ' | '′' | '＇' | '`' | '´'
 }
 
-fn is_hyphen(c: Char) -> Bool { c is '-' | '\u{2010}' | '\u{2011}' | '\u{fe63}' | '\u{ff0d}' }
+pub fn is_hyphen(c: Char) -> Bool { c is '-' | '\u{2010}' | '\u{2011}' | '\u{fe63}' | '\u{ff0d}' }
 
 fn is_word_char(c: Char) -> Bool {
   if is_apostrophe(c) { return false }  // Unicode counts some of them as letters.

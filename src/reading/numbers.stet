@@ -4,14 +4,14 @@ part of reading
 // A number that follows its noun. `token` is the number's.
 data Mention { noun: Noun, number: Number, token: Token }
 
-fn mentions(text: Str, message: [Word], tokens: [Token]) -> List<Mention> {
+fn Message.mentions(self) -> List<Mention> {
   var found = List<Mention>()
-  for i in 1..tokens.size {
-    (before, token) = (tokens[i - 1], tokens[i])
+  for i in 1..@tokens.size {
+    (before, token) = (@tokens[i - 1], @tokens[i])
     if before.term is some(:noun(noun))
         and token.term is some(:number(number))
         and before.end == token.first
-        and not is_cut_off(text, message, before, token) {
+        and not @is_cut_off(before, token) {
       found.push(Mention { noun, number, token })
     }
   }
@@ -21,12 +21,12 @@ fn mentions(text: Str, message: [Word], tokens: [Token]) -> List<Mention> {
 
 // Whether a number begins a new thought, and only happens to follow the noun, as in "Stop the lift!
 // 2 people fell". It doesn't if it stands alone, or after a label such as "lift #" or "Lift Nr.".
-fn is_cut_off(text: Str, message: [Word], noun: Token, number: Token) -> Bool {
-  if number.clause == noun.clause or message.get(number.end)?.clause != number.clause {
+fn Message.is_cut_off(self, noun: Token, number: Token) -> Bool {
+  if number.clause == noun.clause or @words.get(number.end)?.clause != number.clause {
     return false
   }
 
-  gap = words.visible(text, message[noun.end - 1].to, message[number.first].from)
+  gap = words.visible(@text, @words[noun.end - 1].to, @words[number.first].from)
   is_abbreviation = noun.end - noun.first > 1 and unicode.trim(gap) == "."
   is_label = gap.chars.all(c => c.is_space() or c is '#' | '№' | '°' | ':')
   not (is_abbreviation or is_label)
@@ -44,50 +44,44 @@ fn only_number(numbers: [Mention], noun: Noun) -> Number? {
 // Whether this is a number in words that nothing ends: no punctuation, and no phrase other than a
 // number. The next word may be the rest of it, as in "hundert einundzwanzig", or what it counts, as
 // in "one more time".
-fn runs_on(text: Str, message: [Word], tokens: [Token], token: Token) -> Bool {
+fn Message.runs_on(self, token: Token) -> Bool {
   token.term is some(:number(_))
-    and not has_digit(text, message[token.first])
-    and message.get(token.end)?.clause == token.clause
-    and not tokens.any(next => next.first == token.end and not next.is_number())
+    and not @is_in_digits(token)
+    and @words.get(token.end)?.clause == token.clause
+    and not @tokens.any(next => next.first == token.end and not next.is_number())
 }
 
 // Whether another number comes next in the clause, so that this may be only the start of one, as in
 // "twenty-one" or "vingt et un".
-fn is_before_another_number(message: [Word], tokens: [Token], number: Token) -> Bool {
-  tokens.first_where(token => token.first >= number.end and token.term is not some(:ignored))
+fn Message.is_before_another_number(self, number: Token) -> Bool {
+  @tokens.first_where(token => token.first >= number.end and token.term is not some(:ignored))
       is some(next)
     and next.is_number()
-    and next.clause == message[number.first].clause
+    and next.clause == @words[number.first].clause
 }
 
-fn has_digit(text: Str, word: Word) -> Bool {
-  words.part(text, word.from, word.to).chars.any(words.is_numeral)
+fn Message.is_in_digits(self, number: Token) -> Bool {
+  word = @words[number.first]
+  words.part(@text, word.from, word.to).chars.any(words.is_numeral)
 }
 
 // Returns the message with another number wherever it gives that noun's. So that the change doesn't
 // stand out, a number in words stays in words if the table has them.
-pub fn with_number(
-  table: Table,
-  language: Language,
-  text: Str,
-  noun: Noun,
-  number: Number,
-) -> Text {
-  message = words.split(text)
+pub fn Message.with_number(self, noun: Noun, number: Number) -> Text {
   var changed = "", done: Size = 0
-  for mention in mentions(text, message, tokenize(table, language, text, message)) {
+  for mention in @mentions() {
     if mention.noun != noun { continue }
-    (first, last) = (message[mention.token.first], message[mention.token.end - 1])
-    spelled_out = if has_digit(text, first) {
+    (first, last) = (@words[mention.token.first], @words[mention.token.end - 1])
+    spelled_out = if @is_in_digits(mention.token) {
       none
     } else {
-      table.wording(:number(number), language)
+      @table.wording(:number(number), @language)
     }
 
-    changed.add(words.part(text, done, first.from))
+    changed.add(words.part(@text, done, first.from))
     changed.add(spelled_out else "{number}")
     done = last.to
   }
 
-  changed + words.part(text, done, text.size)
+  changed + words.part(@text, done, @text.size)
 }

@@ -15,39 +15,35 @@ pub fn find_stop(table: Table, language: Language, line: Str) -> Stop? {
     result is none
   }
 
-  text = protocol.spoken_part(line)
-  message = words.split(text)
-  tokens = tokenize(table, language, text, message)
+  message = Message(table, language, protocol.spoken_part(line))
   has_command = protocol.has_command(line)
-  exceptions = tokens.filter(token => has_command and token.term is some(:not_stop))
+  exceptions = message.tokens.filter(token => has_command and token.term is some(:not_stop))
 
   // This tries every word, so that a longer phrase can't hide a stop.
-  has_stop = any at in 0..message.size {
-    table.phrases_at(message[at..], language).any(phrase => phrase.term is :action(:stop))
+  has_stop = any at in 0..message.words.size {
+    begins_with_stop(table, language, message.words[at..])
       and not exceptions.any(token => token.first <= at < token.end)
   }
 
   if not has_stop { return none }
 
-  numbers = mentions(text, message, tokens)
+  numbers = message.mentions()
   Stop {
     lifts: numbers.filter(mention => mention.noun is :lift).map(mention => mention.number),
-    chair: first_chair(text, message, tokens, numbers),
+    chair: message.first_chair(numbers),
   }
 }
 
-// Returns the chair that a stop in these words would give.
-pub fn find_chair(table: Table, language: Language, text: Str) -> Number? {
-  message = words.split(text)
-  tokens = tokenize(table, language, text, message)
-  first_chair(text, message, tokens, mentions(text, message, tokens))
+fn begins_with_stop(table: Table, language: Language, spoken: [Word]) -> Bool {
+  table.phrases_at(spoken, language).any(phrase => phrase.term is :action(:stop))
 }
 
-fn first_chair(text: Str, message: [Word], tokens: [Token], numbers: [Mention]) -> Number? {
+// Returns the chair that a stop in these words would give.
+pub fn Message.find_chair(self) -> Number? { @first_chair(@mentions()) }
+
+fn Message.first_chair(self, numbers: [Mention]) -> Number? {
   Mention { number, token, .. } = try numbers.first_where(mention => mention.noun is :chair)
-  is_doubtful =
-    is_before_another_number(message, tokens, token) or runs_on(text, message, tokens, token)
-  if is_doubtful { none } else { number }
+  if @is_before_another_number(token) or @runs_on(token) { none } else { number }
 }
 
 // Reads an instructor's line. They have no language of their own, so a stop word in any counts.
@@ -60,19 +56,17 @@ pub fn read_order(table: Table, line: Str) -> protocol.Order fails Refusal {
   }
 
   protocol.parse_order(line) catch refusal {
-    message = words.split(line)
+    spoken = words.split(line)
     for language in table.languages {
-      if has_stop_word(table, language, message) { return :stop(none) }
+      if has_stop_word(table, language, spoken) { return :stop(none) }
     }
 
     fail refusal
   }
 }
 
-fn has_stop_word(table: Table, language: Language, message: [Word]) -> Bool {
-  claim result == has_term(table, language, message, :action(:stop))
+fn has_stop_word(table: Table, language: Language, spoken: [Word]) -> Bool {
+  claim result == has_term(table, language, spoken, :action(:stop))
 
-  any at in 0..message.size {
-    table.phrases_at(message[at..], language).any(phrase => phrase.term is :action(:stop))
-  }
+  any at in 0..spoken.size { begins_with_stop(table, language, spoken[at..]) }
 }

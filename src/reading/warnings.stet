@@ -13,16 +13,16 @@ pub fn is_warning(table: Table, language: Language, line: Str) -> Bool {
     or protocol.begins_with_clear(line)
   claim result == (has_negation and has_go_ahead)
 
-  message = words.split(line)
+  spoken = words.split(line)
   var found = List<Phrase>()
-  for at in 0..message.size {
+  for at in 0..spoken.size {
     invariant every start in 0..at {
-      every phrase in table.phrases_at(message[start..], language) { found.has(phrase) }
+      every phrase in table.phrases_at(spoken[start..], language) { found.has(phrase) }
     }
 
-    invariant every phrase in found { has_term(table, language, message, phrase.term) }
+    invariant every phrase in found { has_term(table, language, spoken, phrase.term) }
 
-    found.append(table.phrases_at(message[at..], language))
+    found.append(table.phrases_at(spoken[at..], language))
   }
 
   found.any(phrase => phrase.term is :negation | :not_stop)
@@ -30,10 +30,10 @@ pub fn is_warning(table: Table, language: Language, line: Str) -> Bool {
       or protocol.begins_with_clear(line))
 }
 
-// Reads `text`, the words of a say-back or an all-clear. A longer phrase such as "no problem" can
+// Reads the words of a say-back or an all-clear. A longer phrase such as "no problem" can
 // hide a negation from `read`, but a line that's a warning mustn't pass for a go-ahead.
-pub fn read_reply(table: Table, language: Language, line: Str, text: Str) -> Meaning fails Refusal {
-  meaning = read(table, language, text)
-  if meaning.is_go_ahead() and is_warning(table, language, line) { fail Refusal.loose_negation }
+pub fn Message.read_reply(self, line: Str) -> Meaning fails Refusal {
+  meaning = @read()
+  if meaning.is_go_ahead() and is_warning(@table, @language, line) { fail Refusal.loose_negation }
   meaning
 }

@@ -43,13 +43,13 @@ fn Relay.give_all_clear(
   claim before Lift.give_all_clear(_, by, answered, said) {
     by == seat.end
       and answered == stop
-      and reading.read(table, (old self).trainee(seat).language, text) returned said
+      and Message.read(Message(table, (old self).trainee(seat).language, text)) returned said
   }
 
   // No all-clear counts if it's a warning, or has a word that the table lacks.
   claim if (old self).is_warned(table, seat, line) { fails }
   claim if succeeds {
-    reading.has_only_known_words(table, (old self).trainee(seat).language, text)
+    Message(table, (old self).trainee(seat).language, text).has_only_known_words()
   }
 
   claim every trainee: Seat {
@@ -58,8 +58,9 @@ fn Relay.give_all_clear(
     }
   }
 
-  said = reading.read_reply(table, @trainee(seat).language, line, text)
-  if said.is_all_clear() { reading.check_words(table, @trainee(seat).language, text) }
+  message = Message(table, @trainee(seat).language, text)
+  said = message.read_reply(line)
+  if said.is_all_clear() { message.check_words() }
   if @stations.trainee(seat.opposite()) is none { fail Refusal.alone }
   @lifts.at_to_edit(seat.lift).give_all_clear(seat.end, stop, said)
   @stations.tell_both(edit tx, seat.lift, :cleared, _ => "{stop} {seat.end.name}")
@@ -83,7 +84,7 @@ fn Relay.heed_warning(edit self, edit tx: Tx, table: phrases.Table, seat: Seat, 
 
   if lift.is_running {
     spoken = protocol.spoken_part(line)
-    chair = reading.find_chair(table, language, spoken)
+    chair = Message(table, language, spoken).find_chair()
     @pass_stop(edit tx, table, seat, spoken, Stop { lifts: [], chair })
     return true
   }

@@ -24,13 +24,13 @@ fn Relay.deliver(
   table: phrases.Table,
   from: Seat,
   id: Id,
-  text: Str,
+  message: Message,
   sent: Meaning,
 ) {
   // With no order, the receiver hears just what was sent. An order is used only once.
   claim before Relay.pass_on(_, _, _, to, _, _, heard, meaning) {
     to == from.opposite()
-      and ((old @garble_orders).has(from.lift) or (heard == text and meaning == sent))
+      and ((old @garble_orders).has(from.lift) or (heard == message.text and meaning == sent))
   }
 
   claim before Drill.new(drilled, sender, receiver, _) {
@@ -42,9 +42,9 @@ fn Relay.deliver(
   claim Drill.new never called or not @garble_orders.has(from.lift)
 
   garble = @take_garble(from.lift, sent)
-    else return @pass_on(edit tx, table, from.opposite(), :hear, id, text, sent)
+    else return @pass_on(edit tx, table, from.opposite(), :hear, id, message.text, sent)
   @record_drill(from.lift, Drill(id, @trainee(from).name, @trainee(from.opposite()).name, garble))
-  garbled = reading.with_number(table, @trainee(from).language, text, garble.noun, garble.wrong)
+  garbled = message.with_number(garble.noun, garble.wrong)
   @pass_on(edit tx, table, from.opposite(), :hear, id, garbled, garble.applied_to(sent))
 }
 

@@ -12,14 +12,14 @@ fn Relay.say(edit self, edit tx: Tx, table: phrases.Table, seat: Seat, text: Str
       @waiting(seat.lift, id) is some(kept)
         and kept.from == seat.end
         and kept.text == text
-        and kept.meaning == reading.read(table, (old self).trainee(seat).language, text)
+        and kept.meaning == Message(table, (old self).trainee(seat).language, text).read()
     }
   }
 
   // No start is passed on if it has a word that the table lacks.
   claim before Lift.instruct(_, instruction) {
     if instruction.meaning.is_restart() {
-      reading.has_only_known_words(table, (old self).trainee(seat).language, text)
+      Message(table, (old self).trainee(seat).language, text).has_only_known_words()
     }
   }
 
@@ -28,12 +28,13 @@ fn Relay.say(edit self, edit tx: Tx, table: phrases.Table, seat: Seat, text: Str
   claim @still_needs_all_clears(old self)
 
   language = @trainee(seat).language
-  meaning = reading.read(table, language, text)
-  if meaning.is_restart() { reading.check_words(table, language, text) }
+  message = Message(table, language, text)
+  meaning = message.read()
+  if meaning.is_restart() { message.check_words() }
   if @stations.trainee(seat.opposite()) is none { fail Refusal.alone }
   id = @lifts.at_to_edit(seat.lift).instruct(Instruction { from: seat.end, text, meaning })
   @stations.tell(edit tx, seat, :sent, "{id} {wording.gloss(table, language, meaning)}")
-  @deliver(edit tx, table, seat, id, text, meaning)
+  @deliver(edit tx, table, seat, id, message, meaning)
 }
 
 fn Relay.cancel(edit self, edit tx: Tx, seat: Seat, id: Id) {

@@ -15,14 +15,14 @@ fn Relay.say_back(
     identical(lift, (old @lifts).at(seat.lift))
       and by == seat.end
       and number == id
-      and reading.read(table, (old self).trainee(seat).language, text) returned said
+      and Message.read(Message(table, (old self).trainee(seat).language, text)) returned said
   }
 
   // No start is confirmed by a warning, or by a say-back that has a word that the table lacks.
   claim before Lift.say_back(_, _, _, said) {
     if said.is_restart() {
       was_no_warning(table, (old self).trainee(seat), line)
-        and reading.has_only_known_words(table, (old self).trainee(seat).language, text)
+        and Message(table, (old self).trainee(seat).language, text).has_only_known_words()
     }
   }
 
@@ -88,8 +88,9 @@ fn Relay.say_back(
   }
 
   Instruction { from, meaning: sent, .. } = @lifts.at(seat.lift).instruction(id)
-  said = reading.read_reply(table, @trainee(seat).language, line, text)
-  if said.is_restart() { reading.check_words(table, @trainee(seat).language, text) }
+  message = Message(table, @trainee(seat).language, text)
+  said = message.read_reply(line)
+  if said.is_restart() { message.check_words() }
   if from != seat.end and @awaits_sender(seat.lift, id) { fail VerdictIsHeld { id } }
 
   was_running = @lifts.at(seat.lift).is_running
