@@ -11,13 +11,14 @@ pub data Join { seat: Seat, language: Language, name: Name }
 
 // What a station can send after that.
 pub type Command =
-  | say(text: Str)
-  | say_back(id: Id, text: Str)
+  | say
+  | say_back(id: Id)
   | again(id: Id)
   | wrong(id: Id)
   | cancel(id: Id)
-  | clear(stop: Id, text: Str)
+  | clear(stop: Id)
   | swap
+  | malformed(Refusal)
 
 // What an instructor can send.
 pub type Order =
@@ -43,44 +44,30 @@ fn join(lift: Str, end: Str, language: Str, name: Str) -> Join? {
   Join { seat, language: try Language.of(language.lower_ascii()), name: try Name.of(name) }
 }
 
-pub fn parse_command(line: Str) -> Command {
+// Returns a line's command, and the part that's in the trainee's own words. That's all of it if the
+// command is malformed, since someone in a hurry may just type "stop". A command's word isn't
+// enough without its number, since a call for help may begin with "back".
+pub fn parse_line(line: Str) -> (Command, Str) {
+  parse_command(line) catch refusal { (:malformed(refusal), line.trim()) }
+}
+
+fn parse_command(line: Str) -> (Command, Str) {
   (command, rest) = first_word(line)
   (id, text) = first_word(rest)
   match command.upper_ascii() {
-    "SAY" => :say(rest)
-    "BACK" => :say_back(parse_id(id), text)
-    "CLEAR" => :clear(parse_id(id), text)
-    "AGAIN" => :again(parse_id(rest))
-    "WRONG" => :wrong(parse_id(rest))
-    "CANCEL" => :cancel(parse_id(rest))
-    "SWAP" => if rest.is_empty() { :swap } else { fail Refusal.swap_usage }
+    "SAY" => (:say, rest)
+    "BACK" => (:say_back(parse_id(id)), text)
+    "CLEAR" => (:clear(parse_id(id)), text)
+    "AGAIN" => (:again(parse_id(rest)), "")
+    "WRONG" => (:wrong(parse_id(rest)), "")
+    "CANCEL" => (:cancel(parse_id(rest)), "")
+    "SWAP" => if rest.is_empty() { (:swap, "") } else { fail Refusal.swap_usage }
     else => fail Refusal.unknown
   }
 }
 
-// A command's word isn't enough without its number, since a call for help may begin with "back".
-pub fn has_command(line: Str) -> Bool {
-  _ = parse_command(line) catch _ { return false }
-  true
-}
-
-pub fn is_say_back(line: Str) -> Bool {
-  command = parse_command(line) catch _ { return false }
-  command is :say_back(_, _)
-}
-
 // Whether a line's command is CLEAR, whatever comes after that.
 pub fn begins_with_clear(line: Str) -> Bool { first_word(line).0.upper_ascii() == "CLEAR" }
-
-// Returns the part of a line that's in the trainee's own words. That's all of it if it isn't a
-// command, since someone in a hurry may just type "stop".
-pub fn spoken_part(line: Str) -> Str {
-  command = parse_command(line) catch _ { return line.trim() }
-  match command {
-    :say(text) | :say_back(_, text) | :clear(_, text) => text
-    :again(_) | :wrong(_) | :cancel(_) | :swap => ""
-  }
-}
 
 pub fn parse_order(line: Str) -> Order { order(line.lower_ascii()) else fail Refusal.teach_usage }
 

@@ -6,10 +6,24 @@ part reading/messages, reading/stops, reading/warnings, reading/numbers, reading
 import unicode
 import ./meaning { Action, Meaning, Noun }
 import ./phrases { Language, Phrase, Table, Term }
-import ./protocol
+import ./protocol { Command }
 import ./refusal { Refusal }
 import ./seats { Number }
 import ./words { Word }
+
+// A trainee's line. It's parsed once, into its command and the message that follows.
+pub type Line { text: Str, pub readonly command: Command, pub readonly message: Message }
+
+pub fn Line.new(table: Table, language: Language, text: Str) -> Line {
+  from table, text
+
+  spec parsed = protocol.parse_line(text)
+  claim result.text == text and result.command == parsed.0
+  claim identical(result.message, Message(table, language, parsed.1))
+
+  (command, spoken) = protocol.parse_line(text)
+  Line { text, command, message: Message(table, language, spoken) }
+}
 
 // The order of the checks decides which refusal a message with several faults gets.
 pub fn Message.read(self) -> Meaning fails Refusal {

@@ -6,6 +6,14 @@ fn read(table: Table, language: Language, text: Str) -> Meaning fails Refusal {
   Message(table, language, text).read()
 }
 
+fn find_stop(table: Table, language: Language, line: Str) -> Stop? {
+  Line(table, language, line).find_stop()
+}
+
+fn is_warning(table: Table, language: Language, line: Str) -> Bool {
+  Line(table, language, line).is_warning()
+}
+
 test "the same instruction is picked out of any wording" {
   table = samples.table()
   for (language, text) in [

@@ -9,8 +9,7 @@ import ./drill_record { Catcher, Drill, Garble }
 import ./lifts { Id, Instruction, Lift }
 import ./meaning { Meaning, Noun }
 import ./phrases
-import ./protocol { Command }
-import ./reading { Message, Stop }
+import ./reading { Line, Message, Stop }
 import ./refusal { Refusal }
 import ./review
 import ./scoreboard { Mark, Scores }
@@ -118,59 +117,59 @@ pub fn Relay.status(self, lift: Number) -> Text {
 
 // ## A trainee's line
 
-// Acts on a line from the trainee in that seat.
-pub fn Relay.obey(edit self, edit tx: Tx, table: phrases.Table, seat: Seat, line: Str) {
+// Acts on a trainee's line: first as a stop, then as a warning, and last as a command.
+pub fn Relay.obey(edit self, edit tx: Tx, table: phrases.Table, seat: Seat, text: Str) {
+  spec typed = Line(table, (old self).trainee(seat).language, text)
+
+  // The command that's carried out is the speaker's, and is read in their language.
+  claim before Relay.carry_out(_, _, _, by, obeyed) { by == seat and identical(obeyed, typed) }
+
   // A line in which a stop is found is never refused, and leaves the speaker's lift stopped.
-  claim if reading.find_stop(table, (old self).trainee(seat).language, line) is not none {
+  claim if typed.find_stop() is not none {
     succeeds and @is_stopped_with_nothing_waiting(seat.lift)
   }
 
   claim before Stations.tell(_, _, _, label, _) {
-    if label is :refused { was_no_stop(table, (old self).trainee(seat), line) }
+    if label is :refused { typed.find_stop() is none }
   }
 
   // It stops every other lift that it names too, and each one's stations are told.
-  claim if reading.find_stop(table, (old self).trainee(seat).language, line) is some(stop) {
-    @has_passed(old self, seat, stop)
-  }
+  claim if typed.find_stop() is some(stop) { @has_passed(old self, seat, stop) }
 
   // Nothing is garbled unless an instructor has ordered it on this lift, and a stop never is.
   claim before drill_record.garble(_, noun) {
-    (old @garble_orders).get(seat.lift) == noun
-      and was_no_stop(table, (old self).trainee(seat), line)
+    (old @garble_orders).get(seat.lift) == noun and typed.find_stop() is none
   }
 
   // **Warnings.** After "not clear" or "do not start", other than in a say-back that's passed on, a
   // lift is stopped, has no start waiting, and needs a new all-clear from the speaker.
-  claim if (old self).is_warned(table, seat, line) {
+  claim if (old self).is_warned(seat, typed) {
     succeeds and (@needs_all_clear_from(@seat_since(old self, seat)) or Relay.say_back returned _)
   }
 
   // The end where they said it needs a new all-clear too, whoever had cleared it.
-  claim if (old self).is_warned(table, seat, line) {
+  claim if (old self).is_warned(seat, typed) {
     not @is_cleared_at(seat) or Relay.say_back returned _
   }
 
   // If it was running, that's a stop that both stations are told of, and it changes no other lift.
-  claim if (old self).is_warned(table, seat, line)
+  claim if (old self).is_warned(seat, typed)
       and not (old self).is_stopped(seat.lift)
-      and reading.find_stop(table, (old self).trainee(seat).language, line) is none {
+      and typed.find_stop() is none {
     @has_passed(old self, seat, Stop { lifts: [], chair: none }) or Relay.say_back returned _
   }
 
   // No warning is taken for an all-clear, or confirms a start, so none sets the lift running.
-  claim if (old self).is_warned(table, seat, line) and (old self).is_stopped(seat.lift) {
+  claim if (old self).is_warned(seat, typed) and (old self).is_stopped(seat.lift) {
     @is_stopped(seat.lift)
   }
 
   claim before Lift.give_all_clear(_, _, _, said) {
-    if said.action is :clear and not said.is_negated {
-      was_no_warning(table, (old self).trainee(seat), line)
-    }
+    if said.action is :clear and not said.is_negated { not typed.is_warning() }
   }
 
   claim before Lift.say_back(_, _, _, said) {
-    if said.is_restart() { was_no_warning(table, (old self).trainee(seat), line) }
+    if said.is_restart() { not typed.is_warning() }
   }
 
   // A lift that needs a trainee's all-clear stays stopped until they give it themselves, whatever
@@ -182,19 +181,17 @@ pub fn Relay.obey(edit self, edit tx: Tx, table: phrases.Table, seat: Seat, line
     }
   }
 
-  @stations.show_typed(edit tx, seat, line)
-  if reading.find_stop(table, @trainee(seat).language, line) is some(stop) {
-    return @pass_stop(edit tx, table, seat, protocol.spoken_part(line), stop)
+  @stations.show_typed(edit tx, seat, text)
+  line = Line(table, @trainee(seat).language, text)
+  if line.find_stop() is some(stop) {
+    return @pass_stop(edit tx, table, seat, line.message.text, stop)
   }
 
   // A say-back that's passed on is only compared, so it's heeded only once it has failed.
-  if not protocol.is_say_back(line) and @heed_warning(edit tx, table, seat, line) { return }
-  prove @still_needs_all_clears(old self)
-  prove @seat_since(old self, seat) == seat
+  is_say_back = line.command is :say_back(_)
+  if not is_say_back and @heed_warning(edit tx, table, seat, line) { return }
   @carry_out(edit tx, table, seat, line) catch e {
-    prove @still_needs_all_clears(old self)
-    prove @seat_since(old self, seat) == seat
-    if @heed_warning(edit tx, table, seat, line) { return }
+    if is_say_back and @heed_warning(edit tx, table, seat, line) { return }
     match e {
       Refusal(refusal) => @stations.tell(edit tx, seat, :refused, refusal.reason())
       VerdictIsHeld(held) => @stations.tell(edit tx, seat, :wait, "{held.id}")
@@ -202,7 +199,7 @@ pub fn Relay.obey(edit self, edit tx: Tx, table: phrases.Table, seat: Seat, line
   }
 }
 
-fn Relay.carry_out(edit self, edit tx: Tx, table: phrases.Table, seat: Seat, line: Str) {
+fn Relay.carry_out(edit self, edit tx: Tx, table: phrases.Table, seat: Seat, line: Line) {
   // A command that fails changes no lift, and sends nothing.
   claim if fails {
     identical(@stations, old @stations)
@@ -216,19 +213,19 @@ fn Relay.carry_out(edit self, edit tx: Tx, table: phrases.Table, seat: Seat, lin
     }
   }
 
-  claim if (old self).needs_all_clear_from(seat) and (old self).is_warned(table, seat, line) {
+  claim if (old self).needs_all_clear_from(seat) and (old self).is_warned(seat, line) {
     @needs_all_clear_from(@seat_since(old self, seat))
   }
 
-  claim if (old self).is_warned(table, seat, line) and (old self).is_stopped(seat.lift) {
+  claim if (old self).is_warned(seat, line) and (old self).is_stopped(seat.lift) {
     @is_stopped(seat.lift)
   }
 
-  claim if (old self).is_warned(table, seat, line) and not (old self).is_cleared_at(seat) {
+  claim if (old self).is_warned(seat, line) and not (old self).is_cleared_at(seat) {
     not @is_cleared_at(seat)
   }
 
-  claim if succeeds and protocol.is_say_back(line) { Relay.say_back returned _ }
+  claim if succeeds and line.command is :say_back(_) { Relay.say_back returned _ }
 
   // **Credit.** A trainee is only credited for their own line, and the sender only once the garble
   // has been said back.
@@ -240,18 +237,17 @@ fn Relay.carry_out(edit self, edit tx: Tx, table: phrases.Table, seat: Seat, lin
 
   // Only a trainee's own SWAP counts as their asking.
   claim before Lift.ask_to_swap(lift, by) {
-    identical(lift, (old @lifts).at(seat.lift))
-      and by == seat.end
-      and protocol.parse_command(line) is :swap
+    identical(lift, (old @lifts).at(seat.lift)) and by == seat.end and line.command is :swap
   }
 
-  match protocol.parse_command(line) {
-    :say(text) => @say(edit tx, table, seat, text)
-    :say_back(id, text) => @say_back(edit tx, table, seat, id, line, text)
-    :clear(stop, text) => @give_all_clear(edit tx, table, seat, stop, line, text)
+  match line.command {
+    :say => @say(edit tx, table, seat, line.message)
+    :say_back(id) => @say_back(edit tx, table, seat, id, line)
+    :clear(stop) => @give_all_clear(edit tx, seat, stop, line)
     :again(id) => @ask_again(edit tx, table, seat, id)
     :wrong(id) => @object(edit tx, table, seat, id)
     :cancel(id) => @cancel(edit tx, seat, id)
     :swap => @ask_to_swap(edit tx, seat)
+    :malformed(refusal) => fail refusal
   }
 }

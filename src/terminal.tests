@@ -2,7 +2,7 @@
 import unicode
 import ./meaning { Meaning }
 import ./phrases { Language }
-import ./reading { Message, Stop }
+import ./reading { Line, Message, Stop }
 import ./samples
 
 // `meaning` is none if the words are refused.
@@ -12,8 +12,8 @@ fn understand(table: phrases.Table, language: Language, bytes: [u8]) -> Understa
   line = printable(table, bytes)
   meaning: Meaning? = Message(table, language, line).read() catch _ { none }
   Understanding {
-    stop: reading.find_stop(table, language, "SAY {line}"),
-    is_warning: reading.is_warning(table, language, line),
+    stop: Line(table, language, "SAY {line}").find_stop(),
+    is_warning: Line(table, language, line).is_warning(),
     meaning,
   }
 }

@@ -6,31 +6,30 @@ pub data Stop { lifts: List<Number>, chair: Number? }
 
 // Any line with a stop phrase is a stop, however unclear the rest of it is. The one exception is a
 // stop phrase inside one of the table's ways to say "do not stop", and only after a command.
-pub fn find_stop(table: Table, language: Language, line: Str) -> Stop? {
-  spec all_words = words.split(protocol.spoken_part(line))
-  claim if has_term(table, language, all_words, :action(:stop)) {
-    result is not none
-      or (protocol.has_command(line) and has_term(table, language, all_words, :not_stop))
+pub fn Line.find_stop(self) -> Stop? {
+  claim if @message.has_term(:action(:stop)) {
+    result is not none or (@command is not :malformed(_) and @message.has_term(:not_stop))
   } else {
     result is none
   }
 
-  message = Message(table, language, protocol.spoken_part(line))
-  has_command = protocol.has_command(line)
-  exceptions = message.tokens.filter(token => has_command and token.term is some(:not_stop))
+  if not @message.is_stop(has_command: @command is not :malformed(_)) { return none }
 
-  // This tries every word, so that a longer phrase can't hide a stop.
-  has_stop = any at in 0..message.words.size {
-    begins_with_stop(table, language, message.words[at..])
-      and not exceptions.any(token => token.first <= at < token.end)
-  }
-
-  if not has_stop { return none }
-
-  numbers = message.mentions()
+  numbers = @message.mentions()
   Stop {
     lifts: numbers.filter(mention => mention.noun is :lift).map(mention => mention.number),
-    chair: message.first_chair(numbers),
+    chair: @message.first_chair(numbers),
+  }
+}
+
+spec fn Message.has_term(self, term: Term) -> Bool { has_term(@table, @language, @words, term) }
+
+// This tries every word, so that a longer phrase can't hide a stop.
+fn Message.is_stop(self, has_command: Bool) -> Bool {
+  exceptions = @tokens.filter(token => has_command and token.term is some(:not_stop))
+  any at in 0..@words.size {
+    begins_with_stop(@table, @language, @words[at..])
+      and not exceptions.any(token => token.first <= at < token.end)
   }
 }
 

@@ -5,34 +5,33 @@ spec fn Relay.waiting(self, lift: Number, id: Id) -> Instruction? {
   (try @lifts.get(lift)).unconfirmed.get(id)
 }
 
-fn Relay.say(edit self, edit tx: Tx, table: phrases.Table, seat: Seat, text: Str) {
+fn Relay.say(edit self, edit tx: Tx, table: phrases.Table, seat: Seat, message: Message) {
   // The lift keeps the sender's own words and their meaning, whatever the receiver hears.
   claim if succeeds {
     any Lift.instruct(_, _) returned id {
       @waiting(seat.lift, id) is some(kept)
         and kept.from == seat.end
-        and kept.text == text
-        and kept.meaning == Message(table, (old self).trainee(seat).language, text).read()
+        and kept.text == message.text
+        and kept.meaning == message.read()
     }
   }
 
   // No start is passed on if it has a word that the table lacks.
   claim before Lift.instruct(_, instruction) {
-    if instruction.meaning.is_restart() {
-      Message(table, (old self).trainee(seat).language, text).has_only_known_words()
-    }
+    if instruction.meaning.is_restart() { message.has_only_known_words() }
   }
 
   claim @is_stopped(seat.lift) == (old self).is_stopped(seat.lift)
   claim @is_cleared_at(seat) == (old self).is_cleared_at(seat)
   claim @still_needs_all_clears(old self)
 
-  language = @trainee(seat).language
-  message = Message(table, language, text)
   meaning = message.read()
   if meaning.is_restart() { message.check_words() }
   if @stations.trainee(seat.opposite()) is none { fail Refusal.alone }
-  id = @lifts.at_to_edit(seat.lift).instruct(Instruction { from: seat.end, text, meaning })
+
+  instruction = Instruction { from: seat.end, text: message.text, meaning }
+  id = @lifts.at_to_edit(seat.lift).instruct(instruction)
+  language = @trainee(seat).language
   @stations.tell(edit tx, seat, :sent, "{id} {wording.gloss(table, language, meaning)}")
   @deliver(edit tx, table, seat, id, message, meaning)
 }

@@ -1,34 +1,25 @@
 // Comparing a say-back with its instruction, and giving the verdict.
 part of relay
 
-fn Relay.say_back(
-  edit self,
-  edit tx: Tx,
-  table: phrases.Table,
-  seat: Seat,
-  id: Id,
-  line: Str,
-  text: Str,
-) {
+fn Relay.say_back(edit self, edit tx: Tx, table: phrases.Table, seat: Seat, id: Id, line: Line) {
   // The speaker's words are compared with what their lift has kept.
   claim before Lift.say_back(lift, by, number, said) {
     identical(lift, (old @lifts).at(seat.lift))
       and by == seat.end
       and number == id
-      and Message.read(Message(table, (old self).trainee(seat).language, text)) returned said
+      and Message.read(line.message) returned said
   }
 
   // No start is confirmed by a warning, or by a say-back that has a word that the table lacks.
   claim before Lift.say_back(_, _, _, said) {
     if said.is_restart() {
-      was_no_warning(table, (old self).trainee(seat), line)
-        and Message(table, (old self).trainee(seat).language, text).has_only_known_words()
+      not line.is_warning() and line.message.has_only_known_words()
     }
   }
 
   // One that's accepted is passed on, and if it repeats a garble, the drill keeps note of that.
   claim if succeeds {
-    Relay.pass_on(to: seat.opposite(), label: :said_back, text: text) returned _
+    Relay.pass_on(to: seat.opposite(), label: :said_back, text: line.message.text) returned _
   }
 
   claim after Lift.say_back(_, _, _, said) returned _ {
@@ -83,19 +74,18 @@ fn Relay.say_back(
       and every number: Number { identical(@lifts.get(number), (old @lifts).get(number)) }
   }
 
-  claim if (old self).is_warned(table, seat, line) and (old self).is_stopped(seat.lift) {
+  claim if (old self).is_warned(seat, line) and (old self).is_stopped(seat.lift) {
     @is_stopped(seat.lift)
   }
 
   Instruction { from, meaning: sent, .. } = @lifts.at(seat.lift).instruction(id)
-  message = Message(table, @trainee(seat).language, text)
-  said = message.read_reply(line)
-  if said.is_restart() { message.check_words() }
+  said = line.read_reply()
+  if said.is_restart() { line.message.check_words() }
   if from != seat.end and @awaits_sender(seat.lift, id) { fail VerdictIsHeld { id } }
 
   was_running = @lifts.at(seat.lift).is_running
   verdict = @lifts.at_to_edit(seat.lift).say_back(seat.end, id, said)
-  @pass_on(edit tx, table, seat.opposite(), :said_back, id, text, said)
+  @pass_on(edit tx, table, seat.opposite(), :said_back, id, line.message.text, said)
   @score_say_back(seat, id, sent, said)
 
   var is_revealed = false

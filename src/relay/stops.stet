@@ -9,10 +9,6 @@ spec fn Relay.is_stopped_with_nothing_waiting(self, number: Number) -> Bool {
   @lifts.get(number) is some(lift) and not lift.is_running and lift.unconfirmed.is_empty()
 }
 
-spec fn was_no_stop(table: phrases.Table, speaker: Trainee, line: Str) -> Bool {
-  reading.find_stop(table, speaker.language, line) returned none
-}
-
 // Whether the lift has had a new stop, which nobody has answered and no offer has outlasted.
 spec fn Relay.has_stopped_since(self, earlier: Relay, number: Number) -> Bool {
   @is_stopped_with_nothing_waiting(number)
