@@ -1,18 +1,16 @@
 // One lift, and the rules for agreeing on its instructions. Other modules can't write its fields.
 import ./meaning { Meaning }
 import ./refusal { Refusal }
-import ./seats { End, Number }
+import ./seats { End, Member, Number }
 
 const max_unconfirmed = 20
 
 // Each lift numbers its own messages.
 pub type Id = Int
 
-pub data Instruction { from: End, text: Text, meaning: Meaning }
+pub data Instruction { from: Member, text: Text, meaning: Meaning }
 
-// Who gave an all-clear, and at which end. A trainee is known by their `home`, as in a Link, so a
-// swap changes neither part.
-pub data AllClear { home: End, given_at: End }
+pub data AllClear { by: Member, given_at: End }
 
 // A lift begins stopped, as if by message 0.
 pub type Lift {
@@ -23,16 +21,17 @@ pub type Lift {
   pub readonly is_running: Bool = false,
   // Those that answer the latest stop, and still stand.
   pub readonly all_clears: Set<AllClear> = Set(),
-  pub readonly swap_offered_by: End? = none,
-  pub readonly is_swapped: Bool = false,  // It has had an odd number of swaps.
+  pub readonly swap_offered_by: Member? = none,
 }
   // **Restarts.** A lift only runs, or has a start waiting, while an all-clear stands from each
   // trainee and from each end.
   claim if @is_running {
-    every end: End {
-      (any given in @all_clears { given.home == end })
-        and (any given in @all_clears { given.given_at == end })
-    }
+    (every member: Member {
+      any given in @all_clears { given.by == member }
+    })
+      and (every end: End {
+        any given in @all_clears { given.given_at == end }
+      })
   }
   claim every _, instruction in @unconfirmed {
     if instruction.meaning.is_restart() { @is_fully_cleared() }
@@ -55,27 +54,20 @@ pub type Lift {
   // comes back.
   claim every method {
     @last_id >= old @last_id and every id, instruction in @unconfirmed {
-      id > old @last_id or (old @unconfirmed).get(id) == @as_it_was(instruction, old self)
+      id > old @last_id or (old @unconfirmed).get(id) == instruction
     }
   }
-  // **Swaps.** No other step makes an offer or moves anyone, and no offer outlasts a stop.
+  // **Swaps.** No other step makes an offer, and no offer outlasts a stop.
   claim every method except [ask_to_swap] {
-    @is_swapped == old @is_swapped
-      and @swap_offered_by == if @last_stop == old @last_stop { old @swap_offered_by } else { none }
+    @swap_offered_by == if @last_stop == old @last_stop { old @swap_offered_by } else { none }
   }
-
-// The instruction, with the end where its sender was at that earlier time.
-spec fn Lift.as_it_was(self, instruction: Instruction, earlier: Lift) -> Instruction {
-  if @is_swapped == earlier.is_swapped { return instruction }
-  Instruction { ..instruction, from: instruction.from.other() }
-}
 
 // Whether this could be that lift at a later time.
 pub spec fn Lift.follows(self, earlier: Lift) -> Bool {
   @last_id >= earlier.last_id
     and @last_stop >= earlier.last_stop
     and every id, instruction in @unconfirmed {
-      id > earlier.last_id or earlier.unconfirmed.get(id) == @as_it_was(instruction, earlier)
+      id > earlier.last_id or earlier.unconfirmed.get(id) == instruction
     }
 }
 
@@ -109,7 +101,7 @@ pub fn Lift.instruct(edit self, instruction: Instruction) -> Id {
 
 pub type Verdict = confirmed | differs
 
-pub fn Lift.say_back(edit self, by: End, id: Id, said: Meaning) -> Verdict {
+pub fn Lift.say_back(edit self, by: Member, id: Id, said: Meaning) -> Verdict {
   // **Agreement.** An instruction is confirmed exactly when it's still waiting, and the other
   // station repeats every essential part.
   spec is_repeated = (old @unconfirmed).get(id) is some(sent)
@@ -134,7 +126,7 @@ pub fn Lift.say_back(edit self, by: End, id: Id, said: Meaning) -> Verdict {
   :confirmed
 }
 
-pub fn Lift.cancel(edit self, by: End, id: Id) {
+pub fn Lift.cancel(edit self, by: Member, id: Id) {
   claim if succeeds { not @unconfirmed.has(id) }
 
   if @instruction(id).from != by { fail Refusal.not_sender }
@@ -158,60 +150,57 @@ pub fn Lift.stop(edit self) -> List<Id> {
   canceled
 }
 
-fn Lift.home_of(self, end: End) -> End {
-  if @is_swapped { end.other() } else { end }
-}
-
-// Whether the trainee who is now at that end has an all-clear that stands, wherever they gave it.
-pub fn Lift.has_cleared(self, end: End) -> Bool {
-  @all_clears.has(AllClear { home: @home_of(end), given_at: :bottom })
-    or @all_clears.has(AllClear { home: @home_of(end), given_at: :top })
+// Whether that trainee has an all-clear that stands, wherever they gave it.
+pub fn Lift.is_cleared_by(self, member: Member) -> Bool {
+  @all_clears.has(AllClear { by: member, given_at: :bottom })
+    or @all_clears.has(AllClear { by: member, given_at: :top })
 }
 
 // Whether an all-clear that was given at that end stands, whoever gave it.
 pub fn Lift.is_cleared_at(self, end: End) -> Bool {
-  @all_clears.has(AllClear { home: :bottom, given_at: end })
-    or @all_clears.has(AllClear { home: :top, given_at: end })
+  @all_clears.has(AllClear { by: :first, given_at: end })
+    or @all_clears.has(AllClear { by: :second, given_at: end })
 }
 
 fn Lift.is_fully_cleared(self) -> Bool {
-  @has_cleared(:bottom) and @has_cleared(:top) and @is_cleared_at(:bottom) and @is_cleared_at(:top)
+  @is_cleared_by(:first)
+    and @is_cleared_by(:second)
+    and @is_cleared_at(:bottom)
+    and @is_cleared_at(:top)
 }
 
 // An all-clear quotes the stop that it answers, so one that crosses a newer stop doesn't count.
-pub fn Lift.give_all_clear(edit self, by: End, stop: Id, said: Meaning) {
+pub fn Lift.give_all_clear(edit self, by: Member, at: End, stop: Id, said: Meaning) {
   claim succeeds
     == (not old @is_running
       and stop == @last_stop
       and said == Meaning { action: :clear, lift: @number })
-  claim if succeeds { @has_cleared(by) } else { identical(self, old self) }
+  claim if succeeds { @is_cleared_by(by) } else { identical(self, old self) }
   claim every given: AllClear {
     @all_clears.has(given)
-      == ((old @all_clears).has(given)
-        or (succeeds and given.home == @home_of(by) and given.given_at == by))
+      == ((old @all_clears).has(given) or (succeeds and given.by == by and given.given_at == at))
   }
 
   if @is_running { fail Refusal.running }
   if stop != @last_stop { fail Refusal.stale }
   if said != (Meaning { action: :clear, lift: @number }) { fail Refusal.not_all_clear }
-  @all_clears.add(AllClear { home: @home_of(by), given_at: by })
+  @all_clears.add(AllClear { by, given_at: at })
 }
 
 // The ends where the withdrawn all-clears were given, bottom first, and the canceled restarts.
 pub data Withdrawal { ends: List<End>, canceled: List<Id> }
 
-pub fn Lift.withdraw_all_clears(edit self, by: End) -> Withdrawal {
+pub fn Lift.withdraw_all_clears(edit self, by: Member, at: End) -> Withdrawal {
   require not @is_running
 
   // **Warnings.** Nothing that the speaker gave still stands, and nor does anything for their end.
-  claim not @has_cleared(by) and not @is_cleared_at(by)
+  claim not @is_cleared_by(by) and not @is_cleared_at(at)
 
   // The partner's all-clear for the other end is left alone.
-  spec partners = AllClear { home: (old self).home_of(by.other()), given_at: by.other() }
+  spec partners = AllClear { by: by.other(), given_at: at.other() }
   claim @all_clears.has(partners) == (old @all_clears).has(partners)
 
-  home = @home_of(by)
-  withdrawn = @all_clears.filter(given => given.home == home or given.given_at == by)
+  withdrawn = @all_clears.filter(given => given.by == by or given.given_at == at)
   @all_clears.retain(given => not withdrawn.has(given))
   ends = End.all.filter(end => withdrawn.any(given => given.given_at == end))
 
@@ -221,12 +210,10 @@ pub fn Lift.withdraw_all_clears(edit self, by: End) -> Withdrawal {
   Withdrawal { ends, canceled }
 }
 
-// Returns true if the partner had asked already, so that the two have changed ends. Each keeps
-// their own instructions and all-clear, or one trainee could act for both.
-pub fn Lift.ask_to_swap(edit self, by: End) -> Bool {
-  // **Swaps.** They change ends exactly when both have asked, and that uses the offer up.
-  claim result == (old @swap_offered_by is some(first) and first != by)
-  claim (@is_swapped != old @is_swapped) == result
+// Returns true if the partner had asked already, so that the two are to change ends.
+pub fn Lift.ask_to_swap(edit self, by: Member) -> Bool {
+  // **Swaps.** A swap is agreed exactly when both have asked, and that uses the offer up.
+  claim result == (old @swap_offered_by is some(asker) and asker != by)
   claim if result { @swap_offered_by is none } else { @swap_offered_by == by }
 
   // It's no stop or start, takes no number and ends no instruction.
@@ -240,7 +227,5 @@ pub fn Lift.ask_to_swap(edit self, by: End) -> Bool {
   }
 
   @swap_offered_by = none
-  @is_swapped = not @is_swapped
-  for _, edit waiting in @unconfirmed { waiting.from = waiting.from.other() }
   true
 }

@@ -37,7 +37,8 @@ claim never uses Lift.say_back except [Relay.say_back]
 // **Restarts.** An all-clear only comes from a station's line.
 claim never uses Lift.give_all_clear except [Relay.obey]
 
-// **Swaps.** Nobody changes ends except by a station's SWAP. The claims of these two say when.
+// **Swaps.** Nobody changes ends except by a station's SWAP. These functions' claims say when.
+claim never uses Relay.carry_out except [Relay.obey]
 claim never uses Relay.ask_to_swap except [Relay.carry_out]
 claim never uses Lift.ask_to_swap except [Relay.ask_to_swap]
 claim never uses Stations.swap_ends except [Relay.ask_to_swap]

@@ -13,7 +13,7 @@ import ./reading { Line, Message, Stop }
 import ./refusal { Refusal }
 import ./review
 import ./scoreboard { Mark, Scores }
-import ./seats { End, Link, Name, Number, Seat }
+import ./seats { End, Name, Number, Seat, TraineeId }
 import ./stations { Label, Stations, Trainee }
 import ./wording
 
@@ -44,12 +44,6 @@ pub type Relay {
       not @garble_orders.has(lift) or @garble_orders.get(lift) == (old @garble_orders).get(lift)
     }
   }
-  // Only a station's line moves anyone.
-  claim every method except [obey, carry_out, ask_to_swap] {
-    every lift: Number {
-      (@lifts.get(lift)?.is_swapped == true) == ((old @lifts).get(lift)?.is_swapped == true)
-    }
-  }
   // **Scores.** No count ever goes down.
   claim every method { @scores.follows(old @scores) }
 
@@ -67,41 +61,47 @@ pub fn new() -> SharedState<Relay> { shared_state.new(Relay {}, Relay.visit_tabl
 
 // ## Pairing
 
-pub fn Relay.join(edit self, edit tx: Tx, seat: Seat, trainee: Trainee) {
+pub fn Relay.join(edit self, edit tx: Tx, seat: Seat, trainee: Trainee) -> TraineeId {
+  claim if succeeds { @stations.seating.seat_of(result) == seat }
+
   // Joining changes no lift, and a new one begins stopped.
   claim every number: Number {
     identical(@lifts.get(number), (old @lifts).get(number))
       or (not (old @lifts).has(number)
-        and @needs_all_clear_from(Seat { lift: number, end: :bottom })
-        and @needs_all_clear_from(Seat { lift: number, end: :top }))
+        and @needs_all_clear_from(TraineeId { lift: number, member: :first })
+        and @needs_all_clear_from(TraineeId { lift: number, member: :second }))
   }
 
-  if @stations.trainee(seat) is not none { fail Refusal.taken }
-  @stations.seat(seat, trainee)
+  who = @stations.seating.id_at(seat)
+  if @stations.trainee(who) is not none { fail Refusal.taken }
+  @stations.seat(who, trainee)
   @scores.enroll(trainee.name)
   if not @lifts.has(seat.lift) { @lifts.put(seat.lift, Lift(seat.lift)) }
-  @stations.tell(edit tx, seat, :joined, "{seat.lift} {seat.end.name}")
-  @stations.tell(edit tx, seat, :stop, "{@lifts.at(seat.lift).last_stop} (the lift is stopped)")
+  @stations.tell(edit tx, who, :joined, "{seat.lift} {seat.end.name}")
+  @stations.tell(edit tx, who, :stop, "{@lifts.at(seat.lift).last_stop} (the lift is stopped)")
 
-  partner = @stations.trainee(seat.opposite()) else return
-  @stations.tell(edit tx, seat, :paired, "{partner.language} {partner.name}")
-  @stations.tell(edit tx, seat.opposite(), :paired, "{trainee.language} {trainee.name}")
+  if @stations.trainee(who.partner()) is some(partner) {
+    @stations.tell(edit tx, who, :paired, "{partner.language} {partner.name}")
+    @stations.tell(edit tx, who.partner(), :paired, "{trainee.language} {trainee.name}")
+  }
+
+  who
 }
 
 // A lift mustn't run with a station empty, and a newcomer mustn't take over what was half agreed.
-pub fn Relay.leave(edit self, edit tx: Tx, seat: Seat) {
-  claim @has_stopped_since(old self, seat.lift) and @stations.have_been_told(seat.lift, :stop)
+pub fn Relay.leave(edit self, edit tx: Tx, who: TraineeId) {
+  claim @has_stopped_since(old self, who.lift) and @stations.have_been_told(who.lift, :stop)
   claim @still_needs_all_clears(old self)
 
-  name = @trainee(seat).name
-  @stations.vacate(edit tx, seat)
-  @stations.tell(edit tx, seat.opposite(), :left, "{name}")
-  canceled = @stop_lift(edit tx, seat.lift, "({name} left)")
-  @tell_canceled(edit tx, seat.lift, canceled)
+  name = @trainee(who).name
+  @stations.vacate(edit tx, who)
+  @stations.tell(edit tx, who.partner(), :left, "{name}")
+  canceled = @stop_lift(edit tx, who.lift, "({name} left)")
+  @tell_canceled(edit tx, who.lift, canceled)
 }
 
-fn Relay.trainee(self, seat: Seat) -> Trainee {
-  @stations.trainee(seat) else panic("someone is in that seat")
+fn Relay.trainee(self, who: TraineeId) -> Trainee {
+  @stations.trainee(who) else panic("someone is in that who")
 }
 
 // Says whether a lift is running, and who is at each end.
@@ -109,7 +109,8 @@ pub fn Relay.status(self, lift: Number) -> Text {
   var text = if @lifts.get(lift)?.is_running == true { "running" } else { "stopped" }
   for end in End.all {
     text.add(" {end.name}=")
-    if @stations.trainee(Seat { lift, end }) is some(trainee) { text.add(trainee.name) }
+    who = @stations.seating.id_at(Seat { lift, end })
+    if @stations.trainee(who) is some(trainee) { text.add(trainee.name) }
   }
 
   text
@@ -118,15 +119,15 @@ pub fn Relay.status(self, lift: Number) -> Text {
 // ## A trainee's line
 
 // Acts on a trainee's line: first as a stop, then as a warning, and last as a command.
-pub fn Relay.obey(edit self, edit tx: Tx, table: phrases.Table, seat: Seat, text: Str) {
-  spec typed = Line(table, (old self).trainee(seat).language, text)
+pub fn Relay.obey(edit self, edit tx: Tx, table: phrases.Table, speaker: TraineeId, text: Str) {
+  spec typed = Line(table, (old self).trainee(speaker).language, text)
 
   // The command that's carried out is the speaker's, and is read in their language.
-  claim before Relay.carry_out(_, _, _, by, obeyed) { by == seat and identical(obeyed, typed) }
+  claim before Relay.carry_out(_, _, _, by, obeyed) { by == speaker and identical(obeyed, typed) }
 
   // A line in which a stop is found is never refused, and leaves the speaker's lift stopped.
   claim if typed.find_stop() is not none {
-    succeeds and @is_stopped_with_nothing_waiting(seat.lift)
+    succeeds and @is_stopped_with_nothing_waiting(speaker.lift)
   }
 
   claim before Stations.tell(_, _, _, label, _) {
@@ -134,37 +135,37 @@ pub fn Relay.obey(edit self, edit tx: Tx, table: phrases.Table, seat: Seat, text
   }
 
   // It stops every other lift that it names too, and each one's stations are told.
-  claim if typed.find_stop() is some(stop) { @has_passed(old self, seat, stop) }
+  claim if typed.find_stop() is some(stop) { @has_passed(old self, speaker, stop) }
 
   // Nothing is garbled unless an instructor has ordered it on this lift, and a stop never is.
   claim before drill_record.garble(_, noun) {
-    (old @garble_orders).get(seat.lift) == noun and typed.find_stop() is none
+    (old @garble_orders).get(speaker.lift) == noun and typed.find_stop() is none
   }
 
   // **Warnings.** After "not clear" or "do not start", other than in a say-back that's passed on, a
   // lift is stopped, has no start waiting, and needs a new all-clear from the speaker.
-  claim if (old self).is_warned(seat, typed) {
-    succeeds and (@needs_all_clear_from(@seat_since(old self, seat)) or Relay.say_back returned _)
+  claim if (old self).is_warned(speaker, typed) {
+    succeeds and (@needs_all_clear_from(speaker) or Relay.say_back returned _)
   }
 
   // The end where they said it needs a new all-clear too, whoever had cleared it.
-  claim if (old self).is_warned(seat, typed) {
-    not @is_cleared_at(seat) or Relay.say_back returned _
+  claim if (old self).is_warned(speaker, typed) {
+    not @is_cleared_at((old @stations).seating.seat_of(speaker)) or Relay.say_back returned _
   }
 
   // If it was running, that's a stop that both stations are told of, and it changes no other lift.
-  claim if (old self).is_warned(seat, typed)
-      and not (old self).is_stopped(seat.lift)
+  claim if (old self).is_warned(speaker, typed)
+      and not (old self).is_stopped(speaker.lift)
       and typed.find_stop() is none {
-    @has_passed(old self, seat, Stop { lifts: [], chair: none }) or Relay.say_back returned _
+    @has_passed(old self, speaker, Stop { lifts: [], chair: none }) or Relay.say_back returned _
   }
 
   // No warning is taken for an all-clear, or confirms a start, so none sets the lift running.
-  claim if (old self).is_warned(seat, typed) and (old self).is_stopped(seat.lift) {
-    @is_stopped(seat.lift)
+  claim if (old self).is_warned(speaker, typed) and (old self).is_stopped(speaker.lift) {
+    @is_stopped(speaker.lift)
   }
 
-  claim before Lift.give_all_clear(_, _, _, said) {
+  claim before Lift.give_all_clear(_, _, _, _, said) {
     if said.action is :clear and not said.is_negated { not typed.is_warning() }
   }
 
@@ -174,54 +175,53 @@ pub fn Relay.obey(edit self, edit tx: Tx, table: phrases.Table, seat: Seat, text
 
   // A lift that needs a trainee's all-clear stays stopped until they give it themselves, whatever
   // anyone else says and whichever end they move to.
-  claim every trainee: Seat {
-    if (old self).needs_all_clear_from(trainee) {
-      @needs_all_clear_from(@seat_since(old self, trainee))
-        or (trainee == seat and Lift.give_all_clear returned _)
+  claim every who: TraineeId {
+    if (old self).needs_all_clear_from(who) {
+      @needs_all_clear_from(who) or (who == speaker and Lift.give_all_clear returned _)
     }
   }
 
-  @stations.show_typed(edit tx, seat, text)
-  line = Line(table, @trainee(seat).language, text)
+  @stations.show_typed(edit tx, speaker, text)
+  line = Line(table, @trainee(speaker).language, text)
   if line.find_stop() is some(stop) {
-    return @pass_stop(edit tx, table, seat, line.message.text, stop)
+    return @pass_stop(edit tx, table, speaker, line.message.text, stop)
   }
 
   // A say-back that's passed on is only compared, so it's heeded only once it has failed.
   is_say_back = line.command is :say_back(_)
-  if not is_say_back and @heed_warning(edit tx, table, seat, line) { return }
-  @carry_out(edit tx, table, seat, line) catch e {
-    if is_say_back and @heed_warning(edit tx, table, seat, line) { return }
+  if not is_say_back and @heed_warning(edit tx, table, speaker, line) { return }
+  @carry_out(edit tx, table, speaker, line) catch e {
+    if is_say_back and @heed_warning(edit tx, table, speaker, line) { return }
     match e {
-      Refusal(refusal) => @stations.tell(edit tx, seat, :refused, refusal.reason())
-      VerdictIsHeld(held) => @stations.tell(edit tx, seat, :wait, "{held.id}")
+      Refusal(refusal) => @stations.tell(edit tx, speaker, :refused, refusal.reason())
+      VerdictIsHeld(held) => @stations.tell(edit tx, speaker, :wait, "{held.id}")
     }
   }
 }
 
-fn Relay.carry_out(edit self, edit tx: Tx, table: phrases.Table, seat: Seat, line: Line) {
+fn Relay.carry_out(edit self, edit tx: Tx, table: phrases.Table, speaker: TraineeId, line: Line) {
   // A command that fails changes no lift, and sends nothing.
   claim if fails {
     identical(@stations, old @stations)
       and every number: Number { identical(@lifts.get(number), (old @lifts).get(number)) }
   }
 
-  claim every trainee: Seat {
-    if (old self).needs_all_clear_from(trainee) {
-      @needs_all_clear_from(@seat_since(old self, trainee))
-        or (trainee == seat and Lift.give_all_clear returned _)
+  claim every who: TraineeId {
+    if (old self).needs_all_clear_from(who) {
+      @needs_all_clear_from(who) or (who == speaker and Lift.give_all_clear returned _)
     }
   }
 
-  claim if (old self).needs_all_clear_from(seat) and (old self).is_warned(seat, line) {
-    @needs_all_clear_from(@seat_since(old self, seat))
+  claim if (old self).needs_all_clear_from(speaker) and (old self).is_warned(speaker, line) {
+    @needs_all_clear_from(speaker)
   }
 
-  claim if (old self).is_warned(seat, line) and (old self).is_stopped(seat.lift) {
-    @is_stopped(seat.lift)
+  claim if (old self).is_warned(speaker, line) and (old self).is_stopped(speaker.lift) {
+    @is_stopped(speaker.lift)
   }
 
-  claim if (old self).is_warned(seat, line) and not (old self).is_cleared_at(seat) {
+  spec seat = (old @stations).seating.seat_of(speaker)
+  claim if (old self).is_warned(speaker, line) and not (old self).is_cleared_at(seat) {
     not @is_cleared_at(seat)
   }
 
@@ -230,24 +230,26 @@ fn Relay.carry_out(edit self, edit tx: Tx, table: phrases.Table, seat: Seat, lin
   // **Credit.** A trainee is only credited for their own line, and the sender only once the garble
   // has been said back.
   claim before Drill.credit(drill, catcher) {
-    (old self).waiting(seat.lift, drill.id) is some(sent)
-      and (catcher is :sender) == (sent.from == seat.end)
+    (old self).waiting(speaker.lift, drill.id) is some(sent)
+      and (catcher is :sender) == (sent.from == speaker.member)
       and (catcher is not :sender or drill.was_repeated)
   }
 
   // Only a trainee's own SWAP counts as their asking.
   claim before Lift.ask_to_swap(lift, by) {
-    identical(lift, (old @lifts).at(seat.lift)) and by == seat.end and line.command is :swap
+    identical(lift, (old @lifts).at(speaker.lift))
+      and by == speaker.member
+      and line.command is :swap
   }
 
   match line.command {
-    :say => @say(edit tx, table, seat, line.message)
-    :say_back(id) => @say_back(edit tx, table, seat, id, line)
-    :clear(stop) => @give_all_clear(edit tx, seat, stop, line)
-    :again(id) => @ask_again(edit tx, table, seat, id)
-    :wrong(id) => @object(edit tx, table, seat, id)
-    :cancel(id) => @cancel(edit tx, seat, id)
-    :swap => @ask_to_swap(edit tx, seat)
+    :say => @say(edit tx, table, speaker, line.message)
+    :say_back(id) => @say_back(edit tx, table, speaker, id, line)
+    :clear(stop) => @give_all_clear(edit tx, speaker, stop, line)
+    :again(id) => @ask_again(edit tx, table, speaker, id)
+    :wrong(id) => @object(edit tx, table, speaker, id)
+    :cancel(id) => @cancel(edit tx, speaker, id)
+    :swap => @ask_to_swap(edit tx, speaker)
     :malformed(refusal) => fail refusal
   }
 }

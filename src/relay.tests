@@ -5,19 +5,27 @@ import ./feeds { FeedId }
 import ./model { Model, outcomes }
 import ./samples
 import ./seats { End, Name }
+import ./stations { Outbox }
 
 // ## Helpers
 
-// Finds the seat of the trainee who began at that end, as their connection would.
-fn Relay.seat_now(self, home: End) -> Seat { @seat_of(Link { lift: 3, home }) }
+// The trainee who began at that end, which is how the model knows them.
+fn began_at(end: End) -> TraineeId {
+  TraineeId { lift: 3, member: if end is :bottom { :first } else { :second } }
+}
+
+// Takes the lines for whoever is now at that end.
+fn Relay.output_at(edit self, end: End) -> Outbox {
+  @stations.take_output(@stations.seating.id_at(Seat { lift: 3, end }))
+}
 
 fn Relay.seat_trainee(edit self, edit tx: Tx, end: End, name: Name = "trainee") {
   language: phrases.Language = if end is :top { "de" } else { "en" }
-  @join(edit tx, @seat_now(end), Trainee { name, language })
+  _ = @join(edit tx, @stations.seating.seat_of(began_at(end)), Trainee { name, language })
 }
 
 fn Relay.events_at(edit self, end: End) -> List<Text> {
-  output = @stations.take_output(Seat { lift: 3, end })
+  output = @output_at(end)
   output.text.lines().filter_map(line => match line.words().list() {
     [word, id, ..] if word is "STOP" | "CANCELED" | "CONFIRMED" | "CLEARED" | "RUNNING" =>
       "{word} {id}"
@@ -29,7 +37,7 @@ fn Relay.events_at(edit self, end: End) -> List<Text> {
 }
 
 fn Relay.labels_at(edit self, end: End) -> List<Text> {
-  output = @stations.take_output(Seat { lift: 3, end })
+  output = @output_at(end)
   output.text.lines().map(line => "{line.cut(' ').0}")
 }
 
@@ -37,11 +45,11 @@ fn Relay.labels_at(edit self, end: End) -> List<Text> {
 fn ready_to_start(table: phrases.Table, language: phrases.Language) -> Relay {
   var state = Relay {}, tx = Tx.for_test()
   for end in End.all {
-    state.join(edit tx, Seat { lift: 3, end }, Trainee { name: "trainee", language })
+    _ = state.join(edit tx, Seat { lift: 3, end }, Trainee { name: "trainee", language })
   }
 
   for line in ["CLEAR 0 lift 3 all clear", "SAY start lift 3"] {
-    for end in End.all { state.obey(edit tx, table, Seat { lift: 3, end }, line) }
+    for end in End.all { state.obey(edit tx, table, began_at(end), line) }
   }
 
   for end in End.all { _ = state.events_at(end) }
@@ -57,9 +65,9 @@ type Step =
 
 fn Relay.take_step(edit self, edit tx: Tx, table: phrases.Table, end: End, step: Step) {
   match step {
-    :type_line(line) => @obey(edit tx, table, @seat_now(end), line)
+    :type_line(line) => @obey(edit tx, table, began_at(end), line)
     :rejoin(name) => {
-      @leave(edit tx, @seat_now(end))
+      @leave(edit tx, began_at(end))
       @seat_trainee(edit tx, end, name)
     }
     :garble(noun) => @order_garble(3, noun)
@@ -141,20 +149,20 @@ test "the relay agrees with the model, on what's confirmed, who caught each garb
 
 test "a station that falls behind misses no stop before it's told BYE, and its partner none at all" {
   table = samples.table()
-  (speaker, laggard) = (Seat { lift: 3, end: :bottom }, Seat { lift: 3, end: :top })
+  (speaker, laggard) = (End.bottom, End.top)
   var state = Relay {}, tx = Tx.for_test()
   for end in End.all { state.seat_trainee(edit tx, end) }
   for end in End.all { _ = state.events_at(end) }
 
   for id in 1..=100 {
-    state.obey(edit tx, table, speaker, "stop{"!".repeat(1_000)}")
-    expect state.events_at(speaker.end) == ["STOP {id}"]
+    state.obey(edit tx, table, began_at(speaker), "stop{"!".repeat(1_000)}")
+    expect state.events_at(speaker) == ["STOP {id}"]
   }
 
   var snapshot = copy state
-  outbox = snapshot.stations.take_output(laggard)
+  outbox = snapshot.output_at(laggard)
   expect outbox.is_last and outbox.text.ends_with("\nBYE you fell too far behind\n")
-  expect state.events_at(laggard.end) == List.filled_by(62, i => "STOP {i + 1}")  // That's 64 KB.
+  expect state.events_at(laggard) == List.filled_by(62, i => "STOP {i + 1}")  // That's 64 KB.
 }
 
 // ## Watching
@@ -207,8 +215,8 @@ test "watchers who read, stall or leave change nothing, and one who reads sees e
     expect shown.first_items(causes.size) == causes
     expect shown[causes.size..].all(line => line.starts_with("TOLD "))
     for listener in End.all {
-      output = alone.stations.take_output(Seat { lift: 3, end: listener })
-      expect watched.stations.take_output(Seat { lift: 3, end: listener }) == output
+      output = alone.output_at(listener)
+      expect watched.output_at(listener) == output
       expect told(shown, listener) == output.text
     }
 
@@ -232,6 +240,5 @@ test "a watcher isn't shown the lines that a station fell too far behind to be s
     shown.append(state.shown_to(edit tx, watcher))
   }
 
-  expect state.stations.take_output(Seat { lift: 3, end: :top }).text
-    == "{told(shown, :top)}BYE you fell too far behind\n"
+  expect state.output_at(:top).text == "{told(shown, :top)}BYE you fell too far behind\n"
 }

@@ -1,4 +1,4 @@
-// Where a trainee sits: at one end of a numbered lift.
+// Where a trainee sits, which a swap changes, and who they are, which it doesn't.
 import unicode
 
 pub const max_number = 9_999
@@ -21,9 +21,23 @@ pub data Seat { lift: Number, end: End }
 
 pub fn Seat.opposite(self) -> Seat { Seat { lift: @lift, end: @end.other() } }
 
-// Stands for a trainee's connection, which outlasts a swap. `home` is their end whenever the lift
-// has had an even number of swaps, so it needn't be the one that they joined at.
-pub data Link { lift: Number, home: End }
+// One of the pair of trainees on a lift.
+pub type Member = first | second
+
+pub fn Member.other(self) -> Member {
+  claim result != self
+
+  match self {
+    :first => :second
+    :second => :first
+  }
+}
+
+// How the relay knows a trainee, from joining to leaving. A newcomer gets the id that goes with the
+// empty seat. Only `Seating` knows which id is in which seat.
+pub data TraineeId { lift: Number, member: Member }
+
+pub fn TraineeId.partner(self) -> TraineeId { TraineeId { lift: @lift, member: @member.other() } }
 
 // A trainee's name is shown to others, so it can't hold anything that would pass for a message.
 pub type Name = Text where is_name(it)

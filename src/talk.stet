@@ -12,7 +12,7 @@ import ./protocol { Join }
 import ./reading
 import ./refusal { Refusal }
 import ./relay { Relay, Shared }
-import ./seats { Link }
+import ./seats { TraineeId }
 import ./stations { Outbox, Stations, Trainee }
 import ./terminal
 
@@ -48,52 +48,51 @@ pub fn handle_connection(
 }
 
 // However a station's connection ends, even in a panic, this is dropped and its seat is freed.
-unique type Presence { link: Link } cleanup leave(link)
+unique type Presence { who: TraineeId } cleanup leave(who)
 
-fn leave(link: Link) {
+fn leave(who: TraineeId) {
   claim Relay.leave returned _
-  claim before Relay.leave(state, _, seat) { seat == state.seat_of(link) }
+  claim before Relay.leave(_, _, leaver) { leaver == who }
 
-  shared_state.change(Shared, (state, tx) => state.leave(edit tx, state.seat_of(link)))
+  shared_state.change(Shared, (state, tx) => state.leave(edit tx, who))
 }
 
 fn serve_station(edit connection: listener.Connection, table: phrases.Table, join: Join) {
   // Once a station has been served, it leaves its seat, whether its connection ends or fails.
   claim Stations.take_output never called
-    or any Relay.link_at(_, joined) returned own { joined == join.seat and leave(own) called }
+    or any Relay.join(_, _, joined, _) returned own { joined == join.seat and leave(own) called }
 
   Join { seat, language, name } = join
   if not table.languages.has(language) { fail Refusal.language }
-  link = shared_state.change(Shared, (state, tx) => {
+  who = shared_state.change(Shared, (state, tx) => {
     state.join(edit tx, seat, Trainee { name, language })
-    state.link_at(seat)
   })
 
-  presence = Presence { link }
+  presence = Presence { who }
   connection.idle_timeout = forever  // A station may only listen. TCP keepalive drops a dead one.
   loop {
-    outbox = take_output(presence.link)
+    outbox = take_output(presence.who)
     connection.send(outbox.text)
     if outbox.is_last { return }
 
     connection.mark_idle()
     line = connection.read_line_or(
       max_line_size,
-      stations.output_signal(link.lift),
-      () => shared_state.read(Shared, state => state.stations.has_output(state.seat_of(link))),
+      stations.output_signal(who.lift),
+      () => shared_state.read(Shared, state => state.stations.has_output(who)),
     ) else continue
 
-    obey(table, link, terminal.printable(table, line))
+    obey(table, who, terminal.printable(table, line))
   }
 }
 
-fn take_output(link: Link) -> Outbox {
-  shared_state.change(Shared, (state, _) => state.stations.take_output(state.seat_of(link)))
+fn take_output(who: TraineeId) -> Outbox {
+  shared_state.change(Shared, (state, _) => state.stations.take_output(who))
 }
 
-fn obey(table: phrases.Table, link: Link, line: Str) {
+fn obey(table: phrases.Table, who: TraineeId, line: Str) {
   if line.is_blank() { return }
-  shared_state.change(Shared, (state, tx) => state.obey(edit tx, table, state.seat_of(link), line))
+  shared_state.change(Shared, (state, tx) => state.obey(edit tx, table, who, line))
 }
 
 // However an instructor's connection ends, this is dropped and their feed is closed.

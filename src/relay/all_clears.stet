@@ -1,15 +1,15 @@
 // Giving an all-clear, and taking it back with a warning.
 part of relay
 
-spec fn Relay.is_warned(self, seat: Seat, line: Line) -> Bool {
-  @lifts.has(seat.lift) and @stations.trainee(seat) is not none and line.is_warning()
+spec fn Relay.is_warned(self, speaker: TraineeId, line: Line) -> Bool {
+  @lifts.has(speaker.lift) and @stations.trainee(speaker) is not none and line.is_warning()
 }
 
 // Whether the lift is stopped, with no start waiting and no all-clear from that trainee.
-spec fn Relay.needs_all_clear_from(self, seat: Seat) -> Bool {
-  @lifts.get(seat.lift) is some(lift)
+spec fn Relay.needs_all_clear_from(self, who: TraineeId) -> Bool {
+  @lifts.get(who.lift) is some(lift)
     and not lift.is_running
-    and not lift.has_cleared(seat.end)
+    and not lift.is_cleared_by(who.member)
     and every _, waiting in lift.unconfirmed { not waiting.meaning.is_restart() }
 }
 
@@ -17,34 +17,41 @@ spec fn Relay.is_cleared_at(self, seat: Seat) -> Bool {
   @lifts.get(seat.lift) is some(lift) and lift.is_cleared_at(seat.end)
 }
 
+spec fn Relay.has_same_ends_cleared(self, earlier: Relay) -> Bool {
+  every seat: Seat { @is_cleared_at(seat) == earlier.is_cleared_at(seat) }
+}
+
 // Whether each all-clear that was needed then is still needed.
 spec fn Relay.still_needs_all_clears(self, earlier: Relay) -> Bool {
-  every trainee: Seat {
-    if earlier.needs_all_clear_from(trainee) { @needs_all_clear_from(trainee) }
+  every who: TraineeId {
+    if earlier.needs_all_clear_from(who) { @needs_all_clear_from(who) }
   }
 }
 
-fn Relay.give_all_clear(edit self, edit tx: Tx, seat: Seat, stop: Id, line: Line) {
+fn Relay.give_all_clear(edit self, edit tx: Tx, speaker: TraineeId, stop: Id, line: Line) {
   // The lift is given the speaker's own words, and the stop that they quoted.
-  claim before Lift.give_all_clear(_, by, answered, said) {
-    by == seat.end and answered == stop and Message.read(line.message) returned said
+  claim before Lift.give_all_clear(_, by, at, answered, said) {
+    by == speaker.member
+      and at == (old @stations).seating.seat_of(speaker).end
+      and answered == stop
+      and Message.read(line.message) returned said
   }
 
   // No all-clear counts if it's a warning, or has a word that the table lacks.
-  claim if (old self).is_warned(seat, line) { fails }
+  claim if (old self).is_warned(speaker, line) { fails }
   claim if succeeds { line.message.has_only_known_words() }
 
-  claim every trainee: Seat {
-    if (old self).needs_all_clear_from(trainee) and trainee != seat {
-      @needs_all_clear_from(trainee)
-    }
+  claim every who: TraineeId {
+    if (old self).needs_all_clear_from(who) and who != speaker { @needs_all_clear_from(who) }
   }
 
   said = line.read_reply()
   if said.is_all_clear() { line.message.check_words() }
-  if @stations.trainee(seat.opposite()) is none { fail Refusal.alone }
-  @lifts.at_to_edit(seat.lift).give_all_clear(seat.end, stop, said)
-  @stations.tell_both(edit tx, seat.lift, :cleared, _ => "{stop} {seat.end.name}")
+  if @stations.trainee(speaker.partner()) is none { fail Refusal.alone }
+
+  end = @stations.seating.seat_of(speaker).end
+  @lifts.at_to_edit(speaker.lift).give_all_clear(speaker.member, end, stop, said)
+  @stations.tell_both(edit tx, speaker.lift, :cleared, _ => "{stop} {end.name}")
 }
 
 // If the line is a warning, this stops the speaker's lift, or else takes back their all-clears and
@@ -53,34 +60,37 @@ fn Relay.heed_warning(
   edit self,
   edit tx: Tx,
   table: phrases.Table,
-  seat: Seat,
+  speaker: TraineeId,
   line: Line,
 ) -> Bool {
-  claim if (old self).is_warned(seat, line) {
-    @needs_all_clear_from(seat) and not @is_cleared_at(seat)
+  claim if (old self).is_warned(speaker, line) {
+    @needs_all_clear_from(speaker) and not @is_cleared_at(@stations.seating.seat_of(speaker))
   }
 
-  claim result == ((old self).is_warned(seat, line) and not (old self).is_stopped(seat.lift))
-  claim if result { @has_passed(old self, seat, Stop { lifts: [], chair: none }) }
-  claim if not (old self).is_warned(seat, line) { identical(self, old self) }
+  claim result == ((old self).is_warned(speaker, line) and not (old self).is_stopped(speaker.lift))
+  claim if result {
+    @has_passed(old self, speaker, Stop { lifts: [], chair: none })
+  }
+
+  claim if not (old self).is_warned(speaker, line) { identical(self, old self) }
   claim @still_needs_all_clears(old self)
 
   // A running lift has all its all-clears, and a stopped one may have none to take back.
-  lift = @lifts.at(seat.lift)
+  lift = @lifts.at(speaker.lift)
   if lift.all_clears.is_empty() or not line.is_warning() { return false }
 
   if lift.is_running {
     own_lift_only = Stop { lifts: [], chair: line.message.find_chair() }
-    @pass_stop(edit tx, table, seat, line.message.text, own_lift_only)
+    @pass_stop(edit tx, table, speaker, line.message.text, own_lift_only)
     return true
   }
 
-  stop = lift.last_stop
-  withdrawal = @lifts.at_to_edit(seat.lift).withdraw_all_clears(seat.end)
+  (stop, seat) = (lift.last_stop, @stations.seating.seat_of(speaker))
+  withdrawal = @lifts.at_to_edit(speaker.lift).withdraw_all_clears(speaker.member, seat.end)
   for end in withdrawal.ends {
-    @stations.tell_both(edit tx, seat.lift, :withdrawn, _ => "{stop} {end.name}")
+    @stations.tell_both(edit tx, speaker.lift, :withdrawn, _ => "{stop} {end.name}")
   }
 
-  @tell_canceled(edit tx, seat.lift, withdrawal.canceled)
+  @tell_canceled(edit tx, speaker.lift, withdrawal.canceled)
   false
 }

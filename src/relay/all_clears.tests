@@ -37,24 +37,25 @@ test "any negation with any phrase for start or all-clear withdraws, unless it's
   ready = ready_to_start(table, language)
   var tx = Tx.for_test(), rng = random.new(0), mishandled = List<Text>()
   for line in warnings(edit rng) {
-    speaker = Seat { lift: 3, end: End.all[rng.below(2)] }
+    end = End.all[rng.below(2)]
+    speaker = began_at(end)
     var state = copy ready
     state.obey(edit tx, table, speaker, line)
     if is_bare_do_not_stop(line) {
-      for end in End.all {
-        expect state.events_at(end) == ["STOP 3", "CANCELED 1", "CANCELED 2"]
+      for listener in End.all {
+        expect state.events_at(listener) == ["STOP 3", "CANCELED 1", "CANCELED 2"]
       }
 
       continue
     }
 
-    heard = state.stations.take_output(speaker.opposite()).text
+    heard = state.stations.take_output(speaker.partner()).text
     is_passed_on = heard.starts_with("SAIDBACK ")
-    withdrawal = "WITHDRAWN 0 {speaker.end.name}\nCANCELED 1\nCANCELED 2\n"
+    withdrawal = "WITHDRAWN 0 {end.name}\nCANCELED 1\nCANCELED 2\n"
     outputs = [heard, state.stations.take_output(speaker).text]
     is_right = outputs.all(output => output.starts_with(withdrawal) != is_passed_on)
-      and state.lifts.at(3).has_cleared(speaker.end) == is_passed_on
-      and state.lifts.at(3).has_cleared(speaker.end.other())
+      and state.lifts.at(3).is_cleared_by(speaker.member) == is_passed_on
+      and state.lifts.at(3).is_cleared_by(speaker.member.other())
     if not is_right { mishandled.push(line) }
   }
 
@@ -65,17 +66,18 @@ test "on a running lift, any such warning is a stop and nothing else, unless it'
   table = samples.table()
   language = table.languages[each(0..4)]
   var running = ready_to_start(table, language), tx = Tx.for_test()
-  running.obey(edit tx, table, Seat { lift: 3, end: :top }, "BACK 1 start lift 3")
+  running.obey(edit tx, table, began_at(:top), "BACK 1 start lift 3")
   for end in End.all {
     expect running.events_at(end) == ["CONFIRMED 1", "RUNNING 3"]
   }
 
   var rng = random.new(0), mishandled = List<Text>()
   for line in warnings(edit rng) {
-    speaker = Seat { lift: 3, end: End.all[rng.below(2)] }
+    end = End.all[rng.below(2)]
+    speaker = began_at(end)
     var state = copy running
     state.obey(edit tx, table, speaker, line)
-    (heard, answer) = (state.labels_at(speaker.end.other()), state.labels_at(speaker.end))
+    (heard, answer) = (state.labels_at(end.other()), state.labels_at(end))
     is_right = if heard.first() == "SAIDBACK" {
       answer == ["DIFFERS"] and state.lifts.at(3).is_running
     } else {
@@ -97,14 +99,14 @@ test "a warning is no go-ahead, even if a longer phrase hides its negation" {
   )
   table = phrases.parse("{samples.table_file.utf8_lossy()}ignore,no problem,,,\n")
   var state = ready_to_start(table, "en"), tx = Tx.for_test()
-  state.obey(edit tx, table, Seat { lift: 3, end }, line)
-  expect state.stations.take_output(Seat { lift: 3, end }).text.lines()
+  state.obey(edit tx, table, began_at(end), line)
+  expect state.output_at(end).text.lines()
     == ["WITHDRAWN 0 {end.name}", "CANCELED 1", "CANCELED 2", Refusal.loose_negation.line()]
 }
 
 test "CLEAR with a negation withdraws, even if the table doesn't have the word 'clear'" {
   table = phrases.parse(samples.table_file.utf8_lossy().replace("all clear|clear", "all clear"))
-  speaker = Seat { lift: 3, end: :bottom }
+  speaker = began_at(:bottom)
   var state = ready_to_start(table, "en"), tx = Tx.for_test()
   state.obey(edit tx, table, speaker, "CLEAR 0 no, wait")
   expect state.events_at(:top) == ["WITHDRAWN 0 bottom", "CANCELED 1", "CANCELED 2"]
@@ -131,7 +133,7 @@ test "a go-ahead with an unknown word anywhere is refused by that word, and chan
   table = samples.table()
   language = table.languages[each(0..4)]
   ready = ready_to_start(table, language)
-  speaker = Seat { lift: 3, end: :top }
+  speaker = began_at(:top)
   hedges = "almost Soon if maybe fast SPÄTER wenn presque bientôt si quasi dopo se 几乎"
   pieces_of_phrases = "down speed arrière thank"
   foreign_number = if language == "it" { "four" } else { "due" }
@@ -143,7 +145,7 @@ test "a go-ahead with an unknown word anywhere is refused by that word, and chan
       is_right = state.stations.take_output(speaker).text.lines() is [reply]
         and reply.starts_with("ERR unknown_word ")
         and reply.contains("'{word}'")
-        and not state.stations.has_output(speaker.opposite())
+        and not state.stations.has_output(speaker.partner())
         and state.lifts.at(3) == ready.lifts.at(3)
       if not is_right { mishandled.push(line) }
     }
@@ -165,8 +167,8 @@ test "a go-ahead is accepted with any harmless word anywhere" {
   for phrase in harmless {
     for line in go_aheads_with(phrase) {
       var state = copy ready
-      state.obey(edit tx, table, Seat { lift: 3, end: :top }, line)
-      if not state.stations.has_output(Seat { lift: 3, end: :bottom }) { mishandled.push(line) }
+      state.obey(edit tx, table, began_at(:top), line)
+      if not state.stations.has_output(began_at(:bottom)) { mishandled.push(line) }
     }
   }
 

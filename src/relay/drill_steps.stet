@@ -22,30 +22,30 @@ fn Relay.deliver(
   edit self,
   edit tx: Tx,
   table: phrases.Table,
-  from: Seat,
+  from: TraineeId,
   id: Id,
   message: Message,
   sent: Meaning,
 ) {
   // With no order, the receiver hears just what was sent. An order is used only once.
   claim before Relay.pass_on(_, _, _, to, _, _, heard, meaning) {
-    to == from.opposite()
+    to == from.partner()
       and ((old @garble_orders).has(from.lift) or (heard == message.text and meaning == sent))
   }
 
   claim before Drill.new(drilled, sender, receiver, _) {
     drilled == id
       and sender == (old self).trainee(from).name
-      and receiver == (old self).trainee(from.opposite()).name
+      and receiver == (old self).trainee(from.partner()).name
   }
 
   claim Drill.new never called or not @garble_orders.has(from.lift)
 
   garble = @take_garble(from.lift, sent)
-    else return @pass_on(edit tx, table, from.opposite(), :hear, id, message.text, sent)
-  @record_drill(from.lift, Drill(id, @trainee(from).name, @trainee(from.opposite()).name, garble))
+    else return @pass_on(edit tx, table, from.partner(), :hear, id, message.text, sent)
+  @record_drill(from.lift, Drill(id, @trainee(from).name, @trainee(from.partner()).name, garble))
   garbled = message.with_number(garble.noun, garble.wrong)
-  @pass_on(edit tx, table, from.opposite(), :hear, id, garbled, garble.applied_to(sent))
+  @pass_on(edit tx, table, from.partner(), :hear, id, garbled, garble.applied_to(sent))
 }
 
 fn Relay.take_garble(edit self, lift: Number, sent: Meaning) -> Garble? {
@@ -117,7 +117,7 @@ fn Relay.reveal_garble(edit self, edit tx: Tx, lift: Number, id: Id, catcher: Ca
 
 // ## The sender's chance
 
-fn Relay.hold_verdict(edit self, edit tx: Tx, receiver: Seat, id: Id) {
+fn Relay.hold_verdict(edit self, edit tx: Tx, receiver: TraineeId, id: Id) {
   proved require @drill(receiver.lift, id) is some(uncaught)
     and uncaught.caught_by is none
     and not uncaught.was_repeated
@@ -155,10 +155,10 @@ fn Relay.awaits_sender(self, lift: Number, id: Id) -> Bool {
   @drill(lift, id) is some(drill) and drill.awaits_sender()
 }
 
-fn Relay.object(edit self, edit tx: Tx, table: phrases.Table, seat: Seat, id: Id) {
-  if @lifts.at(seat.lift).instruction(id).from != seat.end { fail Refusal.not_sender }
-  if not @awaits_sender(seat.lift, id) { fail Refusal.no_say_back }
-  @give_held_verdict(edit tx, table, seat.lift, id, :sender)
+fn Relay.object(edit self, edit tx: Tx, table: phrases.Table, speaker: TraineeId, id: Id) {
+  if @lifts.at(speaker.lift).instruction(id).from != speaker.member { fail Refusal.not_sender }
+  if not @awaits_sender(speaker.lift, id) { fail Refusal.no_say_back }
+  @give_held_verdict(edit tx, table, speaker.lift, id, :sender)
 }
 
 // They fall due in the order that they're returned.

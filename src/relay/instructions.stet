@@ -5,12 +5,12 @@ spec fn Relay.waiting(self, lift: Number, id: Id) -> Instruction? {
   (try @lifts.get(lift)).unconfirmed.get(id)
 }
 
-fn Relay.say(edit self, edit tx: Tx, table: phrases.Table, seat: Seat, message: Message) {
+fn Relay.say(edit self, edit tx: Tx, table: phrases.Table, speaker: TraineeId, message: Message) {
   // The lift keeps the sender's own words and their meaning, whatever the receiver hears.
   claim if succeeds {
     any Lift.instruct(_, _) returned id {
-      @waiting(seat.lift, id) is some(kept)
-        and kept.from == seat.end
+      @waiting(speaker.lift, id) is some(kept)
+        and kept.from == speaker.member
         and kept.text == message.text
         and kept.meaning == message.read()
     }
@@ -21,46 +21,46 @@ fn Relay.say(edit self, edit tx: Tx, table: phrases.Table, seat: Seat, message: 
     if instruction.meaning.is_restart() { message.has_only_known_words() }
   }
 
-  claim @is_stopped(seat.lift) == (old self).is_stopped(seat.lift)
-  claim @is_cleared_at(seat) == (old self).is_cleared_at(seat)
+  claim @is_stopped(speaker.lift) == (old self).is_stopped(speaker.lift)
+  claim @has_same_ends_cleared(old self)
   claim @still_needs_all_clears(old self)
 
   meaning = message.read()
   if meaning.is_restart() { message.check_words() }
-  if @stations.trainee(seat.opposite()) is none { fail Refusal.alone }
+  if @stations.trainee(speaker.partner()) is none { fail Refusal.alone }
 
-  instruction = Instruction { from: seat.end, text: message.text, meaning }
-  id = @lifts.at_to_edit(seat.lift).instruct(instruction)
-  language = @trainee(seat).language
-  @stations.tell(edit tx, seat, :sent, "{id} {wording.gloss(table, language, meaning)}")
-  @deliver(edit tx, table, seat, id, message, meaning)
+  instruction = Instruction { from: speaker.member, text: message.text, meaning }
+  id = @lifts.at_to_edit(speaker.lift).instruct(instruction)
+  language = @trainee(speaker).language
+  @stations.tell(edit tx, speaker, :sent, "{id} {wording.gloss(table, language, meaning)}")
+  @deliver(edit tx, table, speaker, id, message, meaning)
 }
 
-fn Relay.cancel(edit self, edit tx: Tx, seat: Seat, id: Id) {
-  claim @is_stopped(seat.lift) == (old self).is_stopped(seat.lift)
-  claim @is_cleared_at(seat) == (old self).is_cleared_at(seat)
+fn Relay.cancel(edit self, edit tx: Tx, speaker: TraineeId, id: Id) {
+  claim @is_stopped(speaker.lift) == (old self).is_stopped(speaker.lift)
+  claim @has_same_ends_cleared(old self)
   claim @still_needs_all_clears(old self)
 
-  @lifts.at_to_edit(seat.lift).cancel(seat.end, id)
+  @lifts.at_to_edit(speaker.lift).cancel(speaker.member, id)
 
   // Calling it off on hearing the wrong number is as good as objecting.
-  if @awaits_sender(seat.lift, id) { _ = @reveal_garble(edit tx, seat.lift, id, :sender) }
-  @tell_canceled(edit tx, seat.lift, [id])
+  if @awaits_sender(speaker.lift, id) { _ = @reveal_garble(edit tx, speaker.lift, id, :sender) }
+  @tell_canceled(edit tx, speaker.lift, [id])
 }
 
-fn Relay.ask_again(edit self, edit tx: Tx, table: phrases.Table, seat: Seat, id: Id) {
+fn Relay.ask_again(edit self, edit tx: Tx, table: phrases.Table, speaker: TraineeId, id: Id) {
   // Nobody is blamed for asking about an instruction that was garbled.
   claim before Scores.add(_, name, mark) {
     if mark is :false_alarms {
-      name == (old self).trainee(seat).name and (old self).drill(seat.lift, id) is none
+      name == (old self).trainee(speaker).name and (old self).drill(speaker.lift, id) is none
     }
   }
 
-  if @lifts.at(seat.lift).instruction(id).from == seat.end { fail Refusal.not_receiver }
-  if @awaits_sender(seat.lift, id) { fail VerdictIsHeld { id } }
-  @score_asking_again(seat, id)
-  _ = @reveal_garble(edit tx, seat.lift, id, :receiver)
-  @repeat(edit tx, table, seat.lift, id)
+  if @lifts.at(speaker.lift).instruction(id).from == speaker.member { fail Refusal.not_receiver }
+  if @awaits_sender(speaker.lift, id) { fail VerdictIsHeld { id } }
+  @score_asking_again(speaker, id)
+  _ = @reveal_garble(edit tx, speaker.lift, id, :receiver)
+  @repeat(edit tx, table, speaker.lift, id)
 }
 
 // Delivers a waiting instruction again, as it was sent.
@@ -69,7 +69,7 @@ fn Relay.repeat(edit self, edit tx: Tx, table: phrases.Table, lift: Number, id: 
   @pass_on(
     edit tx,
     table,
-    Seat { lift, end: sent.from.other() },
+    TraineeId { lift, member: sent.from.other() },
     :hear,
     id,
     sent.text,
@@ -82,7 +82,7 @@ fn Relay.pass_on(
   edit self,
   edit tx: Tx,
   table: phrases.Table,
-  to: Seat,
+  to: TraineeId,
   label: Label,
   id: Id,
   text: Str,

@@ -2,7 +2,7 @@
 part of relay
 
 // Call this before the say-back reveals a garble, since the receiver then hears the original.
-fn Relay.score_say_back(edit self, receiver: Seat, id: Id, sent: Meaning, said: Meaning) {
+fn Relay.score_say_back(edit self, receiver: TraineeId, id: Id, sent: Meaning, said: Meaning) {
   claim before Scores.add(_, name, mark) {
     name == (old self).trainee(receiver).name
       and if said == sent { mark is :agreed } else { mark is :slips }
@@ -24,7 +24,7 @@ fn Relay.score_say_back(edit self, receiver: Seat, id: Id, sent: Meaning, said: 
   }
 }
 
-fn Relay.score_asking_again(edit self, receiver: Seat, id: Id) {
+fn Relay.score_asking_again(edit self, receiver: TraineeId, id: Id) {
   claim before Scores.add(_, _, mark) { mark is :false_alarms }
 
   is_first = @note_answer(receiver.lift, id)

@@ -20,7 +20,7 @@ spec fn Relay.has_stopped_since(self, earlier: Relay, number: Number) -> Bool {
 }
 
 // Whether a stop has reached the lifts that it should, and no others.
-spec fn Relay.has_passed(self, earlier: Relay, from: Seat, stop: Stop) -> Bool {
+spec fn Relay.has_passed(self, earlier: Relay, from: TraineeId, stop: Stop) -> Bool {
   every number: Number {
     if number == from.lift or (stop.lifts.has(number) and earlier.lifts.has(number)) {
       @has_stopped_since(earlier, number) and @stations.have_been_told(number, :stop)
@@ -35,23 +35,23 @@ fn Relay.pass_stop(
   edit self,
   edit tx: Tx,
   table: phrases.Table,
-  seat: Seat,
+  speaker: TraineeId,
   text: Str,
   stop: Stop,
 ) {
-  claim @is_stopped_with_nothing_waiting(seat.lift)
-    and @needs_all_clear_from(seat)
-    and not @is_cleared_at(seat)
-  claim @has_passed(old self, seat, stop)
+  claim @is_stopped_with_nothing_waiting(speaker.lift)
+    and @needs_all_clear_from(speaker)
+    and not @is_cleared_at(@stations.seating.seat_of(speaker))
+  claim @has_passed(old self, speaker, stop)
   claim @still_needs_all_clears(old self)
 
-  name = @trainee(seat).name
+  name = @trainee(speaker).name
   named = Set.of(stop.lifts).keys()
   prove every number: Number { named.has(number) == stop.lifts.has(number) }
   for at, lift in named {
     invariant @still_needs_all_clears(old self)
     invariant every number: Number {
-      if number != seat.lift and named[..at].has(number) and (old @lifts).has(number) {
+      if number != speaker.lift and named[..at].has(number) and (old @lifts).has(number) {
         @has_stopped_since(old self, number)
       } else {
         identical(@lifts.get(number), (old @lifts).get(number))
@@ -60,17 +60,17 @@ fn Relay.pass_stop(
 
     // This is kept apart since it mentions calls, and callers need a proof without those.
     invariant every number in named[..at] {
-      if number != seat.lift and (old @lifts).has(number) {
+      if number != speaker.lift and (old @lifts).has(number) {
         @stations.have_been_told(number, :stop)
       }
     }
 
     // A lift that nobody has joined has never run.
-    if lift == seat.lift or not @lifts.has(lift) { continue }
-    @stop_for(edit tx, table, lift, "{name} at lift {seat.lift}: {text}", stop.chair)
+    if lift == speaker.lift or not @lifts.has(lift) { continue }
+    @stop_for(edit tx, table, lift, "{name} at lift {speaker.lift}: {text}", stop.chair)
   }
 
-  @stop_for(edit tx, table, seat.lift, "{name}: {text}", stop.chair)
+  @stop_for(edit tx, table, speaker.lift, "{name}: {text}", stop.chair)
 }
 
 // Stops the named lift if anyone has joined it, and returns its number. Otherwise this stops every

@@ -4,8 +4,8 @@ import ../model { Model, Report, are_enough }
 import ../samples
 
 // Takes a trainee's lines, without those about swaps or the names of ends.
-fn Relay.lines_for(edit self, home: End) -> List<Text> {
-  output = @stations.take_output(@seat_now(home))
+fn Relay.lines_for(edit self, end: End) -> List<Text> {
+  output = @stations.take_output(began_at(end))
   output.text.lines()
     .filter(line => not line.starts_with("SWAP"))
     .map(line => "{line.trim_suffix(" bottom").trim_suffix(" top")}")
