@@ -1,4 +1,5 @@
-// A drill is one instruction in which an instructor had a number garbled.
+// The record of a drill, which is one instruction in which an instructor had a number garbled.
+// relay/drill_steps.stet runs it.
 import ./lifts { Id }
 import ./meaning { Meaning, Noun }
 import ./scoreboard { Mark }
@@ -46,6 +47,7 @@ pub type Drill {
   pub readonly sender: Name,
   pub readonly receiver: Name,
   pub readonly garble: Garble,
+  pub readonly heard: Meaning,  // The instruction as it reached the receiver.
   pub readonly caught_by: Catcher? = none,
   pub readonly was_repeated: Bool = false,  // The receiver has said it back just as they heard it.
 }
@@ -78,8 +80,8 @@ spec fn Drill.is_marked(self, role: Catcher, mark: Mark) -> Bool {
   (mark is :caught and @caught_by == role) or (mark is :missed and @is_missed_by(role))
 }
 
-pub fn Drill.new(id: Id, sender: Name, receiver: Name, garble: Garble) -> Drill {
-  Drill { id, sender, receiver, garble }
+pub fn Drill.new(id: Id, sender: Name, receiver: Name, sent: Meaning, garble: Garble) -> Drill {
+  Drill { id, sender, receiver, garble, heard: garble.applied_to(sent) }
 }
 
 // Returns false if it had been caught already.
@@ -101,7 +103,7 @@ pub fn Drill.catcher_of(self, sent: Meaning, said: Meaning) -> Catcher? {
   claim if said == sent { result == :receiver }
 
   if said == sent { return :receiver }
-  if said == @garble.applied_to(sent) { return none }
+  if said == @heard { return none }
   if said.number(@garble.noun) == @garble.right { :receiver } else { :relay }
 }
 

@@ -33,7 +33,7 @@ fn Relay.deliver(
       and ((old @garble_orders).has(from.lift) or (heard == message.text and meaning == sent))
   }
 
-  claim before Drill.new(drilled, sender, receiver, _) {
+  claim before Drill.new(drilled, sender, receiver, _, _) {
     drilled == id
       and sender == (old self).trainee(from).name
       and receiver == (old self).trainee(from.partner()).name
@@ -43,9 +43,10 @@ fn Relay.deliver(
 
   garble = @take_garble(from.lift, sent)
     else return @pass_on(edit tx, table, from.partner(), :hear, id, message.text, sent)
-  @record_drill(from.lift, Drill(id, @trainee(from).name, @trainee(from.partner()).name, garble))
+  drill = Drill(id, @trainee(from).name, @trainee(from.partner()).name, sent, garble)
   garbled = message.with_number(garble.noun, garble.wrong)
-  @pass_on(edit tx, table, from.partner(), :hear, id, garbled, garble.applied_to(sent))
+  @pass_on(edit tx, table, from.partner(), :hear, id, garbled, drill.heard)
+  @record_drill(from.lift, drill)
 }
 
 fn Relay.take_garble(edit self, lift: Number, sent: Meaning) -> Garble? {
@@ -67,8 +68,13 @@ fn Relay.record_drill(edit self, lift: Number, take drill: Drill) {
   history.push(drill)
 }
 
-fn Relay.drill(self, lift: Number, id: Id) -> Drill? {
+fn Relay.drill(self, lift: Number, id: Id) -> read Drill? {
   (try @drills.get(lift)).first_where(drill => drill.id == id)
+}
+
+fn Relay.uncaught_drill(self, lift: Number, id: Id) -> read Drill? {
+  drill = try @drill(lift, id)
+  if drill.caught_by is none { drill } else { none }
 }
 
 // A catch or a miss is only scored as the drill comes to have it, and so once at most.
@@ -187,7 +193,7 @@ fn Relay.give_held_verdict(
   if not @reveal_garble(edit tx, lift, id, catcher) { return }
 
   drill = @drill(lift, id) else panic("a drill is kept while its instruction waits")
-  @tell_differences(edit tx, table, lift, id, sent, drill.garble.applied_to(sent))
+  @tell_differences(edit tx, table, lift, id, sent, drill.heard)
   @repeat(edit tx, table, lift, id)
 }
 

@@ -96,7 +96,7 @@ fn Relay.say_back(
   @score_say_back(speaker, id, sent, said)
 
   var is_revealed = false
-  if @drill(speaker.lift, id) is some(drill) and drill.caught_by is none {
+  if @uncaught_drill(speaker.lift, id) is some(drill) {
     catcher = drill.catcher_of(sent, said) else return @hold_verdict(edit tx, speaker, id)
     is_revealed = @reveal_garble(edit tx, speaker.lift, id, catcher)
   }

@@ -10,16 +10,10 @@ fn Relay.score_say_back(edit self, receiver: TraineeId, id: Id, sent: Meaning, s
 
   claim identical(self, Relay { ..old self, scores: @scores, answered: @answered })
 
-  heard = if @drill(receiver.lift, id) is some(drill) and drill.caught_by is none {
-    drill.garble.applied_to(sent)
-  } else {
-    sent
-  }
-
   _ = @note_answer(receiver.lift, id)
   if said == sent {
     @scores.add(@trainee(receiver).name, :agreed)
-  } else if said != heard {
+  } else if @uncaught_drill(receiver.lift, id)?.heard != said {
     @scores.add(@trainee(receiver).name, :slips)
   }
 }
