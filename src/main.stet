@@ -55,13 +55,17 @@ claim before Relay.order_stop(_, _, _, _, _, _) inside talk.handle_connection { 
 // The claims of these two say who gets the credit for catching a garble.
 claim never uses Drill.credit except [Relay.carry_out, Relay.end_hold]
 
-// **Scores.** Only these four count anything, and their claims say what.
+// **Scores.** Only relay/scoring_rules.stet counts anything. The claims of the four methods that
+// are named here say what.
 claim never uses Scores.add except [
   Relay.score_say_back,
   Relay.score_asking_again,
-  Relay.reveal_garble,
-  Relay.hold_verdict,
+  relay.score_reveal,
+  relay.score_repeated_garble,
 ]
+
+claim never uses relay.score_reveal except [Relay.reveal_garble]
+claim never uses relay.score_repeated_garble except [Relay.hold_verdict]
 
 spec fn is_instructor() -> Bool { auth_throttle.verify_token_text returned :valid(_) }
 

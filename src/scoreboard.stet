@@ -1,4 +1,5 @@
-// Each trainee's score, which follows their name from lift to lift.
+// Each trainee's score, which follows their name from lift to lift. relay/scoring_rules.stet says
+// what adds to it.
 import shared_state { Queue, Table, Visitor }
 import ./seats { Name }
 

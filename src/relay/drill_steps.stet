@@ -77,20 +77,6 @@ fn Relay.uncaught_drill(self, lift: Number, id: Id) -> read Drill? {
   if drill.caught_by is none { drill } else { none }
 }
 
-// A catch or a miss is only scored as the drill comes to have it, and so once at most.
-spec fn Relay.has_earned(
-  self,
-  earlier: Relay,
-  lift: Number,
-  id: Id,
-  name: Name,
-  mark: Mark,
-) -> Bool {
-  @drill(lift, id) is some(drill)
-    and earlier.drill(lift, id) is some(earlier_drill)
-    and drill.has_earned(earlier_drill, name, mark)
-}
-
 // If the instruction has a garble that nobody has caught yet, this gives the credit, tells both
 // stations and returns true.
 fn Relay.reveal_garble(edit self, edit tx: Tx, lift: Number, id: Id, catcher: Catcher) -> Bool {
@@ -106,14 +92,7 @@ fn Relay.reveal_garble(edit self, edit tx: Tx, lift: Number, id: Id, catcher: Ca
   edit history = @drills.get_to_edit(lift) else return false
   edit drill = history.first_where(kept => kept.id == id) else return false
   if not drill.credit(catcher) { return false }
-
-  // A receiver who repeated the garble was scored then, since a stop may come before the verdict.
-  match catcher {
-    :receiver => @scores.add(drill.receiver, :caught)
-    :sender => @scores.add(drill.sender, :caught)
-    :relay if drill.was_repeated => @scores.add(drill.sender, :missed)
-    :relay => @scores.add(drill.receiver, :missed)
-  }
+  score_reveal(edit @scores, drill, catcher)
 
   notice =
     "{id} {drill.garble.describe()}, caught by {drill.catcher_name() else panic("it's caught")}"
@@ -138,7 +117,7 @@ fn Relay.hold_verdict(edit self, edit tx: Tx, receiver: TraineeId, id: Id) {
   edit drill = @drills.at_to_edit(receiver.lift).first_where(kept => kept.id == id)
     else panic("only a drill is held")
   drill.note_repeated()
-  @scores.add(drill.receiver, :missed)
+  score_repeated_garble(edit @scores, drill)
   @held_verdicts.push_back(HeldVerdict {
     lift: receiver.lift,
     id,

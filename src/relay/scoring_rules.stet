@@ -1,5 +1,7 @@
-// What a receiver's answers add to their score.
+// Everything that adds to a trainee's score.
 part of relay
+
+// ## A receiver's answers
 
 // Call this before the say-back reveals a garble, since the receiver then hears the original.
 fn Relay.score_say_back(edit self, receiver: TraineeId, id: Id, sent: Meaning, said: Meaning) {
@@ -34,4 +36,32 @@ fn Relay.note_answer(edit self, lift: Number, id: Id) -> Bool {
   is_first = answered.add(id)
   answered.retain(kept => waiting.has(kept))
   is_first
+}
+
+// ## Catches and misses
+
+// This doesn't wait for the garble to be revealed, since a stop may come first.
+fn score_repeated_garble(edit scores: Scores, drill: Drill) { scores.add(drill.receiver, :missed) }
+
+fn score_reveal(edit scores: Scores, drill: Drill, catcher: Catcher) {
+  match catcher {
+    :receiver => scores.add(drill.receiver, :caught)
+    :sender => scores.add(drill.sender, :caught)
+    :relay if drill.was_repeated => scores.add(drill.sender, :missed)
+    :relay => scores.add(drill.receiver, :missed)
+  }
+}
+
+// A catch or a miss is only scored as the drill comes to have it, and so once at most.
+spec fn Relay.has_earned(
+  self,
+  earlier: Relay,
+  lift: Number,
+  id: Id,
+  name: Name,
+  mark: Mark,
+) -> Bool {
+  @drill(lift, id) is some(drill)
+    and earlier.drill(lift, id) is some(earlier_drill)
+    and drill.has_earned(earlier_drill, name, mark)
 }
