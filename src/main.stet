@@ -22,7 +22,7 @@ import ./stations { Stations }
 import ./talk
 
 // **Agreement.** No station is told CONFIRMED or RUNNING except in answer to a say-back that a lift
-// has confirmed. The claims of `Relay.say` and `Relay.say_back` say what the lift compares.
+// has confirmed. The claims of `Relay.say` and `Relay.compare` say what the lift compares.
 claim before Stations.tell(_, _, _, label, _) inside Relay.join,
   Relay.leave,
   Relay.obey,
@@ -32,7 +32,8 @@ claim before Stations.tell(_, _, _, label, _) inside Relay.join,
   }
 
 claim never uses Lift.instruct except [Relay.say]
-claim never uses Lift.say_back except [Relay.say_back]
+claim never uses Lift.say_back except [Relay.compare]
+claim never uses Relay.compare except [Relay.say_back]
 
 // **Restarts.** An all-clear only comes from a station's line.
 claim never uses Lift.give_all_clear except [Relay.obey]

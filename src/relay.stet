@@ -6,7 +6,7 @@ part relay/drill_steps, relay/scoring_rules, relay/swaps
 import shared_state { Queue, SharedState, Table, Tx, Visitor }
 import tasks
 import ./drill_record { Catcher, Drill, Garble }
-import ./lifts { Id, Instruction, Lift }
+import ./lifts { Id, Instruction, Lift, Verdict }
 import ./meaning { Meaning, Noun }
 import ./phrases
 import ./reading { Line, Message, Stop }
@@ -201,10 +201,7 @@ pub fn Relay.obey(edit self, edit tx: Tx, table: phrases.Table, speaker: Trainee
 
 fn Relay.carry_out(edit self, edit tx: Tx, table: phrases.Table, speaker: TraineeId, line: Line) {
   // A command that fails changes no lift, and sends nothing.
-  claim if fails {
-    identical(@stations, old @stations)
-      and every number: Number { identical(@lifts.get(number), (old @lifts).get(number)) }
-  }
+  claim if fails { @has_same_lifts_and_stations(old self) }
 
   claim every who: TraineeId {
     if (old self).needs_all_clear_from(who) {
@@ -252,4 +249,9 @@ fn Relay.carry_out(edit self, edit tx: Tx, table: phrases.Table, speaker: Traine
     :swap => @ask_to_swap(edit tx, speaker)
     :malformed(refusal) => fail refusal
   }
+}
+
+spec fn Relay.has_same_lifts_and_stations(self, earlier: Relay) -> Bool {
+  identical(@stations, earlier.stations)
+    and every number: Number { identical(@lifts.get(number), earlier.lifts.get(number)) }
 }

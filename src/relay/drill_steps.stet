@@ -77,6 +77,19 @@ fn Relay.uncaught_drill(self, lift: Number, id: Id) -> read Drill? {
   if drill.caught_by is none { drill } else { none }
 }
 
+// Answers a say-back whose garble nobody has caught yet. If it repeats the garble, its verdict is
+// held. Otherwise the garble is revealed first, and a receiver who got it wrong hears the original.
+fn Relay.advance_drill(edit self, edit tx: Tx, table: phrases.Table, comparison: Comparison) {
+  proved require not @awaits_sender(comparison.receiver.lift, comparison.id)
+
+  Comparison { receiver, id, sent, said, verdict, .. } = comparison
+  drill = @uncaught_drill(receiver.lift, id) else panic("the say-back is in a drill")
+  catcher = drill.catcher_of(sent, said) else return @hold_verdict(edit tx, receiver, id)
+  _ = @reveal_garble(edit tx, receiver.lift, id, catcher)
+  @announce_verdict(edit tx, table, comparison)
+  if verdict is :differs { @repeat(edit tx, table, receiver.lift, id) }
+}
+
 // If the instruction has a garble that nobody has caught yet, this gives the credit, tells both
 // stations and returns true.
 fn Relay.reveal_garble(edit self, edit tx: Tx, lift: Number, id: Id, catcher: Catcher) -> Bool {

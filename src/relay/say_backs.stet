@@ -1,6 +1,16 @@
 // Comparing a say-back with its instruction, and giving the verdict.
 part of relay
 
+// A say-back that its lift has compared with instruction `id`.
+data Comparison {
+  receiver: TraineeId,
+  id: Id,
+  sent: Meaning,
+  said: Meaning,
+  verdict: Verdict,
+  has_started_lift: Bool,
+}
+
 fn Relay.say_back(
   edit self,
   edit tx: Tx,
@@ -9,6 +19,52 @@ fn Relay.say_back(
   id: Id,
   line: Line,
 ) {
+  // One that's accepted is passed on. If it repeats a garble, the drill keeps note of that, and
+  // nobody is blamed for a slip.
+  claim if succeeds {
+    Relay.pass_on(to: speaker.partner(), label: :said_back, text: line.message.text) returned _
+  }
+
+  claim after Lift.say_back(_, _, _, said) returned _ {
+    if (old self).repeats_garble(speaker.lift, id, said) {
+      @awaits_sender(speaker.lift, id) and Scores.add(mark: :slips) never called
+    }
+  }
+
+  // The speaker's own line is compared, and both stations are told just what came of that.
+  claim before Relay.compare(state, by, number, compared) {
+    identical(state, old self) and by == speaker and number == id and identical(compared, line)
+  }
+
+  claim before Stations.tell(_, _, to, label, rest) {
+    if label is :confirmed | :running {
+      to.lift == speaker.lift and is_true_verdict(old self, speaker.lift, id, label, rest)
+    }
+  }
+
+  claim after Lift.say_back returned :confirmed {
+    @stations.have_been_told(speaker.lift, :confirmed)
+  }
+
+  claim if (old self).is_stopped(speaker.lift) and not @is_stopped(speaker.lift) {
+    succeeds and @stations.have_been_told(speaker.lift, :running) and not line.is_warning()
+  }
+
+  claim @has_same_ends_cleared(old self) and @still_needs_all_clears(old self)
+  claim if fails { @has_same_lifts_and_stations(old self) }
+
+  comparison = @compare(speaker, id, line)
+  @pass_on(edit tx, table, speaker.partner(), :said_back, id, line.message.text, comparison.said)
+  @score_say_back(comparison)
+  if @uncaught_drill(speaker.lift, id) is none {
+    @announce_verdict(edit tx, table, comparison)
+  } else {
+    @advance_drill(edit tx, table, comparison)
+  }
+}
+
+// Reads a say-back, and has the lift compare it, unless it has to be turned away.
+fn Relay.compare(edit self, speaker: TraineeId, id: Id, line: Line) -> Comparison {
   // The speaker's words are compared with what their lift has kept.
   claim before Lift.say_back(lift, by, number, said) {
     identical(lift, (old @lifts).at(speaker.lift))
@@ -24,100 +80,46 @@ fn Relay.say_back(
     }
   }
 
-  // One that's accepted is passed on, and if it repeats a garble, the drill keeps note of that.
-  claim if succeeds {
-    Relay.pass_on(to: speaker.partner(), label: :said_back, text: line.message.text) returned _
-  }
-
-  claim after Lift.say_back(_, _, _, said) returned _ {
-    if (old self).repeats_garble(speaker.lift, id, said) { @awaits_sender(speaker.lift, id) }
-  }
-
-  // Nobody is blamed for a slip that was the relay's garble.
-  claim before Scores.add(_, _, mark) {
-    every Lift.say_back(_, _, _, said) returned _ {
-      if mark is :slips { not (old self).repeats_garble(speaker.lift, id, said) }
-    }
-  }
-
-  // CONFIRMED is only sent once the lift has confirmed, and it gives what was first sent.
-  claim before Stations.tell(_, _, to, label, rest) {
-    if label is :confirmed {
-      to.lift == speaker.lift
-        and Lift.say_back returned :confirmed
-        and any wording.gloss(_, _, meaning) returned words {
-          meaning == (old self).waiting(speaker.lift, id)?.meaning and rest == "{id} {words}"
-        }
-    }
-  }
-
-  // RUNNING is only sent once that has started the lift.
-  claim before Stations.tell(_, _, to, label, _) {
-    if label is :running {
-      to.lift == speaker.lift
-        and (old self).is_stopped(speaker.lift)
-        and any Lift.say_back(lift, _, _, _) returned :confirmed { lift.is_running }
-    }
-  }
-
-  // This is the part of those two that main's rule on agreement relies on.
-  claim before Stations.tell(_, _, _, label, _) {
-    if label is :confirmed | :running { Lift.say_back returned :confirmed }
-  }
-
-  // Nothing is agreed, and no lift starts, without both stations being told.
-  claim after Lift.say_back(_, _, _, _) returned :confirmed {
-    @stations.have_been_told(speaker.lift, :confirmed)
-  }
-
-  claim if (old self).is_stopped(speaker.lift) and not @is_stopped(speaker.lift) {
-    succeeds and @stations.have_been_told(speaker.lift, :running)
-  }
-
-  claim @has_same_ends_cleared(old self)
-  claim @still_needs_all_clears(old self)
-  claim if fails {
-    identical(@stations, old @stations)
-      and every number: Number { identical(@lifts.get(number), (old @lifts).get(number)) }
-  }
-
-  claim if (old self).is_warned(speaker, line) and (old self).is_stopped(speaker.lift) {
-    @is_stopped(speaker.lift)
-  }
-
   Instruction { from, meaning: sent, .. } = @lifts.at(speaker.lift).instruction(id)
   said = line.read_reply()
   if said.is_restart() { line.message.check_words() }
   if from != speaker.member and @awaits_sender(speaker.lift, id) { fail VerdictIsHeld { id } }
 
-  was_running = @lifts.at(speaker.lift).is_running
-  verdict = @lifts.at_to_edit(speaker.lift).say_back(speaker.member, id, said)
-  @pass_on(edit tx, table, speaker.partner(), :said_back, id, line.message.text, said)
-  @score_say_back(speaker, id, sent, said)
+  edit lift = @lifts.at_to_edit(speaker.lift)
+  was_running = lift.is_running
+  verdict = lift.say_back(speaker.member, id, said)
+  has_started_lift = lift.is_running and not was_running
+  Comparison { receiver: speaker, id, sent, said, verdict, has_started_lift }
+}
 
-  var is_revealed = false
-  if @uncaught_drill(speaker.lift, id) is some(drill) {
-    catcher = drill.catcher_of(sent, said) else return @hold_verdict(edit tx, speaker, id)
-    is_revealed = @reveal_garble(edit tx, speaker.lift, id, catcher)
+fn Relay.announce_verdict(edit self, edit tx: Tx, table: phrases.Table, comparison: Comparison) {
+  Comparison { receiver, id, sent, said, verdict, has_started_lift } = comparison
+  lift = receiver.lift
+  if verdict is :differs {
+    return @tell_differences(edit tx, table, lift, id, sent, said)
   }
 
-  match verdict {
-    :confirmed => {
-      @stations.tell_both(
-        edit tx,
-        speaker.lift,
-        :confirmed,
-        language => "{id} {wording.gloss(table, language, sent)}",
-      )
-      if @lifts.at(speaker.lift).is_running and not was_running {
-        @stations.tell_both(edit tx, speaker.lift, :running, _ => "{speaker.lift}")
+  @stations.tell_both(
+    edit tx,
+    lift,
+    :confirmed,
+    language => "{id} {wording.gloss(table, language, sent)}",
+  )
+  if has_started_lift { @stations.tell_both(edit tx, lift, :running, _ => "{lift}") }
+}
+
+// Whether the lift has confirmed the instruction since it was `earlier`. CONFIRMED also has to give
+// what was first sent, and RUNNING is only for a lift that this has started.
+spec fn is_true_verdict(earlier: Relay, number: Number, id: Id, label: Label, rest: Str) -> Bool {
+  Lift.say_back returned :confirmed
+    and if label is :confirmed {
+      any wording.gloss(_, _, meaning) returned words {
+        meaning == earlier.waiting(number, id)?.meaning and rest == "{id} {words}"
       }
+    } else {
+      earlier.is_stopped(number)
+        and any Lift.say_back(lift, _, _, _) returned :confirmed { lift.is_running }
     }
-    :differs => {
-      @tell_differences(edit tx, table, speaker.lift, id, sent, said)
-      if is_revealed { @repeat(edit tx, table, speaker.lift, id) }
-    }
-  }
 }
 
 fn Relay.tell_differences(

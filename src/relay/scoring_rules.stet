@@ -4,14 +4,15 @@ part of relay
 // ## A receiver's answers
 
 // Call this before the say-back reveals a garble, since the receiver then hears the original.
-fn Relay.score_say_back(edit self, receiver: TraineeId, id: Id, sent: Meaning, said: Meaning) {
+fn Relay.score_say_back(edit self, comparison: Comparison) {
   claim before Scores.add(_, name, mark) {
-    name == (old self).trainee(receiver).name
-      and if said == sent { mark is :agreed } else { mark is :slips }
+    name == (old self).trainee(comparison.receiver).name
+      and if comparison.said == comparison.sent { mark is :agreed } else { mark is :slips }
   }
 
   claim identical(self, Relay { ..old self, scores: @scores, answered: @answered })
 
+  Comparison { receiver, id, sent, said, .. } = comparison
   _ = @note_answer(receiver.lift, id)
   if said == sent {
     @scores.add(@trainee(receiver).name, :agreed)
