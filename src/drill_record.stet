@@ -1,6 +1,6 @@
 // The record of a drill, which is one instruction in which an instructor had a number garbled.
 // relay/drill_steps.stet runs it.
-import ./lifts { Id }
+import ./lifts { Id, Lift }
 import ./meaning { Meaning, Noun }
 import ./scoreboard { Mark }
 import ./seats { Name, Number }
@@ -78,6 +78,13 @@ pub spec fn Drill.has_earned(self, earlier: Drill, name: Name, mark: Mark) -> Bo
 
 spec fn Drill.is_marked(self, role: Catcher, mark: Mark) -> Bool {
   (mark is :caught and @caught_by == role) or (mark is :missed and @is_missed_by(role))
+}
+
+// Whether the lift has had this drill's instruction and, if that's still waiting, `heard` is its
+// meaning with the garble.
+pub spec fn Drill.agrees_with(self, lift: Lift) -> Bool {
+  @id <= lift.last_id
+    and if lift.unconfirmed.get(@id) is some(sent) { @heard == @garble.applied_to(sent.meaning) }
 }
 
 pub fn Drill.new(id: Id, sender: Name, receiver: Name, sent: Meaning, garble: Garble) -> Drill {

@@ -38,6 +38,11 @@ pub type Relay {
       }
     }
   }
+  // The drills agree with their lifts at first, as `Relay.new` claims, and so they always do. As a
+  // plain claim of the type, this would have to be proved again inside each rule about calls.
+  claim every method {
+    if drills_agree(old @drills, old @lifts) { drills_agree(@drills, @lifts) }
+  }
   // An order to garble comes about in only one way.
   claim every method except [order_garble] {
     every lift: Number {
@@ -57,7 +62,13 @@ fn Relay.visit_tables(edit self, edit visitor: Visitor) {
   @answered.visit(edit visitor)
 }
 
-pub fn new() -> SharedState<Relay> { shared_state.new(Relay {}, Relay.visit_tables) }
+fn Relay.new() -> Relay {
+  claim drills_agree(result.drills, result.lifts)
+
+  Relay {}
+}
+
+pub fn new() -> SharedState<Relay> { shared_state.new(Relay(), Relay.visit_tables) }
 
 // ## Pairing
 
@@ -144,26 +155,24 @@ pub fn Relay.obey(edit self, edit tx: Tx, table: phrases.Table, speaker: Trainee
 
   // **Warnings.** After "not clear" or "do not start", other than in a say-back that's passed on, a
   // lift is stopped, has no start waiting, and needs a new all-clear from the speaker.
-  claim if (old self).is_warned(speaker, typed) {
+  claim if typed.is_warning() {
     succeeds and (@needs_all_clear_from(speaker) or Relay.say_back returned _)
   }
 
   // The end where they said it needs a new all-clear too, whoever had cleared it.
-  claim if (old self).is_warned(speaker, typed) {
+  claim if typed.is_warning() {
     not @is_cleared_at((old @stations).seating.seat_of(speaker)) or Relay.say_back returned _
   }
 
   // If it was running, that's a stop that both stations are told of, and it changes no other lift.
-  claim if (old self).is_warned(speaker, typed)
+  claim if typed.is_warning()
       and not (old self).is_stopped(speaker.lift)
       and typed.find_stop() is none {
     @has_passed(old self, speaker, Stop { lifts: [], chair: none }) or Relay.say_back returned _
   }
 
   // No warning is taken for an all-clear, or confirms a start, so none sets the lift running.
-  claim if (old self).is_warned(speaker, typed) and (old self).is_stopped(speaker.lift) {
-    @is_stopped(speaker.lift)
-  }
+  claim if typed.is_warning() and (old self).is_stopped(speaker.lift) { @is_stopped(speaker.lift) }
 
   claim before Lift.give_all_clear(_, _, _, _, said) {
     if said.action is :clear and not said.is_negated { not typed.is_warning() }
@@ -209,20 +218,17 @@ fn Relay.carry_out(edit self, edit tx: Tx, table: phrases.Table, speaker: Traine
     }
   }
 
-  claim if (old self).needs_all_clear_from(speaker) and (old self).is_warned(speaker, line) {
+  claim if (old self).needs_all_clear_from(speaker) and line.is_warning() {
     @needs_all_clear_from(speaker)
   }
 
-  claim if (old self).is_warned(speaker, line) and (old self).is_stopped(speaker.lift) {
-    @is_stopped(speaker.lift)
-  }
+  claim if line.is_warning() and (old self).is_stopped(speaker.lift) { @is_stopped(speaker.lift) }
 
   spec seat = (old @stations).seating.seat_of(speaker)
-  claim if (old self).is_warned(speaker, line) and not (old self).is_cleared_at(seat) {
-    not @is_cleared_at(seat)
-  }
+  claim if line.is_warning() and not (old self).is_cleared_at(seat) { not @is_cleared_at(seat) }
 
   claim if succeeds and line.command is :say_back(_) { Relay.say_back returned _ }
+  claim before drill_record.garble(_, noun) { (old @garble_orders).get(speaker.lift) == noun }
 
   // **Credit.** A trainee is only credited for their own line, and the sender only once the garble
   // has been said back.

@@ -46,7 +46,9 @@ pub type Stations {
   // Whoever is seated can be told.
   claim every who: TraineeId { @trainees.has(who) == @outboxes.has(who) }
   // No other step moves anyone.
-  claim every method except [swap_ends] { identical(@seating, old @seating) }
+  claim every method except [swap_ends] {
+    every who: TraineeId { @seating.seat_of(who) == (old @seating).seat_of(who) }
+  }
 
 pub fn Stations.new() -> Stations { Stations {} }
 

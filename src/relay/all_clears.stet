@@ -1,10 +1,6 @@
 // Giving an all-clear, and taking it back with a warning.
 part of relay
 
-spec fn Relay.is_warned(self, speaker: TraineeId, line: Line) -> Bool {
-  @lifts.has(speaker.lift) and @stations.trainee(speaker) is not none and line.is_warning()
-}
-
 // Whether the lift is stopped, with no start waiting and no all-clear from that trainee.
 spec fn Relay.needs_all_clear_from(self, who: TraineeId) -> Bool {
   @lifts.get(who.lift) is some(lift)
@@ -38,7 +34,11 @@ fn Relay.give_all_clear(edit self, edit tx: Tx, speaker: TraineeId, stop: Id, li
   }
 
   // No all-clear counts if it's a warning, or has a word that the table lacks.
-  claim if (old self).is_warned(speaker, line) { fails }
+  claim if line.is_warning() { fails }
+  claim before Lift.give_all_clear(_, _, _, _, said) {
+    if said.is_all_clear() { not line.is_warning() }
+  }
+
   claim if succeeds { line.message.has_only_known_words() }
 
   claim every who: TraineeId {
@@ -63,16 +63,16 @@ fn Relay.heed_warning(
   speaker: TraineeId,
   line: Line,
 ) -> Bool {
-  claim if (old self).is_warned(speaker, line) {
+  claim if line.is_warning() {
     @needs_all_clear_from(speaker) and not @is_cleared_at(@stations.seating.seat_of(speaker))
   }
 
-  claim result == ((old self).is_warned(speaker, line) and not (old self).is_stopped(speaker.lift))
+  claim result == (line.is_warning() and not (old self).is_stopped(speaker.lift))
   claim if result {
     @has_passed(old self, speaker, Stop { lifts: [], chair: none })
   }
 
-  claim if not (old self).is_warned(speaker, line) { identical(self, old self) }
+  claim if not line.is_warning() { identical(self, old self) }
   claim @still_needs_all_clears(old self)
 
   // A running lift has all its all-clears, and a stopped one may have none to take back.

@@ -27,6 +27,8 @@ fn Relay.deliver(
   message: Message,
   sent: Meaning,
 ) {
+  proved require @waiting(from.lift, id)?.meaning == sent
+
   // With no order, the receiver hears just what was sent. An order is used only once.
   claim before Relay.pass_on(_, _, _, to, _, _, heard, meaning) {
     to == from.partner()
@@ -57,6 +59,8 @@ fn Relay.take_garble(edit self, lift: Number, sent: Meaning) -> Garble? {
 
 // Makes room by forgetting the oldest drill whose instruction has ended.
 fn Relay.record_drill(edit self, lift: Number, take drill: Drill) {
+  proved require @lifts.get(lift) is some(drilled) and drill.agrees_with(drilled)
+
   waiting = @lifts.at(lift).unconfirmed
   edit history = @drills.get_or_insert(lift, [])
   if history.size >= max_drills_kept {
@@ -66,6 +70,15 @@ fn Relay.record_drill(edit self, lift: Number, take drill: Drill) {
   }
 
   history.push(drill)
+}
+
+// Whether what each drill says was heard is its own instruction, with the garble.
+spec fn drills_agree(drills: Table<Number, List<Drill>>, lifts: Table<Number, Lift>) -> Bool {
+  every number: Number {
+    if drills.get(number) is some(history) {
+      lifts.get(number) is some(lift) and every drill in history { drill.agrees_with(lift) }
+    }
+  }
 }
 
 fn Relay.drill(self, lift: Number, id: Id) -> read Drill? {
@@ -140,9 +153,11 @@ fn Relay.hold_verdict(edit self, edit tx: Tx, receiver: TraineeId, id: Id) {
   tx.wake_all(verdict_held)
 }
 
-// Whether a say-back is just what the receiver heard, in a drill that nobody has caught.
+// Whether a say-back is just what the receiver heard, in a drill that nobody has caught. Relay's
+// claims show that the first condition always holds.
 spec fn Relay.repeats_garble(self, lift: Number, id: Id, said: Meaning) -> Bool {
-  @waiting(lift, id) is some(sent)
+  drills_agree(@drills, @lifts)
+    and @waiting(lift, id) is some(sent)
     and @drill(lift, id) is some(drill)
     and drill.caught_by is none
     and said != sent.meaning

@@ -24,6 +24,7 @@ fn Relay.say(edit self, edit tx: Tx, table: phrases.Table, speaker: TraineeId, m
   claim @is_stopped(speaker.lift) == (old self).is_stopped(speaker.lift)
   claim @has_same_ends_cleared(old self)
   claim @still_needs_all_clears(old self)
+  claim if fails { @has_same_lifts_and_stations(old self) }
 
   meaning = message.read()
   if meaning.is_restart() { message.check_words() }

@@ -26,8 +26,12 @@ fn Relay.say_back(
   }
 
   claim after Lift.say_back(_, _, _, said) returned _ {
-    if (old self).repeats_garble(speaker.lift, id, said) {
-      @awaits_sender(speaker.lift, id) and Scores.add(mark: :slips) never called
+    if (old self).repeats_garble(speaker.lift, id, said) { @awaits_sender(speaker.lift, id) }
+  }
+
+  claim before Scores.add(_, _, mark) {
+    every Lift.say_back(_, _, _, said) returned _ {
+      if mark is :slips { not (old self).repeats_garble(speaker.lift, id, said) }
     }
   }
 
