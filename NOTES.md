@@ -1,6 +1,8 @@
 # Notes
 
 ## Rules that must always hold
+These are about the lines that the relay reads, and the phrases that it finds in them. README.md's limits say what it can miss.
+
 1. An instruction is confirmed only when the other station says back the action, lift, chair and negation that were first sent. Its sender can never confirm it, even after a swap.
 2. A garbled number is never agreed on, and a stop is never garbled.
 3. My stop is never refused, whether I'm a trainee or an instructor, and waits for nobody to say it back. After it, nothing that was unconfirmed for that lift can ever be confirmed.

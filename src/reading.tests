@@ -483,6 +483,12 @@ test "the misreadings that README.md warns of are as it says" {
     == Meaning { action: :move("slow"), is_negated: true, lift: 3 }
 }
 
+test "capitals for the Turkish dotless i don't match, as README.md says" {
+  table = phrases.parse(samples.table_file.utf8_lossy().replace("|estop", "|kapatın"))
+  expect find_stop(table, "en", "kapatın") is not none
+  expect find_stop(table, "en", "KAPATIN") is none
+}
+
 test "any text is read or refused" (text: Text) {
   _ = read(samples.table(), "en", "slow lift 3 {text}") catch _ { return }
 }
