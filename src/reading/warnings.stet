@@ -33,8 +33,8 @@ spec fn Line.has_term(self, term: Term) -> Bool {
   has_term(@message.table, @message.language, words.split(@text), term)
 }
 
-// Reads the words of a say-back or an all-clear. A longer phrase such as "no problem" can
-// hide a negation from `read`, but a line that's a warning mustn't pass for a go-ahead.
+// Reads the words of a say-back or an all-clear. A longer phrase such as "no problem" can hide a
+// negation from `read`, but a line that's a warning mustn't pass for a go-ahead.
 pub fn Line.read_reply(self) -> Meaning fails Refusal {
   meaning = @message.read()
   if meaning.is_go_ahead() and @is_warning() { fail Refusal.loose_negation }
